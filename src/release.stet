@@ -1,0 +1,102 @@
+// Reads a section's index, which is an InRelease or Release file.
+import codec
+import sha256
+import system
+import time
+
+// A SHA-256 digest, in lower-case hex.
+pub type Digest = Text where it.size == 64 and it.bytes.all(c => c is '0'..='9' | 'a'..='f')
+
+pub fn digest_of(hash: sha256.Sha256) -> Digest { codec.hex(hash.digest()) }
+
+// A file in a section's own folder, such as main/binary-amd64/Packages.xz.
+pub data ListFile { name: Text, size: Size, digest: Digest }
+
+pub data Release { digest: Digest, date: Moment, lists: List<ListFile> }
+
+// Why an index or one of its lists can't be used.
+pub data Malformed { reason: Text }
+
+// Whether a name from an index stays below the folder that it's relative to.
+pub fn is_safe_name(name: Str) -> Bool {
+  not name.has_controls() and name.split('/').all(part => part is not "" | "." | "..")
+}
+
+// Reads a line such as " 9f86…0a08  1484 main/Contents-all.gz" as its hash, size and name.
+pub fn parse_row(line: Str) -> (Str, Size, Str) {
+  [hash, digits, name] = line.words().list()
+    else fail Malformed { reason: "expected a hash, a size and a name in \"{line.trim()}\"" }
+
+  (hash, parse_size(digits), name)
+}
+
+pub fn parse_size(digits: Str) -> Size {
+  if digits.parse_digits(10) is some(number) and Size.of(number) is some(size) { return size }
+  fail Malformed { reason: "\"{digits}\" isn't a size" }
+}
+
+pub fn parse_list_file(line: Str) -> ListFile {
+  (hash, size, name) = parse_row(line)
+  digest = Digest.of(hash.lower_ascii())
+    else fail Malformed { reason: "\"{hash}\" isn't a SHA-256 digest" }
+
+  // The index itself and the by-hash folders have their own places in a section.
+  is_reserved = name is "InRelease" | "Release" or name.split('/').has("by-hash")
+  if is_reserved or not is_safe_name(name) {
+    fail Malformed { reason: "\"{name}\" isn't allowed as a name" }
+  }
+
+  ListFile { name, size, digest }
+}
+
+pub fn parse(contents: [u8]) -> Release {
+  var field = "", date: Moment? = none, lists = Map<Text, ListFile>()
+  text = contents.utf8_lossy()
+  for line in signed_lines(text) {
+    if line.starts_with(" ") or line.starts_with("\t") {
+      if field != "sha256" { continue }
+      list = parse_list_file(line)
+      if lists.get_or_insert(list.name, list) != list {
+        fail Malformed { reason: "it describes \"{list.name}\" in two ways" }
+      }
+    } else if line.cut(':') is (name, some(value)) {
+      field = name.lower_ascii()
+      if field == "date" { date = parse_date(value) }
+    }
+  }
+
+  dated = date else fail Malformed { reason: "it has no valid Date field" }
+  if lists.is_empty() {
+    fail Malformed { reason: "it names no files in a SHA256 field" }
+  }
+
+  Release { digest: codec.hex(sha256.sha256(contents)), date: dated, lists: lists.values() }
+}
+
+// Returns the lines of the message, without any signature around it. Visitors check that.
+fn signed_lines(text: Str) -> List<Str> {
+  lines = text.lines()
+  if lines.first() != "-----BEGIN PGP SIGNED MESSAGE-----" {
+    if not text.ends_with("\n") { fail Malformed { reason: "it's cut off" } }
+    return lines
+  }
+
+  if lines.find("") is some(blank)
+      and lines.find("-----BEGIN PGP SIGNATURE-----") is some(signature)
+      and blank < signature
+      and lines.has("-----END PGP SIGNATURE-----") {
+    return copy lines[blank + 1..signature]
+  }
+
+  fail Malformed { reason: "it's cut off" }
+}
+
+// Reads a date such as "Sat, 11 Jul 2026 10:16:37 UTC". As in APT, it has to be in UTC.
+fn parse_date(text: Str) -> Moment? {
+  [_, day, month, year, clock, "UTC" | "GMT" | "Z" | "+0000" | "-0000"] =
+    text.words().list() else return none
+
+  month_index = try time.month_names.find_where(name => name.first_bytes(3) == month)
+  date = try time.Date.of(try year.to_int(), month_index + 1, try day.to_int())
+  date.at(try time.TimeOfDay.parse(clock.pad_start(8, '0')))
+}
