@@ -1,0 +1,148 @@
+// Reads the lists that an index names, to find the further files that they name.
+import ./release { ListFile, Malformed }
+
+// The size of each file, by its path from the top of the mirror.
+pub type Listing = Map<Text, Size>
+
+pub type Kind = packages | sources | patches
+
+// Tells a list's kind from its name, whatever its compression. Other lists name no files.
+pub fn kind_of(name: Str) -> Kind? {
+  if name.ends_with(".diff/Index") { return :patches }
+  match file_name(name).cut('.').0 {
+    "Packages" => :packages
+    "Sources" => :sources
+    else => none
+  }
+}
+
+fn file_name(path: Str) -> Str { path.cut_last('/').1 else path }
+
+// Returns what comes before the file's name, with its slash.
+pub fn folder_prefix(path: Str) -> Str { path.trim_suffix(file_name(path)) }
+
+// What a list names. Patches are in the folder of their list, and have digests as lists do.
+pub data Named { packages: Listing = Map(), patches: List<ListFile> = [] }
+
+// Adds a package, unless the listing has it at another size.
+pub fn add_package(edit listing: Listing, path: Str, size: Size) {
+  if listing.get_or_insert(path, size) != size {
+    fail Malformed { reason: "it gives \"{path}\" two sizes" }
+  }
+}
+
+// Reads a list in pieces, since one can be hundreds of megabytes.
+pub type Reader {
+  kind: Kind,
+  named: Named = Named {},
+  unfinished_line: List<u8> = [],
+  field: Field = :other,
+  stanza: Stanza = Stanza {},
+}
+
+type Field = filename | size | directory | files | patches | other
+
+// The fields that matter in the paragraph that's being read, which describes one package.
+type Stanza {
+  has_fields: Bool = false,
+  filename: Text? = none,
+  size: Size? = none,
+  directory: Text? = none,
+  files: List<(Text, Size)> = [],
+}
+
+pub fn Reader.new(kind: Kind) -> Reader { Reader { kind } }
+
+pub fn Reader.add(edit self, piece: [u8]) {
+  var rest = piece
+  while rest.cut('\n') is (line, some(after)) {
+    if @unfinished_line.is_empty() {
+      @add_line(line)
+    } else {
+      @add_line(replace(edit @unfinished_line, []) + line)
+    }
+
+    rest = after
+  }
+
+  @unfinished_line.extend(rest)
+}
+
+pub fn Reader.finish(take self) -> Named {
+  @add("\n\n")
+  @named
+}
+
+fn Reader.add_line(edit self, line: [u8]) {
+  if line.trim().is_empty() { return @end_stanza() }
+  if line[0] is ' ' | '\t' { return @add_row(line) }
+
+  (name, some(value)) = line.cut(':')
+    else fail Malformed { reason: "\"{line.utf8_lossy().first_bytes(80)}\" isn't a field" }
+
+  @stanza.has_fields = true
+  @field = field_named(@kind, name)
+  match @field {
+    :filename => @stanza.filename = as_text(value)
+    :size => @stanza.size = release.parse_size(as_text(value))
+    :directory => @stanza.directory = as_text(value)
+    :files | :patches => if not value.trim().is_empty() { @add_row(value) }
+    :other => {}
+  }
+}
+
+fn field_named(kind: Kind, name: [u8]) -> Field {
+  match kind {
+    :packages if name.equals_no_case_ascii("Filename") => :filename
+    :packages if name.equals_no_case_ascii("Size") => :size
+    :sources if name.equals_no_case_ascii("Directory") => :directory
+    :sources if name.equals_no_case_ascii("Files") => :files
+    :sources if name.first_items(10).equals_no_case_ascii("Checksums-") => :files
+    :patches if name.equals_no_case_ascii("SHA256-Download") => :patches
+    else => :other
+  }
+}
+
+fn as_text(value: [u8]) -> Str {
+  value.trim().utf8() else fail Malformed { reason: "\"{value.trim().utf8_lossy()}\" isn't UTF-8" }
+}
+
+fn Reader.add_row(edit self, row: [u8]) {
+  if @field is :files {
+    (_, size, name) = release.parse_row(as_text(row))
+    @stanza.files.push((name, size))
+  } else if @field is :patches {
+    @named.patches.push(release.parse_list_file(as_text(row)))
+  }
+}
+
+fn Reader.end_stanza(edit self) {
+  stanza = replace(edit @stanza, Stanza {})
+  @field = :other
+  if not stanza.has_fields { return }
+  match @kind {
+    :packages => {
+      filename = stanza.filename else fail Malformed { reason: "a package has no Filename" }
+      size = stanza.size else fail Malformed { reason: "\"{filename}\" has no Size" }
+      add_package(edit @named.packages, package_path(filename), size)
+    }
+    :sources => {
+      directory = stanza.directory else fail Malformed { reason: "a source has no Directory" }
+      for (name, size) in stanza.files {
+        add_package(edit @named.packages, package_path("{directory}/{name}"), size)
+      }
+    }
+    :patches => {}
+  }
+}
+
+// Gives a path one spelling, so that two indexes can't mean one file by different names. A package
+// can't be where the sections or the status page are.
+fn package_path(written: Str) -> Text {
+  path = written.split('/').filter(part => part != ".").join("/")
+  if not release.is_safe_name(path) or path.cut('/').0 is "dists" | "status.html" {
+    fail Malformed { reason: "\"{written}\" isn't allowed as a package's path" }
+  }
+
+  path
+}
