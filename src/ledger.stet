@@ -1,0 +1,131 @@
+// Knows which indexes need which public files, and until when. It touches no files and reads no
+// clock, so its rules can be proved.
+import ./lists { Listing }
+
+pub data IndexId { section: Text, digest: Text }
+
+// The files that are kept for one index. It's in use from just before it's published until it's
+// retired.
+pub data Hold { files: Listing, retired_at: Moment? = none }
+
+pub type Ledger { pub readonly grace: Duration, pub readonly holds: Map<IndexId, Hold> }
+
+// Whether some index that's in use, or was less than a grace period before `time`, has the file.
+spec fn protects(ledger: Ledger, path: Text, time: Moment) -> Bool {
+  any _, hold in ledger.holds { hold.files.has(path) and lasts(hold, ledger.grace, time) }
+}
+
+// Whether such an index has the file at another size.
+spec fn disputes(ledger: Ledger, path: Text, size: Int, time: Moment) -> Bool {
+  any _, hold in ledger.holds {
+    hold.files.get(path) is some(held) and held != size and lasts(hold, ledger.grace, time)
+  }
+}
+
+spec fn lasts(hold: Hold, grace: Duration, time: Moment) -> Bool {
+  if hold.retired_at is some(retired) { time - retired < grace } else { true }
+}
+
+pub fn Ledger.new(grace: Duration, take holds: Map<IndexId, Hold>) -> Ledger {
+  Ledger { grace, holds }
+}
+
+fn Hold.has_expired(self, grace: Duration, now: Moment) -> Bool {
+  @retired_at is some(retired) and now - retired >= grace
+}
+
+pub fn Ledger.may_remove(self, path: Text, now: Moment) -> Bool {
+  claim result == not protects(self, path, now)
+
+  @holds.all((_, hold) => hold.has_expired(@grace, now) or not hold.files.has(path))
+}
+
+// Returns an index that still needs `path` to have another size.
+pub fn Ledger.rival(self, path: Text, size: Size, now: Moment) -> IndexId? {
+  claim (result is not none) == disputes(self, path, size, now)
+
+  for id, hold in @holds {
+    if hold.files.get(path) is some(held) and held != size and not hold.has_expired(@grace, now) {
+      return id
+    }
+  }
+
+  none
+}
+
+// Puts an index in use with these files, unless another needs one of them to have another size.
+pub fn Ledger.hold(edit self, id: IndexId, files: Listing, now: Moment) -> Bool {
+  claim result == every path, size in files { not disputes(old self, path, size, now) }
+  claim if not result { identical(self, old self) }
+  claim if result {
+    @holds.get(id) is some(hold)
+      and hold.retired_at is none
+      and every path, size in files { hold.files.get(path) == size }
+  }
+
+  // No file loses its protection.
+  claim every path: Text, time: Moment {
+    if protects(old self, path, time) { protects(self, path, time) }
+  }
+
+  if not @agrees_with(files, now) { return false }
+  var all = copy files
+  if @holds.get(id) is some(earlier) {
+    for path, size in earlier.files { _ = all.get_or_insert(path, size) }
+  }
+
+  @holds[id] = Hold { files: all }
+  true
+}
+
+fn Ledger.agrees_with(self, files: Listing, now: Moment) -> Bool {
+  @holds.all((_, hold) => {
+    hold.has_expired(@grace, now)
+      or hold.files.all((path, size) => (files.get(path) else size) == size)
+  })
+}
+
+// Starts an index's grace period. The files that its successor holds are left to that one, which
+// will be retired later, so a retired index only takes memory for what has changed.
+pub fn Ledger.retire(edit self, id: IndexId, successor: IndexId?, now: Moment) {
+  // No file loses its protection until a whole grace period from now.
+  claim every path: Text, time: Moment {
+    if protects(old self, path, time) and time - now < @grace { protects(self, path, time) }
+  }
+
+  claim every other: IndexId {
+    other == id or identical(@holds.get(other), (old @holds).get(other))
+  }
+
+  claim if (old @holds).has(id) { @holds.get(id)?.retired_at == now }
+
+  var files = copy (@holds.get(id) else return).files
+  if successor is some(next) and next != id and @holds.get(next) is some(kept) {
+    if kept.retired_at is none { files.retain((path, size) => kept.files.get(path) != size) }
+  }
+
+  @holds[id] = Hold { files, retired_at: now }
+}
+
+// Drops an index whose grace period is over, once its files have been dealt with.
+pub fn Ledger.forget(edit self, id: IndexId, now: Moment) {
+  claim every path: Text, time: Moment {
+    if time >= now { protects(self, path, time) == protects(old self, path, time) }
+  }
+
+  if @holds.get(id) is some(hold) and hold.has_expired(@grace, now) { @holds.swap_remove(id) }
+}
+
+// What's known of one index, without its files.
+pub data Summary { id: IndexId, file_count: Size, expires: Moment? }
+
+pub fn Ledger.summaries(self, section: Str) -> List<Summary> {
+  @holds.filter_map((id, hold) => {
+    if id.section != section { return none }
+    Summary { id, file_count: hold.files.size, expires: hold.retired_at.map(at => at + @grace) }
+  })
+}
+
+pub fn Ledger.files_of(self, id: IndexId) -> Listing {
+  (@holds.get(id) else panic("only an index in the ledger is asked for")).files
+}
