@@ -1,0 +1,74 @@
+// Decides whether a file has finished arriving, and takes a copy of one that has.
+import file_details
+import io
+import system
+import unix { Metadata }
+import ./ledger { IndexId }
+
+// Why a file can't be used yet.
+pub type Lack =
+  | absent
+  | not_a_file
+  | wrong_size(found: Int)
+  | being_written
+  | settling
+  | wrong_contents
+  | disputed(rival: IndexId)
+  | unreadable(reason: Text)
+
+// A file that was found to be complete, as it was then.
+pub type Settled { path: Path, metadata: Metadata }
+
+// Fails with a Lack unless the file has `size`, if that's given, and has been left alone for
+// `settle_time`.
+pub fn find_settled(path: Path, size: Size?, settle_time: Duration) -> Settled {
+  (metadata, is_open) = look_at(path) catch e { fail Lack.unreadable("{e.reason}") }
+  found = metadata else fail Lack.absent
+  if found.kind is not :file { fail Lack.not_a_file }
+  if size is some(stated) and found.size != stated { fail Lack.wrong_size(found.size) }
+  if is_open { fail Lack.being_written }
+
+  // Copying tools backdate the modification time, but can't set the time of the last change. That's
+  // only far in the future if the clock has been set back since.
+  age = Clock.now() - found.changed.moment()
+  if -settle_time < age < settle_time { fail Lack.settling }
+  Settled { path, metadata: found }
+}
+
+// Also returns whether the file is known to be open for writing. Linux only tells its owner.
+fn look_at(path: Path) -> (Metadata?, Bool) {
+  metadata = file_details.metadata(path, follow: true)
+  (metadata, metadata?.kind == :file and io.is_open_for_writing(path) == true)
+}
+
+// Changes whenever the file does.
+pub data Version { inode: Int, size: Int, changed: system.FileTime }
+
+fn version_of(metadata: Metadata) -> Version {
+  Version { inode: metadata.inode, size: metadata.size, changed: metadata.changed }
+}
+
+pub fn Settled.version(self) -> Version { version_of(@metadata) }
+
+// Makes a copy that anyone may read. A hard link would save space, but a tool that writes in place
+// would then change the file under its visitors. Fails with a Lack if the original has changed.
+pub fn Settled.copy_to(self, target: Path) {
+  file_details.copy_with_times(@path, target, durable: false) catch e {
+    @check_unchanged()
+    fail e
+  }
+
+  @check_unchanged()
+  file_details.chmod(target, 0o644)
+}
+
+pub fn Settled.read(self) -> List<u8> {
+  contents = io.read(@path)
+  @check_unchanged()
+  contents
+}
+
+fn Settled.check_unchanged(self) {
+  latest = file_details.metadata(@path, follow: true) else fail Lack.absent
+  if version_of(latest) != @version() { fail Lack.settling }
+}

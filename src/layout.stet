@@ -1,0 +1,29 @@
+// Where things are, below the mirror's top folder:
+//
+//     incoming/              filled by the copying tool, and only read here
+//     public/                what visitors see
+//     work/SECTION/waiting   the indexes that have arrived and aren't public yet
+//     work/SECTION/lists/    checked copies of their lists, named by digest
+//     work/SECTION/holds/    the section's part of the ledger, with a file for each index
+//     work/SECTION/scratch/  files and folders that are being put together
+import io
+
+pub type Layout { pub readonly incoming: Path, pub readonly public: Path, pub readonly work: Path }
+
+pub fn Layout.new(top: Path) -> Layout {
+  Layout { incoming: "{top}/incoming", public: "{top}/public", work: "{top}/work" }
+}
+
+pub fn Layout.in_incoming(self, name: Str) -> Path { below(@incoming, name) }
+pub fn Layout.in_public(self, name: Str) -> Path { below(@public, name) }
+pub fn Layout.in_work(self, section: Str, name: Str) -> Path { below(@work, "{section}/{name}") }
+
+// No link on the way can lead out of `folder`.
+fn below(folder: Path, name: Str) -> Path {
+  folder.inside(name) else panic("names are checked as they're read")
+}
+
+// Lists a folder that may not have been made yet.
+pub fn names_in(folder: Path) -> List<Text> {
+  io.list_names(folder) catch io.Error { reason: :missing, .. } { [] }
+}
