@@ -1,0 +1,87 @@
+// A section's checked copies of lists. The copying tool overwrites a list when the next index
+// comes, so an index can only wait for its packages if its lists are kept here.
+import file_details
+import io
+import sha256
+import ./arrivals { Lack, Settled }
+import ./layout { Layout }
+import ./lists
+import ./packing { Packing }
+import ./release { Digest, ListFile, Malformed }
+
+pub type Shelf { layout: Layout, section: Text }
+
+pub fn Shelf.new(layout: Layout, section: Str) -> Shelf { Shelf { layout, section } }
+
+// Where a list is public for as long as any index needs it, whatever has taken its usual name.
+pub fn by_hash_path(section: Str, list: ListFile) -> Text {
+  "dists/{section}/{lists.folder_prefix(list.name)}by-hash/SHA256/{list.digest}"
+}
+
+pub fn Shelf.path_of(self, list: ListFile) -> Path {
+  @layout.in_work(@section, "lists/{list.digest}")
+}
+
+pub fn has_size(path: Path, size: Size) -> Bool {
+  io.stat_no_follow(path) is some(stat) and stat.kind is :file and stat.size == size
+}
+
+pub fn Shelf.has(self, list: ListFile) -> Bool { has_size(@path_of(list), list.size) }
+
+// Shelves a list that an earlier index made public, if there is one.
+pub fn Shelf.reuse_public(self, list: ListFile) -> Bool {
+  public = @layout.in_public(by_hash_path(@section, list))
+  if not has_size(public, list.size) { return false }
+  draft = @new_draft()
+  file_details.make_hard_link(public, draft)
+  io.rename(draft, @path_of(list))
+  true
+}
+
+// Shelves a file from incoming/, or fails with a Lack if it isn't the list that the index means.
+pub fn Shelf.add(self, list: ListFile, arrived: Settled) {
+  draft = @new_draft()
+  arrived.copy_to(draft)
+  if digest_of_file(draft) != list.digest { fail Lack.wrong_contents }
+  io.rename(draft, @path_of(list))
+}
+
+// Makes a list from its compressed form, which is on the shelf. Debian's indexes name both, and its
+// servers only carry the second.
+pub fn Shelf.add_unpacked(self, list: ListFile, packed: ListFile, how: Packing) {
+  mismatch = Malformed { reason: "\"{packed.name}\" doesn't unpack to \"{list.name}\"" }
+  draft = @new_draft()
+  file = io.create_new(draft, replacing: none)
+  var hash = sha256.Sha256.new()
+  packing.read_pieces(@path_of(packed), how, piece => {
+    if piece.size > list.size - hash.size() { fail mismatch }
+    hash.add(piece)
+    file.add(piece)
+  })
+
+  file.close()
+  if hash.size() != list.size or release.digest_of(hash) != list.digest { fail mismatch }
+  file_details.chmod(draft, 0o644)
+  io.rename(draft, @path_of(list))
+}
+
+pub fn Shelf.keep_only(self, digests: Set<Text>) {
+  for name in layout.names_in(@layout.in_work(@section, "lists")) {
+    if not digests.has(name) {
+      io.remove(@layout.in_work(@section, "lists/{name}"), durable: false)
+    }
+  }
+}
+
+fn Shelf.new_draft(self) -> Path {
+  io.make_folders(@layout.in_work(@section, "lists"))
+  draft = @layout.in_work(@section, "lists/draft")
+  io.remove(draft, durable: false)
+  draft
+}
+
+fn digest_of_file(path: Path) -> Digest {
+  var hash = sha256.Sha256.new()
+  packing.read_pieces(path, none, piece => hash.add(piece))
+  release.digest_of(hash)
+}
