@@ -13,6 +13,7 @@ pub type Lack =
   | being_written
   | settling
   | wrong_contents
+  | still_packed
   | disputed(rival: IndexId)
   | unreadable(reason: Text)
 

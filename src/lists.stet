@@ -21,6 +21,9 @@ fn file_name(path: Str) -> Str { path.cut_last('/').1 else path }
 // Returns what comes before the file's name, with its slash.
 pub fn folder_prefix(path: Str) -> Str { path.trim_suffix(file_name(path)) }
 
+// Returns a list's name without the suffix of any compression.
+pub fn plain_name(path: Str) -> Text { "{folder_prefix(path)}{file_name(path).cut('.').0}" }
+
 // What a list names. Patches are in the folder of their list, and have digests as lists do.
 pub data Named { packages: Listing = Map(), patches: List<ListFile> = [] }
 

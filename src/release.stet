@@ -49,16 +49,19 @@ pub fn parse_list_file(line: Str) -> ListFile {
   ListFile { name, size, digest }
 }
 
+pub fn add_list(edit lists: Map<Text, ListFile>, list: ListFile) {
+  if lists.get_or_insert(list.name, list) != list {
+    fail Malformed { reason: "it describes \"{list.name}\" in two ways" }
+  }
+}
+
 pub fn parse(contents: [u8]) -> Release {
   var field = "", date: Moment? = none, lists = Map<Text, ListFile>()
   text = contents.utf8_lossy()
   for line in signed_lines(text) {
     if line.starts_with(" ") or line.starts_with("\t") {
       if field != "sha256" { continue }
-      list = parse_list_file(line)
-      if lists.get_or_insert(list.name, list) != list {
-        fail Malformed { reason: "it describes \"{list.name}\" in two ways" }
-      }
+      add_list(edit lists, parse_list_file(line))
     } else if line.cut(':') is (name, some(value)) {
       field = name.lower_ascii()
       if field == "date" { date = parse_date(value) }

@@ -1,0 +1,92 @@
+import exec { Script }
+import server/scenarios { main_host, remove_file, write_file }
+import ./ledger { IndexId, Ledger }
+import ./upstream { digest, index_of, packages_list, send, send_packages }
+
+with scenarios, Holds = Ledger.new(1h, Map())
+
+fn with_mirror(steps: fn(Mirror)) {
+  scenarios.run(() => 0, autostart: false, () => {
+    main_host().run_function(() => steps(Mirror.new("m", grace: 1h, settle_time: 0s)))
+  })
+}
+
+fn candidate_for(lists: [(Str, Str)]) -> Candidate {
+  contents = index_of(1, lists).into_bytes()
+  Candidate.new("stable", Arrival { name: "Release", contents, at: Clock.now() })
+}
+
+fn Candidate.lacks(edit self, mirror: Mirror) -> Text {
+  @refresh(mirror)
+  found = @lacking_lists.entry_list() + @lacking_packages.entry_list()
+  found.map(entry => "{entry.key} {entry.value}").sorted().join(", ")
+}
+
+test "an index lacks its lists, and then the packages that they name" {
+  with_mirror(mirror => {
+    list = packages_list(["ant", "bee", "cat"])
+    var candidate = candidate_for([("Packages", list)])
+    write_file("m/public/pool/cat", "cat")
+    expect candidate.lacks(mirror) == "Packages absent"
+    send("dists/stable/Packages", packages_list(["ant", "bee", "cow"]))
+    expect candidate.lacks(mirror) == "Packages wrong_contents"
+    send("dists/stable/Packages", list)
+    send("pool/bee", "b")
+    expect candidate.lacks(mirror) == "pool/ant absent, pool/bee wrong_size(1)"
+    send_packages(["ant"])
+    expect candidate.lacks(mirror) == "pool/bee wrong_size(1)"
+
+    remove_file("m/incoming/pool/ant")
+    send_packages(["bee"])
+    expect candidate.lacks(mirror) == "pool/ant absent" and not candidate.is_complete()
+    send_packages(["ant"])
+    expect candidate.lacks(mirror) == "" and candidate.is_complete()
+  })
+}
+
+test "a list that only comes compressed is read, whether or not the index names its plain form" {
+  with_mirror(mirror => {
+    list = packages_list(["ant"])
+    Exec.register("xz", Script { steps: [:stdout(list)] })
+    var both = candidate_for([("Packages", list), ("Packages.xz", "packed")])
+    var packed_only = candidate_for([("Packages.xz", "packed")])
+    expect both.lacks(mirror) == "Packages still_packed, Packages.xz absent"
+    send("dists/stable/Packages.xz", "packed")
+    expect both.lacks(mirror) == "pool/ant absent"
+    expect packed_only.lacks(mirror) == "pool/ant absent"
+  })
+}
+
+test "an index lacks the patches that its lists name" {
+  with_mirror(mirror => {
+    list = "SHA256-Download:\n {digest("patch")} 5 T-1.gz\n"
+    var candidate = candidate_for([("Packages.diff/Index", list)])
+    send("dists/stable/Packages.diff/Index", list)
+    expect candidate.lacks(mirror) == "Packages.diff/T-1.gz absent"
+    send("dists/stable/Packages.diff/T-1.gz", "patch")
+    expect candidate.lacks(mirror) == ""
+  })
+}
+
+test "an index whose packages can't be known is never complete" {
+  with_mirror(mirror => {
+    (name, contents) = each(("Packages.lz4", "packed"), ("Packages", "nonsense"))
+    var candidate = candidate_for([(name, contents)])
+    send("dists/stable/{name}", contents)
+    candidate.refresh(mirror)
+    expect candidate.flaw is some(reason) and reason.contains(name)
+    expect not candidate.is_complete()
+  })
+}
+
+test "a package is lacking while another index needs it to have another size" {
+  with_mirror(mirror => {
+    rival = IndexId { section: "testing", digest: "1" }
+    expect Holds.hold(rival, Map.of_pairs([("pool/ant", 99)]), mirror.steady_now())
+    var candidate = candidate_for([("Packages", packages_list(["ant"]))])
+    send("dists/stable/Packages", packages_list(["ant"]))
+    send_packages(["ant"])
+    candidate.refresh(mirror)
+    expect candidate.lacking_packages.get("pool/ant") == :disputed(rival)
+  })
+}

@@ -1,0 +1,26 @@
+// What all the sections share.
+import ./layout { Layout }
+import ./ledger { Ledger }
+
+pub shared port Holds = Ledger { may_remove, rival, hold, retire, forget, summaries, files_of }
+
+pub type Mirror {
+  pub readonly layout: Layout,
+  pub readonly grace: Duration,
+  pub readonly settle_time: Duration,
+  started: Moment,
+  started_steady: MonotonicTime,
+}
+
+pub fn Mirror.new(top: Path, grace: Duration, settle_time: Duration) -> Mirror {
+  Mirror {
+    layout: Layout.new(top),
+    grace,
+    settle_time,
+    started: Clock.now(),
+    started_steady: Clock.monotonic(),
+  }
+}
+
+// The ledger's time. Setting the clock doesn't move it, and so can't cut a grace period short.
+pub fn Mirror.steady_now(self) -> Moment { @started + (Clock.monotonic() - @started_steady) }

@@ -1,0 +1,26 @@
+// Plays the archive that's being mirrored, and the tool that copies it.
+import codec
+import sha256
+import time
+import server/scenarios { write_file }
+
+pub fn digest(contents: Str) -> Text { codec.hex(sha256.sha256(contents)) }
+
+// Returns a Packages list. A package's contents are its name, so that gives its size.
+pub fn packages_list(names: [Str]) -> Text {
+  names.map(name => "Package: {name}\nFilename: pool/{name}\nSize: {name.size}\n").join("\n")
+}
+
+// Returns an index for lists with these names and contents. Later versions have later dates, and
+// all those below 1,000 are before a scene begins.
+pub fn index_of(version: Int, lists: [(Str, Str)]) -> Text {
+  date = time.format_http(Moment.from_seconds(1_800_000_000 + version * 3600))
+  rows = lists.map(((name, contents)) => " {digest(contents)} {contents.size} {name}\n")
+  "Version: {version}\nDate: {date}\nSHA256:\n{rows.join("")}"
+}
+
+pub fn send(path: Str, contents: Str) { write_file("m/incoming/{path}", contents) }
+
+pub fn send_packages(names: [Str]) {
+  for name in names { send("pool/{name}", name) }
+}
