@@ -7,6 +7,7 @@
 //     work/SECTION/holds/    the section's part of the ledger, with a file for each index
 //     work/SECTION/scratch/  files and folders that are being put together
 import io
+import ./release
 
 pub type Layout { pub readonly incoming: Path, pub readonly public: Path, pub readonly work: Path }
 
@@ -21,6 +22,18 @@ pub fn Layout.in_work(self, section: Str, name: Str) -> Path { below(@work, "{se
 // No link on the way can lead out of `folder`.
 fn below(folder: Path, name: Str) -> Path {
   folder.inside(name) else panic("names are checked as they're read")
+}
+
+pub fn Layout.working_sections(self) -> List<Text> { sections_in(@work) }
+
+// A section may be a link to another, as Debian's dists/stable is. Copying tools hide their
+// unfinished work behind a dot.
+fn sections_in(folder: Path) -> List<Text> {
+  entries = io.list(folder) catch io.Error { reason: :missing, .. } { return [] }
+  entries
+    .filter(entry => entry.stat.kind is :folder | :link)
+    .map(entry => entry.name)
+    .filter(name => not name.starts_with(".") and release.is_safe_name(name))
 }
 
 // Lists a folder that may not have been made yet.

@@ -1,5 +1,6 @@
 // Knows which indexes need which public files, and until when. It touches no files and reads no
 // clock, so its rules can be proved.
+import bytes { Bytes }
 import ./lists { Listing }
 
 pub data IndexId { section: Text, digest: Text }
@@ -7,6 +8,8 @@ pub data IndexId { section: Text, digest: Text }
 // The files that are kept for one index. It's in use from just before it's published until it's
 // retired.
 pub data Hold { files: Listing, retired_at: Moment? = none }
+
+pub Hold is Bytes { is_saved = true }
 
 pub type Ledger { pub readonly grace: Duration, pub readonly holds: Map<IndexId, Hold> }
 

@@ -1,8 +1,12 @@
 // What all the sections share.
+import semaphore
 import ./layout { Layout }
 import ./ledger { Ledger }
 
 pub shared port Holds = Ledger { may_remove, rival, hold, retire, forget, summaries, files_of }
+
+// Held for one step at a time, by a section that takes a hold or changes a name in public/.
+pub shared port PublicLock = semaphore.Semaphore
 
 pub type Mirror {
   pub readonly layout: Layout,

@@ -1,0 +1,72 @@
+// Keeps the ledger on disk in step with the one in memory.
+//
+// A hold is saved before its index becomes public, and its retirement is saved after the index has
+// stopped being public. So a crash can only make files stay longer.
+import bytes
+import file_changes
+import io
+import semaphore
+import ./layout { Layout }
+import ./ledger { Hold, IndexId }
+import ./lists { Listing }
+import ./mirror { Holds, Mirror, PublicLock }
+import ./release { Digest }
+
+// Without this hold, there's no telling which files may be removed.
+pub data Damaged { path: Text }
+
+fn path_of(layout: Layout, id: IndexId) -> Path { layout.in_work(id.section, "holds/{id.digest}") }
+
+pub fn load_all(layout: Layout) -> Map<IndexId, Hold> {
+  var loaded = Map<IndexId, Hold>()
+  for section in layout.working_sections() {
+    folder = layout.in_work(section, "holds")
+    if not io.exists(folder) { continue }
+    _ = file_changes.remove_temps(folder)
+
+    // An earlier run may have been killed between saving a hold and syncing it.
+    io.sync(folder)
+    for digest in io.list_names(folder).filter(name => Digest.of(name) is not none) {
+      id = IndexId { section, digest }
+      path = path_of(layout, id)
+      loaded[id] = bytes.try_decode<Hold>(io.read(path)) else fail Damaged { path: path.display() }
+    }
+  }
+
+  loaded
+}
+
+// Returns false if another index needs one of the files to have another size.
+pub fn acquire(mirror: Mirror, id: IndexId, files: Listing) -> Bool {
+  // With the lock, no removal that was allowed before this can take effect after it.
+  is_held = semaphore.with_permit(PublicLock, () => Holds.hold(id, files, mirror.steady_now()))
+  if is_held { save(mirror.layout, id, retired_at: none) }
+  is_held
+}
+
+// Makes `public` the section's only index in use. That covers one that has been replaced or
+// withdrawn, and one whose publication failed or was interrupted.
+pub fn retire_all_but(mirror: Mirror, section: Str, public: IndexId?) {
+  for held in Holds.summaries(section) {
+    if held.id == public and held.expires is not none {
+      _ = acquire(mirror, held.id, Map())  // Someone has put a withdrawn section back.
+    } else if held.id != public and held.expires is none {
+      // A power cut mustn't bring back an index that's been retired.
+      io.sync(mirror.layout.in_public("dists"))
+      Holds.retire(held.id, public, mirror.steady_now())
+
+      // The next run's steady time begins at the clock's, so that's the one to save.
+      save(mirror.layout, held.id, retired_at: Clock.now())
+    }
+  }
+}
+
+pub fn forget(mirror: Mirror, id: IndexId) {
+  io.remove(path_of(mirror.layout, id))
+  Holds.forget(id, mirror.steady_now())
+}
+
+fn save(layout: Layout, id: IndexId, retired_at: Moment?) {
+  io.make_folders(layout.in_work(id.section, "holds"))
+  io.save(path_of(layout, id), bytes.encode(Hold { files: Holds.files_of(id), retired_at }))
+}

@@ -1,0 +1,60 @@
+import server/scenarios { main_host, move_clock, wait, write_file }
+import ./ledger { Ledger }
+import ./upstream { digest }
+
+with scenarios, Holds = Ledger.new(1h, Map()), PublicLock = semaphore.Semaphore.new(1)
+
+fn with_mirror(steps: fn(Mirror)) {
+  scenarios.run(() => 0, autostart: false, () => {
+    main_host().run_function(() => {
+      io.make_folders("m/public/dists")
+      steps(Mirror.new("m", grace: 1h, settle_time: 0s))
+    })
+  })
+}
+
+fn index(version: Str) -> IndexId { IndexId { section: "stable", digest: digest(version) } }
+fn files(names: [Str]) -> Listing { Map.of(names, name => (name, 1)) }
+
+test "the next run knows what's in use, and when the rest was retired" {
+  with_mirror(mirror => {
+    expect acquire(mirror, index("1"), files(["old", "kept"]))
+    expect acquire(mirror, index("2"), files(["kept", "new"]))
+    retire_all_but(mirror, "stable", index("2"))
+
+    restarted = Ledger.new(1h, load_all(mirror.layout))
+    expect not restarted.may_remove("old", Clock.now() + 59m)
+    expect restarted.may_remove("old", Clock.now() + 1h)
+    expect not restarted.may_remove(each("kept", "new"), Clock.now() + 1000h)
+  })
+}
+
+test "setting the clock forward doesn't end a grace period, now or after a restart" {
+  with_mirror(mirror => {
+    expect acquire(mirror, index("1"), files(["a"]))
+    move_clock(100h)
+    retire_all_but(mirror, "stable", none)
+    expect not Ledger.new(1h, load_all(mirror.layout)).may_remove("a", Clock.now())
+    move_clock(100h)
+    expect not Holds.may_remove("a", mirror.steady_now())
+    wait(1h)
+    expect Holds.may_remove("a", mirror.steady_now())
+  })
+}
+
+test "an index that's public again is no longer retired" {
+  with_mirror(mirror => {
+    expect acquire(mirror, index("1"), files(["a"]))
+    retire_all_but(mirror, "stable", none)
+    retire_all_but(mirror, "stable", index("1"))
+    expect not Holds.may_remove("a", mirror.steady_now() + 1000h)
+    expect load_all(mirror.layout)[index("1")] == Hold { files: files(["a"]) }
+  })
+}
+
+test "a damaged hold isn't taken for an empty one" {
+  with_mirror(mirror => {
+    write_file("m/work/stable/holds/{digest("1")}", each("", "damaged"))
+    expect load_all(mirror.layout) fails Damaged { .. }
+  })
+}
