@@ -2,6 +2,7 @@
 import io
 import tasks
 import ./arrivals { Lack, Version }
+import ./ledger { IndexId }
 import ./lists { Kind, Listing }
 import ./mirror { Holds, Mirror }
 import ./packing { Packing }
@@ -37,6 +38,8 @@ pub fn Candidate.new(section: Str, take arrival: Arrival) -> Candidate {
     release: parsed,
   }
 }
+
+pub fn Candidate.id(self) -> IndexId { IndexId { section: @section, digest: @release.digest } }
 
 pub fn Candidate.is_complete(self) -> Bool {
   @flaw is none and @lacking_lists.is_empty() and @lacking_packages.is_empty()

@@ -1,6 +1,6 @@
 import exec { Script }
 import server/scenarios { main_host, remove_file, write_file }
-import ./ledger { IndexId, Ledger }
+import ./ledger { Ledger }
 import ./upstream { digest, index_of, packages_list, send, send_packages }
 
 with scenarios, Holds = Ledger.new(1h, Map())

@@ -14,9 +14,11 @@ pub type Shelf { layout: Layout, section: Text }
 pub fn Shelf.new(layout: Layout, section: Str) -> Shelf { Shelf { layout, section } }
 
 // Where a list is public for as long as any index needs it, whatever has taken its usual name.
-pub fn by_hash_path(section: Str, list: ListFile) -> Text {
-  "dists/{section}/{lists.folder_prefix(list.name)}by-hash/SHA256/{list.digest}"
+pub fn by_hash_name(list: ListFile) -> Text {
+  "{lists.folder_prefix(list.name)}by-hash/SHA256/{list.digest}"
 }
+
+pub fn by_hash_path(section: Str, list: ListFile) -> Text { "dists/{section}/{by_hash_name(list)}" }
 
 pub fn Shelf.path_of(self, list: ListFile) -> Path {
   @layout.in_work(@section, "lists/{list.digest}")

@@ -1,0 +1,142 @@
+// Makes a complete index public. Its packages go in first, where nobody looks for them yet. Then
+// the section's whole folder is exchanged for a new one in a single step.
+import file_details
+import io
+import semaphore
+import tasks
+import ./arrivals
+import ./candidate { Candidate }
+import ./holds
+import ./layout { Layout }
+import ./lists { Listing }
+import ./mirror { Mirror, PublicLock }
+import ./shelf { Shelf }
+
+// Something changed after the index was found to be complete.
+pub data NoLongerComplete {}
+
+pub fn publish(mirror: Mirror, ready: Candidate) {
+  // An index is only exposed once its hold is saved, and a last look has found all of its files.
+  claim before expose(_, _, _) {
+    last holds.acquire returned true and last is_whole returned true
+  }
+
+  io.make_folders(mirror.layout.in_public("dists"))
+  needed = public_files(ready)
+  if not holds.acquire(mirror, ready.id(), needed) { fail NoLongerComplete {} }
+
+  discard_scratch(mirror.layout, ready.section)
+  io.make_folders(mirror.layout.in_work(ready.section, "scratch"))
+  for path, size in ready.packages {
+    place_package(mirror, ready.section, path, size) catch arrivals.Lack(_) {
+      fail NoLongerComplete {}
+    }
+  }
+
+  // This includes packages that another section or an earlier run placed, and hasn't synced.
+  folders = folders_above(ready.packages).map(folder => mirror.layout.in_public(folder))
+  io.sync_all(folders + [mirror.layout.public])
+
+  next = build_section(mirror.layout, ready)
+  if not is_whole(mirror.layout, ready) { fail NoLongerComplete {} }
+  expose(mirror.layout, ready.section, next)
+}
+
+// Returns the files that have to outlast the index, for visitors who have already read it.
+fn public_files(ready: Candidate) -> Listing {
+  var files = copy ready.packages
+  for _, list in ready.lists { files[shelf.by_hash_path(ready.section, list)] = list.size }
+  files
+}
+
+// This also removes the section's previous folder. That's left after an exchange, since a visitor
+// may be halfway through looking up a name in it.
+pub fn discard_scratch(layout: Layout, section: Str) {
+  io.remove_tree(layout.in_work(section, "scratch"), durable: false)
+}
+
+fn place_package(mirror: Mirror, section: Str, path: Str, size: Size) {
+  target = mirror.layout.in_public(path)
+  if not tasks.yield_now() { fail io.error(target, :canceled) }
+  if shelf.has_size(target, size) { return }
+
+  draft = mirror.layout.in_work(section, "scratch/package")
+  arrivals.find_settled(mirror.layout.in_incoming(path), size, mirror.settle_time).copy_to(draft)
+
+  // A public file of the right size is trusted, so its contents have to be durable before its name.
+  io.sync(draft)
+  semaphore.with_permit(PublicLock, () => {
+    if path.cut_last('/') is (folder, some(_)) {
+      io.make_folders(mirror.layout.in_public(folder), durable: false)
+    }
+
+    io.rename(draft, target, durable: false)
+  })
+}
+
+// Returns every folder on the way to any of the files.
+pub fn folders_above(files: Listing) -> List<Text> {
+  var folders = Set<Text>()
+  for path, _ in files {
+    var rest: Str = path
+    while rest.cut_last('/') is (folder, some(_)) and folders.add(folder) { rest = folder }
+  }
+
+  folders.keys()
+}
+
+fn in_next(layout: Layout, section: Str, name: Str) -> Path {
+  layout.in_work(section, "scratch/next/{name}")
+}
+
+// Puts the section's next folder together, out of hard links.
+fn build_section(layout: Layout, ready: Candidate) -> Path {
+  section = ready.section
+  next = layout.in_work(section, "scratch/next")
+  io.make_folders(next, durable: false)
+  io.save(in_next(layout, section, ready.arrival.name), ready.arrival.contents, durable: false)
+
+  store = Shelf.new(layout, section)
+  for _, list in ready.lists {
+    link_into_next(layout, section, store.path_of(list), list.name)
+    link_into_next(layout, section, store.path_of(list), shelf.by_hash_name(list))
+  }
+
+  // Earlier indexes' lists stay until their grace period is over.
+  current = layout.in_public("dists/{section}")
+  if io.exists(current) {
+    for entry in io.walk(current, _ => true) {
+      if entry.stat.kind is :file and entry.name.split('/').has("by-hash") {
+        link_into_next(layout, section, entry.path, entry.name)
+      }
+    }
+  }
+
+  io.sync_tree(next)
+  next
+}
+
+fn link_into_next(layout: Layout, section: Str, file: Path, name: Str) {
+  target = in_next(layout, section, name)
+  if io.exists(target) { return }
+  if name.cut_last('/') is (folder, some(_)) {
+    io.make_folders(in_next(layout, section, folder), durable: false)
+  }
+
+  file_details.make_hard_link(file, target)
+}
+
+fn is_whole(layout: Layout, ready: Candidate) -> Bool {
+  for path, size in ready.packages {
+    if not tasks.yield_now() { fail io.error(layout.public, :canceled) }
+    if not shelf.has_size(layout.in_public(path), size) { return false }
+  }
+
+  ready.lists.all((name, list) => shelf.has_size(in_next(layout, ready.section, name), list.size))
+}
+
+fn expose(layout: Layout, section: Str, next: Path) {
+  current = layout.in_public("dists/{section}")
+  if not io.exists(current) { return io.rename_new(next, current) }
+  if not io.swap(next, current) { fail io.error(current, :unsupported) }
+}

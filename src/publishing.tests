@@ -1,0 +1,62 @@
+import server/scenarios { main_host, read_file, remove_file }
+import ./candidate { Arrival }
+import ./ledger { Ledger }
+import ./mirror { Holds }
+import ./upstream { digest, index_of, packages_list, send, send_packages }
+
+with scenarios, Holds = Ledger.new(1h, Map()), PublicLock = semaphore.Semaphore.new(1)
+
+fn with_mirror(steps: fn(Mirror)) {
+  scenarios.run(() => 0, autostart: false, () => {
+    main_host().run_function(() => steps(Mirror.new("m", grace: 1h, settle_time: 0s)))
+  })
+}
+
+fn complete_candidate(mirror: Mirror, version: Int, packages: [Str]) -> Candidate {
+  list = packages_list(packages)
+  send("dists/stable/main/Packages", list)
+  send_packages(packages)
+  contents = index_of(version, [("main/Packages", list)]).into_bytes()
+  var found = Candidate.new("stable", Arrival { name: "Release", contents, at: Clock.now() })
+  found.refresh(mirror)
+  expect found.is_complete()
+  found
+}
+
+fn public_version() -> Text? { (try read_file("m/public/dists/stable/Release")).cut('\n').0 }
+
+test "a new index replaces the old one, whose list and packages stay for its visitors" {
+  with_mirror(mirror => {
+    publish(mirror, complete_candidate(mirror, 1, ["a/ant", "b/bee"]))
+    publish(mirror, complete_candidate(mirror, 2, ["b/bee", "c/cat"]))
+
+    (old_list, new_list) = (packages_list(["a/ant", "b/bee"]), packages_list(["b/bee", "c/cat"]))
+    expect public_version() == "Version: 2"
+    expect io.read_text("m/public/dists/stable/main/Packages") == new_list
+    for list in [old_list, new_list] {
+      expect io.read_text("m/public/dists/stable/main/by-hash/SHA256/{digest(list)}") == list
+    }
+
+    for name in ["a/ant", "b/bee", "c/cat"] { expect read_file("m/public/pool/{name}") == name }
+  })
+}
+
+test "an index isn't published if a package goes or changes at the last moment" {
+  with_mirror(mirror => {
+    publish(mirror, complete_candidate(mirror, 1, ["ant"]))
+    second = complete_candidate(mirror, 2, ["bee"])
+    if each(true, false) { remove_file("m/incoming/pool/bee") } else { send("pool/bee", "b") }
+    expect publish(mirror, second) fails NoLongerComplete {}
+    expect public_version() == "Version: 1"
+  })
+}
+
+test "writing over an incoming package doesn't change the public one" {
+  with_mirror(mirror => {
+    publish(mirror, complete_candidate(mirror, 1, ["ant"]))
+    io.open_to_write("m/incoming/pool/ant").resize(0)
+    expect read_file("m/public/pool/ant") == "ant"
+  })
+}
+
+expect folders_above(Map.of_pairs([("a/b/c", 1), ("a/d/e", 1), ("f", 1)])) == ["a/b", "a", "a/d"]
