@@ -1,0 +1,52 @@
+import server/scenarios { main_host, write_file }
+import ./upstream { index_of, send }
+
+with scenarios
+
+fn with_mirror(steps: fn(Mirror)) {
+  scenarios.run(() => 0, autostart: false, () => {
+    main_host().run_function(() => steps(Mirror.new("m", grace: 1h, settle_time: 0s)))
+  })
+}
+
+fn version(number: Int) -> Text { index_of(number, [("Packages", "")]) }
+
+fn incoming_name(mirror: Mirror) -> Text {
+  read_incoming(mirror, "stable", read_public(mirror.layout, "stable")).0.name
+}
+
+test "a signed section waits for its InRelease" {
+  with_mirror(mirror => {
+    send("dists/stable/Release", version(2))
+    expect incoming_name(mirror) == "Release"
+
+    sign = each("incoming/dists/stable/Release.gpg", "public/dists/stable/InRelease")
+    write_file("m/{sign}", version(1))
+    expect incoming_name(mirror) fails Refusal.lacking("InRelease", :absent)
+    send("dists/stable/InRelease", version(2))
+    expect incoming_name(mirror) == "InRelease"
+  })
+}
+
+test "an index is refused if it's older than the public one, from the future or unreadable" {
+  with_mirror(mirror => {
+    write_file("m/public/dists/stable/Release", version(2))
+    send("dists/stable/Release", version(1))
+    expect incoming_name(mirror) fails Refusal.older_than_public(_)
+    send("dists/stable/Release", version(1_000_000))
+    expect incoming_name(mirror) fails Refusal.dated_ahead(_)
+    send("dists/stable/Release", "")
+    expect incoming_name(mirror) fails Refusal.malformed("Release", "it's cut off")
+    io.open_to_write("m/incoming/dists/stable/Release").resize(max_index_bytes + 1)
+    expect incoming_name(mirror) fails Refusal.malformed("Release", "it's over 10 MB")
+  })
+}
+
+test "waiting indexes are kept for the next run" {
+  with_mirror(mirror => {
+    expect load_waiting(mirror.layout, "stable").is_empty()
+    arrival = Arrival { name: "Release", contents: version(1).into_bytes(), at: Clock.now() }
+    save_waiting(mirror.layout, "stable", [arrival])
+    expect load_waiting(mirror.layout, "stable") == [arrival]
+  })
+}
