@@ -17,6 +17,10 @@ pub fn packing_of(name: Str) -> Packing? {
 
 pub data CannotUnpack { reason: Text }
 
+pub CannotUnpack is Shown {
+  fn text(self) -> Text { @reason }
+}
+
 fn command(packing: Packing, file: Path) -> Command {
   match packing {
     :gzip => "gzip -d -c -- {exec.any_argument(file)}"

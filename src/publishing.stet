@@ -15,6 +15,10 @@ import ./shelf { Shelf }
 // Something changed after the index was found to be complete.
 pub data NoLongerComplete {}
 
+pub NoLongerComplete is Shown {
+  fn text(self) -> Text { "one of its files changed at the last moment" }
+}
+
 pub fn publish(mirror: Mirror, ready: Candidate) {
   // An index is only exposed once its hold is saved, and a last look has found all of its files.
   claim before expose(_, _, _) {

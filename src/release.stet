@@ -17,6 +17,10 @@ pub data Release { digest: Digest, date: Moment, lists: List<ListFile> }
 // Why an index or one of its lists can't be used.
 pub data Malformed { reason: Text }
 
+pub Malformed is Shown {
+  fn text(self) -> Text { @reason }
+}
+
 // Whether a name from an index stays below the folder that it's relative to.
 pub fn is_safe_name(name: Str) -> Bool {
   not name.has_controls() and name.split('/').all(part => part is not "" | "." | "..")

@@ -2,7 +2,7 @@
 import codec
 import sha256
 import time
-import server/scenarios { write_file }
+import server/scenarios { read_file, write_file }
 
 pub fn digest(contents: Str) -> Text { codec.hex(sha256.sha256(contents)) }
 
@@ -23,4 +23,16 @@ pub fn send(path: Str, contents: Str) { write_file("m/incoming/{path}", contents
 
 pub fn send_packages(names: [Str]) {
   for name in names { send("pool/{name}", name) }
+}
+
+// Sends an index and its one list, without the packages.
+pub fn send_index(section: Str, version: Int, packages: [Str]) {
+  list = packages_list(packages)
+  send("dists/{section}/Packages", list)
+  send("dists/{section}/Release", index_of(version, [("Packages", list)]))
+}
+
+pub fn public_version(section: Str) -> Int? {
+  index = try read_file("m/public/dists/{section}/Release")
+  index.cut('\n').0.trim_prefix("Version: ").to_int()
 }

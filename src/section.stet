@@ -1,0 +1,145 @@
+// Takes one section's indexes from their arrival to their publication.
+import ./candidate { Candidate }
+import ./holds
+import ./indexes { Public, Refusal }
+import ./ledger { IndexId }
+import ./mirror { Holds, Mirror }
+import ./publishing
+import ./release { Malformed }
+import ./shelf { Shelf }
+
+// An index isn't dropped as soon as a newer one arrives, or a mirror whose packages always lag
+// would never publish anything. It has this long to finish first.
+const patience = 24h
+
+pub type Section {
+  pub readonly name: Text,
+  pub readonly public: Public? = none,
+  // Oldest first. No two have the same date.
+  pub readonly waiting: List<Candidate>,
+  pub readonly refusal: Refusal? = none,
+  // What went wrong on the last pass.
+  pub readonly troubles: List<Text> = [],
+}
+
+// public/ has an index that isn't in the ledger, so there's no telling which files it needs.
+pub data Unmanaged { section: Text }
+
+pub Unmanaged is Shown {
+  fn text(self) -> Text {
+    "the index in public/dists/{@section} wasn't published by this program"
+  }
+}
+
+pub fn Section.open(mirror: Mirror, name: Str) -> Section {
+  saved = indexes.load_waiting(mirror.layout, name)
+  Section { name, waiting: saved.map(arrival => Candidate.new(name, arrival)) }
+}
+
+// Does all that can be done for now. It's safe to stop this anywhere, and start again.
+pub fn Section.pass(edit self, mirror: Mirror) {
+  @troubles.clear()
+  @observe_public(mirror)
+  @admit(mirror) catch e {
+    @troubles.push("The incoming index couldn't be taken in: {e}")
+  }
+
+  @drop_overtaken(mirror)
+  @publish_newest_complete(mirror)
+  @observe_public(mirror)
+  @drop_overtaken(mirror)
+
+  var needed = Set<Text>()
+  for waiting in @waiting {
+    for _, list in waiting.lists { needed.add(list.digest) }
+  }
+
+  Shelf.new(mirror.layout, @name).keep_only(needed)
+}
+
+// Which index is public is always read from the disk, so that neither a crash nor a failed
+// publication needs handling of its own.
+fn Section.observe_public(edit self, mirror: Mirror) {
+  @public = read_managed_public(mirror, @name)
+  id = @public.map(public => IndexId { section: @name, digest: public.release.digest })
+  holds.retire_all_but(mirror, @name, id)
+}
+
+pub fn read_managed_public(mirror: Mirror, section: Str) -> Public? {
+  found = indexes.read_public(mirror.layout, section) catch Malformed(_) {
+    fail Unmanaged { section }
+  }
+
+  public = try found
+  if not Holds.summaries(section).any(held => held.id.digest == public.release.digest) {
+    fail Unmanaged { section }
+  }
+
+  public
+}
+
+fn Section.admit(edit self, mirror: Mirror) {
+  @refusal = none
+  (arrival, parsed) = indexes.read_incoming(mirror, @name, @public) catch Refusal(refusal) {
+    @refusal = refusal
+    return
+  }
+
+  is_known = @waiting.any(waiting => waiting.release.digest == parsed.digest)
+  if is_known or @is_overtaken(parsed) { return }
+
+  // Of two indexes with one date, the later arrival is the correction.
+  var next = @waiting.filter(waiting => waiting.release.date != parsed.date)
+  next.push(Candidate.new(@name, arrival))
+  next.sort_by(waiting => waiting.release.date)
+  indexes.save_waiting(mirror.layout, @name, next.map(waiting => waiting.arrival))
+  @waiting = next
+  Log.line("{@name}: the index of {parsed.date} has arrived")
+}
+
+fn Section.is_overtaken(self, index: release.Release) -> Bool {
+  if @public is some(public) {
+    if index.digest == public.release.digest or index.date < public.release.date { return true }
+  }
+
+  now = Clock.now()
+  @waiting.any(other => other.release.date > index.date and now - other.arrival.at >= patience)
+}
+
+fn Section.drop_overtaken(edit self, mirror: Mirror) {
+  dropped = @waiting.filter_map(waiting => {
+    if @is_overtaken(waiting.release) { (waiting.release.date, waiting.id()) } else { none }
+  })
+
+  if dropped.is_empty() { return }
+  for (date, id) in dropped {
+    @waiting.retain(waiting => waiting.id() != id)
+    if id.digest != @public?.release.digest {
+      Log.line("{@name}: skipped the index of {date}, since a newer one has overtaken it")
+    }
+  }
+
+  indexes.save_waiting(mirror.layout, @name, @waiting.map(waiting => waiting.arrival))
+}
+
+fn Section.publish_newest_complete(edit self, mirror: Mirror) {
+  for position in reverse 0..@waiting.size {
+    date = @waiting[position].release.date
+    is_published = publish_if_complete(mirror, edit @waiting[position]) catch e {
+      @troubles.push("The index of {date} couldn't be published: {e}")
+
+      // It may be public even so, and then no older one may follow it.
+      if @waiting[position].is_complete() { return }
+      continue
+    }
+
+    if is_published { return Log.line("{@name}: published the index of {date}") }
+  }
+}
+
+fn publish_if_complete(mirror: Mirror, edit waiting: Candidate) -> Bool {
+  waiting.refresh(mirror)
+  if not waiting.is_complete() { return false }
+  publishing.publish(mirror, waiting)
+  true
+}

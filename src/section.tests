@@ -1,0 +1,85 @@
+import io
+import semaphore
+import server/scenarios { main_host, move_clock, read_file, write_file }
+import ./ledger { Ledger }
+import ./mirror { PublicLock }
+import ./upstream { index_of, public_version, send_index, send_packages }
+
+with scenarios, Holds = Ledger.new(1h, Map()), PublicLock = semaphore.Semaphore.new(1)
+
+type Trial { mirror: Mirror, section: Section }
+
+fn with_section(steps: fn(edit Trial)) {
+  scenarios.run(() => 0, autostart: false, () => main_host().run_function(() => {
+    mirror = Mirror.new("m", grace: 1h, settle_time: 0s)
+    var trial = Trial { mirror, section: Section.open(mirror, "stable") }
+    steps(edit trial)
+  }))
+}
+
+// These return the version that's public afterward.
+fn Trial.pass(edit self) -> Int? {
+  @section.pass(@mirror)
+  expect @section.troubles.is_empty()
+  public_version("stable")
+}
+
+fn Trial.index(edit self, version: Int, packages: [Str]) -> Int? {
+  send_index("stable", version, packages)
+  @pass()
+}
+
+fn Trial.packages(edit self, names: [Str]) -> Int? {
+  send_packages(names)
+  @pass()
+}
+
+test "a newer index that's complete first overtakes an older one" {
+  with_section(trial => {
+    expect trial.index(1, ["ant"]) is none and trial.index(2, ["bee"]) is none
+    expect trial.packages(["bee"]) == 2 and trial.section.waiting.is_empty()
+    expect trial.packages(["ant"]) == 2 and read_file("m/public/pool/ant") is none
+    expect io.list_names("m/work/stable/lists").is_empty()
+  })
+}
+
+test "an older index that's complete first is published, even after a restart" {
+  with_section(trial => {
+    expect trial.index(1, ["ant"]) is none and trial.index(2, ["bee"]) is none
+    if each(false, true) { trial.section = Section.open(trial.mirror, "stable") }
+    expect trial.packages(["ant"]) == 1 and trial.packages(["bee"]) == 2
+  })
+}
+
+test "indexes go by their dates, whichever arrives first" {
+  with_section(trial => {
+    expect trial.index(3, ["cat"]) is none and trial.index(2, ["bee"]) is none
+    expect trial.packages(["bee", "cat"]) == 3
+    expect trial.index(1, []) == 3 and trial.section.refusal is some(:older_than_public(_))
+  })
+}
+
+test "of two indexes with one date, the later arrival wins" {
+  with_section(trial => {
+    expect trial.index(1, []) == 1 and trial.index(1, ["ant"]) == 1 and trial.index(1, ["bee"]) == 1
+    expect trial.packages(["bee"]) == 1 and trial.packages(["ant"]) == 1
+    expect io.read_text("m/public/dists/stable/Packages").contains("pool/bee")
+  })
+}
+
+test "an unfinished index is dropped a day after a newer one arrives" {
+  with_section(trial => {
+    expect trial.index(1, ["ant"]) is none and trial.index(2, ["bee"]) is none
+    move_clock(23h)
+    expect trial.pass() is none and trial.section.waiting.size == 2
+    move_clock(1h)
+    expect trial.packages(["ant"]) is none and trial.packages(["bee"]) == 2
+  })
+}
+
+test "a public index that came from somewhere else is left alone" {
+  with_section(trial => {
+    write_file("m/public/dists/stable/Release", each("nonsense", index_of(1, [("Packages", "")])))
+    expect trial.index(2, []) fails Unmanaged { section: "stable" }
+  })
+}
