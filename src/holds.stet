@@ -15,6 +15,10 @@ import ./release { Digest }
 // Without this hold, there's no telling which files may be removed.
 pub data Damaged { path: Text }
 
+pub Damaged is Shown {
+  fn text(self) -> LogLine { "{@path} is damaged" }
+}
+
 fn path_of(layout: Layout, id: IndexId) -> Path { layout.in_work(id.section, "holds/{id.digest}") }
 
 pub fn load_all(layout: Layout) -> Map<IndexId, Hold> {

@@ -25,6 +25,10 @@ fn below(folder: Path, name: Str) -> Path {
   folder.inside(name) else panic("names are checked as they're read")
 }
 
+pub fn Layout.has_incoming_section(self, section: Str) -> Bool { @incoming_sections().has(section) }
+
+pub fn Layout.incoming_sections(self) -> List<Text> { sections_in(@in_incoming("dists")) }
+pub fn Layout.public_sections(self) -> List<Text> { sections_in(@in_public("dists")) }
 pub fn Layout.working_sections(self) -> List<Text> { sections_in(@work) }
 
 // A section may be a link to another, as Debian's dists/stable is. Copying tools hide their

@@ -32,12 +32,10 @@ fn command(packing: Packing, file: Path) -> Command {
 
 // Passes a file's contents on in pieces, and lets other sections work in between.
 pub fn read_pieces<E>(file: Path, packing: Packing?, add: fn([u8]) fails E) {
-  packed = packing else {
-    return io.open(file).read_with(piece => {
-      if not tasks.yield_now() { fail io.error(file, :canceled) }
-      add(piece)
-    })
-  }
+  packed = packing else return io.open(file).read_with(piece => {
+    if not tasks.yield_now() { fail io.error(file, :canceled) }
+    add(piece)
+  })
 
   run = exec.run_streaming(command(packed, file), on_output: add) catch exec.RunError(e) {
     fail CannotUnpack { reason: "{packed.name} couldn't be run: {e}" }

@@ -57,6 +57,14 @@ pub fn Section.pass(edit self, mirror: Mirror) {
   Shelf.new(mirror.layout, @name).keep_only(needed)
 }
 
+// Whether time alone may be enough for a file to count as arrived.
+pub fn Section.is_settling(self) -> Bool {
+  @refusal is some(:lacking(_, :settling | :being_written)) or @waiting.any(waiting => {
+    waiting.lacking_lists.any((_, lack) => lack is :settling | :being_written)
+      or waiting.lacking_packages.any((_, lack) => lack is :settling | :being_written)
+  })
+}
+
 // Which index is public is always read from the disk, so that neither a crash nor a failed
 // publication needs handling of its own.
 fn Section.observe_public(edit self, mirror: Mirror) {
