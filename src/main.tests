@@ -1,6 +1,9 @@
 // These tests run the real main on a simulated machine.
 import exec { Script }
-import server/scenarios { becomes_true, consistently, run_command, start_command, wait, write_file }
+import server/scenarios {
+  becomes_true, consistently, main_host, read_file, remove_file, run_command, start_command, wait,
+  write_file,
+}
 import ./upstream {
   digest, index_of, packages_list, public_version, send, send_index, send_packages,
 }
@@ -60,6 +63,88 @@ test "a section that's stalled in any way doesn't delay another" {
     expect is_soon_public("healthy", 1)
     expect Exec.calls.size == 1
     expect public_version(each("lacking", "garbled", "hung", "greedy")) is none
+  })
+}
+
+fn deliver(section: Str, version: Int, packages: [Str]) {
+  send_index(section, version, packages)
+  send_packages(packages)
+  expect is_soon_public(section, version)
+}
+
+fn exists(path: Str) -> Bool {
+  top: Path = "m"
+  main_host().run_function(() => io.exists(top.inside(path) else panic("it's a plain path")))
+}
+
+fn withdraw(section: Str) {
+  main_host().run_function(() => io.rename("m/public/dists/{section}", "withdrawn"))
+}
+
+test "a package and a list that are no longer listed stay for the grace period, and then go" {
+  with_watcher(() => {
+    deliver("stable", 1, ["a/ant", "bee"])
+    wait(2h)
+    deliver("stable", 2, ["bee"])
+    remove_file("m/incoming/pool/a/ant")
+    old_list = "public/dists/stable/by-hash/SHA256/{digest(packages_list(["a/ant", "bee"]))}"
+
+    wait(30m, jumps: 5)
+    if each(false, true) {
+      main_host().power_loss()
+      start_watcher()
+    }
+
+    wait(29m + 55s, jumps: 5)
+    expect exists("public/pool/a/ant") and exists(old_list)
+    wait(1m)
+    expect not exists("public/pool/a") and not exists(old_list) and exists("public/pool/bee")
+  })
+}
+
+test "a package stays while another section lists it, or if it's listed again in time" {
+  with_watcher(() => {
+    deliver("stable", 1, ["ant"])
+    deliver("testing", 1, ["ant", "bee", "cat"])
+    deliver("testing", 2, [])
+    wait(30m, jumps: 5)
+    deliver("testing", 3, ["bee"])
+    wait(2h)
+    expect exists("public/pool/ant") and exists("public/pool/bee") and not exists("public/pool/cat")
+  })
+}
+
+test "a section stays public when it leaves incoming/, until it's withdrawn" {
+  with_watcher(() => {
+    deliver("stable", 1, ["ant"])
+    main_host().run_function(() => io.remove_tree("m/incoming/dists"))
+    wait(2h)
+    expect public_version("stable") == 1
+
+    withdraw("stable")
+    wait(59m)
+    expect exists("public/pool/ant")
+    wait(5m)
+    expect not exists("public/pool/ant") and not exists("work/stable")
+    deliver("stable", 2, ["bee"])
+  })
+}
+
+test "a package only changes its size after the old one's grace period" {
+  with_watcher(() => {
+    deliver("stable", 1, ["ant"])
+    rebuilt = "Filename: pool/ant\nSize: 7\n"
+    send("dists/stable/Packages", rebuilt)
+    send("dists/stable/Release", index_of(2, [("Packages", rebuilt)]))
+    send("pool/ant", "rebuilt")
+    wait(2h)
+    expect public_version("stable") == 1
+
+    withdraw("stable")
+    wait(59m)
+    expect public_version("stable") is none and read_file("m/public/pool/ant") == "ant"
+    wait(5m)
+    expect public_version("stable") == 2 and read_file("m/public/pool/ant") == "rebuilt"
   })
 }
 

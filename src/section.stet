@@ -7,6 +7,7 @@ import ./mirror { Holds, Mirror }
 import ./publishing
 import ./release { Malformed }
 import ./shelf { Shelf }
+import ./sweeping
 
 // An index isn't dropped as soon as a newer one arrives, or a mirror whose packages always lag
 // would never publish anything. It has this long to finish first.
@@ -40,6 +41,10 @@ pub fn Section.open(mirror: Mirror, name: Str) -> Section {
 pub fn Section.pass(edit self, mirror: Mirror) {
   @troubles.clear()
   @observe_public(mirror)
+
+  // This comes first, since the rest may need the space.
+  sweeping.sweep(mirror, @name) catch e { @troubles.push("Old files couldn't be removed: {e}") }
+
   @admit(mirror) catch e {
     @troubles.push("The incoming index couldn't be taken in: {e}")
   }

@@ -1,0 +1,46 @@
+// Removes the files of indexes whose grace period is over.
+import io
+import semaphore
+import tasks
+import ./holds
+import ./layout { Layout }
+import ./mirror { Holds, Mirror, PublicLock }
+import ./publishing
+
+pub fn sweep(mirror: Mirror, section: Str) {
+  for held in Holds.summaries(section) {
+    expires = held.expires else continue
+    if mirror.steady_now() < expires { continue }
+
+    for path, _ in Holds.files_of(held.id) {
+      if not tasks.yield_now() { fail io.error(mirror.layout.public, :canceled) }
+      semaphore.with_permit(PublicLock, () => remove_if_unneeded(mirror, path))
+    }
+
+    publishing.discard_scratch(mirror.layout, section)
+
+    // This comes last, so that a sweep that's interrupted is done again.
+    holds.forget(mirror, held.id)
+  }
+}
+
+fn remove_if_unneeded(mirror: Mirror, path: Text) {
+  // A file is only removed if the ledger has just said that no index of any section needs it.
+  claim before remove_public(_, removed) {
+    last Holds.may_remove(asked, _) returned true and asked == removed
+  }
+
+  if Holds.may_remove(path, mirror.steady_now()) { remove_public(mirror.layout, path) }
+}
+
+// Also removes the folders that this leaves empty, apart from those at the top.
+fn remove_public(layout: Layout, path: Text) {
+  file = layout.in_public(path)
+  if io.stat_no_follow(file)?.kind == :file { io.remove(file) }
+
+  var rest: Str = path
+  while rest.cut_last('/') is (folder, some(_)) and folder.has('/') {
+    _ = io.remove_folder_if_empty(layout.in_public(folder), durable: false)
+    rest = folder
+  }
+}
