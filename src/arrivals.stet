@@ -17,6 +17,8 @@ pub type Lack =
   | disputed(rival: IndexId)
   | unreadable(reason: Text)
 
+pub fn Lack.passes_with_time(self) -> Bool { self is :being_written | :settling }
+
 // A file that was found to be complete, as it was then.
 pub type Settled { path: Path, metadata: Metadata }
 

@@ -45,6 +45,10 @@ pub fn Candidate.is_complete(self) -> Bool {
   @flaw is none and @lacking_lists.is_empty() and @lacking_packages.is_empty()
 }
 
+pub fn Candidate.has_lack(self, matches: fn(Lack) -> Bool) -> Bool {
+  @lacking_lists.any((_, lack) => matches(lack)) or @lacking_packages.any((_, lack) => matches(lack))
+}
+
 // Looks for everything that it lacks.
 pub fn Candidate.refresh(edit self, mirror: Mirror) {
   if @flaw is not none { return }

@@ -64,10 +64,8 @@ pub fn Section.pass(edit self, mirror: Mirror) {
 
 // Whether time alone may be enough for a file to count as arrived.
 pub fn Section.is_settling(self) -> Bool {
-  @refusal is some(:lacking(_, :settling | :being_written)) or @waiting.any(waiting => {
-    waiting.lacking_lists.any((_, lack) => lack is :settling | :being_written)
-      or waiting.lacking_packages.any((_, lack) => lack is :settling | :being_written)
-  })
+  if @refusal is some(:lacking(_, lack)) and lack.passes_with_time() { return true }
+  @waiting.any(waiting => waiting.has_lack(lack => lack.passes_with_time()))
 }
 
 // Which index is public is always read from the disk, so that neither a crash nor a failed

@@ -1,0 +1,134 @@
+// Explains in words what a section is waiting for.
+import markup
+import time
+import ./arrivals { Lack }
+import ./candidate { Candidate }
+import ./indexes { Refusal }
+import ./ledger { Summary }
+import ./section { Section }
+
+// A first import lacks hundreds of thousands of files. They're all counted, by reason.
+const names_for_each_reason = 25
+
+pub table Standing | label: Str {
+  current          | "Up to date"
+  working          | "Working"
+  waiting          | "Waiting"
+  stuck            | "Needs attention"
+}
+
+pub data Report { standing: Standing, public_date: Moment? = none, details: List<Html> = [] }
+
+pub fn show_time(moment: Moment) -> Text {
+  "{time.format(moment).first_bytes(19).replace("T", " ")} UTC"
+}
+
+pub fn of_failure(trouble: Str) -> Report {
+  Report { standing: :stuck, details: [show_trouble(trouble)] }
+}
+
+pub fn of_section(section: Section, holds: [Summary]) -> Report {
+  var details = section.troubles.map(trouble => show_trouble(trouble))
+  if section.refusal is some(refusal) { details.push("<p>{explain_refusal(refusal)}</p>") }
+  for _, waiting in reverse section.waiting { details.push(show_candidate(waiting)) }
+  for held in holds {
+    if held.expires is some(expires) and held.file_count > 0 {
+      details.push("""
+        <p class="quiet">Keeping {held.file_count.with_noun("file", "files")} of a retired index until {show_time(expires)}.</p>
+        """)
+    }
+  }
+
+  Report { standing: standing_of(section), public_date: section.public?.release.date, details }
+}
+
+// A section is stuck if more copying is unlikely to help.
+fn standing_of(section: Section) -> Standing {
+  if not section.troubles.is_empty() or section.refusal is some(:malformed(_, _)) { return :stuck }
+  newest = section.waiting.last() else {
+    return if section.refusal is none and section.public is not none { :current } else { :waiting }
+  }
+
+  if newest.flaw is not none or newest.has_lack(needs_attention) { :stuck } else { :waiting }
+}
+
+fn needs_attention(lack: Lack) -> Bool { lack is :not_a_file | :disputed(_) | :unreadable(_) }
+
+fn show_trouble(trouble: Str) -> Html { "<p class='stuck'>{trouble}. It will be tried again.</p>" }
+
+fn explain_refusal(refusal: Refusal) -> Text {
+  match refusal {
+    :lacking(name, lack) => "The incoming {name} file is {explain_lack(lack)}."
+    :malformed(name, reason) => "The incoming {name} file can't be used: {reason}."
+    :older_than_public(date) =>
+      "The incoming index, of {show_time(date)}, is older than the public one, so it's skipped."
+    :dated_ahead(date) =>
+      "The incoming index is dated {show_time(date)}, so it waits until then. Is the clock right?"
+  }
+}
+
+fn explain_lack(lack: Lack) -> Text {
+  match lack {
+    :absent => "not here yet"
+    :not_a_file => "here as a folder or a special file"
+    :wrong_size(_) => "not at the stated size"
+    :being_written => "still being written"
+    :settling => "just in, and settling"
+    :wrong_contents => "here in another version than the index names"
+    :still_packed => "to be unpacked from a compressed form that isn't here yet"
+    :disputed(rival) =>
+      "needed at another size by a public or recently retired index of {rival.section}"
+    :unreadable(reason) => "unreadable ({reason})"
+  }
+}
+
+// The files that are lacking for one reason.
+type Group { count: Int = 0, examples: List<Html> = [] }
+
+fn Group.add(edit self, path: Str, size: Size, lack: Lack) {
+  @count += 1
+  if @examples.size == names_for_each_reason { return }
+  found = if lack is :wrong_size(bytes) { "{bytes.with_commas()} of " } else { "" }
+  @examples.push(
+    "<li><code>{path}</code> <span class='quiet'>{found}{size.with_commas()} bytes</span></li>"
+  )
+}
+
+fn show_candidate(waiting: Candidate) -> Html {
+  heading: Html = """
+    <h3>Index of {show_time(waiting.release.date)} <span class="quiet">arrived {show_time(waiting.arrival.at)}</span></h3>
+    """
+  if waiting.flaw is some(flaw) {
+    return "{heading}<p class='stuck'>It can't be published: {flaw}. A newer index has to mend that.</p>"
+  }
+
+  var groups = Map<Text, Group>()
+  for name, lack in waiting.lacking_lists {
+    edit group = groups.get_or_insert(explain_lack(lack), Group {})
+    group.add("dists/{waiting.section}/{name}", waiting.lists[name].size, lack)
+  }
+
+  for path, lack in waiting.lacking_packages {
+    groups.get_or_insert(explain_lack(lack), Group {}).add(path, waiting.packages[path], lack)
+  }
+
+  lacking = waiting.lacking_lists.size + waiting.lacking_packages.size
+  total = waiting.lists.size + waiting.packages.size
+  caveat = if waiting.lacking_lists.is_empty() { "" } else { " The missing lists may name more." }
+  """
+    {heading}
+    <p><progress value="{total - lacking}" max="{total}"></progress> It lacks {lacking.with_commas()} of its {total.with_noun("file", "files")}.{caveat}</p>
+    {groups.map((reason, group) => show_group(reason, group))}
+    """
+}
+
+fn show_group(reason: Str, group: Group) -> Html {
+  unnamed = group.count - group.examples.size
+  more: Html = if unnamed > 0 {
+    "<li class='quiet'>and {unnamed.with_commas()} more</li>"
+  } else {
+    ""
+  }
+
+  "<h4>{group.count.with_noun("file is", "files are")} {reason}</h4><ul>{group.examples}{more}</ul>\n"
+}

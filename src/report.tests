@@ -1,0 +1,73 @@
+import semaphore
+import server/scenarios { main_host }
+import ./ledger { Ledger }
+import ./mirror { Holds, Mirror, PublicLock }
+import ./upstream { index_of, send, send_index, send_packages }
+
+with scenarios, Holds = Ledger.new(1h, Map()), PublicLock = semaphore.Semaphore.new(1)
+
+fn on_machine(steps: fn()) {
+  scenarios.run(() => 0, autostart: false, () => main_host().run_function(steps))
+}
+
+// Makes a pass over the section, and expects its report to say all of these.
+fn expect_report(standing: Standing, phrases: [Str]) {
+  mirror = Mirror.new("m", grace: 1h, settle_time: 0s)
+  var stable = Section.open(mirror, "stable")
+  stable.pass(mirror)
+  report = of_section(stable, Holds.summaries("stable"))
+  expect report.standing == standing
+  for phrase in phrases { expect Html.join(report.details).text().contains(phrase) }
+}
+
+test "each lacking file is counted under its reason, and the first few are named" {
+  on_machine(() => {
+    many = List.filled_by(30, number => "absent-{number}")
+    send_index("stable", 1, many.map(name => name[..]) + ["<short>", "here"])
+    send("pool/<short>", "12")
+    send_packages(["here"])
+    expect_report(:waiting, [
+      "It lacks 31 of its 33 files.",
+      "30 files are not here yet",
+      "pool/absent-24",
+      "and 5 more",
+      "1 file is not at the stated size",
+      "pool/&lt;short&gt;",
+      "2 of 7 bytes",
+    ])
+  })
+}
+
+test "a report says why an index was refused, and what's being kept" {
+  on_machine(() => {
+    expect_report(:waiting, ["InRelease file is not here yet"])
+    send("dists/stable/Release", "nonsense\n")
+    expect_report(:stuck, ["it has no valid Date field"])
+    send_index("stable", 2, [])
+    expect_report(:current, [])
+    send_index("stable", 1, [])
+    expect_report(:waiting, ["is older than the public one"])
+    send_index("stable", 1_000_000, [])
+    expect_report(:waiting, ["is dated 2141-"])
+    send_index("stable", 3, ["ant"])
+    send_packages(["ant"])
+    expect_report(:current, ["Keeping 1 file of a retired index until 2027-03-01 10:00:"])
+  })
+}
+
+test "a report says what more copying won't mend" {
+  on_machine(() => {
+    send_index("stable", 1, ["ant"])
+    send_packages(["ant"])
+    expect_report(:current, [])
+    (list, phrase) = each(
+      ("Filename: pool/ant\nSize: 4\n", "needed at another size by a public or recently retired"),
+      ("Filename: pool\nSize: 4\n", "here as a folder"),
+      ("Filename: ../../etc/passwd\nSize: 4\n", "allowed as a package"),
+    )
+
+    send("dists/stable/Packages", list)
+    send("dists/stable/Release", index_of(2, [("Packages", list)]))
+    expect_report(:stuck, [phrase])
+  })
+}
