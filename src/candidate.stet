@@ -46,7 +46,8 @@ pub fn Candidate.is_complete(self) -> Bool {
 }
 
 pub fn Candidate.has_lack(self, matches: fn(Lack) -> Bool) -> Bool {
-  @lacking_lists.any((_, lack) => matches(lack)) or @lacking_packages.any((_, lack) => matches(lack))
+  @lacking_lists.any((_, lack) => matches(lack))
+    or @lacking_packages.any((_, lack) => matches(lack))
 }
 
 // Looks for everything that it lacks.

@@ -148,6 +148,61 @@ test "a package only changes its size after the old one's grace period" {
   })
 }
 
+fn status_soon_says(phrase: Str) -> Bool {
+  becomes_true(40s, () => read_file("m/public/status.html")?.contains(phrase) == true)
+}
+
+test "the status page follows a section from its arrival to its publication" {
+  with_watcher(() => {
+    expect status_soon_says("No section has arrived")
+    send_index("stable", 1, ["ant"])
+    expect status_soon_says("pool/ant") and status_soon_says(">Waiting</td><td>none<")
+    send_packages(["ant"])
+    expect status_soon_says(">Up to date</td><td>2027-01-15 09:00:00 UTC<")
+    expect read_file("m/public/status.html")?.contains("pool/ant") == false
+
+    wait(10m)
+    expect status_soon_says("As of 2027-03-01 09:10")
+  })
+}
+
+test "the status page explains slow work, and work that failed" {
+  with_watcher(() => {
+    Exec.register("xz", Script { code: 1, steps: [:sleep(10s), :stderr("out of memory")] })
+    send("dists/stable/Packages.xz", "packed")
+    send("dists/stable/Release", index_of(1, [("Packages.xz", "packed")]))
+    expect status_soon_says("Checking the index of 2027-01-15 09:00:00 UTC")
+    expect status_soon_says("xz failed: out of memory") and status_soon_says("Needs attention")
+
+    Exec.register("xz", Script {})
+    expect status_soon_says("Up to date")
+  })
+}
+
+test "the status page says that the disk is full, and the work goes on once it isn't" {
+  with_watcher(() => {
+    deliver("stable", 1, ["ant"])
+    expect status_soon_says("Up to date")
+    send_index("stable", 2, ["bee"])
+    send_packages(["bee"])
+    main_host().edit_disk(disk => disk.free_bytes = 0)
+    expect status_soon_says("the disk is full") and public_version("stable") == 1
+
+    main_host().edit_disk(disk => disk.free_bytes = 1_000_000)
+    expect status_soon_says("Up to date") and public_version("stable") == 2
+  })
+}
+
+test "if Linux has no watches left, it says so and still finds what arrives" {
+  with_watcher(() => {
+    main_host().edit_disk(disk => disk.max_watches = 1)
+    send_index("stable", 1, ["ant"])
+    expect status_soon_says("the watch failed") and status_soon_says("pool/ant")
+    send_packages(["ant"])
+    expect status_soon_says("Up to date")
+  })
+}
+
 test "a second copy refuses to start" {
   with_watcher(() => {
     second = run_command("m")

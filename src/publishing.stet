@@ -5,6 +5,7 @@ import io
 import semaphore
 import tasks
 import ./arrivals
+import ./board
 import ./candidate { Candidate }
 import ./holds
 import ./layout { Layout }
@@ -31,15 +32,7 @@ pub fn publish(mirror: Mirror, ready: Candidate) {
 
   discard_scratch(mirror.layout, ready.section)
   io.make_folders(mirror.layout.in_work(ready.section, "scratch"))
-  for path, size in ready.packages {
-    place_package(mirror, ready.section, path, size) catch arrivals.Lack(_) {
-      fail NoLongerComplete {}
-    }
-  }
-
-  // This includes packages that another section or an earlier run placed, and hasn't synced.
-  folders = folders_above(ready.packages).map(folder => mirror.layout.in_public(folder))
-  io.sync_all(folders + [mirror.layout.public])
+  place_packages(mirror, ready) catch arrivals.Lack(_) { fail NoLongerComplete {} }
 
   next = build_section(mirror.layout, ready)
   if not is_whole(mirror.layout, ready) { fail NoLongerComplete {} }
@@ -57,6 +50,24 @@ fn public_files(ready: Candidate) -> Listing {
 // may be halfway through looking up a name in it.
 pub fn discard_scratch(layout: Layout, section: Str) {
   io.remove_tree(layout.in_work(section, "scratch"), durable: false)
+}
+
+fn place_packages(mirror: Mirror, ready: Candidate) {
+  total = ready.packages.size.with_commas()
+  var placed = 0
+  for path, size in ready.packages {
+    board.announce(
+      ready.section,
+      "Publishing: {placed.with_commas()} of {total} packages are in place",
+    )
+    place_package(mirror, ready.section, path, size)
+    placed += 1
+  }
+
+  // This includes packages that another section or an earlier run placed, and hasn't synced.
+  board.announce(ready.section, "Publishing: waiting for the disk, and checking every file again")
+  folders = folders_above(ready.packages).map(folder => mirror.layout.in_public(folder))
+  io.sync_all(folders + [mirror.layout.public])
 }
 
 fn place_package(mirror: Mirror, section: Str, path: Str, size: Size) {

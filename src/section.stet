@@ -1,4 +1,5 @@
 // Takes one section's indexes from their arrival to their publication.
+import ./board
 import ./candidate { Candidate }
 import ./holds
 import ./indexes { Public, Refusal }
@@ -6,6 +7,7 @@ import ./ledger { IndexId }
 import ./mirror { Holds, Mirror }
 import ./publishing
 import ./release { Malformed }
+import ./report { show_time }
 import ./shelf { Shelf }
 import ./sweeping
 
@@ -40,6 +42,10 @@ pub fn Section.open(mirror: Mirror, name: Str) -> Section {
 // Does all that can be done for now. It's safe to stop this anywhere, and start again.
 pub fn Section.pass(edit self, mirror: Mirror) {
   @troubles.clear()
+  @advance(mirror) catch e { @troubles.push("The section couldn't be updated: {e}") }
+}
+
+fn Section.advance(edit self, mirror: Mirror) {
   @observe_public(mirror)
 
   // This comes first, since the rest may need the space.
@@ -137,7 +143,7 @@ fn Section.publish_newest_complete(edit self, mirror: Mirror) {
   for position in reverse 0..@waiting.size {
     date = @waiting[position].release.date
     is_published = publish_if_complete(mirror, edit @waiting[position]) catch e {
-      @troubles.push("The index of {date} couldn't be published: {e}")
+      @troubles.push("The index of {show_time(date)} couldn't be published: {e}")
 
       // It may be public even so, and then no older one may follow it.
       if @waiting[position].is_complete() { return }
@@ -149,6 +155,7 @@ fn Section.publish_newest_complete(edit self, mirror: Mirror) {
 }
 
 fn publish_if_complete(mirror: Mirror, edit waiting: Candidate) -> Bool {
+  board.announce(waiting.section, "Checking the index of {show_time(waiting.release.date)}")
   waiting.refresh(mirror)
   if not waiting.is_complete() { return false }
   publishing.publish(mirror, waiting)

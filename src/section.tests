@@ -80,6 +80,10 @@ test "an unfinished index is dropped a day after a newer one arrives" {
 test "a public index that came from somewhere else is left alone" {
   with_section(trial => {
     write_file("m/public/dists/stable/Release", each("nonsense", index_of(1, [("Packages", "")])))
-    expect trial.index(2, []) fails Unmanaged { section: "stable" }
+    before = read_file("m/public/dists/stable/Release")
+    send_index("stable", 2, [])
+    trial.section.pass(trial.mirror)
+    expect trial.section.troubles is [trouble] and trouble.contains("wasn't published by this")
+    expect read_file("m/public/dists/stable/Release") == before
   })
 }

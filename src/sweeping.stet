@@ -2,6 +2,7 @@
 import io
 import semaphore
 import tasks
+import ./board
 import ./holds
 import ./layout { Layout }
 import ./mirror { Holds, Mirror, PublicLock }
@@ -12,6 +13,7 @@ pub fn sweep(mirror: Mirror, section: Str) {
     expires = held.expires else continue
     if mirror.steady_now() < expires { continue }
 
+    board.announce(section, "Removing the files of a retired index")
     for path, _ in Holds.files_of(held.id) {
       if not tasks.yield_now() { fail io.error(mirror.layout.public, :canceled) }
       semaphore.with_permit(PublicLock, () => remove_if_unneeded(mirror, path))

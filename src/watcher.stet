@@ -2,9 +2,13 @@
 // reason to look again, so nothing is lost if Linux misses one.
 import file_watch
 import io
+import system
 import tasks
+import ./board { Alert, Board }
 import ./mirror { Holds, Mirror }
+import ./report
 import ./section { Section }
+import ./status
 
 // How often to look when nothing has been reported, and to try again after a failure.
 const poll_interval = 30s
@@ -31,6 +35,7 @@ pub fn run(mirror: Mirror) {
   with Roster = RosterState {} {
     _ = tasks.all(
       () => watch_incoming(mirror),
+      () => status.keep_up_to_date(mirror.layout),
       () => tasks.workers(
         max_tasks: tasks.unlimited,
         () => next_section(mirror),
@@ -43,7 +48,10 @@ pub fn run(mirror: Mirror) {
 fn watch_incoming(mirror: Mirror) {
   loop {
     relay_changes(mirror.layout.incoming) catch e {
-      Log.line("can't watch incoming/, so looking every {poll_interval} instead: {e}")
+      alert(
+        :watching,
+        "New files are only noticed every {poll_interval}, since the watch failed: {e}",
+      )
     }
 
     if tasks.sleep(poll_interval) is not :woke { return }
@@ -52,8 +60,15 @@ fn watch_incoming(mirror: Mirror) {
 
 fn relay_changes(folder: Path) {
   var watch = file_watch.watch_tree(folder, [])
+  alert(:watching, none)
   Roster.note_change()  // Something may have arrived before the watch began.
   while watch.next() is not none { Roster.note_change() }
+}
+
+fn alert(kind: Alert, problem: Text?) {
+  if Board.set_alert(kind, problem) and problem is some(text) {
+    Log.line(system.unquoted_line(text))
+  }
 }
 
 // Returns when incoming/ has changed since `seen`, or after `timeout`.
@@ -66,12 +81,7 @@ fn wait_for_change(seen: Int, timeout: Duration) {
 fn next_section(mirror: Mirror) -> tasks.Next<Text> {
   while not tasks.is_canceled() {
     seen = Roster.change_count()
-    names = (mirror.layout.working_sections() + mirror.layout.incoming_sections()) catch e {
-      Log.line("can't list the sections: {e}")
-      []
-    }
-
-    for name in names {
+    for name in list_sections(mirror) {
       if Roster.enlist(name) { return :ok(name) }
     }
 
@@ -81,15 +91,27 @@ fn next_section(mirror: Mirror) -> tasks.Next<Text> {
   :done
 }
 
+fn list_sections(mirror: Mirror) -> List<Text> {
+  names = (mirror.layout.working_sections() + mirror.layout.incoming_sections()) catch e {
+    alert(:listing, "New sections can't be found: {e}")
+    return []
+  }
+
+  alert(:listing, none)
+  names
+}
+
 // Even a panic only holds up its own section.
 fn keep_following(mirror: Mirror, name: Str) {
   loop {
     tasks.isolated(() => follow(mirror, name)) catch e {
       Log.line("{name}: {e}")
+      Board.post(name, report.of_failure("The section's task stopped: {e}"))
       if tasks.sleep(poll_interval) is not :woke { return }
       continue
     }
 
+    Board.take_down(name)
     return Roster.discharge(name)
   }
 }
@@ -100,11 +122,13 @@ fn follow(mirror: Mirror, name: Str) {
   while not tasks.is_canceled() {
     seen = Roster.change_count()
     followed.pass(mirror)
-    if Holds.summaries(name).is_empty() and not mirror.layout.has_incoming_section(name) {
+    held = Holds.summaries(name)
+    if held.is_empty() and not mirror.layout.has_incoming_section(name) {
       return io.remove_tree(mirror.layout.work_of(name))
     }
 
-    for trouble in followed.troubles { Log.line("{name}: {trouble}") }
+    Board.post(name, report.of_section(followed, held))
+    for trouble in followed.troubles { Log.line("{name}: {system.unquoted_line(trouble)}") }
     if not followed.troubles.is_empty() {
       _ = tasks.sleep(poll_interval)
     } else if followed.is_settling() {
