@@ -38,7 +38,12 @@ fn remove_if_unneeded(mirror: Mirror, path: Text) {
 // Also removes the folders that this leaves empty, apart from those at the top.
 fn remove_public(layout: Layout, path: Text) {
   file = layout.in_public(path)
-  if io.stat_no_follow(file)?.kind == :file { io.remove(file) }
+
+  // A missing file is removed again, since a run may have been killed before that was durable. A
+  // later index may have made a folder of its name, or a file of its folder's.
+  if io.stat_no_follow(file)?.kind != :folder {
+    io.remove(file) catch io.Error { reason: :not_folder, .. } {}
+  }
 
   var rest: Str = path
   while rest.cut_last('/') is (folder, some(_)) and folder.has('/') {
