@@ -97,7 +97,7 @@ test "a package and a list that are no longer listed stay for the grace period, 
 
     wait(29m + 55s, jumps: 5)
     expect exists("public/pool/a/ant") and exists(old_list)
-    wait(1m)
+    wait(10s)
     expect not exists("public/pool/a") and not exists(old_list) and exists("public/pool/bee")
   })
 }

@@ -5,6 +5,7 @@ import io
 import system
 import tasks
 import ./board { Alert, Board }
+import ./ledger { Summary }
 import ./mirror { Holds, Mirror }
 import ./report
 import ./section { Section }
@@ -29,7 +30,12 @@ fn RosterState.note_change(edit self) {
 
 fn RosterState.change_count(self) -> Int { @changes }
 fn RosterState.enlist(edit self, name: Str) -> Bool { @running.add(name) }
-fn RosterState.discharge(edit self, name: Str) { @running.swap_remove(name) }
+
+// The section may have come back while its task was ending.
+fn RosterState.discharge(edit self, name: Str) {
+  @running.swap_remove(name)
+  @note_change()
+}
 
 pub fn run(mirror: Mirror) {
   with Roster = RosterState {} {
@@ -129,12 +135,24 @@ fn follow(mirror: Mirror, name: Str) {
 
     Board.post(name, report.of_section(followed, held))
     for trouble in followed.troubles { Log.line("{name}: {system.unquoted_line(trouble)}") }
-    if not followed.troubles.is_empty() {
-      _ = tasks.sleep(poll_interval)
-    } else if followed.is_settling() {
-      wait_for_change(seen, min(mirror.settle_time, poll_interval))
+    if followed.troubles.is_empty() {
+      wait_for_change(seen, time_to_next_look(mirror, followed, held))
     } else {
-      wait_for_change(seen, poll_interval)
+      _ = tasks.sleep(poll_interval)
     }
   }
+}
+
+fn time_to_next_look(mirror: Mirror, followed: Section, held: [Summary]) -> Duration {
+  var time = if followed.is_settling() {
+    min(mirror.settle_time, poll_interval)
+  } else {
+    poll_interval
+  }
+
+  for summary in held {
+    if summary.expires is some(expires) { time = min(time, expires - mirror.steady_now()) }
+  }
+
+  time
 }
