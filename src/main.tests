@@ -130,6 +130,14 @@ test "a section stays public when it leaves incoming/, until it's withdrawn" {
   })
 }
 
+test "if all of public/ is taken away, it's filled again" {
+  with_watcher(() => {
+    deliver("stable", 1, ["ant"])
+    main_host().run_function(() => io.rename("m/public", "gone"))
+    expect becomes_true(40s, () => public_version("stable") == 1) and exists("public/pool/ant")
+  })
+}
+
 test "a package only changes its size after the old one's grace period" {
   with_watcher(() => {
     deliver("stable", 1, ["ant"])
