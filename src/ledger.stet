@@ -3,6 +3,8 @@
 import bytes { Bytes }
 import ./lists { Listing }
 
+must only panic explicitly
+
 pub data IndexId { section: Text, digest: Text }
 
 // The files that are kept for one index. It's in use from just before it's published until it's
@@ -40,6 +42,11 @@ fn Hold.has_expired(self, grace: Duration, now: Moment) -> Bool {
 pub fn Ledger.may_remove(self, path: Text, now: Moment) -> Bool {
   claim result == not protects(self, path, now)
 
+  // Whatever the clock and the grace period are, an index that's in use never loses a file.
+  claim every _, hold in @holds {
+    if hold.retired_at is none and hold.files.has(path) { not result }
+  }
+
   @holds.all((_, hold) => hold.has_expired(@grace, now) or not hold.files.has(path))
 }
 
@@ -69,6 +76,13 @@ pub fn Ledger.hold(edit self, id: IndexId, files: Listing, now: Moment) -> Bool 
   // No file loses its protection.
   claim every path: Text, time: Moment {
     if protects(old self, path, time) { protects(self, path, time) }
+  }
+
+  // It never takes a name from an index that's in use.
+  claim every _, other in old @holds {
+    every path, size in files {
+      if result and other.retired_at is none and other.files.has(path) { other.files[path] == size }
+    }
   }
 
   if not @agrees_with(files, now) { return false }

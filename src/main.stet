@@ -8,8 +8,14 @@ import semaphore
 import ./holds
 import ./ledger { Ledger }
 import ./mirror { Holds, Mirror, PublicLock }
+import ./publishing
 import ./section
+import ./sweeping
 import ./watcher
+
+// No other code gets around the checks in these two functions.
+claim never uses publishing.expose except [publishing.publish]
+claim never uses sweeping.remove_public except [sweeping.remove_if_unneeded]
 
 // Publishes each section of an APT mirror once every file that it lists has arrived.
 data Options {
