@@ -42,6 +42,8 @@ pub fn load_all(layout: Layout) -> Map<IndexId, Hold> {
 
 // Returns false if another index needs one of the files to have another size.
 pub fn acquire(mirror: Mirror, id: IndexId, files: Listing) -> Bool {
+  claim if succeeds and result { Holds.hold returned true and io.save returned _ }
+
   // With the lock, no removal that was allowed before this can take effect after it.
   is_held = semaphore.with_permit(PublicLock, () => Holds.hold(id, files, mirror.steady_now()))
   if is_held { save(mirror.layout, id, retired_at: none) }

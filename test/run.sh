@@ -45,4 +45,19 @@ grep -q pool/a.deb m/public/dists/trixie/Packages
 printf 12 > m/incoming/pool/a.deb
 test "$(cat m/public/pool/a.deb)" = 1234
 
+# The other kinds of compression, where the index doesn't name a plain list.
+for tool in gzip zstd bzip2; do
+  command -v $tool > /dev/null || continue
+  mkdir m/incoming/dists/$tool
+  (
+    cd m/incoming/dists/$tool
+    printf 'Filename: pool/%s.deb\nSize: 0\n' $tool > Packages
+    $tool -q Packages
+    printf 'Date: Mon, 01 Jan 2024 00:00:00 UTC\nSHA256:\n%s\n' "$(row Packages.*)" > Release
+  )
+  touch m/incoming/pool/$tool.deb
+  wait_for test -e m/public/dists/$tool/Release
+  test -e m/public/pool/$tool.deb
+done
+
 if "$PROGRAM" m; then echo "a second copy started"; exit 1; fi
