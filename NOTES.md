@@ -2,8 +2,8 @@
 
 ## Open questions
 - **Which kind of mirror?** SPEC.md names no format. This is for APT archives, such as Debian's. A section is a folder in dists/, and its index is its InRelease or Release file, with the package lists that this names.
-- **What if a new index gives an old name another size?** Publishing it would break rule 1 or 2, so it waits until no public or recently retired index has that name. If the other index is in another section, this bends rule 3. It's the only way that one section holds up another, and the status page names both.
-- **Should packages be checked by hash too?** SPEC.md says names and sizes, so a damaged package of the right size is published. Only the files in dists/ are checked by SHA-256, because they keep their names from one index to the next, and often their sizes.
+- **What if a new index gives an old name another size?** Publishing it would break rule 1 or 2, so it waits until that name belongs to no index that's public, being published or within its grace period. If that's its own section's public index, someone has to withdraw the section, or a later index has to drop the name. If it's another section's, this bends rule 3. It's the only way that one section holds up another, and the status page names both.
+- **Should packages be checked by hash too?** SPEC.md says names and sizes, so a damaged package of the right size is published, and one that's rebuilt with the same name and size isn't replaced. Only the files in dists/ are checked by SHA-256, because they keep their names from one index to the next, and often their sizes.
 - **Should a mirror be able to leave out architectures?** By rule 1 it can't, since the signed index names them all. Such a section waits, and the status page says for what.
 
 ## Rules that must always hold
@@ -13,3 +13,21 @@
 4. A section never goes back to an older index.
 5. Nothing that arrives, however it's named or written, changes a file that visitors are using or any file outside the mirror.
 6. The status page explains every delay.
+
+## Other rules
+- Indexes are ordered by their Date fields. Of two with one date, the later arrival wins. One that's dated in the future waits until then.
+- An unfinished index is skipped when a newer one is published, or a day after a newer one arrived. Until then it's published if it's complete first.
+- A file has arrived when it has its stated size, hasn't changed for the settle time, and isn't open for writing. Linux only tells the last to root and to the file's owner.
+- Only the files that an index leads to are published: those in its SHA256 field, and those that its Packages, Sources and patch lists name. Installer images, for example, aren't.
+- A list that an index names both plain and compressed is unpacked if only the compressed one arrives.
+- A list's usual name changes with the index. Its old contents stay for the grace period under by-hash/SHA256.
+- A section that has an InRelease or a Release.gpg, or whose public index is an InRelease, is published with InRelease alone.
+- An unsigned Release has no end mark, so one that's left cut off after a whole line is taken as it is, until the rest comes.
+- An index is refused if it's over 10 MB, lacks a Date in UTC or a SHA256 field, gives one file two sizes, or names a path that leaves the mirror. A package can't be in dists/, or be named status.html.
+- Links in incoming/ are followed if they stay inside it, and are published as ordinary files and folders. So dists/stable is a section of its own.
+- A section that disappears from incoming/ stays public until it's withdrawn. One that's withdrawn while it's still in incoming/ is published again.
+- A crash can lengthen a grace period, and setting the clock while the watcher runs doesn't change one. A restart goes by the clock, and applies its `--grace` to earlier retirements too.
+- The watcher refuses to start if another copy is running, if a record of held files is damaged, or if public/ has an index that it didn't publish.
+- Work that fails is tried again after 30 seconds. Without inotify, that's also how often incoming/ is looked at.
+- The status page counts every lacking file by its reason, and names the first 25 for each.
+- Packages and lists are readable by everyone. Folders, indexes and the status page follow the umask.
