@@ -58,10 +58,14 @@ pub fn Candidate.refresh(edit self, mirror: Mirror) {
     return
   }
 
-  @check_packages(mirror, @lacking_packages.keys())
-
-  // A package that was seen on an earlier look may have gone since.
-  if @is_complete() { @check_packages(mirror, @packages.keys()) }
+  // A package that was seen on an earlier look may have gone since, unless the section's public
+  // index keeps it. That's most of them, so they're left until nothing else is lacking.
+  var unsure = Set.of(@lacking_packages.keys())
+  unsure.extend(Holds.not_kept_by(@section, @packages))
+  @check_packages(mirror, unsure.keys())
+  if @is_complete() {
+    @check_packages(mirror, @packages.keys().filter(path => not unsure.has(path)))
+  }
 }
 
 fn Candidate.gather_lists(edit self, mirror: Mirror) {

@@ -63,6 +63,18 @@ pub fn Ledger.rival(self, path: Text, size: Size, now: Moment) -> IndexId? {
   none
 }
 
+// Returns the files that no index in use in this section has at that size.
+pub fn Ledger.not_kept_by(self, section: Str, files: Listing) -> List<Text> {
+  var rest = files.keys()
+  for id, hold in @holds {
+    if id.section == section and hold.retired_at is none {
+      rest.retain(path => hold.files.get(path) != files.get(path))
+    }
+  }
+
+  rest
+}
+
 // Puts an index in use with these files, unless another needs one of them to have another size.
 pub fn Ledger.hold(edit self, id: IndexId, files: Listing, now: Moment) -> Bool {
   claim result == every path, size in files { not disputes(old self, path, size, now) }

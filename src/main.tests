@@ -156,9 +156,8 @@ test "a package only changes its size after the old one's grace period" {
   })
 }
 
-fn status_soon_says(phrase: Str) -> Bool {
-  becomes_true(40s, () => read_file("m/public/status.html")?.contains(phrase) == true)
-}
+fn status_says(phrase: Str) -> Bool { read_file("m/public/status.html")?.contains(phrase) == true }
+fn status_soon_says(phrase: Str) -> Bool { becomes_true(40s, () => status_says(phrase)) }
 
 test "the status page follows a section from its arrival to its publication" {
   with_watcher(() => {
@@ -171,6 +170,30 @@ test "the status page follows a section from its arrival to its publication" {
 
     wait(10m)
     expect status_soon_says("As of 2027-03-01 09:10")
+  })
+}
+
+test "the status page counts a package that arrives and then goes, while another is lacking" {
+  with_watcher(() => {
+    send_index("stable", 1, ["ant", "bee"])
+    send_packages(["ant"])
+    expect status_soon_says("It lacks 1 of its 3 files")
+
+    if each(true, false) { remove_file("m/incoming/pool/ant") } else { send("pool/ant", "a") }
+    wait(4s)
+    expect status_says("It lacks 2 of its 3 files") and status_says("pool/ant")
+  })
+}
+
+test "the status page counts a package that was public until its grace period ended" {
+  with_watcher(() => {
+    deliver("stable", 1, ["ant"])
+    deliver("stable", 2, [])
+    remove_file("m/incoming/pool/ant")
+    send_index(each("stable", "testing"), 3, ["ant", "bee"])
+    expect status_soon_says("It lacks 1 of its 3 files")
+    wait(1h)
+    expect status_soon_says("It lacks 2 of its 3 files") and status_says("pool/ant")
   })
 }
 

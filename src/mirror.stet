@@ -3,7 +3,16 @@ import semaphore
 import ./layout { Layout }
 import ./ledger { Ledger }
 
-pub shared port Holds = Ledger { may_remove, rival, hold, retire, forget, summaries, files_of }
+pub shared port Holds = Ledger {
+  may_remove,
+  rival,
+  not_kept_by,
+  hold,
+  retire,
+  forget,
+  summaries,
+  files_of,
+}
 
 // Held for one step at a time, by a section that takes a hold or changes a name in public/.
 pub shared port PublicLock = semaphore.Semaphore
