@@ -23,7 +23,7 @@
 - A list's usual name changes with the index. Its old contents stay for the grace period under by-hash/SHA256.
 - A section that has an InRelease or a Release.gpg, or whose public index is an InRelease, is published with InRelease alone.
 - An unsigned Release has no end mark, so one that's left cut off after a whole line is taken as it is, until the rest comes.
-- An index is refused if it's over 10 MB, lacks a Date in UTC or a SHA256 field, gives one file two sizes, or names a path that leaves the mirror. A package can't be in dists/, or be named status.html.
+- An index is refused if it's over 10 MB, lacks a Date in UTC or a SHA256 field, gives one file two sizes, or names a path that leaves the mirror. A package's path can't begin with dists/, status.html or a hidden name, and a list's can't begin with InRelease or Release, or go through by-hash/.
 - Links in incoming/ are followed if they stay inside it, and are published as ordinary files and folders. So dists/stable is a section of its own.
 - A section that disappears from incoming/ stays public until it's withdrawn. One that's withdrawn while it's still in incoming/ is published again.
 - A crash can lengthen a grace period, and setting the clock while the watcher runs doesn't change one. A restart goes by the clock, and applies its `--grace` to earlier retirements too.

@@ -140,10 +140,12 @@ fn Reader.end_stanza(edit self) {
 }
 
 // Gives a path one spelling, so that two indexes can't mean one file by different names. A package
-// can't be where the sections or the status page are.
+// can't be where the sections, the status page or its hidden drafts are.
 fn package_path(written: Str) -> Text {
   path = written.split('/').filter(part => part != ".").join("/")
-  if not release.is_safe_name(path) or path.cut('/').0 is "dists" | "status.html" {
+  if not release.is_safe_name(path)
+      or path.cut('/').0 is "dists" | "status.html"
+      or path.starts_with(".") {
     fail Malformed { reason: "\"{written}\" isn't allowed as a package's path" }
   }
 

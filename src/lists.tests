@@ -37,7 +37,16 @@ test "a list of patches names those that can be downloaded" {
 }
 
 test "a package can't be outside the mirror, among the sections or at the status page" {
-  path = each("../a", "/etc/passwd", "a/../../b", "a//b", "", "./dists/a/Release", "status.html")
+  path = each(
+    "../a",
+    "/etc/passwd",
+    "a/../../b",
+    "a//b",
+    "",
+    "./dists/a/Release",
+    "status.html",
+    ".hidden",
+  )
   expect read_all(:packages, "Filename: {path}\nSize: 1\n") fails Malformed { .. }
   expect read_all(:sources, "Directory: .\nFiles:\n 00 1 {path}\n") fails Malformed { .. }
 }

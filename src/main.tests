@@ -156,6 +156,31 @@ test "a package only changes its size after the old one's grace period" {
   })
 }
 
+test "a list can't take the index's place, which would keep the watcher from starting" {
+  with_watcher(() => {
+    // The second list needn't arrive, since it has the first one's digest.
+    send("dists/odd/Packages", "")
+    send("dists/odd/Release", index_of(1, [("Packages", ""), ("InRelease/a", "")]))
+    wait(1m)
+    main_host().kill()
+    start_watcher()
+    deliver("stable", 1, ["ant"])
+    expect public_version("odd") is none
+  })
+}
+
+test "a package can't have the name of a draft of the status page, which a save would remove" {
+  with_watcher(() => {
+    draft = ".status.html.499724ea92854afe.saving~"
+    list = "Filename: {draft}\nSize: 3\n"
+    send("dists/odd/Packages", list)
+    send("dists/odd/Release", index_of(1, [("Packages", list)]))
+    send(draft, "odd")
+    wait(2m)
+    expect public_version("odd") is none and status_says("allowed as a package")
+  })
+}
+
 fn status_says(phrase: Str) -> Bool { read_file("m/public/status.html")?.contains(phrase) == true }
 fn status_soon_says(phrase: Str) -> Bool { becomes_true(40s, () => status_says(phrase)) }
 

@@ -45,7 +45,7 @@ pub fn parse_list_file(line: Str) -> ListFile {
     else fail Malformed { reason: "\"{hash}\" isn't a SHA-256 digest" }
 
   // The index itself and the by-hash folders have their own places in a section.
-  is_reserved = name is "InRelease" | "Release" or name.split('/').has("by-hash")
+  is_reserved = name.cut('/').0 is "InRelease" | "Release" or name.split('/').has("by-hash")
   if is_reserved or not is_safe_name(name) {
     fail Malformed { reason: "\"{name}\" isn't allowed as a name" }
   }

@@ -24,7 +24,19 @@ test "a signed index that's cut off anywhere is refused" {
 }
 
 test "a name can't leave the section, or take a place that's reserved" {
-  name = each("../a", "/a", "a/../../b", "a//b", "a/", ".", "InRelease", "Release", "a/by-hash/b")
+  name = each(
+    "../a",
+    "/a",
+    "a/../../b",
+    "a//b",
+    "a/",
+    ".",
+    "InRelease",
+    "Release",
+    "InRelease/a",
+    "Release/a",
+    "a/by-hash/b",
+  )
   expect parse(with_rows(row(name))) fails Malformed { .. }
 }
 

@@ -37,13 +37,12 @@ fn remove_if_unneeded(mirror: Mirror, path: Text) {
 
 // Also removes the folders that this leaves empty, apart from those at the top.
 fn remove_public(layout: Layout, path: Text) {
+  // A later index may have made a file of one of its folders' names, or a folder of its own.
   file = layout.in_public(path)
+  found = io.stat_no_follow(file) catch io.Error { reason: :not_folder, .. } { return }
 
-  // A missing file is removed again, since a run may have been killed before that was durable. A
-  // later index may have made a folder of its name, or a file of its folder's.
-  if io.stat_no_follow(file)?.kind != :folder {
-    io.remove(file) catch io.Error { reason: :not_folder, .. } {}
-  }
+  // A missing file is removed again, since a run may have been killed before that was durable.
+  if found?.kind != :folder { io.remove(file) }
 
   var rest: Str = path
   while rest.cut_last('/') is (folder, some(_)) and folder.has('/') {

@@ -1,0 +1,20 @@
+import server/scenarios { main_host, read_file, write_file }
+import ./ledger { IndexId, Ledger }
+import ./upstream { digest }
+
+with scenarios, Holds = Ledger.new(0s, Map()), PublicLock = semaphore.Semaphore.new(1)
+
+test "a sweep finishes, and removes nothing, where a later index has made a file or a folder" {
+  scenarios.run(() => 0, autostart: false, () => main_host().run_function(() => {
+    mirror = Mirror.new("m", grace: 0s, settle_time: 0s)
+    id = IndexId { section: "stable", digest: digest("1") }
+    io.make_folders("m/public/dists")
+    expect holds.acquire(mirror, id, Map.of_pairs([("pool/a/b/c", 1)]))
+    holds.retire_all_but(mirror, "stable", none)
+
+    later = each("m/public/pool/a", "m/public/pool/a/b", "m/public/pool/a/b/c/d")
+    write_file(later, "later")
+    sweep(mirror, "stable")
+    expect Holds.summaries("stable").is_empty() and read_file(later) == "later"
+  }))
+}
