@@ -27,14 +27,16 @@ pub type Candidate {
   // Incoming lists that had the wrong digest, so that they aren't read again until they change.
   rejected: Map<Text, Version> = Map(),
 }
+  // Whatever an index and its lists say, every path that's taken from them is safe.
+  claim release.are_safe(@lists) and lists.are_safe(@packages)
 
 pub fn Candidate.new(section: Str, take arrival: Arrival) -> Candidate {
   parsed = release.parse(arrival.contents)
   Candidate {
     section,
     arrival,
-    lists: Map.of(parsed.lists, list => (list.name, list)),
-    lacking_lists: Map.of(parsed.lists, list => (list.name, Lack.absent)),
+    lists: parsed.lists,
+    lacking_lists: Map.of(parsed.lists.keys(), name => (name, Lack.absent)),
     release: parsed,
   }
 }

@@ -7,7 +7,7 @@
 //     work/SECTION/holds/    the section's part of the ledger, with a file for each index
 //     work/SECTION/scratch/  files and folders that are being put together
 import io
-import ./release
+import ./names
 
 pub type Layout { pub readonly incoming: Path, pub readonly public: Path, pub readonly work: Path }
 
@@ -38,7 +38,7 @@ fn sections_in(folder: Path) -> List<Text> {
   entries
     .filter(entry => entry.stat.kind is :folder | :link)
     .map(entry => entry.name)
-    .filter(name => not name.starts_with(".") and release.is_safe_name(name))
+    .filter(name => not name.starts_with(".") and names.is_plain(name))
 }
 
 // Lists a folder that may not have been made yet.

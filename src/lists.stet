@@ -1,4 +1,5 @@
 // Reads the lists that an index names, to find the further files that they name.
+import ./names
 import ./release { ListFile, Malformed }
 
 // The size of each file, by its path from the top of the mirror.
@@ -27,8 +28,18 @@ pub fn plain_name(path: Str) -> Text { "{folder_prefix(path)}{file_name(path).cu
 // What a list names. Patches are in the folder of their list, and have digests as lists do.
 pub data Named { packages: Listing = Map(), patches: List<ListFile> = [] }
 
-// Adds a package, unless the listing has it at another size.
+pub spec fn are_safe(packages: Listing) -> Bool {
+  every path, _ in packages { names.is_safe_for_package(path) }
+}
+
+// Adds a package, unless its path isn't allowed or the listing has it at another size.
 pub fn add_package(edit listing: Listing, path: Str, size: Size) {
+  claim if are_safe(old listing) { are_safe(listing) }
+
+  if not names.allows_package(path) {
+    fail Malformed { reason: "\"{path}\" isn't allowed as a package's path" }
+  }
+
   if listing.get_or_insert(path, size) != size {
     fail Malformed { reason: "it gives \"{path}\" two sizes" }
   }
@@ -139,15 +150,5 @@ fn Reader.end_stanza(edit self) {
   }
 }
 
-// Gives a path one spelling, so that two indexes can't mean one file by different names. A package
-// can't be where the sections, the status page or its hidden drafts are.
-fn package_path(written: Str) -> Text {
-  path = written.split('/').filter(part => part != ".").join("/")
-  if not release.is_safe_name(path)
-      or path.cut('/').0 is "dists" | "status.html"
-      or path.starts_with(".") {
-    fail Malformed { reason: "\"{written}\" isn't allowed as a package's path" }
-  }
-
-  path
-}
+// Gives a path one spelling, so that two indexes can't mean one file by different names.
+fn package_path(written: Str) -> Text { written.split('/').filter(part => part != ".").join("/") }

@@ -11,6 +11,7 @@ import ./holds
 import ./layout { Layout }
 import ./lists { Listing }
 import ./mirror { Mirror, PublicLock }
+import ./names
 import ./shelf { Shelf }
 
 // Something changed after the index was found to be complete.
@@ -121,7 +122,7 @@ fn build_section(layout: Layout, ready: Candidate) -> Path {
   current = layout.in_public("dists/{section}")
   if io.exists(current) {
     for entry in io.walk(current, _ => true) {
-      if entry.stat.kind is :file and entry.name.split('/').has("by-hash") {
+      if entry.stat.kind is :file and names.is_by_hash(entry.name) {
         link_into_next(layout, section, entry.path, entry.name)
       }
     }

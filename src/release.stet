@@ -3,6 +3,7 @@ import codec
 import sha256
 import system
 import time
+import ./names
 
 // A SHA-256 digest, in lower-case hex.
 pub type Digest = Text where it.size == 64 and it.bytes.all(c => c is '0'..='9' | 'a'..='f')
@@ -12,18 +13,18 @@ pub fn digest_of(hash: sha256.Sha256) -> Digest { codec.hex(hash.digest()) }
 // A file in a section's own folder, such as main/binary-amd64/Packages.xz.
 pub data ListFile { name: Text, size: Size, digest: Digest }
 
-pub data Release { digest: Digest, date: Moment, lists: List<ListFile> }
+pub type Release {
+  pub readonly digest: Digest,
+  pub readonly date: Moment,
+  pub readonly lists: Map<Text, ListFile>,
+}
+  claim are_safe(@lists)
 
 // Why an index or one of its lists can't be used.
 pub data Malformed { reason: Text }
 
 pub Malformed is Shown {
   fn text(self) -> Text { @reason }
-}
-
-// Whether a name from an index stays below the folder that it's relative to.
-pub fn is_safe_name(name: Str) -> Bool {
-  not name.has_controls() and name.split('/').all(part => part is not "" | "." | "..")
 }
 
 // Reads a line such as " 9f86…0a08  1484 main/Contents-all.gz" as its hash, size and name.
@@ -44,16 +45,21 @@ pub fn parse_list_file(line: Str) -> ListFile {
   digest = Digest.of(hash.lower_ascii())
     else fail Malformed { reason: "\"{hash}\" isn't a SHA-256 digest" }
 
-  // The index itself and the by-hash folders have their own places in a section.
-  is_reserved = name.cut('/').0 is "InRelease" | "Release" or name.split('/').has("by-hash")
-  if is_reserved or not is_safe_name(name) {
-    fail Malformed { reason: "\"{name}\" isn't allowed as a name" }
-  }
-
   ListFile { name, size, digest }
 }
 
+// Each list is under its own name, which is a safe one.
+pub spec fn are_safe(lists: Map<Text, ListFile>) -> Bool {
+  every name, list in lists { name == list.name and names.is_safe_for_list(name) }
+}
+
 pub fn add_list(edit lists: Map<Text, ListFile>, list: ListFile) {
+  claim if are_safe(old lists) { are_safe(lists) }
+
+  if not names.allows_list(list.name) {
+    fail Malformed { reason: "\"{list.name}\" isn't allowed as a name" }
+  }
+
   if lists.get_or_insert(list.name, list) != list {
     fail Malformed { reason: "it describes \"{list.name}\" in two ways" }
   }
@@ -77,7 +83,7 @@ pub fn parse(contents: [u8]) -> Release {
     fail Malformed { reason: "it names no files in a SHA256 field" }
   }
 
-  Release { digest: codec.hex(sha256.sha256(contents)), date: dated, lists: lists.values() }
+  Release { digest: codec.hex(sha256.sha256(contents)), date: dated, lists }
 }
 
 // Returns the lines of the message, without any signature around it. Visitors check that.

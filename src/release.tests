@@ -15,7 +15,8 @@ test "an index gives its date and the files in its SHA256 field" {
     + "SHA512:\n 00 1 another\n"
   release = parse(each(message, signed(message)))
   expect release.date == time.parse("2026-07-11T10:16:37Z")
-  expect release.lists == [ListFile { name: "main/Packages", size: 12, digest: "a".repeat(64) }]
+  expect release.lists.values()
+    == [ListFile { name: "main/Packages", size: 12, digest: "a".repeat(64) }]
 }
 
 test "a signed index that's cut off anywhere is refused" {
@@ -61,5 +62,5 @@ test "a damaged index never causes a panic or gives an unsafe name" (position: u
   damaged[Int(position) % damaged.size] = byte
   release = parse(damaged) catch _ { return }
   folder: Path = "dists"
-  expect release.lists.all(list => folder.inside(list.name) is not none)
+  expect release.lists.all((_, list) => folder.inside(list.name) is not none)
 }
