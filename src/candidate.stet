@@ -29,8 +29,20 @@ pub type Candidate {
 }
   // Whatever an index and its lists say, every path that's taken from them is safe.
   claim release.are_safe(@lists) and lists.are_safe(@packages)
+  // Its date and its lists are those of the bytes that will be published.
+  claim identical(@release, release.parse(@arrival.contents))
+  claim every name, list in @release.lists { @lists.get(name) == list }
+  // A file that has been named is never dropped, or given another size.
+  claim every method {
+    (every name, list in old @lists { @lists.get(name) == list })
+      and every path, size in old @packages { @packages.get(path) == size }
+  }
 
 pub fn Candidate.new(section: Str, take arrival: Arrival) -> Candidate {
+  claim if succeeds {
+    every name, _ in result.lists { result.lacking_lists.has(name) }
+  }
+
   parsed = release.parse(arrival.contents)
   Candidate {
     section,
@@ -70,10 +82,27 @@ pub fn Candidate.refresh(edit self, mirror: Mirror) {
   }
 }
 
+spec fn has_gathered(candidate: Candidate, name: Text) -> Bool {
+  candidate.lists.has(name) and not candidate.lacking_lists.has(name)
+}
+
+spec fn has_read_new_lists(earlier: Candidate, later: Candidate) -> Bool {
+  every name: Text {
+    if has_gathered(later, name) and not has_gathered(earlier, name) {
+      any Candidate.read_list(_, _, list) returned _ { list.name == name }
+    }
+  }
+}
+
 fn Candidate.gather_lists(edit self, mirror: Mirror) {
+  // A list is lacking until it has been read, so a complete index has no unknown files.
+  claim has_read_new_lists(old self, self)
+
   // Compressed lists go first, since the others may be made from them.
   var names = @lacking_lists.keys().sorted_by(name => packing.packing_of(name) is not none)
   while names.pop() is some(name) {
+    invariant has_read_new_lists(old self, self)
+
     list = copy @lists[name]
     @shelve(mirror, list) catch Lack(lack) {
       @lacking_lists[name] = lack
@@ -87,6 +116,8 @@ fn Candidate.gather_lists(edit self, mirror: Mirror) {
 
 // Fails with a Lack if the list can't be had yet.
 fn Candidate.shelve(edit self, mirror: Mirror, list: ListFile) {
+  claim identical(@lists, old @lists) and identical(@lacking_lists, old @lacking_lists)
+
   store = Shelf.new(mirror.layout, @section)
   if store.has(list) or store.reuse_public(list) { return }
 
@@ -128,23 +159,59 @@ fn Candidate.kind_to_read(self, name: Str) -> Kind? {
 
 // Adds the files that a shelved list names. Returns the names of any that are lists in turn.
 fn Candidate.read_list(edit self, mirror: Mirror, list: ListFile) -> List<Text> {
-  var reader = lists.Reader.new(@kind_to_read(list.name) else return [])
-  file = Shelf.new(mirror.layout, @section).path_of(list)
-  named = {
+  // Nothing that was found in the list is left out.
+  claim if succeeds {
+    every find_named(_, _, _) returned found {
+      has_packages(self, found.packages) and has_patches(self, list, found.patches)
+    }
+  }
+
+  claim every name: Text { has_gathered(self, name) == has_gathered(old self, name) }
+
+  kind = @kind_to_read(list.name) else return []
+  named = find_named(Shelf.new(mirror.layout, @section), list, kind)
+  @add_packages(named.packages)
+  @add_patches(list, named.patches)
+}
+
+spec fn has_packages(candidate: Candidate, packages: Listing) -> Bool {
+  every path, size in packages { candidate.packages.get(path) == size }
+}
+
+spec fn has_patches(candidate: Candidate, list: ListFile, patches: [ListFile]) -> Bool {
+  every patch in patches {
+    candidate.lists.get(patch_name(list, patch))?.size == patch.size
+  }
+}
+
+fn find_named(store: Shelf, list: ListFile, kind: Kind) -> lists.Named {
+  var reader = lists.Reader.new(kind)
+  file = store.path_of(list)
+  {
     packing.read_pieces(file, packing.packing_of(list.name), piece => reader.add(piece))
     reader.finish()
   } catch Malformed(e) {
     fail Malformed { reason: "in {list.name}, {e.reason}" }
   }
+}
 
-  for path, size in named.packages {
+fn Candidate.add_packages(edit self, packages: Listing) {
+  claim if succeeds { has_packages(self, packages) }
+
+  for path, size in packages {
     lists.add_package(edit @packages, path, size)
     @lacking_packages[path] = :absent
   }
+}
+
+// Returns the names of those that are new.
+fn Candidate.add_patches(edit self, list: ListFile, patches: [ListFile]) -> List<Text> {
+  claim if succeeds { has_patches(self, list, patches) }
+  claim every name: Text { has_gathered(self, name) == has_gathered(old self, name) }
 
   var added = List<Text>()
-  for patch in named.patches {
-    name = "{lists.folder_prefix(list.name)}{patch.name}"
+  for patch in patches {
+    name = patch_name(list, patch)
     if not @lists.has(name) {
       @lacking_lists[name] = :absent
       added.push(name)
@@ -154,6 +221,10 @@ fn Candidate.read_list(edit self, mirror: Mirror, list: ListFile) -> List<Text> 
   }
 
   added
+}
+
+fn patch_name(list: ListFile, patch: ListFile) -> Text {
+  "{lists.folder_prefix(list.name)}{patch.name}"
 }
 
 fn Candidate.check_packages(edit self, mirror: Mirror, paths: [Text]) {

@@ -55,6 +55,8 @@ pub spec fn are_safe(lists: Map<Text, ListFile>) -> Bool {
 
 pub fn add_list(edit lists: Map<Text, ListFile>, list: ListFile) {
   claim if are_safe(old lists) { are_safe(lists) }
+  claim if succeeds { lists.get(list.name) == list }
+  claim every name, earlier in old lists { lists.get(name) == earlier }
 
   if not names.allows_list(list.name) {
     fail Malformed { reason: "\"{list.name}\" isn't allowed as a name" }
