@@ -66,6 +66,16 @@ pub fn Candidate.has_lack(self, matches: fn(Lack) -> Bool) -> Bool {
 
 // Looks for everything that it lacks.
 pub fn Candidate.refresh(edit self, mirror: Mirror) {
+  claim has_read_new_lists(old self, self)
+
+  // A package is counted as lacking unless this very look found it, or the section keeps it.
+  claim if succeeds and @flaw is none {
+    last Holds.not_kept_by(section, files) returned others
+      and section == @section
+      and identical(files, @packages)
+      and every path in others { is_lacking_or_found(self, path) }
+  }
+
   if @flaw is not none { return }
   @gather_lists(mirror) catch Malformed(e) {
     @flaw = e.reason
@@ -227,7 +237,17 @@ fn patch_name(list: ListFile, patch: ListFile) -> Text {
   "{lists.folder_prefix(list.name)}{patch.name}"
 }
 
+spec fn is_lacking_or_found(candidate: Candidate, path: Text) -> Bool {
+  candidate.lacking_packages.has(path) or check_package(path: path) returned _
+}
+
 fn Candidate.check_packages(edit self, mirror: Mirror, paths: [Text]) {
+  claim if succeeds {
+    every path in paths { is_lacking_or_found(self, path) }
+  }
+
+  claim every path, _ in old @lacking_packages { is_lacking_or_found(self, path) }
+
   for path in paths {
     if not tasks.yield_now() { fail io.error(mirror.layout.incoming, :canceled) }
     check_package(mirror, path, @packages[path]) catch Lack(lack) {

@@ -65,6 +65,12 @@ pub fn Ledger.rival(self, path: Text, size: Size, now: Moment) -> IndexId? {
 
 // Returns the files that no index in use in this section has at that size.
 pub fn Ledger.not_kept_by(self, section: Str, files: Listing) -> List<Text> {
+  claim every path, size in files {
+    result.has(path) or any id, hold in @holds {
+      id.section == section and hold.retired_at is none and hold.files.get(path) == size
+    }
+  }
+
   var rest = files.keys()
   for id, hold in @holds {
     if id.section == section and hold.retired_at is none {
