@@ -42,7 +42,16 @@ pub fn load_all(layout: Layout) -> Map<IndexId, Hold> {
 
 // Returns false if another index needs one of the files to have another size.
 pub fn acquire(mirror: Mirror, id: IndexId, files: Listing) -> Bool {
-  claim if succeeds and result { Holds.hold returned true and io.save returned _ }
+  // The ledger has accepted these very files, and their hold has then been saved as in use.
+  claim before save(_, _, _) {
+    last Holds.hold(held, held_files, _) returned true
+      and held == id
+      and identical(held_files, files)
+  }
+
+  claim if succeeds and result {
+    last save(_, id, retired_at) returned _ and retired_at is none
+  }
 
   // With the lock, no removal that was allowed before this can take effect after it.
   is_held = semaphore.with_permit(PublicLock, () => Holds.hold(id, files, mirror.steady_now()))
@@ -73,6 +82,16 @@ pub fn forget(mirror: Mirror, id: IndexId) {
 }
 
 fn save(layout: Layout, id: IndexId, retired_at: Moment?) {
+  // What's saved is durable, and reads back as the files that the ledger has for this index.
+  claim before io.save(path, contents, durable) {
+    path == path_of(layout, id)
+      and durable
+      and last Holds.files_of(id) returned files
+      and bytes.spells(contents, Hold { files, retired_at })
+  }
+
+  claim if succeeds { io.save returned _ }
+
   io.make_folders(layout.in_work(id.section, "holds"))
   io.save(path_of(layout, id), bytes.encode(Hold { files: Holds.files_of(id), retired_at }))
 }

@@ -162,5 +162,7 @@ pub fn Ledger.summaries(self, section: Str) -> List<Summary> {
 }
 
 pub fn Ledger.files_of(self, id: IndexId) -> Listing {
+  claim @holds.get(id) is some(hold) and identical(result, hold.files)
+
   (@holds.get(id) else panic("only an index in the ledger is asked for")).files
 }

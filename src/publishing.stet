@@ -22,10 +22,25 @@ pub NoLongerComplete is Shown {
 }
 
 pub fn publish(mirror: Mirror, ready: Candidate) {
-  // An index is only exposed once its hold is saved, and a last look has found all of its files.
-  claim before expose(_, _, _) {
-    last holds.acquire returned true and last is_whole returned true
+  // From before its first package is placed, all of this index's files are held for it.
+  claim before place_package(_, _, path, size) {
+    is_held(ready) and ready.packages.get(path) == size
   }
+
+  claim before is_whole(_, _) { is_held(ready) }
+
+  // What's exposed is the folder that was built for it, once a last look has found all its files.
+  claim before expose(_, section, next) {
+    section == ready.section
+      and is_held(ready)
+      and last build_section(_, built) returned folder
+      and identical(built, ready)
+      and folder == next
+      and last is_whole(_, checked) returned true
+      and identical(checked, ready)
+  }
+
+  claim if succeeds { expose returned _ }
 
   io.make_folders(mirror.layout.in_public("dists"))
   needed = public_files(ready)
@@ -40,8 +55,22 @@ pub fn publish(mirror: Mirror, ready: Candidate) {
   expose(mirror.layout, ready.section, next)
 }
 
+spec fn is_held(ready: Candidate) -> Bool {
+  last holds.acquire(_, id, files) returned true
+    and id.section == ready.section
+    and id.digest == ready.release.digest
+    and has_every_file(files, ready)
+}
+
+spec fn has_every_file(files: Listing, ready: Candidate) -> Bool {
+  (every path, size in ready.packages { files.get(path) == size })
+    and every _, list in ready.lists { files.has(shelf.by_hash_path(ready.section, list)) }
+}
+
 // Returns the files that have to outlast the index, for visitors who have already read it.
 fn public_files(ready: Candidate) -> Listing {
+  claim has_every_file(result, ready)
+
   var files = copy ready.packages
   for _, list in ready.lists { files[shelf.by_hash_path(ready.section, list)] = list.size }
   files
@@ -143,13 +172,40 @@ fn link_into_next(layout: Layout, section: Str, file: Path, name: Str) {
 }
 
 fn is_whole(layout: Layout, ready: Candidate) -> Bool {
+  // It only passes if it found every package, every list by both its names, and the index itself.
+  claim if succeeds and result {
+    every path, size in ready.packages { was_found(layout.in_public(path), size) }
+  }
+
+  claim if succeeds and result {
+    every name, list in ready.lists {
+      was_found(in_next(layout, ready.section, name), list.size)
+        and was_found(in_next(layout, ready.section, shelf.by_hash_name(list)), list.size)
+    }
+  }
+
+  claim if succeeds and result {
+    was_found(in_next(layout, ready.section, ready.arrival.name), ready.arrival.contents.size)
+  }
+
+  claim if succeeds and not result { shelf.has_size returned false }
+
   for path, size in ready.packages {
     if not tasks.yield_now() { fail io.error(layout.public, :canceled) }
     if not shelf.has_size(layout.in_public(path), size) { return false }
   }
 
-  ready.lists.all((name, list) => shelf.has_size(in_next(layout, ready.section, name), list.size))
+  section = ready.section
+  for name, list in ready.lists {
+    if not shelf.has_size(in_next(layout, section, name), list.size) { return false }
+    by_hash = in_next(layout, section, shelf.by_hash_name(list))
+    if not shelf.has_size(by_hash, list.size) { return false }
+  }
+
+  shelf.has_size(in_next(layout, section, ready.arrival.name), ready.arrival.contents.size)
 }
+
+spec fn was_found(path: Path, size: Size) -> Bool { shelf.has_size(path, size) returned true }
 
 fn expose(layout: Layout, section: Str, next: Path) {
   current = layout.in_public("dists/{section}")

@@ -6,6 +6,7 @@ import sha256
 import ./arrivals { Lack, Settled }
 import ./layout { Layout }
 import ./lists
+import ./names
 import ./packing { Packing }
 import ./release { Digest, ListFile, Malformed }
 
@@ -18,13 +19,23 @@ pub fn by_hash_name(list: ListFile) -> Text {
   "{lists.folder_prefix(list.name)}by-hash/SHA256/{list.digest}"
 }
 
-pub fn by_hash_path(section: Str, list: ListFile) -> Text { "dists/{section}/{by_hash_name(list)}" }
+pub fn by_hash_path(section: Str, list: ListFile) -> Text {
+  claim not names.is_safe_for_package(result)
+
+  "dists/{section}/{by_hash_name(list)}"
+}
 
 pub fn Shelf.path_of(self, list: ListFile) -> Path {
   @layout.in_work(@section, "lists/{list.digest}")
 }
 
 pub fn has_size(path: Path, size: Size) -> Bool {
+  claim if succeeds {
+    last io.stat_no_follow(asked) returned found
+      and asked == path
+      and result == (found?.kind == :file and found?.size == size)
+  }
+
   io.stat_no_follow(path) is some(stat) and stat.kind is :file and stat.size == size
 }
 
