@@ -62,6 +62,20 @@ pub fn acquire(mirror: Mirror, id: IndexId, files: Listing) -> Bool {
 // Makes `public` the section's only index in use. That covers one that has been replaced or
 // withdrawn, and one whose publication failed or was interrupted.
 pub fn retire_all_but(mirror: Mirror, section: Str, public: IndexId?) {
+  // It only retires this section's other indexes, and never as of an earlier time.
+  claim before Holds.retire(id, successor, time) {
+    id != public
+      and successor == public
+      and last Holds.summaries(section) returned own
+      and own.any(held => held.id == id)
+      and last Mirror.steady_now returned now
+      and time == now
+  }
+
+  claim before save(_, id, retired_at) {
+    retired_at is none or (id != public and last Clock.now returned now and retired_at == now)
+  }
+
   for held in Holds.summaries(section) {
     if held.id == public and held.expires is not none {
       _ = acquire(mirror, held.id, Map())  // Someone has put a withdrawn section back.

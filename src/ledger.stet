@@ -155,6 +155,8 @@ pub fn Ledger.forget(edit self, id: IndexId, now: Moment) {
 pub data Summary { id: IndexId, file_count: Size, expires: Moment? }
 
 pub fn Ledger.summaries(self, section: Str) -> List<Summary> {
+  claim every summary in result { summary.id.section == section }
+
   @holds.filter_map((id, hold) => {
     if id.section != section { return none }
     Summary { id, file_count: hold.files.size, expires: hold.retired_at.map(at => at + @grace) }

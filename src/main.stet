@@ -13,7 +13,10 @@ import ./section
 import ./sweeping
 import ./watcher
 
-// No other code gets around the checks in these two functions.
+// No other code gets around the checks in these functions.
+claim never uses Holds.retire except [section.Section.observe_public]
+claim never uses Holds.hold except [holds.acquire]
+claim never uses holds.save except [holds.acquire, holds.retire_all_but]
 claim never uses publishing.expose except [publishing.publish]
 claim never uses sweeping.remove_public except [sweeping.remove_if_unneeded]
 

@@ -77,6 +77,15 @@ pub fn Section.is_settling(self) -> Bool {
 // Which index is public is always read from the disk, so that neither a crash nor a failed
 // publication needs handling of its own.
 fn Section.observe_public(edit self, mirror: Mirror) {
+  // The index that has just been read from public/ is never the one that's retired.
+  claim before Holds.retire(id, _, _) {
+    last indexes.read_public(_, name) returned found
+      and name == old @name
+      and id != found.map(public => IndexId { section: name, digest: public.release.digest })
+  }
+
+  claim before holds.retire_all_but(_, name, _) { name == old @name }
+
   @public = read_managed_public(mirror, @name)
   id = @public.map(public => IndexId { section: @name, digest: public.release.digest })
   holds.retire_all_but(mirror, @name, id)

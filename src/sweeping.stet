@@ -29,7 +29,10 @@ pub fn sweep(mirror: Mirror, section: Str) {
 fn remove_if_unneeded(mirror: Mirror, path: Text) {
   // A file is only removed if the ledger has just said that no index of any section needs it.
   claim before remove_public(_, removed) {
-    last Holds.may_remove(asked, _) returned true and asked == removed
+    last Holds.may_remove(asked, time) returned true
+      and asked == removed
+      and last Mirror.steady_now returned now
+      and time == now
   }
 
   if Holds.may_remove(path, mirror.steady_now()) { remove_public(mirror.layout, path) }
