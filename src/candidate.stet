@@ -32,6 +32,9 @@ pub type Candidate {
   // Its date and its lists are those of the bytes that will be published.
   claim identical(@release, release.parse(@arrival.contents))
   claim every name, list in @release.lists { @lists.get(name) == list }
+  claim every method {
+    @section == old @section and identical(@release, old @release)
+  }
   // A file that has been named is never dropped, or given another size.
   claim every method {
     (every name, list in old @lists { @lists.get(name) == list })

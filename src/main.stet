@@ -17,6 +17,7 @@ import ./watcher
 claim never uses Holds.retire except [section.Section.observe_public]
 claim never uses Holds.hold except [holds.acquire]
 claim never uses holds.save except [holds.acquire, holds.retire_all_but]
+claim never uses publishing.publish except [section.Section.advance]
 claim never uses publishing.expose except [publishing.publish]
 claim never uses sweeping.remove_public except [sweeping.remove_if_unneeded]
 

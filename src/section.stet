@@ -24,6 +24,7 @@ pub type Section {
   // What went wrong on the last pass.
   pub readonly troubles: List<Text> = [],
 }
+  claim every waiting in @waiting { waiting.section == @name }
 
 // public/ has an index that isn't in the ledger, so there's no telling which files it needs.
 pub data Unmanaged { section: Text }
@@ -46,6 +47,16 @@ pub fn Section.pass(edit self, mirror: Mirror) {
 }
 
 fn Section.advance(edit self, mirror: Mirror) {
+  // An index is only published if it's complete, and isn't older than the one that was found in
+  // public/. A publication that fails may have replaced that, so no second one follows it.
+  claim before publishing.publish(_, ready) {
+    ready.is_complete()
+      and not publishing.publish called
+      and last indexes.read_public(_, name) returned found
+      and name == ready.section
+      and may_follow(ready, found)
+  }
+
   @observe_public(mirror)
 
   // This comes first, since the rest may need the space.
@@ -66,6 +77,10 @@ fn Section.advance(edit self, mirror: Mirror) {
   }
 
   Shelf.new(mirror.layout, @name).keep_only(needed)
+}
+
+spec fn may_follow(waiting: Candidate, public: Public?) -> Bool {
+  if public is some(current) { waiting.release.date >= current.release.date } else { true }
 }
 
 // Whether time alone may be enough for a file to count as arrived.
@@ -133,18 +148,20 @@ fn Section.is_overtaken(self, index: release.Release) -> Bool {
 }
 
 fn Section.drop_overtaken(edit self, mirror: Mirror) {
-  dropped = @waiting.filter_map(waiting => {
-    if @is_overtaken(waiting.release) { (waiting.release.date, waiting.id()) } else { none }
-  })
+  claim every waiting in @waiting { may_follow(waiting, @public) }
 
-  if dropped.is_empty() { return }
-  for (date, id) in dropped {
-    @waiting.retain(waiting => waiting.id() != id)
-    if id.digest != @public?.release.digest {
-      Log.line("{@name}: skipped the index of {date}, since a newer one has overtaken it")
+  if not @waiting.any(waiting => @is_overtaken(waiting.release)) { return }
+  var kept = List<Candidate>()
+  for waiting in @waiting {
+    index = waiting.release
+    if not @is_overtaken(index) {
+      kept.push(waiting)
+    } else if index.digest != @public?.release.digest {
+      Log.line("{@name}: skipped the index of {index.date}, since a newer one has overtaken it")
     }
   }
 
+  @waiting = kept
   indexes.save_waiting(mirror.layout, @name, @waiting.map(waiting => waiting.arrival))
 }
 
