@@ -101,6 +101,13 @@ fn place_packages(mirror: Mirror, ready: Candidate) {
 }
 
 fn place_package(mirror: Mirror, section: Str, path: Str, size: Size) {
+  // The copy is synced first, and only takes a name that's since been seen to lack such a file.
+  claim before io.rename(from, to, _) {
+    to == mirror.layout.in_public(path)
+      and io.sync(from) returned _
+      and after io.sync(_) returned _ { shelf.has_size(to, size) returned false }
+  }
+
   target = mirror.layout.in_public(path)
   if not tasks.yield_now() { fail io.error(target, :canceled) }
   if shelf.has_size(target, size) { return }
@@ -111,6 +118,8 @@ fn place_package(mirror: Mirror, section: Str, path: Str, size: Size) {
   // A public file of the right size is trusted, so its contents have to be durable before its name.
   io.sync(draft)
   semaphore.with_permit(PublicLock, () => {
+    // Another section may have published it during the copy.
+    if shelf.has_size(target, size) { return }
     if path.cut_last('/') is (folder, some(_)) {
       io.make_folders(mirror.layout.in_public(folder), durable: false)
     }

@@ -59,4 +59,27 @@ test "writing over an incoming package doesn't change the public one" {
   })
 }
 
+test "a package that another section places first isn't replaced under its visitors" {
+  with_mirror(mirror => {
+    ready = complete_candidate(mirror, 1, ["ant", "bee"])
+
+    // The other section copied a rebuilt package of the same size, while this one's copy waited.
+    _ = tasks.all(
+      () => {
+        while not io.exists("m/work/stable/scratch") { _ = tasks.yield_now() }
+        semaphore.with_permit(PublicLock, () => {
+          _ = tasks.sleep(1s)
+          expect io.exists("m/work/stable/scratch/package")
+          io.make_folders("m/public/pool")
+          io.save("m/public/pool/ant", "ANT")
+        })
+      },
+      () => publish(mirror, ready),
+    )
+
+    expect public_version() == "Version: 1"
+    expect read_file("m/public/pool/ant") == "ANT" and read_file("m/public/pool/bee") == "bee"
+  })
+}
+
 expect folders_above(Map.of_pairs([("a/b/c", 1), ("a/d/e", 1), ("f", 1)])) == ["a/b", "a", "a/d"]
