@@ -20,7 +20,11 @@ pub fn kind_of(name: Str) -> Kind? {
 fn file_name(path: Str) -> Str { path.cut_last('/').1 else path }
 
 // Returns what comes before the file's name, with its slash.
-pub fn folder_prefix(path: Str) -> Str { path.trim_suffix(file_name(path)) }
+pub fn folder_prefix(path: Str) -> Str {
+  claim result.is_empty() or result.ends_with("/")
+
+  path.trim_suffix(file_name(path))
+}
 
 // Returns a list's name without the suffix of any compression.
 pub fn plain_name(path: Str) -> Text { "{folder_prefix(path)}{file_name(path).cut('.').0}" }

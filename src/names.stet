@@ -21,7 +21,11 @@ pub spec fn is_safe_for_list(name: [u8]) -> Bool {
   only_goes_down(name)
     and not is_within(name, "InRelease")
     and not is_within(name, "Release")
-    and every part in name.parts('/') { part != "by-hash" }
+    and not goes_through_by_hash(name)
+}
+
+pub spec fn goes_through_by_hash(name: [u8]) -> Bool {
+  any part in name.parts('/') { part == "by-hash" }
 }
 
 pub fn is_plain(name: Str) -> Bool {
@@ -42,4 +46,26 @@ pub fn allows_list(name: Str) -> Bool {
   is_plain(name) and name.cut('/').0 is not "InRelease" | "Release" and not is_by_hash(name)
 }
 
-pub fn is_by_hash(name: Str) -> Bool { name.split('/').has("by-hash") }
+pub fn is_by_hash(name: Str) -> Bool {
+  claim result == goes_through_by_hash(name)
+
+  name.split('/').has("by-hash")
+}
+
+pub proof fn by_hash_follows_a_folder(prefix: [u8], rest: [u8], name: [u8]) {
+  require prefix.is_empty() or prefix.ends_with("/")
+  require name == prefix + "by-hash/" + rest
+  claim goes_through_by_hash(name)
+
+  parts_join("by-hash", '/', rest)
+  tail = "by-hash".bytes + ['/'] + rest
+  prove tail.parts('/')[0] == "by-hash"
+  if prefix.is_empty() {
+    prove name == tail
+  } else {
+    folder = prefix[..prefix.size - 1]
+    prove name == folder + ['/'] + tail
+    parts_join(folder, '/', tail)
+    prove name.parts('/')[folder.parts('/').size] == "by-hash"
+  }
+}

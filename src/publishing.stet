@@ -145,6 +145,19 @@ fn in_next(layout: Layout, section: Str, name: Str) -> Path {
 
 // Puts the section's next folder together, out of hard links.
 fn build_section(layout: Layout, ready: Candidate) -> Path {
+  // It has this index, and is synced once it's finished.
+  claim if succeeds {
+    result == layout.in_work(ready.section, "scratch/next")
+      and io.save(
+        in_next(layout, ready.section, ready.arrival.name),
+        ready.arrival.contents,
+      ) returned _
+      and io.sync_tree(result) returned _
+  }
+
+  claim before link_into_next(_, _, _, _) { io.sync_tree never called }
+  claim if succeeds { carry_over_lists(layout, ready.section) returned _ }
+
   section = ready.section
   next = layout.in_work(section, "scratch/next")
   io.make_folders(next, durable: false)
@@ -156,21 +169,47 @@ fn build_section(layout: Layout, ready: Candidate) -> Path {
     link_into_next(layout, section, store.path_of(list), shelf.by_hash_name(list))
   }
 
-  // Earlier indexes' lists stay until their grace period is over.
-  current = layout.in_public("dists/{section}")
-  if io.exists(current) {
-    for entry in io.walk(current, _ => true) {
-      if entry.stat.kind is :file and names.is_by_hash(entry.name) {
-        link_into_next(layout, section, entry.path, entry.name)
-      }
-    }
-  }
-
+  carry_over_lists(layout, section)
   io.sync_tree(next)
   next
 }
 
+// Earlier indexes' lists stay until their grace period is over.
+fn carry_over_lists(layout: Layout, section: Str) {
+  // If the section has a public folder, every by-hash list that's found there is carried over.
+  claim if succeeds {
+    io.exists(layout.public_folder_of(section)) returned false
+      or any io.walk(folder, _, _) returned found {
+        folder == layout.public_folder_of(section) and are_carried_over(layout, section, found)
+      }
+  }
+
+  current = layout.public_folder_of(section)
+  if not io.exists(current) { return }
+  entries = io.walk(current, _ => true)
+  for at, entry in entries {
+    invariant are_carried_over(layout, section, entries[..at])
+
+    if entry.stat.kind is :file and names.is_by_hash(entry.name) {
+      link_into_next(layout, section, entry.path, entry.name)
+    }
+  }
+}
+
+spec fn are_carried_over(layout: Layout, section: Str, entries: [io.WalkEntry]) -> Bool {
+  every entry in entries {
+    entry.stat.kind is not :file
+      or not names.goes_through_by_hash(entry.name)
+      or link_into_next(layout, section, entry.path, entry.name) returned _
+  }
+}
+
 fn link_into_next(layout: Layout, section: Str, file: Path, name: Str) {
+  claim if succeeds {
+    io.exists(in_next(layout, section, name)) returned true
+      or file_details.make_hard_link(file, in_next(layout, section, name)) returned _
+  }
+
   target = in_next(layout, section, name)
   if io.exists(target) { return }
   if name.cut_last('/') is (folder, some(_)) {
@@ -217,7 +256,17 @@ fn is_whole(layout: Layout, ready: Candidate) -> Bool {
 spec fn was_found(path: Path, size: Size) -> Bool { shelf.has_size(path, size) returned true }
 
 fn expose(layout: Layout, section: Str, next: Path) {
-  current = layout.in_public("dists/{section}")
+  // It changes that section's folder in one step, and nothing else.
+  claim never uses files except [files.read, io.rename_new, io.swap]
+  claim before io.rename_new(from, to, durable) {
+    from == next and to == layout.public_folder_of(section) and durable
+  }
+
+  claim before io.swap(from, to, durable) {
+    from == next and to == layout.public_folder_of(section) and durable
+  }
+
+  current = layout.public_folder_of(section)
   if not io.exists(current) { return io.rename_new(next, current) }
   if not io.swap(next, current) { fail io.error(current, :unsupported) }
 }

@@ -16,6 +16,14 @@ pub fn Shelf.new(layout: Layout, section: Str) -> Shelf { Shelf { layout, sectio
 
 // Where a list is public for as long as any index needs it, whatever has taken its usual name.
 pub fn by_hash_name(list: ListFile) -> Text {
+  claim names.goes_through_by_hash(result) by {
+    names.by_hash_follows_a_folder(
+      lists.folder_prefix(list.name),
+      "SHA256/".bytes + list.digest.bytes,
+      result,
+    )
+  }
+
   "{lists.folder_prefix(list.name)}by-hash/SHA256/{list.digest}"
 }
 
