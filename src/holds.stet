@@ -22,6 +22,9 @@ pub Damaged is Shown {
 fn path_of(layout: Layout, id: IndexId) -> Path { layout.in_work(id.section, "holds/{id.digest}") }
 
 pub fn load_all(layout: Layout) -> Map<IndexId, Hold> {
+  claim never uses files except [files.read, io.sync, file_changes.remove_temps]
+  claim before file_changes.remove_temps(path) { layout.is_in_work(path) }
+
   var loaded = Map<IndexId, Hold>()
   for section in layout.working_sections() {
     folder = layout.in_work(section, "holds")
@@ -99,6 +102,7 @@ fn save(layout: Layout, id: IndexId, retired_at: Moment?) {
   // What's saved is durable, and reads back as the files that the ledger has for this index.
   claim before io.save(path, contents, durable) {
     path == path_of(layout, id)
+      and layout.is_in_work(path)
       and durable
       and last Holds.files_of(id) returned files
       and bytes.spells(contents, Hold { files, retired_at })

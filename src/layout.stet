@@ -7,6 +7,7 @@
 //     work/SECTION/holds/    the section's part of the ledger, with a file for each index
 //     work/SECTION/scratch/  files and folders that are being put together
 import io
+import system
 import ./names
 
 pub type Layout { pub readonly incoming: Path, pub readonly public: Path, pub readonly work: Path }
@@ -18,8 +19,26 @@ pub fn Layout.new(top: Path) -> Layout {
 pub fn Layout.in_incoming(self, name: Str) -> Path { below(@incoming, name) }
 pub fn Layout.in_public(self, name: Str) -> Path { below(@public, name) }
 pub fn Layout.public_folder_of(self, section: Str) -> Path { @in_public("dists/{section}") }
-pub fn Layout.work_of(self, section: Str) -> Path { below(@work, section) }
-pub fn Layout.in_work(self, section: Str, name: Str) -> Path { below(@work, "{section}/{name}") }
+
+pub fn Layout.work_of(self, section: Str) -> Path {
+  claim @is_in_work(result)
+
+  below(@work, section)
+}
+
+pub fn Layout.in_work(self, section: Str, name: Str) -> Path {
+  claim @is_in_work(result)
+
+  below(@work, "{section}/{name}")
+}
+
+// Every call fails on the invalid path, so that does no harm either.
+pub spec fn Layout.is_in_work(self, path: Path) -> Bool {
+  opaque
+  (top, steps) = (system.components_of(@work.bytes), system.components_of(path.bytes))
+  path.bytes == "\0"
+    or (top.is_prefix_of(steps) and every step in steps[top.size..] { step != ".." })
+}
 
 // No link on the way can lead out of `folder`.
 fn below(folder: Path, name: Str) -> Path {

@@ -10,6 +10,7 @@ import ./ledger { Ledger }
 import ./mirror { Holds, Mirror, PublicLock }
 import ./publishing
 import ./section
+import ./status
 import ./sweeping
 import ./watcher
 
@@ -20,6 +21,16 @@ claim never uses holds.save except [holds.acquire, holds.retire_all_but]
 claim never uses publishing.publish except [section.Section.advance]
 claim never uses publishing.expose except [publishing.publish]
 claim never uses sweeping.remove_public except [sweeping.remove_if_unneeded]
+
+// Only the last three can remove or change a file, and each has claims about which.
+claim never uses files except [
+  files.read,
+  io.make_folders,
+  io.lock,
+  holds.load_all,
+  watcher.follow,
+  status.keep_up_to_date,
+]
 
 // Publishes each section of an APT mirror once every file that it lists has arrived.
 data Options {

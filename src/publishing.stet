@@ -27,6 +27,7 @@ pub fn publish(mirror: Mirror, ready: Candidate) {
     is_held(ready) and ready.packages.get(path) == size
   }
 
+  claim before io.rename(from, to, _) { mirror.layout.is_in_work(from) and is_vacant(mirror, to) }
   claim before is_whole(_, _) { is_held(ready) }
 
   // What's exposed is the folder that was built for it, once a last look has found all its files.
@@ -53,6 +54,14 @@ pub fn publish(mirror: Mirror, ready: Candidate) {
   next = build_section(mirror.layout, ready)
   if not is_whole(mirror.layout, ready) { fail NoLongerComplete {} }
   expose(mirror.layout, ready.section, next)
+}
+
+// The ledger has accepted this name at some size, so no index needs it to have another, and it has
+// just been seen to have no file of that size.
+pub spec fn is_vacant(mirror: Mirror, path: Path) -> Bool {
+  last holds.acquire(_, _, held) returned true
+    and last shelf.has_size(path, size) returned false
+    and any name, held_size in held { path == mirror.layout.in_public(name) and held_size == size }
 }
 
 spec fn is_held(ready: Candidate) -> Bool {
@@ -104,7 +113,9 @@ fn place_package(mirror: Mirror, section: Str, path: Str, size: Size) {
   // The copy is synced first, and only takes a name that's since been seen to lack such a file.
   claim before io.rename(from, to, _) {
     to == mirror.layout.in_public(path)
+      and mirror.layout.is_in_work(from)
       and io.sync(from) returned _
+      and last shelf.has_size(to, size) returned false
       and after io.sync(_) returned _ { shelf.has_size(to, size) returned false }
   }
 

@@ -10,9 +10,13 @@ import ./names
 import ./packing { Packing }
 import ./release { Digest, ListFile, Malformed }
 
-pub type Shelf { layout: Layout, section: Text }
+pub type Shelf { pub readonly layout: Layout, section: Text }
 
-pub fn Shelf.new(layout: Layout, section: Str) -> Shelf { Shelf { layout, section } }
+pub fn Shelf.new(layout: Layout, section: Str) -> Shelf {
+  claim identical(result.layout, layout)
+
+  Shelf { layout, section }
+}
 
 // Where a list is public for as long as any index needs it, whatever has taken its usual name.
 pub fn by_hash_name(list: ListFile) -> Text {
@@ -34,6 +38,8 @@ pub fn by_hash_path(section: Str, list: ListFile) -> Text {
 }
 
 pub fn Shelf.path_of(self, list: ListFile) -> Path {
+  claim @layout.is_in_work(result)
+
   @layout.in_work(@section, "lists/{list.digest}")
 }
 
@@ -61,6 +67,8 @@ pub fn Shelf.reuse_public(self, list: ListFile) -> Bool {
 
 // Shelves a file from incoming/, or fails with a Lack if it isn't the list that the index means.
 pub fn Shelf.add(self, list: ListFile, arrived: Settled) {
+  claim before io.rename(from, to, _) { @layout.is_in_work(from) and @layout.is_in_work(to) }
+
   draft = @new_draft()
   arrived.copy_to(draft)
   if digest_of_file(draft) != list.digest { fail Lack.wrong_contents }
@@ -70,6 +78,8 @@ pub fn Shelf.add(self, list: ListFile, arrived: Settled) {
 // Makes a list from its compressed form, which is on the shelf. Debian's indexes name both, and its
 // servers only carry the second.
 pub fn Shelf.add_unpacked(self, list: ListFile, packed: ListFile, how: Packing) {
+  claim before io.rename(from, to, _) { @layout.is_in_work(from) and @layout.is_in_work(to) }
+
   mismatch = Malformed { reason: "\"{packed.name}\" doesn't unpack to \"{list.name}\"" }
   draft = @new_draft()
   file = io.create_new(draft, replacing: none)
@@ -95,6 +105,8 @@ pub fn Shelf.keep_only(self, digests: Set<Text>) {
 }
 
 fn Shelf.new_draft(self) -> Path {
+  claim if succeeds { @layout.is_in_work(result) }
+
   io.make_folders(@layout.in_work(@section, "lists"))
   draft = @layout.in_work(@section, "lists/draft")
   io.remove(draft, durable: false)

@@ -15,6 +15,11 @@ const heartbeat = 1m
 const noticeable = 2s
 
 pub fn keep_up_to_date(layout: Layout) {
+  // It writes no file but the page.
+  claim never uses files except [files.read, io.save, io.open_to_write, io.File.write_at]
+  claim before io.save(file, _, _) { file == layout.in_public("status.html") }
+  claim before io.open_to_write(file) { file == layout.in_public("status.html") }
+
   path = layout.in_public("status.html")
   var shown = "", shown_at = Clock.monotonic(), was_failing = false
   while tasks.sleep(1s) is :woke {

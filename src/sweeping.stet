@@ -40,6 +40,8 @@ fn remove_if_unneeded(mirror: Mirror, path: Text) {
 
 // Also removes the folders that this leaves empty, apart from those at the top.
 fn remove_public(layout: Layout, path: Text) {
+  claim before io.remove(removed, _) { removed == layout.in_public(path) }
+
   // A later index may have made a file of one of its folders' names, or a folder of its own.
   file = layout.in_public(path)
   found = io.stat_no_follow(file) catch io.Error { reason: :not_folder, .. } { return }

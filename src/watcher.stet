@@ -1,5 +1,7 @@
 // Gives each section a task of its own, and wakes them when incoming/ changes. A change is only a
 // reason to look again, so nothing is lost if Linux misses one.
+import exec
+import file_details
 import file_watch
 import io
 import system
@@ -7,6 +9,7 @@ import tasks
 import ./board { Alert, Board }
 import ./ledger { Summary }
 import ./mirror { Holds, Mirror }
+import ./publishing
 import ./report
 import ./section { Section }
 import ./status
@@ -124,6 +127,49 @@ fn keep_following(mirror: Mirror, name: Str) {
 
 // Returns once nothing is left of the section.
 fn follow(mirror: Mirror, name: Str) {
+  claim never uses files except [
+    // These can't lose or alter a file. The limits only let it run programs that unpack to a pipe.
+    files.read,
+    io.sync,
+    io.sync_all,
+    io.sync_tree,
+    io.make_folders,
+    io.remove_folder_if_empty,
+    exec.run_streaming,
+    // These are kept to work/. The only file that it opens for writing is one that it has created.
+    io.create_new,
+    io.File.add,
+    io.File.close,
+    io.save,
+    io.remove_tree,
+    file_details.copy_with_times,
+    file_details.chmod,
+    file_details.make_hard_link,
+    // These three change what visitors see.
+    io.remove,
+    io.rename,
+    publishing.expose,
+  ]
+
+  claim before io.create_new(path, _) { mirror.layout.is_in_work(path) }
+  claim before io.save(path, _, _) { mirror.layout.is_in_work(path) }
+  claim before io.remove_tree(path, _) { mirror.layout.is_in_work(path) }
+  claim before file_details.copy_with_times(_, path, _) { mirror.layout.is_in_work(path) }
+  claim before file_details.chmod(path, _) { mirror.layout.is_in_work(path) }
+  claim before file_details.make_hard_link(_, path) { mirror.layout.is_in_work(path) }
+
+  // Outside work/, it only removes a file that the ledger has just let go.
+  claim before io.remove(path, _) {
+    mirror.layout.is_in_work(path)
+      or (last Holds.may_remove(file, _) returned true and path == mirror.layout.in_public(file))
+  }
+
+  // It only moves a file out of work/ to a name that's vacant.
+  claim before io.rename(from, to, _) {
+    mirror.layout.is_in_work(from)
+      and (mirror.layout.is_in_work(to) or publishing.is_vacant(mirror, to))
+  }
+
   var followed = Section.open(mirror, name)
   while not tasks.is_canceled() {
     seen = Roster.change_count()
