@@ -155,7 +155,11 @@ pub fn Ledger.forget(edit self, id: IndexId, now: Moment) {
 pub data Summary { id: IndexId, file_count: Size, expires: Moment? }
 
 pub fn Ledger.summaries(self, section: Str) -> List<Summary> {
-  claim every summary in result { summary.id.section == section }
+  claim every summary in result {
+    summary.id.section == section
+      and @holds.get(summary.id) is some(hold)
+      and summary.expires == hold.retired_at.map(at => at + @grace)
+  }
 
   @holds.filter_map((id, hold) => {
     if id.section != section { return none }

@@ -17,10 +17,15 @@ import ./watcher
 // No other code gets around the checks in these functions.
 claim never uses Holds.retire except [section.Section.observe_public]
 claim never uses Holds.hold except [holds.acquire]
+claim never uses holds.forget except [sweeping.sweep]
 claim never uses holds.save except [holds.acquire, holds.retire_all_but]
 claim never uses publishing.publish except [section.Section.advance]
 claim never uses publishing.expose except [publishing.publish]
 claim never uses sweeping.remove_public except [sweeping.remove_if_unneeded]
+
+// Both are done under the lock, so no hold is taken between the ledger's answer and a removal.
+claim before Ledger.hold(_, _, _, _) inside semaphore.with_permit { true }
+claim before sweeping.remove_if_unneeded(_, _) inside semaphore.with_permit { true }
 
 // Only the last three can remove or change a file, and each has claims about which.
 claim never uses files except [

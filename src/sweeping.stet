@@ -9,6 +9,15 @@ import ./mirror { Holds, Mirror, PublicLock }
 import ./publishing
 
 pub fn sweep(mirror: Mirror, section: Str) {
+  // A saved hold is only dropped once its grace period is over.
+  claim before holds.forget(_, id) {
+    last Holds.summaries(section) returned own and any held in own {
+      held.id == id
+        and held.expires is some(expires)
+        and any Mirror.steady_now(_) returned now { now >= expires }
+    }
+  }
+
   for held in Holds.summaries(section) {
     expires = held.expires else continue
     if mirror.steady_now() < expires { continue }
