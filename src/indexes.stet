@@ -15,6 +15,7 @@ pub type Refusal =
   | lacking(name: Text, lack: Lack)
   | malformed(name: Text, reason: Text)
   | older_than_public(date: Moment)
+  | older_than_withdrawn(date: Moment)
   | dated_ahead(date: Moment)
 
 pub data Public { is_signed: Bool, release: Release }
@@ -66,23 +67,24 @@ fn read_settled(path: Path, settle_time: Duration) -> (List<u8>, Release) {
   (contents, parsed)
 }
 
-data Waiting { arrivals: List<Arrival> }
+// `newest_public` is the latest date of any index that the section has had in public/.
+pub data Waiting { arrivals: List<Arrival> = [], newest_public: Moment? = none }
 
 Waiting is Bytes { is_saved = true }
 
-pub fn save_waiting(layout: Layout, section: Str, take waiting: List<Arrival>) {
+pub fn save_waiting(layout: Layout, section: Str, waiting: Waiting) {
   io.make_folders(layout.work_of(section))
-  io.save(layout.in_work(section, "waiting"), bytes.encode(Waiting { arrivals: waiting }))
+  io.save(layout.in_work(section, "waiting"), bytes.encode(waiting))
 }
 
-pub fn load_waiting(layout: Layout, section: Str) -> List<Arrival> {
+pub fn load_waiting(layout: Layout, section: Str) -> Waiting {
   path = layout.in_work(section, "waiting")
-  saved = io.read(path) catch io.Error { reason: :missing, .. } { return [] }
+  saved = io.read(path) catch io.Error { reason: :missing, .. } { return Waiting {} }
   waiting = bytes.try_decode<Waiting>(saved) else {
-    // No rule depends on these, and the newest is still in incoming/.
+    // The newest is still in incoming/, and public/ has the date unless the section is withdrawn.
     Log.line("{path.display()} is damaged, so the unfinished indexes in it are skipped")
-    return []
+    return Waiting {}
   }
 
-  waiting.arrivals
+  waiting
 }

@@ -44,9 +44,10 @@ test "an index is refused if it's older than the public one, from the future or 
 
 test "waiting indexes are kept for the next run" {
   with_mirror(mirror => {
-    expect load_waiting(mirror.layout, "stable").is_empty()
+    expect load_waiting(mirror.layout, "stable") == Waiting {}
     arrival = Arrival { name: "Release", contents: version(1).into_bytes(), at: Clock.now() }
-    save_waiting(mirror.layout, "stable", [arrival])
-    expect load_waiting(mirror.layout, "stable") == [arrival]
+    waiting = Waiting { arrivals: [arrival], newest_public: Clock.now() }
+    save_waiting(mirror.layout, "stable", waiting)
+    expect load_waiting(mirror.layout, "stable") == waiting
   })
 }

@@ -130,6 +130,23 @@ test "a section stays public when it leaves incoming/, until it's withdrawn" {
   })
 }
 
+test "a section doesn't go back to an older index by being withdrawn" {
+  with_watcher(() => {
+    deliver("stable", 2, ["ant"])
+    send_index("stable", 1, ["ant"])
+    wait(5s)
+    withdraw("stable")
+    if each(false, true) {
+      main_host().kill()
+      start_watcher()
+    }
+
+    wait(2h)
+    expect public_version("stable") is none and status_says("older than one that was withdrawn")
+    deliver("stable", 2, ["ant"])
+  })
+}
+
 test "if all of public/ is taken away, it's filled again" {
   with_watcher(() => {
     deliver("stable", 1, ["ant"])

@@ -62,6 +62,7 @@ fn explain_refusal(refusal: Refusal) -> Text {
     :malformed(name, reason) => "The incoming {name} file can't be used: {reason}."
     :older_than_public(date) =>
       "The incoming index, of {show_time(date)}, is older than the public one, so it's skipped."
+    :older_than_withdrawn(date) => "The incoming index, of {show_time(date)}, is older than one that was withdrawn, so it's skipped."
     :dated_ahead(date) =>
       "The incoming index is dated {show_time(date)}, so it waits until then. Is the clock right?"
   }

@@ -2,7 +2,7 @@
 import ./board
 import ./candidate { Candidate }
 import ./holds
-import ./indexes { Public, Refusal }
+import ./indexes { Public, Refusal, Waiting }
 import ./ledger { IndexId }
 import ./mirror { Holds, Mirror }
 import ./publishing
@@ -18,6 +18,8 @@ const patience = 24h
 pub type Section {
   pub readonly name: Text,
   pub readonly public: Public? = none,
+  // The latest date of any index that has been found in public/, even one that's been withdrawn.
+  newest_public: Moment?,
   // Oldest first. No two have the same date.
   pub readonly waiting: List<Candidate>,
   pub readonly refusal: Refusal? = none,
@@ -25,6 +27,10 @@ pub type Section {
   pub readonly troubles: List<Text> = [],
 }
   claim every waiting in @waiting { waiting.section == @name }
+  claim if @public is some(public) { @newest_public is some(date) and date >= public.release.date }
+  claim every method {
+    if old @newest_public is some(earlier) { @newest_public is some(date) and date >= earlier }
+  }
 
 // public/ has an index that isn't in the ledger, so there's no telling which files it needs.
 pub data Unmanaged { section: Text }
@@ -37,7 +43,8 @@ pub Unmanaged is Shown {
 
 pub fn Section.open(mirror: Mirror, name: Str) -> Section {
   saved = indexes.load_waiting(mirror.layout, name)
-  Section { name, waiting: saved.map(arrival => Candidate.new(name, arrival)) }
+  waiting = saved.arrivals.map(arrival => Candidate.new(name, arrival))
+  Section { name, newest_public: saved.newest_public, waiting }
 }
 
 // Does all that can be done for now. It's safe to stop this anywhere, and start again.
@@ -47,14 +54,15 @@ pub fn Section.pass(edit self, mirror: Mirror) {
 }
 
 fn Section.advance(edit self, mirror: Mirror) {
-  // An index is only published if it's complete, and isn't older than the one that was found in
-  // public/. A publication that fails may have replaced that, so no second one follows it.
+  // An index is only published if it's complete, and isn't older than any that was found in
+  // public/. A publication that fails may have taken effect, so no second one follows it.
   claim before publishing.publish(_, ready) {
     ready.is_complete()
       and not publishing.publish called
       and last indexes.read_public(_, name) returned found
       and name == ready.section
-      and may_follow(ready, found)
+      and may_follow(ready, found?.release.date)
+      and may_follow(ready, old @newest_public)
   }
 
   @observe_public(mirror)
@@ -79,8 +87,8 @@ fn Section.advance(edit self, mirror: Mirror) {
   Shelf.new(mirror.layout, @name).keep_only(needed)
 }
 
-spec fn may_follow(waiting: Candidate, public: Public?) -> Bool {
-  if public is some(current) { waiting.release.date >= current.release.date } else { true }
+spec fn may_follow(waiting: Candidate, date: Moment?) -> Bool {
+  if date is some(earlier) { waiting.release.date >= earlier } else { true }
 }
 
 // Whether time alone may be enough for a file to count as arrived.
@@ -102,6 +110,7 @@ fn Section.observe_public(edit self, mirror: Mirror) {
   claim before holds.retire_all_but(_, name, _) { name == old @name }
 
   @public = read_managed_public(mirror, @name)
+  if @public?.release.date is some(date) { @newest_public = max(date, @newest_public else date) }
   id = @public.map(public => IndexId { section: @name, digest: public.release.digest })
   holds.retire_all_but(mirror, @name, id)
 }
@@ -126,6 +135,11 @@ fn Section.admit(edit self, mirror: Mirror) {
     return
   }
 
+  if @would_go_back(parsed) {
+    @refusal = :older_than_withdrawn(parsed.date)
+    return
+  }
+
   is_known = @waiting.any(waiting => waiting.release.digest == parsed.digest)
   if is_known or @is_overtaken(parsed) { return }
 
@@ -133,22 +147,29 @@ fn Section.admit(edit self, mirror: Mirror) {
   var next = @waiting.filter(waiting => waiting.release.date != parsed.date)
   next.push(Candidate.new(@name, arrival))
   next.sort_by(waiting => waiting.release.date)
-  indexes.save_waiting(mirror.layout, @name, next.map(waiting => waiting.arrival))
+  @save(mirror, next)
   @waiting = next
   Log.line("{@name}: the index of {parsed.date} has arrived")
 }
 
+fn Section.save(self, mirror: Mirror, candidates: [Candidate]) {
+  arrivals = candidates.map(waiting => waiting.arrival)
+  indexes.save_waiting(mirror.layout, @name, Waiting { arrivals, newest_public: @newest_public })
+}
+
+fn Section.would_go_back(self, index: release.Release) -> Bool {
+  @newest_public is some(date) and index.date < date
+}
+
 fn Section.is_overtaken(self, index: release.Release) -> Bool {
-  if @public is some(public) {
-    if index.digest == public.release.digest or index.date < public.release.date { return true }
-  }
+  if index.digest == @public?.release.digest or @would_go_back(index) { return true }
 
   now = Clock.now()
   @waiting.any(other => other.release.date > index.date and now - other.arrival.at >= patience)
 }
 
 fn Section.drop_overtaken(edit self, mirror: Mirror) {
-  claim every waiting in @waiting { may_follow(waiting, @public) }
+  claim every waiting in @waiting { may_follow(waiting, @newest_public) }
 
   if not @waiting.any(waiting => @is_overtaken(waiting.release)) { return }
   var kept = List<Candidate>()
@@ -162,7 +183,7 @@ fn Section.drop_overtaken(edit self, mirror: Mirror) {
   }
 
   @waiting = kept
-  indexes.save_waiting(mirror.layout, @name, @waiting.map(waiting => waiting.arrival))
+  @save(mirror, @waiting)
 }
 
 fn Section.publish_newest_complete(edit self, mirror: Mirror) {
