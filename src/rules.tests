@@ -3,7 +3,9 @@
 import io
 import server/scenarios { becomes_true, main_host, remove_file, start_command, wait }
 import ./main
-import ./upstream { digest, packages_list, public_version, send, send_index, send_packages }
+import ./upstream {
+  digest, download, packages_list, public_version, send, send_index, send_packages,
+}
 
 with scenarios
 
@@ -23,13 +25,6 @@ fn with_watcher(scene: fn()) {
 fn restart() {
   main_host().kill()
   start_watcher()
-}
-
-fn download(name: Str) -> Text? {
-  public: Path = "m/public"
-  path = public.inside(name) else panic("the tests use plain names")
-  main_host()
-    .run_function(() => io.read_text(path) catch io.Error { reason: :missing, .. } { none })
 }
 
 // Returns the files that a section's public index leads to, with the contents that they should

@@ -1,8 +1,9 @@
 // Plays the archive that's being mirrored, and the tool that copies it.
 import codec
+import io
 import sha256
 import time
-import server/scenarios { read_file, write_file }
+import server/scenarios { main_host, read_file, write_file }
 
 pub fn digest(contents: Str) -> Text { codec.hex(sha256.sha256(contents)) }
 
@@ -11,10 +12,12 @@ pub fn packages_list(names: [Str]) -> Text {
   names.map(name => "Package: {name}\nFilename: pool/{name}\nSize: {name.size}\n").join("\n")
 }
 
-// Returns an index for lists with these names and contents. Later versions have later dates, and
-// all those below 1,000 are before a scene begins.
+// Later versions have later dates, and all those below 1,000 are before a scene begins.
+pub fn date_of(version: Int) -> Moment { Moment.from_seconds(1_800_000_000 + version * 3600) }
+
+// Returns an index for lists with these names and contents.
 pub fn index_of(version: Int, lists: [(Str, Str)]) -> Text {
-  date = time.format_http(Moment.from_seconds(1_800_000_000 + version * 3600))
+  date = time.format_http(date_of(version))
   rows = lists.map(((name, contents)) => " {digest(contents)} {contents.size} {name}\n")
   "Version: {version}\nDate: {date}\nSHA256:\n{rows.join("")}"
 }
@@ -35,4 +38,12 @@ pub fn send_index(section: Str, version: Int, packages: [Str]) {
 pub fn public_version(section: Str) -> Int? {
   index = try read_file("m/public/dists/{section}/Release")
   index.cut('\n').0.trim_prefix("Version: ").to_int()
+}
+
+// Unlike `read_file`, this finds a file by any of its hard links.
+pub fn download(name: Str) -> Text? {
+  public: Path = "m/public"
+  path = public.inside(name) else panic("the tests use plain names")
+  main_host()
+    .run_function(() => io.read_text(path) catch io.Error { reason: :missing, .. } { none })
 }
