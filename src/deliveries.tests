@@ -1,12 +1,12 @@
 // Sends editions of every kind to the real main, and checks all six rules in NOTES.md.
-import server/scenarios { becomes_true, start_command }
-import ./editions { Edition, Forms, Suffix, Suite }
+import io
+import server/scenarios { becomes_true, main_host, remove_file, start_command, wait }
+import ./editions { Build, Edition, Forms, Package, Suffix, Suite }
 import ./main
+import ./observer { Observer, grace }
 import ./upstream { download, index_of, public_version, send }
 
 with scenarios
-
-const grace = 1h
 
 fn start_watcher() { _ = start_command("m --grace {grace} --settle 1s") }
 
@@ -47,4 +47,95 @@ test "lists with one digest are published under all their names, once any of the
     expect becomes_true(35s, () => public_version("stable") == 1)
     for (name, _) in lists { expect download("dists/stable/{name}") == "" }
   })
+}
+
+// Which of an edition's files come with its index. The others come late, or never.
+type Share = everything | lists | only(bits: u16)
+
+type Step =
+  | edition(Edition, Share)
+  | late_files(Suite)
+  | package(Package, Build)
+  | part_of(Package)
+  | delete(Package)
+  | withdraw(Suite, leaves_incoming: Bool)
+  | pause
+  | kill
+  | power_loss
+
+// One of these is well short of the grace period, and two are well past it.
+const pause = 40m
+
+type Trial { observer: Observer = Observer.new(), latest: Map<Suite, Edition> = Map() }
+
+fn Trial.perform(edit self, step: Step) {
+  match step {
+    :edition(edition, share) => @send(edition, share)
+    :late_files(suite) => if @latest.get(suite) is some(edition) { edition.send(_ => true) }
+    :package(package, build) => send(package.path, package.contents(build))
+    :part_of(package) => send(package.path, "?")
+    :delete(package) => remove_file("m/incoming/{package.path}")
+    :withdraw(suite, leaves_incoming) => @withdraw(suite, leaves_incoming)
+    :pause => wait(pause, jumps: 1)
+    :kill | :power_loss => {
+      if step is :kill { main_host().kill() } else { main_host().power_loss() }
+      start_watcher()
+    }
+  }
+
+  // What arrives is dealt with at once, but the watcher only looks for other changes every 30 s.
+  seconds = if step is :withdraw(_, _) | :pause { 65 } else { 5 }
+  for _ in 0..seconds {
+    wait(1s)
+    @observer.glance()
+  }
+
+  @observer.check()
+}
+
+fn Trial.send(edit self, edition: Edition, share: Share) {
+  @observer.note_sent(edition)
+  @latest[edition.suite] = edition
+  files = edition.files()
+  edition.send(file => match share {
+    :everything => true
+    :lists => file.is_list()
+    :only(bits) => files.find(file) is some(at) and ((Int(bits) >> at) & 1) == 1
+  })
+}
+
+fn Trial.withdraw(edit self, suite: Suite, leaves_incoming: Bool) {
+  main_host().run_function(() => {
+    if leaves_incoming { io.remove_tree("m/incoming/dists/{suite.name}") }
+    io.remove_tree("withdrawn")
+    folder: Path = "m/public/dists/{suite.name}"
+    if io.exists(folder) { io.rename(folder, "withdrawn") }
+  })
+
+  @observer.note_withdrawn(suite)
+}
+
+fn play(steps: [Step]) {
+  with_watcher(() => {
+    var trial = Trial {}
+    for step in steps { trial.perform(step) }
+  })
+}
+
+test "public/ and the status page are just as the rules say, after every step" (steps: [Step; 20]) {
+  set_time_limit(120s)
+  play(steps)
+}
+
+test "a section that wants another size is told so at once, and goes on when the name is free" {
+  first = Edition { suite: :stable, version: 1, builds: [:first, none, none] }
+  play([
+    :edition(Edition { ..first, suite: :testing, builds: [:rebuilt, none, none] }, :lists),
+    :edition(first, :everything),
+    :edition(Edition { ..first, version: 2, builds: [none, none, none] }, :everything),
+    :package(:ant, :rebuilt),
+    :pause,
+    :power_loss,
+    :pause,
+  ])
 }
