@@ -20,6 +20,13 @@ fn with_watcher(scene: fn()) {
 
 fn is_public(edition: Edition) -> Bool { download(edition.suite.index_path()) == edition.index() }
 
+fn expect_whole(edition: Edition) {
+  expect is_public(edition)
+  for file in edition.files() {
+    expect download(file.path) == file.contents and download(file.lasting_path()) == file.contents
+  }
+}
+
 test "an edition is published whole, in whatever forms its lists come" {
   with_watcher(() => {
     edition = Edition {
@@ -32,10 +39,30 @@ test "an edition is published whole, in whatever forms its lists come" {
 
     edition.send(_ => true)
     expect becomes_true(5s, () => is_public(edition))
-    for file in edition.files() {
-      expect download(file.path) == file.contents
-      expect download(file.lasting_path()) == file.contents
-    }
+    expect_whole(edition)
+  })
+}
+
+test "wherever a crash cuts into unpacking and publishing, visitors of both editions are served" {
+  set_time_limit(120s)
+  with_watcher(() => {
+    first = Edition { suite: :testing, version: 1, builds: [:first, none, :first] }
+    second = Edition { ..first, version: 2, builds: [:first, :first, none] }
+    first.send(_ => true)
+    wait(3s)
+    expect is_public(first)
+
+    second.send(_ => true)
+    simulate(only: [:crash, :power_loss], () => wait(3s))
+    main_host().kill()
+    expect_whole(if is_public(second) { second } else { first })
+
+    start_watcher()
+    expect becomes_true(5s, () => is_public(second))
+    wait(1s)
+    main_host().power_loss()
+    expect_whole(second)
+    for file in first.files() { expect download(file.lasting_path()) == file.contents }
   })
 }
 
@@ -44,7 +71,7 @@ test "lists with one digest are published under all their names, once any of the
     lists: [(Str, Str)] = [("contrib/Packages", ""), ("main/Packages", ""), ("main/Sources", "")]
     send("dists/stable/Release", index_of(1, lists))
     send("dists/stable/{lists[each(0..3)].0}", "")
-    expect becomes_true(35s, () => public_version("stable") == 1)
+    expect becomes_true(5s, () => public_version("stable") == 1)
     for (name, _) in lists { expect download("dists/stable/{name}") == "" }
   })
 }
@@ -137,5 +164,13 @@ test "a section that wants another size is told so at once, and goes on when the
     :pause,
     :power_loss,
     :pause,
+  ])
+}
+
+test "a list that an older index unpacks counts at once for a newer one" {
+  newer = Edition { suite: :stable, version: 2, builds: [none, none, none] }
+  play([
+    :edition(newer, :only(0)),
+    :edition(Edition { ..newer, version: 1, builds: [none, :first, none], suffix: :gz }, :lists),
   ])
 }

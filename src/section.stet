@@ -97,6 +97,18 @@ pub fn Section.is_settling(self) -> Bool {
   @waiting.any(waiting => waiting.has_lack(lack => lack.passes_with_time()))
 }
 
+// Returns the digests of the lists that its waiting indexes have found.
+pub fn Section.gathered_lists(self) -> Set<Text> {
+  var digests = Set<Text>()
+  for waiting in @waiting {
+    for name, list in waiting.lists {
+      if not waiting.lacking_lists.has(name) { digests.add(list.digest) }
+    }
+  }
+
+  digests
+}
+
 // Which index is public is always read from the disk, so that neither a crash nor a failed
 // publication needs handling of its own.
 fn Section.observe_public(edit self, mirror: Mirror) {
@@ -141,9 +153,10 @@ fn Section.admit(edit self, mirror: Mirror) {
   }
 
   is_known = @waiting.any(waiting => waiting.release.digest == parsed.digest)
-  if is_known or @is_overtaken(parsed) { return }
+  has_rival = @waiting.any(waiting => waiting.release.date == parsed.date)
+  if is_known or (@is_overtaken(parsed) and not has_rival) { return }
 
-  // Of two indexes with one date, the later arrival is the correction.
+  // Of two indexes with one date, the later arrival is the correction, even if it's already public.
   var next = @waiting.filter(waiting => waiting.release.date != parsed.date)
   next.push(Candidate.new(@name, arrival))
   next.sort_by(waiting => waiting.release.date)

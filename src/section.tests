@@ -67,6 +67,14 @@ test "of two indexes with one date, the later arrival wins" {
   })
 }
 
+test "the public index wins a tie too, if it arrives again" {
+  with_section(trial => {
+    expect trial.index(1, []) == 1 and trial.index(1, ["ant"]) == 1 and trial.index(1, []) == 1
+    expect trial.section.waiting.is_empty()
+    expect trial.packages(["ant"]) == 1 and io.read_text("m/public/dists/stable/Packages") == ""
+  })
+}
+
 test "an unfinished index is dropped a day after a newer one arrives" {
   with_section(trial => {
     expect trial.index(1, ["ant"]) is none and trial.index(2, ["bee"]) is none

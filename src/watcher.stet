@@ -173,12 +173,12 @@ fn follow(mirror: Mirror, name: Str) {
   var followed = Section.open(mirror, name)
   while not tasks.is_canceled() {
     seen = Roster.change_count()
-    held_before = Holds.summaries(name)
+    (held_before, lists_before) = (Holds.summaries(name), followed.gathered_lists())
     followed.pass(mirror)
     held = Holds.summaries(name)
 
-    // That may have changed what other sections lack, or why.
-    if held != held_before { Roster.note_change() }
+    // A new hold or list may change what other indexes lack, or why.
+    if held != held_before or followed.gathered_lists() != lists_before { Roster.note_change() }
     if held.is_empty() and not mirror.layout.has_incoming_section(name) {
       return io.remove_tree(mirror.layout.work_of(name))
     }
