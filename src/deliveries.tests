@@ -1,6 +1,6 @@
 // Sends editions of every kind to the real main, and checks all six rules in NOTES.md.
 import io
-import server/scenarios { becomes_true, main_host, remove_file, start_command, wait }
+import server/scenarios { becomes_true, checkpoint, main_host, remove_file, start_command, wait }
 import ./editions { Build, Edition, Forms, Package, Suffix, Suite }
 import ./main
 import ./observer { Observer, grace }
@@ -96,6 +96,7 @@ const pause = 40m
 type Trial { observer: Observer = Observer.new(), latest: Map<Suite, Edition> = Map() }
 
 fn Trial.perform(edit self, step: Step) {
+  start = checkpoint()
   match step {
     :edition(edition, share) => @send(edition, share)
     :late_files(suite) => if @latest.get(suite) is some(edition) { edition.send(_ => true) }
@@ -104,8 +105,13 @@ fn Trial.perform(edit self, step: Step) {
     :delete(package) => remove_file("m/incoming/{package.path}")
     :withdraw(suite, leaves_incoming) => @withdraw(suite, leaves_incoming)
     :pause => wait(pause, jumps: 1)
-    :kill | :power_loss => {
-      if step is :kill { main_host().kill() } else { main_host().power_loss() }
+    :kill => {
+      main_host().kill()
+      start_watcher()
+    }
+    :power_loss => {
+      main_host().power_loss()
+      @observer.note_power_loss()
       start_watcher()
     }
   }
@@ -117,6 +123,7 @@ fn Trial.perform(edit self, step: Step) {
     @observer.glance()
   }
 
+  if step is :pause { @observer.note_abandoned(start) }
   @observer.check()
 }
 
@@ -172,5 +179,31 @@ test "a list that an older index unpacks counts at once for a newer one" {
   play([
     :edition(newer, :only(0)),
     :edition(Edition { ..newer, version: 1, builds: [none, :first, none], suffix: :gz }, :lists),
+  ])
+}
+
+test "an index that relies on a package as its grace period ends is published whole, or not at all" {
+  retired = Edition {
+    suite: :testing,
+    version: 1,
+    builds: [none, :rebuilt, :first],
+    forms: :both,
+    has_patch: false,
+  }
+
+  empty = Edition { ..retired, suite: :stable, builds: [none, none, none], forms: :plain }
+  play([
+    :edition(retired, :everything),
+    :withdraw(:testing, true),
+    :edition(empty, :everything),
+    :pause,
+    :edition(
+      Edition { ..retired, suite: :stable, builds: [none, :rebuilt, :rebuilt] },
+      :everything,
+    ),
+    :package(:ape, :first),
+    :pause,
+    :pause,
+    :pause,
   ])
 }

@@ -2,7 +2,7 @@
 // editions that were sent, and uses none of the program's code.
 import io
 import time
-import server/scenarios { main_host, read_file }
+import server/scenarios { Checkpoint, main_host, read_file }
 import ./editions { Edition, File, Suite }
 import ./upstream { date_of, download }
 
@@ -35,6 +35,42 @@ pub fn Observer.note_sent(edit self, edition: Edition) {
 pub fn Observer.note_withdrawn(edit self, suite: Suite) {
   @promised.retain((path, _) => not path.starts_with("dists/{suite.name}/"))
   @glance()
+}
+
+// An edition that relied on a retired package may find it swept at the last moment. Any of its
+// files that are in public/ then stay for a grace period, as if it had been published and retired.
+pub fn Observer.note_abandoned(edit self, since: Checkpoint) {
+  for edition in Suite.all.flat_map(suite => @backlogs[suite].waiting) {
+    notice =
+      "\"{edition.suite.name}\": The index of {show_date(edition)} UTC couldn't be published: "
+        + "one of its files changed at the last moment"
+    if not since.was_logged(notice) { continue }
+
+    @end_grace_periods()
+    @spells.push(Spell { edition, ended: Clock.now() })
+    for path in edition.files().map(file => file.lasting_path()) {
+      if download(path) is some(contents) { _ = @promised.get_or_insert(path, contents) }
+    }
+  }
+}
+
+// A power cut can bring back checked lists that had been thrown away, and those are still good.
+pub fn Observer.note_power_loss(edit self) {
+  for suite in Suite.all {
+    kept = main_host().run_function(() => {
+      folder: Path = "m/work/{suite.name}/lists"
+      if not io.exists(folder) { return List<Text>() }
+      io.list_names(folder)
+        .filter(name => name != "draft")
+        .map(name => io.read_text("{folder}/{name}"))
+    })
+
+    @backlogs[suite].lists.extend(kept)
+  }
+}
+
+fn show_date(edition: Edition) -> Text {
+  time.format(date_of(edition.version)).first_bytes(19).replace("T", " ")
 }
 
 fn Observer.edition_in(self, folder: Str, suite: Suite) -> Edition? {
@@ -142,15 +178,17 @@ fn Observer.explain_delay(self, edition: Edition) -> List<Text> {
   lacks = known.filter_map(file => (copy file.path, try @lack_of(file, backlog)))
   expect not lacks.is_empty()  // Rule 3: it would be public by now, whatever else is waiting.
 
-  date = time.format(date_of(edition.version)).first_bytes(19).replace("T", " ")
-  heading = "{edition.suite.name}, {date}, {lacks.size} of its {known.size}"
+  heading = "{edition.suite.name}, {show_date(edition)}, {lacks.size} of its {known.size}"
   lacks.map(((path, reason)) => "{heading}: {path} is {reason}")
 }
 
 fn Observer.lack_of(self, file: File, backlog: Backlog) -> Text? {
-  public = @promised.get(file.path)
-  if backlog.lists.has(file.contents) or public == file.contents { return none }
-  if public is not none { return "needed at another size" }
+  held = @spells.flat_map(spell => spell.edition.files()).filter(other => not other.is_list())
+  if held.any(other => other.path == file.path and other.contents != file.contents) {
+    return "needed at another size"
+  }
+
+  if backlog.lists.has(file.contents) or @promised.get(file.path) == file.contents { return none }
 
   arrived = read_file("m/incoming/{file.path}") else {
     return if file.packed is none { "not here yet" } else { "to be unpacked" }
