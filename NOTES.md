@@ -2,7 +2,7 @@
 
 ## Open questions
 - **Which kind of mirror?** SPEC.md names no format. This is for APT archives, such as Debian's. A section is a folder in dists/, and its index is its InRelease or Release file, with the package lists that this names.
-- **What if a new index gives an old name another size?** Publishing it would break rule 1 or 2, so it waits until that name belongs to no index that's public, being published or within its grace period. If that's its own section's public index, someone has to withdraw the section, or a later index has to drop the name. If it's another section's, this bends rule 3. It's the only way that one section holds up another, and the status page names both.
+- **What if a new index gives an old name another size?** Publishing it would break rule 1 or 2, so it waits until that name belongs to no index that's public, being published or within its grace period. If that's its own section's public index, someone has to withdraw the section, or a later index has to drop the name. If it's another section's, this bends rule 3. The status page names both sections. An index also waits like this if it needs a folder where public/ has a file, or the reverse, and then the page gives the path. Nothing else lets one section hold up another.
 - **Should packages be checked by hash too?** SPEC.md says names and sizes, so a damaged package of the right size is published, and one that's rebuilt with the same name and size isn't replaced. Only the files in dists/ are checked by SHA-256, because they keep their names from one index to the next, and often their sizes.
 - **Should a mirror be able to leave out architectures?** By rule 1 it can't, since the signed index names them all. Such a section waits, and the status page says for what.
 
@@ -20,6 +20,7 @@
 - A file has arrived when it has its stated size, hasn't changed for the settle time, and isn't open for writing. Linux only tells the last to root and to the file's owner.
 - Only the files that an index leads to are published: those in its SHA256 field, and those that its Packages, Sources and patch lists name. Installer images, for example, aren't.
 - A list that an index names both plain and compressed is unpacked if only the compressed one arrives.
+- Only one form of a list is read for the files that it names: the plain one if the index names that, or else the first of gzip, xz, zstd and bzip2.
 - A list's usual name changes with the index. Its old contents stay for the grace period under by-hash/SHA256.
 - A section that has an InRelease or a Release.gpg, or whose public index is an InRelease, is published with InRelease alone.
 - An unsigned Release has no end mark, so one that's left cut off after a whole line is taken as it is, until the rest comes.
@@ -28,6 +29,7 @@
 - A section that disappears from incoming/ stays public until it's withdrawn. One that's withdrawn while it's still in incoming/ is published again, but not with an older index. It's forgotten once it has left both folders and its last grace period is over, and may then begin again at any date.
 - A crash can lengthen a grace period, and setting the clock while the watcher runs doesn't change one. A restart goes by the clock, and applies its `--grace` to earlier retirements too.
 - The watcher refuses to start if another copy is running, if a record of held files is damaged, or if public/ has an index that it didn't publish.
+- A publication that's abandoned keeps its files, and their sizes, for a grace period, as if it had been public.
 - Work that fails is tried again after 30 seconds. Without inotify, that's also how often incoming/ is looked at.
 - The status page counts every lacking file by its reason, and names the first 25 for each.
 - Packages and lists are readable by everyone. Folders, indexes and the status page follow the umask.

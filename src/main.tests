@@ -1,5 +1,6 @@
 // These tests run the real main on a simulated machine.
 import exec { Script }
+import file_details
 import server/scenarios {
   becomes_true, consistently, main_host, read_file, remove_file, run_command, start_command, wait,
   write_file,
@@ -170,6 +171,35 @@ test "a package only changes its size after the old one's grace period" {
     expect public_version("stable") is none and read_file("m/public/pool/ant") == "ant"
     wait(5m)
     expect public_version("stable") == 2 and read_file("m/public/pool/ant") == "rebuilt"
+  })
+}
+
+test "a file and a folder only trade a name after the old one's grace period" {
+  with_watcher(() => {
+    (earlier, later) = each(("ant", "ant/egg"), ("ant/egg", "ant"))
+    deliver("stable", 1, [earlier])
+    main_host().run_function(() => io.remove_tree("m/incoming/pool"))
+    send_index("testing", 1, [later])
+    send_packages([later])
+    expect status_soon_says("a folder") and status_says("pool/{later}")
+
+    deliver("stable", 2, [])
+    wait(59m)
+    expect public_version("testing") is none and read_file("m/public/pool/{earlier}") == earlier
+    wait(5m)
+    expect public_version("testing") == 1 and read_file("m/public/pool/{later}") == later
+  })
+}
+
+test "a package that arrives as a link is published as a file of its own" {
+  with_watcher(() => {
+    send("pool/target", "ant")
+    main_host().run_function(() => file_details.make_symlink("target", "m/incoming/pool/ant"))
+    send_index("stable", 1, ["ant"])
+    expect is_soon_public("stable", 1)
+    send("pool/target", "changed")
+    expect main_host().run_function(() => io.stat_no_follow("m/public/pool/ant"))?.kind == :file
+    expect read_file("m/public/pool/ant") == "ant"
   })
 }
 
