@@ -182,7 +182,7 @@ test "a list that an older index unpacks counts at once for a newer one" {
   ])
 }
 
-test "an index that relies on a package as its grace period ends is published whole, or not at all" {
+test "an index that relies on a package as its grace period ends is never public without it" {
   retired = Edition {
     suite: :testing,
     version: 1,

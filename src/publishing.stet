@@ -80,6 +80,12 @@ spec fn has_every_file(files: Listing, ready: Candidate) -> Bool {
 fn public_files(ready: Candidate) -> Listing {
   claim has_every_file(result, ready)
 
+  // It has nothing else, so no sweep can come to an index or to a list's usual name.
+  claim every path, _ in result {
+    ready.packages.has(path)
+      or any _, list in ready.lists { path == shelf.by_hash_path(ready.section, list) }
+  }
+
   var files = copy ready.packages
   for _, list in ready.lists { files[shelf.by_hash_path(ready.section, list)] = list.size }
   files

@@ -9,6 +9,10 @@ import ./mirror { Holds, Mirror, PublicLock }
 import ./publishing
 
 pub fn sweep(mirror: Mirror, section: Str) {
+  claim before remove_if_unneeded(_, path) {
+    last Holds.files_of returned files and files.has(path)
+  }
+
   // A saved hold is only dropped once its grace period is over.
   claim before holds.forget(_, id) {
     last Holds.summaries(section) returned own and any held in own {
