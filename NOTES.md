@@ -3,6 +3,7 @@
 ## Open questions
 - **Which kind of mirror?** SPEC.md names no format. This is for APT archives, such as Debian's. A section is a folder in dists/, and its index is its InRelease or Release file, with the package lists that this names.
 - **What if a new index gives an old name another size?** Publishing it would break rule 1 or 2, so it waits until that name belongs to no index that's public, being published or within its grace period. If that's its own section's public index, someone has to withdraw the section, or a later index has to drop the name. If it's another section's, this bends rule 3. The status page names both sections. An index also waits like this if it needs a folder where public/ has a file, or the reverse, and then the page gives the path. Nothing else lets one section hold up another.
+- **Does rule 4 outlast a withdrawal?** It does, for as long as the watcher knows of the section. So a withdrawn section stays away if incoming/ only has an older index. To go back on purpose, remove it from both folders and wait out the grace period.
 - **Should packages be checked by hash too?** SPEC.md says names and sizes, so a damaged package of the right size is published, and one that's rebuilt with the same name and size isn't replaced. Only the files in dists/ are checked by SHA-256, because they keep their names from one index to the next, and often their sizes.
 - **Should a mirror be able to leave out architectures?** By rule 1 it can't, since the signed index names them all. Such a section waits, and the status page says for what.
 

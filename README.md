@@ -30,18 +30,41 @@ To see it work, send an index that lists one package, and then the package:
 - **To withdraw a section,** remove it from incoming/dists, and then move its folder out of public/dists. Its packages go after the grace period.
 - **Allow for two copies.** Files are copied into public/, so that a tool that writes in place can't damage them. On Btrfs or XFS the copies can share their blocks.
 
-A first import of 322,000 tiny packages in nine architectures took 95 seconds, and its next index took 6, in under 300 MB of memory. Another section's updates took one second throughout.
+A first import of 322,000 tiny packages in nine architectures took 95 seconds, and its next index took 6, in under 300 MB of memory. Another section's updates took one second throughout. While an index waits, each look goes over the packages that its section doesn't have yet, which for a first import takes about a second for each 100,000.
 
 ## How it works
 Each section has its own task, which inotify wakes. It keeps checked copies of an index's lists, and waits for the packages that they name. Then it records those in a ledger that all sections share, copies in the new ones, syncs them, and exchanges the section's whole folder in one step. Old lists stay under by-hash/, where APT looks for them. Start reading at src/section.stet.
 
 ## What's proved
-- The ledger lets a file go exactly when no index that it holds the file for, in any section, is in use or within its grace period. Nothing that's done to the ledger frees a file sooner than a grace period after an index that has it is retired.
-- The ledger accepts an index exactly when no such index needs one of its files to have another size.
-- The code that removes old files only removes one that the ledger has just let go.
-- An index is only exposed after its entry in the ledger was accepted and saved, and a last look at its files has passed. So "every file is there at its size" is checked at each publication.
+The numbers are those of the rules in NOTES.md. The proofs are about the calls that the watcher makes, and take it that Linux does what it's asked and that nothing else writes to public/ or work/.
 
-## What's only tested
-Everything else: reading indexes and finding the files that they name, that last look itself, telling when a file has settled, telling the ledger the right indexes and times, reloading it, choosing the newest index, keeping sections from delaying each other, and the status page.
+**1. Every named file is present.**
+- An index keeps track of every file that was found in it or in its lists, and isn't published until each list has been gone through.
+- Before its first package is placed, the ledger has accepted all its packages and by-hash lists, and what the ledger holds for it has been saved in a form that reads back.
+- It's only exposed after a last look has found each package, each list by both its names, and the index itself, at their sizes. So this rule is checked at each publication, and it's proved that the check leaves out no file that was found.
+- Only tested: finding the files in an index or a list, choosing which lists name any, checking lists' digests, telling when a file has settled, and that the syncs are enough for a power cut.
 
-src/rules.tests plays a visitor through random deliveries, kills, power cuts and failing disks. The scripts in test/ use real files, real APT and a section of 40,000 packages. Signatures aren't checked, since visitors do that, and neither are files that something else damages in public/.
+**2. Files stay for the grace period.**
+- The ledger lets a file go exactly when no index that it holds the file for, in any section, is in use or within its grace period. Retiring an index frees no file sooner than a grace period later.
+- The index that has just been read from public/ is never the one that's retired, and a retirement takes its time from the clock. A saved hold is only dropped after its grace period.
+- A file is only removed from public/ if the ledger has just let it go, under the lock that new holds also take.
+- A section's folder is only exchanged for one that carries over every by-hash list found in the old one.
+- Only tested: reading the public index, keeping time when the clock is set, loading the ledger after a restart, and that old files do go in the end.
+
+**3. No section delays another.** The ledger accepts an index exactly when no index that's in use or within its grace period needs one of its files to have another size. The rest is only tested, including that a complete index is published at all.
+
+**4. A section never goes back.** An index is never published if it's older than the one that was just read from public/, or than any that the section's task has found there before. Remembering a withdrawn index's date across a restart is only tested, and so are ties.
+
+**5. Nothing that arrives does harm.**
+- No path that's taken from an index has an empty, `.` or `..` step. A package is never in dists/ or at the status page, and a list is never at the index or among the by-hash lists.
+- Apart from removals and exchanges as above, only two things change a file outside work/: writing the status page, and moving a package to a name that the ledger has accepted and that has just been seen to have no file of that size.
+- Checked at run time: Stet refuses a link that leads out of its folder, and any path outside the limits in package.stet. The four unpacking programs are trusted.
+
+**6. The status page explains every delay.** After each look that finishes, every known package of a usable index counts as lacking unless that look found it, or the section's index in use holds it. Everything else about the page is only tested.
+
+## What's tested
+- src/deliveries.tests draws deliveries with several lists, each kind of compression, Sources, patches, signed indexes, rebuilt packages, withdrawals, kills and power cuts. After each step, an observer that shares no code with the watcher checks that public/ has exactly the right files, that no complete index is still waiting, and that the status page gives each lacking file and its reason.
+- It and src/rules.tests cut into publications and sweeps with kills and power cuts, and the second with failing disks too.
+- The scripts in test/ use real files, the real unpacking programs, real APT and a section of 40,000 packages.
+
+Signatures aren't checked, since visitors do that, and neither are files that something else damages in public/.
