@@ -42,7 +42,7 @@ The numbers are those of the rules in NOTES.md. The proofs are about the calls t
 - An index keeps track of every file that was found in it or in its lists, and isn't published until each list has been gone through.
 - Before its first package is placed, the ledger has accepted all its packages and by-hash lists, and what the ledger holds for it has been saved in a form that reads back.
 - It's only exposed after a last look has found each package, each list by both its names, and the index itself, at their sizes. So this rule is checked at each publication, and it's proved that the check leaves out no file that was found.
-- Only tested: finding the files in an index or a list, choosing which lists name any, checking lists' digests, telling when a file has settled, and that the syncs are enough for a power cut.
+- Only tested: finding the files in an index or a list, choosing which lists name any, checking lists' digests, the paths that lists are given, telling when a file has settled, and that the syncs are enough for a power cut.
 
 **2. Files stay for the grace period.**
 - The ledger lets a file go exactly when no index that it holds the file for, in any section, is in use or within its grace period. Retiring an index frees no file sooner than a grace period later.

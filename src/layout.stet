@@ -17,7 +17,13 @@ pub fn Layout.new(top: Path) -> Layout {
 }
 
 pub fn Layout.in_incoming(self, name: Str) -> Path { below(@incoming, name) }
-pub fn Layout.in_public(self, name: Str) -> Path { below(@public, name) }
+
+pub fn Layout.in_public(self, name: Str) -> Path {
+  claim system.is_joined_inside(result.bytes, @public.bytes, name)
+
+  below(@public, name)
+}
+
 pub fn Layout.public_folder_of(self, section: Str) -> Path { @in_public("dists/{section}") }
 
 pub fn Layout.work_of(self, section: Str) -> Path {

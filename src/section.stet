@@ -57,7 +57,9 @@ fn Section.advance(edit self, mirror: Mirror) {
   // An index is only published if it's complete, and isn't older than any that was found in
   // public/. A publication that fails may have taken effect, so no second one follows it.
   claim before publishing.publish(_, ready) {
-    ready.is_complete()
+    ready.flaw is none
+      and ready.lacking_lists.is_empty()
+      and ready.lacking_packages.is_empty()
       and not publishing.publish called
       and last indexes.read_public(_, name) returned found
       and name == ready.section
