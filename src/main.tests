@@ -203,6 +203,20 @@ test "a package that arrives as a link is published as a file of its own" {
   })
 }
 
+test "a package that arrives as a link isn't taken while its target is open for writing" {
+  with_watcher(() => main_host().run_function(() => {
+    send("pool/target", "???")
+    file = io.open_to_write("m/incoming/pool/target")
+    file_details.make_symlink("target", "m/incoming/pool/ant")
+    send_index("stable", 1, ["ant"])
+    expect status_soon_says("still being written") and public_version("stable") is none
+
+    file.write_at(0, "ant")
+    file.close()
+    expect is_soon_public("stable", 1) and read_file("m/public/pool/ant") == "ant"
+  }))
+}
+
 test "a list can't take the index's place, which would keep the watcher from starting" {
   with_watcher(() => {
     // The second list needn't arrive, since it has the first one's digest.
