@@ -3,6 +3,7 @@ import file_details
 import io
 import system
 import unix { Metadata }
+import ./layout
 import ./ledger { IndexId }
 
 // Why a file can't be used yet.
@@ -22,10 +23,11 @@ pub fn Lack.passes_with_time(self) -> Bool { self is :being_written | :settling 
 // A file that was found to be complete, as it was then.
 pub type Settled { path: Path, metadata: Metadata }
 
-// Fails with a Lack unless the file has `size`, if that's given, and has been left alone for
-// `settle_time`.
-pub fn find_settled(path: Path, size: Size?, settle_time: Duration) -> Settled {
-  (metadata, is_open) = look_at(path) catch e { fail Lack.unreadable("{e.reason}") }
+// Fails with a Lack unless the file of that name in `folder` has `size`, if that's given, and has
+// been left alone for `settle_time`.
+pub fn find_settled(folder: Path, name: Str, size: Size?, settle_time: Duration) -> Settled {
+  path = layout.below(folder, name)
+  (metadata, is_open) = look_at(folder, name) catch e { fail Lack.unreadable("{e.reason}") }
   found = metadata else fail Lack.absent
   if found.kind is not :file { fail Lack.not_a_file }
   if size is some(stated) and found.size != stated { fail Lack.wrong_size(found.size) }
@@ -39,8 +41,15 @@ pub fn find_settled(path: Path, size: Size?, settle_time: Duration) -> Settled {
 }
 
 // Also returns whether the file is known to be open for writing. Linux only tells its owner.
-fn look_at(path: Path) -> (Metadata?, Bool) {
-  metadata = file_details.metadata(path, follow: true)
+fn look_at(folder: Path, name: Str) -> (Metadata?, Bool) {
+  var path = layout.below(folder, name)
+  var metadata = file_details.metadata(path, follow: false)
+  if metadata?.kind == :link {
+    // Only the file itself can be asked whether it's open.
+    metadata = file_details.metadata(path, follow: true)
+    if metadata?.kind == :file { path = file_details.resolve_inside(folder, name, :follow) }
+  }
+
   (metadata, metadata?.kind == :file and io.is_open_for_writing(path) == true)
 }
 

@@ -1,5 +1,4 @@
 import server/scenarios { main_host, move_clock, read_file, wait, write_file }
-import ./layout { Layout }
 
 with scenarios
 
@@ -9,15 +8,15 @@ fn on_machine(steps: fn()) {
 
 test "a file has arrived once it has its stated size and has been left alone" {
   on_machine(() => {
-    expect find_settled("a", 4, 2s) fails Lack.absent
+    expect find_settled(".", "a", 4, 2s) fails Lack.absent
     write_file("a", "12")
     wait(3s)
-    expect find_settled("a", 4, 2s) fails Lack.wrong_size(2)
+    expect find_settled(".", "a", 4, 2s) fails Lack.wrong_size(2)
     write_file("a", "1234")
     wait(1s)
-    expect find_settled("a", 4, 2s) fails Lack.settling
+    expect find_settled(".", "a", 4, 2s) fails Lack.settling
     wait(2s)
-    expect find_settled("a", 4, 2s).read() == "1234".bytes
+    expect find_settled(".", "a", 4, 2s).read() == "1234".bytes
   })
 }
 
@@ -26,9 +25,9 @@ test "a file of the right size hasn't arrived while it's open for writing" {
     file = io.open_to_write("a")
     file.resize(4)
     wait(3s)
-    expect find_settled("a", 4, 2s) fails Lack.being_written
+    expect find_settled(".", "a", 4, 2s) fails Lack.being_written
     file.close()
-    expect find_settled("a", 4, 2s) succeeds
+    expect find_settled(".", "a", 4, 2s) succeeds
   })
 }
 
@@ -36,19 +35,18 @@ test "a clock that's set back doesn't keep a file waiting" {
   on_machine(() => {
     write_file("a", "1234")
     move_clock(-1h)
-    expect find_settled("a", 4, 2s) succeeds
+    expect find_settled(".", "a", 4, 2s) succeeds
   })
 }
 
 test "a folder, a pipe or a link that leads out of incoming/ is never taken" {
   on_machine(() => {
-    layout = Layout.new(".")
     write_file("secret", "1234")
     io.make_folders("incoming/folder")
     file_details.make_pipe("incoming/pipe", 0o644)
     file_details.make_symlink("../secret", "incoming/link")
-    expect find_settled(layout.in_incoming(each("folder", "pipe")), none, 0s) fails Lack.not_a_file
-    expect find_settled(layout.in_incoming("link"), 4, 0s) fails Lack.unreadable(_)
+    expect find_settled("incoming", each("folder", "pipe"), none, 0s) fails Lack.not_a_file
+    expect find_settled("incoming", "link", 4, 0s) fails Lack.unreadable(_)
   })
 }
 
@@ -56,7 +54,7 @@ test "a copy can be read by anyone, and is refused if the original changed after
   on_machine(() => {
     io.save_private("a", "1234")
     wait(3s)
-    settled = find_settled("a", 4, 2s)
+    settled = find_settled(".", "a", 4, 2s)
     settled.copy_to("b")
     expect read_file("b") == "1234" and file_details.metadata("b", follow: false)?.mode == 0o644
     write_file("a", "4321")

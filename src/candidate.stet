@@ -145,8 +145,8 @@ fn Candidate.shelve(edit self, mirror: Mirror, list: ListFile) {
 }
 
 fn Candidate.copy_in(edit self, mirror: Mirror, store: Shelf, list: ListFile) {
-  path = mirror.layout.in_incoming("dists/{@section}/{list.name}")
-  arrived = arrivals.find_settled(path, list.size, mirror.settle_time)
+  path = "dists/{@section}/{list.name}"
+  arrived = arrivals.find_settled(mirror.layout.incoming, path, list.size, mirror.settle_time)
   if @rejected.get(list.name) == arrived.version() { fail Lack.wrong_contents }
   store.add(list, arrived) catch Lack.wrong_contents {
     @rejected[list.name] = arrived.version()
@@ -266,5 +266,5 @@ fn Candidate.check_packages(edit self, mirror: Mirror, paths: [Text]) {
 fn check_package(mirror: Mirror, path: Text, size: Size) {
   if Holds.rival(path, size, mirror.steady_now()) is some(rival) { fail Lack.disputed(rival) }
   if shelf.has_size(mirror.layout.in_public(path), size) { return }
-  _ = arrivals.find_settled(mirror.layout.in_incoming(path), size, mirror.settle_time)
+  _ = arrivals.find_settled(mirror.layout.incoming, path, size, mirror.settle_time)
 }

@@ -33,8 +33,7 @@ pub fn read_public(layout: Layout, section: Str) -> Public? {
 // Fails with a Refusal unless incoming/ has an index that could follow the public one.
 pub fn read_incoming(mirror: Mirror, section: Str, public: Public?) -> (Arrival, Release) {
   name = index_name(mirror.layout, section, public)
-  path = mirror.layout.in_incoming("dists/{section}/{name}")
-  (contents, parsed) = read_settled(path, mirror.settle_time) catch e {
+  (contents, parsed) = read_settled(mirror, "dists/{section}/{name}") catch e {
     match e {
       Lack(lack) => fail Refusal.lacking(name, lack)
       io.Error(error) => fail Refusal.lacking(name, :unreadable("{error.reason}"))
@@ -59,8 +58,8 @@ fn index_name(layout: Layout, section: Str, public: Public?) -> Text {
   if names.has("Release") and not is_signed { "Release" } else { "InRelease" }
 }
 
-fn read_settled(path: Path, settle_time: Duration) -> (List<u8>, Release) {
-  arrived = arrivals.find_settled(path, none, settle_time)
+fn read_settled(mirror: Mirror, path: Str) -> (List<u8>, Release) {
+  arrived = arrivals.find_settled(mirror.layout.incoming, path, none, mirror.settle_time)
   if arrived.version().size > max_index_bytes { fail Malformed { reason: "it's over 10 MB" } }
   contents = arrived.read()
   parsed = release.parse(contents)

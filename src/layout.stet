@@ -47,7 +47,7 @@ pub spec fn Layout.is_in_work(self, path: Path) -> Bool {
 }
 
 // No link on the way can lead out of `folder`.
-fn below(folder: Path, name: Str) -> Path {
+pub fn below(folder: Path, name: Str) -> Path {
   folder.inside(name) else panic("names are checked as they're read")
 }
 

@@ -130,7 +130,7 @@ fn place_package(mirror: Mirror, section: Str, path: Str, size: Size) {
   if shelf.has_size(target, size) { return }
 
   draft = mirror.layout.in_work(section, "scratch/package")
-  arrivals.find_settled(mirror.layout.in_incoming(path), size, mirror.settle_time).copy_to(draft)
+  arrivals.find_settled(mirror.layout.incoming, path, size, mirror.settle_time).copy_to(draft)
 
   // A public file of the right size is trusted, so its contents have to be durable before its name.
   io.sync(draft)

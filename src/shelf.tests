@@ -17,7 +17,7 @@ fn list_of(name: Str, contents: Str) -> ListFile {
 
 fn arrived(contents: Str) -> Settled {
   write_file("arrived", contents)
-  arrivals.find_settled("arrived", none, 0s)
+  arrivals.find_settled(".", "arrived", none, 0s)
 }
 
 test "an older list of the same size isn't mistaken for the new one" {
