@@ -131,6 +131,23 @@ test "a section stays public when it leaves incoming/, until it's withdrawn" {
   })
 }
 
+test "a withdrawn section isn't brought back by an index that was waiting, or being worked on" {
+  with_watcher(() => {
+    deliver("stable", 1, ["ant"])
+    (time_to_unpack, notice) = each((0s, "pool/bee"), (20s, "Checking the index"))
+    Exec.register("xz", Script { steps: [:sleep(time_to_unpack), :stdout(packages_list(["bee"]))] })
+    send("dists/stable/Packages.xz", "packed")
+    send("dists/stable/Release", index_of(2, [("Packages.xz", "packed")]))
+    expect status_soon_says(notice)
+
+    main_host().run_function(() => io.remove_tree("m/incoming/dists/stable"))
+    withdraw("stable")
+    send_packages(["bee"])
+    wait(2h)
+    expect public_version("stable") is none and not exists("work/stable")
+  })
+}
+
 test "a section doesn't go back to an older index by being withdrawn" {
   with_watcher(() => {
     deliver("stable", 2, ["ant"])
