@@ -149,6 +149,7 @@ fn Observer.update_backlog(edit self, suite: Suite) {
   (incoming, public) = (@edition_in("incoming", suite), @public(suite))
   has_spells = @spells.any(spell => spell.edition.suite == suite)
   var backlog = if incoming is none and not has_spells { Backlog {} } else { @backlogs[suite] }
+  if incoming is none and public is none { backlog.waiting.clear() }
   if incoming is some(arrived) {
     backlog.waiting.retain(edition => edition.version != arrived.version)
     backlog.waiting.push(arrived)

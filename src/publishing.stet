@@ -283,6 +283,11 @@ fn expose(layout: Layout, section: Str, next: Path) {
     from == next and to == layout.public_folder_of(section) and durable
   }
 
+  // A section that isn't public only appears if it's in incoming/, so a withdrawn one stays away.
+  claim before io.rename_new(_, _, _) {
+    last Layout.has_incoming_section(layout, section) returned true
+  }
+
   current = layout.public_folder_of(section)
   if not io.exists(current) { return io.rename_new(next, current) }
   if not io.swap(next, current) { fail io.error(current, :unsupported) }
