@@ -21,6 +21,13 @@ pub NoLongerComplete is Shown {
   fn text(self) -> Text { "one of its files changed at the last moment" }
 }
 
+// The section left both incoming/ and public/ while its index was being worked on.
+pub data Withdrawn {}
+
+pub Withdrawn is Shown {
+  fn text(self) -> Text { "the section has been withdrawn" }
+}
+
 pub fn publish(mirror: Mirror, ready: Candidate) {
   // From before its first package is placed, all of this index's files are held for it.
   claim before place_package(_, _, path, size) {
@@ -289,6 +296,10 @@ fn expose(layout: Layout, section: Str, next: Path) {
   }
 
   current = layout.public_folder_of(section)
-  if not io.exists(current) { return io.rename_new(next, current) }
+  if not io.exists(current) {
+    if not layout.has_incoming_section(section) { fail Withdrawn {} }
+    return io.rename_new(next, current)
+  }
+
   if not io.swap(next, current) { fail io.error(current, :unsupported) }
 }

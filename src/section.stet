@@ -76,6 +76,7 @@ fn Section.advance(edit self, mirror: Mirror) {
     @troubles.push("The incoming index couldn't be taken in: {e}")
   }
 
+  @drop_all_if_withdrawn(mirror)
   @drop_overtaken(mirror)
   @publish_newest_complete(mirror)
   @observe_public(mirror)
@@ -199,6 +200,15 @@ fn Section.drop_overtaken(edit self, mirror: Mirror) {
 
   @waiting = kept
   @save(mirror, @waiting)
+}
+
+fn Section.drop_all_if_withdrawn(edit self, mirror: Mirror) {
+  if @waiting.is_empty() or @public is not none or mirror.layout.has_incoming_section(@name) {
+    return
+  }
+
+  @save(mirror, [])
+  @waiting.clear()
 }
 
 fn Section.publish_newest_complete(edit self, mirror: Mirror) {
