@@ -165,6 +165,25 @@ test "a section doesn't go back to an older index by being withdrawn" {
   })
 }
 
+test "a section that's put back while the watcher is stopped keeps the packages that it shares" {
+  with_watcher(() => {
+    for section in ["stable", "testing"] { deliver(section, 1, ["ant"]) }
+    main_host().run_function(() => {
+      io.remove_tree("m/incoming/dists")
+      for section in ["stable", "testing"] { io.rename("m/public/dists/{section}", "./{section}") }
+    })
+
+    wait(1m)
+    main_host().kill()
+    restored = each("stable", "testing")
+    main_host().run_function(() => io.rename("./{restored}", "m/public/dists/{restored}"))
+    wait(2h)
+    start_watcher()
+    wait(1m)
+    expect public_version(restored) == 1 and exists("public/pool/ant")
+  })
+}
+
 test "if all of public/ is taken away, it's filled again" {
   with_watcher(() => {
     deliver("stable", 1, ["ant"])
