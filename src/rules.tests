@@ -202,3 +202,50 @@ test "a visitor never misses a file or sees a section go back, whatever arrives"
     expect_no_leftovers()
   })
 }
+
+// What happens to a section before the watcher is restarted.
+type Fate = kept | updated | withdrawn | back_while_running | back_while_stopped
+
+test "after a restart, every index in public/ is whole, however it came to be there" {
+  set_time_limit(120s)
+  with_watcher(() => {
+    // The shared package is listed first, so that a sweep comes to it at once.
+    send_all("stable", 1, ["b/bee", "a/ant"])
+    send_all("testing", 1, ["b/bee", "a/ape"])
+    expect_soon_public(stable: 1, testing: 1)
+    main_host().run_function(() => io.remove_tree("m/incoming/dists"))
+
+    fates = Map.of_pairs([("stable", each(Fate.all)), ("testing", each(Fate.all))])
+    for section, fate in fates {
+      match fate {
+        :kept => {}
+        :updated => send_all(section, 2, [])
+        :withdrawn | :back_while_running | :back_while_stopped => move_out_or_in(section)
+      }
+    }
+
+    wait(35s)
+    for section, fate in fates {
+      if fate is :back_while_running { move_out_or_in(section) }
+    }
+
+    wait(35s)
+    main_host().kill()
+    for section, fate in fates {
+      if fate is :back_while_stopped { move_out_or_in(section) }
+    }
+
+    wait(each(1m, grace * 2), jumps: 1)
+    start_watcher()
+    expect_no_leftovers()
+    expect_whole()
+  })
+}
+
+fn move_out_or_in(section: Str) {
+  inside: Path = "m/public/dists/{section}"
+  outside: Path = "./{section}"
+  main_host().run_function(() => {
+    if io.exists(inside) { io.rename(inside, outside) } else { io.rename(outside, inside) }
+  })
+}
