@@ -28,6 +28,7 @@
 - An index is refused if it's over 10 MB, lacks a Date in UTC or a SHA256 field, gives one file two sizes, or names a path that leaves the mirror. A package's path can't begin with dists/, status.html or a hidden name, and a list's can't begin with InRelease or Release, or go through by-hash/.
 - Links in incoming/ are followed if they stay inside it, and are published as ordinary files and folders. So dists/stable is a section of its own.
 - A section that disappears from incoming/ stays public until it's withdrawn, and then its waiting indexes are dropped. One that's withdrawn while it's still in incoming/ is published again, but not with an older index. It's forgotten once it has left both folders and its last grace period is over, and may then begin again at any date.
+- The folder that was last withdrawn can be moved back during its grace period, whether or not the watcher is running.
 - A crash can lengthen a grace period, and setting the clock while the watcher runs doesn't change one. A restart goes by the clock, and applies its `--grace` to earlier retirements too.
 - The watcher refuses to start if another copy is running, if a record of held files is damaged, or if public/ has an index that it didn't publish.
 - A publication that's abandoned keeps its files, and their sizes, for a grace period, as if it had been public.

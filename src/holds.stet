@@ -62,6 +62,16 @@ pub fn acquire(mirror: Mirror, id: IndexId, files: Listing) -> Bool {
   is_held
 }
 
+// A public index may have been retired, if someone has put a withdrawn section back.
+pub fn keep_in_use(mirror: Mirror, public: IndexId) {
+  claim never uses files except [files.read, io.make_folders, io.save]
+  claim before io.save(path, _, _) { mirror.layout.is_in_work(path) }
+
+  if Holds.summaries(public.section).any(held => held.id == public and held.expires is not none) {
+    _ = acquire(mirror, public, Map())
+  }
+}
+
 // Makes `public` the section's only index in use. That covers one that has been replaced or
 // withdrawn, and one whose publication failed or was interrupted.
 pub fn retire_all_but(mirror: Mirror, section: Str, public: IndexId?) {
@@ -79,10 +89,9 @@ pub fn retire_all_but(mirror: Mirror, section: Str, public: IndexId?) {
     retired_at is none or (id != public and last Clock.now returned now and retired_at == now)
   }
 
+  if public is some(id) { keep_in_use(mirror, id) }
   for held in Holds.summaries(section) {
-    if held.id == public and held.expires is not none {
-      _ = acquire(mirror, held.id, Map())  // Someone has put a withdrawn section back.
-    } else if held.id != public and held.expires is none {
+    if held.id != public and held.expires is none {
       // A power cut mustn't bring back an index that's been retired.
       io.sync(mirror.layout.in_public("dists"))
       Holds.retire(held.id, public, mirror.steady_now())

@@ -6,7 +6,7 @@ import cli
 import io
 import semaphore
 import ./holds
-import ./ledger { Ledger }
+import ./ledger { IndexId, Ledger }
 import ./mirror { Holds, Mirror, PublicLock }
 import ./publishing
 import ./section
@@ -28,12 +28,13 @@ claim never uses sweeping.remove_public except [sweeping.remove_if_unneeded]
 claim before Ledger.hold(_, _, _, _) inside semaphore.with_permit { true }
 claim before sweeping.remove_if_unneeded(_, _) inside semaphore.with_permit { true }
 
-// Only the last three can remove or change a file, and each has claims about which.
+// Only the last four can remove or change a file, and each has claims about which.
 claim never uses files except [
   files.read,
   io.make_folders,
   io.lock,
   holds.load_all,
+  holds.keep_in_use,
   watcher.follow,
   status.keep_up_to_date,
 ]
@@ -65,8 +66,12 @@ fn serve(mirror: Mirror) -> u8 {
 
   with Holds = Ledger.new(mirror.grace, holds.load_all(layout)),
       PublicLock = semaphore.Semaphore.new(1) {
-    // Sections share packages, so none is safe to touch unless the ledger knows them all.
-    for name in layout.public_sections() { _ = section.read_managed_public(mirror, name) }
+    // Sections share packages, so none is safe to touch until every public index is in use.
+    for name in layout.public_sections() {
+      public = section.read_managed_public(mirror, name) else continue
+      holds.keep_in_use(mirror, IndexId { section: name, digest: public.release.digest })
+    }
+
     watcher.run(mirror)
   }
 
