@@ -266,6 +266,27 @@ test "a list can't take the index's place, which would keep the watcher from sta
   })
 }
 
+test "an index that had a path too long for Linux doesn't stop old files from being removed" {
+  with_watcher(() => {
+    deliver("stable", 1, ["ant"])
+
+    // The first list needn't arrive, since it has the second one's digest.
+    send("dists/stable/Packages", "")
+    send("dists/stable/Release", index_of(2, [
+      ("{"x/".repeat(2100)}Packages", ""),
+      ("Packages", ""),
+    ]))
+    expect status_soon_says("Needs attention")
+    send_index("stable", 3, ["bee"])
+    send_packages(["bee"])
+    wait(1m)
+    deliver("stable", 4, [])
+    wait(2h)
+    expect not exists("public/pool/ant") and not exists("public/pool/bee")
+    expect status_says("Up to date")
+  })
+}
+
 test "a package can't have the name of a draft of the status page, which a save would remove" {
   with_watcher(() => {
     draft = ".status.html.499724ea92854afe.saving~"
