@@ -18,3 +18,26 @@ test "a sweep finishes, and removes nothing, where a later index has made a file
     expect Holds.summaries("stable").is_empty() and read_file(later) == "later"
   }))
 }
+
+test "a file that can't be removed keeps no other, and is tried again" {
+  scenarios.run(() => 0, autostart: false, () => main_host().run_function(() => {
+    mirror = Mirror.new("m", grace: 0s, settle_time: 0s)
+    io.make_folders("m/public/dists")
+    paths: [Text] = ["pool/a", "pool/b", "pool/c", "pool/d"]
+    for files in paths.chunks(2) {
+      id = IndexId { section: "stable", digest: digest(files[0]) }
+      expect holds.acquire(mirror, id, Map.of(files, path => (path, 1)))
+      for path in files { write_file("m/public/{path}", "?") }
+    }
+
+    holds.retire_all_but(mirror, "stable", none)
+    stuck = paths[each(0..4)]
+    main_host().edit_disk(disk => disk.denied = ["m/public/{stuck}"])
+    expect sweep(mirror, "stable") fails io.Error { reason: :denied, .. }
+    expect paths.filter(path => read_file("m/public/{path}") is not none) == [stuck]
+
+    main_host().edit_disk(disk => disk.denied = [])
+    sweep(mirror, "stable")
+    expect Holds.summaries("stable").is_empty() and read_file("m/public/{stuck}") is none
+  }))
+}
