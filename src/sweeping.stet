@@ -8,6 +8,7 @@ import ./layout { Layout }
 import ./mirror { Holds, Mirror, PublicLock }
 import ./publishing
 
+// If a file can't be removed, it goes on with the rest, and then fails.
 pub fn sweep(mirror: Mirror, section: Str) {
   claim before remove_if_unneeded(_, path) {
     last Holds.files_of returned files and files.has(path)
@@ -22,21 +23,27 @@ pub fn sweep(mirror: Mirror, section: Str) {
     }
   }
 
+  var failure: io.Error? = none
   for held in Holds.summaries(section) {
     expires = held.expires else continue
     if mirror.steady_now() < expires { continue }
 
     board.announce(section, "Removing the files of a retired index")
+    var is_done = true
     for path, _ in Holds.files_of(held.id) {
       if not tasks.yield_now() { fail io.error(mirror.layout.public, :canceled) }
-      semaphore.with_permit(PublicLock, () => remove_if_unneeded(mirror, path))
+      semaphore.with_permit(PublicLock, () => remove_if_unneeded(mirror, path)) catch io.Error(e) {
+        (failure, is_done) = (e, false)
+      }
     }
 
     publishing.discard_scratch(mirror.layout, section)
 
     // This comes last, so that a sweep that's interrupted is done again.
-    holds.forget(mirror, held.id)
+    if is_done { holds.forget(mirror, held.id) }
   }
+
+  if failure is some(e) { fail e }
 }
 
 fn remove_if_unneeded(mirror: Mirror, path: Text) {
@@ -55,9 +62,10 @@ fn remove_if_unneeded(mirror: Mirror, path: Text) {
 fn remove_public(layout: Layout, path: Text) {
   claim before io.remove(removed, _) { removed == layout.in_public(path) }
 
-  // A later index may have made a file of one of its folders' names, or a folder of its own.
+  // A later index may have made a file of one of its folders' names, or a folder of its own. And an
+  // index that was never published may have had a path that no file can have.
   file = layout.in_public(path)
-  found = io.stat_no_follow(file) catch io.Error { reason: :not_folder, .. } { return }
+  found = io.stat_no_follow(file) catch io.Error { reason: :not_folder | :invalid, .. } { return }
 
   // A missing file is removed again, since a run may have been killed before that was durable.
   if found?.kind != :folder { io.remove(file) }
