@@ -227,6 +227,20 @@ test "a file and a folder only trade a name after the old one's grace period" {
   })
 }
 
+test "a folder at the top gives up its name too, once its files have gone" {
+  with_watcher(() => {
+    deliver("stable", 1, ["ant"])
+    deliver("stable", 2, [])
+    main_host().run_function(() => io.remove_tree("m/incoming/pool"))
+    list = "Filename: pool\nSize: 3\n"
+    send("dists/stable/Packages", list)
+    send("dists/stable/Release", index_of(3, [("Packages", list)]))
+    send("pool", "new")
+    wait(65m)
+    expect public_version("stable") == 3 and read_file("m/public/pool") == "new"
+  })
+}
+
 test "a package that arrives as a link is published as a file of its own" {
   with_watcher(() => {
     send("pool/target", "ant")
