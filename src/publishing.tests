@@ -1,4 +1,4 @@
-import server/scenarios { main_host, read_file, remove_file }
+import server/scenarios { main_host, read_file, remove_file, write_file }
 import ./candidate { Arrival }
 import ./ledger { Ledger }
 import ./mirror { Holds }
@@ -48,6 +48,25 @@ test "an index isn't published if a package goes or changes at the last moment" 
     if each(true, false) { remove_file("m/incoming/pool/bee") } else { send("pool/bee", "b") }
     expect publish(mirror, second) fails NoLongerComplete {}
     expect public_version() == "Version: 1"
+  })
+}
+
+test "a package takes a folder's name exactly when there's no file anywhere in that folder" {
+  with_mirror(mirror => {
+    io.make_folders("m/public/pool/ant")
+    if each(false, true) { io.make_folders("m/public/pool/ant/a/b") }
+    if each(false, true) { io.make_folders("m/public/pool/ant/c") }
+    other: Text? = each(none, "m/public/pool/ant/d", "m/public/pool/ant/a/b/d")
+    if other is some(path) { write_file(path, "other") }
+
+    ready = complete_candidate(mirror, 1, ["ant"])
+    if other is some(path) {
+      expect publish(mirror, ready) fails io.Error { reason: :is_folder, .. }
+      expect read_file(path) == "other"
+    } else {
+      publish(mirror, ready)
+      expect read_file("m/public/pool/ant") == "ant"
+    }
   })
 }
 
