@@ -148,8 +148,20 @@ fn place_package(mirror: Mirror, section: Str, path: Str, size: Size) {
       io.make_folders(mirror.layout.in_public(folder), durable: false)
     }
 
+    if io.stat_no_follow(target)?.kind == :folder { _ = remove_if_hollow(target) }
     io.rename(draft, target, durable: false)
   })
+}
+
+// Removes a folder that only has empty folders in it, as a sweep or a power cut can leave.
+fn remove_if_hollow(folder: Path) -> Bool {
+  for entry in io.list(folder) {
+    if entry.stat.kind is not :folder or not remove_if_hollow("{folder}/{entry.name}") {
+      return false
+    }
+  }
+
+  io.remove_folder_if_empty(folder, durable: false)
 }
 
 // Returns every folder on the way to any of the files.
