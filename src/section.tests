@@ -85,6 +85,14 @@ test "an unfinished index is dropped a day after a newer one arrives" {
   })
 }
 
+test "an archive that takes back a stalled index is followed, however long that has waited" {
+  with_section(trial => {
+    expect trial.index(1, []) == 1 and trial.index(3, ["never"]) == 1
+    move_clock(25h)
+    expect trial.index(2, []) == 2
+  })
+}
+
 test "a public index that came from somewhere else is left alone" {
   with_section(trial => {
     write_file("m/public/dists/stable/Release", each("nonsense", index_of(1, [("Packages", "")])))
