@@ -3,7 +3,7 @@ import semaphore
 import server/scenarios { main_host, move_clock, read_file, write_file }
 import ./ledger { Ledger }
 import ./mirror { PublicLock }
-import ./upstream { index_of, public_version, send_index, send_packages }
+import ./upstream { date_of, index_of, public_version, send_index, send_packages }
 
 with scenarios, Holds = Ledger.new(1h, Map()), PublicLock = semaphore.Semaphore.new(1)
 
@@ -90,6 +90,30 @@ test "an archive that takes back a stalled index is followed, however long that 
     expect trial.index(1, []) == 1 and trial.index(3, ["never"]) == 1
     move_clock(25h)
     expect trial.index(2, []) == 2
+  })
+}
+
+type Version = Int where 1 <= it <= 4
+type Step = index(Version, is_complete: Bool) | half_a_day
+
+test "the index in incoming/ is public or waited for, unless a newer one is public" (
+  steps: [Step; 16],
+) {
+  with_section(trial => {
+    var incoming = 0, can_be_published = false
+    for step in steps {
+      match step {
+        :index(version, is_complete) => {
+          send_index("stable", version, if is_complete { [] } else { ["never"] })
+          (incoming, can_be_published) = (version, is_complete)
+        }
+        :half_a_day => move_clock(13h)
+      }
+
+      if (trial.pass() else 0) >= incoming { continue }
+      expect not can_be_published
+      expect trial.section.waiting.any(waiting => waiting.release.date == date_of(incoming))
+    }
   })
 }
 
