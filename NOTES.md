@@ -17,7 +17,7 @@
 
 ## Other rules
 - Indexes are ordered by their Date fields. Of two with one date, the later arrival wins. One that's dated in the future waits until then.
-- An unfinished index is skipped when a newer one is published, or a day after a newer one arrived. Until then it's published if it's complete first.
+- An unfinished index is skipped when a newer one is published, or a day after a newer one arrived, unless it's the one in incoming/. Until then it's published if it's complete first.
 - A file has arrived when it has its stated size, hasn't changed for the settle time, and isn't open for writing. Linux only tells the last to root and to the file's owner.
 - Only the files that an index leads to are published: those in its SHA256 field, and those that its Packages, Sources and patch lists name. Installer images, for example, aren't.
 - A list that an index names both plain and compressed is unpacked if only the compressed one arrives.

@@ -6,7 +6,7 @@ import ./indexes { Public, Refusal, Waiting }
 import ./ledger { IndexId }
 import ./mirror { Holds, Mirror }
 import ./publishing
-import ./release { Malformed }
+import ./release { Digest, Malformed }
 import ./report { show_time }
 import ./shelf { Shelf }
 import ./sweeping
@@ -22,6 +22,8 @@ pub type Section {
   newest_public: Moment?,
   // Oldest first. No two have the same date.
   pub readonly waiting: List<Candidate>,
+  // The index that the last pass found in incoming/, or else why it didn't take one.
+  incoming: Digest? = none,
   pub readonly refusal: Refusal? = none,
   // What went wrong on the last pass.
   pub readonly troubles: List<Text> = [],
@@ -144,7 +146,7 @@ pub fn read_managed_public(mirror: Mirror, section: Str) -> Public? {
 }
 
 fn Section.admit(edit self, mirror: Mirror) {
-  @refusal = none
+  (@incoming, @refusal) = (none, none)
   (arrival, parsed) = indexes.read_incoming(mirror, @name, @public) catch Refusal(refusal) {
     @refusal = refusal
     return
@@ -155,6 +157,7 @@ fn Section.admit(edit self, mirror: Mirror) {
     return
   }
 
+  @incoming = parsed.digest
   is_known = @waiting.any(waiting => waiting.release.digest == parsed.digest)
   has_rival = @waiting.any(waiting => waiting.release.date == parsed.date)
   if is_known or (@is_overtaken(parsed) and not has_rival) { return }
@@ -179,6 +182,9 @@ fn Section.would_go_back(self, index: release.Release) -> Bool {
 
 fn Section.is_overtaken(self, index: release.Release) -> Bool {
   if index.digest == @public?.release.digest or @would_go_back(index) { return true }
+
+  // The archive has gone back to this one, so the newer ones may never be finished.
+  if index.digest == @incoming { return false }
 
   now = Clock.now()
   @waiting.any(other => other.release.date > index.date and now - other.arrival.at >= patience)
