@@ -4,7 +4,7 @@ import server/scenarios { becomes_true, checkpoint, main_host, remove_file, star
 import ./editions { Build, Edition, Forms, Package, Suffix, Suite }
 import ./main
 import ./observer { Observer, grace }
-import ./upstream { download, index_of, public_version, send }
+import ./upstream { download, index_of, packages_list, public_version, send, send_packages }
 
 with scenarios
 
@@ -73,6 +73,19 @@ test "lists with one digest are published under all their names, once any of the
     send("dists/stable/{lists[each(0..3)].0}", "")
     expect becomes_true(5s, () => public_version("stable") == 1)
     for (name, _) in lists { expect download("dists/stable/{name}") == "" }
+  })
+}
+
+test "a compressed list that's out of step with the plain one has its packages published too" {
+  with_watcher(() => {
+    (plain, packed) = (packages_list(["ant"]), "gz:{packages_list(["bee"])}")
+    send_packages(["ant", "bee"])
+    send("dists/stable/Release", index_of(1, [("Packages", plain), ("Packages.gz", packed)]))
+    send("dists/stable/Packages.gz", packed)
+    if each(false, true) { wait(10s) }
+    send("dists/stable/Packages", plain)
+    expect becomes_true(5s, () => public_version("stable") == 1)
+    expect download("pool/ant") == "ant" and download("pool/bee") == "bee"
   })
 }
 
