@@ -89,6 +89,39 @@ test "a compressed list that's out of step with the plain one has its packages p
   })
 }
 
+// One form of a list, which names one package. It's plain if it has no suffix.
+data Form { suffix: Suffix?, package: Package }
+
+test "each package in any form of a list is published, whatever their order" (forms: [Form; 4]) {
+  set_time_limit(120s)
+  with_watcher(() => {
+    var lists = Map<Text, Text>(), named = Set<Package>()
+    for form in forms {
+      list = packages_list([form.package.name])
+      (name, contents) = match form.suffix {
+        some(suffix) => ("Packages.{suffix.name}", "{suffix.name}:{list}")
+        none => ("Packages", list)
+      }
+
+      if lists.get_or_insert(name, contents) == contents { named.add(form.package) }
+    }
+
+    send_packages(Package.all.map(package => package.name))
+    send(
+      "dists/stable/Release",
+      index_of(1, lists.map((name, contents) => (name[..], contents[..]))),
+    )
+    for name, contents in lists {
+      send("dists/stable/{name}", contents)
+      wait(4s)
+    }
+
+    expect public_version("stable") == 1
+    expect Set.of(Package.all.filter(package => download("pool/{package.name}") == package.name))
+      == named
+  })
+}
+
 // Which of an edition's files come with its index. The others come late, or never.
 type Share = everything | lists | only(bits: u16)
 
