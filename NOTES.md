@@ -20,8 +20,8 @@
 - An unfinished index is skipped when a newer one is published, or a day after a newer one arrived, unless it's the one in incoming/. Until then it's published if it's complete first.
 - A file has arrived when it has its stated size, hasn't changed for the settle time, and isn't open for writing. Linux only tells the last to root and to the file's owner.
 - Only the files that an index leads to are published: those in its SHA256 field, and those that its Packages, Sources and patch lists name. Installer images, for example, aren't.
-- A list that an index names both plain and compressed is unpacked if only the compressed one arrives.
-- Only one form of a list is read for the files that it names: the plain one if the index names that, or else the first of gzip, xz, zstd and bzip2.
+- A list that an index names both plain and compressed is unpacked if only the compressed one arrives. If that gives other contents, the index waits for the plain one.
+- A list is read in each of its plain, gzip, xz, zstd and bzip2 forms, and the index waits for the files that any of them names. Other forms, such as lz4, are published unread, and an index that has a list in no readable form is refused.
 - A list's usual name changes with the index. Its old contents stay for the grace period under by-hash/SHA256.
 - A section that has an InRelease or a Release.gpg, or whose public index is an InRelease, is published with InRelease alone.
 - An unsigned Release has no end mark, so one that's left cut off after a whole line is taken as it is, until the rest comes.

@@ -15,6 +15,7 @@ pub type Lack =
   | settling
   | wrong_contents
   | still_packed
+  | packed_differently
   | disputed(rival: IndexId)
   | unreadable(reason: Text)
 

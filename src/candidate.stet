@@ -26,6 +26,8 @@ pub type Candidate {
   pub readonly flaw: Text? = none,
   // Incoming lists that had the wrong digest, so that they aren't read again until they change.
   rejected: Map<Text, Version> = Map(),
+  // Compressed lists that don't unpack to their plain form, so that they aren't tried again.
+  out_of_step: Set<Text> = Set(),
 }
   // Whatever an index and its lists say, every path that's taken from them is safe.
   claim release.are_safe(@lists) and lists.are_safe(@packages)
@@ -137,10 +139,18 @@ fn Candidate.shelve(edit self, mirror: Mirror, list: ListFile) {
   packed_forms = @packed_forms(list.name)
   @copy_in(mirror, store, list) catch Lack(lack) {
     for (packed, how) in packed_forms {
-      if store.has(packed) { return store.add_unpacked(list, packed, how) }
+      if @out_of_step.has(packed.name) or not store.has(packed) { continue }
+      store.add_unpacked(list, packed, how) catch Lack.wrong_contents {
+        @out_of_step.add(packed.name)
+        continue
+      }
+
+      return
     }
 
-    fail if lack is :absent and not packed_forms.is_empty() { Lack.still_packed } else { lack }
+    if lack is not :absent or packed_forms.is_empty() { fail lack }
+    is_hopeless = packed_forms.all(((packed, _)) => @out_of_step.has(packed.name))
+    fail if is_hopeless { Lack.packed_differently } else { Lack.still_packed }
   }
 }
 
@@ -158,16 +168,18 @@ fn Candidate.packed_forms(self, name: Str) -> List<(ListFile, Packing)> {
   Packing.all.filter_map(how => (copy try @lists.get("{name}{how.suffix}"), how))
 }
 
-// Returns how to read a list, or none if it names no files or is read in another form.
-fn Candidate.kind_to_read(self, name: Str) -> Kind? {
-  kind = try lists.kind_of(name)
-  plain = lists.plain_name(name)
-  if name == plain { return kind }
-  if @lists.has(plain) { return none }
+// Returns how to read a list, or none if it names no files or can only be read in another form.
+// Visitors may take any form, and nothing says that they agree, so each is read.
+fn Candidate.kind_to_read(self, list: ListFile) -> Kind? {
+  kind = try lists.kind_of(list.name)
+  plain = lists.plain_name(list.name)
+  packed_forms = @packed_forms(plain)
+  if list.name == plain or packed_forms.any(((packed, _)) => packed.name == list.name) {
+    return if list.size == 0 { none } else { kind }  // gzip refuses an empty file.
+  }
 
-  readable = @packed_forms(plain)
-  (first, _) = readable.first() else fail Malformed { reason: "\"{name}\" can't be unpacked" }
-  if first.name == name { kind } else { none }
+  if @lists.has(plain) or not packed_forms.is_empty() { return none }
+  fail Malformed { reason: "\"{list.name}\" can't be unpacked" }
 }
 
 // Adds the files that a shelved list names. Returns the names of any that are lists in turn.
@@ -181,7 +193,7 @@ fn Candidate.read_list(edit self, mirror: Mirror, list: ListFile) -> List<Text> 
 
   claim every name: Text { has_gathered(self, name) == has_gathered(old self, name) }
 
-  kind = @kind_to_read(list.name) else return []
+  kind = @kind_to_read(list) else return []
   named = find_named(Shelf.new(mirror.layout, @section), list, kind)
   @add_packages(named.packages)
   @add_patches(list, named.patches)

@@ -57,6 +57,27 @@ test "a list that only comes compressed is read, whether or not the index names 
   })
 }
 
+test "a list that can't be made from its compressed form is waited for, and isn't tried again" {
+  with_mirror(mirror => {
+    Exec.register("xz", Script { steps: [:stdout(packages_list(["bee"]))] })
+    var candidate = candidate_for([("Packages", packages_list(["ant"])), ("Packages.xz", "packed")])
+    send("dists/stable/Packages.xz", "packed")
+    for _ in 0..2 {
+      expect candidate.lacks(mirror) == "Packages packed_differently, pool/bee absent"
+      expect Exec.calls.size == 2
+    }
+  })
+}
+
+test "a form that's empty, or in an unknown compression, doesn't hold up one that can be read" {
+  with_mirror(mirror => {
+    lists: [(Str, Str)] = [("Packages", ""), ("Packages.gz", ""), ("Packages.lz4", "packed")]
+    for (name, contents) in lists { send("dists/stable/{name}", contents) }
+    var candidate = candidate_for(lists)
+    expect candidate.lacks(mirror) == "" and candidate.is_complete()
+  })
+}
+
 test "an index lacks the patches that its lists name" {
   with_mirror(mirror => {
     list = "SHA256-Download:\n {digest("patch")} 5 T-1.gz\n"

@@ -52,7 +52,9 @@ fn standing_of(section: Section) -> Standing {
   if newest.flaw is not none or newest.has_lack(needs_attention) { :stuck } else { :waiting }
 }
 
-fn needs_attention(lack: Lack) -> Bool { lack is :not_a_file | :disputed(_) | :unreadable(_) }
+fn needs_attention(lack: Lack) -> Bool {
+  lack is :not_a_file | :packed_differently | :disputed(_) | :unreadable(_)
+}
 
 fn show_trouble(trouble: Str) -> Html { "<p class='stuck'>{trouble}. It will be tried again.</p>" }
 
@@ -77,6 +79,7 @@ fn explain_lack(lack: Lack) -> Text {
     :settling => "just in, and settling"
     :wrong_contents => "here in another version than the index names"
     :still_packed => "to be unpacked from a compressed form that isn't here yet"
+    :packed_differently => "not here, and not what the compressed forms unpack to"
     :disputed(rival) =>
       "needed at another size by a public or recently retired index of {rival.section}"
     :unreadable(reason) => "unreadable ({reason})"

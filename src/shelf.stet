@@ -8,7 +8,7 @@ import ./layout { Layout }
 import ./lists
 import ./names
 import ./packing { Packing }
-import ./release { Digest, ListFile, Malformed }
+import ./release { Digest, ListFile }
 
 pub type Shelf { pub readonly layout: Layout, section: Text }
 
@@ -76,22 +76,21 @@ pub fn Shelf.add(self, list: ListFile, arrived: Settled) {
 }
 
 // Makes a list from its compressed form, which is on the shelf. Debian's indexes name both, and its
-// servers only carry the second.
+// servers only carry the second. Fails with a Lack if that gives anything else.
 pub fn Shelf.add_unpacked(self, list: ListFile, packed: ListFile, how: Packing) {
   claim before io.rename(from, to, _) { @layout.is_in_work(from) and @layout.is_in_work(to) }
 
-  mismatch = Malformed { reason: "\"{packed.name}\" doesn't unpack to \"{list.name}\"" }
   draft = @new_draft()
   file = io.create_new(draft, replacing: none)
   var hash = sha256.Sha256.new()
   packing.read_pieces(@path_of(packed), how, piece => {
-    if piece.size > list.size - hash.size() { fail mismatch }
+    if piece.size > list.size - hash.size() { fail Lack.wrong_contents }
     hash.add(piece)
     file.add(piece)
   })
 
   file.close()
-  if hash.size() != list.size or release.digest_of(hash) != list.digest { fail mismatch }
+  if hash.size() != list.size or release.digest_of(hash) != list.digest { fail Lack.wrong_contents }
   file_details.chmod(draft, 0o644)
   io.rename(draft, @path_of(list))
 }

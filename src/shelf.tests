@@ -47,7 +47,7 @@ test "a list is made from its compressed form only if that gives what the index 
     shelf.add(packed, arrived("packed"))
 
     Exec.register("xz", Script { steps: [:stdout(each("unpack", "UNPACKED", "unpacked too"))] })
-    expect shelf.add_unpacked(plain, packed, :xz) fails Malformed { .. }
+    expect shelf.add_unpacked(plain, packed, :xz) fails Lack.wrong_contents
     Exec.register("xz", Script { code: 1, steps: [:stderr("corrupt\n")] })
     expect shelf.add_unpacked(plain, packed, :xz) fails CannotUnpack {
       reason: "xz failed: corrupt",
