@@ -267,6 +267,21 @@ test "a package that arrives as a link isn't taken while its target is open for 
   }))
 }
 
+test "an index that's cut off partway through its SHA256 field doesn't replace a whole one" {
+  with_watcher(() => {
+    deliver("stable", 1, ["ant"])
+    lists: [(Str, Str)] = [("contrib/Packages", ""), ("Packages", packages_list(["ant"]))]
+    send("dists/stable/contrib/Packages", "")
+    md5_field = "MD5Sum:\n{lists.map(((name, list)) => " 00 {list.size} {name}\n").join("")}"
+    send("dists/stable/Release", index_of(2, lists[..1]).replace("SHA256:", "{md5_field}SHA256:"))
+    wait(1m)
+    expect public_version("stable") == 1 and status_says("SHA256 field")
+
+    send("dists/stable/Release", index_of(2, lists).replace("SHA256:", "{md5_field}SHA256:"))
+    expect is_soon_public("stable", 2)
+  })
+}
+
 test "a list can't take the index's place, which would keep the watcher from starting" {
   with_watcher(() => {
     // The second list needn't arrive, since it has the first one's digest.
