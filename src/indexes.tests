@@ -42,6 +42,23 @@ test "an index is refused if it's older than the public one, from the future or 
   })
 }
 
+test "an index is only taken if each file that it names, in any way, will be waited for" {
+  with_mirror(mirror => {
+    field = each("MD5Sum", "SHA1", "SHA256", "sha512")
+    (name, size) = (each("Packages", "Sources"), each(0, 1))
+    row = "{each("\n ", "\n\t", " ")}{"a".repeat(64)} {size} {name}"
+    contents = "{field}:{row}\n{version(1)}"
+    send("dists/stable/Release", contents)
+
+    (_, taken) = read_incoming(mirror, "stable", none) catch Refusal.malformed(_, _) {
+      expect name != "Packages" or size != 0 or field == "SHA256"
+      return
+    }
+
+    expect taken.lists.get(name)?.size == size
+  })
+}
+
 test "waiting indexes are kept for the next run" {
   with_mirror(mirror => {
     expect load_waiting(mirror.layout, "stable") == Waiting {}
