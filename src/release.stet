@@ -17,6 +17,9 @@ pub type Release {
   pub readonly digest: Digest,
   pub readonly date: Moment,
   pub readonly lists: Map<Text, ListFile>,
+  // A file that it names, though not at that size in `lists`. This doesn't make `parse` fail, since
+  // an index that an earlier build published has to stay readable.
+  pub readonly stray: Text?,
 }
   claim are_safe(@lists)
 
@@ -70,13 +73,18 @@ pub fn add_list(edit lists: Map<Text, ListFile>, list: ListFile) {
 pub fn parse(contents: [u8]) -> Release {
   var field = "", date: Moment? = none, lists = Map<Text, ListFile>()
   text = contents.utf8_lossy()
+  var other_rows = List<Str>()
   for line in signed_lines(text) {
     if line.starts_with(" ") or line.starts_with("\t") {
-      if field != "sha256" { continue }
-      add_list(edit lists, parse_list_file(line))
+      if field == "sha256" {
+        add_list(edit lists, parse_list_file(line))
+      } else if names_files(field) {
+        other_rows.push(line)
+      }
     } else if line.cut(':') is (name, some(value)) {
       field = name.lower_ascii()
       if field == "date" { date = parse_date(value) }
+      if names_files(field) { other_rows.push(value) }
     }
   }
 
@@ -85,7 +93,16 @@ pub fn parse(contents: [u8]) -> Release {
     fail Malformed { reason: "it names no files in a SHA256 field" }
   }
 
-  Release { digest: codec.hex(sha256.sha256(contents)), date: dated, lists }
+  stray = copy other_rows.filter_map(row => stray_in(row, lists)).first()
+  Release { digest: codec.hex(sha256.sha256(contents)), date: dated, lists, stray }
+}
+
+fn names_files(field: Str) -> Bool { field is "md5sum" | "sha1" | "sha256" | "sha512" }
+
+// Returns the file that a row names, unless `lists` has it at that size.
+fn stray_in(row: Str, lists: Map<Text, ListFile>) -> Text? {
+  [_, digits, name] = row.words().list() else return none
+  if lists.get(name) is some(list) and list.size == digits.parse_digits(10) { none } else { name }
 }
 
 // Returns the lines of the message, without any signature around it. Visitors check that.
