@@ -6,6 +6,16 @@ for tool in apt-get dpkg-deb dpkg-scanpackages; do
   command -v $tool > /dev/null || { echo "$tool isn't installed" > "$SKIP_FILE"; exit 0; }
 done
 
+# APT asks for a list by the strongest digest in its index, so this runs with and without SHA-512.
+if test $# = 0; then
+  script=$(realpath "$0")
+  mkdir weaker stronger
+  (cd weaker; sh "$script" 256)
+  (cd stronger; sh "$script" 256 512)
+  exit
+fi
+digest_sizes=$*
+
 wait_for() {
   for _ in $(seq 600); do
     if "$@"; then return; fi
@@ -29,9 +39,12 @@ build() (
   cd dists/stable
   {
     printf 'Suite: stable\nDate: Mon, 01 Jan 2024 0%s:00:00 UTC\nAcquire-By-Hash: yes\n' "$1"
-    printf 'Architectures: all\nComponents: main\nSHA256:\n'
-    for list in main/binary-all/*; do
-      echo " $(sha256sum < "$list" | cut -c -64) $(wc -c < "$list") $list"
+    printf 'Architectures: all\nComponents: main\n'
+    for bits in $digest_sizes; do
+      echo "SHA$bits:"
+      for list in main/binary-all/*; do
+        echo " $("sha${bits}sum" < "$list" | cut -d ' ' -f 1) $(wc -c < "$list") $list"
+      done
     done
   } > Release
   rm main/binary-all/Packages
