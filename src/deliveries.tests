@@ -23,7 +23,7 @@ fn is_public(edition: Edition) -> Bool { download(edition.suite.index_path()) ==
 fn expect_whole(edition: Edition) {
   expect is_public(edition)
   for file in edition.files() {
-    expect download(file.path) == file.contents and download(file.lasting_path()) == file.contents
+    for path in [file.path] + file.lasting_paths() { expect download(path) == file.contents }
   }
 }
 
@@ -62,7 +62,9 @@ test "wherever a crash cuts into unpacking and publishing, visitors of both edit
     wait(1s)
     main_host().power_loss()
     expect_whole(second)
-    for file in first.files() { expect download(file.lasting_path()) == file.contents }
+    for file in first.files() {
+      for path in file.lasting_paths() { expect download(path) == file.contents }
+    }
   })
 }
 

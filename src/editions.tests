@@ -1,7 +1,7 @@
 // Makes whole editions of a section, with every kind of file that an index can lead to.
 import io
 import system
-import ./upstream { digest, index_of, send }
+import ./upstream { digest, index_of, long_digest, send }
 
 pub table Suite | index_name: Str {
   stable        | "Release"
@@ -31,6 +31,7 @@ pub data Edition {
   forms: Forms = :plain_unsent,
   suffix: Suffix = :xz,
   has_patch: Bool = true,
+  has_sha512: Bool = true,
 }
 
 pub data File {
@@ -41,6 +42,7 @@ pub data File {
   // The contents of a compressed form that the index also names.
   packed: Text? = none,
   is_sent: Bool = true,
+  has_sha512: Bool = false,
 }
 
 pub fn File.is_list(self) -> Bool { @path.starts_with("dists/") }
@@ -48,6 +50,12 @@ pub fn File.is_list(self) -> Bool { @path.starts_with("dists/") }
 // Where visitors look for it, even after its index is replaced.
 pub fn File.lasting_path(self) -> Text {
   if @is_list() { "{@path.cut_last('/').0}/by-hash/SHA256/{digest(@contents)}" } else { @path }
+}
+
+// APT goes by the strongest digest that it's given.
+pub fn File.lasting_paths(self) -> List<Text> {
+  if not @has_sha512 { return [@lasting_path()] }
+  [@lasting_path(), "{@path.cut_last('/').0}/by-hash/SHA512/{long_digest(@contents)}"]
 }
 
 fn list_of(package: Package, build: Build?) -> Text {
@@ -84,6 +92,7 @@ pub fn Edition.files(self) -> List<File> {
     files.push(File { path: "{folder}/T-{@version}.gz", contents: patch, named_by: list })
   }
 
+  for edit file in files { file.has_sha512 = @has_sha512 and file.named_by is none }
   files
 }
 
@@ -92,7 +101,14 @@ pub fn Suite.index_path(self) -> Text { "dists/{@name}/{@index_name}" }
 pub fn Edition.index(self) -> Text {
   lists = @files().filter(file => file.named_by is none)
   folder = "dists/{@suite.name}/"
-  message = index_of(@version, lists.map(list => (list.path[folder.size..], list.contents[..])))
+  var message = index_of(@version, lists.map(list => (list.path[folder.size..], list.contents[..])))
+  if @has_sha512 {
+    message.add("SHA512:\n")
+    for list in lists {
+      message.add(" {long_digest(list.contents)} {list.contents.size} {list.path[folder.size..]}\n")
+    }
+  }
+
   if @suite.index_name == "Release" { return message }
   "-----BEGIN PGP SIGNED MESSAGE-----\nHash: SHA256\n\n{message}"
     + "-----BEGIN PGP SIGNATURE-----\n\nc2lnbmVk\n-----END PGP SIGNATURE-----\n"

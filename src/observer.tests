@@ -48,7 +48,7 @@ pub fn Observer.note_abandoned(edit self, since: Checkpoint) {
 
     @end_grace_periods()
     @spells.push(Spell { edition, ended: Clock.now() })
-    for path in edition.files().map(file => file.lasting_path()) {
+    for path in edition.files().flat_map(file => file.lasting_paths()) {
       if download(path) is some(contents) { _ = @promised.get_or_insert(path, contents) }
     }
   }
@@ -102,7 +102,9 @@ pub fn Observer.glance(edit self) {
       expect download(file.path) == file.contents  // Rule 1.
 
       // Rule 5.
-      expect @promised.get_or_insert(file.lasting_path(), file.contents) == file.contents
+      for path in file.lasting_paths() {
+        expect @promised.get_or_insert(path, file.contents) == file.contents
+      }
     }
   }
 }
@@ -110,7 +112,8 @@ pub fn Observer.glance(edit self) {
 fn Observer.end_grace_periods(edit self) {
   now = Clock.now()
   @spells.retain(spell => now - (spell.ended else now) < grace)
-  listed = Set.of(@spells.flat_map(spell => spell.edition.files()).map(file => file.lasting_path()))
+  files = @spells.flat_map(spell => spell.edition.files())
+  listed = Set.of(files.flat_map(file => file.lasting_paths()))
   @promised.retain((path, _) => listed.has(path))
 }
 

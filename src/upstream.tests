@@ -1,11 +1,18 @@
 // Plays the archive that's being mirrored, and the tool that copies it.
 import codec
+import hashes
 import io
 import sha256
 import time
 import server/scenarios { main_host, read_file, write_file }
 
 pub fn digest(contents: Str) -> Text { codec.hex(sha256.sha256(contents)) }
+
+pub fn long_digest(contents: Str) -> Text {
+  var hash = hashes.Sha512.new()
+  hash.add(contents)
+  codec.hex(hash.untruncated_digest())
+}
 
 // Returns a Packages list. A package's contents are its name, so that gives its size.
 pub fn packages_list(names: [Str]) -> Text {
