@@ -80,7 +80,10 @@ spec fn is_held(ready: Candidate) -> Bool {
 
 spec fn has_every_file(files: Listing, ready: Candidate) -> Bool {
   (every path, size in ready.packages { files.get(path) == size })
-    and every _, list in ready.lists { files.has(shelf.by_hash_path(ready.section, list)) }
+    and (every _, list in ready.lists { files.has(shelf.by_hash_path(ready.section, list)) })
+    and every name, digest in ready.sha512_digests {
+      files.has(shelf.by_sha512_path(ready.section, name, digest))
+    }
 }
 
 // Returns the files that have to outlast the index, for visitors who have already read it.
@@ -90,11 +93,18 @@ fn public_files(ready: Candidate) -> Listing {
   // It has nothing else, so no sweep can come to an index or to a list's usual name.
   claim every path, _ in result {
     ready.packages.has(path)
-      or any _, list in ready.lists { path == shelf.by_hash_path(ready.section, list) }
+      or (any _, list in ready.lists { path == shelf.by_hash_path(ready.section, list) })
+      or any name, digest in ready.sha512_digests {
+        path == shelf.by_sha512_path(ready.section, name, digest)
+      }
   }
 
   var files = copy ready.packages
   for _, list in ready.lists { files[shelf.by_hash_path(ready.section, list)] = list.size }
+  for name, digest in ready.sha512_digests {
+    files[shelf.by_sha512_path(ready.section, name, digest)] = ready.lists[name].size
+  }
+
   files
 }
 
@@ -203,6 +213,11 @@ fn build_section(layout: Layout, ready: Candidate) -> Path {
   for _, list in ready.lists {
     link_into_next(layout, section, store.path_of(list), list.name)
     link_into_next(layout, section, store.path_of(list), shelf.by_hash_name(list))
+  }
+
+  for name, digest in ready.sha512_digests {
+    file = store.path_of(ready.lists[name])
+    link_into_next(layout, section, file, shelf.by_sha512_name(name, digest))
   }
 
   carry_over_lists(layout, section)

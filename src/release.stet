@@ -20,6 +20,8 @@ pub type Release {
   // A file that it names, though not at that size in `lists`. This doesn't make `parse` fail, since
   // an index that an earlier build published has to stay readable.
   pub readonly stray: Text?,
+  // APT then asks for its lists by those digests.
+  pub readonly has_sha512: Bool,
 }
   claim are_safe(@lists)
 
@@ -73,7 +75,7 @@ pub fn add_list(edit lists: Map<Text, ListFile>, list: ListFile) {
 pub fn parse(contents: [u8]) -> Release {
   var field = "", date: Moment? = none, lists = Map<Text, ListFile>()
   text = contents.utf8_lossy()
-  var other_rows = List<Str>()
+  var other_rows = List<Str>(), has_sha512 = false
   for line in signed_lines(text) {
     if line.starts_with(" ") or line.starts_with("\t") {
       if field == "sha256" {
@@ -84,6 +86,7 @@ pub fn parse(contents: [u8]) -> Release {
     } else if line.cut(':') is (name, some(value)) {
       field = name.lower_ascii()
       if field == "date" { date = parse_date(value) }
+      if field == "sha512" { has_sha512 = true }
       if names_files(field) { other_rows.push(value) }
     }
   }
@@ -94,7 +97,7 @@ pub fn parse(contents: [u8]) -> Release {
   }
 
   stray = copy other_rows.filter_map(row => stray_in(row, lists)).first()
-  Release { digest: codec.hex(sha256.sha256(contents)), date: dated, lists, stray }
+  Release { digest: codec.hex(sha256.sha256(contents)), date: dated, lists, stray, has_sha512 }
 }
 
 fn names_files(field: Str) -> Bool { field is "md5sum" | "sha1" | "sha256" | "sha512" }

@@ -1,6 +1,8 @@
 // A section's checked copies of lists. The copying tool overwrites a list when the next index
 // comes, so an index can only wait for its packages if its lists are kept here.
+import codec
 import file_details
+import hashes
 import io
 import sha256
 import ./arrivals { Lack, Settled }
@@ -37,6 +39,25 @@ pub fn by_hash_path(section: Str, list: ListFile) -> Text {
   "dists/{section}/{by_hash_name(list)}"
 }
 
+// A list has this name too, for just as long, if its index gives SHA-512 digests.
+pub fn by_sha512_name(name: Str, digest: Str) -> Text {
+  claim names.goes_through_by_hash(result) by {
+    names.by_hash_follows_a_folder(
+      lists.folder_prefix(name),
+      "SHA512/".bytes + digest.bytes,
+      result,
+    )
+  }
+
+  "{lists.folder_prefix(name)}by-hash/SHA512/{digest}"
+}
+
+pub fn by_sha512_path(section: Str, name: Str, digest: Str) -> Text {
+  claim not names.is_safe_for_package(result)
+
+  "dists/{section}/{by_sha512_name(name, digest)}"
+}
+
 pub fn Shelf.path_of(self, list: ListFile) -> Path {
   claim @layout.is_in_work(result)
 
@@ -54,6 +75,13 @@ pub fn has_size(path: Path, size: Size) -> Bool {
 }
 
 pub fn Shelf.has(self, list: ListFile) -> Bool { has_size(@path_of(list), list.size) }
+
+// It's worked out here, so that a wrong index can't give one list's name to another.
+pub fn Shelf.sha512_of(self, list: ListFile) -> Text {
+  var hash = hashes.Sha512.new()
+  packing.read_pieces(@path_of(list), none, piece => hash.add(piece))
+  codec.hex(hash.untruncated_digest())
+}
 
 // Shelves a list that an earlier index made public, if there is one.
 pub fn Shelf.reuse_public(self, list: ListFile) -> Bool {
