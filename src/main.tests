@@ -6,7 +6,7 @@ import server/scenarios {
   write_file,
 }
 import ./upstream {
-  digest, index_of, packages_list, public_version, send, send_index, send_packages,
+  digest, download, index_of, packages_list, public_version, send, send_index, send_packages,
 }
 
 with scenarios
@@ -100,6 +100,25 @@ test "a package and a list that are no longer listed stay for the grace period, 
     expect exists("public/pool/a/ant") and exists(old_list)
     wait(10s)
     expect not exists("public/pool/a") and not exists(old_list) and exists("public/pool/bee")
+  })
+}
+
+test "a list that later indexes don't name keeps its usual name for the grace period" {
+  with_watcher(() => {
+    send("dists/stable/Packages", "")
+    send("dists/stable/Packages.diff/T-1.gz", "patch")
+    send("dists/stable/Release", index_of(1, [("Packages", ""), ("Packages.diff/T-1.gz", "patch")]))
+    expect is_soon_public("stable", 1)
+
+    for version in 2..=3 {
+      deliver("stable", version, [])
+      wait(29m, jumps: 5)
+      expect download("dists/stable/Packages.diff/T-1.gz") == "patch"
+    }
+
+    wait(5m)
+    deliver("stable", 4, [])
+    expect not exists("public/dists/stable/Packages.diff")
   })
 }
 
