@@ -21,6 +21,8 @@ pub type Observer {
   backlogs: Map<Suite, Backlog>,
   // The files that visitors may still ask for, with their contents.
   promised: Map<Text, Text> = Map(),
+  // The list that has each usual name, which may be from an earlier edition.
+  lists: Map<Text, File> = Map(),
 }
 
 pub fn Observer.new() -> Observer {
@@ -34,6 +36,7 @@ pub fn Observer.note_sent(edit self, edition: Edition) {
 // Whoever withdraws a section takes its lists away too.
 pub fn Observer.note_withdrawn(edit self, suite: Suite) {
   @promised.retain((path, _) => not path.starts_with("dists/{suite.name}/"))
+  @lists.retain((path, _) => not path.starts_with("dists/{suite.name}/"))
   @glance()
 }
 
@@ -97,8 +100,12 @@ pub fn Observer.glance(edit self) {
     expect edition.version >= @backlogs[suite].newest_version  // Rule 4.
     @backlogs[suite].newest_version = edition.version
     @end_grace_periods()
+
+    // Rule 2. A list only loses its usual name to another, or at a publication once it's not needed.
+    @lists.retain((path, list) => not path.starts_with("dists/{suite.name}/") or @promised.has(list.lasting_path()))
     @spells.push(Spell { edition })
     for file in edition.files() {
+      if file.is_list() { @lists[file.path] = file }
       expect download(file.path) == file.contents  // Rule 1.
 
       // Rule 5.
@@ -124,6 +131,7 @@ pub fn Observer.check(edit self) {
 
   // Rules 1, 2 and 5, and that nothing stays for longer than it has to.
   var expected = copy @promised
+  for path, list in @lists { expected[path] = list.contents }
   for edition in Suite.all.filter_map(suite => @public(suite)) {
     expected[edition.suite.index_path()] = edition.index()
     for file in edition.files() { expected[file.path] = file.contents }
