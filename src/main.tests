@@ -122,6 +122,17 @@ test "a list that later indexes don't name keeps its usual name for the grace pe
   })
 }
 
+test "a list keeps its usual name when a later index brings its contents under other names" {
+  with_watcher(() => {
+    others: [Text] = each(["a/new", "b/new"], ["b/new", "a/new"])
+    for at, names in [["a/old"], copy others, ["c/last"]] {
+      for name in names { send("dists/stable/{name}", "same") }
+      send("dists/stable/Release", index_of(at + 1, names.map(name => (name[..], "same"))))
+      expect is_soon_public("stable", at + 1) and download("dists/stable/a/old") == "same"
+    }
+  })
+}
+
 test "a package stays while another section lists it, or if it's listed again in time" {
   with_watcher(() => {
     deliver("stable", 1, ["ant"])

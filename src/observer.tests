@@ -101,8 +101,12 @@ pub fn Observer.glance(edit self) {
     @backlogs[suite].newest_version = edition.version
     @end_grace_periods()
 
-    // Rule 2. A list only loses its usual name to another, or at a publication once it's not needed.
-    @lists.retain((path, list) => not path.starts_with("dists/{suite.name}/") or @promised.has(list.lasting_path()))
+    // Rule 2. A list only loses its usual name to another, or at a publication once it's not
+    // needed.
+    @lists.retain(
+      (path, list) => not path.starts_with("dists/{suite.name}/")
+        or @promised.has(list.lasting_path())
+    )
     @spells.push(Spell { edition })
     for file in edition.files() {
       if file.is_list() { @lists[file.path] = file }

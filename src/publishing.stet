@@ -245,6 +245,26 @@ fn carry_over_lists(layout: Layout, section: Str) {
       link_into_next(layout, section, entry.path, entry.name)
     }
   }
+
+  carry_over_usual_names(layout, section, entries)
+}
+
+// A list that the new index doesn't name keeps its usual name if it's still under by-hash/. The two
+// names are links to one file, which is how they're matched.
+fn carry_over_usual_names(layout: Layout, section: Str, entries: [io.WalkEntry]) {
+  files = entries.filter(entry => entry.stat.kind is :file)
+  var by_hash_names = Map<(Text, Int), Text>()
+  for file in files {
+    folder = lists.folder_prefix(file.name).strip_suffix("by-hash/SHA256/") else continue
+    if names.is_by_hash(file.name) { by_hash_names[(folder, file.stat.inode)] = file.name }
+  }
+
+  for file in files {
+    by_hash = by_hash_names.get((lists.folder_prefix(file.name), file.stat.inode)) else continue
+
+    // The new folder may have its own copy, and the two names have to stay one file.
+    link_into_next(layout, section, in_next(layout, section, by_hash), file.name)
+  }
 }
 
 spec fn are_carried_over(layout: Layout, section: Str, entries: [io.WalkEntry]) -> Bool {
