@@ -1,6 +1,7 @@
 // These tests run the real main on a simulated machine.
 import exec { Script }
 import file_details
+import sim
 import server/scenarios {
   becomes_true, consistently, main_host, read_file, remove_file, run_command, start_command, wait,
   write_file,
@@ -64,6 +65,21 @@ test "a section that's stalled in any way doesn't delay another" {
     expect is_soon_public("healthy", 1)
     expect Exec.calls.size == 1
     expect public_version(each("lacking", "garbled", "hung", "greedy")) is none
+  })
+}
+
+test "a list that unpacks to more than there's memory for only stops its own section" {
+  sim.allow_panics(10)
+  scenarios.run(main, autostart: false, files: [("m/incoming/README", "")], () => {
+    _ = start_command("m --memory 4")
+    Exec.register("xz", Script { steps: [:stdout("Description: {"a".repeat(16 << 20)}")] })
+    send("dists/huge/Packages.xz", "packed")
+    send("dists/huge/Release", index_of(1, [("Packages.xz", "packed")]))
+    expect status_soon_says("memory")
+    deliver("healthy", 1, ["ant"])
+
+    send_index("huge", 2, ["ant"])
+    expect becomes_true(40s, () => public_version("huge") == 2)
   })
 }
 
