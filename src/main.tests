@@ -72,9 +72,16 @@ test "a list that unpacks to more than there's memory for only stops its own sec
   sim.allow_panics(10)
   scenarios.run(main, autostart: false, files: [("m/incoming/README", "")], () => {
     _ = start_command("m --memory 4")
-    Exec.register("xz", Script { steps: [:stdout("Description: {"a".repeat(16 << 20)}")] })
-    send("dists/huge/Packages.xz", "packed")
-    send("dists/huge/Release", index_of(1, [("Packages.xz", "packed")]))
+    rows = List.filled_by(100, number => " 0 1 {number}\n").join("")
+    unpacked = each(
+      "Description: {"a".repeat(16 << 20)}",
+      "Files:\n{" 0 1 a\n".repeat(500_000)}",
+      "Directory: {"a".repeat(200_000)}\nFiles:\n{rows}",
+    )
+
+    Exec.register("xz", Script { steps: [:stdout(unpacked)] })
+    send("dists/huge/Sources.xz", "packed")
+    send("dists/huge/Release", index_of(1, [("Sources.xz", "packed")]))
     expect status_soon_says("memory")
     deliver("healthy", 1, ["ant"])
 
