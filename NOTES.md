@@ -32,6 +32,7 @@
 - A crash can lengthen a grace period, and setting the clock while the watcher runs doesn't change one. A restart goes by the clock, and applies its `--grace` to earlier retirements too.
 - The watcher refuses to start if another copy is running, if a record of held files is damaged, or if public/ has an index that it didn't publish.
 - A publication that's abandoned keeps its files, and their sizes, for a grace period, as if it had been public.
+- A section that needs more than `--memory` is stopped, and counts as work that fails. The limit is a loose one, and leaves out the ledger.
 - Work that fails is tried again after 30 seconds. Without inotify, that's also how often incoming/ is looked at.
 - The status page counts every lacking file by its reason, and names the first 25 for each.
 - Packages and lists are readable by everyone. Folders, indexes and the status page follow the umask.

@@ -6,7 +6,7 @@ A Linux watcher for APT mirrors, such as Debian's. A copying tool delivers index
 Build it with `stet build`, which writes tmp/main, or with `stet release` for one to install. Then:
 
     mkdir -p mirror/incoming
-    tmp/main mirror --grace 48h --settle 2s &
+    tmp/main mirror --grace 48h --settle 2s --memory 4096 &
 
 | In the mirror's folder | What it's for |
 |-|-|
@@ -14,7 +14,7 @@ Build it with `stet build`, which writes tmp/main, or with `stet release` for on
 | public/ | Point the web server here. public/status.html explains each delay |
 | work/ | The watcher's records. Keep it with public/, on the same local disk |
 
-`--grace` is how long files stay once they're no longer listed, and `--settle` is how long a file has to be left alone to count as arrived. The values above are the defaults. It's safe to kill the watcher at any time. It runs `gzip`, `xz`, `zstd` or `bzip2` to read lists that come in those forms.
+`--grace` is how long files stay once they're no longer listed, `--settle` is how long a file has to be left alone to count as arrived, and `--memory` is how many megabytes one section may use, so set it well below what the machine has. The values above are the defaults. It's safe to kill the watcher at any time. It runs `gzip`, `xz`, `zstd` or `bzip2` to read lists that come in those forms.
 
 To see it work, send an index that lists one package, and then the package:
 
@@ -30,7 +30,7 @@ To see it work, send an index that lists one package, and then the package:
 - **To withdraw a section,** remove it from incoming/dists, and then move its folder out of public/dists. Its packages go after the grace period.
 - **Allow for two copies.** Files are copied into public/, so that a tool that writes in place can't damage them. On Btrfs or XFS the copies can share their blocks.
 
-A first import of 322,000 tiny packages in nine architectures took 95 seconds, and its next index took 6, in under 300 MB of memory. Another section's updates took one second throughout. While an index waits, each look goes over the packages that its section doesn't have yet, which for a first import takes about a second for each 100,000.
+A first import of 322,000 tiny packages in nine architectures took 95 seconds, and its next index took 6, in under 300 MB of memory. Another section's updates took one second throughout. While an index waits, each look goes over the packages that its section doesn't have yet, which for a first import takes about a second for each 100,000. Five waiting indexes that each lacked 600,000 packages took 1.5 GB.
 
 ## How it works
 Each section has its own task, which inotify wakes. It keeps checked copies of an index's lists, and waits for the packages that they name. Then it records those in a ledger that all sections share, copies in the new ones, syncs them, and exchanges the section's whole folder in one step. Old lists stay under by-hash/, where APT looks for them. Start reading at src/section.stet.

@@ -1,10 +1,11 @@
-// whole-mirror FOLDER [--grace DURATION] [--settle DURATION]
+// whole-mirror FOLDER [--grace DURATION] [--settle DURATION] [--memory MEGABYTES]
 //
 // Watches FOLDER/incoming, and publishes each section in FOLDER/public once it's complete. It has
 // nothing to finish when it's stopped, so signals just end it.
 import cli
 import io
 import semaphore
+import tasks
 import ./holds
 import ./ledger { IndexId, Ledger }
 import ./mirror { Holds, Mirror, PublicLock }
@@ -41,18 +42,23 @@ claim never uses files except [
 
 // Publishes each section of an APT mirror once every file that it lists has arrived.
 data Options {
-  folder: cli.File,     // has incoming/, and is given public/ and work/
-  grace: Period = 48h,  // how long to keep files that are no longer listed
-  settle: Period = 2s,  // how long a file has to be left alone to count as arrived
+  folder: cli.File,          // has incoming/, and is given public/ and work/
+  grace: Period = 48h,       // how long to keep files that are no longer listed
+  settle: Period = 2s,       // how long a file has to be left alone to count as arrived
+  memory: Megabytes = 4096,  // how much memory one section may use
 }
 
 Options is cli.Cli {
-  folder as "FOLDER", grace as "--grace DURATION", settle as "--settle DURATION"
+  folder as "FOLDER",
+  grace as "--grace DURATION",
+  settle as "--settle DURATION",
+  memory as "--memory MEGABYTES"
 }
 
 type Period = Duration where it >= 0s, "can't be negative"
+type Megabytes = u32 where it > 0, "has to be at least 1"
 
-fn serve(mirror: Mirror) -> u8 {
+fn serve(mirror: Mirror, section_limits: tasks.Limits) -> u8 {
   layout = mirror.layout
   if io.stat(layout.incoming)?.kind != :folder {
     return io.report(1, "whole-mirror: {layout.incoming.display()} isn't a folder")
@@ -72,7 +78,7 @@ fn serve(mirror: Mirror) -> u8 {
       holds.keep_in_use(mirror, IndexId { section: name, digest: public.release.digest })
     }
 
-    watcher.run(mirror)
+    watcher.run(mirror, section_limits)
   }
 
   0
@@ -80,7 +86,8 @@ fn serve(mirror: Mirror) -> u8 {
 
 fn main() -> u8 {
   options = cli.read<Options>("whole-mirror") catch e { return cli.report(e) }
-  serve(Mirror.new(options.folder.path(), options.grace, options.settle)) catch e {
+  mirror = Mirror.new(options.folder.path(), options.grace, options.settle)
+  serve(mirror, tasks.Limits { memory: Int(options.memory) << 20 }) catch e {
     io.report(1, "whole-mirror: {e}")
   }
 }

@@ -40,7 +40,7 @@ fn RosterState.discharge(edit self, name: Str) {
   @note_change()
 }
 
-pub fn run(mirror: Mirror) {
+pub fn run(mirror: Mirror, section_limits: tasks.Limits) {
   with Roster = RosterState {} {
     _ = tasks.all(
       () => watch_incoming(mirror),
@@ -48,7 +48,7 @@ pub fn run(mirror: Mirror) {
       () => tasks.workers(
         max_tasks: tasks.unlimited,
         () => next_section(mirror),
-        name => keep_following(mirror, name),
+        name => keep_following(mirror, name, section_limits),
       ),
     )
   }
@@ -110,10 +110,10 @@ fn list_sections(mirror: Mirror) -> List<Text> {
   names
 }
 
-// Even a panic only holds up its own section.
-fn keep_following(mirror: Mirror, name: Str) {
+// Even a panic, or a small list that unpacks to a vast one, only holds up its own section.
+fn keep_following(mirror: Mirror, name: Str, limits: tasks.Limits) {
   loop {
-    tasks.isolated(() => follow(mirror, name)) catch e {
+    tasks.isolated(limits, f: () => follow(mirror, name)) catch e {
       Log.line("{name}: {e}")
       Board.post(name, report.of_failure("The section's task stopped: {e}"))
       if tasks.sleep(poll_interval) is not :woke { return }
