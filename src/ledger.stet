@@ -161,6 +161,10 @@ pub fn Ledger.summaries(self, section: Str) -> List<Summary> {
       and summary.expires == hold.retired_at.map(at => at + @grace)
   }
 
+  claim every id, _ in @holds {
+    id.section != section or any summary in result { summary.id == id }
+  }
+
   @holds.filter_map((id, hold) => {
     if id.section != section { return none }
     Summary { id, file_count: hold.files.size, expires: hold.retired_at.map(at => at + @grace) }

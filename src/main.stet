@@ -19,6 +19,7 @@ import ./watcher
 claim never uses Holds.retire except [section.Section.observe_public]
 claim never uses Holds.hold except [holds.acquire]
 claim never uses holds.forget except [sweeping.sweep]
+claim never uses io.remove_tree except [publishing.discard_scratch, watcher.forget_if_gone]
 claim never uses holds.save except [holds.acquire, holds.retire_all_but]
 claim never uses publishing.publish except [section.Section.advance]
 claim never uses publishing.expose except [publishing.publish]

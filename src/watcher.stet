@@ -179,9 +179,7 @@ fn follow(mirror: Mirror, name: Str) {
 
     // A new hold or list may change what other indexes lack, or why.
     if held != held_before or followed.gathered_lists() != lists_before { Roster.note_change() }
-    if held.is_empty() and not mirror.layout.has_incoming_section(name) {
-      return io.remove_tree(mirror.layout.work_of(name))
-    }
+    if forget_if_gone(mirror, name) { return }
 
     Board.post(name, report.of_section(followed, held))
     for trouble in followed.troubles { Log.line("{name}: {system.unquoted_line(trouble)}") }
@@ -191,6 +189,22 @@ fn follow(mirror: Mirror, name: Str) {
       _ = tasks.sleep(poll_interval)
     }
   }
+}
+
+fn forget_if_gone(mirror: Mirror, name: Str) -> Bool {
+  // A section's records, with its saved holds, only go once the ledger holds nothing for it.
+  claim before io.remove_tree(path, _) {
+    path == mirror.layout.work_of(name)
+      and last Holds.summaries(name) returned held
+      and held.is_empty()
+  }
+
+  if not Holds.summaries(name).is_empty() or mirror.layout.has_incoming_section(name) {
+    return false
+  }
+
+  io.remove_tree(mirror.layout.work_of(name))
+  true
 }
 
 fn time_to_next_look(mirror: Mirror, followed: Section, held: [Summary]) -> Duration {
