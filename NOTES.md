@@ -2,7 +2,10 @@
 
 ## Open questions
 - **Which kind of mirror?** SPEC.md names no format. This is for APT archives, such as Debian's. A section is a folder in dists/, and its index is its InRelease or Release file, with the package lists that this names.
-- **What if a new index gives an old name another size?** Publishing it would break rule 1 or 2, so it waits until that name belongs to no index that's public, being published or within its grace period. If that's its own section's public index, someone has to withdraw the section, or a later index has to drop the name. If it's another section's, this bends rule 3. The status page names both sections. An index also waits like this if it needs a folder where public/ has a file, or the reverse, and then the page gives the path. Nothing else lets one section hold up another.
+- **What if a new index gives an old name another size?** Publishing it would break rule 1 or 2, so it waits until that name belongs to no index that's public, being published or within its grace period. If that's its own section's public index, someone has to withdraw the section, or a later index has to drop the name. If it's another section's, this bends rule 3. The status page names both sections. An index also waits like this if it needs a folder where public/ has a file, or the reverse, and then the page gives the path.
+- **Should a publication that never finishes keep its claim on a size?** It does, since after a crash there's no telling whether it was public. So an index that's complete but fails each time, as when it names lists x and x/y, keeps another section from giving one of its packages another size, for as long as it's tried. That bends rule 3 for the sake of no visitor. The alternative is to save whether each publication got as far as the exchange.
+- **Should each section have a share of the disk?** They have none, so one that fills it delays all the others. A plain list is unpacked at whatever size its index states, even one that APT never asks for, such as Debian's Contents. Leaving those out would save much space, but rule 1 says that they're present.
+- **Should more layouts of archive be mirrored?** These are never published, and the status page only says that InRelease is lacking or why the index is refused: one that's signed by Release.gpg alone, one whose index is deeper, as in dists/buster/updates, one with packages inside dists/, and one whose Release names itself.
 - **Does rule 4 outlast a withdrawal?** It does, for as long as the watcher knows of the section. So a withdrawn section stays away if incoming/ only has an older index. To go back on purpose, remove it from both folders and wait out the grace period.
 - **Should packages be checked by hash too?** SPEC.md says names and sizes, so a damaged package of the right size is published, and one that's rebuilt with the same name and size isn't replaced. Only the files in dists/ are checked by SHA-256, because they keep their names from one index to the next, and often their sizes.
 - **Should a mirror be able to leave out architectures?** By rule 1 it can't, since the signed index names them all. Such a section waits, and the status page says for what.

@@ -41,19 +41,20 @@ The numbers are those of the rules in NOTES.md. The proofs are about the calls t
 **1. Every named file is present.**
 - An index keeps track of every file that was found in it or in its lists, and isn't published until each list has been gone through.
 - Before its first package is placed, the ledger has accepted all its packages and by-hash lists, and what the ledger holds for it has been saved in a form that reads back.
-- It's only exposed after a last look has found each package, each list by both its names, and the index itself, at their sizes. So this rule is checked at each publication, and it's proved that the check leaves out no file that was found.
-- Only tested: finding the files in an index or a list, choosing which lists name any, checking lists' digests, the paths that lists are given, telling when a file has settled, and that the syncs are enough for a power cut.
+- It's only exposed after a last look has found each package, each list by its usual and SHA-256 names, and the index itself, at their sizes. So this rule is checked at each publication, and it's proved that the check leaves out no file that was found.
+- Only tested: finding the files in an index or a list, choosing which lists name any, refusing an index that names a file only by another digest, checking lists' digests, the paths that lists are given, that each gets its SHA-512 name, telling when a file has settled, and that the syncs are enough for a power cut.
 
 **2. Files stay for the grace period.**
 - The ledger lets a file go exactly when no index that it holds the file for, in any section, is in use or within its grace period. Retiring an index frees no file sooner than a grace period later.
-- The index that has just been read from public/ is never the one that's retired, and a retirement takes its time from the clock. A saved hold is only dropped after its grace period.
-- A file is only removed from public/ if the ledger has just let it go, under the lock that new holds also take.
+- The index that has just been read from public/ is never the one that's retired, and a retirement takes its time from the clock.
+- A sweep only drops a saved hold after its grace period, and a section's records only go together when the ledger holds nothing for it.
+- Apart from an exchange, a file is only removed from public/ if the ledger has just let it go, under the lock that new holds also take.
 - A section's folder is only exchanged for one that carries over every by-hash list found in the old one.
-- Only tested: reading the public index, keeping time when the clock is set, loading the ledger after a restart, and that old files do go in the end.
+- Only tested: reading the public index, keeping time when the clock is set, loading the ledger after a restart, that nothing else in work/ disturbs a saved hold, keeping the usual name of a list that's no longer named, putting a withdrawn section back, and that old files do go in the end.
 
-**3. No section delays another.** The ledger accepts an index exactly when no index that's in use or within its grace period needs one of its files to have another size. The rest is only tested, including that a complete index is published at all.
+**3. No section delays another.** The ledger accepts an index exactly when no index that's in use or within its grace period needs one of its files to have another size. The rest is only tested, including the limit on a section's memory, and that a complete index is published at all. NOTES.md has the cases in which the rule is bent.
 
-**4. A section never goes back.** An index is never published if it's older than the one that was just read from public/, or than any that the section's task has found there before. Remembering a withdrawn index's date across a restart is only tested, and so are ties.
+**4. A section never goes back.** An index is never published if it's older than the one that was just read from public/, or than any that the section's task has found there before. A section that isn't public only appears if it has just been seen in incoming/. Remembering a withdrawn index's date across a restart is only tested, and so are ties.
 
 **5. Nothing that arrives does harm.**
 - No path that's taken from an index has an empty, `.` or `..` step. A package is never in dists/ or at the status page, and a list is never at the index or among the by-hash lists.
@@ -63,7 +64,7 @@ The numbers are those of the rules in NOTES.md. The proofs are about the calls t
 **6. The status page explains every delay.** After each look that finishes, every known package of a usable index counts as lacking unless that look found it, or the section's index in use holds it. Everything else about the page is only tested.
 
 ## What's tested
-- src/deliveries.tests draws deliveries with several lists, each kind of compression, Sources, patches, signed indexes, rebuilt packages, withdrawals, kills and power cuts. After each step, an observer that shares no code with the watcher checks that public/ has exactly the right files, that no complete index is still waiting, and that the status page gives each lacking file and its reason.
+- src/deliveries.tests draws deliveries with several lists, each kind of compression, Sources, patches, signed indexes, SHA-512 digests, rebuilt packages, withdrawals, kills and power cuts. After each step, an observer that shares no code with the watcher checks that public/ has exactly the right files, that no complete index is still waiting, and that the status page gives each lacking file and its reason.
 - It and src/rules.tests cut into publications and sweeps with kills and power cuts, and the second with failing disks too.
 - The scripts in test/ use real files, the real unpacking programs, real APT and a section of 40,000 packages.
 
