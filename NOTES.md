@@ -26,6 +26,7 @@
 - A list that an index names both plain and compressed is unpacked if only the compressed one arrives. If that gives other contents, the index waits for the plain one.
 - A list is read in each of its plain, gzip, xz, zstd and bzip2 forms, and the index waits for the files that any of them names. Other forms, such as lz4, are published unread, and an index that has a list in no readable form is refused.
 - A list's usual name changes with the index. Its old contents stay for the grace period under by-hash/SHA256, and under by-hash/SHA512 too if the index has that field. A list that's no longer named keeps its usual name too, until the section's first publication after that.
+- SHA-512 digests aren't checked. An index that gives an earlier list's to one of another size isn't published while that list is kept.
 - A section that has an InRelease or a Release.gpg, or whose public index is an InRelease, is published with InRelease alone.
 - An unsigned Release has no end mark, so one that's left cut off after a whole line is taken as it is until the rest comes, unless an earlier field names a file that was cut from its SHA256 field.
 - An index is refused if it's over 10 MB, lacks a Date in UTC or a SHA256 field, gives one file two sizes, names a file only by another digest, or names a path that leaves the mirror. A package's path can't begin with dists/, status.html or a hidden name, and a list's can't begin with InRelease or Release, or go through by-hash/.

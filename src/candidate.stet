@@ -19,8 +19,6 @@ pub type Candidate {
   // The files that it names. These grow as its lists arrive.
   pub readonly lists: Map<Text, ListFile>,
   pub readonly packages: Listing = Map(),
-  // The SHA-512 digests of the lists that have arrived, if visitors will ask for them by those.
-  pub readonly sha512_digests: Map<Text, Text> = Map(),
   // Lists are named from the section's folder, and packages from the top of the mirror.
   pub readonly lacking_lists: Map<Text, Lack>,
   pub readonly lacking_packages: Map<Text, Lack> = Map(),
@@ -124,10 +122,6 @@ fn Candidate.gather_lists(edit self, mirror: Mirror) {
     @shelve(mirror, list) catch Lack(lack) {
       @lacking_lists[name] = lack
       continue
-    }
-
-    if @release.has_sha512 and @release.lists.has(name) {
-      @sha512_digests[name] = Shelf.new(mirror.layout, @section).sha512_of(list)
     }
 
     names.append(@read_list(mirror, list))

@@ -7,7 +7,8 @@ import server/scenarios {
   write_file,
 }
 import ./upstream {
-  digest, download, index_of, packages_list, public_version, send, send_index, send_packages,
+  digest, download, index_of, long_digest, packages_list, public_version, send, send_index,
+  send_packages,
 }
 
 with scenarios
@@ -152,6 +153,19 @@ test "a list keeps its usual name when a later index brings its contents under o
       for name in names { send("dists/stable/{name}", "same") }
       send("dists/stable/Release", index_of(at + 1, names.map(name => (name[..], "same"))))
       expect is_soon_public("stable", at + 1) and download("dists/stable/a/old") == "same"
+    }
+  })
+}
+
+test "a wrong SHA-512 digest can't replace an earlier list, or choose a path" {
+  with_watcher(() => {
+    for version, contents in ["old", "new"] {
+      hash = if version == 0 { long_digest("old") } else { each(long_digest("old"), "../../../a") }
+      index = index_of(version, [("Contents", contents)])
+      send("dists/stable/Contents", contents)
+      send("dists/stable/Release", "{index}SHA512:\n {hash} 3 Contents\n")
+      expect is_soon_public("stable", version)
+      expect download("dists/stable/by-hash/SHA512/{long_digest("old")}") == "old"
     }
   })
 }

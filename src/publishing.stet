@@ -81,7 +81,7 @@ spec fn is_held(ready: Candidate) -> Bool {
 spec fn has_every_file(files: Listing, ready: Candidate) -> Bool {
   (every path, size in ready.packages { files.get(path) == size })
     and (every _, list in ready.lists { files.has(shelf.by_hash_path(ready.section, list)) })
-    and every name, digest in ready.sha512_digests {
+    and every name, digest in ready.release.sha512_digests {
       files.has(shelf.by_sha512_path(ready.section, name, digest))
     }
 }
@@ -94,14 +94,14 @@ fn public_files(ready: Candidate) -> Listing {
   claim every path, _ in result {
     ready.packages.has(path)
       or (any _, list in ready.lists { path == shelf.by_hash_path(ready.section, list) })
-      or any name, digest in ready.sha512_digests {
+      or any name, digest in ready.release.sha512_digests {
         path == shelf.by_sha512_path(ready.section, name, digest)
       }
   }
 
   var files = copy ready.packages
   for _, list in ready.lists { files[shelf.by_hash_path(ready.section, list)] = list.size }
-  for name, digest in ready.sha512_digests {
+  for name, digest in ready.release.sha512_digests {
     files[shelf.by_sha512_path(ready.section, name, digest)] = ready.lists[name].size
   }
 
@@ -215,12 +215,14 @@ fn build_section(layout: Layout, ready: Candidate) -> Path {
     link_into_next(layout, section, store.path_of(list), shelf.by_hash_name(list))
   }
 
-  for name, digest in ready.sha512_digests {
+  carry_over_lists(layout, section)
+
+  // These aren't checked, so they come last, and a wrong one can't take an earlier list's name.
+  for name, digest in ready.release.sha512_digests {
     file = store.path_of(ready.lists[name])
     link_into_next(layout, section, file, shelf.by_sha512_name(name, digest))
   }
 
-  carry_over_lists(layout, section)
   io.sync_tree(next)
   next
 }

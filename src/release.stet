@@ -8,6 +8,9 @@ import ./names
 // A SHA-256 digest, in lower-case hex.
 pub type Digest = Text where it.size == 64 and it.bytes.all(c => c is '0'..='9' | 'a'..='f')
 
+// A SHA-512 digest, likewise.
+pub type LongDigest = Text where it.size == 128 and it.bytes.all(c => c is '0'..='9' | 'a'..='f')
+
 pub fn digest_of(hash: sha256.Sha256) -> Digest { codec.hex(hash.digest()) }
 
 // A file in a section's own folder, such as main/binary-amd64/Packages.xz.
@@ -20,10 +23,11 @@ pub type Release {
   // A file that it names, though not at that size in `lists`. This doesn't make `parse` fail, since
   // an index that an earlier build published has to stay readable.
   pub readonly stray: Text?,
-  // APT then asks for its lists by those digests.
-  pub readonly has_sha512: Bool,
+  // By the names of lists. APT asks for a list by its SHA-512 digest, if it's given one.
+  pub readonly sha512_digests: Map<Text, LongDigest>,
 }
   claim are_safe(@lists)
+  claim every name, _ in @sha512_digests { @lists.has(name) }
 
 // Why an index or one of its lists can't be used.
 pub data Malformed { reason: Text }
@@ -75,18 +79,20 @@ pub fn add_list(edit lists: Map<Text, ListFile>, list: ListFile) {
 pub fn parse(contents: [u8]) -> Release {
   var field = "", date: Moment? = none, lists = Map<Text, ListFile>()
   text = contents.utf8_lossy()
-  var other_rows = List<Str>(), has_sha512 = false
+  var other_rows = List<Str>(), sha512_digests = Map<Text, LongDigest>()
   for line in signed_lines(text) {
     if line.starts_with(" ") or line.starts_with("\t") {
       if field == "sha256" {
         add_list(edit lists, parse_list_file(line))
       } else if names_files(field) {
         other_rows.push(line)
+        if field == "sha512" and line.words().list() is [hash, _, name] {
+          if LongDigest.of(hash.lower_ascii()) is some(digest) { sha512_digests[name] = digest }
+        }
       }
     } else if line.cut(':') is (name, some(value)) {
       field = name.lower_ascii()
       if field == "date" { date = parse_date(value) }
-      if field == "sha512" { has_sha512 = true }
       if names_files(field) { other_rows.push(value) }
     }
   }
@@ -97,7 +103,8 @@ pub fn parse(contents: [u8]) -> Release {
   }
 
   stray = copy other_rows.filter_map(row => stray_in(row, lists)).first()
-  Release { digest: codec.hex(sha256.sha256(contents)), date: dated, lists, stray, has_sha512 }
+  sha512_digests.retain((name, _) => lists.has(name))
+  Release { digest: codec.hex(sha256.sha256(contents)), date: dated, lists, stray, sha512_digests }
 }
 
 fn names_files(field: Str) -> Bool { field is "md5sum" | "sha1" | "sha256" | "sha512" }

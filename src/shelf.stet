@@ -1,8 +1,6 @@
 // A section's checked copies of lists. The copying tool overwrites a list when the next index
 // comes, so an index can only wait for its packages if its lists are kept here.
-import codec
 import file_details
-import hashes
 import io
 import sha256
 import ./arrivals { Lack, Settled }
@@ -75,13 +73,6 @@ pub fn has_size(path: Path, size: Size) -> Bool {
 }
 
 pub fn Shelf.has(self, list: ListFile) -> Bool { has_size(@path_of(list), list.size) }
-
-// It's worked out here, so that a wrong index can't give one list's name to another.
-pub fn Shelf.sha512_of(self, list: ListFile) -> Text {
-  var hash = hashes.Sha512.new()
-  packing.read_pieces(@path_of(list), none, piece => hash.add(piece))
-  codec.hex(hash.untruncated_digest())
-}
 
 // Shelves a list that an earlier index made public, if there is one.
 pub fn Shelf.reuse_public(self, list: ListFile) -> Bool {

@@ -1,6 +1,5 @@
 // Plays the archive that's being mirrored, and the tool that copies it.
 import codec
-import hashes
 import io
 import sha256
 import time
@@ -8,11 +7,8 @@ import server/scenarios { main_host, read_file, write_file }
 
 pub fn digest(contents: Str) -> Text { codec.hex(sha256.sha256(contents)) }
 
-pub fn long_digest(contents: Str) -> Text {
-  var hash = hashes.Sha512.new()
-  hash.add(contents)
-  codec.hex(hash.untruncated_digest())
-}
+// Stands in for SHA-512, which the watcher doesn't check. test/apt.sh uses the real thing.
+pub fn long_digest(contents: Str) -> Text { digest(contents).repeat(2) }
 
 // Returns a Packages list. A package's contents are its name, so that gives its size.
 pub fn packages_list(names: [Str]) -> Text {
