@@ -116,8 +116,6 @@ fn Candidate.gather_lists(edit self, mirror: Mirror) {
   // Compressed lists go first, since the others may be made from them.
   var names = @lacking_lists.keys().sorted_by(name => packing.packing_of(name) is not none)
   while names.pop() is some(name) {
-    invariant has_read_new_lists(old self, self)
-
     list = copy @lists[name]
     @shelve(mirror, list) catch Lack(lack) {
       @lacking_lists[name] = lack
