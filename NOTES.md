@@ -1,24 +1,23 @@
 # Notes
 
 ## Open questions
-- **Which kind of mirror?** SPEC.md names no format. This is for APT archives, such as Debian's. A section is a folder in dists/, and its index is its InRelease or Release file, with the package lists that this names.
-- **What if a new index gives an old name another size?** Publishing it would break rule 1 or 2, so it waits until that name belongs to no index that's public, being published or within its grace period. If that's its own section's public index, someone has to withdraw the section, or a later index has to drop the name. If it's another section's, this bends rule 3. The status page names both sections. An index also waits like this if it needs a folder where public/ has a file, or the reverse, and then the page gives the path.
 - **Should a publication that never finishes keep its claim on a size?** It does, since after a crash there's no telling whether it was public. So an index that's complete but fails each time, as when it names lists x and x/y, keeps another section from giving one of its packages another size, for as long as it's tried. That bends rule 3 for the sake of no visitor. The alternative is to save whether each publication got as far as the exchange.
-- **Should each section have a share of the disk?** They have none, so one that fills it delays all the others. A plain list is unpacked at whatever size its index states, even one that APT never asks for, such as Debian's Contents. Leaving those out would save much space, but rule 1 says that they're present.
-- **Should more layouts of archive be mirrored?** These are never published, and the status page only says that InRelease is lacking or why the index is refused: one that's signed by Release.gpg alone, one whose index is deeper, as in dists/buster/updates, one with packages inside dists/, and one whose Release names itself.
-- **Does rule 4 outlast a withdrawal?** It does, for as long as the watcher knows of the section. So a withdrawn section stays away if incoming/ only has an older index. To go back on purpose, remove it from both folders and wait out the grace period.
 - **Should packages be checked by hash too?** SPEC.md says names and sizes, so a damaged package of the right size is published, and one that's rebuilt with the same name and size isn't replaced. Only the files in dists/ are checked by SHA-256, because they keep their names from one index to the next, and often their sizes.
-- **Should a mirror be able to leave out architectures?** By rule 1 it can't, since the signed index names them all. Such a section waits, and the status page says for what.
 
 ## Rules that must always hold
 1. Every file named by a public index is present at its stated size, even after a crash or a power cut.
 2. A file is removed only after every index that listed it has been retired for the grace period.
 3. One stalled section never delays another.
-4. A section never goes back to an older index.
+4. A section never goes back to an older index, even by being withdrawn.
 5. Nothing that arrives, however it's named or written, changes a file that visitors are using or any file outside the mirror.
 6. The status page explains every delay.
 
 ## Other rules
+- The format is APT. A section is a folder in dists/, and its index is its InRelease or Release file, with the package lists that this names.
+- An index that gives a name another size waits until that name belongs to no index that's public, being published or within its grace period. If that's its own section's public index, someone has to withdraw the section, or a later index has to drop the name. If it's another section's, this bends rule 3, and the status page names both. An index also waits like this if it needs a folder where public/ has a file, or the reverse, and then the page gives the path.
+- Sections have no disk quota, so one that fills the disk delays all the others. A plain list is unpacked at whatever size its index states, even one that APT never asks for.
+- A section that's signed by Release.gpg alone isn't published. Nor is an index in a deeper folder, such as dists/buster/updates, or one with packages inside dists/.
+- Architectures can't be left out, since the index names them all. A section that lacks one waits.
 - Indexes are ordered by their Date fields. Of two with one date, the later arrival wins. One that's dated in the future waits until then.
 - An unfinished index is skipped when a newer one is published, or a day after a newer one arrived, unless it's the one in incoming/. Until then it's published if it's complete first.
 - A file has arrived when it has its stated size, hasn't changed for the settle time, and isn't open for writing. Linux only tells the last to root and to the file's owner.
