@@ -1,0 +1,103 @@
+// Tries packages whose contents are or aren't what their lists say, on the real main.
+import file_details
+import io
+import server/scenarios { becomes_true, main_host, read_file, start_command, wait }
+import ./main
+import ./upstream { digest, download, index_of, public_version, send }
+
+with scenarios
+
+const good = "ola\n"
+const zeros = "\0\0\0\0"
+const good_digest = "ae5e34f70239c2d2634ec7780f38d526a797a2b0095b1128cb4a066b0be110c1"
+
+fn with_watcher(scene: fn()) {
+  scenarios.run(main.main, autostart: false, files: [("m/incoming/README", "")], () => {
+    _ = start_command("m --grace 1h")
+    scene()
+  })
+}
+
+fn packages_entry(hash: Str?) -> Text {
+  "Filename: pool/ola.deb\nSize: 4\n{hash.map(given => "SHA256: {given}\n") else ""}"
+}
+
+fn sources_entry(hash: Str?) -> Text {
+  field = hash.map(given => "Checksums-Sha256:\n {given} 4 ola.deb\n") else ""
+  "Directory: pool\nFiles:\n 00 4 ola.deb\n{field}"
+}
+
+fn send_lists(version: Int, lists: [(Str, Str)]) {
+  for (name, contents) in lists { send("dists/s/{name}", contents) }
+  send("dists/s/Release", index_of(version, lists))
+}
+
+fn status_says(phrase: Str) -> Bool { read_file("m/public/status.html")?.contains(phrase) == true }
+
+fn is_named_as_wrong() -> Bool {
+  status_says("the wrong contents</h4><ul><li><code>pool/ola.deb<")
+}
+
+fn expect_soon_public(version: Int, contents: Str) {
+  expect becomes_true(5s, () => public_version("s") == version)
+  expect download("pool/ola.deb") == contents
+}
+
+// Leaves the file with the inode, the size and the modification time that it had.
+fn write_in_place(contents: Str) {
+  path: Path = "m/incoming/pool/ola.deb"
+  main_host().run_function(() => {
+    before = io.stat(path) else panic("it has been sent")
+    io.open_to_write(path).write_at(0, contents)
+    file_details.set_times(path, before.modified, before.modified)
+    expect io.stat(path) == before
+  })
+}
+
+test "a package with the wrong contents is waited for, until the good one is written over it" {
+  with_watcher(() => {
+    (given, capitals) = (packages_entry(good_digest), sources_entry(good_digest.upper_ascii()))
+    send_lists(1, match each(0..3) {
+      0 => [("Packages", given)]
+      1 => [("Sources", capitals)]
+      else => [("a/Packages", given), ("b/Packages", packages_entry(none))]
+    })
+
+    send("pool/ola.deb", zeros)
+    wait(1m)
+    expect public_version("s") is none and download("pool/ola.deb") is none
+    expect is_named_as_wrong()
+
+    write_in_place(good)
+    expect_soon_public(1, good)
+  })
+}
+
+test "a package that's given no digest only needs its size" {
+  with_watcher(() => {
+    send_lists(1, [("Packages", packages_entry(none))])
+    send("pool/ola.deb", zeros)
+    expect_soon_public(1, zeros)
+  })
+}
+
+test "an index that gives a package two digests is refused" {
+  with_watcher(() => {
+    other = packages_entry("0".repeat(64))
+    send_lists(1, [("a/Packages", packages_entry(good_digest)), ("b/Packages", other)])
+    send("pool/ola.deb", good)
+    wait(1m)
+    expect public_version("s") is none
+    expect status_says("Needs attention") and status_says("pool/ola.deb")
+  })
+}
+
+test "a package that's public at its stated size isn't replaced, whatever its new digest" {
+  with_watcher(() => {
+    for version, contents in [good, "oi!\n"] {
+      send_lists(version, [("Packages", packages_entry(digest(contents)))])
+      send("pool/ola.deb", contents)
+      expect_soon_public(version, good)
+    }
+  })
+}
