@@ -101,3 +101,58 @@ test "a package that's public at its stated size isn't replaced, whatever its ne
     }
   })
 }
+
+type Contents = good | zeros | rebuilt
+
+table bytes_of(contents: Contents) -> Str {
+  :good    => good
+  :zeros   => zeros
+  :rebuilt => "oi!\n"
+}
+
+// What one list says of the package's digest.
+type Given = nothing | digest_of(Contents, in_capitals: Bool) | malformed
+data Mention { is_source: Bool, given: Given }
+type Mentions = List<Mention> where 1 <= it.size <= 3
+
+fn list_for(at: Int, mention: Mention) -> (Text, Text) {
+  hash: Text? = match mention.given {
+    :nothing => none
+    :digest_of(contents, false) => digest(bytes_of(contents))
+    :digest_of(contents, true) => digest(bytes_of(contents)).upper_ascii()
+    :malformed => good_digest[1..]
+  }
+
+  if mention.is_source { return ("{at}/Sources", sources_entry(hash)) }
+  ("{at}/Packages", packages_entry(hash))
+}
+
+test "what's published is the first file to match every digest that the index gives" (
+  mentions: Mentions,
+  arrivals: [Contents; 3],
+) {
+  set_time_limit(120s)
+  with_watcher(() => {
+    var lists = List<(Text, Text)>(), wanted = Set<Contents>()
+    for at, mention in mentions {
+      lists.push(list_for(at, mention))
+      if mention.given is :digest_of(contents, _) { wanted.add(contents) }
+    }
+
+    is_refused = wanted.size > 1 or mentions.any(mention => mention.given is :malformed)
+    send_lists(1, lists.map(((name, list)) => (name[..], list[..])))
+    var public: Text? = none
+    for contents in arrivals {
+      send("pool/ola.deb", bytes_of(contents))
+      wait(6s)
+      if public is none and not is_refused and wanted.all(given => given == contents) {
+        public = bytes_of(contents)
+      }
+
+      expect download("pool/ola.deb") == public
+      expect (public_version("s") is none) == (public is none)
+      expect is_named_as_wrong() == (public is none and not is_refused)
+      expect (status_says("Needs attention") and status_says("pool/ola.deb")) == is_refused
+    }
+  })
+}

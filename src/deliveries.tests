@@ -132,6 +132,7 @@ type Step =
   | late_files(Suite)
   | package(Package, Build)
   | part_of(Package)
+  | zeros_for(Package, Build)
   | delete(Package)
   | withdraw(Suite, leaves_incoming: Bool)
   | pause
@@ -150,6 +151,9 @@ fn Trial.perform(edit self, step: Step) {
     :late_files(suite) => if @latest.get(suite) is some(edition) { edition.send(_ => true) }
     :package(package, build) => send(package.path, package.contents(build))
     :part_of(package) => send(package.path, "?")
+    :zeros_for(package, build) => if package.has_digest() {
+      send(package.path, "\0".repeat(package.contents(build).size))
+    }
     :delete(package) => remove_file("m/incoming/{package.path}")
     :withdraw(suite, leaves_incoming) => @withdraw(suite, leaves_incoming)
     :pause => wait(pause, jumps: 1)
@@ -253,5 +257,17 @@ test "an index that relies on a package as its grace period ends is never public
     :pause,
     :pause,
     :pause,
+  ])
+}
+
+test "a package that's damaged while its index waits for another isn't published" {
+  (damaged, late) = each((Package.ant, Package.bee), (Package.bee, Package.ant))
+  play([
+    :edition(Edition { suite: :stable, version: 1, builds: [:first, none, :first] }, :lists),
+    :package(damaged, :first),
+    :zeros_for(damaged, :first),
+    :package(late, :first),
+    :kill,
+    :package(damaged, :first),
   ])
 }

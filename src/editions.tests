@@ -19,6 +19,8 @@ pub type Build = first | rebuilt
 
 pub fn Package.contents(self, build: Build) -> Text { "{@name}, {build.name}" }
 
+pub fn Package.has_digest(self) -> Bool { self is not :ape }
+
 // Which forms of each list the index names, and which are sent. Debian's way is `plain_unsent`.
 pub type Forms = plain | packed | both | plain_unsent
 pub type Suffix = gz | xz | zst | bz2
@@ -60,10 +62,13 @@ pub fn File.lasting_paths(self) -> List<Text> {
 
 fn list_of(package: Package, build: Build?) -> Text {
   // Lists with one digest stand in for each other, which a plain test covers. These all differ.
-  size = package.contents(build else return "\n".repeat(Int(package))).size
+  contents = package.contents(build else return "\n".repeat(Int(package)))
+  (size, hash) = (contents.size, digest(contents))
   match package {
-    :ant | :ape => "Package: {package.name}\nFilename: {package.path}\nSize: {size}\n"
+    :ant => "Package: ant\nFilename: {package.path}\nSize: {size}\nSHA256: {hash}\n"
+    :ape => "Package: ape\nFilename: {package.path}\nSize: {size}\n"
     :bee => "Package: bee\nFiles:\n 00 {size} bee.dsc\nDirectory: pool/b\n"
+      + "Checksums-Sha256:\n {hash} {size} bee.dsc\n"
   }
 }
 

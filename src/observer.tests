@@ -211,7 +211,8 @@ fn Observer.lack_of(self, file: File, backlog: Backlog) -> Text? {
   }
 
   if arrived.size != file.contents.size { return "not at the stated size" }
-  if arrived != file.contents { "here in another version" } else { none }
+  if arrived == file.contents { return none }
+  if file.is_list() { "here in another version" } else { "here with the wrong contents" }
 }
 
 const reasons: List<Text> = [
@@ -220,6 +221,7 @@ const reasons: List<Text> = [
   "to be unpacked",
   "not at the stated size",
   "here in another version",
+  "here with the wrong contents",
 ]
 
 fn between(text: Str, start: Str, end: Str) -> Str {
