@@ -3,7 +3,7 @@ import io
 import tasks
 import ./arrivals { Lack, Version }
 import ./ledger { IndexId }
-import ./lists { Kind, Listing }
+import ./lists { Kind, Package, Packages }
 import ./mirror { Holds, Mirror }
 import ./packing { Packing }
 import ./release { ListFile, Malformed, Release }
@@ -18,7 +18,7 @@ pub type Candidate {
   pub readonly release: Release,
   // The files that it names. These grow as its lists arrive.
   pub readonly lists: Map<Text, ListFile>,
-  pub readonly packages: Listing = Map(),
+  pub readonly packages: Packages = Map(),
   // Lists are named from the section's folder, and packages from the top of the mirror.
   pub readonly lacking_lists: Map<Text, Lack>,
   pub readonly lacking_packages: Map<Text, Lack> = Map(),
@@ -37,10 +37,10 @@ pub type Candidate {
   claim every method {
     @section == old @section and identical(@release, old @release)
   }
-  // A file that has been named is never dropped, or given another size.
+  // A file that has been named is never dropped, or given another size or digest.
   claim every method {
     (every name, list in old @lists { @lists.get(name) == list })
-      and every path, size in old @packages { @packages.get(path) == size }
+      and every path, package in old @packages { lists.has_package(@packages, path, package) }
   }
 
 pub fn Candidate.new(section: Str, take arrival: Arrival) -> Candidate {
@@ -197,8 +197,8 @@ fn Candidate.read_list(edit self, mirror: Mirror, list: ListFile) -> List<Text> 
   @add_patches(list, named.patches)
 }
 
-spec fn has_packages(candidate: Candidate, packages: Listing) -> Bool {
-  every path, size in packages { candidate.packages.get(path) == size }
+spec fn has_packages(candidate: Candidate, packages: Packages) -> Bool {
+  every path, package in packages { lists.has_package(candidate.packages, path, package) }
 }
 
 spec fn has_patches(candidate: Candidate, list: ListFile, patches: [ListFile]) -> Bool {
@@ -218,11 +218,11 @@ fn find_named(store: Shelf, list: ListFile, kind: Kind) -> lists.Named {
   }
 }
 
-fn Candidate.add_packages(edit self, packages: Listing) {
+fn Candidate.add_packages(edit self, packages: Packages) {
   claim if succeeds { has_packages(self, packages) }
 
-  for path, size in packages {
-    lists.add_package(edit @packages, path, size)
+  for path, package in packages {
+    lists.add_package(edit @packages, path, package)
     @lacking_packages[path] = :absent
   }
 }
@@ -273,7 +273,8 @@ fn Candidate.check_packages(edit self, mirror: Mirror, paths: [Text]) {
 }
 
 // Fails with a Lack unless the package is public already, or could be made so.
-fn check_package(mirror: Mirror, path: Text, size: Size) {
+fn check_package(mirror: Mirror, path: Text, package: Package) {
+  size = package.size
   if Holds.rival(path, size, mirror.steady_now()) is some(rival) { fail Lack.disputed(rival) }
   if shelf.has_size(mirror.layout.in_public(path), size) { return }
   _ = arrivals.find_settled(mirror.layout.incoming, path, size, mirror.settle_time)

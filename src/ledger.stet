@@ -1,7 +1,7 @@
 // Knows which indexes need which public files, and until when. It touches no files and reads no
 // clock, so its rules can be proved.
 import bytes { Bytes }
-import ./lists { Listing }
+import ./lists { Listing, Packages }
 
 must only panic explicitly
 
@@ -63,18 +63,18 @@ pub fn Ledger.rival(self, path: Text, size: Size, now: Moment) -> IndexId? {
   none
 }
 
-// Returns the files that no index in use in this section has at that size.
-pub fn Ledger.not_kept_by(self, section: Str, files: Listing) -> List<Text> {
-  claim every path, size in files {
+// Returns the packages that no index in use in this section has at that size.
+pub fn Ledger.not_kept_by(self, section: Str, packages: Packages) -> List<Text> {
+  claim every path, package in packages {
     result.has(path) or any id, hold in @holds {
-      id.section == section and hold.retired_at is none and hold.files.get(path) == size
+      id.section == section and hold.retired_at is none and hold.files.get(path) == package.size
     }
   }
 
-  var rest = files.keys()
+  var rest = packages.keys()
   for id, hold in @holds {
     if id.section == section and hold.retired_at is none {
-      rest.retain(path => hold.files.get(path) != files.get(path))
+      rest.retain(path => hold.files.get(path) != packages.get(path)?.size)
     }
   }
 

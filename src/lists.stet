@@ -1,9 +1,15 @@
 // Reads the lists that an index names, to find the further files that they name.
 import ./names
-import ./release { ListFile, Malformed }
+import ./release { Digest, ListFile, Malformed }
 
 // The size of each file, by its path from the top of the mirror.
 pub type Listing = Map<Text, Size>
+
+// What an index says of one package. It needn't give a digest.
+pub data Package { size: Size, digest: Digest? = none }
+
+// By their paths from the top of the mirror.
+pub type Packages = Map<Text, Package>
 
 pub type Kind = packages | sources | patches
 
@@ -30,22 +36,35 @@ pub fn folder_prefix(path: Str) -> Str {
 pub fn plain_name(path: Str) -> Text { "{folder_prefix(path)}{file_name(path).cut('.').0}" }
 
 // What a list names. Patches are in the folder of their list, and have digests as lists do.
-pub data Named { packages: Listing = Map(), patches: List<ListFile> = [] }
+pub data Named { packages: Packages = Map(), patches: List<ListFile> = [] }
 
-pub spec fn are_safe(packages: Listing) -> Bool {
+pub spec fn are_safe(packages: Packages) -> Bool {
   every path, _ in packages { names.is_safe_for_package(path) }
 }
 
-// Adds a package, unless its path isn't allowed or the listing has it at another size.
-pub fn add_package(edit listing: Listing, path: Str, size: Size) {
-  claim if are_safe(old listing) { are_safe(listing) }
+// Whether `packages` has this one at its size, and with its digest if it has one.
+pub spec fn has_package(packages: Packages, path: Text, package: Package) -> Bool {
+  packages.get(path) is some(known)
+    and known.size == package.size
+    and (package.digest is none or known.digest == package.digest)
+}
+
+// Adds a package, unless its path isn't allowed or it's known by another size or digest.
+pub fn add_package(edit packages: Packages, path: Text, package: Package) {
+  claim if are_safe(old packages) { are_safe(packages) }
+  claim if succeeds { has_package(packages, path, package) }
+  claim every other, earlier in old packages { has_package(packages, other, earlier) }
 
   if not names.allows_package(path) {
     fail Malformed { reason: "\"{path}\" isn't allowed as a package's path" }
   }
 
-  if listing.get_or_insert(path, size) != size {
-    fail Malformed { reason: "it gives \"{path}\" two sizes" }
+  edit known = packages.get_or_insert(path, package)
+  if known.size != package.size { fail Malformed { reason: "it gives \"{path}\" two sizes" } }
+  if known.digest is none {
+    known.digest = package.digest
+  } else if package.digest is not none and package.digest != known.digest {
+    fail Malformed { reason: "it gives \"{path}\" two digests" }
   }
 }
 
@@ -58,15 +77,18 @@ pub type Reader {
   stanza: Stanza = Stanza {},
 }
 
-type Field = filename | size | directory | files | patches | other
+type Field = filename | size | sha256 | directory | files | sha256_files | patches | other
 
 // The fields that matter in the paragraph that's being read, which describes one package.
 type Stanza {
   has_fields: Bool = false,
   filename: Text? = none,
   size: Size? = none,
+  // The text of each SHA256 field.
+  hashes: List<Text> = [],
   directory: Text? = none,
-  files: List<(Text, Size)> = [],
+  // A name, a size and, if the row has one, the text of a SHA-256 digest.
+  files: List<(Text, Size, Text?)> = [],
 }
 
 pub fn Reader.new(kind: Kind) -> Reader { Reader { kind } }
@@ -103,8 +125,9 @@ fn Reader.add_line(edit self, line: [u8]) {
   match @field {
     :filename => @stanza.filename = as_text(value)
     :size => @stanza.size = release.parse_size(as_text(value))
+    :sha256 => @stanza.hashes.push(value.utf8_lossy())
     :directory => @stanza.directory = as_text(value)
-    :files | :patches => if not value.trim().is_empty() { @add_row(value) }
+    :files | :sha256_files | :patches => if not value.trim().is_empty() { @add_row(value) }
     :other => {}
   }
 }
@@ -113,8 +136,10 @@ fn field_named(kind: Kind, name: [u8]) -> Field {
   match kind {
     :packages if name.equals_no_case_ascii("Filename") => :filename
     :packages if name.equals_no_case_ascii("Size") => :size
+    :packages if name.equals_no_case_ascii("SHA256") => :sha256
     :sources if name.equals_no_case_ascii("Directory") => :directory
     :sources if name.equals_no_case_ascii("Files") => :files
+    :sources if name.equals_no_case_ascii("Checksums-Sha256") => :sha256_files
     :sources if name.first_items(10).equals_no_case_ascii("Checksums-") => :files
     :patches if name.equals_no_case_ascii("SHA256-Download") => :patches
     else => :other
@@ -126,9 +151,11 @@ fn as_text(value: [u8]) -> Str {
 }
 
 fn Reader.add_row(edit self, row: [u8]) {
-  if @field is :files {
-    (_, size, name) = release.parse_row(as_text(row))
-    @stanza.files.push((name, size))
+  if @field is :files | :sha256_files {
+    (hash, size, name) = release.parse_row(as_text(row))
+    @stanza.files.push((name, size, if @field is :sha256_files { hash } else { none }))
+  } else if @field is :sha256 {
+    @stanza.hashes[@stanza.hashes.size - 1].add(row.utf8_lossy())
   } else if @field is :patches {
     @named.patches.push(release.parse_list_file(as_text(row)))
   }
@@ -142,16 +169,21 @@ fn Reader.end_stanza(edit self) {
     :packages => {
       filename = stanza.filename else fail Malformed { reason: "a package has no Filename" }
       size = stanza.size else fail Malformed { reason: "\"{filename}\" has no Size" }
-      add_package(edit @named.packages, package_path(filename), size)
+      if stanza.hashes.is_empty() { @add_file(filename, size, none) }
+      for hash in stanza.hashes { @add_file(filename, size, hash.trim()) }
     }
     :sources => {
       directory = stanza.directory else fail Malformed { reason: "a source has no Directory" }
-      for (name, size) in stanza.files {
-        add_package(edit @named.packages, package_path("{directory}/{name}"), size)
-      }
+      for (name, size, hash) in stanza.files { @add_file("{directory}/{name}", size, hash) }
     }
     :patches => {}
   }
+}
+
+fn Reader.add_file(edit self, written: Str, size: Size, hash: Str?) {
+  path = package_path(written)
+  digest = hash.map(given => release.parse_digest(given, path))
+  add_package(edit @named.packages, path, Package { size, digest })
 }
 
 // Gives a path one spelling, so that two indexes can't mean one file by different names.

@@ -15,19 +15,53 @@ const two_packages = """
 
   Package: mate
   size:20
+  sha256: ABABABABABABABABABABABABABABABABabababababababababababababababab
   FILENAME: ./pool/m/mate_2.deb
   """
 
 test "a list of packages is read the same in pieces of any size" {
-  expect read_all(:packages, two_packages, each(1, 2, 7, 1000)).packages
-    == Map.of_pairs([("pool/c/cachaca_1.deb", 10), ("pool/m/mate_2.deb", 20)])
+  expect read_all(:packages, two_packages, each(1, 2, 7, 1000)).packages == Map.of_pairs([
+    ("pool/c/cachaca_1.deb", Package { size: 10 }),
+    ("pool/m/mate_2.deb", Package { size: 20, digest: "ab".repeat(32) }),
+  ])
 }
 
 test "a source names each of its files once, even if its Directory comes last" {
-  text = "Files:\n 00 5 a.dsc\n 11 700 a.tar.xz\nChecksums-Sha256:\n 22 5 a.dsc\n"
-    + "Package-List:\n a deb misc\nDirectory: pool/a\n"
-  expect read_all(:sources, text).packages
-    == Map.of_pairs([("pool/a/a.dsc", 5), ("pool/a/a.tar.xz", 700)])
+  digest = "2".repeat(64)
+  text = "Files:\n 00 5 a.dsc\n 11 700 a.tar.xz\nChecksums-Sha256:\n {digest} 5 a.dsc\n"
+    + "Checksums-Sha512:\n 33 5 a.dsc\nPackage-List:\n a deb misc\nDirectory: pool/a\n"
+  expect read_all(:sources, text).packages == Map.of_pairs([
+    ("pool/a/a.dsc", Package { size: 5, digest }),
+    ("pool/a/a.tar.xz", Package { size: 700 }),
+  ])
+}
+
+test "a digest may be repeated, or be on the line after its field's name" {
+  digest = "a".repeat(64)
+  fields = each("SHA256:\n {digest}\n", "SHA256: {digest}\r\nSHA256: {digest.upper_ascii()}\n")
+  expect read_all(:packages, "{fields}Filename: a\nSize: 1\n").packages["a"].digest == digest
+}
+
+test "a digest that's malformed, or isn't a package's only one, is refused by the package's name" {
+  (first, second) = ("a".repeat(64), "b".repeat(64))
+  entry = "Filename: pool/a\nSize: 1\nSHA256:"
+  source = "Directory: pool\nChecksums-Sha256:\n"
+  (kind, text) = each(
+    (Kind.packages, "{entry}\n"),
+    (Kind.packages, "{entry} {"g".repeat(64)}\n"),
+    (Kind.packages, "{entry} {first}\n {first}\n"),
+    (Kind.packages, "{entry} {first}\nSHA256: {second}\n"),
+    (Kind.packages, "{entry} {first}\n\n{entry} {second}\n"),
+    (Kind.sources, "{source} {first}0 1 a\n"),
+    (Kind.sources, "{source} {first} 1 a\n {second} 1 a\n"),
+  )
+
+  _ = read_all(kind, text) catch Malformed(e) {
+    expect e.reason.contains("\"pool/a\"") and e.reason.contains("digest")
+    return
+  }
+
+  panic("the list was taken")
 }
 
 test "a list of patches names those that can be downloaded" {

@@ -9,7 +9,7 @@ import ./board
 import ./candidate { Candidate }
 import ./holds
 import ./layout { Layout }
-import ./lists { Listing }
+import ./lists { Listing, Package, Packages }
 import ./mirror { Mirror, PublicLock }
 import ./names
 import ./shelf { Shelf }
@@ -30,8 +30,8 @@ pub Withdrawn is Shown {
 
 pub fn publish(mirror: Mirror, ready: Candidate) {
   // From before its first package is placed, all of this index's files are held for it.
-  claim before place_package(_, _, path, size) {
-    is_held(ready) and ready.packages.get(path) == size
+  claim before place_package(_, _, path, package) {
+    is_held(ready) and ready.packages.get(path) == package
   }
 
   claim before io.rename(from, to, _) { mirror.layout.is_in_work(from) and is_vacant(mirror, to) }
@@ -79,7 +79,7 @@ spec fn is_held(ready: Candidate) -> Bool {
 }
 
 spec fn has_every_file(files: Listing, ready: Candidate) -> Bool {
-  (every path, size in ready.packages { files.get(path) == size })
+  (every path, package in ready.packages { files.get(path) == package.size })
     and (every _, list in ready.lists { files.has(shelf.by_hash_path(ready.section, list)) })
     and every name, digest in ready.release.sha512_digests {
       files.has(shelf.by_sha512_path(ready.section, name, digest))
@@ -99,7 +99,8 @@ fn public_files(ready: Candidate) -> Listing {
       }
   }
 
-  var files = copy ready.packages
+  var files = Map<Text, Size>()
+  for path, package in ready.packages { files[path] = package.size }
   for _, list in ready.lists { files[shelf.by_hash_path(ready.section, list)] = list.size }
   for name, digest in ready.release.sha512_digests {
     files[shelf.by_sha512_path(ready.section, name, digest)] = ready.lists[name].size
@@ -117,12 +118,12 @@ pub fn discard_scratch(layout: Layout, section: Str) {
 fn place_packages(mirror: Mirror, ready: Candidate) {
   total = ready.packages.size.with_commas()
   var placed = 0
-  for path, size in ready.packages {
+  for path, package in ready.packages {
     board.announce(
       ready.section,
       "Publishing: {placed.with_commas()} of {total} packages are in place",
     )
-    place_package(mirror, ready.section, path, size)
+    place_package(mirror, ready.section, path, package)
     placed += 1
   }
 
@@ -132,17 +133,17 @@ fn place_packages(mirror: Mirror, ready: Candidate) {
   io.sync_all(folders + [mirror.layout.public])
 }
 
-fn place_package(mirror: Mirror, section: Str, path: Str, size: Size) {
+fn place_package(mirror: Mirror, section: Str, path: Str, package: Package) {
   // The copy is synced first, and only takes a name that's since been seen to lack such a file.
   claim before io.rename(from, to, _) {
     to == mirror.layout.in_public(path)
       and mirror.layout.is_in_work(from)
       and io.sync(from) returned _
-      and last shelf.has_size(to, size) returned false
-      and after io.sync(_) returned _ { shelf.has_size(to, size) returned false }
+      and last shelf.has_size(to, package.size) returned false
+      and after io.sync(_) returned _ { shelf.has_size(to, package.size) returned false }
   }
 
-  target = mirror.layout.in_public(path)
+  (target, size) = (mirror.layout.in_public(path), package.size)
   if not tasks.yield_now() { fail io.error(target, :canceled) }
   if shelf.has_size(target, size) { return }
 
@@ -175,7 +176,7 @@ fn remove_if_hollow(folder: Path) -> Bool {
 }
 
 // Returns every folder on the way to any of the files.
-pub fn folders_above(files: Listing) -> List<Text> {
+pub fn folders_above(files: Packages) -> List<Text> {
   var folders = Set<Text>()
   for path, _ in files {
     var rest: Str = path
@@ -295,7 +296,7 @@ fn link_into_next(layout: Layout, section: Str, file: Path, name: Str) {
 fn is_whole(layout: Layout, ready: Candidate) -> Bool {
   // It only passes if it found every package, every list by both its names, and the index itself.
   claim if succeeds and result {
-    every path, size in ready.packages { was_found(layout.in_public(path), size) }
+    every path, package in ready.packages { was_found(layout.in_public(path), package.size) }
   }
 
   claim if succeeds and result {
@@ -311,9 +312,9 @@ fn is_whole(layout: Layout, ready: Candidate) -> Bool {
 
   claim if succeeds and not result { shelf.has_size returned false }
 
-  for path, size in ready.packages {
+  for path, package in ready.packages {
     if not tasks.yield_now() { fail io.error(layout.public, :canceled) }
-    if not shelf.has_size(layout.in_public(path), size) { return false }
+    if not shelf.has_size(layout.in_public(path), package.size) { return false }
   }
 
   section = ready.section

@@ -101,4 +101,5 @@ test "a package that another section places first isn't replaced under its visit
   })
 }
 
-expect folders_above(Map.of_pairs([("a/b/c", 1), ("a/d/e", 1), ("f", 1)])) == ["a/b", "a", "a/d"]
+expect folders_above(Map.of(["a/b/c", "a/d/e", "f"], path => (path, Package { size: 1 })))
+  == ["a/b", "a", "a/d"]

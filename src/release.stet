@@ -49,12 +49,15 @@ pub fn parse_size(digits: Str) -> Size {
   fail Malformed { reason: "\"{digits}\" isn't a size" }
 }
 
+// Reads the digest that's given to the file `name`.
+pub fn parse_digest(hash: Str, name: Str) -> Digest {
+  Digest.of(hash.lower_ascii())
+    else fail Malformed { reason: "\"{hash}\" isn't a SHA-256 digest for \"{name}\"" }
+}
+
 pub fn parse_list_file(line: Str) -> ListFile {
   (hash, size, name) = parse_row(line)
-  digest = Digest.of(hash.lower_ascii())
-    else fail Malformed { reason: "\"{hash}\" isn't a SHA-256 digest" }
-
-  ListFile { name, size, digest }
+  ListFile { name, size, digest: parse_digest(hash, name) }
 }
 
 // Each list is under its own name, which is a safe one.

@@ -113,7 +113,7 @@ fn show_candidate(waiting: Candidate) -> Html {
   }
 
   for path, lack in waiting.lacking_packages {
-    groups.get_or_insert(explain_lack(lack), Group {}).add(path, waiting.packages[path], lack)
+    groups.get_or_insert(explain_lack(lack), Group {}).add(path, waiting.packages[path].size, lack)
   }
 
   lacking = waiting.lacking_lists.size + waiting.lacking_packages.size
