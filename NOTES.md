@@ -2,7 +2,6 @@
 
 ## Open questions
 - **Should a publication that never finishes keep its claim on a size?** It does, since after a crash there's no telling whether it was public. So an index that's complete but fails each time, as when it names lists x and x/y, keeps another section from giving one of its packages another size, for as long as it's tried. That bends rule 3 for the sake of no visitor. The alternative is to save whether each publication got as far as the exchange.
-- **Should packages be checked by hash too?** SPEC.md says names and sizes, so a damaged package of the right size is published, and one that's rebuilt with the same name and size isn't replaced. Only the files in dists/ are checked by SHA-256, because they keep their names from one index to the next, and often their sizes.
 
 ## Rules that must always hold
 1. Every file named by a public index is present at its stated size, even after a crash or a power cut.
@@ -11,6 +10,7 @@
 4. A section never goes back to an older index, even by being withdrawn.
 5. Nothing that arrives, however it's named or written, changes a file that visitors are using or any file outside the mirror.
 6. The status page explains every delay.
+7. A package only enters public/ with the SHA-256 that its index gives it, if any.
 
 ## Other rules
 - The format is APT. A section is a folder in dists/, and its index is its InRelease or Release file, with the package lists that this names.
@@ -21,6 +21,7 @@
 - Indexes are ordered by their Date fields. Of two with one date, the later arrival wins. One that's dated in the future waits until then.
 - An unfinished index is skipped when a newer one is published, or a day after a newer one arrived, unless it's the one in incoming/. Until then it's published if it's complete first.
 - A file has arrived when it has its stated size, hasn't changed for the settle time, and isn't open for writing. Linux only tells the last to root and to the file's owner.
+- A package that isn't in public/ also has to match any SHA-256 that a list of its index gives it (SHA256 in Packages, Checksums-Sha256 in Sources, in either case). Until it does, the status page names it as having the wrong contents. While it waits, a section reads it once, and again only if it changes or the watcher restarts.
 - Only the files that an index leads to are published: those in its SHA256 field, and those that its Packages, Sources and patch lists name. Installer images, for example, aren't.
 - A list that an index names both plain and compressed is unpacked if only the compressed one arrives. If that gives other contents, the index waits for the plain one.
 - A list is read in each of its plain, gzip, xz, zstd and bzip2 forms, and the index waits for the files that any of them names. Other forms, such as lz4, are published unread, and an index that has a list in no readable form is refused.

@@ -28,6 +28,7 @@ To see it work, send an index that lists one package, and then the package:
 
 - **To take over a mirror,** move its files into incoming/. public/ starts empty, and nothing else should write to it.
 - **To withdraw a section,** remove it from incoming/dists, and then move its folder out of public/dists. Its packages go after the grace period.
+- **A package that's in public/ at its stated size is neither read nor replaced.** Its SHA-256 is only checked on the way in. So one that's rebuilt with the same name and size stays as it was, and so does a damaged one that came in with no digest, or before digests were checked.
 - **Allow for two copies.** Files are copied into public/, so that a tool that writes in place can't damage them. On Btrfs or XFS the copies can share their blocks.
 
 A first import of 322,000 tiny packages in nine architectures took 95 seconds, and its next index took 6, in under 300 MB of memory. Another section's updates took one second throughout. While an index waits, each look goes over the packages that its section doesn't have yet, which for a first import takes about a second for each 100,000. Five waiting indexes that each lacked 600,000 packages took 1.5 GB.

@@ -13,7 +13,8 @@ pub type Lack =
   | wrong_size(found: Int)
   | being_written
   | settling
-  | wrong_contents
+  | wrong_contents  // a list that's another index's, as far as anyone can tell
+  | damaged         // a package that doesn't match its digest
   | still_packed
   | packed_differently
   | disputed(rival: IndexId)
@@ -22,7 +23,7 @@ pub type Lack =
 pub fn Lack.passes_with_time(self) -> Bool { self is :being_written | :settling }
 
 // A file that was found to be complete, as it was then.
-pub type Settled { path: Path, metadata: Metadata }
+pub type Settled { pub readonly path: Path, metadata: Metadata }
 
 // Fails with a Lack unless the file of that name in `folder` has `size`, if that's given, and has
 // been left alone for `settle_time`.
@@ -81,7 +82,8 @@ pub fn Settled.read(self) -> List<u8> {
   contents
 }
 
-fn Settled.check_unchanged(self) {
+// Fails with a Lack if it has changed or gone.
+pub fn Settled.check_unchanged(self) {
   latest = file_details.metadata(@path, follow: true) else fail Lack.absent
   if version_of(latest) != @version() { fail Lack.settling }
 }

@@ -2,6 +2,7 @@
 import io
 import tasks
 import ./arrivals { Lack, Version }
+import ./digests { DigestCache }
 import ./ledger { IndexId }
 import ./lists { Kind, Package, Packages }
 import ./mirror { Holds, Mirror }
@@ -70,7 +71,7 @@ pub fn Candidate.has_lack(self, matches: fn(Lack) -> Bool) -> Bool {
 }
 
 // Looks for everything that it lacks.
-pub fn Candidate.refresh(edit self, mirror: Mirror) {
+pub fn Candidate.refresh(edit self, mirror: Mirror, edit cache: DigestCache) {
   claim has_read_new_lists(old self, self)
 
   // A package is counted as lacking unless this very look found it, or the section keeps it.
@@ -91,9 +92,9 @@ pub fn Candidate.refresh(edit self, mirror: Mirror) {
   // index keeps it. That's most of them, so they're left until nothing else is lacking.
   var unsure = Set.of(@lacking_packages.keys())
   unsure.extend(Holds.not_kept_by(@section, @packages))
-  @check_packages(mirror, unsure.keys())
+  @check_packages(mirror, unsure.keys(), edit cache)
   if @is_complete() {
-    @check_packages(mirror, @packages.keys().filter(path => not unsure.has(path)))
+    @check_packages(mirror, @packages.keys().filter(path => not unsure.has(path)), edit cache)
   }
 }
 
@@ -254,7 +255,7 @@ spec fn is_lacking_or_found(candidate: Candidate, path: Text) -> Bool {
   candidate.lacking_packages.has(path) or check_package(path: path) returned _
 }
 
-fn Candidate.check_packages(edit self, mirror: Mirror, paths: [Text]) {
+fn Candidate.check_packages(edit self, mirror: Mirror, paths: [Text], edit cache: DigestCache) {
   claim if succeeds {
     every path in paths { is_lacking_or_found(self, path) }
   }
@@ -263,7 +264,7 @@ fn Candidate.check_packages(edit self, mirror: Mirror, paths: [Text]) {
 
   for path in paths {
     if not tasks.yield_now() { fail io.error(mirror.layout.incoming, :canceled) }
-    check_package(mirror, path, @packages[path]) catch Lack(lack) {
+    check_package(mirror, path, @packages[path], edit cache) catch Lack(lack) {
       @lacking_packages[path] = lack
       continue
     }
@@ -273,9 +274,12 @@ fn Candidate.check_packages(edit self, mirror: Mirror, paths: [Text]) {
 }
 
 // Fails with a Lack unless the package is public already, or could be made so.
-fn check_package(mirror: Mirror, path: Text, package: Package) {
+fn check_package(mirror: Mirror, path: Text, package: Package, edit cache: DigestCache) {
   size = package.size
   if Holds.rival(path, size, mirror.steady_now()) is some(rival) { fail Lack.disputed(rival) }
   if shelf.has_size(mirror.layout.in_public(path), size) { return }
-  _ = arrivals.find_settled(mirror.layout.incoming, path, size, mirror.settle_time)
+  arrived = arrivals.find_settled(mirror.layout.incoming, path, size, mirror.settle_time)
+  if package.digest is some(stated) and cache.digest_of(path, arrived) != stated {
+    fail Lack.damaged
+  }
 }

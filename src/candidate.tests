@@ -16,8 +16,13 @@ fn candidate_for(lists: [(Str, Str)]) -> Candidate {
   Candidate.new("stable", Arrival { name: "Release", contents, at: Clock.now() })
 }
 
+fn Candidate.look(edit self, mirror: Mirror) {
+  var cache = DigestCache.new()
+  @refresh(mirror, edit cache)
+}
+
 fn Candidate.lacks(edit self, mirror: Mirror) -> Text {
-  @refresh(mirror)
+  @look(mirror)
   found = @lacking_lists.entry_list() + @lacking_packages.entry_list()
   found.map(entry => "{entry.key} {entry.value}").sorted().join(", ")
 }
@@ -94,7 +99,7 @@ test "an index whose packages can't be known is never complete" {
     (name, contents) = each(("Packages.lz4", "packed"), ("Packages", "nonsense"))
     var candidate = candidate_for([(name, contents)])
     send("dists/stable/{name}", contents)
-    candidate.refresh(mirror)
+    candidate.look(mirror)
     expect candidate.flaw is some(reason) and reason.contains(name)
     expect not candidate.is_complete()
   })
@@ -107,7 +112,7 @@ test "a package is lacking while another index needs it to have another size" {
     var candidate = candidate_for([("Packages", packages_list(["ant"]))])
     send("dists/stable/Packages", packages_list(["ant"]))
     send_packages(["ant"])
-    candidate.refresh(mirror)
+    candidate.look(mirror)
     expect candidate.lacking_packages.get("pool/ant") == :disputed(rival)
   })
 }

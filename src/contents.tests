@@ -156,3 +156,29 @@ test "what's published is the first file to match every digest that the index gi
     }
   })
 }
+
+test "a package that can't be read is named as that, and is checked once it can be" {
+  with_watcher(() => {
+    path: Path = "m/incoming/pool/ola.deb"
+    send("pool/ola.deb", good)
+    main_host().run_function(() => file_details.chmod(path, 0))
+    send_lists(1, [("Packages", packages_entry(good_digest))])
+    wait(1m)
+    expect status_says("unreadable") and status_says("pool/ola.deb")
+
+    main_host().run_function(() => file_details.chmod(path, 0o644))
+    expect_soon_public(1, good)
+  })
+}
+
+test "a package that goes bad without a sign after its check isn't published, and is named" {
+  with_watcher(() => {
+    send_lists(1, [("Packages", "{packages_entry(good_digest)}\nFilename: pool/late\nSize: 0\n")])
+    send("pool/ola.deb", good)
+    wait(10s)
+    main_host().edit_disk(disk => disk.files["m/incoming/pool/ola.deb"] = copy zeros.bytes)
+    send("pool/late", "")
+    expect becomes_true(10s, () => status_says("the copy of pool/ola.deb had the wrong contents"))
+    expect becomes_true(40s, is_named_as_wrong) and download("pool/ola.deb") is none
+  })
+}

@@ -7,6 +7,7 @@ import tasks
 import ./arrivals
 import ./board
 import ./candidate { Candidate }
+import ./digests
 import ./holds
 import ./layout { Layout }
 import ./lists { Listing, Package, Packages }
@@ -19,6 +20,13 @@ pub data NoLongerComplete {}
 
 pub NoLongerComplete is Shown {
   fn text(self) -> Text { "one of its files changed at the last moment" }
+}
+
+// The package matched its digest when it was checked, and its copy doesn't.
+pub data BadCopy { path: Text }
+
+pub BadCopy is Shown {
+  fn text(self) -> Text { "the copy of {@path} had the wrong contents" }
 }
 
 // The section left both incoming/ and public/ while its index was being worked on.
@@ -143,12 +151,22 @@ fn place_package(mirror: Mirror, section: Str, path: Str, package: Package) {
       and after io.sync(_) returned _ { shelf.has_size(to, package.size) returned false }
   }
 
+  // It's the copy itself that has been found to have the package's digest, if it's given one.
+  claim before io.rename(from, _, _) {
+    package.digest is none
+      or (last digests.of_file(from) returned found and found == package.digest)
+  }
+
+  claim before digests.of_file(_) { arrivals.Settled.copy_to returned _ }
+  claim arrivals.Settled.copy_to.calls.size <= 1
+
   (target, size) = (mirror.layout.in_public(path), package.size)
   if not tasks.yield_now() { fail io.error(target, :canceled) }
   if shelf.has_size(target, size) { return }
 
   draft = mirror.layout.in_work(section, "scratch/package")
   arrivals.find_settled(mirror.layout.incoming, path, size, mirror.settle_time).copy_to(draft)
+  if package.digest is some(stated) and digests.of_file(draft) != stated { fail BadCopy { path } }
 
   // A public file of the right size is trusted, so its contents have to be durable before its name.
   io.sync(draft)

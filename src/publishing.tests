@@ -1,5 +1,6 @@
 import server/scenarios { main_host, read_file, remove_file, write_file }
 import ./candidate { Arrival }
+import ./digests { DigestCache }
 import ./ledger { Ledger }
 import ./mirror { Holds }
 import ./upstream { digest, index_of, packages_list, send, send_packages }
@@ -13,12 +14,16 @@ fn with_mirror(steps: fn(Mirror)) {
 }
 
 fn complete_candidate(mirror: Mirror, version: Int, packages: [Str]) -> Candidate {
-  list = packages_list(packages)
-  send("dists/stable/main/Packages", list)
   send_packages(packages)
+  candidate_with(mirror, version, packages_list(packages))
+}
+
+fn candidate_with(mirror: Mirror, version: Int, list: Str) -> Candidate {
+  send("dists/stable/main/Packages", list)
   contents = index_of(version, [("main/Packages", list)]).into_bytes()
   var found = Candidate.new("stable", Arrival { name: "Release", contents, at: Clock.now() })
-  found.refresh(mirror)
+  var cache = DigestCache.new()
+  found.refresh(mirror, edit cache)
   expect found.is_complete()
   found
 }
@@ -48,6 +53,16 @@ test "an index isn't published if a package goes or changes at the last moment" 
     if each(true, false) { remove_file("m/incoming/pool/bee") } else { send("pool/bee", "b") }
     expect publish(mirror, second) fails NoLongerComplete {}
     expect public_version() == "Version: 1"
+  })
+}
+
+test "a package that's damaged after its check isn't placed" {
+  with_mirror(mirror => {
+    send_packages(["ant"])
+    ready = candidate_with(mirror, 1, "{packages_list(["ant"])}SHA256: {digest("ant")}\n")
+    send("pool/ant", "???")
+    expect publish(mirror, ready) fails BadCopy { path: "pool/ant" }
+    expect public_version() is none and read_file("m/public/pool/ant") is none
   })
 }
 

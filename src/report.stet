@@ -78,6 +78,7 @@ fn explain_lack(lack: Lack) -> Text {
     :being_written => "still being written"
     :settling => "just in, and settling"
     :wrong_contents => "here in another version than the index names"
+    :damaged => "here with the wrong contents"
     :still_packed => "to be unpacked from a compressed form that isn't here yet"
     :packed_differently => "not here, and not what the compressed forms unpack to"
     :disputed(rival) =>

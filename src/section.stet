@@ -1,6 +1,7 @@
 // Takes one section's indexes from their arrival to their publication.
 import ./board
 import ./candidate { Candidate }
+import ./digests { DigestCache }
 import ./holds
 import ./indexes { Public, Refusal, Waiting }
 import ./ledger { IndexId }
@@ -22,6 +23,7 @@ pub type Section {
   newest_public: Moment?,
   // Oldest first. No two have the same date.
   pub readonly waiting: List<Candidate>,
+  cache: DigestCache = DigestCache.new(),
   // The index that the last pass found in incoming/, or else why it didn't take one.
   incoming: Digest? = none,
   pub readonly refusal: Refusal? = none,
@@ -90,6 +92,7 @@ fn Section.advance(edit self, mirror: Mirror) {
   }
 
   Shelf.new(mirror.layout, @name).keep_only(needed)
+  @cache.keep_only(path => @waiting.any(waiting => waiting.packages.has(path)))
 }
 
 spec fn may_follow(waiting: Candidate, date: Moment?) -> Bool {
@@ -220,7 +223,7 @@ fn Section.drop_all_if_withdrawn(edit self, mirror: Mirror) {
 fn Section.publish_newest_complete(edit self, mirror: Mirror) {
   for position in reverse 0..@waiting.size {
     date = @waiting[position].release.date
-    is_published = publish_if_complete(mirror, edit @waiting[position]) catch e {
+    is_published = publish_if_complete(mirror, edit @waiting[position], edit @cache) catch e {
       @troubles.push("The index of {show_time(date)} couldn't be published: {e}")
 
       // It may be public even so, and then no older one may follow it.
@@ -232,10 +235,15 @@ fn Section.publish_newest_complete(edit self, mirror: Mirror) {
   }
 }
 
-fn publish_if_complete(mirror: Mirror, edit waiting: Candidate) -> Bool {
+fn publish_if_complete(mirror: Mirror, edit waiting: Candidate, edit cache: DigestCache) -> Bool {
   board.announce(waiting.section, "Checking the index of {show_time(waiting.release.date)}")
-  waiting.refresh(mirror)
+  waiting.refresh(mirror, edit cache)
   if not waiting.is_complete() { return false }
-  publishing.publish(mirror, waiting)
+  publishing.publish(mirror, waiting) catch publishing.BadCopy(e) {
+    // A write through a mapping, or a failing disk, changes a file without a sign.
+    cache.forget(e.path)
+    fail e
+  }
+
   true
 }

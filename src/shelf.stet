@@ -4,11 +4,12 @@ import file_details
 import io
 import sha256
 import ./arrivals { Lack, Settled }
+import ./digests
 import ./layout { Layout }
 import ./lists
 import ./names
 import ./packing { Packing }
-import ./release { Digest, ListFile }
+import ./release { ListFile }
 
 pub type Shelf { pub readonly layout: Layout, section: Text }
 
@@ -90,7 +91,7 @@ pub fn Shelf.add(self, list: ListFile, arrived: Settled) {
 
   draft = @new_draft()
   arrived.copy_to(draft)
-  if digest_of_file(draft) != list.digest { fail Lack.wrong_contents }
+  if digests.of_file(draft) != list.digest { fail Lack.wrong_contents }
   io.rename(draft, @path_of(list))
 }
 
@@ -114,9 +115,9 @@ pub fn Shelf.add_unpacked(self, list: ListFile, packed: ListFile, how: Packing) 
   io.rename(draft, @path_of(list))
 }
 
-pub fn Shelf.keep_only(self, digests: Set<Text>) {
+pub fn Shelf.keep_only(self, needed: Set<Text>) {
   for name in layout.names_in(@layout.in_work(@section, "lists")) {
-    if not digests.has(name) {
+    if not needed.has(name) {
       io.remove(@layout.in_work(@section, "lists/{name}"), durable: false)
     }
   }
@@ -129,10 +130,4 @@ fn Shelf.new_draft(self) -> Path {
   draft = @layout.in_work(@section, "lists/draft")
   io.remove(draft, durable: false)
   draft
-}
-
-fn digest_of_file(path: Path) -> Digest {
-  var hash = sha256.Sha256.new()
-  packing.read_pieces(path, none, piece => hash.add(piece))
-  release.digest_of(hash)
 }
