@@ -349,6 +349,18 @@ test "an index that's cut off partway through its SHA256 field doesn't replace a
   })
 }
 
+test "an index that names itself is published as it came, unless it names nothing else" {
+  with_watcher(() => {
+    index = "{index_of(1, [("Packages", ""), ("Release", "8 bytes\n")])}"
+      + "MD5Sum:\n 00 0 Packages\n 00 8 Release\n"
+    send("dists/stable/Packages", "")
+    send("dists/stable/Release", index)
+    send("dists/bare/Release", index_of(1, [("Release", "8 bytes\n")]))
+    expect is_soon_public("stable", 1) and download("dists/stable/Release") == index
+    expect status_soon_says("it names no files") and public_version("bare") is none
+  })
+}
+
 test "a list can't take the index's place, which would keep the watcher from starting" {
   with_watcher(() => {
     // The second list needn't arrive, since it has the first one's digest.

@@ -42,6 +42,9 @@ build() (
     printf 'Architectures: all\nComponents: main\n'
     for bits in $digest_sizes; do
       echo "SHA$bits:"
+
+      # apt-ftparchive names the Release itself, if that's being written in the folder it reads.
+      test "$1" = 1 || echo " $(echo Release | "sha${bits}sum" | cut -d ' ' -f 1) 8 Release"
       for list in main/binary-all/*; do
         echo " $("sha${bits}sum" < "$list" | cut -d ' ' -f 1) $(wc -c < "$list") $list"
       done
