@@ -59,6 +59,26 @@ test "an index is only taken if each file that it names, in any way, will be wai
   })
 }
 
+test "a row for the index or its signature makes no difference, however and wherever it's given" {
+  with_mirror(mirror => {
+    field = each("MD5Sum", "SHA1", "SHA256", "sha512")
+    name = each("Release", "InRelease", "Release.gpg")
+    row = "{each("\n ", " ")}{each("a".repeat(64), "a".repeat(128), "?")} 8 {name}"
+    others: [(Str, Str)] = each([], [("main/binary-amd64/Release", "")])
+    send("dists/stable/Release", "{field}:{row}\n{index_of(1, others)}")
+
+    if others.is_empty() {
+      expect incoming_name(mirror) fails Refusal.malformed(
+        "Release",
+        "it names no files in a SHA256 field",
+      )
+    } else {
+      taken = read_incoming(mirror, "stable", none).1
+      expect taken.lists.keys() == ["main/binary-amd64/Release"] and taken.sha512_digests.is_empty()
+    }
+  })
+}
+
 test "waiting indexes are kept for the next run" {
   with_mirror(mirror => {
     expect load_waiting(mirror.layout, "stable") == Waiting {}
