@@ -29,6 +29,7 @@
 - SHA-512 digests aren't checked. An index that gives an earlier list's to one of another size isn't published while that list is kept.
 - A section that has an InRelease or a Release.gpg, or whose public index is an InRelease, is published with InRelease alone.
 - An unsigned Release has no end mark, so one that's left cut off after a whole line is taken as it is until the rest comes, unless an earlier field names a file that was cut from its SHA256 field.
+- A row whose whole name is Release, InRelease or Release.gpg is ignored, in any digest field, and doesn't count as a file that the index names. An index with no other rows is refused.
 - An index is refused if it's over 10 MB, lacks a Date in UTC or a SHA256 field, gives one file two sizes or two SHA-256 digests, gives a malformed one, names a file only by another digest, or names a path that leaves the mirror. A package's path can't begin with dists/, status.html or a hidden name, and a list's can't begin with InRelease or Release, or go through by-hash/.
 - Links in incoming/ are followed if they stay inside it, and are published as ordinary files and folders. So dists/stable is a section of its own.
 - A section that disappears from incoming/ stays public until it's withdrawn, and then its waiting indexes are dropped. One that's withdrawn while it's still in incoming/ is published again, but not with an older index. It's forgotten once it has left both folders and its last grace period is over, and may then begin again at any date.

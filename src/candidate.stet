@@ -55,6 +55,7 @@ pub fn Candidate.new(section: Str, take arrival: Arrival) -> Candidate {
     arrival,
     lists: parsed.lists,
     lacking_lists: Map.of(parsed.lists.keys(), name => (name, Lack.absent)),
+    flaw: if parsed.lists.is_empty() { release.names_no_files } else { none },
     release: parsed,
   }
 }

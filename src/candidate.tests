@@ -105,6 +105,14 @@ test "an index whose packages can't be known is never complete" {
   })
 }
 
+test "an index that an earlier build took in is never complete, if it only names Release.gpg" {
+  with_mirror(mirror => {
+    var candidate = candidate_for([("Release.gpg", "")])
+    candidate.look(mirror)
+    expect candidate.flaw is not none and not candidate.is_complete()
+  })
+}
+
 test "a package is lacking while another index needs it to have another size" {
   with_mirror(mirror => {
     rival = IndexId { section: "testing", digest: "1" }

@@ -63,6 +63,7 @@ fn read_settled(mirror: Mirror, path: Str) -> (List<u8>, Release) {
   if arrived.version().size > max_index_bytes { fail Malformed { reason: "it's over 10 MB" } }
   contents = arrived.read()
   parsed = release.parse(contents)
+  if parsed.lists.is_empty() { fail Malformed { reason: release.names_no_files } }
   if parsed.stray is some(name) {
     fail Malformed { reason: "it names \"{name}\" without a matching row in its SHA256 field" }
   }

@@ -37,6 +37,11 @@ test "an index is refused if it's older than the public one, from the future or 
     expect incoming_name(mirror) fails Refusal.dated_ahead(_)
     send("dists/stable/Release", "")
     expect incoming_name(mirror) fails Refusal.malformed("Release", "it's cut off")
+    send("dists/stable/Release", version(2).cut_text("SHA256:").0)
+    expect incoming_name(mirror) fails Refusal.malformed(
+      "Release",
+      "it names no files in a SHA256 field",
+    )
     io.open_to_write("m/incoming/dists/stable/Release").resize(max_index_bytes + 1)
     expect incoming_name(mirror) fails Refusal.malformed("Release", "it's over 10 MB")
   })
@@ -76,6 +81,13 @@ test "a row for the index or its signature makes no difference, however and wher
       taken = read_incoming(mirror, "stable", none).1
       expect taken.lists.keys() == ["main/binary-amd64/Release"] and taken.sha512_digests.is_empty()
     }
+  })
+}
+
+test "an index that an earlier build published stays readable, if it only names Release.gpg" {
+  with_mirror(mirror => {
+    write_file("m/public/dists/stable/InRelease", index_of(1, [("Release.gpg", "")]))
+    expect read_public(mirror.layout, "stable") is not none
   })
 }
 

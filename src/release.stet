@@ -19,9 +19,10 @@ pub data ListFile { name: Text, size: Size, digest: Digest }
 pub type Release {
   pub readonly digest: Digest,
   pub readonly date: Moment,
+  // An index is refused if it has no lists or has a stray. Neither makes `parse` fail, since one
+  // that an earlier build took in has to stay readable.
   pub readonly lists: Map<Text, ListFile>,
-  // A file that it names, though not at that size in `lists`. This doesn't make `parse` fail, since
-  // an index that an earlier build published has to stay readable.
+  // A file that it names, though not at that size in `lists`.
   pub readonly stray: Text?,
   // By the names of lists. APT asks for a list by its SHA-512 digest, if it's given one.
   pub readonly sha512_digests: Map<Text, LongDigest>,
@@ -35,6 +36,8 @@ pub data Malformed { reason: Text }
 pub Malformed is Shown {
   fn text(self) -> Text { @reason }
 }
+
+pub const names_no_files = "it names no files in a SHA256 field"
 
 // Reads a line such as " 9f86…0a08  1484 main/Contents-all.gz" as its hash, size and name.
 pub fn parse_row(line: Str) -> (Str, Size, Str) {
@@ -85,6 +88,7 @@ pub fn parse(contents: [u8]) -> Release {
   var other_rows = List<Str>(), sha512_digests = Map<Text, LongDigest>()
   for line in signed_lines(text) {
     if line.starts_with(" ") or line.starts_with("\t") {
+      if names_the_index(line) { continue }
       if field == "sha256" {
         add_list(edit lists, parse_list_file(line))
       } else if names_files(field) {
@@ -96,21 +100,22 @@ pub fn parse(contents: [u8]) -> Release {
     } else if line.cut(':') is (name, some(value)) {
       field = name.lower_ascii()
       if field == "date" { date = parse_date(value) }
-      if names_files(field) { other_rows.push(value) }
+      if names_files(field) and not names_the_index(value) { other_rows.push(value) }
     }
   }
 
   dated = date else fail Malformed { reason: "it has no valid Date field" }
-  if lists.is_empty() {
-    fail Malformed { reason: "it names no files in a SHA256 field" }
-  }
-
   stray = copy other_rows.filter_map(row => stray_in(row, lists)).first()
   sha512_digests.retain((name, _) => lists.has(name))
   Release { digest: codec.hex(sha256.sha256(contents)), date: dated, lists, stray, sha512_digests }
 }
 
 fn names_files(field: Str) -> Bool { field is "md5sum" | "sha1" | "sha256" | "sha512" }
+
+// Some tools give the index and its signature rows of their own, which can't be right.
+fn names_the_index(row: Str) -> Bool {
+  row.words().list() is [_, _, "Release" | "InRelease" | "Release.gpg"]
+}
 
 // Returns the file that a row names, unless `lists` has it at that size.
 fn stray_in(row: Str, lists: Map<Text, ListFile>) -> Text? {
