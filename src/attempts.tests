@@ -1,4 +1,5 @@
 // Tries publications that fail, and what they do to other sections, on the real main.
+import file_details
 import io
 import server/scenarios { becomes_true, consistently, main_host, read_file, start_command, wait }
 import ./main
@@ -55,5 +56,125 @@ test "a section that was never public doesn't keep a size from another" {
     wait(1m)
     expect public_version("t") is none
     expect not status_says("retired index of t") and not status_says("of a retired index")
+  })
+}
+
+type Failure = clashing_lists | overlong_list | folder_in_the_way | no_exchange | no_permission
+
+// Has t's version 2 fail, once it has got as far as placing `package`.
+fn fail_to_publish(failure: Failure, package: (Str, Str)) {
+  match failure {
+    :clashing_lists => send_clashing_lists([package])
+    :overlong_list => {
+      send_section("t", 2, [package], [("a", "same"), ("{"x".repeat(300)}", "same")])
+      send("dists/t/a", "same")
+    }
+    :folder_in_the_way => {
+      send_section("s", 1, [("pool/taken/inside", "s")])
+      expect is_soon_public("s", 1)
+      send_section("t", 2, [package, ("pool/taken", "t")])
+    }
+    :no_exchange => {
+      send_section("t", 1, [])
+      expect is_soon_public("t", 1)
+      main_host().edit_disk(disk => disk.supports_swaps = false)
+      send_section("t", 2, [package])
+    }
+    :no_permission => {
+      main_host().run_function(() => {
+        io.make_folders("m/public/closed")
+        file_details.chmod("m/public/closed", 0o555)
+      })
+
+      send_section("t", 2, [package, ("closed/b", "t")])
+    }
+  }
+
+  expect status_soon_says("be published") and download(package.0) == package.1
+}
+
+test "however an attempt failed, it keeps no name from another section, even after a restart" {
+  set_time_limit(120s)
+  with_watcher(() => {
+    fail_to_publish(each(Failure.all), ("pool/a/b", "t"))
+    if each(false, true) {
+      main_host().power_loss()
+      start_watcher()
+      wait(5s)
+    }
+
+    wanted = each("pool/a/b", "pool/a", "pool/a/b/c")
+    send_section("u", 1, [(wanted, "uu")])
+    expect is_soon_public("u", 1)
+    expect consistently(35s, () => download(wanted) == "uu" and public_version("t") != 2)
+    expect not status_says("of a retired index")
+  })
+}
+
+test "what a failed attempt placed serves its retries, and goes once it's given up" {
+  with_watcher(() => {
+    fail_to_publish(:clashing_lists, ("pool/a", "t"))
+    clear_incoming("pool")
+    wait(2h)
+    expect download("pool/a") == "t"
+
+    send_section("t", 3, [])
+    wait(65m)
+    expect public_version("t") == 3 and download("pool/a") is none
+  })
+}
+
+test "a failed attempt doesn't free a name that a public index needs" {
+  with_watcher(() => {
+    send_section("s", 1, [("pool/a/b", "t")])
+    expect is_soon_public("s", 1)
+    fail_to_publish(:clashing_lists, ("pool/a/b", "t"))
+    send_section("u", 1, [(each("pool/a/b", "pool/a", "pool/a/b/c"), "uu")])
+    wait(2h)
+    expect public_version("u") is none and download("pool/a/b") == "t"
+  })
+}
+
+// Leaves t's index in doubt, by a kill while it's being published. Its retries fail.
+fn kill_during_attempt() {
+  send_clashing_lists([("pool/a", "t")])
+  expect status_soon_says("be published")
+  main_host().edit_disk(disk => _ = disk.stall("m/work/t/scratch"))
+  wait(35s)
+  main_host().kill()
+  main_host().edit_disk(disk => _ = disk.stall(none))
+  start_watcher()
+}
+
+// Has t's index be public, and then withdrawn. Its retries fail.
+fn withdraw_after_publishing() {
+  send_section("t", 2, [("pool/a", "t")])
+  expect is_soon_public("t", 2)
+  main_host().run_function(() => {
+    io.rename("m/public/dists/t", "withdrawn")
+    file_details.chmod("m/public/dists", 0o555)
+  })
+
+  wait(35s)
+}
+
+test "an index that may have been seen keeps its grace period, and failed retries add nothing" {
+  set_time_limit(120s)
+  with_watcher(() => {
+    send_section("u", 1, [])
+    expect is_soon_public("u", 1)
+    if each(false, true) { kill_during_attempt() } else { withdraw_after_publishing() }
+    wait(30m, jumps: 5)
+    expect status_says("be published")
+    if each(false, true) {
+      main_host().power_loss()
+      start_watcher()
+    }
+
+    send_section("u", 2, [("pool/a", "uu")])
+    wait(29m, jumps: 5)
+    expect download("pool/a") == "t" and status_says("retired index of t")
+    wait(2m, jumps: 5)
+    expect download("pool/a") == "uu" and public_version("t") is none
   })
 }

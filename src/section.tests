@@ -127,3 +127,24 @@ test "a public index that came from somewhere else is left alone" {
     expect read_file("m/public/dists/stable/Release") == before
   })
 }
+
+fn is_size_kept(mirror: Mirror) -> Bool {
+  Holds.rival("pool/ant", 99, mirror.steady_now()) is not none
+}
+
+test "whichever call of the disk fails, an index keeps a size exactly if it's public" {
+  set_time_limit(120s)
+  with_section(trial => {
+    if each(false, true) { expect trial.index(1, []) == 1 }
+    _ = trial.index(2, ["ant"])
+    send_packages(["ant"])
+
+    passing = each(0..300)
+    main_host().edit_disk(disk => disk.failing_calls = [passing])
+    trial.section.pass(trial.mirror)
+    expect is_size_kept(trial.mirror) == (public_version("stable") == 2)
+
+    // The calls that were tried reach past the end of the publication.
+    if passing == 299 { expect trial.section.troubles.is_empty() }
+  })
+}
