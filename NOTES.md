@@ -1,7 +1,7 @@
 # Notes
 
 ## Open questions
-- **Should a publication that never finishes keep its claim on a size?** It does, since after a crash there's no telling whether it was public. So an index that's complete but fails each time, as when it names lists x and x/y, keeps another section from giving one of its packages another size, for as long as it's tried. That bends rule 3 for the sake of no visitor. The alternative is to save whether each publication got as far as the exchange.
+None.
 
 ## Rules that must always hold
 1. Every file named by a public index is present at its stated size, even after a crash or a power cut.
@@ -11,6 +11,7 @@
 5. Nothing that arrives, however it's named or written, changes a file that visitors are using or any file outside the mirror.
 6. The status page explains every delay.
 7. A package only enters public/ with the SHA-256 that its index gives it, if any.
+8. An index that's known never to have been public keeps no other section waiting once its attempt has failed.
 
 ## Other rules
 - The format is APT. A section is a folder in dists/, and its index is its InRelease or Release file, with the package lists that this names.
@@ -36,7 +37,8 @@
 - The folder that was last withdrawn can be moved back during its grace period, whether or not the watcher is running.
 - A crash can lengthen a grace period, and setting the clock while the watcher runs doesn't change one. A restart goes by the clock, and applies its `--grace` to earlier retirements too.
 - The watcher refuses to start if another copy is running, if a record of held files is damaged, or if public/ has an index that it didn't publish.
-- A publication that's abandoned keeps its files, and their sizes, for a grace period, as if it had been public.
+- An attempt that's known to have failed before visitors could see its index keeps no size, whatever made it fail. The packages that it placed stay for its retries, for up to a grace period after the last, and count as present meanwhile.
+- If a crash leaves it in doubt whether an index was seen, it keeps its files and sizes for a grace period. Failed retries don't lengthen that, or the grace period of an index that was withdrawn.
 - A section that needs more than `--memory` is stopped, and counts as work that fails. The limit is a loose one, and leaves out the ledger.
 - Work that fails is tried again after 30 seconds. Without inotify, that's also how often incoming/ is looked at.
 - The status page counts every lacking file by its reason, and names the first 25 for each.

@@ -62,6 +62,29 @@ pub fn acquire(mirror: Mirror, id: IndexId, files: Listing) -> Bool {
   is_held
 }
 
+// A publication that hasn't come to its exchange. It's abandoned when this is dropped, even by a
+// panic or a limit. `earlier` is the index's hold from before it began.
+pub unique type Attempt { mirror: Mirror, id: IndexId, earlier: Hold? }
+  cleanup abandon(mirror, id, earlier)
+
+pub fn Attempt.new(mirror: Mirror, id: IndexId, earlier: Hold?) -> Attempt {
+  Attempt { mirror, id, earlier }
+}
+
+// From here on, visitors may see the index.
+pub fn Attempt.commit(take self) { @cancel_cleanup() }
+
+// Gives an index back the hold that it had before an attempt that no visitor saw.
+pub fn abandon(mirror: Mirror, id: IndexId, earlier: Hold?) {
+  if not Holds.abandon(id, earlier, mirror.steady_now()) { return }
+
+  // The next run's steady time begins at the clock's.
+  retired_at = Holds.hold_of(id)?.retired_at.map(at => Clock.now() - (mirror.steady_now() - at))
+  save(mirror.layout, id, retired_at) catch e {
+    Log.line("{id.section}: a restart would keep a failed attempt's files, since {e}")
+  }
+}
+
 // A public index may have been retired, if someone has put a withdrawn section back.
 pub fn keep_in_use(mirror: Mirror, public: IndexId) {
   claim never uses files except [files.read, io.make_folders, io.save]
@@ -73,7 +96,7 @@ pub fn keep_in_use(mirror: Mirror, public: IndexId) {
 }
 
 // Makes `public` the section's only index in use. That covers one that has been replaced or
-// withdrawn, and one whose publication failed or was interrupted.
+// withdrawn, and one whose publication was cut short, if there's no telling whether it was seen.
 pub fn retire_all_but(mirror: Mirror, section: Str, public: IndexId?) {
   // It only retires this section's other indexes, and never as of an earlier time.
   claim before Holds.retire(id, successor, time) {
@@ -113,12 +136,13 @@ fn save(layout: Layout, id: IndexId, retired_at: Moment?) {
     path == path_of(layout, id)
       and layout.is_in_work(path)
       and durable
-      and last Holds.files_of(id) returned files
-      and bytes.spells(contents, Hold { files, retired_at })
+      and last Holds.hold_of(id) returned some(hold)
+      and bytes.spells(contents, Hold { ..hold, retired_at })
   }
 
   claim if succeeds { io.save returned _ }
 
   io.make_folders(layout.in_work(id.section, "holds"))
-  io.save(path_of(layout, id), bytes.encode(Hold { files: Holds.files_of(id), retired_at }))
+  held = Holds.hold_of(id) else panic("only an index in the ledger is saved")
+  io.save(path_of(layout, id), bytes.encode(Hold { ..held, retired_at }))
 }

@@ -58,3 +58,19 @@ test "a damaged hold isn't taken for an empty one" {
     expect load_all(mirror.layout) fails Damaged { .. }
   })
 }
+
+test "a failed retry leaves a grace period as it was, even if the clock is set before a restart" {
+  with_mirror(mirror => {
+    expect acquire(mirror, index("1"), files(["a"]))
+    retire_all_but(mirror, "stable", none)
+    wait(20m)
+    move_clock(each(0h, 100h, -100h))
+    attempt = Attempt.new(mirror, index("1"), Holds.hold_of(index("1")))
+    expect acquire(mirror, index("1"), files(["a", "b"]))
+    _ = take attempt
+
+    restarted = Ledger.new(1h, load_all(mirror.layout))
+    expect not restarted.may_remove("a", Clock.now() + 39m)
+    expect restarted.may_remove("a", Clock.now() + 40m) and restarted.may_remove("b", Clock.now())
+  })
+}

@@ -8,8 +8,9 @@ must only panic explicitly
 pub data IndexId { section: Text, digest: Text }
 
 // The files that are kept for one index. It's in use from just before it's published until it's
-// retired.
-pub data Hold { files: Listing, retired_at: Moment? = none }
+// retired. `leftovers` may have been placed by an attempt that no visitor saw. They have no
+// protection, and are only recorded so that they're swept with the rest.
+pub data Hold { files: Listing, retired_at: Moment? = none, leftovers: Listing = Map() }
 
 pub Hold is Bytes { is_saved = true }
 
@@ -107,6 +108,7 @@ pub fn Ledger.hold(edit self, id: IndexId, files: Listing, now: Moment) -> Bool 
   var all = copy files
   if @holds.get(id) is some(earlier) {
     for path, size in earlier.files { _ = all.get_or_insert(path, size) }
+    for path, size in earlier.leftovers { _ = all.get_or_insert(path, size) }
   }
 
   @holds[id] = Hold { files: all }
@@ -142,6 +144,46 @@ pub fn Ledger.retire(edit self, id: IndexId, successor: IndexId?, now: Moment) {
   @holds[id] = Hold { files, retired_at: now }
 }
 
+// Takes back what an index has been given since its hold was `earlier`, for an attempt that no
+// visitor saw. Its files become leftovers, which a retry needn't copy again. Returns false if the
+// index isn't in use, and so has nothing to take back.
+pub fn Ledger.abandon(edit self, id: IndexId, earlier: Hold?, now: Moment) -> Bool {
+  claim result == ((old @holds).get(id) is some(hold) and hold.retired_at is none)
+  claim every other: IndexId {
+    (result and other == id) or identical(@holds.get(other), (old @holds).get(other))
+  }
+
+  // It keeps just the files and sizes that it did before the attempt, for just as long.
+  claim if result {
+    every path: Text, time: Moment {
+      size_kept(@holds.get(id), @grace, path, time) == size_kept(earlier, @grace, path, time)
+    }
+  }
+
+  attempt = @holds.get(id) else return false
+  if attempt.retired_at is not none { return false }
+
+  // As in `retire`, those of the section's public index are left to that one.
+  var leftovers = copy attempt.files
+  for other, hold in @holds {
+    if other != id and other.section == id.section and hold.retired_at is none {
+      leftovers.retain((path, _) => not hold.files.has(path))
+    }
+  }
+
+  @holds[id] = if earlier is some(hold) and not hold.files.is_empty() {
+    Hold { ..hold, leftovers }
+  } else {
+    Hold { files: Map(), retired_at: now, leftovers }
+  }
+
+  true
+}
+
+spec fn size_kept(held: Hold?, grace: Duration, path: Text, time: Moment) -> Size? {
+  if held is some(hold) and lasts(hold, grace, time) { hold.files.get(path) } else { none }
+}
+
 // Drops an index whose grace period is over, once its files have been dealt with.
 pub fn Ledger.forget(edit self, id: IndexId, now: Moment) {
   claim every path: Text, time: Moment {
@@ -171,8 +213,8 @@ pub fn Ledger.summaries(self, section: Str) -> List<Summary> {
   })
 }
 
-pub fn Ledger.files_of(self, id: IndexId) -> Listing {
-  claim @holds.get(id) is some(hold) and identical(result, hold.files)
+pub fn Ledger.hold_of(self, id: IndexId) -> Hold? {
+  claim identical(result, @holds.get(id))
 
-  (@holds.get(id) else panic("only an index in the ledger is asked for")).files
+  copy @holds.get(id)
 }

@@ -10,7 +10,7 @@ test "a file is kept until the last index that listed it has been retired for th
   ledger.retire(first, second, at(1))
   ledger.retire(other, none, at(5))
 
-  expect ledger.files_of(first).keys() == ["old", "shared"]
+  expect ledger.holds[first].files.keys() == ["old", "shared"]
   expect not ledger.may_remove("old", at(11) - 1ms) and ledger.may_remove("old", at(11))
   expect not ledger.may_remove("shared", at(14)) and ledger.may_remove("shared", at(15))
   expect not ledger.may_remove("kept", at(100_000))

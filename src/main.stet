@@ -18,9 +18,10 @@ import ./watcher
 // No other code gets around the checks in these functions.
 claim never uses Holds.retire except [section.Section.observe_public]
 claim never uses Holds.hold except [holds.acquire]
+claim never uses Holds.abandon except [publishing.publish]
 claim never uses holds.forget except [sweeping.sweep]
 claim never uses io.remove_tree except [publishing.discard_scratch, watcher.forget_if_gone]
-claim never uses holds.save except [holds.acquire, holds.retire_all_but]
+claim never uses holds.save except [holds.acquire, holds.abandon, holds.retire_all_but]
 claim never uses publishing.publish except [section.Section.advance]
 claim never uses publishing.expose except [publishing.publish]
 claim never uses sweeping.remove_if_unneeded except [sweeping.sweep]

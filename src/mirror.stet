@@ -9,9 +9,10 @@ pub shared port Holds = Ledger {
   not_kept_by,
   hold,
   retire,
+  abandon,
   forget,
   summaries,
-  files_of,
+  hold_of,
 }
 
 // Held for one step at a time, by a section that takes a hold or changes a name in public/.

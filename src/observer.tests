@@ -21,6 +21,8 @@ pub type Observer {
   backlogs: Map<Suite, Backlog>,
   // The files that visitors may still ask for, with their contents.
   promised: Map<Text, Text> = Map(),
+  // The files that a failed attempt may have left in public/, and when it failed.
+  leftovers: Map<(Text, Text), Moment> = Map(),
   // The list that has each usual name, which may be from an earlier edition.
   lists: Map<Text, File> = Map(),
 }
@@ -41,7 +43,7 @@ pub fn Observer.note_withdrawn(edit self, suite: Suite) {
 }
 
 // An edition that relied on a retired package may find it swept at the last moment. Any of its
-// files that are in public/ then stay for a grace period, as if it had been published and retired.
+// files that are in public/ may then stay for a grace period, but nothing waits for them.
 pub fn Observer.note_abandoned(edit self, since: Checkpoint) {
   for edition in Suite.all.flat_map(suite => @backlogs[suite].waiting) {
     notice =
@@ -49,10 +51,8 @@ pub fn Observer.note_abandoned(edit self, since: Checkpoint) {
         + "one of its files changed at the last moment"
     if not since.was_logged(notice) { continue }
 
-    @end_grace_periods()
-    @spells.push(Spell { edition, ended: Clock.now() })
-    for path in edition.files().flat_map(file => file.lasting_paths()) {
-      if download(path) is some(contents) { _ = @promised.get_or_insert(path, contents) }
+    for file in edition.files() {
+      for path in file.lasting_paths() { @leftovers[(path, file.contents)] = Clock.now() }
     }
   }
 }
@@ -103,10 +103,9 @@ pub fn Observer.glance(edit self) {
 
     // Rule 2. A list only loses its usual name to another, or at a publication once it's not
     // needed.
-    @lists.retain(
-      (path, list) => not path.starts_with("dists/{suite.name}/")
-        or @promised.has(list.lasting_path())
-    )
+    var kept = copy @lists
+    kept.retain((path, list) => not path.starts_with("dists/{suite.name}/") or @has_public(list))
+    @lists = kept
     @spells.push(Spell { edition })
     for file in edition.files() {
       if file.is_list() { @lists[file.path] = file }
@@ -126,6 +125,17 @@ fn Observer.end_grace_periods(edit self) {
   files = @spells.flat_map(spell => spell.edition.files())
   listed = Set.of(files.flat_map(file => file.lasting_paths()))
   @promised.retain((path, _) => listed.has(path))
+  @leftovers.retain((_, failed) => now - failed < grace)
+}
+
+fn Observer.is_left_over(self, path: Text, contents: Text) -> Bool {
+  @leftovers.has((path, contents)) and download(path) == contents
+}
+
+// Whether public/ has the file where an index would look for it.
+fn Observer.has_public(self, file: File) -> Bool {
+  path = file.lasting_path()
+  @promised.get(path) == file.contents or @is_left_over(path, file.contents)
 }
 
 // Checks everything, once the watcher has had time to do all that it can.
@@ -135,6 +145,10 @@ pub fn Observer.check(edit self) {
 
   // Rules 1, 2 and 5, and that nothing stays for longer than it has to.
   var expected = copy @promised
+  for (path, contents), _ in @leftovers {
+    if @is_left_over(path, contents) { _ = expected.get_or_insert(path, contents) }
+  }
+
   for path, list in @lists { expected[path] = list.contents }
   for edition in Suite.all.filter_map(suite => @public(suite)) {
     expected[edition.suite.index_path()] = edition.index()
@@ -175,7 +189,7 @@ fn Observer.update_backlog(edit self, suite: Suite) {
   for list in backlog.waiting.flat_map(edition => edition.files()) {
     if not list.is_list() or not backlog.knows_of(list) { continue }
     is_in_reach = read_file("m/incoming/{list.path}") == list.contents
-      or @promised.has(list.lasting_path())
+      or @has_public(list)
       or (list.packed is some(packed) and backlog.lists.has(packed))
     if is_in_reach { backlog.lists.add(list.contents) }
     needed.add(list.contents)
@@ -204,7 +218,7 @@ fn Observer.lack_of(self, file: File, backlog: Backlog) -> Text? {
     return "needed at another size"
   }
 
-  if backlog.lists.has(file.contents) or @promised.get(file.path) == file.contents { return none }
+  if backlog.lists.has(file.contents) or (not file.is_list() and @has_public(file)) { return none }
 
   arrived = read_file("m/incoming/{file.path}") else {
     return if file.packed is none { "not here yet" } else { "to be unpacked" }

@@ -8,10 +8,10 @@ import ./arrivals
 import ./board
 import ./candidate { Candidate }
 import ./digests
-import ./holds
+import ./holds { Attempt }
 import ./layout { Layout }
 import ./lists { Listing, Package, Packages }
-import ./mirror { Mirror, PublicLock }
+import ./mirror { Holds, Mirror, PublicLock }
 import ./names
 import ./shelf { Shelf }
 
@@ -59,8 +59,10 @@ pub fn publish(mirror: Mirror, ready: Candidate) {
   claim if succeeds { expose returned _ }
 
   io.make_folders(mirror.layout.in_public("dists"))
-  needed = public_files(ready)
-  if not holds.acquire(mirror, ready.id(), needed) { fail NoLongerComplete {} }
+  (id, needed) = (ready.id(), public_files(ready))
+  earlier = Holds.hold_of(id)
+  attempt = Attempt.new(mirror, id, earlier)
+  if not holds.acquire(mirror, id, needed) { fail NoLongerComplete {} }
 
   discard_scratch(mirror.layout, ready.section)
   io.make_folders(mirror.layout.in_work(ready.section, "scratch"))
@@ -68,7 +70,19 @@ pub fn publish(mirror: Mirror, ready: Candidate) {
 
   next = build_section(mirror.layout, ready)
   if not is_whole(mirror.layout, ready) { fail NoLongerComplete {} }
-  expose(mirror.layout, ready.section, next)
+
+  built = io.stat_no_follow(next) else fail NoLongerComplete {}
+  attempt.commit()
+  expose(mirror.layout, ready.section, next) catch e {
+    // An exchange can fail after it has taken effect.
+    if is_known_unmoved(next, built) { holds.abandon(mirror, id, earlier) }
+    fail e
+  }
+}
+
+fn is_known_unmoved(folder: Path, built: io.Stat) -> Bool {
+  found = io.stat_no_follow(folder) catch _ { return false }
+  found is some(stat) and stat.is_same_file(built)
 }
 
 // The ledger has accepted this name at some size, so no index needs it to have another, and it has

@@ -117,8 +117,8 @@ pub fn Section.gathered_lists(self) -> Set<Text> {
   digests
 }
 
-// Which index is public is always read from the disk, so that neither a crash nor a failed
-// publication needs handling of its own.
+// Which index is public is always read from the disk, so that neither a crash nor an exchange that
+// may have failed needs handling of its own.
 fn Section.observe_public(edit self, mirror: Mirror) {
   // The index that has just been read from public/ is never the one that's retired.
   claim before Holds.retire(id, _, _) {

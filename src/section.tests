@@ -139,12 +139,12 @@ test "whichever call of the disk fails, an index keeps a size exactly if it's pu
     _ = trial.index(2, ["ant"])
     send_packages(["ant"])
 
-    passing = each(0..300)
+    passing = each(0..500)
     main_host().edit_disk(disk => disk.failing_calls = [passing])
     trial.section.pass(trial.mirror)
     expect is_size_kept(trial.mirror) == (public_version("stable") == 2)
 
     // The calls that were tried reach past the end of the publication.
-    if passing == 299 { expect trial.section.troubles.is_empty() }
+    if passing == 499 { expect trial.section.troubles.is_empty() }
   })
 }

@@ -11,7 +11,7 @@ import ./publishing
 // If a file can't be removed, it goes on with the rest, and then fails.
 pub fn sweep(mirror: Mirror, section: Str) {
   claim before remove_if_unneeded(_, path) {
-    last Holds.files_of returned files and files.has(path)
+    last Holds.hold_of returned some(hold) and (hold.files.has(path) or hold.leftovers.has(path))
   }
 
   // A saved hold is only dropped once its grace period is over.
@@ -30,7 +30,8 @@ pub fn sweep(mirror: Mirror, section: Str) {
 
     board.announce(section, "Removing the files of a retired index")
     var is_done = true
-    for path, _ in Holds.files_of(held.id) {
+    hold = Holds.hold_of(held.id) else panic("only its own section forgets an index")
+    for path in hold.files.keys() + hold.leftovers.keys() {
       if not tasks.yield_now() { fail io.error(mirror.layout.public, :canceled) }
       semaphore.with_permit(PublicLock, () => remove_if_unneeded(mirror, path)) catch io.Error(e) {
         (failure, is_done) = (e, false)

@@ -116,6 +116,7 @@ fn keep_following(mirror: Mirror, name: Str, limits: tasks.Limits) {
     tasks.isolated(limits, f: () => follow(mirror, name)) catch e {
       Log.line("{name}: {e}")
       Board.post(name, report.of_failure("The section's task stopped: {e}"))
+      Roster.note_change()  // An attempt that it had begun has given up its sizes.
       if tasks.sleep(poll_interval) is not :woke { return }
       continue
     }
