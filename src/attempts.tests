@@ -59,6 +59,14 @@ test "a section that was never public doesn't keep a size from another" {
   })
 }
 
+fn make_read_only(folder: Path) {
+  main_host().run_function(() => {
+    io.make_folders(folder)
+    file_details.chmod(folder, 0o555)
+    io.sync(folder)
+  })
+}
+
 type Failure = clashing_lists | overlong_list | folder_in_the_way | no_exchange | no_permission
 
 // Has t's version 2 fail, once it has got as far as placing `package`.
@@ -81,11 +89,7 @@ fn fail_to_publish(failure: Failure, package: (Str, Str)) {
       send_section("t", 2, [package])
     }
     :no_permission => {
-      main_host().run_function(() => {
-        io.make_folders("m/public/closed")
-        file_details.chmod("m/public/closed", 0o555)
-      })
-
+      make_read_only("m/public/closed")
       send_section("t", 2, [package, ("closed/b", "t")])
     }
   }
@@ -150,11 +154,8 @@ fn kill_during_attempt() {
 fn withdraw_after_publishing() {
   send_section("t", 2, [("pool/a", "t")])
   expect is_soon_public("t", 2)
-  main_host().run_function(() => {
-    io.rename("m/public/dists/t", "withdrawn")
-    file_details.chmod("m/public/dists", 0o555)
-  })
-
+  main_host().run_function(() => io.rename("m/public/dists/t", "withdrawn"))
+  make_read_only("m/public/dists")
   wait(35s)
 }
 

@@ -7,6 +7,7 @@ import ./ledger { IndexId }
 import ./lists { Kind, Package, Packages }
 import ./mirror { Holds, Mirror }
 import ./packing { Packing }
+import ./publishing
 import ./release { ListFile, Malformed, Release }
 import ./shelf { Shelf }
 
@@ -278,7 +279,7 @@ fn Candidate.check_packages(edit self, mirror: Mirror, paths: [Text], edit cache
 fn check_package(mirror: Mirror, path: Text, package: Package, edit cache: DigestCache) {
   size = package.size
   if Holds.rival(path, size, mirror.steady_now()) is some(rival) { fail Lack.disputed(rival) }
-  if shelf.has_size(mirror.layout.in_public(path), size) { return }
+  if publishing.is_present(mirror, path, size) { return }
   arrived = arrivals.find_settled(mirror.layout.incoming, path, size, mirror.settle_time)
   if package.digest is some(stated) and cache.digest_of(path, arrived) != stated {
     fail Lack.damaged

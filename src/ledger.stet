@@ -48,7 +48,16 @@ pub fn Ledger.may_remove(self, path: Text, now: Moment) -> Bool {
     if hold.retired_at is none and hold.files.has(path) { not result }
   }
 
-  @holds.all((_, hold) => hold.has_expired(@grace, now) or not hold.files.has(path))
+  not @is_needed(path, now)
+}
+
+fn Ledger.is_needed(self, path: Text, now: Moment) -> Bool {
+  @holds.any((_, hold) => not hold.has_expired(@grace, now) and hold.files.has(path))
+}
+
+// Whether the file is only there because of an attempt that failed.
+pub fn Ledger.is_leftover(self, path: Text, now: Moment) -> Bool {
+  @holds.any((_, hold) => hold.leftovers.has(path)) and not @is_needed(path, now)
 }
 
 // Returns an index that still needs `path` to have another size.

@@ -24,7 +24,7 @@ claim never uses io.remove_tree except [publishing.discard_scratch, watcher.forg
 claim never uses holds.save except [holds.acquire, holds.abandon, holds.retire_all_but]
 claim never uses publishing.publish except [section.Section.advance]
 claim never uses publishing.expose except [publishing.publish]
-claim never uses sweeping.remove_if_unneeded except [sweeping.sweep]
+claim never uses sweeping.remove_if_unneeded except [sweeping.sweep, sweeping.clear_way]
 claim never uses sweeping.remove_public except [sweeping.remove_if_unneeded]
 
 // Both are done under the lock, so no hold is taken between the ledger's answer and a removal.

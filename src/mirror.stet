@@ -5,6 +5,7 @@ import ./ledger { Ledger }
 
 pub shared port Holds = Ledger {
   may_remove,
+  is_leftover,
   rival,
   not_kept_by,
   hold,

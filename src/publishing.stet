@@ -14,6 +14,7 @@ import ./lists { Listing, Package, Packages }
 import ./mirror { Holds, Mirror, PublicLock }
 import ./names
 import ./shelf { Shelf }
+import ./sweeping
 
 // Something changed after the index was found to be complete.
 pub data NoLongerComplete {}
@@ -155,6 +156,18 @@ fn place_packages(mirror: Mirror, ready: Candidate) {
   io.sync_all(folders + [mirror.layout.public])
 }
 
+// Whether public/ has a package at its size. It fails if a file other than a leftover has the name
+// of one of its folders.
+pub fn is_present(mirror: Mirror, path: Str, size: Size) -> Bool {
+  shelf.has_size(mirror.layout.in_public(path), size) catch e {
+    if e.reason is :not_folder and not sweeping.leftovers_above(mirror, path).is_empty() {
+      return false
+    }
+
+    fail e
+  }
+}
+
 fn place_package(mirror: Mirror, section: Str, path: Str, package: Package) {
   // The copy is synced first, and only takes a name that's since been seen to lack such a file.
   claim before io.rename(from, to, _) {
@@ -176,7 +189,8 @@ fn place_package(mirror: Mirror, section: Str, path: Str, package: Package) {
 
   (target, size) = (mirror.layout.in_public(path), package.size)
   if not tasks.yield_now() { fail io.error(target, :canceled) }
-  if shelf.has_size(target, size) { return }
+  if is_present(mirror, path, size) { return }
+  sweeping.clear_way(mirror, path)
 
   draft = mirror.layout.in_work(section, "scratch/package")
   arrivals.find_settled(mirror.layout.incoming, path, size, mirror.settle_time).copy_to(draft)
@@ -191,20 +205,8 @@ fn place_package(mirror: Mirror, section: Str, path: Str, package: Package) {
       io.make_folders(mirror.layout.in_public(folder), durable: false)
     }
 
-    if io.stat_no_follow(target)?.kind == :folder { _ = remove_if_hollow(target) }
     io.rename(draft, target, durable: false)
   })
-}
-
-// Removes a folder that only has empty folders in it, as a sweep or a power cut can leave.
-fn remove_if_hollow(folder: Path) -> Bool {
-  for entry in io.list(folder) {
-    if entry.stat.kind is not :folder or not remove_if_hollow("{folder}/{entry.name}") {
-      return false
-    }
-  }
-
-  io.remove_folder_if_empty(folder, durable: false)
 }
 
 // Returns every folder on the way to any of the files.

@@ -1,4 +1,4 @@
-// Removes the files of indexes whose grace period is over.
+// Removes the files of indexes whose grace period is over, and leftovers that are in the way.
 import io
 import semaphore
 import tasks
@@ -33,9 +33,7 @@ pub fn sweep(mirror: Mirror, section: Str) {
     hold = Holds.hold_of(held.id) else panic("only its own section forgets an index")
     for path in hold.files.keys() + hold.leftovers.keys() {
       if not tasks.yield_now() { fail io.error(mirror.layout.public, :canceled) }
-      semaphore.with_permit(PublicLock, () => remove_if_unneeded(mirror, path)) catch io.Error(e) {
-        (failure, is_done) = (e, false)
-      }
+      remove_in_turn(mirror, path) catch io.Error(e) { (failure, is_done) = (e, false) }
     }
 
     publishing.discard_scratch(mirror.layout, section)
@@ -45,6 +43,50 @@ pub fn sweep(mirror: Mirror, section: Str) {
   }
 
   if failure is some(e) { fail e }
+}
+
+// Returns any leftover that has the name of one of the folders on the way to `path`.
+pub fn leftovers_above(mirror: Mirror, path: Str) -> List<Text> {
+  var found = List<Text>(), rest = path
+  while rest.cut_last('/') is (folder, some(_)) {
+    if Holds.is_leftover(folder, mirror.steady_now()) { found.push(folder) }
+    rest = folder
+  }
+
+  found
+}
+
+// Frees a package's name of leftovers and empty folders. Fails if anything else is in its way.
+pub fn clear_way(mirror: Mirror, path: Str) {
+  for leftover in leftovers_above(mirror, path) { remove_in_turn(mirror, leftover) }
+
+  target = mirror.layout.in_public(path)
+  if io.stat_no_follow(target)?.kind == :folder and not clear_folder(mirror, path) {
+    fail io.error(target, :is_folder)
+  }
+}
+
+// Removes a folder, unless it comes to a file in it that isn't a leftover. A sweep or a power cut
+// can leave empty ones.
+fn clear_folder(mirror: Mirror, name: Str) -> Bool {
+  folder = mirror.layout.in_public(name)
+  for entry in io.list(folder) {
+    if not tasks.yield_now() { fail io.error(folder, :canceled) }
+    inner = "{name}/{entry.name}"
+    if entry.stat.kind is :folder {
+      if not clear_folder(mirror, inner) { return false }
+    } else {
+      if not Holds.is_leftover(inner, mirror.steady_now()) { return false }
+      remove_in_turn(mirror, inner)
+    }
+  }
+
+  _ = semaphore.with_permit(PublicLock, () => io.remove_folder_if_empty(folder, durable: false))
+  not io.exists(folder)
+}
+
+fn remove_in_turn(mirror: Mirror, path: Text) {
+  semaphore.with_permit(PublicLock, () => remove_if_unneeded(mirror, path))
 }
 
 fn remove_if_unneeded(mirror: Mirror, path: Text) {
