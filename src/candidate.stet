@@ -100,6 +100,16 @@ pub fn Candidate.refresh(edit self, mirror: Mirror, edit cache: DigestCache) {
   }
 }
 
+// Counts as lacking each package that another index has come to need at another size.
+pub fn Candidate.note_disputes(edit self, mirror: Mirror) {
+  now = mirror.steady_now()
+  for path, package in @packages {
+    if Holds.rival(path, package.size, now) is some(rival) {
+      @lacking_packages[path] = :disputed(rival)
+    }
+  }
+}
+
 spec fn has_gathered(candidate: Candidate, name: Text) -> Bool {
   candidate.lists.has(name) and not candidate.lacking_lists.has(name)
 }

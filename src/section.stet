@@ -224,10 +224,18 @@ fn Section.publish_newest_complete(edit self, mirror: Mirror) {
   for position in reverse 0..@waiting.size {
     date = @waiting[position].release.date
     is_published = publish_if_complete(mirror, edit @waiting[position], edit @cache) catch e {
+      was_complete = @waiting[position].is_complete()
+
+      // If another section took a size first, it can go on as soon as that one's attempt fails.
+      if was_complete {
+        @waiting[position].note_disputes(mirror)
+        if not @waiting[position].is_complete() { return }
+      }
+
       @troubles.push("The index of {show_time(date)} couldn't be published: {e}")
 
       // It may be public even so, and then no older one may follow it.
-      if @waiting[position].is_complete() { return }
+      if was_complete { return }
       continue
     }
 

@@ -1,5 +1,6 @@
 import io
 import semaphore
+import tasks
 import server/scenarios { main_host, move_clock, read_file, write_file }
 import ./ledger { Ledger }
 import ./mirror { PublicLock }
@@ -146,5 +147,26 @@ test "whichever call of the disk fails, an index keeps a size exactly if it's pu
 
     // The calls that were tried reach past the end of the publication.
     if passing == 499 { expect trial.section.troubles.is_empty() }
+  })
+}
+
+test "an index that loses a size to another's attempt at the last moment just waits for that" {
+  with_section(trial => {
+    rival = IndexId { section: "testing", digest: "1" }
+    (mirror, files) = (trial.mirror, Map.of_pairs<Text, Size>([("pool/ant", 99)]))
+    send_packages(["ant"])
+    _ = tasks.all(
+      () => {
+        _ = tasks.sleep(1ms)
+        expect trial.index(1, ["ant"]) is none
+      },
+      () => semaphore.with_permit(PublicLock, () => {
+        _ = tasks.sleep(1s)
+        expect Holds.hold(rival, files, mirror.steady_now())
+      }),
+    )
+
+    expect trial.section.waiting[0].lacking_packages.get("pool/ant") == :disputed(rival)
+    expect Holds.abandon(rival, none, mirror.steady_now()) and trial.pass() == 1
   })
 }
