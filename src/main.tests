@@ -448,6 +448,28 @@ test "the status page counts a package that was public until its grace period en
   })
 }
 
+// Returns the part of the status page that's about one section.
+fn status_of(section: Str) -> Text {
+  page = read_file("m/public/status.html") else ""
+  (page.cut_text("<h2>{section}</h2>").1 else "").cut_text("<h2>").0
+}
+
+test "the status page says that a Release.gpg alone, or a deeper index, isn't published" {
+  with_watcher(() => {
+    send("dists/s/Release.gpg", "signature")
+    for folder in ["s", "n/updates"] { send_index(folder, 1, ["ant"]) }
+    send_packages(["ant"])
+    wait(1m)
+    expect not exists("public/dists/s") and not exists("public/dists/n")
+    expect status_of("s").contains("Release.gpg alone") and not status_of("s").contains("deeper")
+    expect status_of("n").contains("deeper folder") and not status_of("n").contains("Release.gpg")
+
+    index = index_of(1, [("Packages", packages_list(["ant"]))])
+    send("dists/s/InRelease", index)
+    expect becomes_true(5s, () => download("dists/s/InRelease") == index)
+  })
+}
+
 test "the status page explains slow work, and work that failed" {
   with_watcher(() => {
     Exec.register("xz", Script { code: 1, steps: [:sleep(10s), :stderr("out of memory")] })
