@@ -71,3 +71,31 @@ test "a report says what more copying won't mend" {
     expect_report(:stuck, [phrase])
   })
 }
+
+test "a report adds why a layout isn't published, exactly when that's so" {
+  on_machine(() => {
+    index = index_of(1, [("Packages", "")])
+    top: [Text] = each([], ["Release.gpg"], ["Release", "Release.gpg"], ["Release"], ["InRelease"])
+    for name in top { send("dists/stable/{name}", index) }
+
+    // The last two are an ordinary list, and the unfinished work of a copying tool.
+    (below, contents, is_index) = each(
+      ("updates/Release", index[..], true),
+      ("a/b/InRelease", index[..], true),
+      ("updates/Release", "MD5Sum:\n 00 0 Packages\n", true),
+      ("main/binary-all/Release", "Archive: stable\nComponent: main\n", false),
+      (".~tmp~/InRelease", index[..], false),
+    )
+
+    send("dists/stable/{below}", contents)
+    mirror = Mirror.new("m", grace: 1h, settle_time: 0s)
+    var stable = Section.open(mirror, "stable")
+    stable.pass(mirror)
+    text = Html.join(of_section(stable, []).details).text()
+
+    has_own_index = top.has("Release") or top.has("InRelease")
+    expect text.contains("signed by Release.gpg alone") == (top.size == 2)
+    expect text.contains("in a deeper folder") == (is_index and not has_own_index)
+    expect text.contains("InRelease file is not here yet") == (top.size == 2 or not has_own_index)
+  })
+}
