@@ -13,6 +13,9 @@ const max_index_bytes = 10_000_000
 // Why the index in incoming/ isn't being waited for.
 pub type Refusal =
   | lacking(name: Text, lack: Lack)
+  // InRelease is absent, and what's there instead isn't published.
+  | signed_apart
+  | only_deeper(path: Text)
   | malformed(name: Text, reason: Text)
   | older_than_public(date: Moment)
   | older_than_withdrawn(date: Moment)
@@ -35,6 +38,7 @@ pub fn read_incoming(mirror: Mirror, section: Str, public: Public?) -> (Arrival,
   name = index_name(mirror.layout, section, public)
   (contents, parsed) = read_settled(mirror, "dists/{section}/{name}") catch e {
     match e {
+      Lack(:absent) if name == "InRelease" => fail explain_absence(mirror.layout, section)
       Lack(lack) => fail Refusal.lacking(name, lack)
       io.Error(error) => fail Refusal.lacking(name, :unreadable("{error.reason}"))
       Malformed(flaw) => fail Refusal.malformed(name, flaw.reason)
@@ -58,10 +62,55 @@ fn index_name(layout: Layout, section: Str, public: Public?) -> Text {
   if names.has("Release") and not is_signed { "Release" } else { "InRelease" }
 }
 
-fn read_settled(mirror: Mirror, path: Str) -> (List<u8>, Release) {
-  arrived = arrivals.find_settled(mirror.layout.incoming, path, none, mirror.settle_time)
+fn explain_absence(layout: Layout, section: Str) -> Refusal {
+  found = names_in(layout.in_incoming("dists/{section}"))
+  if found.has("Release") {
+    if found.has("Release.gpg") { return :signed_apart }
+  } else if find_deeper(layout, section) is some(path) {
+    return :only_deeper(path)
+  }
+
+  :lacking("InRelease", :absent)
+}
+
+// Returns an index that's in a folder below the section's, or behind a link there.
+fn find_deeper(layout: Layout, section: Str) -> Text? {
+  top = layout.in_incoming("dists/{section}")
+  entries = io.walk(
+    top,
+    may_have_index,
+    on_failure: (_, _) => {},
+  ) catch io.Error { reason: :missing, .. } {
+    return none
+  }
+
+  for entry in entries {
+    if entry.stat.kind is not :folder | :link or not may_have_index(entry.name) { continue }
+    for name in ["InRelease", "Release"] {
+      path = "dists/{section}/{entry.name}/{name}"
+
+      // One that can't be read yet may be anything.
+      contents = read_index(layout, path, settle_time: 0s) catch _ { continue }
+      if release.has_digest_field(contents) { return path }
+    }
+  }
+
+  none
+}
+
+// Copying tools hide their unfinished work behind a dot.
+fn may_have_index(folder: Str) -> Bool {
+  folder.split('/').all(part => part != "by-hash" and not part.starts_with("."))
+}
+
+fn read_index(layout: Layout, path: Str, settle_time: Duration) -> List<u8> {
+  arrived = arrivals.find_settled(layout.incoming, path, none, settle_time)
   if arrived.version().size > max_index_bytes { fail Malformed { reason: "it's over 10 MB" } }
-  contents = arrived.read()
+  arrived.read()
+}
+
+fn read_settled(mirror: Mirror, path: Str) -> (List<u8>, Release) {
+  contents = read_index(mirror.layout, path, mirror.settle_time)
   parsed = release.parse(contents)
   if parsed.lists.is_empty() { fail Malformed { reason: release.names_no_files } }
   if parsed.stray is some(name) {

@@ -20,9 +20,13 @@ test "a signed section waits for its InRelease" {
     send("dists/stable/Release", version(2))
     expect incoming_name(mirror) == "Release"
 
-    sign = each("incoming/dists/stable/Release.gpg", "public/dists/stable/InRelease")
+    (sign, refusal) = each(
+      ("incoming/dists/stable/Release.gpg", Refusal.signed_apart),
+      ("public/dists/stable/InRelease", Refusal.lacking("InRelease", :absent)),
+    )
+
     write_file("m/{sign}", version(1))
-    expect incoming_name(mirror) fails Refusal.lacking("InRelease", :absent)
+    expect (incoming_name(mirror) catch Refusal(e) { "{e}" }) == "{refusal}"
     send("dists/stable/InRelease", version(2))
     expect incoming_name(mirror) == "InRelease"
   })

@@ -112,6 +112,11 @@ pub fn parse(contents: [u8]) -> Release {
 
 fn names_files(field: Str) -> Bool { field is "md5sum" | "sha1" | "sha256" | "sha512" }
 
+// Tells an index from a list such as main/binary-amd64/Release, which only describes its folder.
+pub fn has_digest_field(contents: [u8]) -> Bool {
+  contents.utf8_lossy().lines().any(line => names_files(line.cut(':').0.lower_ascii()))
+}
+
 // Some tools give the index and its signature rows of their own, which can't be right.
 fn names_the_index(row: Str) -> Bool {
   row.words().list() is [_, _, "Release" | "InRelease" | "Release.gpg"]

@@ -61,6 +61,10 @@ fn show_trouble(trouble: Str) -> Html { "<p class='stuck'>{trouble}. It will be 
 fn explain_refusal(refusal: Refusal) -> Text {
   match refusal {
     :lacking(name, lack) => "The incoming {name} file is {explain_lack(lack)}."
+    :signed_apart => "{explain_refusal(:lacking("InRelease", :absent))} "
+      + "A section that's signed by Release.gpg alone isn't published."
+    :only_deeper(path) => "{explain_refusal(:lacking("InRelease", :absent))} "
+      + "An index in a deeper folder isn't published, and {path} is one."
     :malformed(name, reason) => "The incoming {name} file can't be used: {reason}."
     :older_than_public(date) =>
       "The incoming index, of {show_time(date)}, is older than the public one, so it's skipped."
