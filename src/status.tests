@@ -38,3 +38,53 @@ test "a failure's path is given from the mirror's folder down" {
     expect public_version("t") is none
   })
 }
+
+type Failure = publishing | unpacking | sweeping | taking_in | listing | watching
+
+// Returns the path that the page should give, with what comes just before it.
+fn cause(failure: Failure) -> Text {
+  match failure {
+    :publishing => {
+      // This path has the mirror's name in it too, which has to be left alone.
+      need_a_folder_for_a_file("m/work/x")
+      "&quot;public/pool/m/work/x/y"
+    }
+    :unpacking => {
+      send("dists/s/Packages.xz", "packed")
+      send("dists/s/Release", index_of(1, [("Packages.xz", "packed")]))
+      "xz: work/s/lists/{digest("packed")}"
+    }
+    :sweeping => {
+      send_index("s", 1, ["x"])
+      send_packages(["x"])
+      expect becomes_true(5s, () => public_version("s") == 1)
+      main_host().edit_disk(disk => disk.denied = ["m/public/pool/x"])
+      send_index("s", 2, [])
+      "&quot;public/pool/x"
+    }
+    :taking_in => {
+      send("dists/.file", "")
+      main_host().run_function(() => file_details.make_symlink(".file", "m/incoming/dists/s"))
+      "&quot;incoming/dists/s"
+    }
+    :listing => {
+      send("dists", "")
+      "&quot;incoming/dists"
+    }
+    :watching => {
+      main_host().edit_disk(disk => disk.max_watches = 1)
+      send("pool/x", "")
+      "&quot;incoming"
+    }
+  }
+}
+
+test "no failure gives away the mirror's folder, however that's spelled" {
+  set_time_limit(120s)
+  on_machine(() => {
+    main_host().run_function(() => file_details.make_symlink("m", "secret \"é\\"))
+    _ = start_command("{each("m", "./m/", "/here/./m//", "'/here/secret \"é\\'")} --grace 1s")
+    expect soon_says(cause(each(Failure.all)))
+    expect not page().contains("/here") and not page().contains("secret")
+  })
+}
