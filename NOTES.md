@@ -41,5 +41,5 @@ None.
 - If a crash leaves it in doubt whether an index was seen, it keeps its files and sizes for a grace period. Failed retries don't lengthen that, or the grace period of an index that was withdrawn.
 - A section that needs more than `--memory` is stopped, and counts as work that fails. The limit is a loose one, and leaves out the ledger.
 - Work that fails is tried again after 30 seconds. Without inotify, that's also how often incoming/ is looked at.
-- The status page counts every lacking file by its reason, and names the first 25 for each.
+- The status page counts every lacking file by its reason, and names the first 25 for each. It gives a failure's paths from the mirror's folder down, as public/pool/x/y, and the log has them in full.
 - Packages and lists are readable by everyone. Folders, indexes and the status page follow the umask.

@@ -46,6 +46,16 @@ pub spec fn Layout.is_in_work(self, path: Path) -> Bool {
     or (top.is_prefix_of(steps) and every step in steps[top.size..] { step != ".." })
 }
 
+// Rewrites a failure's paths to begin below the mirror's folder, so that visitors can be shown it.
+pub fn Layout.shorten_paths(self, failure: Str) -> Text {
+  top = copy @work.display().trim_suffix("work")
+
+  // An io.Error quotes its path. An unpacker repeats its argument, which is a file in work/.
+  quoted = copy "{quoted_line(top)}".trim_suffix("\"")
+  argument = if top.starts_with("/") or top.starts_with("./") { top } else { "./{top}" }
+  failure.replace(quoted, "\"").replace(" {argument}work/", " work/")
+}
+
 // No link on the way can lead out of `folder`.
 pub fn below(folder: Path, name: Str) -> Path {
   folder.inside(name) else panic("names are checked as they're read")

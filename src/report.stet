@@ -4,6 +4,7 @@ import time
 import ./arrivals { Lack }
 import ./candidate { Candidate }
 import ./indexes { Refusal }
+import ./layout { Layout }
 import ./ledger { Summary }
 import ./section { Section }
 
@@ -23,12 +24,12 @@ pub fn show_time(moment: Moment) -> Text {
   "{time.format(moment).first_bytes(19).replace("T", " ")} UTC"
 }
 
-pub fn of_failure(trouble: Str) -> Report {
-  Report { standing: :stuck, details: [show_trouble(trouble)] }
+pub fn of_failure(layout: Layout, trouble: Str) -> Report {
+  Report { standing: :stuck, details: [show_trouble(layout, trouble)] }
 }
 
-pub fn of_section(section: Section, holds: [Summary]) -> Report {
-  var details = section.troubles.map(trouble => show_trouble(trouble))
+pub fn of_section(layout: Layout, section: Section, holds: [Summary]) -> Report {
+  var details = section.troubles.map(trouble => show_trouble(layout, trouble))
   if section.refusal is some(refusal) { details.push("<p>{explain_refusal(refusal)}</p>") }
   for _, waiting in reverse section.waiting { details.push(show_candidate(waiting)) }
   for held in holds {
@@ -56,7 +57,9 @@ fn needs_attention(lack: Lack) -> Bool {
   lack is :not_a_file | :packed_differently | :disputed(_) | :unreadable(_)
 }
 
-fn show_trouble(trouble: Str) -> Html { "<p class='stuck'>{trouble}. It will be tried again.</p>" }
+fn show_trouble(layout: Layout, trouble: Str) -> Html {
+  "<p class='stuck'>{layout.shorten_paths(trouble)}. It will be tried again.</p>"
+}
 
 fn explain_refusal(refusal: Refusal) -> Text {
   match refusal {

@@ -23,7 +23,7 @@ pub fn keep_up_to_date(layout: Layout) {
   path = layout.in_public("status.html")
   var shown = "", shown_at = Clock.monotonic(), was_failing = false
   while tasks.sleep(1s) is :woke {
-    body = show_board(Board.snapshot(), Clock.now())
+    body = show_board(layout, Board.snapshot(), Clock.now())
     if body.text() == shown and Clock.monotonic() - shown_at < heartbeat { continue }
     save(path, body) catch e {
       if not was_failing { Log.line("can't write the status page: {e}") }
@@ -66,9 +66,12 @@ fn show_page(body: Html, now: Moment) -> Html {
     """
 }
 
-fn show_board(posts: Posts, now: Moment) -> Html {
+fn show_board(layout: Layout, posts: Posts, now: Moment) -> Html {
   var alerts = List<Html>(), rows = List<Html>(), explanations = List<Html>()
-  for _, alert in posts.alerts { alerts.push("<p class='stuck'>{alert}.</p>") }
+  for _, alert in posts.alerts {
+    alerts.push("<p class='stuck'>{layout.shorten_paths(alert)}.</p>")
+  }
+
   if posts.sections.is_empty() {
     return "{alerts}<p>No section has arrived in incoming/dists yet.</p>"
   }

@@ -115,7 +115,7 @@ fn keep_following(mirror: Mirror, name: Str, limits: tasks.Limits) {
   loop {
     tasks.isolated(limits, f: () => follow(mirror, name)) catch e {
       Log.line("{name}: {e}")
-      Board.post(name, report.of_failure("The section's task stopped: {e}"))
+      Board.post(name, report.of_failure(mirror.layout, "The section's task stopped: {e}"))
       Roster.note_change()  // An attempt that it had begun has given up its sizes.
       if tasks.sleep(poll_interval) is not :woke { return }
       continue
@@ -182,7 +182,7 @@ fn follow(mirror: Mirror, name: Str) {
     if held != held_before or followed.gathered_lists() != lists_before { Roster.note_change() }
     if forget_if_gone(mirror, name) { return }
 
-    Board.post(name, report.of_section(followed, held))
+    Board.post(name, report.of_section(mirror.layout, followed, held))
     for trouble in followed.troubles { Log.line("{name}: {system.unquoted_line(trouble)}") }
     if followed.troubles.is_empty() {
       wait_for_change(seen, time_to_next_look(mirror, followed, held))
