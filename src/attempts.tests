@@ -1,7 +1,10 @@
 // Tries publications that fail, and what they do to other sections, on the real main.
 import file_details
 import io
-import server/scenarios { becomes_true, consistently, main_host, read_file, start_command, wait }
+import sim
+import server/scenarios {
+  becomes_true, consistently, main_host, read_file, start_command, wait, write_file,
+}
 import ./main
 import ./upstream { download, index_of, public_version, send }
 
@@ -112,6 +115,31 @@ test "however an attempt failed, it keeps no name from another section, even aft
     expect is_soon_public("u", 1)
     expect consistently(35s, () => download(wanted) == "uu" and public_version("t") != 2)
     expect not status_says("of a retired index")
+  })
+}
+
+test "an attempt that's stopped for lack of memory keeps no size, even after a restart" {
+  set_time_limit(120s)
+  sim.allow_panics(10)
+  with_watcher(() => {
+    send_section("t", 1, [])
+    expect is_soon_public("t", 1)
+    main_host().kill()
+
+    // It runs out as it goes through the old folder, once the package is in place.
+    folder = "m/public/dists/t/{"{"x".repeat(200)}/".repeat(15)}"
+    for number in 0..500 { write_file("{folder}{number}", "") }
+    send_section("t", 2, [("pool/a", "t")])
+    _ = start_command("m --grace 1h --memory 1")
+    expect status_soon_says("memory") and download("pool/a") == "t"
+    if each(false, true) {
+      main_host().power_loss()
+      _ = start_command("m --grace 1h --memory 1")
+      wait(5s)
+    }
+
+    send_section("u", 1, [("pool/a", "uu")])
+    expect is_soon_public("u", 1) and public_version("t") == 1
   })
 }
 

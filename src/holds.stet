@@ -74,14 +74,29 @@ pub fn Attempt.new(mirror: Mirror, id: IndexId, earlier: Hold?) -> Attempt {
 // From here on, visitors may see the index.
 pub fn Attempt.commit(take self) { @cancel_cleanup() }
 
-// Gives an index back the hold that it had before an attempt that no visitor saw.
+// Gives an index back the hold that it had before an attempt that no visitor saw. The saved hold is
+// still in use, which is safe, until `save_if_retired`.
 pub fn abandon(mirror: Mirror, id: IndexId, earlier: Hold?) {
-  if not Holds.abandon(id, earlier, mirror.steady_now()) { return }
+  claim Holds.abandon(id, earlier) called
+
+  Holds.abandon(id, earlier, mirror.steady_now())
+}
+
+// Keeps a restart from doubting an attempt that has been abandoned.
+pub fn save_if_retired(mirror: Mirror, id: IndexId) {
+  claim never uses files except [files.read, io.make_folders, io.save]
+  claim before io.save(path, _, _) { mirror.layout.is_in_work(path) }
+
+  // An index that's in use is never saved as retired.
+  claim before save(_, saved, _) {
+    saved == id and last Holds.hold_of(id) returned some(hold) and hold.retired_at is not none
+  }
+
+  retired_at = Holds.hold_of(id)?.retired_at else return
 
   // The next run's steady time begins at the clock's.
-  retired_at = Holds.hold_of(id)?.retired_at.map(at => Clock.now() - (mirror.steady_now() - at))
-  save(mirror.layout, id, retired_at) catch e {
-    Log.line("{id.section}: a restart would keep a failed attempt's files, since {e}")
+  save(mirror.layout, id, retired_at: Clock.now() - (mirror.steady_now() - retired_at)) catch e {
+    Log.line("{id.section}: a restart may keep a failed attempt's sizes, since {e}")
   }
 }
 

@@ -68,6 +68,7 @@ test "a failed retry leaves a grace period as it was, even if the clock is set b
     attempt = Attempt.new(mirror, index("1"), Holds.hold_of(index("1")))
     expect acquire(mirror, index("1"), files(["a", "b"]))
     _ = take attempt
+    save_if_retired(mirror, index("1"))
 
     restarted = Ledger.new(1h, load_all(mirror.layout))
     expect not restarted.may_remove("a", Clock.now() + 39m)

@@ -116,12 +116,19 @@ pub fn Ledger.hold(edit self, id: IndexId, files: Listing, now: Moment) -> Bool 
   if not @agrees_with(files, now) { return false }
   var all = copy files
   if @holds.get(id) is some(earlier) {
-    for path, size in earlier.files { _ = all.get_or_insert(path, size) }
-    for path, size in earlier.leftovers { _ = all.get_or_insert(path, size) }
+    add_missing(edit all, earlier.files)
+    add_missing(edit all, earlier.leftovers)
   }
 
   @holds[id] = Hold { files: all }
   true
+}
+
+fn add_missing(edit files: Listing, others: Listing) {
+  claim every path, size in old files { files.get(path) == size }
+  claim every path, _ in others { files.has(path) }
+
+  for path, size in others { _ = files.get_or_insert(path, size) }
 }
 
 fn Ledger.agrees_with(self, files: Listing, now: Moment) -> Bool {
@@ -154,23 +161,23 @@ pub fn Ledger.retire(edit self, id: IndexId, successor: IndexId?, now: Moment) {
 }
 
 // Takes back what an index has been given since its hold was `earlier`, for an attempt that no
-// visitor saw. Its files become leftovers, which a retry needn't copy again. Returns false if the
-// index isn't in use, and so has nothing to take back.
-pub fn Ledger.abandon(edit self, id: IndexId, earlier: Hold?, now: Moment) -> Bool {
-  claim result == ((old @holds).get(id) is some(hold) and hold.retired_at is none)
+// visitor saw. Its files become leftovers, which a retry needn't copy again. One that isn't in
+// use has nothing to take back.
+pub fn Ledger.abandon(edit self, id: IndexId, earlier: Hold?, now: Moment) {
   claim every other: IndexId {
-    (result and other == id) or identical(@holds.get(other), (old @holds).get(other))
+    (other == id and is_in_use(old self, id))
+      or identical(@holds.get(other), (old @holds).get(other))
   }
 
   // It keeps just the files and sizes that it did before the attempt, for just as long.
-  claim if result {
+  claim if is_in_use(old self, id) {
     every path: Text, time: Moment {
       size_kept(@holds.get(id), @grace, path, time) == size_kept(earlier, @grace, path, time)
     }
   }
 
-  attempt = @holds.get(id) else return false
-  if attempt.retired_at is not none { return false }
+  attempt = @holds.get(id) else return
+  if attempt.retired_at is not none { return }
 
   // As in `retire`, those of the section's public index are left to that one.
   var leftovers = copy attempt.files
@@ -185,8 +192,10 @@ pub fn Ledger.abandon(edit self, id: IndexId, earlier: Hold?, now: Moment) -> Bo
   } else {
     Hold { files: Map(), retired_at: now, leftovers }
   }
+}
 
-  true
+spec fn is_in_use(ledger: Ledger, id: IndexId) -> Bool {
+  ledger.holds.get(id) is some(hold) and hold.retired_at is none
 }
 
 spec fn size_kept(held: Hold?, grace: Duration, path: Text, time: Moment) -> Size? {

@@ -21,7 +21,7 @@ claim never uses Holds.hold except [holds.acquire]
 claim never uses Holds.abandon except [publishing.publish]
 claim never uses holds.forget except [sweeping.sweep]
 claim never uses io.remove_tree except [publishing.discard_scratch, watcher.forget_if_gone]
-claim never uses holds.save except [holds.acquire, holds.abandon, holds.retire_all_but]
+claim never uses holds.save except [holds.acquire, holds.save_if_retired, holds.retire_all_but]
 claim never uses publishing.publish except [section.Section.advance]
 claim never uses publishing.expose except [publishing.publish]
 claim never uses sweeping.remove_if_unneeded except [sweeping.sweep, sweeping.clear_way]
@@ -31,13 +31,14 @@ claim never uses sweeping.remove_public except [sweeping.remove_if_unneeded]
 claim before Ledger.hold(_, _, _, _) inside semaphore.with_permit { true }
 claim before sweeping.remove_if_unneeded(_, _) inside semaphore.with_permit { true }
 
-// Only the last four can remove or change a file, and each has claims about which.
+// Only the last five can remove or change a file, and each has claims about which.
 claim never uses files except [
   files.read,
   io.make_folders,
   io.lock,
   holds.load_all,
   holds.keep_in_use,
+  holds.save_if_retired,
   watcher.follow,
   status.keep_up_to_date,
 ]

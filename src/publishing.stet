@@ -59,6 +59,23 @@ pub fn publish(mirror: Mirror, ready: Candidate) {
 
   claim if succeeds { expose returned _ }
 
+  // An attempt is abandoned exactly if it's known to have failed short of the exchange.
+  claim holds.acquire never called or expose called or holds.abandon called
+  claim not expose failed _ or is_known_unmoved returned false or holds.abandon called
+  claim before expose(_, _, _) { holds.abandon never called }
+  claim if succeeds { holds.abandon never called }
+  claim if fails {
+    holds.abandon never called or expose never called or is_known_unmoved returned true
+  }
+
+  // It goes back to the hold that the index had before the attempt.
+  claim before holds.acquire(_, _, _) {
+    last Holds.hold_of(ready.id()) returned found
+      and any Attempt.new(_, id, earlier) returned _ {
+        id == ready.id() and identical(earlier, found)
+      }
+  }
+
   io.make_folders(mirror.layout.in_public("dists"))
   (id, needed) = (ready.id(), public_files(ready))
   earlier = Holds.hold_of(id)
@@ -184,7 +201,7 @@ fn place_package(mirror: Mirror, section: Str, path: Str, package: Package) {
       or (last digests.of_file(from) returned found and found == package.digest)
   }
 
-  claim before digests.of_file(_) { arrivals.Settled.copy_to returned _ }
+  claim before digests.of_file(copied) { arrivals.Settled.copy_to(_, copied) returned _ }
   claim arrivals.Settled.copy_to.calls.size <= 1
 
   (target, size) = (mirror.layout.in_public(path), package.size)

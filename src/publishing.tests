@@ -1,4 +1,3 @@
-import sim
 import server/scenarios { main_host, read_file, remove_file, write_file }
 import ./candidate { Arrival }
 import ./digests { DigestCache }
@@ -64,26 +63,6 @@ test "a package that's damaged after its check isn't placed" {
     send("pool/ant", "???")
     expect publish(mirror, ready) fails BadCopy { path: "pool/ant" }
     expect public_version() is none and read_file("m/public/pool/ant") is none
-  })
-}
-
-test "an attempt that's stopped for lack of memory keeps no size" {
-  set_time_limit(120s)
-  sim.allow_panics(1)
-  with_mirror(mirror => {
-    publish(mirror, complete_candidate(mirror, 1, []))
-    ready = complete_candidate(mirror, 2, ["ant"])
-
-    // It runs out as it goes through the old folder, once the package is in place.
-    for number in 0..2000 {
-      write_file("m/public/dists/stable/{"x".repeat(200)}{number}", "")
-    }
-
-    limits = tasks.Limits { memory: 256 << 10 }
-    expect tasks.isolated(limits, f: () => publish(mirror, ready)) fails tasks.StopReport { .. }
-    expect read_file("m/public/pool/ant") == "ant" and public_version() == "Version: 1"
-    expect Holds.rival("pool/ant", 99, mirror.steady_now()) is none
-    expect holds.load_all(mirror.layout)[ready.id()].files.is_empty()
   })
 }
 

@@ -247,9 +247,11 @@ fn publish_if_complete(mirror: Mirror, edit waiting: Candidate, edit cache: Dige
   board.announce(waiting.section, "Checking the index of {show_time(waiting.release.date)}")
   waiting.refresh(mirror, edit cache)
   if not waiting.is_complete() { return false }
-  publishing.publish(mirror, waiting) catch publishing.BadCopy(e) {
+  publishing.publish(mirror, waiting) catch e {
+    holds.save_if_retired(mirror, waiting.id())
+
     // A write through a mapping, or a failing disk, changes a file without a sign.
-    cache.forget(e.path)
+    if e is publishing.BadCopy(copied) { cache.forget(copied.path) }
     fail e
   }
 

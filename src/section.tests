@@ -167,6 +167,7 @@ test "an index that loses a size to another's attempt at the last moment just wa
     )
 
     expect trial.section.waiting[0].lacking_packages.get("pool/ant") == :disputed(rival)
-    expect Holds.abandon(rival, none, mirror.steady_now()) and trial.pass() == 1
+    Holds.abandon(rival, none, mirror.steady_now())
+    expect trial.pass() == 1
   })
 }

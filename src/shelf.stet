@@ -87,6 +87,7 @@ pub fn Shelf.reuse_public(self, list: ListFile) -> Bool {
 
 // Shelves a file from incoming/, or fails with a Lack if it isn't the list that the index means.
 pub fn Shelf.add(self, list: ListFile, arrived: Settled) {
+  claim before io.remove(path, _) { @layout.is_in_work(path) }
   claim before io.rename(from, to, _) { @layout.is_in_work(from) and @layout.is_in_work(to) }
 
   draft = @new_draft()

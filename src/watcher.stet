@@ -13,6 +13,7 @@ import ./publishing
 import ./report
 import ./section { Section }
 import ./status
+import ./holds
 
 // How often to look when nothing has been reported, and to try again after a failure.
 const poll_interval = 30s
@@ -116,7 +117,10 @@ fn keep_following(mirror: Mirror, name: Str, limits: tasks.Limits) {
     tasks.isolated(limits, f: () => follow(mirror, name)) catch e {
       Log.line("{name}: {e}")
       Board.post(name, report.of_failure(mirror.layout, "The section's task stopped: {e}"))
-      Roster.note_change()  // An attempt that it had begun has given up its sizes.
+
+      // It may have abandoned an attempt, which other sections were waiting for.
+      for held in Holds.summaries(name) { holds.save_if_retired(mirror, held.id) }
+      Roster.note_change()
       if tasks.sleep(poll_interval) is not :woke { return }
       continue
     }
@@ -199,6 +203,8 @@ fn forget_if_gone(mirror: Mirror, name: Str) -> Bool {
       and last Holds.summaries(name) returned held
       and held.is_empty()
   }
+
+  claim before io.remove_tree(path, _) { mirror.layout.is_in_work(path) }
 
   if not Holds.summaries(name).is_empty() or mirror.layout.has_incoming_section(name) {
     return false
