@@ -16,7 +16,7 @@ None.
 ## Other rules
 - The format is APT. A section is a folder in dists/, and its index is its InRelease or Release file, with the package lists that this names.
 - An index that gives a name another size waits until that name belongs to no index that's public, being published or within its grace period. If that's its own section's public index, someone has to withdraw the section, or a later index has to drop the name. If it's another section's, this bends rule 3, and the status page names both. An index also waits like this if it needs a folder where public/ has a file, or the reverse, and then the page gives the path.
-- Sections have no disk quota, so one that fills the disk delays all the others. A plain list is unpacked at whatever size its index states, even one that APT never asks for.
+- Sections have no disk quota, so one that fills the disk delays all the others, even with the packages of a failed attempt. A plain list is unpacked at whatever size its index states, even one that APT never asks for.
 - A section that's signed by Release.gpg alone isn't published. Nor is an index in a deeper folder, such as dists/buster/updates, or one with packages inside dists/. The status page says which applies. It counts a deeper Release or InRelease as an index if it has a digest field, and only looks for one while the section has neither of its own.
 - Architectures can't be left out, since the index names them all. A section that lacks one waits.
 - Indexes are ordered by their Date fields. Of two with one date, the later arrival wins. One that's dated in the future waits until then.
@@ -40,6 +40,6 @@ None.
 - An attempt that's known to have failed before visitors could see its index keeps no size, whatever made it fail. The packages that it placed stay for its retries, for up to a grace period after the last, and count as present meanwhile. They give way to any index that needs their names, at another size or as folders, or their folders' names for files.
 - If a crash leaves it in doubt whether an index was seen, it keeps its files and sizes for a grace period. Failed retries don't lengthen that, or the grace period of an index that was withdrawn.
 - A section that needs more than `--memory` is stopped, and counts as work that fails. The limit is a loose one, and leaves out the ledger.
-- Work that fails is tried again after 30 seconds. Without inotify, that's also how often incoming/ is looked at.
+- Work that fails is tried again after 30 seconds. That includes an index that needs a folder or a file where another section's attempt still has the other. Without inotify, that's also how often incoming/ is looked at.
 - The status page counts every lacking file by its reason, and names the first 25 for each. It gives a failure's paths from the mirror's folder down, as public/pool/x/y, and the log has them in full.
 - Packages and lists are readable by everyone. Folders, indexes and the status page follow the umask.

@@ -31,10 +31,10 @@ To see it work, send an index that lists one package, and then the package:
 - **A package that's in public/ at its stated size is neither read nor replaced.** Its SHA-256 is only checked on the way in. So one that's rebuilt with the same name and size stays as it was, and so does a damaged one that came in with no digest, or before digests were checked.
 - **Allow for two copies.** Files are copied into public/, so that a tool that writes in place can't damage them. On Btrfs or XFS the copies can share their blocks.
 
-A first import of 322,000 tiny packages in nine architectures took 95 seconds, and its next index took 6, in under 300 MB of memory. Another section's updates took one second throughout. While an index waits, each look goes over the packages that its section doesn't have yet, which for a first import takes about a second for each 100,000. Five waiting indexes that each lacked 600,000 packages took 1.5 GB.
+A first import of 322,000 tiny packages in nine architectures took 95 seconds, and its next index took 6, in under 300 MB of memory. Another section's updates took one second throughout. While an index waits, each look goes over the packages that its section doesn't have yet, which for a first import takes about a second for each 100,000. Five waiting indexes that each lacked 600,000 packages took 1.5 GB. Those figures are without packages' digests. With them, an import of 200,000 took 30% more time and 40% more memory, and one package of 3 GB took 6 seconds and 4 MB.
 
 ## How it works
-Each section has its own task, which inotify wakes. It keeps checked copies of an index's lists, and waits for the packages that they name. Then it records those in a ledger that all sections share, copies in the new ones, syncs them, and exchanges the section's whole folder in one step. Old lists stay under by-hash/, where APT looks for them. Start reading at src/section.stet.
+Each section has its own task, which inotify wakes. It keeps checked copies of an index's lists, and waits for the packages that they name to match their sizes and digests. Then it records those in a ledger that all sections share, copies in the new ones, checks and syncs the copies, and exchanges the section's whole folder in one step. Old lists stay under by-hash/, where APT looks for them. Start reading at src/section.stet.
 
 ## What's proved
 The numbers are those of the rules in NOTES.md. The proofs are about the calls that the watcher makes, and take it that Linux does what it's asked and that nothing else writes to public/ or work/.
@@ -48,6 +48,7 @@ The numbers are those of the rules in NOTES.md. The proofs are about the calls t
 **2. Files stay for the grace period.**
 - The ledger lets a file go exactly when no index that it holds the file for, in any section, is in use or within its grace period. Retiring an index frees no file sooner than a grace period later.
 - The index that has just been read from public/ is never the one that's retired, and a retirement takes its time from the clock.
+- An index's hold is only taken back early if its exchange wasn't begun, or the new folder was found not to have moved.
 - A sweep only drops a saved hold after its grace period, and a section's records only go together when the ledger holds nothing for it.
 - Apart from an exchange, a file is only removed from public/ if the ledger has just let it go, under the lock that new holds also take.
 - A section's folder is only exchanged for one that carries over every by-hash list found in the old one.
@@ -64,9 +65,14 @@ The numbers are those of the rules in NOTES.md. The proofs are about the calls t
 
 **6. The status page explains every delay.** After each look that finishes, every known package of a usable index counts as lacking unless that look found it, or the section's index in use holds it. Everything else about the page is only tested.
 
+**7. A package only enters public/ with its SHA-256.** An index never drops or changes a digest that was found in one of its lists. A package that has one is only moved into public/ after its copy has been read and found to match, so this rule is checked on every copy. Only tested: finding the digests in a list, working out a file's, that an index waits for the good file, and that an unchanged file isn't read again.
+
+**8. A failed attempt keeps no other section waiting.** An attempt that fails before its exchange is abandoned, and so is one whose exchange fails with the new folder found not to have moved. The ledger then keeps just the sizes that it kept for that index before, and for just as long. Only tested: telling that the folder hasn't moved, an attempt that's stopped by a panic or the limit on memory, saving this for a restart, and clearing what the attempt placed out of the way of a file or a folder.
+
 ## What's tested
-- src/deliveries.tests draws deliveries with several lists, each kind of compression, Sources, patches, signed indexes, SHA-512 digests, rebuilt packages, withdrawals, kills and power cuts. After each step, an observer that shares no code with the watcher checks that public/ has exactly the right files, that no complete index is still waiting, and that the status page gives each lacking file and its reason.
+- src/deliveries.tests draws deliveries with several lists, each kind of compression, Sources, patches, signed indexes, SHA-512 digests, rebuilt and damaged packages, withdrawals, kills and power cuts. After each step, an observer that shares no code with the watcher checks that public/ has exactly the right files, that no complete index is still waiting, and that the status page gives each lacking file and its reason.
 - It and src/rules.tests cut into publications and sweeps with kills and power cuts, and the second with failing disks too.
-- The scripts in test/ use real files, the real unpacking programs, real APT and a section of 40,000 packages.
+- src/contents.tests draws what lists say of a package's digest, and src/attempts.tests makes publications fail in several ways while another section wants their names.
+- The scripts in test/ use real files, the real unpacking programs, real APT, a section of 40,000 packages and a damaged package of 4 GB.
 
 Signatures aren't checked, since visitors do that, and neither are files that something else damages in public/.

@@ -1,4 +1,4 @@
-// Sends editions of every kind to the real main, and checks all six rules in NOTES.md.
+// Sends editions of every kind to the real main, and checks the rules in NOTES.md.
 import io
 import server/scenarios { becomes_true, checkpoint, main_host, remove_file, start_command, wait }
 import ./editions { Build, Edition, Forms, Package, Suffix, Suite }
