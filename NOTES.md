@@ -17,7 +17,7 @@ None.
 - The format is APT. A section is a folder in dists/, and its index is its InRelease or Release file, with the package lists that this names.
 - An index that gives a name another size waits until that name belongs to no index that's public, being published or within its grace period. If that's its own section's public index, someone has to withdraw the section, or a later index has to drop the name. If it's another section's, this bends rule 3, and the status page names both. An index also waits like this if it needs a folder where public/ has a file, or the reverse, and then the page gives the path.
 - Sections have no disk quota, so one that fills the disk delays all the others, even with the packages of a failed attempt. A plain list is unpacked at whatever size its index states, even one that APT never asks for.
-- A section that's signed by Release.gpg alone isn't published. Nor is an index in a deeper folder, such as dists/buster/updates, or one with packages inside dists/. The status page says which applies. It counts a deeper Release or InRelease as an index if it has a digest field, and only looks for one while the section has neither of its own.
+- A section that's signed by Release.gpg alone isn't published. Nor is an index in a deeper folder, such as dists/buster/updates, or one with packages inside dists/. The status page gives the reason. It counts a deeper Release or InRelease as an index if it has a digest field, and only looks for one while the section has neither of its own.
 - Architectures can't be left out, since the index names them all. A section that lacks one waits.
 - Indexes are ordered by their Date fields. Of two with one date, the later arrival wins. One that's dated in the future waits until then.
 - An unfinished index is skipped when a newer one is published, or a day after a newer one arrived, unless it's the one in incoming/. Until then it's published if it's complete first.

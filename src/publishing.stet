@@ -76,6 +76,12 @@ pub fn publish(mirror: Mirror, ready: Candidate) {
       }
   }
 
+  claim if fails {
+    after Attempt.new(_, begun, found) returned _ {
+      every holds.abandon(_, id, earlier) returned _ { id == begun and identical(earlier, found) }
+    }
+  }
+
   io.make_folders(mirror.layout.in_public("dists"))
   (id, needed) = (ready.id(), public_files(ready))
   earlier = Holds.hold_of(id)
