@@ -271,3 +271,15 @@ test "a package that's damaged while its index waits for another isn't published
     :package(damaged, :first),
   ])
 }
+
+test "an index that's sent again isn't another publication" {
+  packed = Edition { suite: :testing, version: 1, builds: [none, none, none] }
+  plain = Edition { ..packed, forms: :plain }
+  play([
+    :edition(packed, :everything),
+    :edition(plain, :everything),
+    :pause,
+    :pause,
+    :edition(Edition { ..plain, suffix: :gz }, :everything),
+  ])
+}

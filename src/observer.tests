@@ -31,8 +31,9 @@ pub fn Observer.new() -> Observer {
   Observer { backlogs: Map.of(Suite.all, suite => (suite, Backlog {})) }
 }
 
+// Editions with one index have the same files, and count as one.
 pub fn Observer.note_sent(edit self, edition: Edition) {
-  @sent[(edition.suite, edition.index())] = edition
+  _ = @sent.get_or_insert((edition.suite, edition.index()), edition)
 }
 
 // Whoever withdraws a section takes its lists away too.
