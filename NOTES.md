@@ -1,24 +1,33 @@
 # Notes
 
 ## Open questions
-None.
+- Should `--architectures amd46,source` count as a mistaken choice? As the ticket words it, it doesn't, since the index has lists for `source`. So the next index is published without any binary architecture, whose packages then go after the grace period. The status page says beforehand that they will go.
 
 ## Rules that must always hold
-1. Every file named by a public index is present at its stated size, even after a crash or a power cut.
-2. A file is removed only after every index that listed it has been retired for the grace period.
+1. Every file named by a public index is present at its stated size, even after a crash or a power cut, except the lists of architectures that it leaves out, and the files that only those name.
+2. A file is removed only after every index that carried it has been retired for the grace period.
 3. One stalled section never delays another.
 4. A section never goes back to an older index, even by being withdrawn.
 5. Nothing that arrives, however it's named or written, changes a file that visitors are using or any file outside the mirror.
 6. The status page explains every delay.
 7. A package only enters public/ with the SHA-256 that its index gives it, if any.
 8. An index that's known never to have been public keeps no other section waiting once its attempt has failed.
+9. An architecture is whole or absent, even after a crash or a power cut. Visitors find all of a public index's lists and packages for it, or none of those lists under their usual names.
+10. An index never loses an architecture while it's public.
 
 ## Other rules
 - The format is APT. A section is a folder in dists/, and its index is its InRelease or Release file, with the package lists that this names.
 - An index that gives a name another size waits until that name belongs to no index that's public, being published or within its grace period. If that's its own section's public index, someone has to withdraw the section, or a later index has to drop the name. If it's another section's, this bends rule 3, and the status page names both. An index also waits like this if it needs a folder where public/ has a file, or the reverse, and then the page gives the path.
 - Sections have no disk quota, so one that fills the disk delays all the others, even with the packages of a failed attempt. A plain list is unpacked at whatever size its index states, even one that APT never asks for.
 - A section that's signed by Release.gpg alone isn't published. Nor is an index in a deeper folder, such as dists/buster/updates, or one with packages inside dists/. The status page gives the reason. It counts a deeper Release or InRelease as an index if it has a digest field, and only looks for one while the section has neither of its own.
-- Architectures can't be left out, since the index names them all. A section that lacks one waits.
+- `--architectures` chooses by name, and a name is lower-case letters, digits and hyphens. Anything else is a usage error. `all` is always carried, and without the option so is every architecture.
+- A list's architecture comes from the last step of its name that, cut at its first dot, is `source`, or is `binary-`, `installer-`, `Contents-udeb-`, `Contents-`, `Components-`, `CID-Index-` or `Commands-` followed by a name. The longest prefix counts. A list with no such step is always carried, and so is whatever a carried list names.
+- What's left out isn't waited for, read, published or counted on the status page, and keeps no size from another section. So it needn't come in a readable form. The index's own rows are all judged, left out or not.
+- An index isn't published if it has lists for an architecture other than all and source, but none for a name that was chosen. It waits for another choice, and the status page gives its architectures.
+- An index that isn't public goes by the choice that the watcher was last started with, even if it was already waiting, or was public before it was withdrawn.
+- A public index gains all the added architectures in one step, once their files have arrived. It waits for them until a newer index is published, however long that takes, and meanwhile isn't up to date. A gain that fails, or is cut short by a crash, is treated as any other attempt is.
+- A dropped architecture goes with the section's next index. All its lists then lose their usual names at once, whether or not the new index names them. Their by-hash names and their packages stay for the grace period.
+- The status page gives the architectures that each public index carries, those that it leaves out, and those that will go with the next index.
 - Indexes are ordered by their Date fields. Of two with one date, the later arrival wins. One that's dated in the future waits until then.
 - An unfinished index is skipped when a newer one is published, or a day after a newer one arrived, unless it's the one in incoming/. Until then it's published if it's complete first.
 - A file has arrived when it has its stated size, hasn't changed for the settle time, and isn't open for writing. Linux only tells the last to root and to the file's owner.
@@ -26,7 +35,7 @@ None.
 - Only the files that an index leads to are published: those in its SHA256 field, and those that its Packages, Sources and patch lists name. Installer images, for example, aren't.
 - A list that an index names both plain and compressed is unpacked if only the compressed one arrives. If that gives other contents, the index waits for the plain one.
 - A list is read in each of its plain, gzip, xz, zstd and bzip2 forms, and the index waits for the files that any of them names. Other forms, such as lz4, are published unread, and an index that has a list in no readable form is refused.
-- A list's usual name changes with the index. Its old contents stay for the grace period under by-hash/SHA256, and under by-hash/SHA512 too if the index has that field. A list that's no longer named keeps its usual name too, until the section's first publication after that.
+- A list's usual name changes with the index. Its old contents stay for the grace period under by-hash/SHA256, and under by-hash/SHA512 too if the index has that field. A list that's no longer named keeps its usual name too, unless its architecture is dropped, until the section's first publication after that.
 - SHA-512 digests aren't checked. An index that gives an earlier list's to one of another size isn't published while that list is kept.
 - A section that has an InRelease or a Release.gpg, or whose public index is an InRelease, is published with InRelease alone.
 - An unsigned Release has no end mark, so one that's left cut off after a whole line is taken as it is until the rest comes, unless an earlier field names a file that was cut from its SHA256 field.
