@@ -1,0 +1,52 @@
+// Decides which architecture a list belongs to, and whether the mirror carries it.
+
+// The architectures to carry. `all` is carried whether or not it's named.
+pub type Choice = everything | only(names: Set<Text>)
+
+// Reads a list such as "amd64,arm64,source".
+pub fn parse_choice(text: Str) -> Choice? {
+  names = text.split(',').list()
+  if not names.all(is_name) { return none }
+  :only(Set.of(names.map(name => copy name)))
+}
+
+fn is_name(text: Str) -> Bool {
+  not text.is_empty() and text.bytes.all(c => c is 'a'..='z' | '0'..='9' | '-')
+}
+
+// A prefix comes before any shorter one that it begins with.
+const prefixes: List<Text> = [
+  "binary-",
+  "installer-",
+  "Contents-udeb-",
+  "Contents-",
+  "Components-",
+  "CID-Index-",
+  "Commands-",
+]
+
+// Returns none for a list that belongs to no architecture, such as a translation.
+pub fn of_list(name: Str) -> Str? {
+  var found: Str? = none
+  for step in name.split('/') { found = of_step(step.cut('.').0) else found }
+  found
+}
+
+fn of_step(step: Str) -> Str? {
+  if step == "source" { return step }
+  for prefix in prefixes {
+    if step.strip_prefix(prefix) is some(name) and is_name(name) { return name }
+  }
+
+  none
+}
+
+pub fn Choice.has(self, architecture: Str) -> Bool {
+  match self {
+    :everything => true
+    :only(names) => architecture == "all" or names.has(architecture)
+  }
+}
+
+// Whether a list that an index names is carried.
+pub fn Choice.carries(self, list_name: Str) -> Bool { @has(of_list(list_name) else return true) }
