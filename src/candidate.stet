@@ -1,6 +1,7 @@
 // An index that has arrived and isn't public yet, and what it still lacks.
 import io
 import tasks
+import ./architectures { Choice }
 import ./arrivals { Lack, Version }
 import ./digests { DigestCache }
 import ./ledger { IndexId }
@@ -18,7 +19,8 @@ pub type Candidate {
   pub readonly section: Text,
   pub readonly arrival: Arrival,
   pub readonly release: Release,
-  // The files that it names. These grow as its lists arrive.
+  pub readonly choice: Choice,
+  // The files that it carries. These grow as its lists arrive.
   pub readonly lists: Map<Text, ListFile>,
   pub readonly packages: Packages = Map(),
   // Lists are named from the section's folder, and packages from the top of the mirror.
@@ -35,9 +37,14 @@ pub type Candidate {
   claim release.are_safe(@lists) and lists.are_safe(@packages)
   // Its date and its lists are those of the bytes that will be published.
   claim identical(@release, release.parse(@arrival.contents))
-  claim every name, list in @release.lists { @lists.get(name) == list }
+  // It only goes without a list if that's of an architecture that wasn't chosen.
+  claim every name, list in @release.lists {
+    @lists.get(name) == list or not (@lists.has(name) or @choice.carries(name))
+  }
   claim every method {
-    @section == old @section and identical(@release, old @release)
+    @section == old @section
+      and identical(@release, old @release)
+      and identical(@choice, old @choice)
   }
   // A file that has been named is never dropped, or given another size or digest.
   claim every method {
@@ -45,17 +52,20 @@ pub type Candidate {
       and every path, package in old @packages { lists.has_package(@packages, path, package) }
   }
 
-pub fn Candidate.new(section: Str, take arrival: Arrival) -> Candidate {
+pub fn Candidate.new(section: Str, take arrival: Arrival, choice: Choice) -> Candidate {
   claim if succeeds {
-    every name, _ in result.lists { result.lacking_lists.has(name) }
+    every name, _ in result.lists { result.lacking_lists.has(name) and choice.carries(name) }
   }
 
   parsed = release.parse(arrival.contents)
+  var carried = copy parsed.lists
+  carried.retain((name, _) => choice.carries(name))
   Candidate {
     section,
     arrival,
-    lists: parsed.lists,
-    lacking_lists: Map.of(parsed.lists.keys(), name => (name, Lack.absent)),
+    choice,
+    lacking_lists: Map.of(carried.keys(), name => (name, Lack.absent)),
+    lists: carried,
     flaw: if parsed.lists.is_empty() { release.names_no_files } else { none },
     release: parsed,
   }
@@ -251,6 +261,10 @@ fn Candidate.add_patches(edit self, list: ListFile, patches: [ListFile]) -> List
     if not @lists.has(name) {
       @lacking_lists[name] = :absent
       added.push(name)
+
+      // The index may name it too, as if for an architecture that's left out. The two have to
+      // agree.
+      if @release.lists.get(name) is some(row) { release.add_list(edit @lists, row) }
     }
 
     release.add_list(edit @lists, ListFile { ..patch, name })

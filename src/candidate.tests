@@ -13,7 +13,7 @@ fn with_mirror(steps: fn(Mirror)) {
 
 fn candidate_for(lists: [(Str, Str)]) -> Candidate {
   contents = index_of(1, lists).into_bytes()
-  Candidate.new("stable", Arrival { name: "Release", contents, at: Clock.now() })
+  Candidate.new("stable", Arrival { name: "Release", contents, at: Clock.now() }, :everything)
 }
 
 fn Candidate.look(edit self, mirror: Mirror) {

@@ -1,4 +1,5 @@
 // whole-mirror FOLDER [--grace DURATION] [--settle DURATION] [--memory MEGABYTES]
+//                     [--architectures LIST]
 //
 // Watches FOLDER/incoming, and publishes each section in FOLDER/public once it's complete. It has
 // nothing to finish when it's stopped, so signals just end it.
@@ -6,6 +7,7 @@ import cli
 import io
 import semaphore
 import tasks
+import ./architectures { Choice }
 import ./holds
 import ./ledger { IndexId, Ledger }
 import ./mirror { Holds, Mirror, PublicLock }
@@ -49,17 +51,26 @@ data Options {
   grace: Period = 48h,       // how long to keep files that are no longer listed
   settle: Period = 2s,       // how long a file has to be left alone to count as arrived
   memory: Megabytes = 4096,  // how much memory one section may use
+  architectures: Text?,      // which to carry, as in amd64,arm64,source (default: every one)
 }
 
 Options is cli.Cli {
   folder as "FOLDER",
   grace as "--grace DURATION",
   settle as "--settle DURATION",
-  memory as "--memory MEGABYTES"
+  memory as "--memory MEGABYTES",
+  architectures as "--architectures LIST"
 }
 
 type Period = Duration where it >= 0s, "can't be negative"
 type Megabytes = u32 where it > 0, "has to be at least 1"
+
+fn choice_in(options: Options) -> Choice {
+  architectures.parse_choice(options.architectures else return :everything) else fail cli.invalid(
+    "whole-mirror",
+    "--architectures takes names of lower-case letters, digits and hyphens, with commas between",
+  )
+}
 
 fn serve(mirror: Mirror, section_limits: tasks.Limits) -> u8 {
   layout = mirror.layout
@@ -89,7 +100,8 @@ fn serve(mirror: Mirror, section_limits: tasks.Limits) -> u8 {
 
 fn main() -> u8 {
   options = cli.read<Options>("whole-mirror") catch e { return cli.report(e) }
-  mirror = Mirror.new(options.folder.path(), options.grace, options.settle)
+  choice = choice_in(options) catch e { return cli.report(e) }
+  mirror = Mirror.new(options.folder.path(), options.grace, options.settle, choice)
   serve(mirror, tasks.Limits { memory: Int(options.memory) << 20 }) catch e {
     io.report(1, "whole-mirror: {e}")
   }

@@ -1,5 +1,6 @@
 // What all the sections share.
 import semaphore
+import ./architectures { Choice }
 import ./layout { Layout }
 import ./ledger { Ledger }
 
@@ -23,15 +24,22 @@ pub type Mirror {
   pub readonly layout: Layout,
   pub readonly grace: Duration,
   pub readonly settle_time: Duration,
+  pub readonly choice: Choice,
   started: Moment,
   started_steady: MonotonicTime,
 }
 
-pub fn Mirror.new(top: Path, grace: Duration, settle_time: Duration) -> Mirror {
+pub fn Mirror.new(
+  top: Path,
+  grace: Duration,
+  settle_time: Duration,
+  choice: Choice = :everything,
+) -> Mirror {
   Mirror {
     layout: Layout.new(top),
     grace,
     settle_time,
+    choice,
     started: Clock.now(),
     started_steady: Clock.monotonic(),
   }

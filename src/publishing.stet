@@ -128,7 +128,7 @@ spec fn has_every_file(files: Listing, ready: Candidate) -> Bool {
   (every path, package in ready.packages { files.get(path) == package.size })
     and (every _, list in ready.lists { files.has(shelf.by_hash_path(ready.section, list)) })
     and every name, digest in ready.release.sha512_digests {
-      files.has(shelf.by_sha512_path(ready.section, name, digest))
+      not ready.lists.has(name) or files.has(shelf.by_sha512_path(ready.section, name, digest))
     }
 }
 
@@ -141,7 +141,7 @@ fn public_files(ready: Candidate) -> Listing {
     ready.packages.has(path)
       or (any _, list in ready.lists { path == shelf.by_hash_path(ready.section, list) })
       or any name, digest in ready.release.sha512_digests {
-        path == shelf.by_sha512_path(ready.section, name, digest)
+        ready.lists.has(name) and path == shelf.by_sha512_path(ready.section, name, digest)
       }
   }
 
@@ -149,7 +149,8 @@ fn public_files(ready: Candidate) -> Listing {
   for path, package in ready.packages { files[path] = package.size }
   for _, list in ready.lists { files[shelf.by_hash_path(ready.section, list)] = list.size }
   for name, digest in ready.release.sha512_digests {
-    files[shelf.by_sha512_path(ready.section, name, digest)] = ready.lists[name].size
+    list = ready.lists.get(name) else continue
+    files[shelf.by_sha512_path(ready.section, name, digest)] = list.size
   }
 
   files
@@ -277,7 +278,7 @@ fn build_section(layout: Layout, ready: Candidate) -> Path {
 
   // These aren't checked, so they come last, and a wrong one can't take an earlier list's name.
   for name, digest in ready.release.sha512_digests {
-    file = store.path_of(ready.lists[name])
+    file = store.path_of(ready.lists.get(name) else continue)
     link_into_next(layout, section, file, shelf.by_sha512_name(name, digest))
   }
 

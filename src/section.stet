@@ -47,7 +47,7 @@ pub Unmanaged is Shown {
 
 pub fn Section.open(mirror: Mirror, name: Str) -> Section {
   saved = indexes.load_waiting(mirror.layout, name)
-  waiting = saved.arrivals.map(arrival => Candidate.new(name, arrival))
+  waiting = saved.arrivals.map(arrival => Candidate.new(name, arrival, mirror.choice))
   Section { name, newest_public: saved.newest_public, waiting }
 }
 
@@ -167,7 +167,7 @@ fn Section.admit(edit self, mirror: Mirror) {
 
   // Of two indexes with one date, the later arrival is the correction, even if it's already public.
   var next = @waiting.filter(waiting => waiting.release.date != parsed.date)
-  next.push(Candidate.new(@name, arrival))
+  next.push(Candidate.new(@name, arrival, mirror.choice))
   next.sort_by(waiting => waiting.release.date)
   @save(mirror, next)
   @waiting = next

@@ -1,0 +1,221 @@
+// Tries mirrors that carry only some architectures, on the real main.
+import io
+import server/scenarios { becomes_true, main_host, run_command, start_command, wait }
+import ./main
+import ./upstream { digest, download, index_of, long_digest, public_version, send }
+
+with scenarios
+
+const grace = 1h
+
+// With no choice, the option isn't given.
+fn start_watcher(choice: Str?) {
+  option = choice.map(names => "--architectures {names}") else ""
+  _ = start_command("m --grace {grace} --settle 1s {option}")
+}
+
+fn with_watcher(choice: Str?, scene: fn()) {
+  scenarios.run(main.main, autostart: false, files: [("m/incoming/README", "")], () => {
+    start_watcher(choice)
+    scene()
+  })
+}
+
+const translation = "main/i18n/Translation-pt_BR"
+const amd64_list = "main/binary-amd64/Packages"
+const arm64_list = "main/binary-arm64/Packages"
+const source_list = "main/source/Sources"
+
+// The contents of a section's lists, by their names.
+type Lists = Map<Text, Text>
+
+// A package's contents are its name.
+fn naming(packages: [Str]) -> Text {
+  packages
+    .map(name => "Filename: pool/{name}\nSize: {name.size}\nSHA256: {digest(name)}\n")
+    .join("\n")
+}
+
+fn usual_lists() -> Lists {
+  Map.of_pairs([
+    (translation, "Olá"),
+    (amd64_list, naming(["a_amd64.deb", "doc_all.deb"])),
+    (arm64_list, naming(["a_arm64.deb", "doc_all.deb"])),
+    (source_list, "Directory: pool\nFiles:\n 00 5 a.dsc\n"),
+  ])
+}
+
+fn index_for(version: Int, lists: Lists) -> Text {
+  rows = lists.map((name, contents) => " {long_digest(contents)} {contents.size} {name}\n")
+  index = index_of(version, lists.map((name, contents) => (name[..], contents[..])))
+  "{index}SHA512:\n{rows.join("")}"
+}
+
+// Sends an index, and its lists apart from those that are withheld.
+fn send_section(section: Str, version: Int, lists: Lists, withheld: [Str] = []) {
+  send("dists/{section}/Release", index_for(version, lists))
+  for name, contents in lists {
+    if not withheld.has(name) { send("dists/{section}/{name}", contents) }
+  }
+}
+
+fn send_usual_packages() {
+  upstream.send_packages(["a_amd64.deb", "a_arm64.deb", "doc_all.deb", "a.dsc"])
+}
+
+fn is_soon_public(section: Str, version: Int) -> Bool {
+  becomes_true(5s, () => public_version(section) == version)
+}
+
+fn public_files() -> Set<Text> {
+  entries = main_host().run_function(() => io.walk("m/public", _ => true))
+  files = entries.filter(entry => entry.stat.kind is not :folder and entry.name != "status.html")
+  Set.of(files.map(entry => entry.name))
+}
+
+fn by_hash_paths(name: Str, contents: Str) -> List<Text> {
+  folder = "dists/s/{name.cut_last('/').0}/by-hash"
+  ["{folder}/SHA256/{digest(contents)}", "{folder}/SHA512/{long_digest(contents)}"]
+}
+
+// Returns what public/ has if s's usual index carries these architectures, and nothing is retired.
+fn usual_files(carried: [Str]) -> Set<Text> {
+  var files = Set.of<Text>(["dists/s/Release"]), names: List<Text> = [translation]
+  for architecture in carried {
+    if architecture == "source" {
+      names.push(source_list)
+      files.add("pool/a.dsc")
+    } else {
+      names.push("main/binary-{architecture}/Packages")
+      files.extend(["pool/a_{architecture}.deb", "pool/doc_all.deb"])
+    }
+  }
+
+  for name in names {
+    files.add("dists/s/{name}")
+    files.extend(by_hash_paths(name, usual_lists()[name]))
+  }
+
+  files
+}
+
+fn page() -> Text { download("status.html") else "" }
+fn soon_says(phrase: Str) -> Bool { becomes_true(10s, () => page().contains(phrase)) }
+
+fn named_as_lacking() -> List<Text> {
+  page().split_text("<code>").list()[1..].map(item => copy item.cut('<').0).sorted()
+}
+
+test "an index only waits for the architectures that were chosen" {
+  choice: Str? = each("amd64", none)
+  with_watcher(choice, () => {
+    send_section("s", 1, usual_lists(), withheld: [arm64_list, source_list])
+    upstream.send_packages(["a_amd64.deb"])
+    wait(5s)
+    if choice is not none {
+      expect page().contains("It lacks 1 of its 4 files.")
+        and named_as_lacking() == ["pool/doc_all.deb"]
+    }
+
+    expect public_version("s") is none
+    upstream.send_packages(["doc_all.deb"])
+    wait(5s)
+    if choice is none {
+      expect public_version("s") is none and page().contains("It lacks 2 of its 6 files.")
+    } else {
+      expect download("dists/s/Release") == index_for(1, usual_lists())
+      expect public_files() == usual_files(["amd64"]) and page().contains("Up to date")
+    }
+  })
+}
+
+test "what's left out isn't read or published, even if it arrives" {
+  choice: Str? = each("amd64", none)
+  with_watcher(choice, () => {
+    var lists = usual_lists()
+    lists[arm64_list] += "\nFilename: ../x\nSize: 1\n"
+    send_section("s", 1, lists)
+    send_usual_packages()
+    wait(5s)
+    if choice is none {
+      expect public_files().is_empty() and page().contains("allowed as a package")
+    } else {
+      expect public_files() == usual_files(["amd64"])
+    }
+  })
+}
+
+test "the page names just the lists that are carried as lacking" {
+  carried: List<Text> = [
+    "main/binary-i386/Packages",
+    "main/debian-installer/binary-i386/Packages",
+    "main/Contents-udeb-i386.gz",
+    "main/binary-all/Packages",
+    "main/dep11/icons-64x64.tar.gz",
+    "source/binary-i386/Packages",
+  ]
+
+  left_out: List<Text> = [
+    "main/binary-hurd-i386/Packages",
+    "main/binary-arm64/Packages.diff/Index",
+    "main/Contents-udeb-arm64.gz",
+    "main/Contents-source.gz",
+    "main/dep11/Components-arm64.yml.gz",
+    "main/cnf/Commands-arm64.xz",
+    "main/installer-arm64/current/images/SHA256SUMS",
+    "main/source/Release",
+  ]
+
+  with_watcher("i386", () => {
+    send("dists/s/Release", index_for(1, Map.of(carried + left_out, name => (name, name))))
+    expect soon_says("It lacks 6 of its 6 files.")
+    expect named_as_lacking() == carried.map(name => "dists/s/{name}").sorted()
+  })
+}
+
+test "the rows of an architecture that's left out are judged like any others" {
+  with_watcher("amd64", () => {
+    (row, reason) = each(
+      (" {digest("")} 0 ../binary-arm64/Packages\n", "allowed as a name"),
+      (" {digest("")} 0 {arm64_list}\n", "in two ways"),
+      ("MD5Sum:\n 00 0 main/Contents-arm64\n", "without a matching row"),
+    )
+
+    send_section("s", 1, usual_lists())
+    send("dists/s/Release", index_for(1, usual_lists()).replace("SHA512:", "{row}SHA512:"))
+    send_usual_packages()
+    expect soon_says(reason) and public_version("s") is none
+  })
+}
+
+fn patch_list(name: Str, contents: Str) -> Text {
+  "SHA256-Download:\n {digest(contents)} {contents.size} {name}\n"
+}
+
+test "whatever a carried list names is carried, and has to agree with any row of the index" {
+  with_watcher("amd64", () => {
+    patch = "{amd64_list}.diff/Contents-arm64.gz"
+    var lists = usual_lists()
+    lists[amd64_list] = naming(["source/binary-arm64.deb"])
+    lists["{amd64_list}.diff/Index"] = patch_list("Contents-arm64.gz", "patch")
+    row: Text? = each(none, "patch", "other")
+    if row is some(contents) { lists[patch] = contents }
+    send_section("s", 1, lists, withheld: [patch])
+    upstream.send_packages(["source/binary-arm64.deb"])
+    expect soon_says(if row == "other" { "in two ways" } else { "<code>dists/s/{patch}" })
+
+    send("dists/s/{patch}", "patch")
+    expect is_soon_public("s", 1) == (row != "other")
+    for path in ["dists/s/{patch}", "pool/source/binary-arm64.deb"] {
+      expect public_files().has(path) == (row != "other")
+    }
+  })
+}
+
+test "a choice with an empty or odd name ends the program before it changes anything" {
+  scenarios.run(main.main, autostart: false, files: [("m/incoming/README", "")], () => {
+    result = run_command("m --architectures {each("amd64,", "AMD64", "../x", "''")}")
+    expect result.exit_code == 2 and result.stderr.contains("lower-case letters")
+    expect main_host().run_function(() => io.list_names("m")) == ["incoming"]
+  })
+}
