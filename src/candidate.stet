@@ -73,6 +73,13 @@ pub fn Candidate.new(section: Str, take arrival: Arrival, choice: Choice) -> Can
 
 pub fn Candidate.id(self) -> IndexId { IndexId { section: @section, digest: @release.digest } }
 
+// Whether an earlier index's list may keep its usual name in this one's folder. A list that it
+// names is either replaced or left out, and a patch goes with the list that named it, however it's
+// spelled.
+pub fn Candidate.spares(self, name: Str) -> Bool {
+  not @release.lists.has(name) and @choice.carries(name.cut_text(".diff/").0)
+}
+
 pub fn Candidate.is_complete(self) -> Bool {
   @flaw is none and @lacking_lists.is_empty() and @lacking_packages.is_empty()
 }

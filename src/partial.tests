@@ -21,6 +21,11 @@ fn with_watcher(choice: Str?, scene: fn()) {
   })
 }
 
+fn restart(choice: Str?) {
+  main_host().kill()
+  start_watcher(choice)
+}
+
 const translation = "main/i18n/Translation-pt_BR"
 const amd64_list = "main/binary-amd64/Packages"
 const arm64_list = "main/binary-arm64/Packages"
@@ -65,6 +70,12 @@ fn send_usual_packages() {
 
 fn is_soon_public(section: Str, version: Int) -> Bool {
   becomes_true(5s, () => public_version(section) == version)
+}
+
+fn deliver(version: Int, lists: Lists) {
+  send_section("s", version, lists)
+  send_usual_packages()
+  expect is_soon_public("s", version)
 }
 
 fn public_files() -> Set<Text> {
@@ -217,5 +228,60 @@ test "a choice with an empty or odd name ends the program before it changes anyt
     result = run_command("m --architectures {each("amd64,", "AMD64", "../x", "''")}")
     expect result.exit_code == 2 and result.stderr.contains("lower-case letters")
     expect main_host().run_function(() => io.list_names("m")) == ["incoming"]
+  })
+}
+
+test "a dropped architecture goes with the next index, and its files after the grace period" {
+  with_watcher(none, () => {
+    deliver(1, usual_lists())
+    restart("amd64")
+    wait(grace * 2)
+    everything = usual_files(["amd64", "arm64", "source"])
+    expect public_files() == everything
+
+    var lists = usual_lists()
+    if each(true, false) {
+      lists[arm64_list] = naming(["b_arm64.deb"])
+    } else {
+      lists.swap_remove(arm64_list)
+    }
+
+    send_section("s", 2, lists, withheld: [arm64_list])
+    expect is_soon_public("s", 2)
+    kept = everything.difference(Set.of(["dists/s/{arm64_list}", "dists/s/{source_list}"]))
+    expect public_files() == kept
+    wait(grace - 5s, jumps: 5)
+    expect public_files() == kept
+    wait(10s)
+    expect public_files() == usual_files(["amd64"])
+  })
+}
+
+test "an old patch keeps its usual name just if its list's architecture is still carried" {
+  with_watcher(none, () => {
+    var lists = usual_lists()
+    for (list, patch) in [(amd64_list, "Contents-arm64.gz"), (arm64_list, "Contents-amd64.gz")] {
+      lists["{list}.diff/Index"] = patch_list(patch, "patch")
+      send("dists/s/{list}.diff/{patch}", "patch")
+    }
+
+    deliver(1, lists)
+    restart("amd64")
+    deliver(2, usual_lists())
+    expect public_files().has("dists/s/{amd64_list}.diff/Contents-arm64.gz")
+    expect public_files().has("dists/s/{amd64_list}.diff/Index")
+    expect public_files().all(path => not path.contains("binary-arm64") or path.contains("by-hash"))
+  })
+}
+
+test "an index that's already waiting goes by the new choice" {
+  with_watcher("amd64,source", () => {
+    send_section("s", 1, usual_lists())
+    upstream.send_packages(["a_amd64.deb", "doc_all.deb"])
+    expect soon_says("<code>pool/a.dsc")
+    restart("amd64,arm64")
+    expect soon_says("<code>pool/a_arm64.deb") and named_as_lacking().size == 1
+    restart("amd64")
+    expect is_soon_public("s", 1) and public_files() == usual_files(["amd64"])
   })
 }

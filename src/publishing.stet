@@ -261,7 +261,7 @@ fn build_section(layout: Layout, ready: Candidate) -> Path {
   }
 
   claim before link_into_next(_, _, _, _) { io.sync_tree never called }
-  claim if succeeds { carry_over_lists(layout, ready.section) returned _ }
+  claim if succeeds { carry_over_lists(layout, ready) returned _ }
 
   section = ready.section
   next = layout.in_work(section, "scratch/next")
@@ -274,7 +274,7 @@ fn build_section(layout: Layout, ready: Candidate) -> Path {
     link_into_next(layout, section, store.path_of(list), shelf.by_hash_name(list))
   }
 
-  carry_over_lists(layout, section)
+  carry_over_lists(layout, ready)
 
   // These aren't checked, so they come last, and a wrong one can't take an earlier list's name.
   for name, digest in ready.release.sha512_digests {
@@ -287,15 +287,17 @@ fn build_section(layout: Layout, ready: Candidate) -> Path {
 }
 
 // Earlier indexes' lists stay until their grace period is over.
-fn carry_over_lists(layout: Layout, section: Str) {
+fn carry_over_lists(layout: Layout, ready: Candidate) {
   // If the section has a public folder, every by-hash list that's found there is carried over.
   claim if succeeds {
-    io.exists(layout.public_folder_of(section)) returned false
+    io.exists(layout.public_folder_of(ready.section)) returned false
       or any io.walk(folder, _, _) returned found {
-        folder == layout.public_folder_of(section) and are_carried_over(layout, section, found)
+        folder == layout.public_folder_of(ready.section)
+          and are_carried_over(layout, ready.section, found)
       }
   }
 
+  section = ready.section
   current = layout.public_folder_of(section)
   if not io.exists(current) { return }
   entries = io.walk(current, _ => true)
@@ -307,12 +309,13 @@ fn carry_over_lists(layout: Layout, section: Str) {
     }
   }
 
-  carry_over_usual_names(layout, section, entries)
+  carry_over_usual_names(layout, ready, entries)
 }
 
-// A list that the new index doesn't name keeps its usual name if it's still under by-hash/. The two
-// names are links to one file, which is how they're matched.
-fn carry_over_usual_names(layout: Layout, section: Str, entries: [io.WalkEntry]) {
+// A list that the new index spares keeps its usual name if it's still under by-hash/. The two names
+// are links to one file, which is how they're matched.
+fn carry_over_usual_names(layout: Layout, ready: Candidate, entries: [io.WalkEntry]) {
+  section = ready.section
   files = entries.filter(entry => entry.stat.kind is :file)
   var by_hash_names = Map<(Text, Int), Text>()
   for file in files {
@@ -322,6 +325,7 @@ fn carry_over_usual_names(layout: Layout, section: Str, entries: [io.WalkEntry])
 
   for file in files {
     by_hash = by_hash_names.get((lists.folder_prefix(file.name), file.stat.inode)) else continue
+    if not ready.spares(file.name) { continue }
 
     // The new folder may have its own copy, and the two names have to stay one file.
     link_into_next(layout, section, in_next(layout, section, by_hash), file.name)
