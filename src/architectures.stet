@@ -1,4 +1,5 @@
 // Decides which architecture a list belongs to, and whether the mirror carries it.
+import ./release { Release }
 
 // The architectures to carry. `all` is carried whether or not it's named.
 pub type Choice = everything | only(names: Set<Text>)
@@ -41,6 +42,11 @@ fn of_step(step: Str) -> Str? {
   none
 }
 
+// Returns those that an index has lists for, in order.
+pub fn of_index(index: Release) -> List<Text> {
+  Set.of(index.lists.filter_map((name, _) => copy of_list(name))).keys().sorted()
+}
+
 pub fn Choice.has(self, architecture: Str) -> Bool {
   match self {
     :everything => true
@@ -50,3 +56,9 @@ pub fn Choice.has(self, architecture: Str) -> Bool {
 
 // Whether a list that an index names is carried.
 pub fn Choice.carries(self, list_name: Str) -> Bool { @has(of_list(list_name) else return true) }
+
+// Whether an index with these architectures would lose all that visitors come to it for.
+pub fn Choice.is_mistaken_for(self, present: [Text]) -> Bool {
+  :only(names) = self else return false
+  present.any(name => name is not "all" | "source") and not present.any(name => names.has(name))
+}

@@ -48,3 +48,22 @@ test "an empty or odd name spoils a choice" {
   expect parse_choice(each("", ",", "amd64,", ",amd64", "AMD64", "../x", "a, b", "a_b", "é"))
     is none
 }
+
+test "a choice is mistaken if an index has a machine's architecture, and none that's named" {
+  cases: [(Str, List<Text>, Bool)] = [
+    ("amd46", ["amd64"], true),
+    ("amd46", ["all", "amd64", "source"], true),
+    ("source", ["amd64"], true),
+    ("all", ["amd64", "source"], true),
+    ("amd46,arm64", ["amd64", "arm64"], false),
+    ("source", ["amd64", "source"], false),
+    ("all", ["all", "amd64"], false),
+    ("amd46", ["all", "source"], false),
+    ("amd46", [], false),
+  ]
+
+  for (names, present, is_mistaken) in cases {
+    expect parse_choice(names)?.is_mistaken_for(present) == is_mistaken
+    expect not Choice.everything.is_mistaken_for(present)
+  }
+}

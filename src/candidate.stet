@@ -15,6 +15,9 @@ import ./shelf { Shelf }
 // An index as it arrived. `name` is InRelease or Release.
 pub data Arrival { name: Text, contents: List<u8>, at: Moment }
 
+// Why an index can't be published, whatever else arrives.
+pub type Flaw = malformed(reason: Text) | none_chosen
+
 pub type Candidate {
   pub readonly section: Text,
   pub readonly arrival: Arrival,
@@ -26,8 +29,7 @@ pub type Candidate {
   // Lists are named from the section's folder, and packages from the top of the mirror.
   pub readonly lacking_lists: Map<Text, Lack>,
   pub readonly lacking_packages: Map<Text, Lack> = Map(),
-  // Why it can never be published.
-  pub readonly flaw: Text? = none,
+  pub readonly flaw: Flaw? = none,
   // Incoming lists that had the wrong digest, so that they aren't read again until they change.
   rejected: Map<Text, Version> = Map(),
   // Compressed lists that don't unpack to their plain form, so that they aren't tried again.
@@ -66,9 +68,14 @@ pub fn Candidate.new(section: Str, take arrival: Arrival, choice: Choice) -> Can
     choice,
     lacking_lists: Map.of(carried.keys(), name => (name, Lack.absent)),
     lists: carried,
-    flaw: if parsed.lists.is_empty() { release.names_no_files } else { none },
+    flaw: first_flaw(parsed, choice),
     release: parsed,
   }
+}
+
+fn first_flaw(index: Release, choice: Choice) -> Flaw? {
+  if index.lists.is_empty() { return :malformed(release.names_no_files) }
+  if choice.is_mistaken_for(architectures.of_index(index)) { :none_chosen } else { none }
 }
 
 pub fn Candidate.id(self) -> IndexId { IndexId { section: @section, digest: @release.digest } }
@@ -103,7 +110,7 @@ pub fn Candidate.refresh(edit self, mirror: Mirror, edit cache: DigestCache) {
 
   if @flaw is not none { return }
   @gather_lists(mirror) catch Malformed(e) {
-    @flaw = e.reason
+    @flaw = :malformed(e.reason)
     return
   }
 

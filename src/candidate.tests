@@ -100,7 +100,7 @@ test "an index whose packages can't be known is never complete" {
     var candidate = candidate_for([(name, contents)])
     send("dists/stable/{name}", contents)
     candidate.look(mirror)
-    expect candidate.flaw is some(reason) and reason.contains(name)
+    expect candidate.flaw is some(:malformed(reason)) and reason.contains(name)
     expect not candidate.is_complete()
   })
 }

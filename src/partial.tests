@@ -285,3 +285,35 @@ test "an index that's already waiting goes by the new choice" {
     expect is_soon_public("s", 1) and public_files() == usual_files(["amd64"])
   })
 }
+
+test "a mistaken choice doesn't empty the mirror" {
+  with_watcher("amd64", () => {
+    deliver(1, usual_lists())
+    restart("amd46")
+    var lists = usual_lists()
+    lists["main/binary-all/Packages"] = ""
+    send_section("s", 2, lists)
+    expect soon_says("none of its architectures was chosen. It has all, amd64, arm64 and source.")
+    wait(grace * 2)
+    expect public_version("s") == 1 and public_files() == usual_files(["amd64"])
+    expect page().contains("Needs attention")
+
+    send_section("t", 1, Map.of_pairs([("main/binary-all/Packages", "")]))
+    expect is_soon_public("t", 1) and download("dists/t/main/binary-all/Packages") == ""
+    restart("amd64")
+    expect is_soon_public("s", 2)
+  })
+}
+
+test "a mistaken choice holds up an index that was waiting, which keeps the lists that it had" {
+  with_watcher("amd64", () => {
+    send_section("s", 1, usual_lists())
+    expect soon_says("<code>pool/a_amd64.deb")
+    restart("amd46")
+    send("dists/s/{amd64_list}", "the next index's")
+    send_usual_packages()
+    expect soon_says("none of its architectures was chosen") and not is_soon_public("s", 1)
+    restart("amd64")
+    expect is_soon_public("s", 1)
+  })
+}

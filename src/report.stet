@@ -1,8 +1,9 @@
 // Explains in words what a section is waiting for.
 import markup
 import time
+import ./architectures
 import ./arrivals { Lack }
-import ./candidate { Candidate }
+import ./candidate { Candidate, Flaw }
 import ./indexes { Refusal }
 import ./layout { Layout }
 import ./ledger { Summary }
@@ -77,6 +78,19 @@ fn explain_refusal(refusal: Refusal) -> Text {
   }
 }
 
+fn explain_flaw(waiting: Candidate, flaw: Flaw) -> Html {
+  match flaw {
+    :malformed(reason) => "It can't be published: {reason}. A newer index has to mend that."
+    :none_chosen => "It can't be published: none of its architectures was chosen. It has {in_words(architectures.of_index(waiting.release))}."
+  }
+}
+
+// Returns a phrase such as "amd64, arm64 and source".
+fn in_words(names: [Text]) -> Text {
+  if names.size < 2 { return names.join("") }
+  "{names[..names.size - 1].join(", ")} and {names[names.size - 1]}"
+}
+
 fn explain_lack(lack: Lack) -> Text {
   match lack {
     :absent => "not here yet"
@@ -111,7 +125,7 @@ fn show_candidate(waiting: Candidate) -> Html {
     <h3>Index of {show_time(waiting.release.date)} <span class="quiet">arrived {show_time(waiting.arrival.at)}</span></h3>
     """
   if waiting.flaw is some(flaw) {
-    return "{heading}<p class='stuck'>It can't be published: {flaw}. A newer index has to mend that.</p>"
+    return "{heading}<p class='stuck'>{explain_flaw(waiting, flaw)}</p>"
   }
 
   var groups = Map<Text, Group>()

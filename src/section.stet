@@ -89,6 +89,9 @@ fn Section.advance(edit self, mirror: Mirror) {
   var needed = Set<Text>()
   for waiting in @waiting {
     for _, list in waiting.lists { needed.add(list.digest) }
+
+    // One that was gathered under an earlier choice may be the only copy, if that's restored.
+    for _, list in waiting.release.lists { needed.add(list.digest) }
   }
 
   Shelf.new(mirror.layout, @name).keep_only(needed)
