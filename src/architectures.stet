@@ -1,5 +1,5 @@
 // Decides which architecture a list belongs to, and whether the mirror carries it.
-import ./release { Release }
+import ./release { ListFile, Release }
 
 // The architectures to carry. `all` is carried whether or not it's named.
 pub type Choice = everything | only(names: Set<Text>)
@@ -43,8 +43,17 @@ fn of_step(step: Str) -> Str? {
 }
 
 // Returns those that an index has lists for, in order.
-pub fn of_index(index: Release) -> List<Text> {
-  Set.of(index.lists.filter_map((name, _) => copy of_list(name))).keys().sorted()
+pub fn of_index(index: Release) -> List<Text> { left_out(index, _ => false) }
+
+// Returns those of which some list isn't there, in order.
+pub fn left_out<E>(index: Release, is_there: fn(ListFile) -> Bool fails E) -> List<Text> {
+  var found = Set<Text>()
+  for name, list in index.lists {
+    architecture = of_list(name) else continue
+    if not found.has(architecture) and not is_there(list) { found.add(architecture) }
+  }
+
+  found.keys().sorted()
 }
 
 pub fn Choice.has(self, architecture: Str) -> Bool {

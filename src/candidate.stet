@@ -4,6 +4,7 @@ import tasks
 import ./architectures { Choice }
 import ./arrivals { Lack, Version }
 import ./digests { DigestCache }
+import ./holds
 import ./ledger { IndexId }
 import ./lists { Kind, Package, Packages }
 import ./mirror { Holds, Mirror }
@@ -78,7 +79,11 @@ fn first_flaw(index: Release, choice: Choice) -> Flaw? {
   if choice.is_mistaken_for(architectures.of_index(index)) { :none_chosen } else { none }
 }
 
-pub fn Candidate.id(self) -> IndexId { IndexId { section: @section, digest: @release.digest } }
+// Once it's complete, this is the id that its public folder will show.
+pub fn Candidate.id(self) -> IndexId {
+  left_out = architectures.left_out(@release, list => @lists.has(list.name))
+  holds.id_of(@section, @release.digest, left_out)
+}
 
 // Whether an earlier index's list may keep its usual name in this one's folder. A list that it
 // names is either replaced or left out, and a patch goes with the list that named it, however it's

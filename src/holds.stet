@@ -3,11 +3,13 @@
 // A hold is saved before its index becomes public, and its retirement is saved after the index has
 // stopped being public. So a crash can only make files stay longer.
 import bytes
+import codec
 import file_changes
 import io
 import semaphore
+import sha256
 import ./layout { Layout }
-import ./ledger { Hold, IndexId }
+import ./ledger { Hold, IndexId, Summary }
 import ./lists { Listing }
 import ./mirror { Holds, Mirror, PublicLock }
 import ./release { Digest }
@@ -19,7 +21,24 @@ pub Damaged is Shown {
   fn text(self) -> LogLine { "{@path} is damaged" }
 }
 
-fn path_of(layout: Layout, id: IndexId) -> Path { layout.in_work(id.section, "holds/{id.digest}") }
+pub fn id_of(section: Str, digest: Str, left_out: [Text]) -> IndexId {
+  if left_out.is_empty() { return IndexId { section, digest } }
+  IndexId { section, digest, omitted: codec.hex(sha256.sha256(left_out.join(","))) }
+}
+
+// Chooses which of one index's holds is for the folder that was `seen` in public/. They only differ
+// if someone has removed lists from it, and that mustn't revive a hold that has no files left.
+pub fn closest(own: [Summary], seen: IndexId) -> IndexId? {
+  copy (try own.max_by(held => {
+    is_in_use = held.expires is none
+    (is_in_use or held.file_count > 0, held.id == seen, is_in_use)
+  })).id
+}
+
+fn path_of(layout: Layout, id: IndexId) -> Path {
+  suffix = id.omitted.map(omitted => "-{omitted}") else ""
+  layout.in_work(id.section, "holds/{id.digest}{suffix}")
+}
 
 pub fn load_all(layout: Layout) -> Map<IndexId, Hold> {
   claim never uses files except [files.read, io.sync, file_changes.remove_temps]
@@ -33,8 +52,10 @@ pub fn load_all(layout: Layout) -> Map<IndexId, Hold> {
 
     // An earlier run may have been killed between saving a hold and syncing it.
     io.sync(folder)
-    for digest in io.list_names(folder).filter(name => Digest.of(name) is not none) {
-      id = IndexId { section, digest }
+    for name in io.list_names(folder) {
+      (digest, omitted) = name.cut('-')
+      if Digest.of(digest) is none or Digest.of(omitted else digest) is none { continue }
+      id = IndexId { section, digest, omitted }
       path = path_of(layout, id)
       loaded[id] = bytes.try_decode<Hold>(io.read(path)) else fail Damaged { path: path.display() }
     }

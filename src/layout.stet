@@ -4,7 +4,7 @@
 //     public/                what visitors see
 //     work/SECTION/waiting   the indexes that have arrived and aren't public yet
 //     work/SECTION/lists/    checked copies of their lists, named by digest
-//     work/SECTION/holds/    the section's part of the ledger, with a file for each index
+//     work/SECTION/holds/    the section's part of the ledger, with a file for each hold
 //     work/SECTION/scratch/  files and folders that are being put together
 import io
 import system

@@ -5,7 +5,9 @@ import ./lists { Listing, Packages }
 
 must only panic explicitly
 
-pub data IndexId { section: Text, digest: Text }
+// An index has a hold of its own for each set of architectures that it's published with. `omitted`
+// is a digest of the names of those that it leaves out, if there are any.
+pub data IndexId { section: Text, digest: Text, omitted: Text? = none }
 
 // The files that are kept for one index. It's in use from just before it's published until it's
 // retired. `leftovers` may have been placed by an attempt that no visitor saw. They have no

@@ -9,7 +9,7 @@ import semaphore
 import tasks
 import ./architectures { Choice }
 import ./holds
-import ./ledger { IndexId, Ledger }
+import ./ledger { Ledger }
 import ./mirror { Holds, Mirror, PublicLock }
 import ./publishing
 import ./section
@@ -89,7 +89,7 @@ fn serve(mirror: Mirror, section_limits: tasks.Limits) -> u8 {
     // Sections share packages, so none is safe to touch until every public index is in use.
     for name in layout.public_sections() {
       public = section.read_managed_public(mirror, name) else continue
-      holds.keep_in_use(mirror, IndexId { section: name, digest: public.release.digest })
+      holds.keep_in_use(mirror, public.id)
     }
 
     watcher.run(mirror, section_limits)

@@ -317,3 +317,46 @@ test "a mistaken choice holds up an index that was waiting, which keeps the list
     expect is_soon_public("s", 1)
   })
 }
+
+fn withdraw() {
+  main_host().run_function(() => io.rename("m/public/dists/s", "withdrawn"))
+}
+
+// Sends a section whose only list is for amd64, and gives a package of arm64's another size.
+fn send_rival() {
+  send_section("t", 1, Map.of_pairs([(amd64_list, "Filename: pool/a_arm64.deb\nSize: 10\n")]))
+  send("pool/a_arm64.deb", "1234567890")
+}
+
+test "a withdrawn index that's published again goes by the new choice, and lets the rest go" {
+  with_watcher(none, () => {
+    deliver(1, usual_lists())
+    restart("amd64")
+    withdraw()
+    expect is_soon_public("s", 1) and download("dists/s/{arm64_list}") is none
+    if each(false, true) { restart("amd64") }
+    send_rival()
+    wait(grace - 1m, jumps: 5)
+    expect download("pool/a_arm64.deb") == "a_arm64.deb" and download("pool/a.dsc") == "a.dsc"
+    wait(2m)
+    expect public_version("t") == 1 and download("pool/a.dsc") is none
+    expect public_files().has_all(usual_files(["amd64"]))
+  })
+}
+
+test "a list that's left out may have a name that no file can have" {
+  with_watcher("amd64", () => {
+    var lists = usual_lists()
+    name = each(
+      "{translation}/binary-i386",
+      "binary-i386/{"x".repeat(300)}",
+      "{"x/".repeat(2100)}binary-i386",
+    )
+    lists[name] = "odd"
+    send_section("s", 1, lists, withheld: [name])
+    send_usual_packages()
+    expect is_soon_public("s", 1)
+    restart("amd64")
+    deliver(2, usual_lists())
+  })
+}

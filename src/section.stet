@@ -19,6 +19,8 @@ const patience = 24h
 pub type Section {
   pub readonly name: Text,
   pub readonly public: Public? = none,
+  // The architectures that the public index leaves out.
+  pub readonly left_out: List<Text> = [],
   // The latest date of any index that has been found in public/, even one that's been withdrawn.
   newest_public: Moment?,
   // Oldest first. No two have the same date.
@@ -125,30 +127,38 @@ pub fn Section.gathered_lists(self) -> Set<Text> {
 fn Section.observe_public(edit self, mirror: Mirror) {
   // The index that has just been read from public/ is never the one that's retired.
   claim before Holds.retire(id, _, _) {
-    last indexes.read_public(_, name) returned found
-      and name == old @name
-      and id != found.map(public => IndexId { section: name, digest: public.release.digest })
+    last read_managed_public(_, name) returned found and name == old @name and id != found?.id
   }
 
   claim before holds.retire_all_but(_, name, _) { name == old @name }
 
-  @public = read_managed_public(mirror, @name)
+  managed = read_managed_public(mirror, @name)
+  (@public, @left_out) = (managed?.index, managed?.left_out else [])
   if @public?.release.date is some(date) { @newest_public = max(date, @newest_public else date) }
-  id = @public.map(public => IndexId { section: @name, digest: public.release.digest })
-  holds.retire_all_but(mirror, @name, id)
+  holds.retire_all_but(mirror, @name, managed?.id)
 }
 
-pub fn read_managed_public(mirror: Mirror, section: Str) -> Public? {
+// A public index, with the id of its hold and the architectures that it leaves out.
+pub data Managed { index: Public, id: IndexId, left_out: List<Text> }
+
+pub fn read_managed_public(mirror: Mirror, section: Str) -> Managed? {
   found = indexes.read_public(mirror.layout, section) catch Malformed(_) {
     fail Unmanaged { section }
   }
 
-  public = try found
-  if not Holds.summaries(section).any(held => held.id.digest == public.release.digest) {
-    fail Unmanaged { section }
+  index = try found
+  own = Holds.summaries(section).filter(held => held.id.digest == index.release.digest)
+
+  // This saves a full mirror from looking for each list on each pass.
+  is_partial = own.any(held => held.id.omitted is not none)
+  left_out = if is_partial {
+    indexes.find_left_out(mirror.layout, section, index.release)
+  } else {
+    []
   }
 
-  public
+  seen = holds.id_of(section, index.release.digest, left_out)
+  Managed { id: holds.closest(own, seen) else fail Unmanaged { section }, index, left_out }
 }
 
 fn Section.admit(edit self, mirror: Mirror) {
