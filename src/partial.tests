@@ -136,6 +136,7 @@ test "an index only waits for the architectures that were chosen" {
     } else {
       expect download("dists/s/Release") == index_for(1, usual_lists())
       expect public_files() == usual_files(["amd64"]) and page().contains("Up to date")
+      expect page().contains("carries amd64, and leaves out arm64 and source.</p>")
     }
   })
 }
@@ -234,8 +235,11 @@ test "a choice with an empty or odd name ends the program before it changes anyt
 test "a dropped architecture goes with the next index, and its files after the grace period" {
   with_watcher(none, () => {
     deliver(1, usual_lists())
+    expect soon_says("carries amd64, arm64 and source.</p>")
     restart("amd64")
     wait(grace * 2)
+    expect page().contains("carries amd64, arm64 and source.") and page().contains("Up to date")
+    expect page().contains("it carries, arm64 and source will go with the next index.")
     everything = usual_files(["amd64", "arm64", "source"])
     expect public_files() == everything
 
@@ -250,6 +254,7 @@ test "a dropped architecture goes with the next index, and its files after the g
     expect is_soon_public("s", 2)
     kept = everything.difference(Set.of(["dists/s/{arm64_list}", "dists/s/{source_list}"]))
     expect public_files() == kept
+    expect soon_says("carries amd64, and leaves out") and not page().contains("will go")
     wait(grace - 5s, jumps: 5)
     expect public_files() == kept
     wait(10s)
@@ -358,5 +363,15 @@ test "a list that's left out may have a name that no file can have" {
     expect is_soon_public("s", 1)
     restart("amd64")
     deliver(2, usual_lists())
+  })
+}
+
+test "an index whose only architecture is source is published without it" {
+  with_watcher("amd64", () => {
+    deliver(1, Map.of_pairs([(source_list, "")]))
+    restart("amd64")
+    wait(grace * 2)
+    expect page().contains("carries no architecture, and leaves out source.")
+    expect public_files().keys() == ["dists/s/Release"] and page().contains("Up to date")
   })
 }

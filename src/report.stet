@@ -1,12 +1,13 @@
 // Explains in words what a section is waiting for.
 import markup
 import time
-import ./architectures
+import ./architectures { Choice }
 import ./arrivals { Lack }
 import ./candidate { Candidate, Flaw }
 import ./indexes { Refusal }
 import ./layout { Layout }
 import ./ledger { Summary }
+import ./mirror { Mirror }
 import ./section { Section }
 
 // A first import lacks hundreds of thousands of files. They're all counted, by reason.
@@ -29,8 +30,9 @@ pub fn of_failure(layout: Layout, trouble: Str) -> Report {
   Report { standing: :stuck, details: [show_trouble(layout, trouble)] }
 }
 
-pub fn of_section(layout: Layout, section: Section, holds: [Summary]) -> Report {
-  var details = section.troubles.map(trouble => show_trouble(layout, trouble))
+pub fn of_section(mirror: Mirror, section: Section, holds: [Summary]) -> Report {
+  var details = section.troubles.map(trouble => show_trouble(mirror.layout, trouble))
+  if show_architectures(section, mirror.choice) is some(paragraph) { details.push(paragraph) }
   if section.refusal is some(refusal) { details.push("<p>{explain_refusal(refusal)}</p>") }
   for _, waiting in reverse section.waiting { details.push(show_candidate(waiting)) }
   for held in holds {
@@ -62,6 +64,21 @@ fn show_trouble(layout: Layout, trouble: Str) -> Html {
   "<p class='stuck'>{layout.shorten_paths(trouble)}. It will be tried again.</p>"
 }
 
+// Returns none unless there's a public index, with lists for some architecture.
+fn show_architectures(section: Section, choice: Choice) -> Html? {
+  carried = section.carried()
+  if carried.is_empty() and section.left_out.is_empty() { return none }
+
+  var text = "The public index carries {in_words(carried)}"
+  if not section.left_out.is_empty() { text.add(", and leaves out {in_words(section.left_out)}") }
+  dropped = carried.filter(name => not choice.has(name))
+  if not dropped.is_empty() {
+    text.add(". Of those it carries, {in_words(dropped)} will go with the next index")
+  }
+
+  "<p>{text}.</p>"
+}
+
 fn explain_refusal(refusal: Refusal) -> Text {
   match refusal {
     :lacking(name, lack) => "The incoming {name} file is {explain_lack(lack)}."
@@ -87,7 +104,7 @@ fn explain_flaw(waiting: Candidate, flaw: Flaw) -> Html {
 
 // Returns a phrase such as "amd64, arm64 and source".
 fn in_words(names: [Text]) -> Text {
-  if names.size < 2 { return names.join("") }
+  if names.size < 2 { return names.first() else "no architecture" }
   "{names[..names.size - 1].join(", ")} and {names[names.size - 1]}"
 }
 

@@ -15,7 +15,7 @@ fn expect_report(standing: Standing, phrases: [Str]) {
   mirror = Mirror.new("m", grace: 1h, settle_time: 0s)
   var stable = Section.open(mirror, "stable")
   stable.pass(mirror)
-  report = of_section(mirror.layout, stable, Holds.summaries("stable"))
+  report = of_section(mirror, stable, Holds.summaries("stable"))
   expect report.standing == standing
   for phrase in phrases { expect Html.join(report.details).text().contains(phrase) }
 }
@@ -91,7 +91,7 @@ test "a report adds why a layout isn't published, exactly when that's so" {
     mirror = Mirror.new("m", grace: 1h, settle_time: 0s)
     var stable = Section.open(mirror, "stable")
     stable.pass(mirror)
-    text = Html.join(of_section(mirror.layout, stable, []).details).text()
+    text = Html.join(of_section(mirror, stable, []).details).text()
 
     has_own_index = top.has("Release") or top.has("InRelease")
     expect text.contains("signed by Release.gpg alone") == (top.size == 2)

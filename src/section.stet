@@ -1,4 +1,5 @@
 // Takes one section's indexes from their arrival to their publication.
+import ./architectures
 import ./board
 import ./candidate { Candidate }
 import ./digests { DigestCache }
@@ -102,6 +103,12 @@ fn Section.advance(edit self, mirror: Mirror) {
 
 spec fn may_follow(waiting: Candidate, date: Moment?) -> Bool {
   if date is some(earlier) { waiting.release.date >= earlier } else { true }
+}
+
+// Returns the architectures that the public index carries.
+pub fn Section.carried(self) -> List<Text> {
+  left_out = Set.of(@left_out)
+  architectures.of_index((@public else return []).release).filter(name => not left_out.has(name))
 }
 
 // Whether time alone may be enough for a file to count as arrived.

@@ -186,7 +186,7 @@ fn follow(mirror: Mirror, name: Str) {
     if held != held_before or followed.gathered_lists() != lists_before { Roster.note_change() }
     if forget_if_gone(mirror, name) { return }
 
-    Board.post(name, report.of_section(mirror.layout, followed, held))
+    Board.post(name, report.of_section(mirror, followed, held))
     for trouble in followed.troubles { Log.line("{name}: {system.unquoted_line(trouble)}") }
     if followed.troubles.is_empty() {
       wait_for_change(seen, time_to_next_look(mirror, followed, held))
