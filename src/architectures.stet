@@ -63,6 +63,11 @@ pub fn Choice.has(self, architecture: Str) -> Bool {
   }
 }
 
+pub fn Choice.plus(self, others: [Text]) -> Choice {
+  :only(names) = self else return :everything
+  :only(Set.of(others).union(names))
+}
+
 // Whether a list that an index names is carried.
 pub fn Choice.carries(self, list_name: Str) -> Bool { @has(of_list(list_name) else return true) }
 

@@ -1,4 +1,4 @@
-// An index that has arrived and isn't public yet, and what it still lacks.
+// An index that's waiting to be published, and what it still lacks.
 import io
 import tasks
 import ./architectures { Choice }
@@ -24,6 +24,8 @@ pub type Candidate {
   pub readonly arrival: Arrival,
   pub readonly release: Release,
   pub readonly choice: Choice,
+  // Whether it's the public index, which is to be published again with more architectures.
+  pub readonly is_gain: Bool,
   // The files that it carries. These grow as its lists arrive.
   pub readonly lists: Map<Text, ListFile>,
   pub readonly packages: Packages = Map(),
@@ -55,7 +57,12 @@ pub type Candidate {
       and every path, package in old @packages { lists.has_package(@packages, path, package) }
   }
 
-pub fn Candidate.new(section: Str, take arrival: Arrival, choice: Choice) -> Candidate {
+pub fn Candidate.new(
+  section: Str,
+  take arrival: Arrival,
+  choice: Choice,
+  is_gain: Bool = false,
+) -> Candidate {
   claim if succeeds {
     every name, _ in result.lists { result.lacking_lists.has(name) and choice.carries(name) }
   }
@@ -67,6 +74,7 @@ pub fn Candidate.new(section: Str, take arrival: Arrival, choice: Choice) -> Can
     section,
     arrival,
     choice,
+    is_gain,
     lacking_lists: Map.of(carried.keys(), name => (name, Lack.absent)),
     lists: carried,
     flaw: first_flaw(parsed, choice),
@@ -89,7 +97,7 @@ pub fn Candidate.id(self) -> IndexId {
 // names is either replaced or left out, and a patch goes with the list that named it, however it's
 // spelled.
 pub fn Candidate.spares(self, name: Str) -> Bool {
-  not @release.lists.has(name) and @choice.carries(name.cut_text(".diff/").0)
+  not @release.lists.has(name) and (@is_gain or @choice.carries(name.cut_text(".diff/").0))
 }
 
 pub fn Candidate.is_complete(self) -> Bool {

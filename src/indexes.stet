@@ -24,13 +24,21 @@ pub type Refusal =
   | older_than_withdrawn(date: Moment)
   | dated_ahead(date: Moment)
 
-pub data Public { is_signed: Bool, release: Release }
+pub data Public { is_signed: Bool, contents: List<u8>, release: Release }
+
+pub fn Public.as_arrival(self) -> Arrival {
+  Arrival {
+    name: if @is_signed { "InRelease" } else { "Release" },
+    contents: @contents,
+    at: Clock.now(),
+  }
+}
 
 pub fn read_public(layout: Layout, section: Str) -> Public? {
   for name in ["InRelease", "Release"] {
     path = layout.in_public("dists/{section}/{name}")
     contents = io.read(path) catch io.Error { reason: :missing, .. } { continue }
-    return Public { is_signed: name == "InRelease", release: release.parse(contents) }
+    return Public { is_signed: name == "InRelease", release: release.parse(contents), contents }
   }
 
   none

@@ -1,6 +1,6 @@
 // Tries mirrors that carry only some architectures, on the real main.
 import io
-import server/scenarios { becomes_true, main_host, run_command, start_command, wait }
+import server/scenarios { becomes_true, main_host, remove_file, run_command, start_command, wait }
 import ./main
 import ./upstream { digest, download, index_of, long_digest, public_version, send }
 
@@ -373,5 +373,117 @@ test "an index whose only architecture is source is published without it" {
     wait(grace * 2)
     expect page().contains("carries no architecture, and leaves out source.")
     expect public_files().keys() == ["dists/s/Release"] and page().contains("Up to date")
+  })
+}
+
+test "a public index gains an architecture once that's whole, and keeps one that was dropped" {
+  with_watcher("amd64,source", () => {
+    send_section("s", 1, usual_lists(), withheld: [arm64_list])
+    upstream.send_packages(["a_amd64.deb", "doc_all.deb", "a.dsc"])
+    expect is_soon_public("s", 1)
+    for path in ["dists/s/{source_list}", "pool/a.dsc"] { remove_file("m/incoming/{path}") }
+    if each(false, true) {
+      main_host().run_function(() => io.remove_tree("m/incoming/dists/s"))
+    }
+
+    restart("amd64,arm64")
+    expect soon_says("waiting to gain arm64<") and named_as_lacking() == ["dists/s/{arm64_list}"]
+
+    send("dists/s/{arm64_list}", usual_lists()[arm64_list])
+    send("pool/a_arm64.deb", "\0".repeat(11))
+    expect soon_says("wrong contents") and named_as_lacking() == ["pool/a_arm64.deb"]
+    expect page().contains("waiting to gain arm64<") and page().contains(">Waiting<")
+    expect public_files() == usual_files(["amd64", "source"])
+
+    upstream.send_packages(["a_arm64.deb"])
+    everything = usual_files(["amd64", "arm64", "source"])
+    expect becomes_true(5s, () => public_files() == everything)
+    expect soon_says("carries amd64, arm64 and source. Of those it carries, source will go")
+    expect not page().contains("waiting to gain") and not page().contains("retired")
+    for _ in 0..2 {
+      wait(grace * 2)
+      expect public_files() == everything
+        and download("dists/s/Release") == index_for(1, usual_lists())
+      restart("amd64,arm64")
+    }
+  })
+}
+
+test "added architectures appear together" {
+  with_watcher("amd64", () => {
+    deliver(1, usual_lists())
+    late = each("a_arm64.deb", "a.dsc")
+    remove_file("m/incoming/pool/{late}")
+    restart(each("amd64,arm64,source", none))
+    expect soon_says("waiting to gain arm64 and source<")
+      and public_files() == usual_files(["amd64"])
+    upstream.send_packages([late])
+    expect soon_says("Up to date") and public_files() == usual_files(["amd64", "arm64", "source"])
+  })
+}
+
+test "what's left out keeps no size from another section, and a gain then waits for that" {
+  with_watcher("amd64", () => {
+    var lists = usual_lists()
+    lists[arm64_list] = "Filename: pool/a_arm64.deb\nSize: 9\n"
+    deliver(1, lists)
+    send_rival()
+    expect is_soon_public("t", 1)
+    restart("amd64,arm64")
+    expect soon_says("another size by a public or recently retired index of t")
+    expect named_as_lacking() == ["pool/a_arm64.deb"] and page().contains("Needs attention")
+    expect public_version("s") == 1 and download("dists/s/{arm64_list}") is none
+    expect download("pool/a_arm64.deb") == "1234567890"
+  })
+}
+
+test "a newer index overtakes a gain" {
+  with_watcher("amd64", () => {
+    deliver(1, usual_lists())
+    remove_file("m/incoming/pool/a_arm64.deb")
+    restart("amd64,arm64")
+    expect soon_says("<code>pool/a_arm64.deb")
+
+    var lists = usual_lists()
+    lists[arm64_list] = naming(["b_arm64.deb", "doc_all.deb"])
+    send_section("s", 2, lists)
+    expect soon_says("<code>pool/b_arm64.deb") and public_version("s") == 1
+    upstream.send_packages(["b_arm64.deb"])
+    expect is_soon_public("s", 2) and download("dists/s/{arm64_list}") == lists[arm64_list]
+    expect soon_says("Up to date") and page().contains("carries amd64 and arm64,")
+
+    upstream.send_packages(["a_arm64.deb"])
+    wait(1m)
+    expect download("pool/a_arm64.deb") is none and public_version("s") == 2
+  })
+}
+
+test "a gain outlasts a newer index that's stalled, and doesn't hold that up" {
+  with_watcher("amd64", () => {
+    deliver(1, usual_lists())
+    remove_file("m/incoming/pool/a_arm64.deb")
+    restart("amd64,arm64")
+    expect soon_says("<code>pool/a_arm64.deb")
+    var lists = usual_lists()
+    lists[arm64_list] = naming(["b_arm64.deb"])
+    send_section("s", each(1, 2), lists)
+    wait(5s)
+    wait(25h, jumps: 1)
+
+    upstream.send_packages(["a_arm64.deb"])
+    expect becomes_true(5s, () => public_files() == usual_files(["amd64", "arm64"]))
+    upstream.send_packages(["b_arm64.deb"])
+    expect becomes_true(5s, () => download("dists/s/{arm64_list}") == lists[arm64_list])
+  })
+}
+
+test "a gain whose list can't be used leaves the section as it is" {
+  with_watcher("amd64", () => {
+    var lists = usual_lists()
+    lists[arm64_list] = each("Filename: ../x\nSize: 1\n", "Filename: pool/doc_all.deb\nSize: 1\n")
+    deliver(1, lists)
+    restart("amd64,arm64")
+    expect soon_says("A newer index has to mend that") and page().contains("waiting to gain arm64")
+    expect page().contains("Needs attention") and public_files() == usual_files(["amd64"])
   })
 }

@@ -30,7 +30,7 @@ pub BadCopy is Shown {
   fn text(self) -> Text { "the copy of {@path} had the wrong contents" }
 }
 
-// The section left both incoming/ and public/ while its index was being worked on.
+// The section left public/ while its index was being worked on, and isn't to be brought back.
 pub data Withdrawn {}
 
 pub Withdrawn is Shown {
@@ -47,8 +47,9 @@ pub fn publish(mirror: Mirror, ready: Candidate) {
   claim before is_whole(_, _) { is_held(ready) }
 
   // What's exposed is the folder that was built for it, once a last look has found all its files.
-  claim before expose(_, section, next) {
+  claim before expose(_, section, next, is_gain) {
     section == ready.section
+      and is_gain == ready.is_gain
       and is_held(ready)
       and last build_section(_, built) returned folder
       and identical(built, ready)
@@ -62,7 +63,7 @@ pub fn publish(mirror: Mirror, ready: Candidate) {
   // An attempt is abandoned exactly if it's known to have failed short of the exchange.
   claim holds.acquire never called or expose called or holds.abandon called
   claim not expose failed _ or is_known_unmoved returned false or holds.abandon called
-  claim before expose(_, _, _) { holds.abandon never called }
+  claim before expose(_, _, _, _) { holds.abandon never called }
   claim if succeeds { holds.abandon never called }
   claim if fails {
     holds.abandon never called or expose never called or is_known_unmoved returned true
@@ -97,7 +98,7 @@ pub fn publish(mirror: Mirror, ready: Candidate) {
 
   built = io.stat_no_follow(next) else fail NoLongerComplete {}
   attempt.commit()
-  expose(mirror.layout, ready.section, next) catch e {
+  expose(mirror.layout, ready.section, next, ready.is_gain) catch e {
     // An exchange can fail after it has taken effect.
     if is_known_unmoved(next, built) { holds.abandon(mirror, id, earlier) }
     fail e
@@ -391,7 +392,7 @@ fn is_whole(layout: Layout, ready: Candidate) -> Bool {
 
 spec fn was_found(path: Path, size: Size) -> Bool { shelf.has_size(path, size) returned true }
 
-fn expose(layout: Layout, section: Str, next: Path) {
+fn expose(layout: Layout, section: Str, next: Path, is_gain: Bool) {
   // It changes that section's folder in one step, and nothing else.
   claim never uses files except [files.read, io.rename_new, io.swap]
   claim before io.rename_new(from, to, durable) {
@@ -403,13 +404,14 @@ fn expose(layout: Layout, section: Str, next: Path) {
   }
 
   // A section that isn't public only appears if it's in incoming/, so a withdrawn one stays away.
+  // It doesn't come back by a gain, which may have architectures that are no longer chosen.
   claim before io.rename_new(_, _, _) {
-    last Layout.has_incoming_section(layout, section) returned true
+    not is_gain and last Layout.has_incoming_section(layout, section) returned true
   }
 
   current = layout.public_folder_of(section)
   if not io.exists(current) {
-    if not layout.has_incoming_section(section) { fail Withdrawn {} }
+    if is_gain or not layout.has_incoming_section(section) { fail Withdrawn {} }
     return io.rename_new(next, current)
   }
 

@@ -34,7 +34,17 @@ pub fn of_section(mirror: Mirror, section: Section, holds: [Summary]) -> Report 
   var details = section.troubles.map(trouble => show_trouble(mirror.layout, trouble))
   if show_architectures(section, mirror.choice) is some(paragraph) { details.push(paragraph) }
   if section.refusal is some(refusal) { details.push("<p>{explain_refusal(refusal)}</p>") }
-  for _, waiting in reverse section.waiting { details.push(show_candidate(waiting)) }
+  for _, waiting in reverse section.waiting {
+    details.push(
+      show_candidate(waiting, "<span class='quiet'>arrived {show_time(waiting.arrival.at)}</span>")
+    )
+  }
+
+  if section.gain is some(gain) {
+    added = section.left_out.filter(name => gain.choice.has(name))
+    details.push(show_candidate(gain, "is public, and waiting to gain {in_words(added)}"))
+  }
+
   for held in holds {
     if held.expires is some(expires) and held.file_count > 0 {
       details.push("""
@@ -49,7 +59,8 @@ pub fn of_section(mirror: Mirror, section: Section, holds: [Summary]) -> Report 
 // A section is stuck if more copying is unlikely to help.
 fn standing_of(section: Section) -> Standing {
   if not section.troubles.is_empty() or section.refusal is some(:malformed(_, _)) { return :stuck }
-  newest = section.waiting.last() else {
+  candidates = section.candidates()
+  newest = candidates.last() else {
     return if section.refusal is none and section.public is not none { :current } else { :waiting }
   }
 
@@ -97,6 +108,8 @@ fn explain_refusal(refusal: Refusal) -> Text {
 
 fn explain_flaw(waiting: Candidate, flaw: Flaw) -> Html {
   match flaw {
+    :malformed(reason) if waiting.is_gain =>
+      "That can't be done: {reason}. A newer index has to mend that."
     :malformed(reason) => "It can't be published: {reason}. A newer index has to mend that."
     :none_chosen => "It can't be published: none of its architectures was chosen. It has {in_words(architectures.of_index(waiting.release))}."
   }
@@ -137,10 +150,8 @@ fn Group.add(edit self, path: Str, size: Size, lack: Lack) {
   )
 }
 
-fn show_candidate(waiting: Candidate) -> Html {
-  heading: Html = """
-    <h3>Index of {show_time(waiting.release.date)} <span class="quiet">arrived {show_time(waiting.arrival.at)}</span></h3>
-    """
+fn show_candidate(waiting: Candidate, state: Html) -> Html {
+  heading: Html = "<h3>Index of {show_time(waiting.release.date)} {state}</h3>"
   if waiting.flaw is some(flaw) {
     return "{heading}<p class='stuck'>{explain_flaw(waiting, flaw)}</p>"
   }

@@ -26,6 +26,8 @@ pub type Section {
   newest_public: Moment?,
   // Oldest first. No two have the same date.
   pub readonly waiting: List<Candidate>,
+  // The public index, if it leaves out an architecture that has since been chosen.
+  pub readonly gain: Candidate? = none,
   cache: DigestCache = DigestCache.new(),
   // The index that the last pass found in incoming/, or else why it didn't take one.
   incoming: Digest? = none,
@@ -34,6 +36,7 @@ pub type Section {
   pub readonly troubles: List<Text> = [],
 }
   claim every waiting in @waiting { waiting.section == @name }
+  claim if @gain is some(gain) { gain.section == @name }
   claim if @public is some(public) { @newest_public is some(date) and date >= public.release.date }
   claim every method {
     if old @newest_public is some(earlier) { @newest_public is some(date) and date >= earlier }
@@ -85,12 +88,14 @@ fn Section.advance(edit self, mirror: Mirror) {
 
   @drop_all_if_withdrawn(mirror)
   @drop_overtaken(mirror)
+  @plan_gain(mirror)
   @publish_newest_complete(mirror)
   @observe_public(mirror)
   @drop_overtaken(mirror)
+  @plan_gain(mirror)
 
   var needed = Set<Text>()
-  for waiting in @waiting {
+  for waiting in @candidates() {
     for _, list in waiting.lists { needed.add(list.digest) }
 
     // One that was gathered under an earlier choice may be the only copy, if that's restored.
@@ -98,7 +103,17 @@ fn Section.advance(edit self, mirror: Mirror) {
   }
 
   Shelf.new(mirror.layout, @name).keep_only(needed)
-  @cache.keep_only(path => @waiting.any(waiting => waiting.packages.has(path)))
+  @cache.keep_only(path => {
+    @gain?.packages.has(path) == true or @waiting.any(waiting => waiting.packages.has(path))
+  })
+}
+
+// Returns all that's waiting to be published, oldest first.
+pub fn Section.candidates(self) -> List<read Candidate> {
+  var all = List<read Candidate>()
+  if @gain is some(gain) { all.push(gain) }
+  for waiting in @waiting { all.push(waiting) }
+  all
 }
 
 spec fn may_follow(waiting: Candidate, date: Moment?) -> Bool {
@@ -114,13 +129,13 @@ pub fn Section.carried(self) -> List<Text> {
 // Whether time alone may be enough for a file to count as arrived.
 pub fn Section.is_settling(self) -> Bool {
   if @refusal is some(:lacking(_, lack)) and lack.passes_with_time() { return true }
-  @waiting.any(waiting => waiting.has_lack(lack => lack.passes_with_time()))
+  @candidates().any(waiting => waiting.has_lack(lack => lack.passes_with_time()))
 }
 
 // Returns the digests of the lists that its waiting indexes have found.
 pub fn Section.gathered_lists(self) -> Set<Text> {
   var digests = Set<Text>()
-  for waiting in @waiting {
+  for waiting in @candidates() {
     for name, list in waiting.lists {
       if not waiting.lacking_lists.has(name) { digests.add(list.digest) }
     }
@@ -240,27 +255,60 @@ fn Section.drop_all_if_withdrawn(edit self, mirror: Mirror) {
   @waiting.clear()
 }
 
+// A gain follows from the public index and the choice, so it needn't be saved.
+fn Section.plan_gain(edit self, mirror: Mirror) {
+  earlier = @gain.take()
+  public = @public else return
+  if not @left_out.any(name => mirror.choice.has(name)) or @would_go_back(public.release) { return }
+
+  choice = mirror.choice.plus(@carried())
+  is_same = earlier?.release.digest == public.release.digest and earlier?.choice == choice
+  @gain = if is_same {
+    earlier
+  } else {
+    Candidate.new(@name, public.as_arrival(), choice, is_gain: true)
+  }
+}
+
 fn Section.publish_newest_complete(edit self, mirror: Mirror) {
   for position in reverse 0..@waiting.size {
-    date = @waiting[position].release.date
-    is_published = publish_if_complete(mirror, edit @waiting[position], edit @cache) catch e {
-      was_complete = @waiting[position].is_complete()
+    if take_turn(mirror, edit @waiting[position], edit @cache, edit @troubles) { return }
+  }
 
-      // If another section took a size first, it can go on as soon as that one's attempt fails.
-      if was_complete {
-        @waiting[position].note_disputes(mirror)
-        if not @waiting[position].is_complete() { return }
-      }
+  if edit @gain is some(gain) {
+    _ = take_turn(mirror, edit gain, edit @cache, edit @troubles)
+  }
+}
 
-      @troubles.push("The index of {show_time(date)} couldn't be published: {e}")
+// Returns whether it may have been published, in which case no older one may follow it.
+fn take_turn(
+  mirror: Mirror,
+  edit waiting: Candidate,
+  edit cache: DigestCache,
+  edit troubles: List<Text>,
+) -> Bool {
+  date = waiting.release.date
+  is_published = publish_if_complete(mirror, edit waiting, edit cache) catch e {
+    was_complete = waiting.is_complete()
 
-      // It may be public even so, and then no older one may follow it.
-      if was_complete { return }
-      continue
+    // If another section took a size first, it can go on as soon as that one's attempt fails.
+    if was_complete {
+      waiting.note_disputes(mirror)
+      if not waiting.is_complete() { return true }
     }
 
-    if is_published { return Log.line("{@name}: published the index of {date}") }
+    how = if waiting.is_gain { " with more architectures" } else { "" }
+    troubles.push("The index of {show_time(date)} couldn't be published{how}: {e}")
+    return was_complete
   }
+
+  if is_published and waiting.is_gain {
+    Log.line("{waiting.section}: added architectures to the index of {date}")
+  } else if is_published {
+    Log.line("{waiting.section}: published the index of {date}")
+  }
+
+  is_published
 }
 
 fn publish_if_complete(mirror: Mirror, edit waiting: Candidate, edit cache: DigestCache) -> Bool {
