@@ -1,4 +1,5 @@
 // Tries mirrors that carry only some architectures, on the real main.
+import exec { Script }
 import io
 import server/scenarios { becomes_true, main_host, remove_file, run_command, start_command, wait }
 import ./main
@@ -78,9 +79,12 @@ fn deliver(version: Int, lists: Lists) {
   expect is_soon_public("s", version)
 }
 
+// Leaves out the status page, and any draft of it that a crash has left.
 fn public_files() -> Set<Text> {
   entries = main_host().run_function(() => io.walk("m/public", _ => true))
-  files = entries.filter(entry => entry.stat.kind is not :folder and entry.name != "status.html")
+  files = entries.filter(
+    entry => entry.stat.kind is not :folder and not entry.name.contains("status.html")
+  )
   Set.of(files.map(entry => entry.name))
 }
 
@@ -485,5 +489,148 @@ test "a gain whose list can't be used leaves the section as it is" {
     restart("amd64,arm64")
     expect soon_says("A newer index has to mend that") and page().contains("waiting to gain arm64")
     expect page().contains("Needs attention") and public_files() == usual_files(["amd64"])
+  })
+}
+
+// Leaves s public with amd64 and source, the watcher stopped, and only arm64's files in incoming/.
+fn prepare_for_gain() {
+  deliver(1, usual_lists())
+  wait(2s)
+  main_host().kill()
+  for path in ["dists/s/{source_list}", "pool/a.dsc", "pool/a_amd64.deb"] {
+    remove_file("m/incoming/{path}")
+  }
+}
+
+// Returns whether arm64 is whole. Otherwise it has to be absent.
+fn has_arm64() -> Bool {
+  files = public_files()
+  expect files.has_all(usual_files(["amd64", "source"]))
+  if not files.has("dists/s/{arm64_list}") { return false }
+  expect files == usual_files(["amd64", "arm64", "source"])
+  expect download("dists/s/{arm64_list}") == usual_lists()[arm64_list]
+  expect download("pool/a_arm64.deb") == "a_arm64.deb"
+  true
+}
+
+test "whatever fails during a gain, the architecture is whole or absent, and nothing is lost" {
+  set_time_limit(120s)
+  with_watcher("amd64,source", () => {
+    prepare_for_gain()
+    simulate(() => {
+      start_watcher("amd64,arm64")
+      wait(3s)
+    })
+
+    main_host().kill()
+    was_gained = has_arm64()
+
+    // Going back on the choice keeps what was gained, and otherwise leaves nothing of it.
+    start_watcher("amd64")
+    wait(5s)
+    main_host().power_loss()
+    start_watcher("amd64")
+    wait(grace + 5m, jumps: 4)
+    wait(35s)
+    expect has_arm64() == was_gained
+    if not was_gained { expect public_files() == usual_files(["amd64", "source"]) }
+
+    restart("arm64")
+    expect becomes_true(5s, has_arm64)
+  })
+}
+
+test "wherever a crash cuts into dropping an architecture, it's whole or absent" {
+  set_time_limit(120s)
+  with_watcher(none, () => {
+    deliver(1, usual_lists())
+    restart("amd64")
+    wait(2s)
+    send_section("s", 2, usual_lists())
+    simulate(only: [:crash, :power_loss], () => wait(3s))
+    main_host().kill()
+
+    everything = usual_files(["amd64", "arm64", "source"])
+    gone: List<Text> = if public_version("s") == 1 { [] } else { [arm64_list, source_list] }
+    expect public_files() == everything.difference(Set.of(gone.map(name => "dists/s/{name}")))
+    start_watcher("amd64")
+    expect is_soon_public("s", 2)
+    wait(grace + 5m, jumps: 4)
+    expect public_files() == usual_files(["amd64"])
+  })
+}
+
+test "a gain that fails keeps no size from another section, even after a restart" {
+  with_watcher("amd64,source", () => {
+    prepare_for_gain()
+    main_host().edit_disk(disk => disk.supports_swaps = false)
+    start_watcher("amd64,arm64")
+    expect soon_says("be published with more architectures")
+    expect download("pool/a_arm64.deb") == "a_arm64.deb" and not has_arm64()
+    if each(false, true) {
+      main_host().power_loss()
+      start_watcher(each("amd64", "amd64,arm64"))
+      wait(5s)
+    }
+
+    send_rival()
+    expect is_soon_public("t", 1)
+    wait(grace * 2)
+    expect download("pool/a_arm64.deb") == "1234567890" and not has_arm64()
+  })
+}
+
+test "a section that's withdrawn during a gain only comes back with what's chosen" {
+  with_watcher("amd64,source", () => {
+    var lists = usual_lists()
+    lists["{arm64_list}.xz"] = "packed"
+    deliver(1, lists)
+    Exec.register("xz", Script { steps: [:sleep(20s)] })
+    restart("amd64,arm64")
+    expect soon_says("Checking the index")
+    withdraw()
+    expect becomes_true(90s, () => public_version("s") == 1)
+    expect download("dists/s/{source_list}") is none
+      and download("dists/s/{arm64_list}") is not none
+  })
+}
+
+test "a section that has gained an architecture can be withdrawn and put back" {
+  with_watcher("amd64,source", () => {
+    prepare_for_gain()
+    start_watcher("arm64")
+    expect becomes_true(5s, has_arm64)
+    main_host().run_function(() => io.remove_tree("m/incoming/dists/s"))
+    withdraw()
+    wait(1m)
+    if each(false, true) { main_host().kill() }
+    main_host().run_function(() => io.rename("withdrawn", "m/public/dists/s"))
+    restart("amd64")
+    wait(grace * 2)
+    expect has_arm64()
+  })
+}
+
+test "someone who removes a gained list from public/ by hand doesn't lose the other architectures" {
+  with_watcher("amd64,source", () => {
+    prepare_for_gain()
+    start_watcher("arm64")
+    expect soon_says("carries amd64, arm64 and source")
+    main_host().kill()
+    remove_file("m/public/dists/s/{arm64_list}")
+    start_watcher("amd64")
+    wait(grace * 2)
+    expect public_files().has_all(usual_files(["amd64", "source"]))
+  })
+}
+
+test "a gain spares the usual name of a list that's no longer named" {
+  with_watcher("amd64,i386", () => {
+    var lists = usual_lists()
+    lists["main/Contents-i386"] = "contents"
+    deliver(1, lists)
+    deliver(2, usual_lists())
+    restart("amd64,arm64")
+    expect soon_says("carries amd64 and arm64") and public_files().has("dists/s/main/Contents-i386")
   })
 }
