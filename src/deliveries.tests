@@ -1,14 +1,14 @@
 // Sends editions of every kind to the real main, and checks the rules in NOTES.md.
 import io
 import server/scenarios { becomes_true, checkpoint, main_host, remove_file, start_command, wait }
-import ./editions { Build, Edition, Forms, Package, Suffix, Suite }
+import ./editions { Architecture, Build, Edition, Forms, Package, Suffix, Suite }
 import ./main
 import ./observer { Observer, grace }
 import ./upstream { download, index_of, packages_list, public_version, send, send_packages }
 
 with scenarios
 
-fn start_watcher() { _ = start_command("m --grace {grace} --settle 1s") }
+fn start_watcher(option: Str = "") { _ = start_command("m --grace {grace} --settle 1s {option}") }
 
 fn with_watcher(scene: fn()) {
   files: [(Str, [u8])] = [("m/incoming/README", "")]
@@ -142,7 +142,11 @@ type Step =
 // One of these is well short of the grace period, and two are well past it.
 const pause = 40m
 
-type Trial { observer: Observer = Observer.new(), latest: Map<Suite, Edition> = Map() }
+type Trial {
+  observer: Observer = Observer.new(),
+  latest: Map<Suite, Edition> = Map(),
+  option: Text = "",
+}
 
 fn Trial.perform(edit self, step: Step) {
   start = checkpoint()
@@ -159,12 +163,12 @@ fn Trial.perform(edit self, step: Step) {
     :pause => wait(pause, jumps: 1)
     :kill => {
       main_host().kill()
-      start_watcher()
+      start_watcher(@option)
     }
     :power_loss => {
       main_host().power_loss()
       @observer.note_power_loss()
-      start_watcher()
+      start_watcher(@option)
     }
   }
 
@@ -177,6 +181,16 @@ fn Trial.perform(edit self, step: Step) {
 
   if step is :pause { @observer.note_abandoned(start) }
   @observer.check()
+}
+
+// Restarts with these architectures, and one that no edition has. With all three, it gives no
+// option.
+fn Trial.choose(edit self, is_chosen: [Bool; 3]) {
+  chosen = Architecture.all.filter(architecture => is_chosen[Int(architecture)])
+  names = chosen.map(architecture => ",{architecture.name}").join("")
+  @option = if chosen.size == 3 { "" } else { "--architectures i386{names}" }
+  @observer.note_choice(chosen)
+  @perform(:kill)
 }
 
 fn Trial.send(edit self, edition: Edition, share: Share) {
@@ -211,6 +225,37 @@ fn play(steps: [Step]) {
 test "public/ and the status page are just as the rules say, after every step" (steps: [Step; 20]) {
   set_time_limit(120s)
   play(steps)
+}
+
+// One choice of architectures, and what happens under it.
+data Round { is_chosen: [Bool; 3], steps: [Step; 3] }
+
+test "the same holds however the choice of architectures changes" (
+  first: Edition,
+  rounds: [Round; 5],
+) {
+  set_time_limit(120s)
+  with_watcher(() => {
+    var trial = Trial {}
+    for at, round in rounds {
+      trial.choose(round.is_chosen)
+      if at == 0 { trial.perform(:edition(first, :everything)) }
+      for step in round.steps { trial.perform(step) }
+    }
+  })
+}
+
+test "an index may come down to one file" {
+  with_watcher(() => {
+    var trial = Trial {}
+    trial.choose([false, true, false])
+    trial.perform(
+      :edition(
+        Edition { suite: :stable, version: 1, builds: [none, none, none], forms: :packed },
+        :only(0),
+      )
+    )
+  })
 }
 
 test "a section that wants another size is told so at once, and goes on when the name is free" {

@@ -8,10 +8,13 @@ pub table Suite | index_name: Str {
   testing       | "InRelease"
 }
 
-pub table Package | path: Str        | list_name: Str {
-  ant             | "pool/a/ant.deb" | "main/binary-all/Packages"
-  ape             | "pool/a/ape.deb" | "contrib/binary-all/Packages"
-  bee             | "pool/b/bee.dsc" | "main/source/Sources"
+// Every edition has lists for all three.
+pub type Architecture = amd64 | arm64 | source
+
+pub table Package | path: Str        | list_name: Str                  | architecture: Architecture {
+  ant             | "pool/a/ant.deb" | "main/binary-amd64/Packages"    | :amd64
+  ape             | "pool/a/ape.deb" | "contrib/binary-arm64/Packages" | :arm64
+  bee             | "pool/b/bee.dsc" | "main/source/Sources"           | :source
 }
 
 // A rebuilt package has the same name and another size.
@@ -39,6 +42,7 @@ pub data Edition {
 pub data File {
   path: Text,
   contents: Text,
+  architecture: Architecture = :amd64,
   // The contents of the list that has to be read to learn of this file.
   named_by: Text? = none,
   // The contents of a compressed form that the index also names.
@@ -76,7 +80,7 @@ fn list_of(package: Package, build: Build?) -> Text {
 pub fn Edition.files(self) -> List<File> {
   var files = List<File>()
   for package in Package.all {
-    build = @builds[Int(package)]
+    (build, first) = (@builds[Int(package)], files.size)
     (path, plain) = ("dists/{@suite.name}/{package.list_name}", list_of(package, build))
     packed: Text? = if @forms is :plain { none } else { "{@suffix.name}:{plain}" }
     if packed is some(contents) { files.push(File { path: "{path}.{@suffix.name}", contents }) }
@@ -88,10 +92,12 @@ pub fn Edition.files(self) -> List<File> {
       named_by = copy files[files.size - 1].contents
       files.push(File { path: package.path, contents: package.contents(listed), named_by })
     }
+
+    for edit file in files[first..] { file.architecture = package.architecture }
   }
 
   if @has_patch {
-    (folder, patch) = ("dists/{@suite.name}/main/binary-all/Packages.diff", "patch {@version}")
+    (folder, patch) = ("dists/{@suite.name}/main/binary-amd64/Packages.diff", "patch {@version}")
     list = "SHA256-Download:\n {digest(patch)} {patch.size} T-{@version}.gz\n"
     files.push(File { path: "{folder}/Index", contents: list })
     files.push(File { path: "{folder}/T-{@version}.gz", contents: patch, named_by: list })

@@ -3,18 +3,26 @@
 import io
 import time
 import server/scenarios { Checkpoint, main_host, read_file }
-import ./editions { Edition, File, Suite }
+import ./editions { Architecture, Edition, File, Suite }
 import ./upstream { date_of, download }
 
 pub const grace = 1h
 
-// One stay in public of one edition.
-type Spell { edition: Edition, ended: Moment? = none }
+// An edition, with the architectures that it carries or is to carry.
+type Selection { edition: Edition, carried: Set<Architecture> }
+
+fn Selection.files(self) -> List<File> {
+  @edition.files().filter(file => @carried.has(file.architecture))
+}
+
+// One stay in public of one edition, with one set of architectures.
+type Spell { shown: Selection, ended: Moment? = none }
 
 // What a section should have in hand. Its lists are known by their contents.
 type Backlog { waiting: List<Edition> = [], lists: Set<Text> = Set(), newest_version: Int = 0 }
 
 pub type Observer {
+  chosen: Set<Architecture> = Set.of(Architecture.all),
   sent: Map<(Suite, Text), Edition> = Map(),
   // Those that are public or within their grace period.
   spells: List<Spell> = [],
@@ -36,6 +44,8 @@ pub fn Observer.note_sent(edit self, edition: Edition) {
   _ = @sent.get_or_insert((edition.suite, edition.index()), edition)
 }
 
+pub fn Observer.note_choice(edit self, chosen: [Architecture]) { @chosen = Set.of(chosen) }
+
 // Whoever withdraws a section takes its lists away too.
 pub fn Observer.note_withdrawn(edit self, suite: Suite) {
   @promised.retain((path, _) => not path.starts_with("dists/{suite.name}/"))
@@ -46,13 +56,15 @@ pub fn Observer.note_withdrawn(edit self, suite: Suite) {
 // An edition that relied on a retired package may find it swept at the last moment. Any of its
 // files that are in public/ may then stay for a grace period, but nothing waits for them.
 pub fn Observer.note_abandoned(edit self, since: Checkpoint) {
-  for edition in Suite.all.flat_map(suite => @backlogs[suite].waiting) {
+  for wanted in Suite.all.flat_map(suite => @wanted(suite)) {
+    edition = wanted.edition
+    how = if edition == @public(edition.suite)?.edition { " with more architectures" } else { "" }
     notice =
-      "\"{edition.suite.name}\": The index of {show_date(edition)} UTC couldn't be published: "
+      "\"{edition.suite.name}\": The index of {show_date(edition)} UTC couldn't be published{how}: "
         + "one of its files changed at the last moment"
     if not since.was_logged(notice) { continue }
 
-    for file in edition.files() {
+    for file in wanted.files() {
       for path in file.lasting_paths() { @leftovers[(path, file.contents)] = Clock.now() }
     }
   }
@@ -82,35 +94,60 @@ fn Observer.edition_in(self, folder: Str, suite: Suite) -> Edition? {
   copy (@sent.get((suite, index)) else panic("{folder} has an index that wasn't sent"))
 }
 
-fn Observer.public(self, suite: Suite) -> Edition? {
+fn Observer.public(self, suite: Suite) -> Selection? {
   copy (try @spells.first_where(
-    spell => spell.edition.suite == suite and spell.ended is none
-  )).edition
+    spell => spell.shown.edition.suite == suite and spell.ended is none
+  )).shown
+}
+
+// An architecture counts as carried if any of its lists has its usual name.
+fn Observer.look_at_public(self, suite: Suite) -> Selection? {
+  edition = try @edition_in("public", suite)
+  lists = edition.files().filter(file => file.is_list() and download(file.path) is not none)
+  Selection { edition, carried: Set.of(lists.map(list => list.architecture)) }
+}
+
+// Returns what a section should be waiting to publish, including any gain.
+fn Observer.wanted(self, suite: Suite) -> List<Selection> {
+  var wanted = @backlogs[suite].waiting.map(edition => Selection { edition, carried: @chosen })
+  if @public(suite) is some(public) and not public.carried.has_all(@chosen) {
+    wanted.push(Selection { ..public, carried: public.carried.union(@chosen) })
+  }
+
+  wanted
 }
 
 // Notes which editions are public. It has to be called often enough to see each one.
 pub fn Observer.glance(edit self) {
   for suite in Suite.all {
-    found = @edition_in("public", suite)
-    if found == @public(suite) { continue }
+    (earlier, found) = (@public(suite), @look_at_public(suite))
+    if found == earlier { continue }
     for edit spell in @spells {
-      if spell.edition.suite == suite and spell.ended is none { spell.ended = Clock.now() }
+      if spell.shown.edition.suite == suite and spell.ended is none { spell.ended = Clock.now() }
     }
 
-    edition = found else continue
+    shown = found else continue
+    edition = shown.edition
+
+    // Rule 10, that added architectures appear together, and that a mistaken choice shows nothing.
+    had = if earlier is some(last) and last.edition == edition { last.carried } else { Set() }
+    expect shown.carried == had.union(@chosen) and not @chosen.is_empty()
     expect edition.version >= @backlogs[suite].newest_version  // Rule 4.
     @backlogs[suite].newest_version = edition.version
     @end_grace_periods()
 
-    // Rule 2. A list only loses its usual name to another, or at a publication once it's not
-    // needed.
+    // Rule 2. A list only loses its usual name to another, with its architecture, or at a
+    // publication once it's not needed.
     var kept = copy @lists
-    kept.retain((path, list) => not path.starts_with("dists/{suite.name}/") or @has_public(list))
+    kept.retain(
+      (path, list) => not path.starts_with("dists/{suite.name}/")
+        or (@has_public(list) and shown.carried.has(list.architecture))
+    )
     @lists = kept
-    @spells.push(Spell { edition })
-    for file in edition.files() {
+    @spells.push(Spell { shown })
+    for file in shown.files() {
       if file.is_list() { @lists[file.path] = file }
-      expect download(file.path) == file.contents  // Rule 1.
+      expect download(file.path) == file.contents  // Rules 1 and 9.
 
       // Rule 5.
       for path in file.lasting_paths() {
@@ -123,7 +160,7 @@ pub fn Observer.glance(edit self) {
 fn Observer.end_grace_periods(edit self) {
   now = Clock.now()
   @spells.retain(spell => now - (spell.ended else now) < grace)
-  files = @spells.flat_map(spell => spell.edition.files())
+  files = @spells.flat_map(spell => spell.shown.files())
   listed = Set.of(files.flat_map(file => file.lasting_paths()))
   @promised.retain((path, _) => listed.has(path))
   @leftovers.retain((_, failed) => now - failed < grace)
@@ -151,9 +188,9 @@ pub fn Observer.check(edit self) {
   }
 
   for path, list in @lists { expected[path] = list.contents }
-  for edition in Suite.all.filter_map(suite => @public(suite)) {
-    expected[edition.suite.index_path()] = edition.index()
-    for file in edition.files() { expected[file.path] = file.contents }
+  for shown in Suite.all.filter_map(suite => @public(suite)) {
+    expected[shown.edition.suite.index_path()] = shown.edition.index()
+    for file in shown.files() { expected[file.path] = file.contents }
   }
 
   expect public_files() == expected
@@ -161,10 +198,35 @@ pub fn Observer.check(edit self) {
   var delays = List<Text>()
   for suite in Suite.all {
     @update_backlog(suite)
-    for edition in @backlogs[suite].waiting { delays.append(@explain_delay(edition)) }
+    @check_architectures(suite)
+    if @chosen.is_empty() { continue }
+    for wanted in @wanted(suite) { delays.append(@explain_delay(wanted)) }
   }
 
   expect @read_delays().sorted() == delays.sorted()  // Rule 6.
+}
+
+// Checks what the status page says of a section's architectures.
+fn Observer.check_architectures(self, suite: Suite) {
+  page = download("status.html") else panic("there's no status page")
+  text = between(page, "<h2>{suite.name}</h2>", "<h2>")
+  held_up = if @chosen.is_empty() { @backlogs[suite].waiting.size } else { 0 }
+  expect text.count("none of its architectures was chosen. It has amd64, arm64 and source.")
+    == held_up
+
+  carried = @public(suite)?.carried else Set()
+  left_out = if carried.is_empty() { Set() } else { Set.of(Architecture.all).difference(carried) }
+  expect named_in(between(text, "index carries ", ".").cut_text("leaves out").0) == carried
+  expect named_in(between(text, "leaves out ", ".")) == left_out
+  expect named_in(between(text, "it carries, ", " will go")) == carried.difference(@chosen)
+  expect named_in(between(text, "waiting to gain ", "<")) == left_out.intersection(@chosen)
+  if left_out.has_any(@chosen) {
+    expect not between(page, "<td>{suite.name}</td>", "</tr>").contains("Up to date")
+  }
+}
+
+fn named_in(phrase: Str) -> Set<Architecture> {
+  Set.of(Architecture.all.filter(architecture => phrase.contains(architecture.name)))
 }
 
 fn public_files() -> Map<Text, Text> {
@@ -176,8 +238,8 @@ fn public_files() -> Map<Text, Text> {
 }
 
 fn Observer.update_backlog(edit self, suite: Suite) {
-  (incoming, public) = (@edition_in("incoming", suite), @public(suite))
-  has_spells = @spells.any(spell => spell.edition.suite == suite)
+  (incoming, public) = (@edition_in("incoming", suite), @public(suite)?.edition)
+  has_spells = @spells.any(spell => spell.shown.edition.suite == suite)
   var backlog = if incoming is none and not has_spells { Backlog {} } else { @backlogs[suite] }
   if incoming is none and public is none { backlog.waiting.clear() }
   if incoming is some(arrived) {
@@ -186,8 +248,14 @@ fn Observer.update_backlog(edit self, suite: Suite) {
   }
 
   backlog.waiting.retain(edition => edition.version >= backlog.newest_version and edition != public)
-  var needed = Set<Text>()
-  for list in backlog.waiting.flat_map(edition => edition.files()) {
+  @backlogs[suite] = backlog
+
+  // A list that was gathered under an earlier choice is kept, if a waiting index names it.
+  wanted = @wanted(suite)
+  rows =
+    wanted.flat_map(selection => selection.edition.files()).filter(file => file.named_by is none)
+  var needed = Set.of(rows.map(list => list.contents))
+  for list in wanted.flat_map(selection => selection.files()) {
     if not list.is_list() or not backlog.knows_of(list) { continue }
     is_in_reach = read_file("m/incoming/{list.path}") == list.contents
       or @has_public(list)
@@ -203,9 +271,10 @@ fn Observer.update_backlog(edit self, suite: Suite) {
 fn Backlog.knows_of(self, file: File) -> Bool { @lists.has(file.named_by else return true) }
 
 // Returns what the status page should say of a waiting edition, in the form of `read_delays`.
-fn Observer.explain_delay(self, edition: Edition) -> List<Text> {
+fn Observer.explain_delay(self, wanted: Selection) -> List<Text> {
+  edition = wanted.edition
   backlog = @backlogs[edition.suite]
-  known = edition.files().filter(file => backlog.knows_of(file))
+  known = wanted.files().filter(file => backlog.knows_of(file))
   lacks = known.filter_map(file => (copy file.path, try @lack_of(file, backlog)))
   expect not lacks.is_empty()  // Rule 3: it would be public by now, whatever else is waiting.
 
@@ -214,7 +283,7 @@ fn Observer.explain_delay(self, edition: Edition) -> List<Text> {
 }
 
 fn Observer.lack_of(self, file: File, backlog: Backlog) -> Text? {
-  held = @spells.flat_map(spell => spell.edition.files()).filter(other => not other.is_list())
+  held = @spells.flat_map(spell => spell.shown.files()).filter(other => not other.is_list())
   if held.any(other => other.path == file.path and other.contents != file.contents) {
     return "needed at another size"
   }
@@ -257,7 +326,7 @@ fn Observer.read_delays(self) -> List<Text> {
   for section in parts_from(page, "<h2>") {
     for index in parts_from(section, "<h3>") {
       (name, date) = (between(section, "<h2>", "<"), between(index, "Index of ", " UTC"))
-      heading = "{name}, {date}, {between(index, "It lacks ", " files")}"
+      heading = "{name}, {date}, {between(index, "It lacks ", " file")}"
       for group in parts_from(index, "<h4>") {
         delays.append(@read_group(group).map(lack => "{heading}: {lack}"))
       }
@@ -274,8 +343,8 @@ fn Observer.read_group(self, group: Str) -> List<Text> {
   expect title.starts_with("{paths.size} file")
 
   if title.cut_text("retired index of ").1 is some(rival) {
-    spells = @spells.filter(spell => spell.edition.suite.name == rival)
-    held = spells.flat_map(spell => spell.edition.files())
+    spells = @spells.filter(spell => spell.shown.edition.suite.name == rival)
+    held = spells.flat_map(spell => spell.shown.files())
     expect paths.all(path => held.any(file => file.path == path))
   }
 
