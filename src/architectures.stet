@@ -64,6 +64,8 @@ pub fn Choice.has(self, architecture: Str) -> Bool {
 }
 
 pub fn Choice.plus(self, others: [Text]) -> Choice {
+  claim every name: Text { result.has(name) == (@has(name) or others.has(name)) }
+
   :only(names) = self else return :everything
   :only(Set.of(others).union(names))
 }
@@ -73,6 +75,13 @@ pub fn Choice.carries(self, list_name: Str) -> Bool { @has(of_list(list_name) el
 
 // Whether an index with these architectures would lose all that visitors come to it for.
 pub fn Choice.is_mistaken_for(self, present: [Text]) -> Bool {
+  // A choice that passes never leaves such an index with nothing that it asked for.
+  claim if not result and any name in present { name != "all" and name != "source" } {
+    any name in present {
+      if self is :only(names) { names.has(name) } else { true }
+    }
+  }
+
   :only(names) = self else return false
   present.any(name => name is not "all" | "source") and not present.any(name => names.has(name))
 }

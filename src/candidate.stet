@@ -50,7 +50,10 @@ pub type Candidate {
     @section == old @section
       and identical(@release, old @release)
       and identical(@choice, old @choice)
+      and @is_gain == old @is_gain
   }
+  // It's never complete under a mistaken choice.
+  claim if @choice.is_mistaken_for(architectures.of_index(@release)) { @flaw is not none }
   // A file that has been named is never dropped, or given another size or digest.
   claim every method {
     (every name, list in old @lists { @lists.get(name) == list })

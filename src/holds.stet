@@ -29,6 +29,15 @@ pub fn id_of(section: Str, digest: Str, left_out: [Text]) -> IndexId {
 // Chooses which of one index's holds is for the folder that was `seen` in public/. They only differ
 // if someone has removed lists from it, and that mustn't revive a hold that has no files left.
 pub fn closest(own: [Summary], seen: IndexId) -> IndexId? {
+  claim (result is none) == own.is_empty()
+  claim if result is some(id) {
+    any held in own { held.id == id }
+  }
+
+  claim if own.any(held => held.id == seen and (held.expires is none or held.file_count > 0)) {
+    result == seen
+  }
+
   copy (try own.max_by(held => {
     is_in_use = held.expires is none
     (is_in_use or held.file_count > 0, held.id == seen, is_in_use)

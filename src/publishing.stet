@@ -264,6 +264,11 @@ fn build_section(layout: Layout, ready: Candidate) -> Path {
   claim before link_into_next(_, _, _, _) { io.sync_tree never called }
   claim if succeeds { carry_over_lists(layout, ready) returned _ }
 
+  // A list that's left out is never given its usual name, even with an earlier index's contents.
+  claim before link_into_next(_, _, _, name) {
+    ready.lists.has(name) or not ready.release.lists.has(name)
+  }
+
   section = ready.section
   next = layout.in_work(section, "scratch/next")
   io.make_folders(next, durable: false)

@@ -36,7 +36,7 @@ pub type Section {
   pub readonly troubles: List<Text> = [],
 }
   claim every waiting in @waiting { waiting.section == @name }
-  claim if @gain is some(gain) { gain.section == @name }
+  claim if @gain is some(gain) { gain.section == @name and gain.is_gain }
   claim if @public is some(public) { @newest_public is some(date) and date >= public.release.date }
   claim every method {
     if old @newest_public is some(earlier) { @newest_public is some(date) and date >= earlier }
@@ -147,9 +147,14 @@ pub fn Section.gathered_lists(self) -> Set<Text> {
 // Which index is public is always read from the disk, so that neither a crash nor an exchange that
 // may have failed needs handling of its own.
 fn Section.observe_public(edit self, mirror: Mirror) {
-  // The index that has just been read from public/ is never the one that's retired.
-  claim before Holds.retire(id, _, _) {
-    last read_managed_public(_, name) returned found and name == old @name and id != found?.id
+  // The index that has just been read from public/ is never the one that's retired. One of its
+  // holds only is if another, which stays in use, takes its place.
+  claim before Holds.retire(id, successor, _) {
+    last indexes.read_public(_, name) returned found
+      and name == old @name
+      and id != successor
+      and successor?.digest == found?.release.digest
+      and successor?.section == found.map(_ => name)
   }
 
   claim before holds.retire_all_but(_, name, _) { name == old @name }
@@ -164,12 +169,23 @@ fn Section.observe_public(edit self, mirror: Mirror) {
 pub data Managed { index: Public, id: IndexId, left_out: List<Text> }
 
 pub fn read_managed_public(mirror: Mirror, section: Str) -> Managed? {
+  claim if succeeds {
+    last indexes.read_public(_, section) returned found
+      and identical(result?.index, found)
+      and if result is some(managed) {
+        managed.id.section == section and managed.id.digest == managed.index.release.digest
+      } else {
+        true
+      }
+  }
+
   found = indexes.read_public(mirror.layout, section) catch Malformed(_) {
     fail Unmanaged { section }
   }
 
   index = try found
-  own = Holds.summaries(section).filter(held => held.id.digest == index.release.digest)
+  own = Holds.summaries(section)
+    .filter(held => held.id.section == section and held.id.digest == index.release.digest)
 
   // This saves a full mirror from looking for each list on each pass.
   is_partial = own.any(held => held.id.omitted is not none)
@@ -230,6 +246,7 @@ fn Section.is_overtaken(self, index: release.Release) -> Bool {
 
 fn Section.drop_overtaken(edit self, mirror: Mirror) {
   claim every waiting in @waiting { may_follow(waiting, @newest_public) }
+  claim every waiting in @waiting { waiting.section == @name }
 
   if not @waiting.any(waiting => @is_overtaken(waiting.release)) { return }
   var kept = List<Candidate>()
@@ -257,17 +274,27 @@ fn Section.drop_all_if_withdrawn(edit self, mirror: Mirror) {
 
 // A gain follows from the public index and the choice, so it needn't be saved.
 fn Section.plan_gain(edit self, mirror: Mirror) {
+  claim if succeeds and @gain is some(gain) { may_follow(gain, @newest_public) }
+
+  // It asks for every architecture that the public index carries, and every one that's chosen.
+  claim if succeeds and @gain is some(gain) {
+    last Section.carried returned carried and every name: Text {
+      gain.choice.has(name) == (carried.has(name) or mirror.choice.has(name))
+    }
+  }
+
   earlier = @gain.take()
   public = @public else return
-  if not @left_out.any(name => mirror.choice.has(name)) or @would_go_back(public.release) { return }
+  if not @left_out.any(name => mirror.choice.has(name)) { return }
 
   choice = mirror.choice.plus(@carried())
   is_same = earlier?.release.digest == public.release.digest and earlier?.choice == choice
-  @gain = if is_same {
-    earlier
-  } else {
-    Candidate.new(@name, public.as_arrival(), choice, is_gain: true)
+  gain = match take earlier {
+    some(unfinished) if is_same => unfinished
+    else => Candidate.new(@name, public.as_arrival(), choice, is_gain: true)
   }
+
+  if not @would_go_back(gain.release) { @gain = gain }
 }
 
 fn Section.publish_newest_complete(edit self, mirror: Mirror) {
