@@ -31,28 +31,40 @@ To see it work, send an index that lists one package, and then the package:
 - **A package that's in public/ at its stated size is neither read nor replaced.** Its SHA-256 is only checked on the way in. So one that's rebuilt with the same name and size stays as it was, and so does a damaged one that came in with no digest, or before digests were checked.
 - **Allow for two copies.** Files are copied into public/, so that a tool that writes in place can't damage them. On Btrfs or XFS the copies can share their blocks.
 
-A first import of 322,000 tiny packages in nine architectures took 95 seconds, and its next index took 6, in under 300 MB of memory. Another section's updates took one second throughout. While an index waits, each look goes over the packages that its section doesn't have yet, which for a first import takes about a second for each 100,000. Five waiting indexes that each lacked 600,000 packages took 1.5 GB. Those figures are without packages' digests. With them, an import of 200,000 took 30% more time and 40% more memory, and one package of 3 GB took 6 seconds and 4 MB.
+### A partial mirror
+Have the copying tool skip the architectures that you have no room for, and name the rest:
+
+    rsync -a --delete --exclude 'binary-i386/' --exclude '*_i386.*deb' ... archive::debian/ mirror/incoming/
+    tmp/main mirror --architectures amd64,arm64,source &
+
+Keep copying the index, the translations and everything for `all`, which is always carried. The index is published as it came, so it still names the other architectures, but their lists and packages aren't waited for or published, even if they arrive. The status page says what each public index carries. An index that has architectures other than all and source, but none that you named, isn't published. To change the choice, restart the watcher.
+
+- **Copy a new architecture before you choose it,** since new indexes wait for it. Each public index gains it in one step once its files have arrived, without needing a newer index.
+- **A dropped architecture stays until the section's next index,** and its packages for the grace period after that. It can leave incoming/ at once. Don't remove it from public/ yourself.
+
+### Time and memory
+A first import of 322,000 tiny packages in nine architectures took 95 seconds, and its next index took 6, in under 300 MB of memory. Another section's updates took one second throughout. While an index waits, each look goes over the packages that its section doesn't have yet, which for a first import takes about a second for each 100,000. Five waiting indexes that each lacked 600,000 packages took 1.5 GB. Those figures are without packages' digests. With them, an import of 200,000 took 30% more time and 40% more memory, and one package of 3 GB took 6 seconds and 4 MB. Carrying one of nine architectures, with 36,000 packages each, took 23 seconds and 35 MB, and gaining a second took 22 seconds and 63 MB.
 
 ## How it works
-Each section has its own task, which inotify wakes. It keeps checked copies of an index's lists, and waits for the packages that they name to match their sizes and digests. Then it records those in a ledger that all sections share, copies in the new ones, checks and syncs the copies, and exchanges the section's whole folder in one step. Old lists stay under by-hash/, where APT looks for them. Start reading at src/section.stet.
+Each section has its own task, which inotify wakes. It keeps checked copies of an index's lists, and waits for the packages that they name to match their sizes and digests. Then it records those in a ledger that all sections share, copies in the new ones, checks and syncs the copies, and exchanges the section's whole folder in one step. Old lists stay under by-hash/, where APT looks for them. To gain an architecture, the public index is published again in the same way. Start reading at src/section.stet.
 
 ## What's proved
 The numbers are those of the rules in NOTES.md. The proofs are about the calls that the watcher makes, and take it that Linux does what it's asked and that nothing else writes to public/ or work/.
 
 **1. Every named file is present.**
-- An index keeps track of every file that was found in it or in its lists, and isn't published until each list has been gone through.
+- An index keeps track of every file that was found in it or in the lists that it carries, apart from lists of architectures that weren't chosen. It isn't published until each list that it carries has been gone through.
 - Before its first package is placed, the ledger has accepted all its packages and by-hash lists, and what the ledger holds for it has been saved in a form that reads back.
-- It's only exposed after a last look has found each package, each list by its usual and SHA-256 names, and the index itself, at their sizes. So this rule is checked at each publication, and it's proved that the check leaves out no file that was found.
-- Only tested: finding the files in an index or a list, choosing which lists name any, refusing an index that names a file only by another digest, checking lists' digests, the paths that lists are given, that each gets its SHA-512 name, telling when a file has settled, and that the syncs are enough for a power cut.
+- It's only exposed after a last look has found each of those packages, each of those lists by its usual and SHA-256 names, and the index itself, at their sizes. So this rule is checked at each publication, and it's proved that the check leaves out no file that the index keeps track of.
+- Only tested: finding the files in an index or a list, telling a list's architecture and whether that was chosen, choosing which lists name any, refusing an index that names a file only by another digest, checking lists' digests, the paths that lists are given, that each gets its SHA-512 name, telling when a file has settled, and that the syncs are enough for a power cut.
 
 **2. Files stay for the grace period.**
 - The ledger lets a file go exactly when no index that it holds the file for, in any section, is in use or within its grace period. Retiring an index frees no file sooner than a grace period later.
-- The index that has just been read from public/ is never the one that's retired, and a retirement takes its time from the clock.
+- A hold of the index that has just been read from public/ is only retired in favor of another hold of that index, as after a gain. A retirement takes its time from the clock.
 - An index's hold is only taken back early if its exchange wasn't begun, or the new folder was found not to have moved.
 - A sweep only drops a saved hold after its grace period, and a section's records only go together when the ledger holds nothing for it.
 - Apart from an exchange, a file is only removed from public/ if the ledger has just let it go, under the lock that new holds also take.
 - A section's folder is only exchanged for one that carries over every by-hash list found in the old one.
-- Only tested: reading the public index, keeping time when the clock is set, loading the ledger after a restart, that nothing else in work/ disturbs a saved hold, keeping the usual name of a list that's no longer named, putting a withdrawn section back, and that old files do go in the end.
+- Only tested: reading the public index, telling which of its holds is for the architectures that it carries, keeping time when the clock is set, loading the ledger after a restart, that nothing else in work/ disturbs a saved hold, keeping the usual name of a list that's no longer named, putting a withdrawn section back, and that old files do go in the end.
 
 **3. No section delays another.** The ledger accepts an index exactly when no index that's in use or within its grace period needs one of its files to have another size. The rest is only tested, including the limit on a section's memory, and that a complete index is published at all. NOTES.md has the cases in which the rule is bent.
 
@@ -69,10 +81,15 @@ The numbers are those of the rules in NOTES.md. The proofs are about the calls t
 
 **8. A failed attempt keeps no other section waiting.** An attempt that fails before its exchange is abandoned, and so is one whose exchange fails with the new folder found not to have moved. The ledger then keeps just the sizes that it kept for that index before, and for just as long. Only tested: telling that the folder hasn't moved, an attempt that's stopped by a panic or the limit on memory, saving this for a restart, and clearing what the attempt placed out of the way of a file or a folder.
 
+**9. An architecture is whole or absent.** Its files are covered by rule 1, and its lists appear by that one exchange. A list that the index names and leaves out is never linked into the new folder under its usual name. An index is never complete under a choice that's found to be mistaken for it. Only tested: finding an index's architectures, and that a dropped architecture's other lists, such as patches, lose their usual names.
+
+**10. An index never loses an architecture.** A gain asks for exactly the architectures that the public index was found to carry, and those that are chosen. It never brings back a section that's found to have left public/. Only tested: finding what the public index carries, and that nothing but a gain publishes it again.
+
 ## What's tested
-- src/deliveries.tests draws deliveries with several lists, each kind of compression, Sources, patches, signed indexes, SHA-512 digests, rebuilt and damaged packages, withdrawals, kills and power cuts. After each step, an observer that shares no code with the watcher checks that public/ has exactly the right files, that no complete index is still waiting, and that the status page gives each lacking file and its reason.
+- src/deliveries.tests draws deliveries with several lists, each kind of compression, Sources, patches, signed indexes, SHA-512 digests, rebuilt and damaged packages, withdrawals, changing choices of architectures, kills and power cuts. After each step, an observer that shares no code with the watcher checks that public/ has exactly the right files, that no complete index is still waiting, and that the status page gives each lacking file and its reason.
 - It and src/rules.tests cut into publications and sweeps with kills and power cuts, and the second with failing disks too.
+- src/partial.tests has the cases of a partial mirror, and cuts into a gain with kills, power cuts and failing disks, and into a drop with kills and power cuts.
 - src/contents.tests draws what lists say of a package's digest, and src/attempts.tests makes publications fail in several ways while another section wants their names.
-- The scripts in test/ use real files, the real unpacking programs, real APT, a section of 40,000 packages and a damaged package of 4 GB.
+- The scripts in test/ use real files, the real unpacking programs, real APT on full and partial mirrors, a section of 40,000 packages and a damaged package of 4 GB.
 
 Signatures aren't checked, since visitors do that, and neither are files that something else damages in public/.
