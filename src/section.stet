@@ -251,6 +251,9 @@ fn Section.drop_overtaken(edit self, mirror: Mirror) {
   if not @waiting.any(waiting => @is_overtaken(waiting.release)) { return }
   var kept = List<Candidate>()
   for waiting in @waiting {
+    // The prover only finds this by itself some of the time.
+    invariant every other in kept { other.section == @name and may_follow(other, @newest_public) }
+
     index = waiting.release
     if not @is_overtaken(index) {
       kept.push(waiting)
