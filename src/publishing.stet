@@ -150,9 +150,6 @@ fn public_files(ready: Candidate) -> Listing {
   for path, package in ready.packages { files[path] = package.size }
   for _, list in ready.lists { files[shelf.by_hash_path(ready.section, list)] = list.size }
   for name, digest in ready.release.sha512_digests {
-    // Without this, the proof takes a long search.
-    invariant every path, package in ready.packages { files.get(path) == package.size }
-
     list = ready.lists.get(name) else continue
     files[shelf.by_sha512_path(ready.section, name, digest)] = list.size
   }

@@ -235,6 +235,8 @@ fn Section.would_go_back(self, index: release.Release) -> Bool {
 }
 
 fn Section.is_overtaken(self, index: release.Release) -> Bool {
+  claim if not result and @newest_public is some(date) { index.date >= date }
+
   if index.digest == @public?.release.digest or @would_go_back(index) { return true }
 
   // The archive has gone back to this one, so the newer ones may never be finished.
