@@ -1,19 +1,21 @@
 # Notes
 
 ## Open questions
-- Should `--architectures amd46,source` count as a mistaken choice? As the ticket words it, it doesn't, since the index has lists for `source`. So the next index is published without any binary architecture, whose packages then go after the grace period. The status page says beforehand that they will go.
+- What should happen if an index names an extra's path as a package? The ticket has an extra replaced or removed at once, which rules 1, 2, 5 and 7 forbid for a package. So the package wins, and the extra waits, as described below.
 
 ## Rules that must always hold
 1. Every file named by a public index is present at its stated size, even after a crash or a power cut, except the lists of architectures that it leaves out, and the files that only those name.
 2. A file is removed only after every index that carried it has been retired for the grace period.
 3. One stalled section never delays another.
 4. A section never goes back to an older index, even by being withdrawn.
-5. Nothing that arrives, however it's named or written, changes a file that visitors are using or any file outside the mirror.
+5. Nothing that arrives, however it's named or written, changes a file that visitors are using or any file outside the mirror. An extra is replaced or removed by name, so a visitor who has opened it still reads the old version.
 6. The status page explains every delay.
 7. A package only enters public/ with the SHA-256 that its index gives it, if any.
 8. An index that's known never to have been public keeps no other section waiting once its attempt has failed.
 9. An architecture is whole or absent, even after a crash or a power cut. Visitors find all of a public index's lists and packages for it, or none of those lists under their usual names.
 10. An index never loses an architecture while it's public.
+11. Visitors only ever see a whole version of an extra, even after a crash or a power cut.
+12. An extra that's absent or can't be published delays no section and no other extra.
 
 ## Other rules
 - The format is APT. A section is a folder in dists/, and its index is its InRelease or Release file, with the package lists that this names.
@@ -23,7 +25,7 @@
 - `--architectures` chooses by name, and a name is lower-case letters, digits and hyphens. Anything else is a usage error. `all` is always carried, and without the option so is every architecture.
 - A list's architecture comes from the last step of its name that, cut at its first dot, is `source`, or is `binary-`, `installer-`, `Contents-udeb-`, `Contents-`, `Components-`, `CID-Index-` or `Commands-` followed by a name. The longest prefix counts. A list with no such step is always carried, and so is whatever a carried list names.
 - What's left out isn't waited for, read, published or counted on the status page, and keeps no size from another section. So it needn't come in a readable form. The index's own rows are all judged, left out or not.
-- An index isn't published if it has lists for an architecture other than all and source, but none for a name that was chosen. It waits for another choice, and the status page gives its architectures.
+- An index isn't published if it has lists for an architecture other than all and source, but none for a name that was chosen. If the choice names any besides those two, the index has to have one of those, so `amd46,source` is a mistake and `source` isn't. It waits for another choice, and the status page gives its architectures. For a gain, those that the index already carries count as chosen.
 - An index that isn't public goes by the choice that the watcher was last started with, even if it was already waiting, or was public before it was withdrawn.
 - A public index gains all the added architectures in one step, once their files have arrived. It waits for them until a newer index is published, however long that takes, and meanwhile isn't up to date. A gain that fails, or is cut short by a crash, is treated as any other attempt is.
 - A dropped architecture goes with the section's next index. All its lists then lose their usual names at once, whether or not the new index names them. Their by-hash names and their packages stay for the grace period.
@@ -32,7 +34,7 @@
 - An unfinished index is skipped when a newer one is published, or a day after a newer one arrived, unless it's the one in incoming/. Until then it's published if it's complete first.
 - A file has arrived when it has its stated size, hasn't changed for the settle time, and isn't open for writing. Linux only tells the last to root and to the file's owner.
 - A package that isn't in public/ also has to match any SHA-256 that a list of its index gives it (SHA256 in Packages, Checksums-Sha256 in Sources, in either case). Until it does, the status page names it as having the wrong contents. While it waits, a section reads it once, and again only if it changes or the watcher restarts.
-- Only the files that an index leads to are published: those in its SHA256 field, and those that its Packages, Sources and patch lists name. Installer images, for example, aren't.
+- Apart from extras, only the files that an index leads to are published: those in its SHA256 field, and those that its Packages, Sources and patch lists name. Installer images, for example, aren't.
 - A list that an index names both plain and compressed is unpacked if only the compressed one arrives. If that gives other contents, the index waits for the plain one.
 - A list is read in each of its plain, gzip, xz, zstd and bzip2 forms, and the index waits for the files that any of them names. Other forms, such as lz4, are published unread, and an index that has a list in no readable form is refused.
 - A list's usual name changes with the index. Its old contents stay for the grace period under by-hash/SHA256, and under by-hash/SHA512 too if the index has that field. A list that's no longer named keeps its usual name too, unless its architecture is dropped, until the section's first publication after that.
@@ -51,4 +53,9 @@
 - A section that needs more than `--memory` is stopped, and counts as work that fails. The limit is a loose one, and leaves out the ledger.
 - Work that fails is tried again after 30 seconds. That includes an index that needs a folder or a file where another section's attempt still has the other. Without inotify, that's also how often incoming/ is looked at.
 - The status page counts every lacking file by its reason, and names the first 25 for each. It gives a failure's paths from the mirror's folder down, as public/pool/x/y, and the log has them in full.
-- Packages and lists are readable by everyone. Folders, indexes and the status page follow the umask.
+- `--extras` names files in incoming/ that are published at the same paths, whatever the sections are waiting for. An empty path, or one that a package couldn't have, is a usage error, and repeats count once.
+- An extra's public copy is replaced once a changed version has arrived, even at the same size, and after each restart. It's removed without a grace period when the file leaves incoming/, or a folder, a special file or a link to nothing takes its place. It stays while the file is being written or can't be read, as behind a link that leaves incoming/. One that's dropped from the option stays as it is.
+- The status page names every extra that's absent or waiting, with the reason, and none that's up to date.
+- An extra is neither replaced nor removed while its path is a package of an index that's public, being published or within its grace period. An index that comes to name the path of an extra, even a dropped one, waits for that file in incoming/ like any new package. The extra's copy then gives way unless it matches.
+- An extra waits if it needs a folder where public/ has a file, or the reverse, though a failed attempt's packages give way to it. It also waits if it's larger than the disk's free space.
+- Packages, lists and extras are readable by everyone. Folders, indexes and the status page follow the umask.
