@@ -82,6 +82,26 @@ pub fn Choice.is_mistaken_for(self, present: [Text]) -> Bool {
     }
   }
 
+  // Nor does it cost the index every machine's packages, unless it asked for no machine's.
+  claim if not result and self is :only(names) and has_machine(names.keys()) {
+    not has_machine(present) or has_machine(present.filter(name => names.has(name)))
+  }
+
+  // No other choice is refused.
+  claim if result {
+    self is :only(names) and has_machine(present) and every name in present {
+      not names.has(name) or (has_machine(names.keys()) and not has_machine([name]))
+    }
+  }
+
   :only(names) = self else return false
-  present.any(name => name is not "all" | "source") and not present.any(name => names.has(name))
+  machines = present.filter(is_machine)
+  needed = if names.any(is_machine) { machines } else { present }
+  not machines.is_empty() and not needed.any(name => names.has(name))
+}
+
+fn is_machine(architecture: Text) -> Bool { architecture is not "all" | "source" }
+
+spec fn has_machine(names: [Text]) -> Bool {
+  any name in names { name != "all" and name != "source" }
 }

@@ -55,6 +55,11 @@ test "a choice is mistaken if an index has a machine's architecture, and none th
     ("amd46", ["all", "amd64", "source"], true),
     ("source", ["amd64"], true),
     ("all", ["amd64", "source"], true),
+    ("amd46,source", ["all", "amd64", "source"], true),
+    ("amd46,all", ["all", "amd64", "source"], true),
+    ("amd46,amd64,source", ["all", "amd64", "source"], false),
+    ("amd46,source", ["source"], false),
+    ("all,source", ["amd64", "source"], false),
     ("amd46,arm64", ["amd64", "arm64"], false),
     ("source", ["amd64", "source"], false),
     ("all", ["all", "amd64"], false),

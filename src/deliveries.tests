@@ -183,13 +183,14 @@ fn Trial.perform(edit self, step: Step) {
   @observer.check()
 }
 
-// Restarts with these architectures, and one that no edition has. With all three, it gives no
-// option.
-fn Trial.choose(edit self, is_chosen: [Bool; 3]) {
+// Restarts with these architectures, and one that no edition has if there's a typo or no other.
+// With all three, it gives no option.
+fn Trial.choose(edit self, is_chosen: [Bool; 3], has_typo: Bool = true) {
   chosen = Architecture.all.filter(architecture => is_chosen[Int(architecture)])
-  names = chosen.map(architecture => ",{architecture.name}").join("")
-  @option = if chosen.size == 3 { "" } else { "--architectures i386{names}" }
-  @observer.note_choice(chosen)
+  var names = chosen.map(architecture => "{architecture.name}")
+  if has_typo or chosen.is_empty() { names.push("i386") }
+  @option = if chosen.size == 3 { "" } else { "--architectures {names.join(",")}" }
+  @observer.note_choice(chosen, names.has("i386"))
   @perform(:kill)
 }
 
@@ -228,7 +229,7 @@ test "public/ and the status page are just as the rules say, after every step" (
 }
 
 // One choice of architectures, and what happens under it.
-data Round { is_chosen: [Bool; 3], steps: [Step; 3] }
+data Round { is_chosen: [Bool; 3], has_typo: Bool, steps: [Step; 3] }
 
 test "the same holds however the choice of architectures changes" (
   first: Edition,
@@ -238,7 +239,7 @@ test "the same holds however the choice of architectures changes" (
   with_watcher(() => {
     var trial = Trial {}
     for at, round in rounds {
-      trial.choose(round.is_chosen)
+      trial.choose(round.is_chosen, round.has_typo)
       if at == 0 { trial.perform(:edition(first, :everything)) }
       for step in round.steps { trial.perform(step) }
     }

@@ -23,6 +23,8 @@ type Backlog { waiting: List<Edition> = [], lists: Set<Text> = Set(), newest_ver
 
 pub type Observer {
   chosen: Set<Architecture> = Set.of(Architecture.all),
+  // Whether the choice also names an architecture that no edition has.
+  has_typo: Bool = false,
   sent: Map<(Suite, Text), Edition> = Map(),
   // Those that are public or within their grace period.
   spells: List<Spell> = [],
@@ -44,7 +46,13 @@ pub fn Observer.note_sent(edit self, edition: Edition) {
   _ = @sent.get_or_insert((edition.suite, edition.index()), edition)
 }
 
-pub fn Observer.note_choice(edit self, chosen: [Architecture]) { @chosen = Set.of(chosen) }
+pub fn Observer.note_choice(edit self, chosen: [Architecture], has_typo: Bool) {
+  (@chosen, @has_typo) = (Set.of(chosen), has_typo)
+}
+
+fn Observer.is_mistaken(self, selection: Selection) -> Bool {
+  @has_typo and selection.carried.all(architecture => architecture is :source)
+}
 
 // Whoever withdraws a section takes its lists away too.
 pub fn Observer.note_withdrawn(edit self, suite: Suite) {
@@ -131,7 +139,7 @@ pub fn Observer.glance(edit self) {
 
     // Rule 10, that added architectures appear together, and that a mistaken choice shows nothing.
     had = if earlier is some(last) and last.edition == edition { last.carried } else { Set() }
-    expect shown.carried == had.union(@chosen) and not @chosen.is_empty()
+    expect shown.carried == had.union(@chosen) and not @is_mistaken(shown)
     expect edition.version >= @backlogs[suite].newest_version  // Rule 4.
     @backlogs[suite].newest_version = edition.version
     @end_grace_periods()
@@ -199,8 +207,9 @@ pub fn Observer.check(edit self) {
   for suite in Suite.all {
     @update_backlog(suite)
     @check_architectures(suite)
-    if @chosen.is_empty() { continue }
-    for wanted in @wanted(suite) { delays.append(@explain_delay(wanted)) }
+    for wanted in @wanted(suite) {
+      if not @is_mistaken(wanted) { delays.append(@explain_delay(wanted)) }
+    }
   }
 
   expect @read_delays().sorted() == delays.sorted()  // Rule 6.
@@ -210,7 +219,7 @@ pub fn Observer.check(edit self) {
 fn Observer.check_architectures(self, suite: Suite) {
   page = download("status.html") else panic("there's no status page")
   text = between(page, "<h2>{suite.name}</h2>", "<h2>")
-  held_up = if @chosen.is_empty() { @backlogs[suite].waiting.size } else { 0 }
+  held_up = @wanted(suite).count(wanted => @is_mistaken(wanted))
   expect text.count("none of its architectures was chosen. It has amd64, arm64 and source.")
     == held_up
 
@@ -255,7 +264,8 @@ fn Observer.update_backlog(edit self, suite: Suite) {
   rows =
     wanted.flat_map(selection => selection.edition.files()).filter(file => file.named_by is none)
   var needed = Set.of(rows.map(list => list.contents))
-  for list in wanted.flat_map(selection => selection.files()) {
+  usable = wanted.filter(selection => not @is_mistaken(selection))
+  for list in usable.flat_map(selection => selection.files()) {
     if not list.is_list() or not backlog.knows_of(list) { continue }
     is_in_reach = read_file("m/incoming/{list.path}") == list.contents
       or @has_public(list)

@@ -327,6 +327,53 @@ test "a mistaken choice holds up an index that was waiting, which keeps the list
   })
 }
 
+fn lists_for_all_amd64_and_source() -> Lists {
+  var lists = usual_lists()
+  lists.swap_remove(arm64_list)
+  lists["main/binary-all/Packages"] = naming(["doc_all.deb"])
+  lists
+}
+
+test "a typo is a mistaken choice even beside all or source" {
+  with_watcher(none, () => {
+    deliver(1, lists_for_all_amd64_and_source())
+    before = public_files()
+    restart("amd46,source")
+    send_section("s", 2, lists_for_all_amd64_and_source())
+    reason = "apart from all and source, none of its architectures was chosen."
+    expect soon_says("{reason} It has all, amd64 and source.")
+    wait(grace * 2)
+    expect public_version("s") == 1 and public_files() == before
+
+    send_section("t", 1, Map.of_pairs([(source_list, usual_lists()[source_list])]))
+    expect is_soon_public("t", 1)
+    restart("amd46,all")
+    expect not is_soon_public("s", 2) and page().contains(reason)
+    restart("amd46,amd64,source")
+    expect is_soon_public("s", 2) and soon_says("carries all, amd64 and source.</p>")
+  })
+}
+
+test "a choice of just source is no mistake" {
+  with_watcher("source", () => {
+    deliver(1, lists_for_all_amd64_and_source())
+    expect soon_says("carries all and source, and leaves out amd64.</p>")
+    expect public_files().has_all(Set.of(["pool/doc_all.deb", "pool/a.dsc"]))
+    expect public_files().all(path => not path.contains("amd64"))
+  })
+}
+
+test "a typo holds up the gain of an index that carries no machine's architecture" {
+  with_watcher("all", () => {
+    deliver(1, lists_for_all_amd64_and_source())
+    before = public_files()
+    restart("amd46,source")
+    expect soon_says("That can't be done with this choice") and public_files() == before
+    restart("amd64,source")
+    expect soon_says("carries all, amd64 and source.</p>")
+  })
+}
+
 fn withdraw() {
   main_host().run_function(() => io.rename("m/public/dists/s", "withdrawn"))
 }

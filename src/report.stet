@@ -111,8 +111,16 @@ fn explain_flaw(waiting: Candidate, flaw: Flaw) -> Html {
     :malformed(reason) if waiting.is_gain =>
       "That can't be done: {reason}. A newer index has to mend that."
     :malformed(reason) => "It can't be published: {reason}. A newer index has to mend that."
-    :none_chosen => "It can't be published: none of its architectures was chosen. It has {in_words(architectures.of_index(waiting.release))}."
+    :none_chosen => explain_mistaken_choice(waiting)
   }
+}
+
+fn explain_mistaken_choice(waiting: Candidate) -> Html {
+  present = architectures.of_index(waiting.release)
+  is_any_named = waiting.choice is :only(names) and present.any(name => names.has(name))
+  verdict: Html = if waiting.is_gain { "That can't be done" } else { "It can't be published" }
+  caveat = if is_any_named { " with this choice: apart from all and source," } else { ":" }
+  "{verdict}{caveat} none of its architectures was chosen. It has {in_words(present)}."
 }
 
 // Returns a phrase such as "amd64, arm64 and source".
