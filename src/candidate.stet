@@ -92,8 +92,39 @@ fn first_flaw(index: Release, choice: Choice) -> Flaw? {
 
 // Once it's complete, this is the id that its public folder will show.
 pub fn Candidate.id(self) -> IndexId {
-  left_out = architectures.left_out(@release, list => @lists.has(list.name))
-  holds.id_of(@section, @release.digest, left_out)
+  claim holds.is_id_of(result, @section, @release.digest, @left_out())
+
+  holds.id_of(@section, @release.digest, @left_out())
+}
+
+// Returns the architectures of which it doesn't carry every list, in order.
+pub fn Candidate.left_out(self) -> List<Text> {
+  claim every architecture: Text {
+    result.has(architecture) == any name, _ in @release.lists {
+      architectures.of_list(name) == architecture and not @lists.has(name)
+    }
+  }
+
+  var found = Set<Text>()
+  for name, _ in @release.lists {
+    invariant every architecture in found {
+      any other, _ in @release.lists {
+        architectures.of_list(other) == architecture and not @lists.has(other)
+      }
+    }
+
+    invariant every other, _ in @release.lists {
+      if not _rest.has(other)
+          and not @lists.has(other)
+          and architectures.of_list(other) is some(architecture) {
+        found.has(architecture)
+      }
+    }
+
+    if not @lists.has(name) { found.add(architectures.of_list(name) else continue) }
+  }
+
+  found.keys().sorted()
 }
 
 // Whether an earlier index's list may keep its usual name in this one's folder. A list that it

@@ -21,7 +21,18 @@ pub Damaged is Shown {
   fn text(self) -> LogLine { "{@path} is damaged" }
 }
 
+// Whether `id` is that of the index's hold for when it leaves out just these architectures.
+pub spec fn is_id_of(id: IndexId, section: Str, digest: Str, left_out: [Text]) -> Bool {
+  id.section == section and id.digest == digest and match id.omitted {
+    none => left_out.is_empty()
+    some(omitted) =>
+      not left_out.is_empty() and omitted == codec.hex(sha256.sha256(left_out.join(",")))
+  }
+}
+
 pub fn id_of(section: Str, digest: Str, left_out: [Text]) -> IndexId {
+  claim every id: IndexId { (id == result) == is_id_of(id, section, digest, left_out) }
+
   if left_out.is_empty() { return IndexId { section, digest } }
   IndexId { section, digest, omitted: codec.hex(sha256.sha256(left_out.join(","))) }
 }
@@ -45,8 +56,20 @@ pub fn closest(own: [Summary], seen: IndexId) -> IndexId? {
 }
 
 fn path_of(layout: Layout, id: IndexId) -> Path {
+  claim result == layout.in_work(id.section, file_name(id))
+
+  layout.in_work(id.section, file_name(id))
+}
+
+fn file_name(id: IndexId) -> Text {
   suffix = id.omitted.map(omitted => "-{omitted}") else ""
-  layout.in_work(id.section, "holds/{id.digest}{suffix}")
+  "holds/{id.digest}{suffix}"
+}
+
+// So saving one of an index's holds as retired doesn't retire another for the next run.
+pub proof fn holds_are_saved_apart(a: IndexId, b: IndexId) {
+  require a.digest == b.digest and a.omitted != b.omitted
+  claim file_name(a) != file_name(b)
 }
 
 pub fn load_all(layout: Layout) -> Map<IndexId, Hold> {
@@ -142,10 +165,12 @@ pub fn keep_in_use(mirror: Mirror, public: IndexId) {
 
 // Makes `public` the section's only index in use. That covers one that has been replaced or
 // withdrawn, and one whose publication was cut short, if there's no telling whether it was seen.
-pub fn retire_all_but(mirror: Mirror, section: Str, public: IndexId?) {
+// The index's other holds are spared unless `public` is known to be the one for its folder.
+pub fn retire_all_but(mirror: Mirror, section: Str, public: IndexId?, is_exact: Bool = false) {
   // It only retires this section's other indexes, and never as of an earlier time.
   claim before Holds.retire(id, successor, time) {
     id != public
+      and (is_exact or id.digest != public?.digest)
       and successor == public
       and last Holds.summaries(section) returned own
       and own.any(held => held.id == id)
@@ -157,8 +182,12 @@ pub fn retire_all_but(mirror: Mirror, section: Str, public: IndexId?) {
     retired_at is none or (id != public and last Clock.now returned now and retired_at == now)
   }
 
+  claim before save(_, id, retired_at) { retired_at is none or Holds.retire(id) called }
+  claim if succeeds and public is some(id) { keep_in_use(_, id) returned _ }
+
   if public is some(id) { keep_in_use(mirror, id) }
   for held in Holds.summaries(section) {
+    if held.id.digest == public?.digest and not is_exact { continue }
     if held.id != public and held.expires is none {
       // A power cut mustn't bring back an index that's been retired.
       io.sync(mirror.layout.in_public("dists"))

@@ -52,6 +52,20 @@ test "an index that's public again is no longer retired" {
   })
 }
 
+test "a public index's other hold is only retired if it's known which is for its folder" {
+  with_mirror(mirror => {
+    (partial, is_exact) = (id_of("stable", digest("1"), ["arm64"]), each(false, true))
+    expect acquire(mirror, partial, files(["amd64"]))
+    expect acquire(mirror, index("1"), files(["amd64", "arm64"]))
+    expect acquire(mirror, index("0"), files(["old"]))
+    retire_all_but(mirror, "stable", partial, is_exact)
+
+    (restarted, later) = (Ledger.new(1h, load_all(mirror.layout)), Clock.now() + 1h)
+    expect restarted.may_remove("old", later) and not restarted.may_remove("amd64", later)
+    expect restarted.may_remove("arm64", later) == is_exact
+  })
+}
+
 test "a damaged hold isn't taken for an empty one" {
   with_mirror(mirror => {
     write_file("m/work/stable/holds/{digest("1")}", each("", "damaged"))

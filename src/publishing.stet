@@ -43,6 +43,11 @@ pub fn publish(mirror: Mirror, ready: Candidate) {
     is_held(ready) and ready.packages.get(path) == package
   }
 
+  // That hold is the one for the architectures that it carries.
+  claim before holds.acquire(_, id, _) {
+    holds.is_id_of(id, ready.section, ready.release.digest, ready.left_out())
+  }
+
   claim before io.rename(from, to, _) { mirror.layout.is_in_work(from) and is_vacant(mirror, to) }
   claim before is_whole(_, _) { is_held(ready) }
 

@@ -157,16 +157,35 @@ fn Section.observe_public(edit self, mirror: Mirror) {
       and successor?.section == found.map(_ => name)
   }
 
-  claim before holds.retire_all_but(_, name, _) { name == old @name }
+  // The one that takes its place is for just the architectures that the index was found to carry.
+  // So that hold is never retired, and the files of those never begin their grace period.
+  claim before Holds.retire(id, successor, _) {
+    last indexes.read_public(_, name) returned found and match (found, successor) {
+      (some(public), some(kept)) if id.digest == public.release.digest =>
+        id != kept and is_hold_for_folder(kept, mirror, name, public)
+      else => true
+    }
+  }
+
+  claim before holds.retire_all_but(_, name, kept, _) {
+    name == old @name and last read_managed_public(_, name) returned managed and kept == managed?.id
+  }
 
   managed = read_managed_public(mirror, @name)
   (@public, @left_out) = (managed?.index, managed?.left_out else [])
   if @public?.release.date is some(date) { @newest_public = max(date, @newest_public else date) }
-  holds.retire_all_but(mirror, @name, managed?.id)
+  holds.retire_all_but(mirror, @name, managed?.id, is_exact: managed?.is_exact == true)
 }
 
-// A public index, with the id of its hold and the architectures that it leaves out.
-pub data Managed { index: Public, id: IndexId, left_out: List<Text> }
+spec fn is_hold_for_folder(id: IndexId, mirror: Mirror, section: Str, public: Public) -> Bool {
+  last indexes.find_left_out(mirror.layout, section, index) returned left_out
+    and identical(index, public.release)
+    and holds.is_id_of(id, section, public.release.digest, left_out)
+}
+
+// A public index, with the id of its hold and the architectures that it leaves out. `is_exact` says
+// that its folder has been looked at, and has just the architectures that this hold is for.
+pub data Managed { index: Public, id: IndexId, left_out: List<Text>, is_exact: Bool }
 
 pub fn read_managed_public(mirror: Mirror, section: Str) -> Managed? {
   claim if succeeds {
@@ -177,6 +196,33 @@ pub fn read_managed_public(mirror: Mirror, section: Str) -> Managed? {
       } else {
         true
       }
+  }
+
+  claim if succeeds and result is some(managed) and managed.is_exact {
+    is_hold_for_folder(managed.id, mirror, section, managed.index)
+  }
+
+  // It's only taken to leave nothing out, without a look, if it has no hold that does.
+  claim if succeeds and result is some(managed) {
+    last Holds.summaries(section) returned all
+      and ((last indexes.find_left_out(mirror.layout, section, index) returned left_out
+          and identical(index, managed.index.release)
+          and managed.left_out == left_out)
+        or (managed.left_out.is_empty() and every held in all {
+          held.id.section != section
+            or held.id.digest != managed.id.digest
+            or held.id.omitted is none
+        }))
+  }
+
+  // The hold for those architectures is the one that's chosen, unless it's retired and has no
+  // files.
+  claim if succeeds and result is some(managed) {
+    last Holds.summaries(section) returned all and every held in all {
+      if holds.is_id_of(held.id, section, managed.id.digest, managed.left_out) {
+        held.id == managed.id or (held.expires is not none and held.file_count == 0)
+      }
+    }
   }
 
   found = indexes.read_public(mirror.layout, section) catch Malformed(_) {
@@ -196,7 +242,8 @@ pub fn read_managed_public(mirror: Mirror, section: Str) -> Managed? {
   }
 
   seen = holds.id_of(section, index.release.digest, left_out)
-  Managed { id: holds.closest(own, seen) else fail Unmanaged { section }, index, left_out }
+  id = holds.closest(own, seen) else fail Unmanaged { section }
+  Managed { index, left_out, is_exact: is_partial and id == seen, id }
 }
 
 fn Section.admit(edit self, mirror: Mirror) {
