@@ -1,5 +1,5 @@
 // whole-mirror FOLDER [--grace DURATION] [--settle DURATION] [--memory MEGABYTES]
-//                     [--architectures LIST]
+//                     [--architectures LIST] [--extras LIST]
 //
 // Watches FOLDER/incoming, and publishes each section in FOLDER/public once it's complete. It has
 // nothing to finish when it's stopped, so signals just end it.
@@ -8,6 +8,7 @@ import io
 import semaphore
 import tasks
 import ./architectures { Choice }
+import ./extras
 import ./holds
 import ./ledger { Ledger }
 import ./mirror { Holds, Mirror, PublicLock }
@@ -26,14 +27,20 @@ claim never uses io.remove_tree except [publishing.discard_scratch, watcher.forg
 claim never uses holds.save except [holds.acquire, holds.save_if_retired, holds.retire_all_but]
 claim never uses publishing.publish except [section.Section.advance]
 claim never uses publishing.expose except [publishing.publish]
-claim never uses sweeping.remove_if_unneeded except [sweeping.sweep, sweeping.clear_way]
+
+claim never uses sweeping.remove_if_unneeded except [
+  sweeping.sweep,
+  sweeping.clear_way,
+  extras.remove_copy,
+]
+
 claim never uses sweeping.remove_public except [sweeping.remove_if_unneeded]
 
 // Both are done under the lock, so no hold is taken between the ledger's answer and a removal.
 claim before Ledger.hold(_, _, _, _) inside semaphore.with_permit { true }
 claim before sweeping.remove_if_unneeded(_, _) inside semaphore.with_permit { true }
 
-// Only the last five can remove or change a file, and each has claims about which.
+// Only the last seven can remove or change a file, and each has claims about which.
 claim never uses files except [
   files.read,
   io.make_folders,
@@ -42,6 +49,8 @@ claim never uses files except [
   holds.keep_in_use,
   holds.save_if_retired,
   watcher.follow,
+  extras.discard_drafts,
+  extras.Extra.pass,
   status.keep_up_to_date,
 ]
 
@@ -52,6 +61,7 @@ data Options {
   settle: Period = 2s,       // how long a file has to be left alone to count as arrived
   memory: Megabytes = 4096,  // how much memory one section may use
   architectures: Text?,      // which to carry, as in amd64,arm64,source (default: every one)
+  extras: Text?,             // other files to publish, as in README,project/trace/master
 }
 
 Options is cli.Cli {
@@ -59,7 +69,8 @@ Options is cli.Cli {
   grace as "--grace DURATION",
   settle as "--settle DURATION",
   memory as "--memory MEGABYTES",
-  architectures as "--architectures LIST"
+  architectures as "--architectures LIST",
+  extras as "--extras LIST"
 }
 
 type Period = Duration where it >= 0s, "can't be negative"
@@ -69,6 +80,13 @@ fn choice_in(options: Options) -> Choice {
   architectures.parse_choice(options.architectures else return :everything) else fail cli.invalid(
     "whole-mirror",
     "--architectures takes names of lower-case letters, digits and hyphens, with commas between",
+  )
+}
+
+fn extras_in(options: Options) -> Set<Text> {
+  extras.parse_list(options.extras else return Set()) else fail cli.invalid(
+    "whole-mirror",
+    "--extras takes plain paths inside incoming/, with commas between. None can begin with dists/, status.html or a hidden name",
   )
 }
 
@@ -101,7 +119,8 @@ fn serve(mirror: Mirror, section_limits: tasks.Limits) -> u8 {
 fn main() -> u8 {
   options = cli.read<Options>("whole-mirror") catch e { return cli.report(e) }
   choice = choice_in(options) catch e { return cli.report(e) }
-  mirror = Mirror.new(options.folder.path(), options.grace, options.settle, choice)
+  listed = extras_in(options) catch e { return cli.report(e) }
+  mirror = Mirror.new(options.folder.path(), options.grace, options.settle, choice, listed)
   serve(mirror, tasks.Limits { memory: Int(options.memory) << 20 }) catch e {
     io.report(1, "whole-mirror: {e}")
   }

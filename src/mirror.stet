@@ -25,6 +25,7 @@ pub type Mirror {
   pub readonly grace: Duration,
   pub readonly settle_time: Duration,
   pub readonly choice: Choice,
+  pub readonly extras: Set<Text>,
   started: Moment,
   started_steady: MonotonicTime,
 }
@@ -34,12 +35,14 @@ pub fn Mirror.new(
   grace: Duration,
   settle_time: Duration,
   choice: Choice = :everything,
+  extras: Set<Text> = Set(),
 ) -> Mirror {
   Mirror {
     layout: Layout.new(top),
     grace,
     settle_time,
     choice,
+    extras,
     started: Clock.now(),
     started_steady: Clock.monotonic(),
   }

@@ -85,7 +85,7 @@ fn clear_folder(mirror: Mirror, name: Str) -> Bool {
   not io.exists(folder)
 }
 
-fn remove_in_turn(mirror: Mirror, path: Text) {
+pub fn remove_in_turn(mirror: Mirror, path: Text) {
   semaphore.with_permit(PublicLock, () => remove_if_unneeded(mirror, path))
 }
 

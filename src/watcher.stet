@@ -1,5 +1,5 @@
-// Gives each section a task of its own, and wakes them when incoming/ changes. A change is only a
-// reason to look again, so nothing is lost if Linux misses one.
+// Gives each section and each extra a task of its own, and wakes them when incoming/ changes. A
+// change is only a reason to look again, so nothing is lost if Linux misses one.
 import exec
 import file_details
 import file_watch
@@ -7,6 +7,7 @@ import io
 import system
 import tasks
 import ./board { Alert, Board }
+import ./extras { Delay, Extra }
 import ./ledger { Summary }
 import ./mirror { Holds, Mirror }
 import ./publishing
@@ -46,6 +47,7 @@ pub fn run(mirror: Mirror, section_limits: tasks.Limits) {
     _ = tasks.all(
       () => watch_incoming(mirror),
       () => status.keep_up_to_date(mirror.layout),
+      () => follow_extras(mirror),
       () => tasks.workers(
         max_tasks: tasks.unlimited,
         () => next_section(mirror),
@@ -226,4 +228,30 @@ fn time_to_next_look(mirror: Mirror, followed: Section, held: [Summary]) -> Dura
   }
 
   time
+}
+
+fn follow_extras(mirror: Mirror) {
+  extras.discard_drafts(mirror.layout)
+  _ = tasks.map(mirror.extras.keys(), name => follow_extra(mirror, name))
+}
+
+fn follow_extra(mirror: Mirror, name: Str) {
+  var extra = Extra.new(name), earlier: Delay? = none
+  while not tasks.is_canceled() {
+    seen = Roster.change_count()
+    delay = extra.pass(mirror)
+    is_new = delay != earlier
+    if is_new and delay is some(:failed(reason)) {
+      Log.line("{name}: {system.unquoted_line(reason)}")
+    }
+
+    wait_for_change(seen, match delay {
+      some(:lacking(lack)) if lack.passes_with_time() => min(mirror.settle_time, poll_interval)
+      // Another extra may have been in its way, and about to be removed.
+      some(:failed(_)) if is_new => rest
+      else => poll_interval
+    })
+
+    earlier = delay
+  }
 }

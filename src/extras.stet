@@ -1,0 +1,130 @@
+// Keeps the public copy of each file that --extras names in step with incoming/.
+import codec
+import io
+import semaphore
+import sha256
+import ./arrivals { Lack, Settled, Version }
+import ./layout { Layout }
+import ./mirror { Holds, Mirror, PublicLock }
+import ./names
+import ./publishing
+import ./sweeping
+
+// It's hidden, so no section has this name.
+const work_folder = ".extras"
+
+// Reads a list such as "README,project/trace/master".
+pub fn parse_list(text: Str) -> Set<Text>? {
+  var paths = Set<Text>()
+  for path in text.split(',') {
+    if not names.allows_package(path) { return none }
+    paths.add(path)
+  }
+
+  paths
+}
+
+// Why public/ doesn't have an extra as it is in incoming/.
+pub type Delay = lacking(Lack) | held_as_package | failed(reason: Text)
+
+// A version from incoming/, and the file that was published for it.
+data Publication { original: Version, public: io.Stat }
+
+pub type Extra { name: Text, latest: Publication? = none }
+
+pub fn Extra.new(name: Str) -> Extra { Extra { name } }
+
+// Does all that can be done for now. It's safe to stop this anywhere, and start again.
+pub fn Extra.pass(edit self, mirror: Mirror) -> Delay? {
+  @update(mirror) catch e {
+    return match e {
+      Delay(delay) => delay
+      Lack(lack) => :lacking(lack)
+      else => :failed("{e}")
+    }
+  }
+
+  none
+}
+
+fn Extra.update(edit self, mirror: Mirror) {
+  layout = mirror.layout
+  arrived = arrivals.find_settled(layout.incoming, @name, none, mirror.settle_time) catch lack {
+    if lack is :absent | :not_a_file { remove_copy(mirror, @name) }
+    fail lack
+  }
+
+  if @latest?.original == arrived.version() and @latest?.public == public_file(layout, @name) {
+    return
+  }
+
+  check_not_held(mirror, @name)
+  sweeping.clear_way(mirror, @name)
+  @latest = Publication { original: arrived.version(), public: place(mirror, @name, arrived) }
+}
+
+fn public_file(layout: Layout, name: Str) -> io.Stat? {
+  found = io.stat_no_follow(layout.in_public(name)) catch io.Error {
+    reason: :not_folder | :invalid,
+    ..,
+  } {
+    return none
+  }
+
+  if found?.kind == :file { found } else { none }
+}
+
+// An index may have a package at an extra's path, and its visitors rely on that file.
+fn check_not_held(mirror: Mirror, name: Text) {
+  if not Holds.may_remove(name, mirror.steady_now()) { fail Delay.held_as_package }
+}
+
+fn remove_copy(mirror: Mirror, name: Text) {
+  if public_file(mirror.layout, name) is none { return }
+  check_not_held(mirror, name)
+  sweeping.remove_in_turn(mirror, name)
+}
+
+// Replaces the public copy in one step, and returns the new one.
+fn place(mirror: Mirror, name: Text, arrived: Settled) -> io.Stat {
+  layout = mirror.layout
+  draft = draft_of(layout, name)
+  io.make_folders(layout.in_work(work_folder, "scratch"), durable: false)
+  arrived.copy_to(draft)
+  copied = io.stat_no_follow(draft) else fail io.error(draft, :missing)
+  io.sync(draft)
+
+  semaphore.with_permit(PublicLock, () => {
+    // An index may have taken the name during the copy.
+    check_not_held(mirror, name)
+    if name.cut_last('/') is (folder, some(_)) {
+      io.make_folders(layout.in_public(folder), durable: false)
+    }
+
+    io.rename(draft, layout.in_public(name), durable: false)
+  })
+
+  sync_name(layout, name)
+  copied
+}
+
+fn sync_name(layout: Layout, name: Str) {
+  var rest = name
+  while rest.cut_last('/') is (folder, some(_)) {
+    io.sync(layout.in_public(folder))
+    rest = folder
+  }
+
+  io.sync(layout.public)
+}
+
+fn draft_of(layout: Layout, name: Str) -> Path {
+  layout.in_work(work_folder, "scratch/{codec.hex(sha256.sha256(name))}")
+}
+
+// Removes the copies that an earlier run didn't finish.
+pub fn discard_drafts(layout: Layout) {
+  publishing.discard_scratch(layout, work_folder) catch e {
+    Log.line("can't remove unfinished copies of extras: {e}")
+  }
+}

@@ -1,0 +1,186 @@
+// Tries --extras on the real main.
+import file_details
+import unix
+import server/scenarios {
+  becomes_true, consistently, main_host, remove_file, run_command, start_command, wait, write_file,
+}
+import ./main
+import ./upstream { download, public_version, send, send_index, send_packages }
+
+with scenarios
+
+const key = "archive-key.asc"
+const trace_file = "project/trace/master"
+const usual = "README,archive-key.asc,project/trace/master"
+
+// With no list, the option isn't given.
+fn start_watcher(list: Str?) {
+  option = list.map(paths => "--extras {paths}") else ""
+  _ = start_command("m --settle 1s {option}")
+}
+
+fn on_machine(scene: fn()) {
+  scenarios.run(main.main, autostart: false, files: [("m/incoming/unlisted", "")], scene)
+}
+
+fn with_watcher(list: Str?, scene: fn()) {
+  on_machine(() => {
+    start_watcher(list)
+    scene()
+  })
+}
+
+fn restart(list: Str?) {
+  main_host().kill()
+  start_watcher(list)
+}
+
+fn soon_reads(name: Str, contents: Str?) -> Bool {
+  becomes_true(5s, () => public_files().get(name) == contents)
+}
+
+fn deliver(name: Str, contents: Str) {
+  send(name, contents)
+  expect soon_reads(name, contents)
+}
+
+// Leaves out the sections' folders, the status page, and any draft of that.
+fn public_files() -> Map<Text, Text> {
+  entries = main_host().run_function(() => {
+    if io.exists("m/public") { io.walk("m/public", folder => folder != "dists") } else { [] }
+  })
+
+  Map.of_pairs(entries.filter_map(entry => {
+    if entry.stat.kind is :folder or entry.name.contains("status.html") { return none }
+    (copy entry.name, try download(entry.name))
+  }))
+}
+
+fn metadata_of(name: Str) -> unix.Metadata {
+  path = Layout.new("m").in_public(name)
+  main_host().run_function(() => file_details.metadata(path, follow: false))
+    else panic("{name} isn't public")
+}
+
+test "just the listed extras are published, even before any section has arrived" {
+  list: Str? = each(usual, "README,README", none)
+  with_watcher(list, () => {
+    for name in ["README", trace_file, "project/trace/other"] { send(name, "Olá\r\n\0{name}") }
+    wait(5s)
+    listed = ["README", trace_file].filter(name => list?.contains(name) == true)
+    expect public_files() == Map.of(listed, name => (copy name, "Olá\r\n\0{name}"))
+  })
+}
+
+test "an extra that's overwritten in place is replaced once it's closed, while a section waits" {
+  with_watcher(usual, () => {
+    send_index("s", 1, ["a.deb"])
+    deliver("README", "one")
+    main_host().run_function(() => {
+      (visitor, writer) = (io.open("m/public/README"), io.open_to_write("m/incoming/README"))
+      writer.write_at(0, "two")
+      wait(10s)
+      expect io.read_text("m/public/README") == "one"
+
+      writer.close()
+      wait(3s)
+      expect io.read_text("m/public/README") == "two" and visitor.read_all() == "one".bytes
+    })
+
+    expect public_version("s") is none
+  })
+}
+
+test "an extra leaves without a grace period, and a restart catches up" {
+  with_watcher(usual, () => {
+    for name in usual.split(',') { deliver(name, "one") }
+    remove_file("m/incoming/README")
+    expect soon_reads("README", none)
+
+    main_host().kill()
+    remove_file("m/incoming/{key}")
+    send(trace_file, "two")
+    start_watcher(usual)
+    expect soon_reads(key, none) and soon_reads(trace_file, "two")
+  })
+}
+
+test "extras that can't be published hold up no section and no other extra" {
+  with_watcher(usual, () => {
+    write_file("secret", "secret")
+    send("project/trace/other", "one")
+    main_host().run_function(() => {
+      io.make_folders("m/incoming/README")
+      file_details.make_symlink(each("../../secret", "/here/secret"), "m/incoming/{key}")
+      file_details.make_symlink("other", "m/incoming/project/trace/master")
+    })
+
+    send_index("s", 1, ["a.deb"])
+    send_packages(["a.deb"])
+    wait(5s)
+    expect public_version("s") == 1 and public_files().keys() == ["pool/a.deb", trace_file]
+    expect download(trace_file) == "one" and metadata_of(trace_file).kind is :file
+
+    send("project/trace/other", "two")
+    expect soon_reads(trace_file, "two")
+  })
+}
+
+test "an extra that's dropped from the list stays as it is" {
+  with_watcher(usual, () => {
+    deliver("README", "one")
+    restart(each(key, none))
+    send("README", "two")
+    expect consistently(5s, () => download("README") == "one")
+    remove_file("m/incoming/README")
+    expect consistently(35s, () => download("README") == "one")
+  })
+}
+
+test "a list with an empty or odd path ends the program before it changes anything" {
+  on_machine(() => {
+    list =
+      each("README,", "../x", "/etc/passwd", "a//b", ".hidden", "status.html", "dists/README", "''")
+    result = run_command("m --extras {list}")
+    expect result.exit_code == 2 and result.stderr.contains("--extras takes")
+    expect main_host().run_function(() => io.list_names("m")) == ["incoming"]
+  })
+}
+
+test "an extra can be read by everyone, and is only copied again if either copy changes" {
+  with_watcher(usual, () => {
+    main_host().run_function(() => io.save_private("m/incoming/README", "one"))
+    expect soon_reads("README", "one")
+    first = metadata_of("README")
+    deliver(key, "key")
+    wait(1m)
+    expect first.mode == 0o644 and metadata_of("README").changed == first.changed
+
+    remove_file("m/public/README")
+    expect becomes_true(35s, () => download("README") == "one")
+  })
+}
+
+test "an extra's copy stays while the file can't be read" {
+  with_watcher(usual, () => {
+    deliver("README", "one")
+    main_host().edit_disk(disk => disk.denied = ["m/incoming/README"])
+    expect consistently(35s, () => download("README") == "one")
+  })
+}
+
+test "a file and a folder can take each other's place" {
+  list = each("project,{trace_file}", "{trace_file},project")
+  with_watcher(list, () => {
+    is_stopped = each(false, true)
+    for name in ["project", trace_file, "project"] {
+      if is_stopped { main_host().kill() }
+      main_host().run_function(() => io.remove_tree("m/incoming/project"))
+      send(name, name)
+      wait(2s)
+      if is_stopped { start_watcher(list) }
+      wait(3s)
+      expect public_files() == Map.of_pairs<Text, Text>([(name, name)])
+    }
+  })
+}
