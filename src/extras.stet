@@ -4,6 +4,7 @@ import io
 import semaphore
 import sha256
 import ./arrivals { Lack, Settled, Version }
+import ./board { Board }
 import ./layout { Layout }
 import ./mirror { Holds, Mirror, PublicLock }
 import ./names
@@ -25,7 +26,7 @@ pub fn parse_list(text: Str) -> Set<Text>? {
 }
 
 // Why public/ doesn't have an extra as it is in incoming/.
-pub type Delay = lacking(Lack) | held_as_package | failed(reason: Text)
+pub type Delay = lacking(Lack) | held_as_package | copying | failed(reason: Text)
 
 // A version from incoming/, and the file that was published for it.
 data Publication { original: Version, public: io.Stat }
@@ -60,6 +61,7 @@ fn Extra.update(edit self, mirror: Mirror) {
 
   check_not_held(mirror, @name)
   sweeping.clear_way(mirror, @name)
+  Board.set_delay(@name, :copying)
   @latest = Publication { original: arrived.version(), public: place(mirror, @name, arrived) }
 }
 

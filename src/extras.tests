@@ -56,6 +56,10 @@ fn public_files() -> Map<Text, Text> {
   }))
 }
 
+fn page() -> Text { download("status.html") else "" }
+fn page_says(name: Str, phrase: Str) -> Bool { page().contains("<code>{name}</code> {phrase}") }
+fn soon_says(name: Str, phrase: Str) -> Bool { becomes_true(5s, () => page_says(name, phrase)) }
+
 fn metadata_of(name: Str) -> unix.Metadata {
   path = Layout.new("m").in_public(name)
   main_host().run_function(() => file_details.metadata(path, follow: false))
@@ -69,6 +73,8 @@ test "just the listed extras are published, even before any section has arrived"
     wait(5s)
     listed = ["README", trace_file].filter(name => list?.contains(name) == true)
     expect public_files() == Map.of(listed, name => (copy name, "Olá\r\n\0{name}"))
+    expect page_says(key, "is not here yet") == (list == usual)
+    expect page().contains("Extra") == (list == usual) and not page().contains("README")
   })
 }
 
@@ -81,13 +87,15 @@ test "an extra that's overwritten in place is replaced once it's closed, while a
       writer.write_at(0, "two")
       wait(10s)
       expect io.read_text("m/public/README") == "one"
+      expect io.read_text("m/public/status.html").contains("README</code> is still being written")
 
       writer.close()
       wait(3s)
       expect io.read_text("m/public/README") == "two" and visitor.read_all() == "one".bytes
     })
 
-    expect public_version("s") is none
+    expect public_version("s") is none and page().contains(">Waiting<")
+    expect not page().contains("README")
   })
 }
 
@@ -120,6 +128,9 @@ test "extras that can't be published hold up no section and no other extra" {
     wait(5s)
     expect public_version("s") == 1 and public_files().keys() == ["pool/a.deb", trace_file]
     expect download(trace_file) == "one" and metadata_of(trace_file).kind is :file
+    expect page().contains("Up to date") and page_says("README", "is here as a folder")
+    expect page_says(key, "is unreadable (")
+    expect ["/here", "secret", "m/"].all(path => not page().contains(path))
 
     send("project/trace/other", "two")
     expect soon_reads(trace_file, "two")
@@ -166,6 +177,31 @@ test "an extra's copy stays while the file can't be read" {
     deliver("README", "one")
     main_host().edit_disk(disk => disk.denied = ["m/incoming/README"])
     expect consistently(35s, () => download("README") == "one")
+    expect page_says("README", "is unreadable (")
+  })
+}
+
+test "the page names every absent extra, whatever it's called" {
+  listed = List.filled_by(30, n => "<{n}>") + ["x".repeat(300), "{"x/".repeat(2100)}x"]
+  with_watcher(listed.join(","), () => {
+    expect soon_says("&lt;29&gt;", "is not here yet") and page().count("<li>") == listed.size
+  })
+}
+
+test "an extra that a dropped one is in the way of waits, and the page gives no path of the server" {
+  (dropped, added) = each(("project", trace_file), (trace_file, "project"))
+  with_watcher(dropped, () => {
+    deliver(dropped, "one")
+    main_host().kill()
+    main_host().run_function(() => io.remove_tree("m/incoming/project"))
+    send(added, "two")
+    _ = start_command("/here/m --extras {added}")
+    expect soon_says(added, "couldn&#39;t be updated: &quot;public/project")
+    expect not page().contains("/here") and download(dropped) == "one"
+
+    remove_file("m/public/{dropped}")
+    wait(30s)
+    expect soon_reads(added, "two")
   })
 }
 

@@ -1,9 +1,10 @@
-// Explains in words what a section is waiting for.
+// Explains in words what a section or an extra is waiting for.
 import markup
 import time
 import ./architectures { Choice }
 import ./arrivals { Lack }
 import ./candidate { Candidate, Flaw }
+import ./extras { Delay }
 import ./indexes { Refusal }
 import ./layout { Layout }
 import ./ledger { Summary }
@@ -193,4 +194,25 @@ fn show_group(reason: Str, group: Group) -> Html {
   }
 
   "<h4>{group.count.with_noun("file is", "files are")} {reason}</h4><ul>{group.examples}{more}</ul>\n"
+}
+
+pub fn show_extras(layout: Layout, delays: Map<Text, Delay>) -> Html {
+  if delays.is_empty() { return "" }
+
+  var items = List<Html>()
+  for name in delays.keys().sorted() {
+    items.push("<li><code>{name}</code> {explain_delay(layout, delays[name])}.</li>\n")
+  }
+
+  "<h2>Extra files</h2>\n<ul>\n{items}</ul>\n"
+}
+
+fn explain_delay(layout: Layout, delay: Delay) -> Text {
+  match delay {
+    :lacking(lack) => "is {explain_lack(lack)}"
+    :held_as_package =>
+      "is left as it is while a public or recently retired index needs it as a package"
+    :copying => "is being copied"
+    :failed(reason) => "couldn't be updated: {layout.shorten_paths(reason)}. It will be tried again"
+  }
 }

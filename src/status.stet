@@ -72,8 +72,9 @@ fn show_board(layout: Layout, posts: Posts, now: Moment) -> Html {
     alerts.push("<p class='stuck'>{layout.shorten_paths(alert)}.</p>")
   }
 
+  extras = report.show_extras(layout, posts.delayed_extras)
   if posts.sections.is_empty() {
-    return "{alerts}<p>No section has arrived in incoming/dists yet.</p>"
+    return "{alerts}<p>No section has arrived in incoming/dists yet.</p>{extras}"
   }
 
   for name in posts.sections.keys().sorted() {
@@ -92,7 +93,7 @@ fn show_board(layout: Layout, posts: Posts, now: Moment) -> Html {
     <table>
     <tr><th>Section</th><th>State</th><th>Public index</th></tr>
     {rows}</table>
-    {explanations}
+    {explanations}{extras}
     """
 }
 

@@ -240,6 +240,7 @@ fn follow_extra(mirror: Mirror, name: Str) {
   while not tasks.is_canceled() {
     seen = Roster.change_count()
     delay = extra.pass(mirror)
+    Board.set_delay(name, delay)
     is_new = delay != earlier
     if is_new and delay is some(:failed(reason)) {
       Log.line("{name}: {system.unquoted_line(reason)}")
