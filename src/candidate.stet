@@ -4,6 +4,7 @@ import tasks
 import ./architectures { Choice }
 import ./arrivals { Lack, Version }
 import ./digests { DigestCache }
+import ./extras
 import ./holds
 import ./ledger { IndexId }
 import ./lists { Kind, Package, Packages }
@@ -364,7 +365,7 @@ fn Candidate.check_packages(edit self, mirror: Mirror, paths: [Text], edit cache
 fn check_package(mirror: Mirror, path: Text, package: Package, edit cache: DigestCache) {
   size = package.size
   if Holds.rival(path, size, mirror.steady_now()) is some(rival) { fail Lack.disputed(rival) }
-  if publishing.is_present(mirror, path, size) { return }
+  if publishing.is_present(mirror, path, size) and not extras.may_occupy(mirror, path) { return }
   arrived = arrivals.find_settled(mirror.layout.incoming, path, size, mirror.settle_time)
   if package.digest is some(stated) and cache.digest_of(path, arrived) != stated {
     fail Lack.damaged

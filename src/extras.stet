@@ -5,7 +5,9 @@ import semaphore
 import sha256
 import ./arrivals { Lack, Settled, Version }
 import ./board { Board }
+import ./digests
 import ./layout { Layout }
+import ./lists { Package, Packages }
 import ./mirror { Holds, Mirror, PublicLock }
 import ./names
 import ./publishing
@@ -128,5 +130,60 @@ fn draft_of(layout: Layout, name: Str) -> Path {
 pub fn discard_drafts(layout: Layout) {
   publishing.discard_scratch(layout, work_folder) catch e {
     Log.line("can't remove unfinished copies of extras: {e}")
+  }
+}
+
+// Adds these to the paths that have ever been listed, and returns them all.
+pub fn record_paths(layout: Layout, listed: Set<Text>) -> Set<Text> {
+  file = layout.in_work(work_folder, "paths")
+  saved = io.read_text(file) catch io.Error { reason: :missing, .. } { "" }
+  var known = Set.of(saved.lines().map(line => copy line))
+  if not known.has_all(listed) {
+    known.add_all(listed)
+    io.make_folders(layout.work_of(work_folder))
+    io.save(file, known.keys().join("\n"))
+  }
+
+  known
+}
+
+// Whether a file at this path in public/ may be an extra's copy, which no digest has vouched for.
+pub fn may_occupy(mirror: Mirror, path: Text) -> Bool {
+  mirror.known_extras.has(path) and Holds.may_remove(path, mirror.steady_now())
+}
+
+// For each package that has an extra's path, the public file that may stay, if there is one.
+type Fitting = Map<Text, io.Stat?>
+
+// This reads whole files, so it's done before the lock is taken for `give_way`.
+pub fn find_fitting(mirror: Mirror, packages: Packages) -> Fitting {
+  var fitting: Fitting = Map()
+  for path in mirror.known_extras {
+    fitting[path] = fitting_copy(mirror, path, packages.get(path) else continue)
+  }
+
+  fitting
+}
+
+fn fitting_copy(mirror: Mirror, path: Text, package: Package) -> io.Stat? {
+  if not may_occupy(mirror, path) { return none }
+  found = try public_file(mirror.layout, path)
+
+  // One of another size won't be taken for the package, so it can stay until that replaces it.
+  is_harmless =
+    found.size != package.size or digests.of_file(mirror.layout.in_public(path)) == package.digest
+  if not is_harmless { return none }
+
+  // A power cut mustn't bring back an earlier version.
+  sync_name(mirror.layout, path)
+  found
+}
+
+// Removes any extra's copy that could be mistaken for a package once that's held.
+pub fn give_way(mirror: Mirror, fitting: Fitting) {
+  for path, checked in fitting {
+    if public_file(mirror.layout, path) is some(found) and found != checked {
+      sweeping.remove_if_unneeded(mirror, path)
+    }
   }
 }

@@ -5,7 +5,7 @@ import server/scenarios {
   becomes_true, consistently, main_host, remove_file, run_command, start_command, wait, write_file,
 }
 import ./main
-import ./upstream { download, public_version, send, send_index, send_packages }
+import ./upstream { digest, download, index_of, public_version, send, send_index, send_packages }
 
 with scenarios
 
@@ -218,5 +218,71 @@ test "a file and a folder can take each other's place" {
       wait(3s)
       expect public_files() == Map.of_pairs<Text, Text>([(name, name)])
     }
+  })
+}
+
+// Sends an index whose only package is README, with these contents.
+fn send_index_of_readme(section: Str, contents: Str) {
+  list = "Filename: README\nSize: {contents.size}\nSHA256: {digest(contents)}\n"
+  send("dists/{section}/Packages", list)
+  send("dists/{section}/Release", index_of(1, [("Packages", list)]))
+}
+
+fn is_soon_public(section: Str, version: Int) -> Bool {
+  becomes_true(5s, () => public_version(section) == version)
+}
+
+test "an extra that's also a package only changes or goes after its grace period" {
+  with_watcher(usual, () => {
+    deliver("README", "one")
+    first = metadata_of("README")
+    send_index_of_readme("s", "one")
+    expect is_soon_public("s", 1) and metadata_of("README").changed == first.changed
+
+    next: Str? = each("two", "three", none)
+    if next is some(contents) { send("README", contents) } else { remove_file("m/incoming/README") }
+    if each(false, true) { restart(usual) }
+    expect soon_says("README", "is left as it is") and download("README") == "one"
+
+    send_index("s", 2, [])
+    expect is_soon_public("s", 2)
+    wait(47h, jumps: 1)
+    expect consistently(5s, () => download("README") == "one")
+    wait(1h, jumps: 1)
+    expect soon_reads("README", next)
+  })
+}
+
+test "a sweep leaves an extra to its own task" {
+  with_watcher(usual, () => {
+    deliver("README", "one")
+    first = metadata_of("README")
+    send_index_of_readme("s", "one")
+    expect is_soon_public("s", 1)
+    send_index("s", 2, [])
+    expect is_soon_public("s", 2)
+    wait(49h, jumps: 2)
+    wait(35s)
+    expect metadata_of("README").changed == first.changed and not page().contains("retired")
+  })
+}
+
+test "an extra's old copy is never taken for a package, by sections that name it at once" {
+  with_watcher(usual, () => {
+    deliver("README", "one")
+    main_host().kill()
+    contents = each("two", "three")
+    for section in ["s", "t"] { send_index_of_readme(section, contents) }
+    is_late = each(false, true)
+    if not is_late { send("README", contents) }
+    wait(2s)
+
+    start_watcher(each(usual, none))
+    if is_late {
+      expect not is_soon_public("s", 1) and download("README") == "one"
+      send("README", contents)
+    }
+
+    expect is_soon_public("s", 1) and is_soon_public("t", 1) and download("README") == contents
   })
 }

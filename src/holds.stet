@@ -96,8 +96,14 @@ pub fn load_all(layout: Layout) -> Map<IndexId, Hold> {
   loaded
 }
 
-// Returns false if another index needs one of the files to have another size.
-pub fn acquire(mirror: Mirror, id: IndexId, files: Listing) -> Bool {
+// Returns false if another index needs one of the files to have another size. Nothing else changes
+// public/ between `make_way` and the hold.
+pub fn acquire(
+  mirror: Mirror,
+  id: IndexId,
+  files: Listing,
+  make_way: fn() fails io.Error = do_nothing,
+) -> Bool {
   // The ledger has accepted these very files, and their hold has then been saved as in use.
   claim before save(_, _, _) {
     last Holds.hold(held, held_files, _) returned true
@@ -110,10 +116,16 @@ pub fn acquire(mirror: Mirror, id: IndexId, files: Listing) -> Bool {
   }
 
   // With the lock, no removal that was allowed before this can take effect after it.
-  is_held = semaphore.with_permit(PublicLock, () => Holds.hold(id, files, mirror.steady_now()))
+  is_held = semaphore.with_permit(PublicLock, () => {
+    make_way()
+    Holds.hold(id, files, mirror.steady_now())
+  })
+
   if is_held { save(mirror.layout, id, retired_at: none) }
   is_held
 }
+
+pub fn do_nothing() {}
 
 // A publication that hasn't come to its exchange. It's abandoned when this is dropped, even by a
 // panic or a limit. `earlier` is the index's hold from before it began.

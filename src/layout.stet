@@ -6,6 +6,7 @@
 //     work/SECTION/lists/    checked copies of their lists, named by digest
 //     work/SECTION/holds/    the section's part of the ledger, with a file for each hold
 //     work/SECTION/scratch/  files and folders that are being put together
+//     work/.extras/paths     every path that has been listed as an extra
 //     work/.extras/scratch/  copies of extras that aren't public yet
 import io
 import system

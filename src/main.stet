@@ -32,6 +32,7 @@ claim never uses sweeping.remove_if_unneeded except [
   sweeping.sweep,
   sweeping.clear_way,
   extras.remove_copy,
+  extras.give_way,
 ]
 
 claim never uses sweeping.remove_public except [sweeping.remove_if_unneeded]
@@ -40,7 +41,7 @@ claim never uses sweeping.remove_public except [sweeping.remove_if_unneeded]
 claim before Ledger.hold(_, _, _, _) inside semaphore.with_permit { true }
 claim before sweeping.remove_if_unneeded(_, _) inside semaphore.with_permit { true }
 
-// Only the last seven can remove or change a file, and each has claims about which.
+// Only the last eight can remove or change a file, and each has claims about which.
 claim never uses files except [
   files.read,
   io.make_folders,
@@ -49,6 +50,7 @@ claim never uses files except [
   holds.keep_in_use,
   holds.save_if_retired,
   watcher.follow,
+  extras.record_paths,
   extras.discard_drafts,
   extras.Extra.pass,
   status.keep_up_to_date,
@@ -90,7 +92,7 @@ fn extras_in(options: Options) -> Set<Text> {
   )
 }
 
-fn serve(mirror: Mirror, section_limits: tasks.Limits) -> u8 {
+fn serve(take mirror: Mirror, section_limits: tasks.Limits) -> u8 {
   layout = mirror.layout
   if io.stat(layout.incoming)?.kind != :folder {
     return io.report(1, "whole-mirror: {layout.incoming.display()} isn't a folder")
@@ -102,6 +104,7 @@ fn serve(mirror: Mirror, section_limits: tasks.Limits) -> u8 {
     return io.report(1, "whole-mirror: another copy is using {layout.work.display()}")
   }
 
+  mirror.add_known_extras(extras.record_paths(layout, mirror.extras))
   with Holds = Ledger.new(mirror.grace, holds.load_all(layout)),
       PublicLock = semaphore.Semaphore.new(1) {
     // Sections share packages, so none is safe to touch until every public index is in use.

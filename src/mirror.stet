@@ -26,6 +26,8 @@ pub type Mirror {
   pub readonly settle_time: Duration,
   pub readonly choice: Choice,
   pub readonly extras: Set<Text>,
+  // Those and the extras of earlier runs, whose copies may still be in public/.
+  pub readonly known_extras: Set<Text>,
   started: Moment,
   started_steady: MonotonicTime,
 }
@@ -43,10 +45,13 @@ pub fn Mirror.new(
     settle_time,
     choice,
     extras,
+    known_extras: extras,
     started: Clock.now(),
     started_steady: Clock.monotonic(),
   }
 }
+
+pub fn Mirror.add_known_extras(edit self, paths: Set<Text>) { @known_extras.add_all(paths) }
 
 // The ledger's time. Setting the clock doesn't move it, and so can't cut a grace period short.
 pub fn Mirror.steady_now(self) -> Moment { @started + (Clock.monotonic() - @started_steady) }

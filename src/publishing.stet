@@ -8,6 +8,7 @@ import ./arrivals
 import ./board
 import ./candidate { Candidate }
 import ./digests
+import ./extras
 import ./holds { Attempt }
 import ./layout { Layout }
 import ./lists { Listing, Package, Packages }
@@ -90,9 +91,12 @@ pub fn publish(mirror: Mirror, ready: Candidate) {
 
   io.make_folders(mirror.layout.in_public("dists"))
   (id, needed) = (ready.id(), public_files(ready))
+  fitting = extras.find_fitting(mirror, ready.packages)
   earlier = Holds.hold_of(id)
   attempt = Attempt.new(mirror, id, earlier)
-  if not holds.acquire(mirror, id, needed) { fail NoLongerComplete {} }
+  if not holds.acquire(mirror, id, needed, () => extras.give_way(mirror, fitting)) {
+    fail NoLongerComplete {}
+  }
 
   discard_scratch(mirror.layout, ready.section)
   io.make_folders(mirror.layout.in_work(ready.section, "scratch"))

@@ -33,6 +33,7 @@ pub fn sweep(mirror: Mirror, section: Str) {
     hold = Holds.hold_of(held.id) else panic("only its own section forgets an index")
     for path in hold.files.keys() + hold.leftovers.keys() {
       if not tasks.yield_now() { fail io.error(mirror.layout.public, :canceled) }
+      if mirror.extras.has(path) { continue }  // Its own task takes it over.
       remove_in_turn(mirror, path) catch io.Error(e) { (failure, is_done) = (e, false) }
     }
 
@@ -89,7 +90,7 @@ pub fn remove_in_turn(mirror: Mirror, path: Text) {
   semaphore.with_permit(PublicLock, () => remove_if_unneeded(mirror, path))
 }
 
-fn remove_if_unneeded(mirror: Mirror, path: Text) {
+pub fn remove_if_unneeded(mirror: Mirror, path: Text) {
   // A file is only removed if the ledger has just said that no index of any section needs it.
   claim before remove_public(_, removed) {
     last Holds.may_remove(asked, time) returned true
