@@ -16,6 +16,9 @@ import ./sweeping
 // It's hidden, so no section has this name.
 const work_folder = ".extras"
 
+// Copying can be costly, so a version that fails isn't tried again whenever incoming/ changes.
+const retry_interval = 30s
+
 // Reads a list such as "README,project/trace/master".
 pub fn parse_list(text: Str) -> Set<Text>? {
   var paths = Set<Text>()
@@ -33,7 +36,10 @@ pub type Delay = lacking(Lack) | held_as_package | copying | failed(reason: Text
 // A version from incoming/, and the file that was published for it.
 data Publication { original: Version, public: io.Stat }
 
-pub type Extra { name: Text, latest: Publication? = none }
+// A version from incoming/ that couldn't be copied.
+data Setback { original: Version, error: io.Error, at: MonotonicTime }
+
+pub type Extra { name: Text, latest: Publication? = none, setback: Setback? = none }
 
 pub fn Extra.new(name: Str) -> Extra { Extra { name } }
 
@@ -57,14 +63,34 @@ fn Extra.update(edit self, mirror: Mirror) {
     fail lack
   }
 
-  if @latest?.original == arrived.version() and @latest?.public == public_file(layout, @name) {
-    return
-  }
+  original = arrived.version()
+  if @latest?.original == original and @latest?.public == public_file(layout, @name) { return }
 
   check_not_held(mirror, @name)
   sweeping.clear_way(mirror, @name)
+  check_room(layout, @name, original.size)
+  if @setback is some(last) and last.original == original {
+    if Clock.monotonic() - last.at < retry_interval { fail last.error }
+  }
+
   Board.set_delay(@name, :copying)
-  @latest = Publication { original: arrived.version(), public: place(mirror, @name, arrived) }
+  public = place(mirror, @name, arrived) catch e {
+    if e is io.Error(error) {
+      @setback = Setback { original, error, at: Clock.monotonic() }
+    }
+
+    io.remove(draft_of(layout, @name), durable: false)
+    fail e
+  }
+
+  @latest = Publication { original, public }
+}
+
+// A copy that ran out of room would leave none for the sections meanwhile.
+fn check_room(layout: Layout, name: Str, size: Int) {
+  :ok(space) = FileInfo.disk_space(layout.work) else return
+  is_known = space.total > 0
+  if is_known and size > space.available { fail io.error(layout.in_public(name), :full) }
 }
 
 fn public_file(layout: Layout, name: Str) -> io.Stat? {

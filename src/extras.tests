@@ -286,3 +286,150 @@ test "an extra's old copy is never taken for a package, by sections that name it
     expect is_soon_public("s", 1) and is_soon_public("t", 1) and download("README") == contents
   })
 }
+
+test "an extra that's too large for the disk takes none of its room" {
+  with_watcher(usual, () => {
+    deliver("README", "one")
+    send("README", "x".repeat(200_000))
+    main_host().edit_disk(disk => disk.free_bytes = 100_000)
+    send(key, "key")
+    send_index("s", 1, [])
+    expect is_soon_public("s", 1) and soon_reads(key, "key")
+    expect soon_says("README", "couldn&#39;t be updated: &quot;public/README")
+    expect download("README") == "one"
+
+    main_host().edit_disk(disk => disk.free_bytes = 300_000)
+    expect becomes_true(35s, () => download("README")?.size == 200_000)
+  })
+}
+
+test "an extra whose copy fails leaves no draft, and is tried again later or when it changes" {
+  with_watcher(usual, () => {
+    deliver(trace_file, "one")
+    main_host().run_function(() => file_details.chmod("m/public/project/trace", 0o555))
+    send(trace_file, "two")
+    expect soon_says(trace_file, "couldn&#39;t be updated")
+    expect main_host().run_function(() => io.list_names("m/work/.extras/scratch")).is_empty()
+
+    main_host().run_function(() => file_details.chmod("m/public/project/trace", 0o755))
+    deliver(key, "key")
+    expect download(trace_file) == "one"
+    if each(false, true) { wait(60s) } else { send(trace_file, "two") }
+    expect soon_reads(trace_file, "two")
+  })
+}
+
+test "whatever fails, visitors only find whole versions, and a restart catches up" {
+  set_time_limit(120s)
+  (first, second) = ("1".repeat(5000), "2".repeat(5000))
+  with_watcher(usual, () => {
+    send(key, first)
+    deliver("README", first)
+    wait(1s)
+
+    for name in ["README", trace_file] { send(name, second) }
+    remove_file("m/incoming/{key}")
+    main_host().run_function(() => io.sync_tree("m/incoming"))
+    simulate(() => wait(3s))
+    main_host().power_loss()
+    expect download("README") == first or download("README") == second
+    expect (download(key) else first) == first and (download(trace_file) else second) == second
+
+    start_watcher(usual)
+    wait(3s)
+    main_host().power_loss()
+    expect public_files() == Map.of_pairs<Text, Text>([("README", second), (trace_file, second)])
+  })
+}
+
+test "whatever fails as an index takes an extra's path, the package has its digest" {
+  set_time_limit(120s)
+  with_watcher("README", () => {
+    deliver("README", "one")
+    send("README", "two")
+    send_index_of_readme("s", "two")
+    simulate(() => wait(3s))
+    main_host().power_loss()
+    expect public_version("s") is none or download("README") == "two"
+
+    start_watcher(none)
+    expect is_soon_public("s", 1) and download("README") == "two"
+  })
+}
+
+test "any path is refused or followed, and stops no other extra" (path: Text) {
+  listed = parse_list("README,{path}") else return
+  on_machine(() => {
+    scenarios.start(["m", "--extras", listed.keys().join(",")])
+    deliver("README", "one")
+  })
+}
+
+table Name | path: Str {
+  readme   | "README"
+  project  | "project"
+  master   | "project/trace/master"
+}
+
+type Contents = one | two | three
+
+type Step =
+  | write(Name, Contents)
+  | delete(Name)
+  | make_folder(Name)
+  | restart(is_listed: [Bool; 3], is_power_lost: Bool)
+
+// Makes way for a file, as a copying tool does.
+fn clear_incoming(name: Name) {
+  top = Layout.new("m").in_incoming(name.path.cut('/').0)
+  main_host().run_function(() => {
+    if name is not :readme or io.stat(top)?.kind == :folder { io.remove_tree(top) }
+  })
+}
+
+fn collide(a: Name, b: Name) -> Bool { a != b and a is not :readme and b is not :readme }
+
+test "public/ and the page follow a plain model of extras" (steps: [Step; 12]) {
+  set_time_limit(120s)
+  with_watcher("README,project,{trace_file}", () => {
+    var listed = Set.of(Name.all), incoming = Map<Name, Contents>(), public = Map<Name, Contents>()
+    for step in steps {
+      if step is :write(name, _) | :delete(name) | :make_folder(name) {
+        clear_incoming(name)
+        incoming.retain((other, _) => other != name and not collide(other, name))
+      }
+
+      match step {
+        :write(name, contents) => {
+          send(name.path, contents.name)
+          incoming[name] = contents
+        }
+        :delete(name) | :make_folder(name) => {
+          remove_file("m/incoming/{name.path}")
+          if step is :make_folder(_) { send("{name.path}/inner", "") }
+        }
+        :restart(is_listed, is_power_lost) => {
+          listed = Set.of(Name.all.filter(name => is_listed[Int(name)]))
+          if is_power_lost { main_host().power_loss() } else { main_host().kill() }
+          start_watcher(
+            if listed.is_empty() { none } else { listed.map(name => name.path).join(",") }
+          )
+        }
+      }
+
+      public.retain((name, _) => not listed.has(name))
+      for name, contents in incoming {
+        if listed.has(name) and not public.any((other, _) => collide(other, name)) {
+          public[name] = contents
+        }
+      }
+
+      wait(5s)
+      expect public_files()
+        == Map.of_pairs(public.map((name, contents) => (copy name.path, copy contents.name)))
+      for name in Name.all {
+        expect page_says(name.path, "") == (listed.has(name) and not public.has(name))
+      }
+    }
+  })
+}
