@@ -57,5 +57,5 @@
 - An extra's public copy is replaced once a changed version has arrived, even at the same size, and after each restart. It's removed without a grace period when the file leaves incoming/, or a folder, a special file or a link to nothing takes its place. It stays while the file is being written or can't be read, as behind a link that leaves incoming/. One that's dropped from the option stays as it is.
 - The status page names every extra that's absent or waiting, with the reason, and none that's up to date.
 - An extra is neither replaced nor removed while its path is a package of an index that's public, being published or within its grace period. An index that comes to name the path of an extra, even a dropped one, waits for that file in incoming/ like any new package. The extra's copy then gives way unless it matches.
-- An extra waits if it needs a folder where public/ has a file, or the reverse, though a failed attempt's packages give way to it. It also waits if it's larger than the disk's free space.
+- An extra waits if it needs a folder where public/ has a file, or the reverse, though a failed attempt's packages give way to it. It also waits if it's larger than the disk's free space. Up to 32 are copied at a time.
 - Packages, lists and extras are readable by everyone. Folders, indexes and the status page follow the umask.

@@ -19,6 +19,11 @@ const work_folder = ".extras"
 // Copying can be costly, so a version that fails isn't tried again whenever incoming/ changes.
 const retry_interval = 30s
 
+// Each copy has files open, and a long list mustn't leave the sections unable to open theirs.
+pub shared port CopySlots = semaphore.Semaphore
+
+pub const copies_at_once = 32
+
 // Reads a list such as "README,project/trace/master".
 pub fn parse_list(text: Str) -> Set<Text>? {
   var paths = Set<Text>()
@@ -74,7 +79,7 @@ fn Extra.update(edit self, mirror: Mirror) {
   }
 
   Board.set_delay(@name, :copying)
-  public = place(mirror, @name, arrived) catch e {
+  public = semaphore.with_permit(CopySlots, () => place(mirror, @name, arrived)) catch e {
     if e is io.Error(error) {
       @setback = Setback { original, error, at: Clock.monotonic() }
     }

@@ -4,10 +4,11 @@ import exec
 import file_details
 import file_watch
 import io
+import semaphore
 import system
 import tasks
 import ./board { Alert, Board }
-import ./extras { Delay, Extra }
+import ./extras { CopySlots, Delay, Extra }
 import ./ledger { Summary }
 import ./mirror { Holds, Mirror }
 import ./publishing
@@ -232,7 +233,9 @@ fn time_to_next_look(mirror: Mirror, followed: Section, held: [Summary]) -> Dura
 
 fn follow_extras(mirror: Mirror) {
   extras.discard_drafts(mirror.layout)
-  _ = tasks.map(mirror.extras.keys(), name => follow_extra(mirror, name))
+  with CopySlots = semaphore.Semaphore.new(extras.copies_at_once) {
+    _ = tasks.map(mirror.extras.keys(), name => follow_extra(mirror, name))
+  }
 }
 
 fn follow_extra(mirror: Mirror, name: Str) {
