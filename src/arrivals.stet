@@ -67,6 +67,11 @@ pub fn Settled.version(self) -> Version { version_of(@metadata) }
 // Makes a copy that anyone may read. A hard link would save space, but a tool that writes in place
 // would then change the file under its visitors. Fails with a Lack if the original has changed.
 pub fn Settled.copy_to(self, target: Path) {
+  claim if succeeds { file_details.copy_with_times(@path, target) returned _ }
+  claim if succeeds {
+    after file_details.copy_with_times(_, _, _) returned _ { Settled.check_unchanged returned _ }
+  }
+
   file_details.copy_with_times(@path, target, durable: false) catch e {
     @check_unchanged()
     fail e

@@ -1,5 +1,6 @@
 // Keeps the public copy of each file that --extras names in step with incoming/.
 import codec
+import file_details
 import io
 import semaphore
 import sha256
@@ -26,6 +27,11 @@ pub const copies_at_once = 32
 
 // Reads a list such as "README,project/trace/master".
 pub fn parse_list(text: Str) -> Set<Text>? {
+  // No extra is outside the mirror, in a section's folder or at the status page.
+  claim if result is some(listed) {
+    every path in listed { names.is_safe_for_package(path) }
+  }
+
   var paths = Set<Text>()
   for path in text.split(',') {
     if not names.allows_package(path) { return none }
@@ -50,6 +56,47 @@ pub fn Extra.new(name: Str) -> Extra { Extra { name } }
 
 // Does all that can be done for now. It's safe to stop this anywhere, and start again.
 pub fn Extra.pass(edit self, mirror: Mirror) -> Delay? {
+  claim never uses files except [
+    // These can't lose or alter a file.
+    files.read,
+    io.sync,
+    io.make_folders,
+    io.remove_folder_if_empty,
+    // These are kept to work/.
+    file_details.copy_with_times,
+    file_details.chmod,
+    // These change what visitors see, in one step.
+    io.remove,
+    io.rename,
+  ]
+
+  claim before file_details.copy_with_times(_, path, _) { mirror.layout.is_in_work(path) }
+  claim before file_details.chmod(path, _) { mirror.layout.is_in_work(path) }
+
+  // It never removes or replaces a file that an index needs.
+  claim before io.remove(path, _) {
+    mirror.layout.is_in_work(path)
+      or (last Holds.may_remove(file, _) returned true and path == mirror.layout.in_public(file))
+  }
+
+  claim never uses io.rename except [place]
+
+  // What's published is this extra, as it was found to have settled.
+  claim before place(_, name, arrived) {
+    name == old @name
+      and last arrivals.find_settled(
+        mirror.layout.incoming, name, _, mirror.settle_time,
+      ) returned found
+      and identical(found, arrived)
+  }
+
+  // Its copy is only removed if incoming/ was found to have no such file.
+  claim before remove_copy(_, name) {
+    name == old @name and any arrivals.find_settled(folder, asked, _, _) failed lack {
+      folder == mirror.layout.incoming and asked == name and lack is :absent | :not_a_file
+    }
+  }
+
   @update(mirror) catch e {
     return match e {
       Delay(delay) => delay
@@ -122,6 +169,23 @@ fn remove_copy(mirror: Mirror, name: Text) {
 
 // Replaces the public copy in one step, and returns the new one.
 fn place(mirror: Mirror, name: Text, arrived: Settled) -> io.Stat {
+  // It only takes the extra's own name, once the ledger has said that no index needs that now.
+  claim before io.rename(_, to, _) {
+    to == mirror.layout.in_public(name)
+      and last Holds.may_remove(asked, time) returned true
+      and asked == name
+      and last Mirror.steady_now returned now
+      and time == now
+  }
+
+  // What takes it is a finished copy, which has been synced since.
+  claim arrivals.Settled.copy_to.calls.size <= 1
+  claim before io.rename(from, _, _) {
+    last arrivals.Settled.copy_to(original, from) returned _
+      and identical(original, arrived)
+      and after arrivals.Settled.copy_to(_, _) returned _ { io.sync(from) returned _ }
+  }
+
   layout = mirror.layout
   draft = draft_of(layout, name)
   io.make_folders(layout.in_work(work_folder, "scratch"), durable: false)
@@ -159,6 +223,9 @@ fn draft_of(layout: Layout, name: Str) -> Path {
 
 // Removes the copies that an earlier run didn't finish.
 pub fn discard_drafts(layout: Layout) {
+  claim never uses files except [io.remove_tree]
+  claim before io.remove_tree(path, _) { layout.is_in_work(path) }
+
   publishing.discard_scratch(layout, work_folder) catch e {
     Log.line("can't remove unfinished copies of extras: {e}")
   }
@@ -166,6 +233,9 @@ pub fn discard_drafts(layout: Layout) {
 
 // Adds these to the paths that have ever been listed, and returns them all.
 pub fn record_paths(layout: Layout, listed: Set<Text>) -> Set<Text> {
+  claim never uses files except [files.read, io.make_folders, io.save]
+  claim before io.save(path, _, _) { layout.is_in_work(path) }
+
   file = layout.in_work(work_folder, "paths")
   saved = io.read_text(file) catch io.Error { reason: :missing, .. } { "" }
   var known = Set.of(saved.lines().map(line => copy line))
@@ -197,6 +267,11 @@ pub fn find_fitting(mirror: Mirror, packages: Packages) -> Fitting {
 }
 
 fn fitting_copy(mirror: Mirror, path: Text, package: Package) -> io.Stat? {
+  // A copy of the package's size only stays if it has been read, and has the package's digest.
+  claim if succeeds and result?.size == package.size {
+    last digests.of_file(mirror.layout.in_public(path)) returned digest and digest == package.digest
+  }
+
   if not may_occupy(mirror, path) { return none }
   found = try public_file(mirror.layout, path)
 

@@ -70,6 +70,10 @@ pub fn clear_way(mirror: Mirror, path: Str) {
 // Removes a folder, unless it comes to a file in it that isn't a leftover. A sweep or a power cut
 // can leave empty ones.
 fn clear_folder(mirror: Mirror, name: Str) -> Bool {
+  claim before io.remove(path, _) {
+    last Holds.may_remove(file, _) returned true and path == mirror.layout.in_public(file)
+  }
+
   folder = mirror.layout.in_public(name)
   for entry in io.list(folder) {
     if not tasks.yield_now() { fail io.error(folder, :canceled) }
