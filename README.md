@@ -37,16 +37,26 @@ Have the copying tool skip the architectures that you have no room for, and name
     rsync -a --delete --exclude 'binary-i386/' --exclude '*_i386.*deb' ... archive::debian/ mirror/incoming/
     tmp/main mirror --architectures amd64,arm64,source &
 
-Keep copying the index, the translations and everything for `all`, which is always carried. The index is published as it came, so it still names the other architectures, but their lists and packages aren't waited for or published, even if they arrive. The status page says what each public index carries. An index that has architectures other than all and source, but none that you named, isn't published. To change the choice, restart the watcher.
+Keep copying the index, the translations and everything for `all`, which is always carried. The index is published as it came, so it still names the other architectures, but their lists and packages aren't waited for or published, even if they arrive. The status page says what each public index carries. An index that has architectures other than all and source, but none that you named, isn't published. If you name any besides those two, it has to have one of those, so `amd46,source` holds it up and `source` doesn't. To change the choice, restart the watcher.
 
 - **Copy a new architecture before you choose it,** since new indexes wait for it. Each public index gains it in one step once its files have arrived, without needing a newer index.
 - **A dropped architecture stays until the section's next index,** and its packages for the grace period after that. It can leave incoming/ at once. Don't remove it from public/ yourself.
 
+### The README, the signing key and trace files
+Files that no index leads to are only published if you name each of them:
+
+    tmp/main mirror --extras README,archive-key.asc,project/trace/master &
+
+An extra is published at the same path once it has settled, whatever the sections are waiting for, so a trace file can be newer than the public indexes. It's replaced when it changes, and removed as soon as it leaves incoming/. Each restart copies it again. The status page names any that's absent or waiting, and says why.
+
+- **To get rid of an extra,** remove it from incoming/ while it's still listed, wait for it to leave public/, and then drop it from the list. One that you've already dropped stays in public/ as it is. List it again and do the same, or remove it from public/ yourself, if no index names it.
+- **If an index names an extra's path as a package,** the package comes first, and the file doesn't change until that index's grace period is over.
+
 ### Time and memory
-A first import of 322,000 tiny packages in nine architectures took 95 seconds, and its next index took 6, in under 300 MB of memory. Another section's updates took one second throughout. While an index waits, each look goes over the packages that its section doesn't have yet, which for a first import takes about a second for each 100,000. Five waiting indexes that each lacked 600,000 packages took 1.5 GB. Those figures are without packages' digests. With them, an import of 200,000 took 30% more time and 40% more memory, and one package of 3 GB took 6 seconds and 4 MB. Carrying one of nine architectures, with 36,000 packages each, took 23 seconds and 35 MB, and gaining a second took 22 seconds and 63 MB.
+A first import of 322,000 tiny packages in nine architectures took 95 seconds, and its next index took 6, in under 300 MB of memory. Another section's updates took one second throughout. While an index waits, each look goes over the packages that its section doesn't have yet, which for a first import takes about a second for each 100,000. Five waiting indexes that each lacked 600,000 packages took 1.5 GB. Those figures are without packages' digests. With them, an import of 200,000 took 30% more time and 40% more memory, and one package of 3 GB took 6 seconds and 4 MB. Carrying one of nine architectures, with 36,000 packages each, took 23 seconds and 35 MB, and gaining a second took 22 seconds and 63 MB. Publishing 22,000 tiny extras took 7 seconds and 110 MB, and one of 6 GB took 7 seconds and 4 MB, while a section's updates took one or two seconds.
 
 ## How it works
-Each section has its own task, which inotify wakes. It keeps checked copies of an index's lists, and waits for the packages that they name to match their sizes and digests. Then it records those in a ledger that all sections share, copies in the new ones, checks and syncs the copies, and exchanges the section's whole folder in one step. Old lists stay under by-hash/, where APT looks for them. To gain an architecture, the public index is published again in the same way. Start reading at src/section.stet.
+Each section has its own task, which inotify wakes. It keeps checked copies of an index's lists, and waits for the packages that they name to match their sizes and digests. Then it records those in a ledger that all sections share, copies in the new ones, checks and syncs the copies, and exchanges the section's whole folder in one step. Old lists stay under by-hash/, where APT looks for them. To gain an architecture, the public index is published again in the same way. Start reading at src/section.stet. Each extra has a task too, in src/extras.stet.
 
 ## What's proved
 The numbers are those of the rules in NOTES.md. The proofs are about the calls that the watcher makes, and take it that Linux does what it's asked and that nothing else writes to public/ or work/.
@@ -59,12 +69,12 @@ The numbers are those of the rules in NOTES.md. The proofs are about the calls t
 
 **2. Files stay for the grace period.**
 - The ledger lets a file go exactly when no index that it holds the file for, in any section, is in use or within its grace period. Retiring an index frees no file sooner than a grace period later.
-- A hold of the index that has just been read from public/ is only retired in favor of another hold of that index, as after a gain. A retirement takes its time from the clock.
+- A public index's files never begin their grace period, for the architectures that it has just been found to carry. An index is published under the hold for the architectures that it carries, and each of its holds is saved under its own name. While it's public, one of those is only retired in favor of the one for just the architectures that were found, as after a gain. Holds are told apart by a SHA-256 of what they leave out. A retirement takes its time from the clock.
 - An index's hold is only taken back early if its exchange wasn't begun, or the new folder was found not to have moved.
 - A sweep only drops a saved hold after its grace period, and a section's records only go together when the ledger holds nothing for it.
 - Apart from an exchange, a file is only removed from public/ if the ledger has just let it go, under the lock that new holds also take.
 - A section's folder is only exchanged for one that carries over every by-hash list found in the old one.
-- Only tested: reading the public index, telling which of its holds is for the architectures that it carries, keeping time when the clock is set, loading the ledger after a restart, that nothing else in work/ disturbs a saved hold, keeping the usual name of a list that's no longer named, putting a withdrawn section back, and that old files do go in the end.
+- Only tested: reading the public index, finding which architectures its folder has, keeping time when the clock is set, loading the ledger after a restart, that nothing else in work/ disturbs a saved hold, keeping the usual name of a list that's no longer named, putting a withdrawn section back, and that old files do go in the end.
 
 **3. No section delays another.** The ledger accepts an index exactly when no index that's in use or within its grace period needs one of its files to have another size. The rest is only tested, including the limit on a section's memory, and that a complete index is published at all. NOTES.md has the cases in which the rule is bent.
 
@@ -72,24 +82,29 @@ The numbers are those of the rules in NOTES.md. The proofs are about the calls t
 
 **5. Nothing that arrives does harm.**
 - No path that's taken from an index has an empty, `.` or `..` step. A package is never in dists/ or at the status page, and a list is never at the index or among the by-hash lists.
-- Apart from removals and exchanges as above, only two things change a file outside work/: writing the status page, and moving a package to a name that the ledger has accepted and that has just been seen to have no file of that size.
+- Apart from removals and exchanges as above, only three things change a file outside work/: writing the status page, replacing an extra as in rule 11, and moving a package to a name that the ledger has accepted and that has just been seen to have no file of that size.
 - Checked at run time: Stet refuses a link that leads out of its folder, and any path outside the limits in package.stet. The four unpacking programs are trusted.
 
 **6. The status page explains every delay.** After each look that finishes, every known package of a usable index counts as lacking unless that look found it, or the section's index in use holds it. Everything else about the page is only tested.
 
-**7. A package only enters public/ with its SHA-256.** An index never drops or changes a digest that was found in one of its lists. A package that has one is only moved into public/ after its copy has been read and found to match, so this rule is checked on every copy. Only tested: finding the digests in a list, working out a file's, that an index waits for the good file, and that an unchanged file isn't read again.
+**7. A package only enters public/ with its SHA-256.** An index never drops or changes a digest that was found in one of its lists. A package that has one is only moved into public/ after its copy has been read and found to match, so this rule is checked on every copy. Only tested: finding the digests in a list, working out a file's, that an index waits for the good file, that an extra's copy gives way to a package unless it matches, and that an unchanged file isn't read again.
 
 **8. A failed attempt keeps no other section waiting.** An attempt that fails before its exchange is abandoned, and so is one whose exchange fails with the new folder found not to have moved. The ledger then keeps just the sizes that it kept for that index before, and for just as long. Only tested: telling that the folder hasn't moved, an attempt that's stopped by a panic or the limit on memory, saving this for a restart, and clearing what the attempt placed out of the way of a file or a folder.
 
-**9. An architecture is whole or absent.** Its files are covered by rule 1, and its lists appear by that one exchange. A list that the index names and leaves out is never linked into the new folder under its usual name. An index is never complete under a choice that's found to be mistaken for it. Only tested: finding an index's architectures, and that a dropped architecture's other lists, such as patches, lose their usual names.
+**9. An architecture is whole or absent.** Its files are covered by rule 1, and its lists appear by that one exchange. A list that the index names and leaves out is never linked into the new folder under its usual name. An index is never complete under a choice that's found to be mistaken for it. If an index and a choice each have an architecture other than all and source, the choice is mistaken exactly when they share no such one. Only tested: finding an index's architectures, and that a dropped architecture's other lists, such as patches, lose their usual names.
 
 **10. An index never loses an architecture.** A gain asks for exactly the architectures that the public index was found to carry, and those that are chosen. It never brings back a section that's found to have left public/. Only tested: finding what the public index carries, and that nothing but a gain publishes it again.
+
+**11. An extra is always whole.** Its public copy is only replaced by moving a finished, synced copy of the settled file to its name, once the ledger has said that no index needs that name. The original is checked for changes after every copy. A list of extras is only accepted if no path in it leaves the mirror, or is in dists/ or at the status page. Only tested: telling that the original has changed, that the move is made under the ledger's lock, that the syncs are enough for a power cut, and that an extra is published, replaced or removed at all.
+
+**12. An extra delays nothing else.** This is only tested.
 
 ## What's tested
 - src/deliveries.tests draws deliveries with several lists, each kind of compression, Sources, patches, signed indexes, SHA-512 digests, rebuilt and damaged packages, withdrawals, changing choices of architectures, kills and power cuts. After each step, an observer that shares no code with the watcher checks that public/ has exactly the right files, that no complete index is still waiting, and that the status page gives each lacking file and its reason.
 - It and src/rules.tests cut into publications and sweeps with kills and power cuts, and the second with failing disks too.
 - src/partial.tests has the cases of a partial mirror, and cuts into a gain with kills, power cuts and failing disks, and into a drop with kills and power cuts.
 - src/contents.tests draws what lists say of a package's digest, and src/attempts.tests makes publications fail in several ways while another section wants their names.
-- The scripts in test/ use real files, the real unpacking programs, real APT on full and partial mirrors, a section of 40,000 packages and a damaged package of 4 GB.
+- src/extras.tests has the cases of extras, compares drawn changes and restarts with a plain model, has indexes name an extra's path, and cuts into updates with kills, power cuts and failing disks.
+- The scripts in test/ use real files, the real unpacking programs, real APT on full and partial mirrors, a section of 40,000 packages, 1,000 extras and a damaged package of 4 GB.
 
 Signatures aren't checked, since visitors do that, and neither are files that something else damages in public/.
