@@ -1,5 +1,6 @@
 // Tries --extras on the real main.
 import file_details
+import shlex
 import unix
 import server/scenarios {
   becomes_true, consistently, main_host, remove_file, run_command, start_command, wait, write_file,
@@ -359,11 +360,10 @@ test "whatever fails as an index takes an extra's path, the package has its dige
 
 test "any path is refused or followed, and stops no other extra" (path: Text) {
   listed = parse_list("README,{path}") else return
-  on_machine(() => {
-    scenarios.start(["m", "--extras", listed.keys().join(",")])
-    deliver("README", "one")
-  })
+  with_watcher(shlex.join([listed.keys().join(",")]), () => deliver("README", "one"))
 }
+
+test "an extra's name may be an equals sign" { with_watcher("README,=", () => deliver("=", "one")) }
 
 table Name | path: Str {
   readme   | "README"
