@@ -59,43 +59,54 @@ A first import of 322,000 tiny packages in nine architectures took 95 seconds, a
 Each section has its own task, which inotify wakes. It keeps checked copies of an index's lists, and waits for the packages that they name to match their sizes and digests. Then it records those in a ledger that all sections share, copies in the new ones, checks and syncs the copies, and exchanges the section's whole folder in one step. Old lists stay under by-hash/, where APT looks for them. To gain an architecture, the public index is published again in the same way. Start reading at src/section.stet. Each extra has a task too, in src/extras.stet.
 
 ## What's proved
-The numbers are those of the rules in NOTES.md. The proofs are about the calls that the watcher makes, and take it that Linux does what it's asked and that nothing else writes to public/ or work/.
+The numbers are those of the rules in NOTES.md, and each says which part of its rule is proved. The proofs take it that Linux does what it's asked, and that nothing else writes to public/ or work/.
+
+The *ledger* is the watcher's record of which files each index needs, and until when. An index is *in use* from just before it's published until it's *retired*, which starts its grace period. The *exchange* is the step that swaps a section's public folder for the new one.
+
+**All the rules rely on some jobs that are only tested:**
+- Reading an index and its lists, to find their date, files, digests and architectures.
+- Telling which architectures were chosen, and which a public index carries.
+- Telling that a file has finished arriving, or has changed since.
+- Syncing enough for a power cut, and picking up the saved records after a restart.
+- Getting the work done at all: that a complete index is published, that old files go, and that an extra is published, replaced or removed.
 
 **1. Every named file is present.**
-- An index keeps track of every file that was found in it or in the lists that it carries, apart from lists of architectures that weren't chosen. It isn't published until each list that it carries has been gone through.
-- Before its first package is placed, the ledger has accepted all its packages and by-hash lists, and what the ledger holds for it has been saved in a form that reads back.
-- It's only exposed after a last look has found each of those packages, each of those lists by its usual and SHA-256 names, and the index itself, at their sizes. So this rule is checked at each publication, and it's proved that the check leaves out no file that the index keeps track of.
-- Only tested: finding the files in an index or a list, telling a list's architecture and whether that was chosen, choosing which lists name any, refusing an index that names a file only by another digest, checking lists' digests, the paths that lists are given, that each gets its SHA-512 name, telling when a file has settled, and that the syncs are enough for a power cut.
+- An index keeps track of every file that was found in it or its lists, apart from the architectures that it leaves out. It isn't published until each list that it carries has been gone through.
+- Before its first package is copied in, all its packages and by-hash lists are in the ledger, and that has been saved.
+- Just before each exchange, the watcher checks that the index and all those packages and lists are in place at their sizes. It's proved that this check skips none of them.
+- Only tested: checking lists' digests, putting lists at the right paths, including their SHA-512 names, and refusing an index that names a file only by another digest.
 
 **2. Files stay for the grace period.**
-- The ledger lets a file go exactly when no index that it holds the file for, in any section, is in use or within its grace period. Retiring an index frees no file sooner than a grace period later.
-- A public index's files never begin their grace period, for the architectures that it has just been found to carry. An index is published under the hold for the architectures that it carries, and each of its holds is saved under its own name. While it's public, one of those is only retired in favor of the one for just the architectures that were found, as after a gain. Holds are told apart by a SHA-256 of what they leave out. A retirement takes its time from the clock.
-- An index's hold is only taken back early if its exchange wasn't begun, or the new folder was found not to have moved.
-- A sweep only drops a saved hold after its grace period, and a section's records only go together when the ledger holds nothing for it.
-- Apart from an exchange, a file is only removed from public/ if the ledger has just let it go, under the lock that new holds also take.
-- A section's folder is only exchanged for one that carries over every by-hash list found in the old one.
-- Only tested: reading the public index, finding which architectures its folder has, keeping time when the clock is set, loading the ledger after a restart, that nothing else in work/ disturbs a saved hold, keeping the usual name of a list that's no longer named, putting a withdrawn section back, and that old files do go in the end.
+- Apart from an exchange, a file is only removed from public/ if the ledger has just let it go, under a lock that an index also takes to enter the ledger.
+- The ledger lets a file go exactly when no index that needs it, in any section, is in use or within its grace period. Retiring an index frees no file sooner than a grace period later, and its saved record stays that long too.
+- A public index's files never begin their grace period, for the architectures that it has just been found to carry.
+- A failed publication only gives up its files early if the exchange wasn't begun, or was found not to have happened.
+- An exchange keeps every by-hash list that was found in the old folder.
+- Only tested: keeping time when the clock is set, that the watcher's other work doesn't disturb the saved ledger, keeping the usual name of a list that's no longer named, and putting a withdrawn section back.
 
-**3. No section delays another.** The ledger accepts an index exactly when no index that's in use or within its grace period needs one of its files to have another size. The rest is only tested, including the limit on a section's memory, and that a complete index is published at all. NOTES.md has the cases in which the rule is bent.
+**3. No section delays another.** The ledger only refuses an index if one that's in use or within its grace period needs one of its files at another size. The rest is only tested, including the limit on a section's memory. NOTES.md has the cases in which the rule is bent.
 
-**4. A section never goes back.** An index is never published if it's older than the one that was just read from public/, or than any that the section's task has found there before. A section that isn't public only appears if it has just been seen in incoming/. Remembering a withdrawn index's date across a restart is only tested, and so are ties.
+**4. A section never goes back.** An index is never published if it's older than the public one, or than any that the section's task has seen in public/ before. A section that isn't public only appears if it has just been seen in incoming/. Only tested: remembering a withdrawn index's date across a restart, and choosing between two with one date.
 
-**5. Nothing that arrives does harm.**
-- No path that's taken from an index has an empty, `.` or `..` step. A package is never in dists/ or at the status page, and a list is never at the index or among the by-hash lists.
-- Apart from removals and exchanges as above, only three things change a file outside work/: writing the status page, replacing an extra as in rule 11, and moving a package to a name that the ledger has accepted and that has just been seen to have no file of that size.
+**5. Nothing that arrives changes a file that's in use, or outside the mirror.**
+- No path that's taken from an index or from `--extras` has an empty, `.` or `..` step. A package or an extra is never in dists/ or at the status page, and a list never has the name of the index or of a by-hash list.
+- Apart from removals and exchanges, only three things change a file outside work/: writing the status page, replacing an extra, and moving a package in. A package only takes a name that the ledger has accepted, and that has just been seen to have no file of that size.
 - Checked at run time: Stet refuses a link that leads out of its folder, and any path outside the limits in package.stet. The four unpacking programs are trusted.
 
-**6. The status page explains every delay.** After each look that finishes, every known package of a usable index counts as lacking unless that look found it, or the section's index in use holds it. Everything else about the page is only tested.
+**6. The status page explains every delay.** When the watcher finishes checking a waiting index, each known package counts as lacking unless it was just found, or the section's public index has it. The rest is only tested, including that each waiting index gets checked, that what's called lacking really is, and the reasons given.
 
-**7. A package only enters public/ with its SHA-256.** An index never drops or changes a digest that was found in one of its lists. A package that has one is only moved into public/ after its copy has been read and found to match, so this rule is checked on every copy. Only tested: finding the digests in a list, working out a file's, that an index waits for the good file, that an extra's copy gives way to a package unless it matches, and that an unchanged file isn't read again.
+**7. A package only enters public/ with its SHA-256.** An index never drops or changes a digest that was found in its lists. A package that has one is only moved into public/ after its copy has been read and found to match, so this rule is checked on every copy. It doesn't cover a package that's already there at the right size, even one that a failed attempt left. Only tested: working out a file's digest, that an index waits for the good file, that an extra's copy gives way to a package unless it matches, and that an unchanged file isn't read again.
 
-**8. A failed attempt keeps no other section waiting.** An attempt that fails before its exchange is abandoned, and so is one whose exchange fails with the new folder found not to have moved. The ledger then keeps just the sizes that it kept for that index before, and for just as long. Only tested: telling that the folder hasn't moved, an attempt that's stopped by a panic or the limit on memory, saving this for a restart, and clearing what the attempt placed out of the way of a file or a folder.
+**8. A failed attempt keeps no other section waiting.** If a publication fails before its exchange, or the exchange is found not to have happened, the ledger goes back to the sizes that it kept for that index before, for just as long. Only tested: telling that the exchange didn't happen, an attempt that's stopped by a panic or the limit on memory, saving the outcome for a restart, and clearing the attempt's packages out of another index's way.
 
-**9. An architecture is whole or absent.** Its files are covered by rule 1, and its lists appear by that one exchange. A list that the index names and leaves out is never linked into the new folder under its usual name. An index is never complete under a choice that's found to be mistaken for it. If an index and a choice each have an architecture other than all and source, the choice is mistaken exactly when they share no such one. Only tested: finding an index's architectures, and that a dropped architecture's other lists, such as patches, lose their usual names.
+**9. An architecture is whole or absent.**
+- Its files are covered by rule 1, and its lists all appear in one exchange. A list that the index names and leaves out never appears under its usual name.
+- An index isn't published under a mistaken choice. If the index and the choice each have architectures other than all and source, the choice is mistaken exactly when they share none of those.
+- Only tested: that a dropped architecture's other lists, such as patches, lose their usual names.
 
-**10. An index never loses an architecture.** A gain asks for exactly the architectures that the public index was found to carry, and those that are chosen. It never brings back a section that's found to have left public/. Only tested: finding what the public index carries, and that nothing but a gain publishes it again.
+**10. An index never loses an architecture.** When a public index gains architectures, it asks for exactly those that it was found to carry and those that are chosen. That never brings back a section that's found to have left public/. Only tested: that nothing else publishes a public index again.
 
-**11. An extra is always whole.** Its public copy is only replaced by moving a finished, synced copy of the settled file to its name, once the ledger has said that no index needs that name. The original is checked for changes after every copy. A list of extras is only accepted if no path in it leaves the mirror, or is in dists/ or at the status page. Only tested: telling that the original has changed, that the move is made under the ledger's lock, that the syncs are enough for a power cut, and that an extra is published, replaced or removed at all.
+**11. Visitors only see a whole version of an extra.** An extra is only published by moving a finished, synced copy to its name, once the ledger has said that no index needs that name. The original is checked for changes after every copy. This doesn't show that the original was whole: one that a transfer left cut short in incoming/ is published as it is. So is one whose writer pauses for the settle time, unless the watcher is root or owns the file. Only tested: that no index takes the name between the ledger's answer and the move.
 
 **12. An extra delays nothing else.** This is only tested.
 
