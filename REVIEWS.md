@@ -44,3 +44,70 @@ I saw each of these. README.md or NOTES.md allows them, or is silent.
 - A section of 100,000 packages, with 1,024 open files allowed. Its next index took 4 seconds, even beside 1,500 retired indexes.
 
 I didn't try a power cut or a disk that's really full.
+
+## 2027-01-08, a second look at the same code
+I looked where the review above didn't, and found four more bugs. Its two are still open. None of these loses a file or exposes an incomplete index. All runs used the built program and real files, with `--settle 200ms`.
+
+### Bugs
+**1. A signed section is published unsigned, if its Release arrives before its signature.**
+
+Input: deliver these to a new section s, a few seconds apart.
+1. A Release and its Packages list, which names pool/a.deb.
+2. Release.gpg.
+3. pool/a.deb.
+
+Right answer: nothing is published. NOTES.md says that a section "signed by Release.gpg alone isn't published", and that one that has an InRelease or a Release.gpg, or whose public index is an InRelease, "is published with InRelease alone". SPEC.md lets files come in any order, and nothing is published if Release.gpg comes first.
+
+What it did: it published Release without Release.gpg. Real APT, given the key, accepted incoming/ and refused public/ as "not signed". The page gave the public index's date, and also said that such a section "isn't published".
+
+Two other orders break the same rule:
+- In step 2, deliver a newer InRelease that lacks a package. The unsigned Release is published after step 3, though the section has an InRelease.
+- In step 2, deliver an older InRelease that's complete, and is published. After step 3 the unsigned Release replaces it, so a section that was signed in public/ no longer is.
+
+**2. A newer index that needs too much memory keeps a complete older one waiting.** This is like the first bug above, but the newer index needn't be complete.
+
+Input: with `--memory 20`, publish index 1. Deliver index 2, which names just pool/b.deb, without that file. Deliver index 3, which names 200,000 packages, without them. Then deliver pool/b.deb.
+
+Right answer: index 2 is published. It needs almost no memory, and by NOTES.md an index that hasn't been skipped is "published if it's complete first".
+
+What it did: index 1 was still public 95 seconds later, and 35 seconds after a restart. The page mentioned neither waiting index.
+
+**3. When a section runs out of memory, the page says that it has no public index.**
+
+Input: the same, or just indexes 1 and 3.
+
+Right answer: the "Public index" column gives index 1's date, since visitors are still being served it.
+
+What it did: the column said "none", as it does for a section that's been withdrawn.
+
+**4. A link to a file in dists/ is taken for a broken section.**
+
+Input: incoming/README is a file, and incoming/dists/README is a link to ../README.
+
+Right answer: it's passed over, as a plain file there is. By NOTES.md, links are followed, and a section is a folder.
+
+What it did: the page listed a section README as "Needs attention", with "it isn't a folder. It will be tried again". The real section was published.
+
+### For the owner to decide
+I saw each of these. README.md or NOTES.md allows them, or is silent.
+- **A Release that's cut off costs packages, with no warning.** An unsigned one that ended after a whole row replaced the public index, and was called up to date. The packages of the lists that it had lost were removed after the grace period.
+- **Without `Acquire-By-Hash: yes` in the index, a visitor can be caught by an update.** Real APT, given the old index and then the new folder, failed with "Hash Sum mismatch". The old list is only kept under by-hash/, where it didn't look. README.md says that APT does look there.
+- **A package with only a SHA-512 digest isn't checked.** A file of zeros of the right size was published, and stayed after the good one arrived.
+- **One package at a new size stops its section's updates,** even after the grace period, while the public index has the old size. The page gives the reason, but not that withdrawing the section is the way out.
+- **Waiting indexes add up against `--memory`.** With `--memory 20`, eleven indexes of 5,000 packages that all lacked one file stopped the section. The page then spoke only of memory, and no longer named the file. It recovered when that arrived.
+- **Some things are left out of a section that's called up to date.** These are dists/s/updates, if s has an index of its own, and installer images, though their SHA256SUMS is published.
+- **A line of just a space in a Description can get a whole index refused,** with "a package has no Filename". Real APT accepted that list.
+- **A small list can take much of the disk.** One of 44 KB was unpacked to the 300 MB that its index stated.
+- **A package that's removed from public/ isn't put back, even by a restart,** though incoming/ has it. The section is still called up to date.
+- **One damaged record of held files stops every section,** since the watcher won't start. README.md doesn't say how to recover.
+- **A folder that's withdrawn and moved back can keep a by-hash list for good,** if that list's grace period ended while it was away.
+
+### Tried, with nothing wrong
+- Names in Latin-1, in dists/, in a section and elsewhere. Lists with CRLF, Latin-1, a repeated paragraph, no last newline, or "Filename:" inside a description.
+- Dates in the years 1, 1970 and 9999, a grace period of 2,700 years, and an extra whose folder became a file.
+- One watcher feeding another from its public/. public/ as a link to incoming/, whose index it refuses. A folder in incoming/ that it can't read.
+- A restart while a slow unpacker was still running, a record of waiting indexes that was cut short, and an extra that was opened for writing a million times.
+- Each `--memory` from 1 to 12, with a section of 10,000 packages that needed 12. Another section took one second each time.
+- 400 sections at once with 1,024 open files allowed took under 10 seconds, and a section with 16,800 patches took 8. Forty indexes in a row stayed within `--memory 20`. While twelve sections each unpacked 0.5 to 2 GB, another's updates took about a second.
+
+I didn't try a power cut, a full disk, setting the clock, or the day's wait before an index is skipped.
