@@ -1,0 +1,101 @@
+// Tries sections whose index and signature arrive in any order, on the real main.
+import server/scenarios { main_host, remove_file, start_command, wait, write_file }
+import ./main
+import ./upstream { download, index_of, packages_list, send, send_packages }
+
+with scenarios
+
+fn start_watcher() { _ = start_command("m --grace 1h") }
+
+fn with_watcher(scene: fn()) {
+  scenarios.run(main.main, autostart: false, files: [("m/incoming/README", "")], () => {
+    start_watcher()
+    scene()
+  })
+}
+
+fn restart() {
+  main_host().kill()
+  start_watcher()
+}
+
+fn status_says(phrase: Str) -> Bool { download("status.html")?.contains(phrase) == true }
+
+// Sends an index under this name, with its list but not its package.
+fn send_as(name: Str, version: Int, package: Str) {
+  list = packages_list([package])
+  send("dists/s/Packages", list)
+  send("dists/s/{name}", index_of(version, [("Packages", list)]))
+  wait(5s)
+}
+
+fn deliver(package: Str) {
+  send_packages([package])
+  wait(5s)
+}
+
+// Returns the name and the version of each index that's public.
+fn public_indexes() -> List<(Text, Int)> {
+  ["InRelease", "Release"].filter_map(name => {
+    index = try download("dists/s/{name}")
+    (copy name, try index.cut('\n').0.trim_prefix("Version: ").to_int())
+  })
+}
+
+test "a Release that was waiting when Release.gpg arrived isn't published, and its InRelease is" {
+  with_watcher(() => {
+    send_as("Release", 1, "a.deb")
+    send("dists/s/Release.gpg", "signature")
+    wait(5s)
+    deliver("a.deb")
+    for _ in 0..2 {
+      expect public_indexes().is_empty() and status_says("Release.gpg alone isn&#39;t published")
+      restart()
+      wait(1m)
+    }
+
+    send_as("InRelease", 1, "a.deb")
+    expect public_indexes() == [("InRelease", 1)] and download("dists/s/Release.gpg") is none
+    expect status_says("Up to date")
+  })
+}
+
+test "a Release that was waiting when a newer InRelease arrived isn't published" {
+  with_watcher(() => {
+    send_as("Release", 1, "a.deb")
+    send_as("InRelease", 2, "b.deb")
+    deliver("a.deb")
+    expect public_indexes().is_empty()
+    deliver("b.deb")
+    expect public_indexes() == [("InRelease", 2)]
+  })
+}
+
+test "a Release that was waiting doesn't replace an older InRelease, and the page says why" {
+  with_watcher(() => {
+    send_as("Release", 2, "c.deb")
+    send_packages(["a.deb"])
+    send_as("InRelease", 1, "a.deb")
+    expect public_indexes() == [("InRelease", 1)]
+    if each(false, true) { remove_file("m/incoming/dists/s/InRelease") }
+    deliver("c.deb")
+    expect public_indexes() == [("InRelease", 1)] and status_says("It's unsigned")
+  })
+}
+
+test "a signature that arrives while a Release is being published stops it" {
+  with_watcher(() => {
+    send_as("Release", 1, "a.deb")
+    write_file("m/work/s/scratch/package", "")
+    main_host().edit_disk(disk => _ = disk.stall("m/work/s/scratch"))
+    deliver("a.deb")
+    expect public_indexes().is_empty()
+    send("dists/s/Release.gpg", "signature")
+    main_host().edit_disk(disk => _ = disk.stall(none))
+    wait(5s)
+    expect public_indexes().is_empty() and status_says("It's unsigned")
+
+    send_as("InRelease", 1, "a.deb")
+    expect public_indexes() == [("InRelease", 1)]
+  })
+}
