@@ -64,6 +64,13 @@ pub fn publish(mirror: Mirror, ready: Candidate) {
       and identical(checked, ready)
   }
 
+  // A new unsigned index is only exposed if the section has since been found not to be signed.
+  claim before expose(_, _, _, _) {
+    ready.is_gain
+      or ready.arrival.name == "InRelease"
+      or after is_whole(_, _) returned _ { is_found_unsigned(mirror.layout, ready.section) }
+  }
+
   claim if succeeds { expose returned _ }
 
   // An attempt is abandoned exactly if it's known to have failed short of the exchange.
@@ -125,6 +132,12 @@ pub spec fn is_vacant(mirror: Mirror, path: Path) -> Bool {
   last holds.acquire(_, _, held) returned true
     and last shelf.has_size(path, size) returned false
     and any name, held_size in held { path == mirror.layout.in_public(name) and held_size == size }
+}
+
+spec fn is_found_unsigned(layout: Layout, section: Str) -> Bool {
+  io.exists(layout.in_incoming("dists/{section}/InRelease")) returned false
+    and io.exists(layout.in_incoming("dists/{section}/Release.gpg")) returned false
+    and io.exists(layout.in_public("dists/{section}/InRelease")) returned false
 }
 
 spec fn is_held(ready: Candidate) -> Bool {

@@ -1,5 +1,5 @@
 // Tries sections whose index and signature arrive in any order, on the real main.
-import server/scenarios { main_host, remove_file, start_command, wait, write_file }
+import server/scenarios { main_host, read_file, remove_file, start_command, wait, write_file }
 import ./main
 import ./upstream { download, index_of, packages_list, send, send_packages }
 
@@ -97,5 +97,61 @@ test "a signature that arrives while a Release is being published stops it" {
 
     send_as("InRelease", 1, "a.deb")
     expect public_indexes() == [("InRelease", 1)]
+  })
+}
+
+type Version = Int where 1 <= it <= 3
+type Name = release | in_release | signature
+
+table file_name(name: Name) -> Str {
+  :release    => "Release"
+  :in_release => "InRelease"
+  :signature  => "Release.gpg"
+}
+
+type Step = arrive(Name, Version) | leave(Name) | package(Version) | restart
+
+// Each index has a package of its own, and as in a real archive, an InRelease differs from its
+// Release.
+fn perform(step: Step) {
+  match step {
+    :arrive(:signature, version) => send("dists/s/Release.gpg", "signature {version}")
+    :arrive(name, version) => {
+      list = packages_list(["{version}.deb"])
+      send("dists/s/Packages", list)
+      send("dists/s/{file_name(name)}", "{index_of(version, [("Packages", list)])}As: {name}\n")
+    }
+    :leave(name) => remove_file("m/incoming/dists/s/{file_name(name)}")
+    :package(version) => send_packages(["{version}.deb"])
+    :restart => restart()
+  }
+
+  wait(5s)
+}
+
+fn incoming(name: Name) -> Text? { read_file("m/incoming/dists/s/{file_name(name)}") }
+
+test "a signed section never gets a new unsigned index, in any order" (drawn: [Step; 8]) {
+  set_time_limit(120s)
+
+  // Most orders only matter if an index is waiting, and its package comes in the end.
+  var steps: List<Step> = [:arrive(:release, 2)]
+  steps.extend(drawn)
+  for version in 1..=3 { steps.push(:package(version)) }
+  with_watcher(() => {
+    for step in steps {
+      (signed, unsigned) = (download("dists/s/InRelease"), download("dists/s/Release"))
+      perform(step)
+      is_signed = (signed else incoming(:in_release) else incoming(:signature)) is not none
+      if is_signed and download("dists/s/Release") is some(index) { expect index == unsigned }
+      expect public_indexes().size <= 1 and download("dists/s/Release.gpg") is none
+    }
+
+    // Whatever is still waiting, the next index is published if it's of the right kind.
+    for other in Name.all { perform(:leave(other)) }
+    name: Name = if download("dists/s/InRelease") is none { :release } else { :in_release }
+    send_packages(["last.deb"])
+    send_as(file_name(name), 4, "last.deb")
+    expect public_indexes() == [(file_name(name), 4)]
   })
 }
