@@ -16,6 +16,7 @@
 10. An index never loses an architecture while it's public.
 11. Visitors only ever see a whole version of an extra, even after a crash or a power cut.
 12. An extra that's absent or can't be published delays no section and no other extra.
+13. A section that's signed is never given a new unsigned index, whatever order its files arrive in.
 
 ## Other rules
 - The format is APT. A section is a folder in dists/, and its index is its InRelease or Release file, with the package lists that this names.
@@ -39,7 +40,7 @@
 - A list is read in each of its plain, gzip, xz, zstd and bzip2 forms, and the index waits for the files that any of them names. Other forms, such as lz4, are published unread, and an index that has a list in no readable form is refused.
 - A list's usual name changes with the index. Its old contents stay for the grace period under by-hash/SHA256, and under by-hash/SHA512 too if the index has that field. A list that's no longer named keeps its usual name too, unless its architecture is dropped, until the section's first publication after that.
 - SHA-512 digests aren't checked. An index that gives an earlier list's to one of another size isn't published while that list is kept.
-- A section that has an InRelease or a Release.gpg, or whose public index is an InRelease, is published with InRelease alone.
+- A section is signed while it has an InRelease or a Release.gpg in incoming/, or its public index is an InRelease. It's then published with InRelease alone. A Release that was already waiting goes on waiting, as if it were unfinished, and the status page says why. One that's already public stays until it's replaced, and can still gain architectures.
 - An unsigned Release has no end mark, so one that's left cut off after a whole line is taken as it is until the rest comes, unless an earlier field names a file that was cut from its SHA256 field.
 - A row whose whole name is Release, InRelease or Release.gpg is ignored, in any digest field, and doesn't count as a file that the index names. An index with no other rows is refused.
 - An index is refused if it's over 10 MB, lacks a Date in UTC or a SHA256 field, gives one file two sizes or two SHA-256 digests, gives a malformed one, names a file only by another digest, or names a path that leaves the mirror. A package's path can't begin with dists/, status.html or a hidden name, and a list's can't begin with InRelease or Release, or go through by-hash/.

@@ -6,6 +6,8 @@ import ./arrivals { Lack, Version }
 import ./digests { DigestCache }
 import ./extras
 import ./holds
+import ./indexes
+import ./layout { Layout }
 import ./ledger { IndexId }
 import ./lists { Kind, Package, Packages }
 import ./mirror { Holds, Mirror }
@@ -34,6 +36,8 @@ pub type Candidate {
   pub readonly lacking_lists: Map<Text, Lack>,
   pub readonly lacking_packages: Map<Text, Lack> = Map(),
   pub readonly flaw: Flaw? = none,
+  // Whether it was last found to be a new unsigned index of a section that's signed.
+  pub readonly lacks_signature: Bool = false,
   // Incoming lists that had the wrong digest, so that they aren't read again until they change.
   rejected: Map<Text, Version> = Map(),
   // Compressed lists that don't unpack to their plain form, so that they aren't tried again.
@@ -136,8 +140,18 @@ pub fn Candidate.spares(self, name: Str) -> Bool {
 }
 
 pub fn Candidate.is_complete(self) -> Bool {
-  @flaw is none and @lacking_lists.is_empty() and @lacking_packages.is_empty()
+  @flaw is none
+    and not @lacks_signature
+    and @lacking_lists.is_empty()
+    and @lacking_packages.is_empty()
 }
+
+// A signature can arrive at any time, so this has to be asked again at the last moment.
+pub fn Candidate.needs_signature(self, layout: Layout) -> Bool {
+  not @is_gain and @arrival.name != "InRelease" and indexes.is_signed(layout, @section)
+}
+
+pub fn Candidate.note_unsigned(edit self) { @lacks_signature = true }
 
 pub fn Candidate.has_lack(self, matches: fn(Lack) -> Bool) -> Bool {
   @lacking_lists.any((_, lack) => matches(lack))
@@ -157,6 +171,7 @@ pub fn Candidate.refresh(edit self, mirror: Mirror, edit cache: DigestCache) {
   }
 
   if @flaw is not none { return }
+  @lacks_signature = @needs_signature(mirror.layout)
   @gather_lists(mirror) catch Malformed(e) {
     @flaw = :malformed(e.reason)
     return

@@ -58,7 +58,7 @@ pub fn find_left_out(layout: Layout, section: Str, public: Release) -> List<Text
 
 // Fails with a Refusal unless incoming/ has an index that could follow the public one.
 pub fn read_incoming(mirror: Mirror, section: Str, public: Public?) -> (Arrival, Release) {
-  name = index_name(mirror.layout, section, public)
+  name = index_name(mirror.layout, section)
   (contents, parsed) = read_settled(mirror, "dists/{section}/{name}") catch e {
     match e {
       Lack(:absent) if name == "InRelease" => fail explain_absence(mirror.layout, section)
@@ -79,10 +79,15 @@ pub fn read_incoming(mirror: Mirror, section: Str, public: Public?) -> (Arrival,
 
 // Release and Release.gpg arrive separately, and only a key could tell whether they belong
 // together. So a section that shows any sign of being signed is published by its InRelease alone.
-fn index_name(layout: Layout, section: Str, public: Public?) -> Text {
+pub fn is_signed(layout: Layout, section: Str) -> Bool {
+  io.exists(layout.in_public("dists/{section}/InRelease"))
+    or io.exists(layout.in_incoming("dists/{section}/InRelease"))
+    or io.exists(layout.in_incoming("dists/{section}/Release.gpg"))
+}
+
+fn index_name(layout: Layout, section: Str) -> Text {
   names = names_in(layout.in_incoming("dists/{section}"))
-  is_signed = public?.is_signed == true or names.has("InRelease") or names.has("Release.gpg")
-  if names.has("Release") and not is_signed { "Release" } else { "InRelease" }
+  if names.has("Release") and not is_signed(layout, section) { "Release" } else { "InRelease" }
 }
 
 fn explain_absence(layout: Layout, section: Str) -> Refusal {

@@ -681,3 +681,12 @@ test "a gain spares the usual name of a list that's no longer named" {
     expect soon_says("carries amd64 and arm64") and public_files().has("dists/s/main/Contents-i386")
   })
 }
+
+test "an unsigned index that's already public still gains, once its section is signed" {
+  with_watcher("amd64,source", () => {
+    prepare_for_gain()
+    send("dists/s/Release.gpg", "signature")
+    start_watcher("amd64,arm64")
+    expect becomes_true(5s, has_arm64)
+  })
+}

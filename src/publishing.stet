@@ -31,6 +31,13 @@ pub BadCopy is Shown {
   fn text(self) -> Text { "the copy of {@path} had the wrong contents" }
 }
 
+// The section was signed while its unsigned index was being worked on.
+pub data Unsigned {}
+
+pub Unsigned is Shown {
+  fn text(self) -> Text { "it's unsigned, and the section is signed" }
+}
+
 // The section left public/ while its index was being worked on, and isn't to be brought back.
 pub data Withdrawn {}
 
@@ -111,6 +118,7 @@ pub fn publish(mirror: Mirror, ready: Candidate) {
 
   next = build_section(mirror.layout, ready)
   if not is_whole(mirror.layout, ready) { fail NoLongerComplete {} }
+  if ready.needs_signature(mirror.layout) { fail Unsigned {} }
 
   built = io.stat_no_follow(next) else fail NoLongerComplete {}
   attempt.commit()

@@ -178,8 +178,14 @@ fn show_candidate(waiting: Candidate, state: Html) -> Html {
   lacking = waiting.lacking_lists.size + waiting.lacking_packages.size
   total = waiting.lists.size + waiting.packages.size
   caveat = if waiting.lacking_lists.is_empty() { "" } else { " The missing lists may name more." }
+  unsigned: Html = if waiting.lacks_signature {
+    "<p>It's unsigned, and a section that's signed is only published by an InRelease.</p>"
+  } else {
+    ""
+  }
+
   """
-    {heading}
+    {heading}{unsigned}
     <p><progress value="{total - lacking}" max="{total}"></progress> It lacks {lacking.with_commas()} of its {total.with_noun("file", "files")}.{caveat}</p>
     {groups.map((reason, group) => show_group(reason, group))}
     """

@@ -259,7 +259,10 @@ fn Section.admit(edit self, mirror: Mirror) {
   }
 
   @incoming = parsed.digest
-  is_known = @waiting.any(waiting => waiting.release.digest == parsed.digest)
+  is_known = @waiting.any(waiting => {
+    waiting.release.digest == parsed.digest and waiting.arrival.name == arrival.name
+  })
+
   has_rival = @waiting.any(waiting => waiting.release.date == parsed.date)
   if is_known or (@is_overtaken(parsed) and not has_rival) { return }
 
@@ -370,8 +373,10 @@ fn take_turn(
   is_published = publish_if_complete(mirror, edit waiting, edit cache) catch e {
     was_complete = waiting.is_complete()
 
-    // If another section took a size first, it can go on as soon as that one's attempt fails.
+    // What it has come to lack at the last moment is no trouble, so it isn't kept from going on as
+    // soon as that changes, as when another section took a size first and its attempt fails.
     if was_complete {
+      if e is publishing.Unsigned(_) { waiting.note_unsigned() }
       waiting.note_disputes(mirror)
       if not waiting.is_complete() { return true }
     }
