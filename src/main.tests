@@ -533,3 +533,34 @@ test "a wrong command line is explained" {
     expect run_command(each("", "m --grace=-1h", "m --settle soon")).exit_code == 2
   })
 }
+
+test "an option that's given twice ends the program before it changes anything" {
+  scenarios.run(main, autostart: false, files: [("m/incoming/README", "")], () => {
+    (option, first, other) = each(
+      ("--architectures", "amd64", "source"),
+      ("--extras", "a", "b"),
+      ("--grace", "1h", "2h"),
+      ("--settle", "1s", "2s"),
+      ("--memory", "9", "10"),
+    )
+
+    words = "{option}{each(" ", "=")}{first} m {option}{each(" ", "=")}{each(first, other)}"
+    watcher = start_command(words)
+    wait(5s)
+    expect watcher.exit_code() == 2 and watcher.stderr().contains(option)
+    expect main_host().run_function(() => io.list_names("m")) == ["incoming"]
+  })
+}
+
+test "a name that's repeated within one list counts once" {
+  scenarios.run(main, autostart: false, files: [("m/incoming/a", "extra")], () => {
+    _ = start_command("m --architectures amd64,amd64 --extras a,a")
+    send("dists/s/binary-amd64/Packages", "")
+    send("dists/s/Release", index_of(1, [
+      ("binary-amd64/Packages", ""),
+      ("binary-i386/Packages", "\n"),
+    ]))
+
+    expect status_soon_says("carries amd64, and leaves out i386.") and download("a") == "extra"
+  })
+}
