@@ -14,7 +14,7 @@ Build it with `stet build`, which writes tmp/main, or with `stet release` for on
 | public/ | Point the web server here. public/status.html explains each delay |
 | work/ | The watcher's records. Keep it with public/, on the same local disk |
 
-`--grace` is how long files stay once they're no longer listed, `--settle` is how long a file has to be left alone to count as arrived, and `--memory` is how many megabytes one section may use, so set it well below what the machine has. The values above are the defaults. It's safe to kill the watcher at any time. It runs `gzip`, `xz`, `zstd` or `bzip2` to read lists that come in those forms.
+`--grace` is how long files stay once they're no longer listed, `--settle` is how long a file has to be left alone to count as arrived, and `--memory` is how many megabytes one section may use, so set it well below what the machine has. The values above are the defaults. Giving any option twice is a usage error, so put several names in one list. It's safe to kill the watcher at any time. It runs `gzip`, `xz`, `zstd` or `bzip2` to read lists that come in those forms.
 
 To see it work, send an index that lists one package, and then the package:
 

@@ -120,7 +120,7 @@ fn serve(take mirror: Mirror, section_limits: tasks.Limits) -> u8 {
 }
 
 fn main() -> u8 {
-  options = cli.read<Options>("whole-mirror") catch e { return cli.report(e) }
+  options = cli.read<Options>("whole-mirror", reject_repeats: true) catch e { return cli.report(e) }
   choice = choice_in(options) catch e { return cli.report(e) }
   listed = extras_in(options) catch e { return cli.report(e) }
   mirror = Mirror.new(options.folder.path(), options.grace, options.settle, choice, listed)
