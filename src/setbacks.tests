@@ -1,0 +1,85 @@
+// Tries what an index that keeps failing does to the rest of its section, on the real main.
+import io
+import server/scenarios { becomes_true, main_host, start_command, wait }
+import ./main
+import ./upstream { digest, download, index_of, public_version, send, send_packages }
+
+with scenarios
+
+fn start_watcher(options: Str) { _ = start_command("m {options}") }
+
+fn with_watcher(options: Str, scene: fn()) {
+  scenarios.run(main.main, autostart: false, files: [("m/incoming/README", "")], () => {
+    start_watcher(options)
+    scene()
+  })
+}
+
+fn restart(options: Str) {
+  main_host().kill()
+  start_watcher(options)
+}
+
+fn status_says(phrase: Str) -> Bool { download("status.html")?.contains(phrase) == true }
+
+fn clear_incoming(name: Str) {
+  top: Path = "m/incoming"
+  main_host().run_function(() => io.remove_tree(top.inside(name) else panic("it's a plain path")))
+}
+
+// A package's contents are its name.
+fn naming(packages: [Str]) -> Text {
+  packages
+    .map(name => "Filename: pool/{name}\nSize: {name.size}\nSHA256: {digest(name)}\n")
+    .join("\n")
+}
+
+// Sends an index of section s with these packages for amd64, and its lists apart from `others`.
+// Every index has the same list for i386.
+fn send_index(version: Int, packages: [Str], others: [(Str, Str)] = []) {
+  (amd64, i386) = (naming(packages), naming(["i386.deb"]))
+  lists: List<(Str, Str)> = [("binary-amd64/Packages", amd64), ("binary-i386/Packages", i386)]
+  for (name, contents) in lists { send("dists/s/{name}", contents) }
+  send("dists/s/Release", index_of(version, lists + others))
+  wait(5s)
+}
+
+fn publish_first(packages: [Str]) {
+  send_packages(packages + ["i386.deb"])
+  send_index(1, packages)
+  expect public_version("s") == 1
+}
+
+// Sends a whole index that has a file where the first one has a folder.
+fn send_file_for_folder(version: Int) {
+  clear_incoming("pool/x")
+  send_packages(["x"])
+  send_index(version, ["x"])
+}
+
+test "an older index is published while a newer one fails, and clears the way for it" {
+  options = "--grace 2s --architectures amd64"
+  with_watcher(options, () => {
+    publish_first(["x/a.deb"])
+    send_index(2, ["b.deb"])
+    send_file_for_folder(3)
+    expect status_says("be published")
+    if each(false, true) { restart(options) }
+
+    send_packages(["b.deb"])
+    expect becomes_true(1m, () => public_version("s") == 2)
+    expect download("pool/x/a.deb") == "x/a.deb"
+    expect becomes_true(1m, () => public_version("s") == 3) and download("pool/x") == "x"
+  })
+}
+
+test "a public index gains an architecture while a newer one fails" {
+  with_watcher("--architectures amd64", () => {
+    publish_first(["x/a.deb"])
+    send_file_for_folder(2)
+    restart("--architectures amd64,i386")
+    expect becomes_true(1m, () => status_says("carries amd64 and i386"))
+    expect public_version("s") == 1 and download("pool/i386.deb") == "i386.deb"
+    expect status_says("be published: &quot;public/pool/x") and not status_says("not here yet")
+  })
+}
