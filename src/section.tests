@@ -4,7 +4,9 @@ import tasks
 import server/scenarios { main_host, move_clock, read_file, write_file }
 import ./ledger { Ledger }
 import ./mirror { PublicLock }
-import ./upstream { date_of, index_of, public_version, send_index, send_packages }
+import ./upstream {
+  date_of, digest, index_of, packages_list, public_version, send_index, send_packages,
+}
 
 with scenarios, Holds = Ledger.new(1h, Map()), PublicLock = semaphore.Semaphore.new(1)
 
@@ -169,5 +171,24 @@ test "an index that loses a size to another's attempt at the last moment just wa
     expect trial.section.waiting[0].lacking_packages.get("pool/ant") == :disputed(rival)
     Holds.abandon(rival, none, mirror.steady_now())
     expect trial.pass() == 1
+  })
+}
+
+test "whichever call of the disk fails, an older index never follows a newer one" {
+  set_time_limit(120s)
+  with_section(trial => {
+    expect trial.index(1, []) == 1 and trial.index(2, ["ant"]) == 1 and trial.index(3, ["bee"]) == 1
+    send_packages(["ant", "bee"])
+
+    passing = each(0..500)
+    main_host().edit_disk(disk => disk.failing_calls = [passing])
+    trial.section.pass(trial.mirror)
+    main_host().edit_disk(disk => disk.failing_calls = [])
+
+    // Each index leaves its list for its visitors, so that shows whether it has been public.
+    list: Path = "m/public/dists/stable/by-hash/SHA256/{digest(packages_list(["bee"]))}"
+    expect io.exists(list) == (public_version("stable") == 3)
+    if passing == 499 { expect trial.section.troubles.is_empty() }
+    expect trial.pass() == 3
   })
 }

@@ -1,4 +1,6 @@
 // Tries what an index that keeps failing does to the rest of its section, on the real main.
+import exec { Script }
+import file_details
 import io
 import server/scenarios { becomes_true, main_host, start_command, wait }
 import ./main
@@ -81,5 +83,88 @@ test "a public index gains an architecture while a newer one fails" {
     expect becomes_true(1m, () => status_says("carries amd64 and i386"))
     expect public_version("s") == 1 and download("pool/i386.deb") == "i386.deb"
     expect status_says("be published: &quot;public/pool/x") and not status_says("not here yet")
+  })
+}
+
+// From the first look at an index's lists to the last step before its exchange.
+type Failure =
+  | no_unpacker
+  | failing_unpacker
+  | list_fills_disk
+  | file_in_the_way
+  | folder_in_the_way
+  | no_permission
+  | package_fills_disk
+  | clashing_lists
+  | overlong_list
+
+// Sends a whole index that fails each time it's tried. The public one has pool/x/a.deb and pool/y.
+fn send_failing(version: Int, failure: Failure) {
+  large = "\n".repeat(300_000)
+  match failure {
+    :no_unpacker | :failing_unpacker => {
+      Exec.register("xz", Script { code: 1, runnable: failure is :failing_unpacker })
+      send("dists/s/Sources.xz", "packed")
+      send_index(version, [], [("Sources.xz", "packed")])
+    }
+    :list_fills_disk => {
+      Exec.register("gzip", Script { steps: [:stdout(large)] })
+      send("dists/s/Contents.gz", "packed")
+      main_host().edit_disk(disk => disk.free_bytes = 200_000)
+      send_index(version, [], [("Contents", large), ("Contents.gz", "packed")])
+    }
+    :file_in_the_way => {
+      clear_incoming("pool/y")
+      send_packages(["y/c.deb", "d.deb"])
+      send_index(version, ["y/c.deb", "d.deb"])
+    }
+    :folder_in_the_way => send_file_for_folder(version)
+    :no_permission => {
+      main_host().run_function(() => {
+        io.make_folders("m/public/pool/closed")
+        file_details.chmod("m/public/pool/closed", 0o555)
+      })
+
+      send_packages(["closed/c.deb"])
+      send_index(version, ["closed/c.deb"])
+    }
+    :package_fills_disk => {
+      list = "Filename: pool/large\nSize: {large.size}\n"
+      send("pool/large", large)
+      send("dists/s/Packages", list)
+      main_host().edit_disk(disk => disk.free_bytes = 200_000)
+      send_index(version, [], [("Packages", list)])
+    }
+    // Lists with one digest stand in for each other, so only the first of each pair has to arrive.
+    :clashing_lists | :overlong_list => {
+      send("dists/s/a", "same")
+      other = if failure is :clashing_lists { "a/b" } else { "x".repeat(300) }
+      send_index(version, [], [("a", "same"), (other, "same")])
+    }
+  }
+
+  expect becomes_true(65s, () => status_says(failure_of(version)))
+}
+
+fn failure_of(version: Int) -> Text {
+  "{(8 + version).zero_pad(2)}:00:00 UTC couldn&#39;t be published"
+}
+
+test "whatever makes newer indexes fail, a gain and an older index get their turns" (
+  second: Failure?,
+) {
+  set_time_limit(120s)
+  with_watcher("--architectures amd64", () => {
+    publish_first(["x/a.deb", "y"])
+    send_index(2, ["b.deb"])
+    send_failing(4, each(Failure.all))
+    if second is some(failure) { send_failing(3, failure) }
+
+    restart("--architectures amd64,i386")
+    expect becomes_true(1m, () => status_says("carries amd64 and i386"))
+    send_packages(["b.deb"])
+    expect becomes_true(1m, () => public_version("s") == 2)
+    wait(35s)
+    expect status_says(failure_of(4)) and status_says(failure_of(3)) == (second is not none)
   })
 }
