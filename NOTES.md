@@ -17,6 +17,7 @@
 11. Visitors only ever see a whole version of an extra, even after a crash or a power cut.
 12. An extra that's absent or can't be published delays no section and no other extra.
 13. A section that's signed is never given a new unsigned index, whatever order its files arrive in.
+14. An index whose publication fails never keeps another complete index of its section waiting for more than a minute or so.
 
 ## Other rules
 - The format is APT. A section is a folder in dists/, and its index is its InRelease or Release file, with the package lists that this names.
@@ -52,7 +53,8 @@
 - An attempt that's known to have failed before visitors could see its index keeps no size, whatever made it fail. The packages that it placed stay for its retries, for up to a grace period after the last, and count as present meanwhile. They give way to any index that needs their names, at another size or as folders, or their folders' names for files.
 - If a crash leaves it in doubt whether an index was seen, it keeps its files and sizes for a grace period. Failed retries don't lengthen that, or the grace period of an index that was withdrawn.
 - A section that needs more than `--memory` is stopped, and counts as work that fails. The limit is a loose one, and leaves out the ledger.
-- Work that fails is tried again after 30 seconds. That includes an index that needs a folder or a file where another section's attempt still has the other. Without inotify, that's also how often incoming/ is looked at.
+- While an index keeps failing, its section's other waiting indexes and its gain get their turns after each try, newest first, as if it were unfinished. They wait for as long as a try takes. A section that's stopped by `--memory` is stopped as a whole.
+- Work that fails is tried again after 30 seconds, and its section isn't looked at meanwhile. That includes an index that needs a folder or a file where another section's attempt still has the other. Without inotify, that's also how often incoming/ is looked at.
 - The status page counts every lacking file by its reason, and names the first 25 for each. It gives a failure's paths from the mirror's folder down, as public/pool/x/y, and the log has them in full.
 - `--extras` names files in incoming/ that are published at the same paths, whatever the sections are waiting for. An empty path, or one that a package couldn't have, is a usage error, and repeats count once.
 - An extra's public copy is replaced once a changed version has arrived, even at the same size, and after each restart. It's removed without a grace period when the file leaves incoming/, or a folder, a special file or a link to nothing takes its place. It stays while the file is being written or can't be read, as behind a link that leaves incoming/. One that's dropped from the option stays as it is.

@@ -238,7 +238,10 @@ fn Candidate.shelve(edit self, mirror: Mirror, list: ListFile) {
   @copy_in(mirror, store, list) catch Lack(lack) {
     for (packed, how) in packed_forms {
       if @out_of_step.has(packed.name) or not store.has(packed) { continue }
-      store.add_unpacked(list, packed, how) catch Lack.wrong_contents {
+      store.add_unpacked(list, packed, how) catch e {
+        // It may have filled the disk, and the section's other indexes need the room.
+        store.discard_draft()
+        if e is not Lack(:wrong_contents) { fail e }
         @out_of_step.add(packed.name)
         continue
       }

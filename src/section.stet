@@ -64,19 +64,6 @@ pub fn Section.pass(edit self, mirror: Mirror) {
 }
 
 fn Section.advance(edit self, mirror: Mirror) {
-  // An index is only published if it's complete, and isn't older than any that was found in
-  // public/. A publication that fails may have taken effect, so no second one follows it.
-  claim before publishing.publish(_, ready) {
-    ready.flaw is none
-      and ready.lacking_lists.is_empty()
-      and ready.lacking_packages.is_empty()
-      and not publishing.publish called
-      and last indexes.read_public(_, name) returned found
-      and name == ready.section
-      and may_follow(ready, found?.release.date)
-      and may_follow(ready, old @newest_public)
-  }
-
   @observe_public(mirror)
 
   // This comes first, since the rest may need the space.
@@ -352,47 +339,82 @@ fn Section.plan_gain(edit self, mirror: Mirror) {
   if not @would_go_back(gain.release) { @gain = gain }
 }
 
+// One that fails gives way to the older ones and to the gain, as an unfinished one does.
 fn Section.publish_newest_complete(edit self, mirror: Mirror) {
-  for position in reverse 0..@waiting.size {
-    if take_turn(mirror, edit @waiting[position], edit @cache, edit @troubles) { return }
+  // An index is only published if it's complete, and isn't older than any that was found in
+  // public/. A publication that fails may have taken effect, so public/ is read again after it.
+  claim before publishing.publish(_, ready) {
+    ready.flaw is none
+      and ready.lacking_lists.is_empty()
+      and ready.lacking_packages.is_empty()
+      and not publishing.publish returned _
+      and is_read_since_failures()
+      and last indexes.read_public(_, name) returned found
+      and name == ready.section
+      and may_follow(ready, found?.release.date)
+      and may_follow(ready, old @newest_public)
   }
 
+  if @waiting.is_empty() and @gain is none { return }
+  @observe_public(mirror)
+  for position in reverse 0..@waiting.size {
+    invariant not publishing.publish returned _ and is_read_since_failures()
+    invariant last indexes.read_public(_, name) returned found
+      and name == @name
+      and identical(found, @public)
+    invariant if old @newest_public is some(earlier) {
+      @newest_public is some(date) and date >= earlier
+    }
+
+    if @would_go_back(@waiting[position].release) { break }
+    match take_turn(mirror, edit @waiting[position], edit @cache, edit @troubles) {
+      :published => return
+      :unfinished => {}
+      :failed => @observe_public(mirror)
+    }
+  }
+
+  @plan_gain(mirror)
   if edit @gain is some(gain) {
     _ = take_turn(mirror, edit gain, edit @cache, edit @troubles)
   }
 }
 
-// Returns whether it may have been published, in which case no older one may follow it.
+spec fn is_read_since_failures() -> Bool {
+  after publishing.publish(_, _) failed _ { indexes.read_public returned _ }
+}
+
+type Outcome = published | unfinished | failed
+
 fn take_turn(
   mirror: Mirror,
   edit waiting: Candidate,
   edit cache: DigestCache,
   edit troubles: List<Text>,
-) -> Bool {
+) -> Outcome {
   date = waiting.release.date
   is_published = publish_if_complete(mirror, edit waiting, edit cache) catch e {
-    was_complete = waiting.is_complete()
-
     // What it has come to lack at the last moment is no trouble, so it isn't kept from going on as
     // soon as that changes, as when another section took a size first and its attempt fails.
-    if was_complete {
+    if waiting.is_complete() {
       if e is publishing.Unsigned(_) { waiting.note_unsigned() }
       waiting.note_disputes(mirror)
-      if not waiting.is_complete() { return true }
+      if not waiting.is_complete() { return :failed }
     }
 
     how = if waiting.is_gain { " with more architectures" } else { "" }
     troubles.push("The index of {show_time(date)} couldn't be published{how}: {e}")
-    return was_complete
+    return :failed
   }
 
-  if is_published and waiting.is_gain {
+  if not is_published { return :unfinished }
+  if waiting.is_gain {
     Log.line("{waiting.section}: added architectures to the index of {date}")
-  } else if is_published {
+  } else {
     Log.line("{waiting.section}: published the index of {date}")
   }
 
-  is_published
+  :published
 }
 
 fn publish_if_complete(mirror: Mirror, edit waiting: Candidate, edit cache: DigestCache) -> Bool {

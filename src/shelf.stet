@@ -128,7 +128,10 @@ fn Shelf.new_draft(self) -> Path {
   claim if succeeds { @layout.is_in_work(result) }
 
   io.make_folders(@layout.in_work(@section, "lists"))
-  draft = @layout.in_work(@section, "lists/draft")
-  io.remove(draft, durable: false)
-  draft
+  @discard_draft()
+  @draft()
 }
+
+pub fn Shelf.discard_draft(self) { io.remove(@draft(), durable: false) }
+
+fn Shelf.draft(self) -> Path { @layout.in_work(@section, "lists/draft") }
