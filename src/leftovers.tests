@@ -74,3 +74,86 @@ test "a package that a public index needs stays, though a failed attempt has it 
     expect is_soon_public("u", 1) and download(package) == "one"
   })
 }
+
+type Suite = s | t | u
+type Contents = one | two
+
+type Step =
+  | index(Suite, given: Contents?, is_doomed: Bool)
+  | package(Contents)
+  | restart(is_power_lost: Bool)
+
+test "the first index to show a package has it as it says, and it then stays" (
+  first: Contents?,
+  drawn: [Step; 6],
+) {
+  set_time_limit(120s)
+  var steps: List<Step> = [:package(:one), :index(:t, first, true)]
+  steps.extend(drawn)
+  with_watcher(() => {
+    var sent = Map<Int, Contents?>(), sound = Map<Suite, Int>(), shown: Text? = none
+    var incoming = Contents.one
+    for version, step in steps {
+      match step {
+        :index(suite, given, is_doomed) => {
+          send_index(suite.name, version, given?.name, is_doomed)
+          sent[version] = given
+          if not is_doomed { sound[suite] = version }
+        }
+        :package(contents) => {
+          send(package, contents.name)
+          incoming = contents
+        }
+        :restart(is_power_lost) => {
+          if is_power_lost { main_host().power_loss() } else { main_host().kill() }
+          start_watcher()
+        }
+      }
+
+      wait(65s)
+      public = Suite.all.filter_map(suite => public_version(suite.name))
+      if shown is none and not public.is_empty() {
+        shown = download(package)
+        expect public.any(number => (sent[number]?.name else shown) == shown)
+      }
+
+      if shown is not none { expect download(package) == shown }
+
+      // A failed attempt's package is no reason to wait, once the good one is here.
+      for suite, number in sound {
+        if shown is not none or (sent[number] else incoming) == incoming {
+          expect public_version(suite.name) == number
+        }
+      }
+    }
+  })
+}
+
+test "sections that start at once don't trade a package, whichever of them is slow" {
+  set_time_limit(120s)
+  with_watcher(() => {
+    fail_with_one("t")
+    main_host().kill()
+    send(package, "two")
+    for section in ["s", "u"] { send_index(section, 1, "two") }
+    wait(5s)
+    simulate(only: [:slow], () => {
+      start_watcher()
+      wait(5s)
+    })
+
+    expect is_soon_public("s", 1) and is_soon_public("u", 1) and download(package) == "two"
+  })
+}
+
+test "wherever a crash cuts into replacing a package, the index gets the good one" {
+  set_time_limit(120s)
+  with_watcher(() => {
+    fail_with_one("t")
+    send(package, "two")
+    send_index("u", 1, "two")
+    simulate(only: [:crash, :power_loss], () => wait(4s))
+    restart()
+    expect is_soon_public("u", 1) and download(package) == "two"
+  })
+}

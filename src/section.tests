@@ -5,7 +5,7 @@ import server/scenarios { main_host, move_clock, read_file, write_file }
 import ./ledger { Ledger }
 import ./mirror { PublicLock }
 import ./upstream {
-  date_of, digest, index_of, packages_list, public_version, send_index, send_packages,
+  date_of, digest, index_of, packages_list, public_version, send, send_index, send_packages,
 }
 
 with scenarios, Holds = Ledger.new(1h, Map()), PublicLock = semaphore.Semaphore.new(1)
@@ -190,5 +190,59 @@ test "whichever call of the disk fails, an older index never follows a newer one
     expect io.exists(list) == (public_version("stable") == 3)
     if passing == 499 { expect trial.section.troubles.is_empty() }
     expect trial.pass() == 3
+  })
+}
+
+// Sends a whole index whose one package, pool/ant, has a digest.
+fn send_with_digest() {
+  list = "{packages_list(["ant"])}SHA256: {digest("ant")}\n"
+  send("dists/stable/Packages", list)
+  send("dists/stable/Release", index_of(1, [("Packages", list)]))
+  send_packages(["ant"])
+}
+
+// Plays another section's attempt, as far as placing pool/ant.
+fn place_for_attempt(mirror: Mirror, contents: Str) -> IndexId {
+  id = IndexId { section: "testing", digest: digest("1") }
+  expect Holds.hold(id, Map.of_pairs([("pool/ant", 3)]), mirror.steady_now())
+  write_file("m/public/pool/ant", contents)
+  id
+}
+
+test "a package that differs is neither replaced nor trusted while it's being published" {
+  with_section(trial => {
+    contents = each("ant", "ANT")
+    other = place_for_attempt(trial.mirror, contents)
+    send_with_digest()
+    expect (trial.pass() == 1) == (contents == "ant") and read_file("m/public/pool/ant") == contents
+
+    is_abandoned = each(true, false)
+    if is_abandoned {
+      Holds.abandon(other, none, trial.mirror.steady_now())
+    } else {
+      holds.retire_all_but(trial.mirror, "testing", each(other, none))
+    }
+
+    expect trial.pass() == 1
+    expect read_file("m/public/pool/ant") == if is_abandoned { "ant" } else { contents }
+  })
+}
+
+test "an index doesn't take a package that a failing attempt placed during its own copy" {
+  with_section(trial => {
+    mirror = trial.mirror
+    send_with_digest()
+    _ = tasks.all(
+      () => { expect trial.pass() is none },
+      () => {
+        while not io.exists("m/work/stable/scratch") { _ = tasks.yield_now() }
+        semaphore.with_permit(PublicLock, () => {
+          _ = tasks.sleep(1s)
+          Holds.abandon(place_for_attempt(mirror, "ANT"), none, mirror.steady_now())
+        })
+      },
+    )
+
+    expect trial.pass() == 1 and read_file("m/public/pool/ant") == "ant"
   })
 }
