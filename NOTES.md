@@ -50,7 +50,8 @@
 - The folder that was last withdrawn can be moved back during its grace period, whether or not the watcher is running.
 - A crash can lengthen a grace period, and setting the clock while the watcher runs doesn't change one. A restart goes by the clock, and applies its `--grace` to earlier retirements too.
 - The watcher refuses to start if another copy is running, if a record of held files is damaged, or if public/ has an index that it didn't publish.
-- An attempt that's known to have failed before visitors could see its index keeps no size, whatever made it fail. The packages that it placed stay for its retries, for up to a grace period after the last, and count as present meanwhile. They give way to any index that needs their names, at another size or as folders, or their folders' names for files.
+- An attempt that's known to have failed before visitors could see its index keeps no size, whatever made it fail. The packages that it placed stay for its retries, for up to a grace period after the last, and count as present meanwhile for an index that gives them their SHA-256, or none. They give way to any index that needs their names, at another size or as folders, or their folders' names for files.
+- A file in public/ is only taken for a package unread if the index gives no SHA-256, or the file is needed by an index that's public or within its grace period. Any other is read first. If it doesn't match, the index waits for the good file in incoming/, which then takes its place. While another index is being published with the file, it also waits for that attempt to end, which bends rule 3, and the status page says so.
 - If a crash leaves it in doubt whether an index was seen, it keeps its files and sizes for a grace period. Failed retries don't lengthen that, or the grace period of an index that was withdrawn.
 - A section that needs more than `--memory` is stopped, and counts as work that fails. The limit is a loose one, and leaves out the ledger.
 - While an index keeps failing, its section's other waiting indexes and its gain get their turns after each try, newest first, as if it were unfinished. They wait for as long as a try takes. A section that's stopped by `--memory` is stopped as a whole.

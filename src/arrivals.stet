@@ -18,6 +18,7 @@ pub type Lack =
   | still_packed
   | packed_differently
   | disputed(rival: IndexId)
+  | contested  // a package that's in public/ with other contents, and can't be replaced yet
   | unreadable(reason: Text)
 
 pub fn Lack.passes_with_time(self) -> Bool { self is :being_written | :settling }

@@ -197,6 +197,10 @@ pub fn Candidate.note_disputes(edit self, mirror: Mirror) {
   }
 }
 
+pub fn Candidate.note_contested(edit self, path: Text) {
+  if @packages.has(path) { @lacking_packages[path] = :contested }
+}
+
 spec fn has_gathered(candidate: Candidate, name: Text) -> Bool {
   candidate.lists.has(name) and not candidate.lacking_lists.has(name)
 }
@@ -383,9 +387,14 @@ fn Candidate.check_packages(edit self, mirror: Mirror, paths: [Text], edit cache
 fn check_package(mirror: Mirror, path: Text, package: Package, edit cache: DigestCache) {
   size = package.size
   if Holds.rival(path, size, mirror.steady_now()) is some(rival) { fail Lack.disputed(rival) }
-  if publishing.is_present(mirror, path, size) and not extras.may_occupy(mirror, path) { return }
+  if publishing.is_present(mirror, path, size)
+      and not extras.may_occupy(mirror, path)
+      and publishing.may_stand_for(mirror, path, package, edit cache) {
+    return
+  }
+
   arrived = arrivals.find_settled(mirror.layout.incoming, path, size, mirror.settle_time)
-  if package.digest is some(stated) and cache.digest_of(path, arrived) != stated {
+  if package.digest is some(stated) and cache.digest_of(:incoming, path, arrived) != stated {
     fail Lack.damaged
   }
 }

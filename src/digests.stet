@@ -12,14 +12,18 @@ pub fn of_file(path: Path) -> Digest {
   release.digest_of(hash)
 }
 
-// The incoming packages that a section has read, so that none is read again until it changes.
-pub type DigestCache { known: Map<Text, (Version, Digest)> }
+// Which of the mirror's folders a package was read in.
+pub type Side = incoming | public
+
+// The packages that a section has read, so that none is read again until it changes.
+pub type DigestCache { known: Map<(Side, Text), (Version, Digest)> }
 
 pub fn DigestCache.new() -> DigestCache { DigestCache { known: Map() } }
 
 // Fails with a Lack if the file can't be read, or changes meanwhile.
-pub fn DigestCache.digest_of(edit self, name: Text, arrived: Settled) -> Digest {
-  if @known.get(name) is some((version, digest)) and version == arrived.version() { return digest }
+pub fn DigestCache.digest_of(edit self, side: Side, name: Text, arrived: Settled) -> Digest {
+  key = (side, copy name)
+  if @known.get(key) is some((version, digest)) and version == arrived.version() { return digest }
 
   found = of_file(arrived.path) catch io.Error(e) {
     arrived.check_unchanged()
@@ -27,12 +31,12 @@ pub fn DigestCache.digest_of(edit self, name: Text, arrived: Settled) -> Digest 
   }
 
   arrived.check_unchanged()
-  @known[name] = (arrived.version(), found)
+  @known[key] = (arrived.version(), found)
   found
 }
 
-pub fn DigestCache.forget(edit self, name: Str) { @known.swap_remove(name) }
+pub fn DigestCache.forget(edit self, side: Side, name: Text) { @known.swap_remove((side, name)) }
 
 pub fn DigestCache.keep_only(edit self, is_needed: fn(Text) -> Bool) {
-  @known.retain((name, _) => is_needed(name))
+  @known.retain(((_, name), _) => is_needed(name))
 }

@@ -173,6 +173,8 @@ pub fn keep_in_use(mirror: Mirror, public: IndexId) {
   if Holds.summaries(public.section).any(held => held.id == public and held.expires is not none) {
     _ = acquire(mirror, public, Map())
   }
+
+  Holds.note_public(public)
 }
 
 // Makes `public` the section's only index in use. That covers one that has been replaced or

@@ -16,11 +16,24 @@ pub data Hold { files: Listing, retired_at: Moment? = none, leftovers: Listing =
 
 pub Hold is Bytes { is_saved = true }
 
-pub type Ledger { pub readonly grace: Duration, pub readonly holds: Map<IndexId, Hold> }
+pub type Ledger {
+  pub readonly grace: Duration,
+  pub readonly holds: Map<IndexId, Hold>,
+  // Those that are being published, and haven't been found in public/ yet. This isn't saved, since
+  // visitors may have seen any of them by the time of a crash.
+  pub readonly unseen: Set<IndexId> = Set(),
+}
 
 // Whether some index that's in use, or was less than a grace period before `time`, has the file.
 spec fn protects(ledger: Ledger, path: Text, time: Moment) -> Bool {
   any _, hold in ledger.holds { hold.files.has(path) and lasts(hold, ledger.grace, time) }
+}
+
+// Whether such an index may have led visitors to the file.
+spec fn shows(ledger: Ledger, path: Text, time: Moment) -> Bool {
+  any id, hold in ledger.holds {
+    hold.files.has(path) and lasts(hold, ledger.grace, time) and not ledger.unseen.has(id)
+  }
 }
 
 // Whether such an index has the file at another size.
@@ -56,6 +69,17 @@ pub fn Ledger.may_remove(self, path: Text, now: Moment) -> Bool {
 fn Ledger.is_needed(self, path: Text, now: Moment) -> Bool {
   @holds.any((_, hold) => not hold.has_expired(@grace, now) and hold.files.has(path))
 }
+
+// Whether the file is needed by an index that visitors may have seen.
+pub fn Ledger.is_shown(self, path: Text, now: Moment) -> Bool {
+  claim result == shows(self, path, now)
+
+  @holds.any((id, hold) => {
+    not hold.has_expired(@grace, now) and hold.files.has(path) and not @unseen.has(id)
+  })
+}
+
+pub fn Ledger.note_public(edit self, id: IndexId) { @unseen.swap_remove(id) }
 
 // Whether the file is only there because of an attempt that failed.
 pub fn Ledger.is_leftover(self, path: Text, now: Moment) -> Bool {
@@ -108,6 +132,13 @@ pub fn Ledger.hold(edit self, id: IndexId, files: Listing, now: Moment) -> Bool 
     if protects(old self, path, time) { protects(self, path, time) }
   }
 
+  // An index that has no files kept for it yet doesn't vouch for any by being put in use.
+  claim every path: Text {
+    if (old @holds).get(id)?.files.is_empty() != false and shows(self, path, now) {
+      shows(old self, path, now)
+    }
+  }
+
   // It never takes a name from an index that's in use.
   claim every _, other in old @holds {
     every path, size in files {
@@ -116,12 +147,14 @@ pub fn Ledger.hold(edit self, id: IndexId, files: Listing, now: Moment) -> Bool 
   }
 
   if not @agrees_with(files, now) { return false }
-  var all = copy files
+  var all = copy files, may_be_seen = false
   if @holds.get(id) is some(earlier) {
     add_missing(edit all, earlier.files)
     add_missing(edit all, earlier.leftovers)
+    may_be_seen = not earlier.files.is_empty() and not earlier.has_expired(@grace, now)
   }
 
+  if not may_be_seen { @unseen.add(id) }
   @holds[id] = Hold { files: all }
   true
 }
@@ -159,6 +192,7 @@ pub fn Ledger.retire(edit self, id: IndexId, successor: IndexId?, now: Moment) {
     if kept.retired_at is none { files.retain((path, size) => kept.files.get(path) != size) }
   }
 
+  @unseen.swap_remove(id)
   @holds[id] = Hold { files, retired_at: now }
 }
 
@@ -189,6 +223,7 @@ pub fn Ledger.abandon(edit self, id: IndexId, earlier: Hold?, now: Moment) {
     }
   }
 
+  @unseen.swap_remove(id)
   @holds[id] = if earlier is some(hold) and not hold.files.is_empty() {
     Hold { ..hold, leftovers }
   } else {

@@ -31,6 +31,7 @@ claim never uses publishing.expose except [publishing.publish]
 claim never uses sweeping.remove_if_unneeded except [
   sweeping.sweep,
   sweeping.clear_way,
+  publishing.remove_misfits,
   extras.remove_copy,
   extras.give_way,
 ]

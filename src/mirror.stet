@@ -6,6 +6,8 @@ import ./ledger { Ledger }
 
 pub shared port Holds = Ledger {
   may_remove,
+  is_shown,
+  note_public,
   is_leftover,
   rival,
   not_kept_by,

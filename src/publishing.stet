@@ -7,7 +7,7 @@ import tasks
 import ./arrivals
 import ./board
 import ./candidate { Candidate }
-import ./digests
+import ./digests { DigestCache }
 import ./extras
 import ./holds { Attempt }
 import ./layout { Layout }
@@ -31,6 +31,15 @@ pub BadCopy is Shown {
   fn text(self) -> Text { "the copy of {@path} had the wrong contents" }
 }
 
+// Another attempt has put a file in public/ that doesn't match the package's digest.
+pub data Contested { path: Text }
+
+pub Contested is Shown {
+  fn text(self) -> Text {
+    "another index was being published with other contents for {@path}"
+  }
+}
+
 // The section was signed while its unsigned index was being worked on.
 pub data Unsigned {}
 
@@ -45,7 +54,7 @@ pub Withdrawn is Shown {
   fn text(self) -> Text { "the section has been withdrawn" }
 }
 
-pub fn publish(mirror: Mirror, ready: Candidate) {
+pub fn publish(mirror: Mirror, ready: Candidate, edit cache: DigestCache) {
   // From before its first package is placed, all of this index's files are held for it.
   claim before place_package(_, _, path, package) {
     is_held(ready) and ready.packages.get(path) == package
@@ -78,6 +87,7 @@ pub fn publish(mirror: Mirror, ready: Candidate) {
       or after is_whole(_, _) returned _ { is_found_unsigned(mirror.layout, ready.section) }
   }
 
+  claim before expose(_, _, _, _) { place_packages returned _ }
   claim if succeeds { expose returned _ }
 
   // An attempt is abandoned exactly if it's known to have failed short of the exchange.
@@ -104,6 +114,7 @@ pub fn publish(mirror: Mirror, ready: Candidate) {
   }
 
   io.make_folders(mirror.layout.in_public("dists"))
+  remove_misfits(mirror, ready, edit cache)
   (id, needed) = (ready.id(), public_files(ready))
   fitting = extras.find_fitting(mirror, ready.packages)
   earlier = Holds.hold_of(id)
@@ -114,7 +125,7 @@ pub fn publish(mirror: Mirror, ready: Candidate) {
 
   discard_scratch(mirror.layout, ready.section)
   io.make_folders(mirror.layout.in_work(ready.section, "scratch"))
-  place_packages(mirror, ready) catch arrivals.Lack(_) { fail NoLongerComplete {} }
+  place_packages(mirror, ready, edit cache) catch arrivals.Lack(_) { fail NoLongerComplete {} }
 
   next = build_section(mirror.layout, ready)
   if not is_whole(mirror.layout, ready) { fail NoLongerComplete {} }
@@ -193,7 +204,57 @@ pub fn discard_scratch(layout: Layout, section: Str) {
   io.remove_tree(layout.in_work(section, "scratch"), durable: false)
 }
 
-fn place_packages(mirror: Mirror, ready: Candidate) {
+// Removes the files that failed attempts have left where the index means others. It comes before
+// the hold, which would keep them. Fails if another index is being published with one.
+fn remove_misfits(mirror: Mirror, ready: Candidate, edit cache: DigestCache) {
+  for path in Holds.not_kept_by(ready.section, ready.packages) {
+    package = ready.packages[path]
+    if not tasks.yield_now() { fail io.error(mirror.layout.public, :canceled) }
+    if package.digest is none or not is_present(mirror, path, package.size) { continue }
+    if may_stand_for(mirror, path, package, edit cache) { continue }
+
+    sweeping.remove_in_turn(mirror, path)
+    if is_present(mirror, path, package.size) { fail Contested { path } }
+  }
+}
+
+// Whether the file of the package's size in public/ may be taken for it. That's only taken on trust
+// if visitors may be using it, since it couldn't be replaced.
+pub fn may_stand_for(
+  mirror: Mirror,
+  path: Text,
+  package: Package,
+  edit cache: DigestCache,
+) -> Bool {
+  claim if succeeds and result and package.digest is some(stated) {
+    Holds.is_shown(path, _) returned true
+      or (last DigestCache.digest_of(_, side, name, _) returned found
+        and side == :public
+        and name == path
+        and found == stated)
+  }
+
+  stated = package.digest else return true
+  if Holds.is_shown(path, mirror.steady_now()) { return true }
+  found = {
+    file = arrivals.find_settled(mirror.layout.public, path, package.size, settle_time: 0s)
+    cache.digest_of(:public, path, file)
+  } catch arrivals.Lack(_) {
+    return false
+  }
+
+  found == stated
+}
+
+fn place_packages(mirror: Mirror, ready: Candidate, edit cache: DigestCache) {
+  // Each package is either copied in, or is a file that has been found fit to stand for it.
+  claim if succeeds {
+    every path, package in ready.packages {
+      place_package(path: path, package: package) returned true
+        or may_stand_for(path: path, package: package) returned true
+    }
+  }
+
   total = ready.packages.size.with_commas()
   var placed = 0
   for path, package in ready.packages {
@@ -201,7 +262,13 @@ fn place_packages(mirror: Mirror, ready: Candidate) {
       ready.section,
       "Publishing: {placed.with_commas()} of {total} packages are in place",
     )
-    place_package(mirror, ready.section, path, package)
+
+    // Another attempt may have placed it since it was checked.
+    is_copied = place_package(mirror, ready.section, path, package)
+    if not is_copied and not may_stand_for(mirror, path, package, edit cache) {
+      fail Contested { path }
+    }
+
     placed += 1
   }
 
@@ -223,7 +290,10 @@ pub fn is_present(mirror: Mirror, path: Str, size: Size) -> Bool {
   }
 }
 
-fn place_package(mirror: Mirror, section: Str, path: Str, package: Package) {
+// Returns false if public/ turns out to have a file of its size already.
+fn place_package(mirror: Mirror, section: Str, path: Str, package: Package) -> Bool {
+  claim if succeeds and result { io.rename returned _ }
+
   // The copy is synced first, and only takes a name that's since been seen to lack such a file.
   claim before io.rename(from, to, _) {
     to == mirror.layout.in_public(path)
@@ -244,7 +314,7 @@ fn place_package(mirror: Mirror, section: Str, path: Str, package: Package) {
 
   (target, size) = (mirror.layout.in_public(path), package.size)
   if not tasks.yield_now() { fail io.error(target, :canceled) }
-  if is_present(mirror, path, size) { return }
+  if is_present(mirror, path, size) { return false }
   sweeping.clear_way(mirror, path)
 
   draft = mirror.layout.in_work(section, "scratch/package")
@@ -255,12 +325,13 @@ fn place_package(mirror: Mirror, section: Str, path: Str, package: Package) {
   io.sync(draft)
   semaphore.with_permit(PublicLock, () => {
     // Another section may have published it during the copy.
-    if shelf.has_size(target, size) { return }
+    if shelf.has_size(target, size) { return false }
     if path.cut_last('/') is (folder, some(_)) {
       io.make_folders(mirror.layout.in_public(folder), durable: false)
     }
 
     io.rename(draft, target, durable: false)
+    true
   })
 }
 

@@ -1,6 +1,5 @@
 import server/scenarios { main_host, read_file, remove_file, write_file }
 import ./candidate { Arrival }
-import ./digests { DigestCache }
 import ./ledger { Ledger }
 import ./mirror { Holds }
 import ./upstream { digest, index_of, packages_list, send, send_packages }
@@ -29,12 +28,17 @@ fn candidate_with(mirror: Mirror, version: Int, list: Str) -> Candidate {
   found
 }
 
+fn publish_afresh(mirror: Mirror, ready: Candidate) {
+  var cache = DigestCache.new()
+  publish(mirror, ready, edit cache)
+}
+
 fn public_version() -> Text? { (try read_file("m/public/dists/stable/Release")).cut('\n').0 }
 
 test "a new index replaces the old one, whose list and packages stay for its visitors" {
   with_mirror(mirror => {
-    publish(mirror, complete_candidate(mirror, 1, ["a/ant", "b/bee"]))
-    publish(mirror, complete_candidate(mirror, 2, ["b/bee", "c/cat"]))
+    publish_afresh(mirror, complete_candidate(mirror, 1, ["a/ant", "b/bee"]))
+    publish_afresh(mirror, complete_candidate(mirror, 2, ["b/bee", "c/cat"]))
 
     (old_list, new_list) = (packages_list(["a/ant", "b/bee"]), packages_list(["b/bee", "c/cat"]))
     expect public_version() == "Version: 2"
@@ -49,10 +53,10 @@ test "a new index replaces the old one, whose list and packages stay for its vis
 
 test "an index isn't published if a package goes or changes at the last moment" {
   with_mirror(mirror => {
-    publish(mirror, complete_candidate(mirror, 1, ["ant"]))
+    publish_afresh(mirror, complete_candidate(mirror, 1, ["ant"]))
     second = complete_candidate(mirror, 2, ["bee"])
     if each(true, false) { remove_file("m/incoming/pool/bee") } else { send("pool/bee", "b") }
-    expect publish(mirror, second) fails NoLongerComplete {}
+    expect publish_afresh(mirror, second) fails NoLongerComplete {}
     expect public_version() == "Version: 1"
   })
 }
@@ -62,7 +66,7 @@ test "a package that's damaged after its check isn't placed" {
     send_packages(["ant"])
     ready = candidate_with(mirror, 1, "{packages_list(["ant"])}SHA256: {digest("ant")}\n")
     send("pool/ant", "???")
-    expect publish(mirror, ready) fails BadCopy { path: "pool/ant" }
+    expect publish_afresh(mirror, ready) fails BadCopy { path: "pool/ant" }
     expect public_version() is none and read_file("m/public/pool/ant") is none
   })
 }
@@ -77,10 +81,10 @@ test "a package takes a folder's name exactly when there's no file anywhere in t
 
     ready = complete_candidate(mirror, 1, ["ant"])
     if other is some(path) {
-      expect publish(mirror, ready) fails io.Error { reason: :is_folder, .. }
+      expect publish_afresh(mirror, ready) fails io.Error { reason: :is_folder, .. }
       expect read_file(path) == "other"
     } else {
-      publish(mirror, ready)
+      publish_afresh(mirror, ready)
       expect read_file("m/public/pool/ant") == "ant"
     }
   })
@@ -88,7 +92,7 @@ test "a package takes a folder's name exactly when there's no file anywhere in t
 
 test "writing over an incoming package doesn't change the public one" {
   with_mirror(mirror => {
-    publish(mirror, complete_candidate(mirror, 1, ["ant"]))
+    publish_afresh(mirror, complete_candidate(mirror, 1, ["ant"]))
     io.open_to_write("m/incoming/pool/ant").resize(0)
     expect read_file("m/public/pool/ant") == "ant"
   })
@@ -109,7 +113,7 @@ test "a package that another section places first isn't replaced under its visit
           io.save("m/public/pool/ant", "ANT")
         })
       },
-      () => publish(mirror, ready),
+      () => publish_afresh(mirror, ready),
     )
 
     expect public_version() == "Version: 1"

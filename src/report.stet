@@ -143,6 +143,7 @@ fn explain_lack(lack: Lack) -> Text {
     :packed_differently => "not here, and not what the compressed forms unpack to"
     :disputed(rival) =>
       "needed at another size by a public or recently retired index of {rival.section}"
+    :contested => "needed with other contents by an index that's being published"
     :unreadable(reason) => "unreadable ({reason})"
   }
 }

@@ -343,7 +343,7 @@ fn Section.plan_gain(edit self, mirror: Mirror) {
 fn Section.publish_newest_complete(edit self, mirror: Mirror) {
   // An index is only published if it's complete, and isn't older than any that was found in
   // public/. A publication that fails may have taken effect, so public/ is read again after it.
-  claim before publishing.publish(_, ready) {
+  claim before publishing.publish(_, ready, _) {
     ready.flaw is none
       and ready.lacking_lists.is_empty()
       and ready.lacking_packages.is_empty()
@@ -381,7 +381,7 @@ fn Section.publish_newest_complete(edit self, mirror: Mirror) {
 }
 
 spec fn is_read_since_failures() -> Bool {
-  after publishing.publish(_, _) failed _ { indexes.read_public returned _ }
+  after publishing.publish(_, _, _) failed _ { indexes.read_public returned _ }
 }
 
 type Outcome = published | unfinished | failed
@@ -398,6 +398,7 @@ fn take_turn(
     // soon as that changes, as when another section took a size first and its attempt fails.
     if waiting.is_complete() {
       if e is publishing.Unsigned(_) { waiting.note_unsigned() }
+      if e is publishing.Contested(package) { waiting.note_contested(package.path) }
       waiting.note_disputes(mirror)
       if not waiting.is_complete() { return :failed }
     }
@@ -421,11 +422,11 @@ fn publish_if_complete(mirror: Mirror, edit waiting: Candidate, edit cache: Dige
   board.announce(waiting.section, "Checking the index of {show_time(waiting.release.date)}")
   waiting.refresh(mirror, edit cache)
   if not waiting.is_complete() { return false }
-  publishing.publish(mirror, waiting) catch e {
+  publishing.publish(mirror, waiting, edit cache) catch e {
     holds.save_if_retired(mirror, waiting.id())
 
     // A write through a mapping, or a failing disk, changes a file without a sign.
-    if e is publishing.BadCopy(copied) { cache.forget(copied.path) }
+    if e is publishing.BadCopy(copied) { cache.forget(:incoming, copied.path) }
     fail e
   }
 
