@@ -168,3 +168,41 @@ test "whatever makes newer indexes fail, a gain and an older index get their tur
     expect status_says(failure_of(4)) and status_says(failure_of(3)) == (second is not none)
   })
 }
+
+test "after a failure, the page doesn't call a whole index's files absent" {
+  with_watcher("--architectures amd64", () => {
+    publish_first(["x"])
+    clear_incoming("pool/x")
+    phrase = if each(true, false) {
+      send_packages(["x/a.deb", "b.deb", "c.deb"])
+      send_index(2, ["x/a.deb", "b.deb", "c.deb"])
+      "public/pool/x/a.deb"
+    } else {
+      Exec.register("xz", Script { runnable: false })
+      lists: [(Str, Str)] = [("Packages.xz", "packed"), ("Translation-en", "text")]
+      for (name, contents) in lists { send("dists/s/{name}", contents) }
+      send_index(2, [], lists)
+      "xz couldn&#39;t be run"
+    }
+
+    for _ in 0..2 {
+      expect status_says(phrase) and status_says("unchecked") and not status_says("here yet")
+      wait(1m)
+    }
+  })
+}
+
+test "during slow work, the page doesn't go on calling the files that it has found absent" {
+  with_watcher("", () => {
+    Exec.register("xz", Script { steps: [:sleep(20s)] })
+    index = index_of(1, [("Packages", ""), ("Packages.xz", "packed")])
+    if each(false, true) { send("dists/s/InRelease", index) } else { send("dists/s/other", "") }
+    wait(5s)
+    expect status_says("not here yet")
+
+    send("dists/s/Packages.xz", "packed")
+    send("dists/s/InRelease", index)
+    wait(10s)
+    expect status_says("Checking the index") and not status_says("here yet")
+  })
+}
