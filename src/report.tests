@@ -1,8 +1,10 @@
+import exec { Script }
+import io
 import semaphore
 import server/scenarios { main_host }
 import ./ledger { Ledger }
 import ./mirror { Holds, Mirror, PublicLock }
-import ./upstream { index_of, send, send_index, send_packages }
+import ./upstream { index_of, packages_list, send, send_index, send_packages }
 
 with scenarios, Holds = Ledger.new(1h, Map()), PublicLock = semaphore.Semaphore.new(1)
 
@@ -97,5 +99,52 @@ test "a report adds why a layout isn't published, exactly when that's so" {
     expect text.contains("signed by Release.gpg alone") == (top.size == 2)
     expect text.contains("in a deeper folder") == (is_index and not has_own_index)
     expect text.contains("InRelease file is not here yet") == (top.size == 2 or not has_own_index)
+  })
+}
+
+fn says_absent(mirror: Mirror, section: Section) -> Bool {
+  Html.join(of_section(mirror, section, []).details).text().contains("here yet")
+}
+
+test "whichever call of the disk fails, no file that has arrived is called absent" {
+  set_time_limit(120s)
+  on_machine(() => {
+    list = packages_list(["ant", "bee"])
+    Exec.register("xz", Script { steps: [:stdout(list)] })
+    files: List<(Text, Text)> = [
+      ("dists/stable/InRelease", index_of(1, [("Packages", list), ("Packages.xz", "packed")])),
+      ("dists/stable/Packages.xz", "packed"),
+      ("pool/ant", "ant"),
+      ("pool/bee", "bee"),
+    ]
+
+    // An earlier pass finds some of them, and rightly calls the next one absent.
+    mirror = Mirror.new("m", grace: 1h, settle_time: 0s)
+    var stable = Section.open(mirror, "stable")
+    early = each(0..3)
+    for (path, contents) in files[..early] { send(path, contents) }
+    stable.pass(mirror)
+    expect says_absent(mirror, stable)
+
+    for (path, contents) in files[early..] { send(path, contents) }
+    passing = each(0..200)
+    main_host().edit_disk(disk => disk.failing_calls = [passing])
+    stable.pass(mirror)
+    expect not says_absent(mirror, stable)
+
+    // The calls that were tried reach past the last look for a file.
+    if passing == 199 { expect io.exists("m/public/pool/ant") }
+  })
+}
+
+test "a compressed form is only called absent if it is" {
+  on_machine(() => {
+    send("dists/stable/Release", index_of(1, [("Packages", "\n"), ("Packages.xz", "packed")]))
+    found: Text? = each(none, "pack", "PACKED")
+    if found is some(contents) { send("dists/stable/Packages.xz", contents) }
+    mirror = Mirror.new("m", grace: 1h, settle_time: 0s)
+    var stable = Section.open(mirror, "stable")
+    stable.pass(mirror)
+    expect says_absent(mirror, stable) == (found is none)
   })
 }
