@@ -18,6 +18,7 @@
 12. An extra that's absent or can't be published delays no section and no other extra.
 13. A section that's signed is never given a new unsigned index, whatever order its files arrive in.
 14. An index whose publication fails never keeps another complete index of its section waiting for more than a minute or so.
+15. The status page never calls a file absent that had arrived when it was last looked for.
 
 ## Other rules
 - The format is APT. A section is a folder in dists/, and its index is its InRelease or Release file, with the package lists that this names.
@@ -56,7 +57,7 @@
 - A section that needs more than `--memory` is stopped, and counts as work that fails. The limit is a loose one, and leaves out the ledger.
 - While an index keeps failing, its section's other waiting indexes and its gain get their turns after each try, newest first, as if it were unfinished. They wait for as long as a try takes. A section that's stopped by `--memory` is stopped as a whole.
 - Work that fails is tried again after 30 seconds, and its section isn't looked at meanwhile. That includes an index that needs a folder or a file where another section's attempt still has the other. Without inotify, that's also how often incoming/ is looked at.
-- The status page counts every lacking file by its reason, and names the first 25 for each. It gives a failure's paths from the mirror's folder down, as public/pool/x/y, and the log has them in full.
+- The status page counts every lacking file by its reason, and names the first 25 for each. A file that a failure kept from being looked for is called unchecked. While a section is shown as working, so is each file that the previous look didn't find. It gives a failure's paths from the mirror's folder down, as public/pool/x/y, and the log has them in full.
 - `--extras` names files in incoming/ that are published at the same paths, whatever the sections are waiting for. An empty path, or one that a package couldn't have, is a usage error, and repeats count once.
 - An extra's public copy is replaced once a changed version has arrived, even at the same size, and after each restart. It's removed without a grace period when the file leaves incoming/, or a folder, a special file or a link to nothing takes its place. It stays while the file is being written or can't be read, as behind a link that leaves incoming/. One that's dropped from the option stays as it is.
 - The status page names every extra that's absent or waiting, with the reason, and none that's up to date.

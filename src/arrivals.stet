@@ -8,6 +8,7 @@ import ./ledger { IndexId }
 
 // Why a file can't be used yet.
 pub type Lack =
+  | unchecked  // it hasn't been looked for on this pass
   | absent
   | not_a_file
   | wrong_size(found: Int)
@@ -16,6 +17,7 @@ pub type Lack =
   | wrong_contents  // a list that's another index's, as far as anyone can tell
   | damaged         // a package that doesn't match its digest
   | still_packed
+  | packed_but_unusable
   | packed_differently
   | disputed(rival: IndexId)
   | contested  // a package that's in public/ with other contents, and can't be replaced yet

@@ -83,7 +83,7 @@ pub fn Candidate.new(
     arrival,
     choice,
     is_gain,
-    lacking_lists: Map.of(carried.keys(), name => (name, Lack.absent)),
+    lacking_lists: Map.of(carried.keys(), name => (name, Lack.unchecked)),
     lists: carried,
     flaw: first_flaw(parsed, choice),
     release: parsed,
@@ -156,6 +156,12 @@ pub fn Candidate.note_unsigned(edit self) { @lacks_signature = true }
 pub fn Candidate.has_lack(self, matches: fn(Lack) -> Bool) -> Bool {
   @lacking_lists.any((_, lack) => matches(lack))
     or @lacking_packages.any((_, lack) => matches(lack))
+}
+
+// Drops what earlier looks found, since the next may fail before it comes to every file.
+pub fn Candidate.forget_reasons(edit self) {
+  for _, edit lack in @lacking_lists { lack = :unchecked }
+  for _, edit lack in @lacking_packages { lack = :unchecked }
 }
 
 // Looks for everything that it lacks.
@@ -254,8 +260,10 @@ fn Candidate.shelve(edit self, mirror: Mirror, list: ListFile) {
     }
 
     if lack is not :absent or packed_forms.is_empty() { fail lack }
-    is_hopeless = packed_forms.all(((packed, _)) => @out_of_step.has(packed.name))
-    fail if is_hopeless { Lack.packed_differently } else { Lack.still_packed }
+    awaited = packed_forms.filter(((packed, _)) => not @out_of_step.has(packed.name))
+    if awaited.is_empty() { fail Lack.packed_differently }
+    are_absent = awaited.all(((packed, _)) => @lacking_lists.get(packed.name) == :absent)
+    fail if are_absent { Lack.still_packed } else { Lack.packed_but_unusable }
   }
 }
 
@@ -330,7 +338,7 @@ fn Candidate.add_packages(edit self, packages: Packages) {
 
   for path, package in packages {
     lists.add_package(edit @packages, path, package)
-    @lacking_packages[path] = :absent
+    @lacking_packages[path] = :unchecked
   }
 }
 
@@ -343,7 +351,7 @@ fn Candidate.add_patches(edit self, list: ListFile, patches: [ListFile]) -> List
   for patch in patches {
     name = patch_name(list, patch)
     if not @lists.has(name) {
-      @lacking_lists[name] = :absent
+      @lacking_lists[name] = :unchecked
       added.push(name)
 
       // The index may name it too, as if for an architecture that's left out. The two have to

@@ -21,29 +21,47 @@ pub table Standing | label: Str {
   stuck            | "Needs attention"
 }
 
-pub data Report { standing: Standing, public_date: Moment? = none, details: List<Html> = [] }
+pub data Report {
+  standing: Standing,
+  public_date: Moment? = none,
+  details: List<Html> = [],
+  // For while the next pass is under way. That may have found any file, so these call none absent.
+  stale_details: List<Html> = [],
+}
 
 pub fn show_time(moment: Moment) -> Text {
   "{time.format(moment).first_bytes(19).replace("T", " ")} UTC"
 }
 
 pub fn of_failure(layout: Layout, trouble: Str) -> Report {
-  Report { standing: :stuck, details: [show_trouble(layout, trouble)] }
+  details: List<Html> = [show_trouble(layout, trouble)]
+  Report { standing: :stuck, details, stale_details: details }
 }
 
 pub fn of_section(mirror: Mirror, section: Section, holds: [Summary]) -> Report {
+  Report {
+    standing: standing_of(section),
+    public_date: section.public?.release.date,
+    details: show_details(mirror, section, holds, is_stale: false),
+    stale_details: show_details(mirror, section, holds, is_stale: true),
+  }
+}
+
+fn show_details(mirror: Mirror, section: Section, holds: [Summary], is_stale: Bool) -> List<Html> {
   var details = section.troubles.map(trouble => show_trouble(mirror.layout, trouble))
   if show_architectures(section, mirror.choice) is some(paragraph) { details.push(paragraph) }
-  if section.refusal is some(refusal) { details.push("<p>{explain_refusal(refusal)}</p>") }
+  if section.refusal is some(refusal) and not (is_stale and calls_index_absent(refusal)) {
+    details.push("<p>{explain_refusal(refusal)}</p>")
+  }
+
   for _, waiting in reverse section.waiting {
-    details.push(
-      show_candidate(waiting, "<span class='quiet'>arrived {show_time(waiting.arrival.at)}</span>")
-    )
+    state: Html = "<span class='quiet'>arrived {show_time(waiting.arrival.at)}</span>"
+    details.push(show_candidate(waiting, state, is_stale))
   }
 
   if section.gain is some(gain) {
     added = section.left_out.filter(name => gain.choice.has(name))
-    details.push(show_candidate(gain, "is public, and waiting to gain {in_words(added)}"))
+    details.push(show_candidate(gain, "is public, and waiting to gain {in_words(added)}", is_stale))
   }
 
   for held in holds {
@@ -54,7 +72,15 @@ pub fn of_section(mirror: Mirror, section: Section, holds: [Summary]) -> Report 
     }
   }
 
-  Report { standing: standing_of(section), public_date: section.public?.release.date, details }
+  details
+}
+
+fn calls_index_absent(refusal: Refusal) -> Bool {
+  refusal is :lacking(_, :absent) | :signed_apart | :only_deeper(_)
+}
+
+fn as_of_now(lack: Lack, is_stale: Bool) -> Lack {
+  if is_stale and lack is :absent | :still_packed | :packed_differently { :unchecked } else { lack }
 }
 
 // A section is stuck if more copying is unlikely to help.
@@ -132,6 +158,7 @@ fn in_words(names: [Text]) -> Text {
 
 fn explain_lack(lack: Lack) -> Text {
   match lack {
+    :unchecked => "unchecked"
     :absent => "not here yet"
     :not_a_file => "here as a folder or a special file"
     :wrong_size(_) => "not at the stated size"
@@ -140,6 +167,7 @@ fn explain_lack(lack: Lack) -> Text {
     :wrong_contents => "here in another version than the index names"
     :damaged => "here with the wrong contents"
     :still_packed => "to be unpacked from a compressed form that isn't here yet"
+    :packed_but_unusable => "to be unpacked from a compressed form that can't be used yet"
     :packed_differently => "not here, and not what the compressed forms unpack to"
     :disputed(rival) =>
       "needed at another size by a public or recently retired index of {rival.section}"
@@ -160,7 +188,7 @@ fn Group.add(edit self, path: Str, size: Size, lack: Lack) {
   )
 }
 
-fn show_candidate(waiting: Candidate, state: Html) -> Html {
+fn show_candidate(waiting: Candidate, state: Html, is_stale: Bool) -> Html {
   heading: Html = "<h3>Index of {show_time(waiting.release.date)} {state}</h3>"
   if waiting.flaw is some(flaw) {
     return "{heading}<p class='stuck'>{explain_flaw(waiting, flaw)}</p>"
@@ -168,17 +196,20 @@ fn show_candidate(waiting: Candidate, state: Html) -> Html {
 
   var groups = Map<Text, Group>()
   for name, lack in waiting.lacking_lists {
-    edit group = groups.get_or_insert(explain_lack(lack), Group {})
+    edit group = groups.get_or_insert(explain_lack(as_of_now(lack, is_stale)), Group {})
     group.add("dists/{waiting.section}/{name}", waiting.lists[name].size, lack)
   }
 
   for path, lack in waiting.lacking_packages {
-    groups.get_or_insert(explain_lack(lack), Group {}).add(path, waiting.packages[path].size, lack)
+    edit group = groups.get_or_insert(explain_lack(as_of_now(lack, is_stale)), Group {})
+    group.add(path, waiting.packages[path].size, lack)
   }
 
   lacking = waiting.lacking_lists.size + waiting.lacking_packages.size
   total = waiting.lists.size + waiting.packages.size
-  caveat = if waiting.lacking_lists.is_empty() { "" } else { " The missing lists may name more." }
+  is_unsure = groups.has(explain_lack(:unchecked))
+  (lacks, missing) = if is_unsure { ("may lack", "unread") } else { ("lacks", "missing") }
+  caveat = if waiting.lacking_lists.is_empty() { "" } else { " The {missing} lists may name more." }
   unsigned: Html = if waiting.lacks_signature {
     "<p>It's unsigned, and a section that's signed is only published by an InRelease.</p>"
   } else {
@@ -187,7 +218,7 @@ fn show_candidate(waiting: Candidate, state: Html) -> Html {
 
   """
     {heading}{unsigned}
-    <p><progress value="{total - lacking}" max="{total}"></progress> It lacks {lacking.with_commas()} of its {total.with_noun("file", "files")}.{caveat}</p>
+    <p><progress value="{total - lacking}" max="{total}"></progress> It {lacks} {lacking.with_commas()} of its {total.with_noun("file", "files")}.{caveat}</p>
     {groups.map((reason, group) => show_group(reason, group))}
     """
 }

@@ -127,13 +127,13 @@ test "whichever call of the disk fails, no file that has arrived is called absen
     expect says_absent(mirror, stable)
 
     for (path, contents) in files[early..] { send(path, contents) }
-    passing = each(0..200)
+    passing = each(0..350)
     main_host().edit_disk(disk => disk.failing_calls = [passing])
     stable.pass(mirror)
     expect not says_absent(mirror, stable)
 
     // The calls that were tried reach past the last look for a file.
-    if passing == 199 { expect io.exists("m/public/pool/ant") }
+    if passing == 349 { expect io.exists("m/public/pool/ant") }
   })
 }
 

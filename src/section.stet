@@ -59,7 +59,12 @@ pub fn Section.open(mirror: Mirror, name: Str) -> Section {
 
 // Does all that can be done for now. It's safe to stop this anywhere, and start again.
 pub fn Section.pass(edit self, mirror: Mirror) {
+  // A failure mustn't leave an earlier pass's findings to be reported as this one's.
   @troubles.clear()
+  @refusal = none
+  for edit waiting in @waiting { waiting.forget_reasons() }
+  if edit @gain is some(gain) { gain.forget_reasons() }
+
   @advance(mirror) catch e { @troubles.push("The section couldn't be updated: {e}") }
 }
 
@@ -234,7 +239,7 @@ pub fn read_managed_public(mirror: Mirror, section: Str) -> Managed? {
 }
 
 fn Section.admit(edit self, mirror: Mirror) {
-  (@incoming, @refusal) = (none, none)
+  @incoming = none
   (arrival, parsed) = indexes.read_incoming(mirror, @name, @public) catch Refusal(refusal) {
     @refusal = refusal
     return

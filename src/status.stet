@@ -100,7 +100,7 @@ fn show_board(layout: Layout, posts: Posts, now: Moment) -> Html {
 fn describe(post: Post, now: Moment) -> (Standing, List<Html>) {
   if post.activity is some(activity) and now - activity.since >= noticeable {
     note: Html = "<p class='working'>{activity.text}. Busy since {show_time(activity.since)}.</p>"
-    return (:working, [note] + post.report.details)
+    return (:working, [note] + post.report.stale_details)
   }
 
   (post.report.standing, post.report.details)
