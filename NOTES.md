@@ -1,7 +1,8 @@
 # Notes
 
 ## Open questions
-- What should happen if an index names an extra's path as a package? The ticket has an extra replaced or removed at once, which rules 1, 2, 5 and 7 forbid for a package. So the package wins, and the extra waits, as described below.
+- Should an index wait while another section is being published with other contents for one of its packages? The file can't be replaced then, and taking it would publish the wrong package if that attempt failed. So it waits for the attempt to end, as it does for another size, though that bends rule 3.
+- How far does rule 14 reach? A failing index no longer takes another's turn, but it can still hold one up in two ways. A section tries one index at a time, so a try that takes minutes to fail costs the others those minutes. And the packages that it has placed stay for its retries, so if they fill the disk, the others fail too.
 
 ## Rules that must always hold
 1. Every file named by a public index is present at its stated size, even after a crash or a power cut, except the lists of architectures that it leaves out, and the files that only those name.
@@ -61,6 +62,6 @@
 - `--extras` names files in incoming/ that are published at the same paths, whatever the sections are waiting for. An empty path, or one that a package couldn't have, is a usage error, and repeats count once.
 - An extra's public copy is replaced once a changed version has arrived, even at the same size, and after each restart. It's removed without a grace period when the file leaves incoming/, or a folder, a special file or a link to nothing takes its place. It stays while the file is being written or can't be read, as behind a link that leaves incoming/. One that's dropped from the option stays as it is.
 - The status page names every extra that's absent or waiting, with the reason, and none that's up to date.
-- An extra is neither replaced nor removed while its path is a package of an index that's public, being published or within its grace period. An index that comes to name the path of an extra, even a dropped one, waits for that file in incoming/ like any new package. The extra's copy then gives way unless it matches.
+- Where an extra's path is also a package's, the package wins. An extra is neither replaced nor removed while its path is a package of an index that's public, being published or within its grace period. An index that comes to name the path of an extra, even a dropped one, waits for that file in incoming/ like any new package. The extra's copy then gives way unless it matches.
 - An extra waits if it needs a folder where public/ has a file, or the reverse, though a failed attempt's packages give way to it. It also waits if it's larger than the disk's free space. Up to 32 are copied at a time.
 - Packages, lists and extras are readable by everyone. Folders, indexes and the status page follow the umask.

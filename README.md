@@ -28,7 +28,8 @@ To see it work, send an index that lists one package, and then the package:
 
 - **To take over a mirror,** move its files into incoming/. public/ starts empty, and nothing else should write to it.
 - **To withdraw a section,** remove it from incoming/dists, and then move its folder out of public/dists. Its packages go after the grace period.
-- **A package that's in public/ at its stated size is neither read nor replaced.** Its SHA-256 is only checked on the way in. So one that's rebuilt with the same name and size stays as it was, and so does a damaged one that came in with no digest, or before digests were checked.
+- **A package that visitors may be using is neither read nor replaced.** While an index that's public or within its grace period needs it, only its size counts. So one that's rebuilt with the same name and size stays as it was, and so does a damaged one that came in with no digest, or before digests were checked. One that only a failed attempt has placed is checked, and gives way to the right one, unless the watcher was killed during that attempt.
+- **A signed section needs its InRelease.** While it has an InRelease or a Release.gpg in incoming/, or its public index is an InRelease, no new Release is published for it.
 - **Allow for two copies.** Files are copied into public/, so that a tool that writes in place can't damage them. On Btrfs or XFS the copies can share their blocks.
 
 ### A partial mirror
@@ -53,7 +54,7 @@ An extra is published at the same path once it has settled, whatever the section
 - **If an index names an extra's path as a package,** the package comes first, and the file doesn't change until that index's grace period is over.
 
 ### Time and memory
-A first import of 322,000 tiny packages in nine architectures took 95 seconds, and its next index took 6, in under 300 MB of memory. Another section's updates took one second throughout. While an index waits, each look goes over the packages that its section doesn't have yet, which for a first import takes about a second for each 100,000. Five waiting indexes that each lacked 600,000 packages took 1.5 GB. Those figures are without packages' digests. With them, an import of 200,000 took 30% more time and 40% more memory, and one package of 3 GB took 6 seconds and 4 MB. Carrying one of nine architectures, with 36,000 packages each, took 23 seconds and 35 MB, and gaining a second took 22 seconds and 63 MB. Publishing 22,000 tiny extras took 7 seconds and 110 MB, and one of 6 GB took 7 seconds and 4 MB, while a section's updates took one or two seconds.
+A first import of 322,000 tiny packages in nine architectures took 95 seconds, and its next index took 6, in under 300 MB of memory. Another section's updates took one second throughout. While an index waits, each look goes over the packages that its section doesn't have yet, which for a first import takes about a second for each 100,000. Five waiting indexes that each lacked 600,000 packages took 1.5 GB. Those figures are without packages' digests. With them, an import of 200,000 took 30% more time and 40% more memory, and one package of 3 GB took 6 seconds and 4 MB. Carrying one of nine architectures, with 36,000 packages each, took 23 seconds and 35 MB, and gaining a second took 22 seconds and 63 MB. Taking over 100,000 tiny packages from a failed attempt, which have to be read again, took 10 seconds. Publishing 22,000 tiny extras took 7 seconds and 110 MB, and one of 6 GB took 7 seconds and 4 MB, while a section's updates took one or two seconds.
 
 ## How it works
 Each section has its own task, which inotify wakes. It keeps checked copies of an index's lists, and waits for the packages that they name to match their sizes and digests. Then it records those in a ledger that all sections share, copies in the new ones, checks and syncs the copies, and exchanges the section's whole folder in one step. Old lists stay under by-hash/, where APT looks for them. To gain an architecture, the public index is published again in the same way. Start reading at src/section.stet. Each extra has a task too, in src/extras.stet.
@@ -95,7 +96,7 @@ The *ledger* is the watcher's record of which files each index needs, and until 
 
 **6. The status page explains every delay.** When the watcher finishes checking a waiting index, each known package counts as lacking unless it was just found, or the section's public index has it. The rest is only tested, including that each waiting index gets checked, that what's called lacking really is, and the reasons given.
 
-**7. A package only enters public/ with its SHA-256.** An index never drops or changes a digest that was found in its lists. A package that has one is only moved into public/ after its copy has been read and found to match, so this rule is checked on every copy. It doesn't cover a package that's already there at the right size, even one that a failed attempt left. Only tested: working out a file's digest, that an index waits for the good file, that an extra's copy gives way to a package unless it matches, and that an unchanged file isn't read again.
+**7. A package only enters public/ with its SHA-256.** An index never drops or changes a digest that was found in its lists. A package that has one is only moved into public/ after its copy has been read and found to match, so this rule is checked on every copy. A file that's already there is only taken for it if that has been found to match too, or the ledger says that an index that visitors may have seen needs it. An attempt by an index that has no files kept yet doesn't make the ledger say so. Only tested: working out a file's digest, telling the ledger when an index has been seen, that an index waits for the good file and that this replaces a failed attempt's, that an extra's copy gives way to a package unless it matches, and that an unchanged file isn't read again.
 
 **8. A failed attempt keeps no other section waiting.** If a publication fails before its exchange, or the exchange is found not to have happened, the ledger goes back to the sizes that it kept for that index before, for just as long. Only tested: telling that the exchange didn't happen, an attempt that's stopped by a panic or the limit on memory, saving the outcome for a restart, and clearing the attempt's packages out of another index's way.
 
@@ -110,11 +111,19 @@ The *ledger* is the watcher's record of which files each index needs, and until 
 
 **12. An extra delays nothing else.** This is only tested.
 
+**13. A signed section gets no new unsigned index.** Just before each exchange for a new Release, the watcher checks that incoming/ has no InRelease or Release.gpg for the section, and that public/ has no InRelease. It's proved that no such exchange skips this check. A signature that arrives in the instant between the two is too late.
+
+**14. A failing index keeps no other waiting.** This is only tested, and NOTES.md says where it stops. It's proved that public/ is read again after a failed publication, so that the next one keeps rule 4.
+
+**15. No file that had arrived is called absent.** This is only tested.
+
 ## What's tested
 - src/deliveries.tests draws deliveries with several lists, each kind of compression, Sources, patches, signed indexes, SHA-512 digests, rebuilt and damaged packages, withdrawals, changing choices of architectures, kills and power cuts. After each step, an observer that shares no code with the watcher checks that public/ has exactly the right files, that no complete index is still waiting, and that the status page gives each lacking file and its reason.
 - It and src/rules.tests cut into publications and sweeps with kills and power cuts, and the second with failing disks too.
 - src/partial.tests has the cases of a partial mirror, and cuts into a gain with kills, power cuts and failing disks, and into a drop with kills and power cuts.
 - src/contents.tests draws what lists say of a package's digest, and src/attempts.tests makes publications fail in several ways while another section wants their names.
+- src/signatures.tests draws the order of a section's indexes and signatures. src/setbacks.tests makes newer indexes fail in nine ways beside an older one and a gain. src/leftovers.tests draws indexes that disagree with failed attempts on a package's contents, and tries them at once and with crashes.
+- src/section.tests and src/report.tests fail each call of the disk in turn, and check that no older index follows a newer one, and that no file that has arrived is called absent.
 - src/extras.tests has the cases of extras, compares drawn changes and restarts with a plain model, has indexes name an extra's path, and cuts into updates with kills, power cuts and failing disks.
 - The scripts in test/ use real files, the real unpacking programs, real APT on full and partial mirrors, a section of 40,000 packages, 1,000 extras and a damaged package of 4 GB.
 
