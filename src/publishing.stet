@@ -87,7 +87,10 @@ pub fn publish(mirror: Mirror, ready: Candidate, edit cache: DigestCache) {
       or after is_whole(_, _) returned _ { is_found_unsigned(mirror.layout, ready.section) }
   }
 
-  claim before expose(_, _, _, _) { place_packages returned _ }
+  claim before expose(_, _, _, _) {
+    last place_packages(_, placed, _) returned _ and identical(placed, ready)
+  }
+
   claim if succeeds { expose returned _ }
 
   // An attempt is abandoned exactly if it's known to have failed short of the exchange.
