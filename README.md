@@ -1,60 +1,106 @@
 # whole-mirror
 
-A Linux watcher for APT mirrors, such as Debian's. A copying tool delivers indexes and packages in any order. The watcher shows visitors a section's new index only after every file that it lists has arrived, and keeps old files for visitors who are still using them.
+This program keeps an APT mirror, such as a copy of Debian, usable while it's being updated. A copying tool such as rsync delivers files in any order, so a visitor can be given an index whose packages haven't arrived. whole-mirror watches the folder that the tool writes to, and only shows visitors a new index once every file that it lists is there. It keeps old files for visitors who are still using them, and writes a status page that explains each delay. It runs on Linux.
+
+A *section* is a folder in dists/, such as dists/stable. Its *index* is its InRelease or Release file. The index names *lists*, such as Packages and Sources, and those name the *packages*. When an index is replaced or withdrawn it's *retired*, and its files stay for a *grace period*.
 
 ## Running it
-Build it with `stet build`, which writes tmp/main, or with `stet release` for one to install. Then:
+From the top of this project, build the program and start it on a new folder:
 
-    mkdir -p mirror/incoming
-    tmp/main mirror --grace 48h --settle 2s --memory 4096 &
+    stet build
+    mkdir -p tmp/mirror/incoming
+    tmp/main tmp/mirror &
+
+Send it an index that lists one package. Nothing is published yet, and the status page names the package as lacking:
+
+    mkdir -p tmp/mirror/incoming/dists/stable tmp/mirror/incoming/pool
+    (cd tmp/mirror/incoming/dists/stable
+     printf 'Filename: pool/ola.deb\nSize: 4\n' > Packages
+     printf 'Date: %s\nSHA256:\n %s 31 Packages\n' "$(date -uR)" "$(sha256sum < Packages | cut -c -64)" > Release)
+    sleep 6
+    grep ola.deb tmp/mirror/public/status.html
+
+Now send the package. The section appears, with Packages, Release and by-hash in its folder, and the last line stops the watcher:
+
+    echo ola > tmp/mirror/incoming/pool/ola.deb
+    sleep 6
+    ls tmp/mirror/public/dists/stable
+    kill $!
+
+It's safe to kill the watcher at any time. For a real mirror, build it with `stet release`. It runs `gzip`, `xz`, `zstd` or `bzip2` to read lists that come in those forms, so have those installed.
 
 | In the mirror's folder | What it's for |
 |-|-|
-| incoming/ | Point rsync or any other copying tool here. The watcher only reads it |
-| public/ | Point the web server here. public/status.html explains each delay |
-| work/ | The watcher's records. Keep it with public/, on the same local disk |
+| incoming/ | Point the copying tool here. The watcher only reads it. |
+| public/ | Point the web server here. The status page is public/status.html. Nothing else should write to this folder. |
+| work/ | This has the watcher's records. Keep it with public/, on the same local disk. |
 
-`--grace` is how long files stay once they're no longer listed, `--settle` is how long a file has to be left alone to count as arrived, and `--memory` is how many megabytes one section may use, so set it well below what the machine has. The values above are the defaults. Giving any option twice is a usage error, so put several names in one list. It's safe to kill the watcher at any time. It runs `gzip`, `xz`, `zstd` or `bzip2` to read lists that come in those forms.
+| Option | Default | What it sets |
+|-|-|-|
+| `--grace DURATION` | 48h | How long files stay once they're no longer listed. |
+| `--settle DURATION` | 2s | How long a file has to be left alone to count as arrived. |
+| `--memory MEGABYTES` | 4096 | How much memory one section may use. It has to be at least 1, and should be well below what the machine has. |
+| `--architectures LIST` | every one | Which architectures to carry. See "A partial mirror". |
+| `--extras LIST` | none | Which other files to publish. See "Extra files". |
 
-To see it work, send an index that lists one package, and then the package:
+Giving any option twice is a usage error, so put several names in one list, with commas between them.
 
-    mkdir -p mirror/incoming/dists/stable mirror/incoming/pool
-    (cd mirror/incoming/dists/stable
-     printf 'Filename: pool/ola.deb\nSize: 4\n' > Packages
-     printf 'Date: %s\nSHA256:\n %s 31 Packages\n' "$(date -uR)" "$(sha256sum < Packages | cut -c -64)" > Release)
-    sleep 6; grep ola.deb mirror/public/status.html    # It's still lacking.
-    echo ola > mirror/incoming/pool/ola.deb
-    sleep 6; ls mirror/public/dists/stable             # Packages, Release and by-hash
-
-- **To take over a mirror,** move its files into incoming/. public/ starts empty, and nothing else should write to it.
+## Looking after a mirror
+- **Allow room for two copies.** Files are copied into public/, so that a tool that writes in place can't damage them. On Btrfs or XFS the copies can share their blocks.
+- **To take over a mirror,** move its files into incoming/, and let public/ start empty.
 - **To withdraw a section,** remove it from incoming/dists, and then move its folder out of public/dists. Its packages go after the grace period.
-- **A package that visitors may be using is neither read nor replaced.** While an index that's public or within its grace period needs it, only its size counts. So one that's rebuilt with the same name and size stays as it was, and so does a damaged one that came in with no digest, or before digests were checked. One that only a failed attempt has placed is checked, and gives way to the right one, unless the watcher was killed during that attempt.
-- **A signed section needs its InRelease.** While it has an InRelease or a Release.gpg in incoming/, or its public index is an InRelease, no new Release is published for it.
-- **Allow for two copies.** Files are copied into public/, so that a tool that writes in place can't damage them. On Btrfs or XFS the copies can share their blocks.
+- **A signed section needs its InRelease.** A section counts as signed while it has an InRelease or a Release.gpg in incoming/, or its public index is an InRelease. No new Release is published for it then, and neither is Release.gpg. Signatures aren't checked, since visitors do that.
 
 ### A partial mirror
-Have the copying tool skip the architectures that you have no room for, and name the rest:
+Have the copying tool skip the architectures that you have no room for, as with rsync's `--exclude 'binary-i386/' --exclude '*_i386.*deb'`. Name the rest, as in `--architectures amd64,arm64,source`. To change the choice, restart the watcher.
 
-    rsync -a --delete --exclude 'binary-i386/' --exclude '*_i386.*deb' ... archive::debian/ mirror/incoming/
-    tmp/main mirror --architectures amd64,arm64,source &
+Keep copying the index, the translations and everything for `all`, which is always carried. The index is published as it came, so it still names the other architectures, but their lists and packages aren't waited for or published, even if they arrive. The status page says what each public index carries.
 
-Keep copying the index, the translations and everything for `all`, which is always carried. The index is published as it came, so it still names the other architectures, but their lists and packages aren't waited for or published, even if they arrive. The status page says what each public index carries. An index that has architectures other than all and source, but none that you named, isn't published. If you name any besides those two, it has to have one of those, so `amd46,source` holds it up and `source` doesn't. To change the choice, restart the watcher.
-
+- **A mistaken choice holds an index up,** so that a typo can't empty the mirror. An index that has architectures other than `all` and `source` has to have one that you named. If you name any besides those two, it has to have one of those, so `amd46,source` holds it up and `source` doesn't.
 - **Copy a new architecture before you choose it,** since new indexes wait for it. Each public index gains it in one step once its files have arrived, without needing a newer index.
 - **A dropped architecture stays until the section's next index,** and its packages for the grace period after that. It can leave incoming/ at once. Don't remove it from public/ yourself.
 
-### The README, the signing key and trace files
-Files that no index leads to are only published if you name each of them:
-
-    tmp/main mirror --extras README,archive-key.asc,project/trace/master &
+### Extra files
+Files that no index leads to, such as a README, a signing key or a trace file, are only published if you name each of them, as in `--extras README,archive-key.asc,project/trace/master`.
 
 An extra is published at the same path once it has settled, whatever the sections are waiting for, so a trace file can be newer than the public indexes. It's replaced when it changes, and removed as soon as it leaves incoming/. Each restart copies it again. The status page names any that's absent or waiting, and says why.
 
 - **To get rid of an extra,** remove it from incoming/ while it's still listed, wait for it to leave public/, and then drop it from the list. One that you've already dropped stays in public/ as it is. List it again and do the same, or remove it from public/ yourself, if no index names it.
 - **If an index names an extra's path as a package,** the package comes first, and the file doesn't change until that index's grace period is over.
 
-### Time and memory
-A first import of 322,000 tiny packages in nine architectures took 95 seconds, and its next index took 6, in under 300 MB of memory. Another section's updates took one second throughout. While an index waits, each look goes over the packages that its section doesn't have yet, which for a first import takes about a second for each 100,000. Five waiting indexes that each lacked 600,000 packages took 1.5 GB. Those figures are without packages' digests. With them, an import of 200,000 took 30% more time and 40% more memory, and one package of 3 GB took 6 seconds and 4 MB. Carrying one of nine architectures, with 36,000 packages each, took 23 seconds and 35 MB, and gaining a second took 22 seconds and 63 MB. Taking over 100,000 tiny packages from a failed attempt, which have to be read again, took 10 seconds. Publishing 22,000 tiny extras took 7 seconds and 110 MB, and one of 6 GB took 7 seconds and 4 MB, while a section's updates took one or two seconds.
+## Limits
+- **An update can catch a visitor unless the index says `Acquire-By-Hash: yes`.** Old lists are kept under by-hash/, and APT only looks there if the index says so. Otherwise a visitor who has just read the old index may be given a new list, and fail with "Hash Sum mismatch".
+- **Waiting indexes add up against `--memory`.** A section that's stopped by that limit publishes nothing. The status page then gives its public index as "none", though visitors are still served it.
+- **A package at a new size holds up its section** while the public index has the old size. That lasts until the section is withdrawn, or a later index drops the name. The new size can be published once the old one's grace period is over.
+- **A package that visitors may be using is neither read nor replaced.** While an index that's public or within its grace period needs it, only its size counts. So one that's rebuilt with the same name and size stays as it was, and so does one that's damaged.
+- **A package with only a SHA-512 digest isn't checked,** apart from its size. Nor is one that has no digest.
+- **A package that's removed from public/ only returns with the next index,** even after a restart. The section is called up to date meanwhile.
+- **A damaged record of held files keeps the watcher from starting.** Those records are in work/SECTION/holds, and without one there's no telling which files may be removed.
+- **A line of just a space in a list can get an index refused,** since it's taken for the end of a package's entry.
+- **A link to a file in dists/ shows as a broken section** on the status page. The real sections are still published.
+- **The umask decides who can read folders, indexes and the status page,** so choose one that lets the web server in. Packages, lists and extras are always readable by everyone.
+- **An extra can be published in part.** That happens if a transfer leaves it cut short in incoming/. It also happens if its writer pauses for the settle time, unless the watcher is root or owns the file.
+
+## Time and memory
+These figures are from earlier runs on one machine. The packages were tiny unless a size is given, and had no digests unless that's said.
+
+| Work | Time | Memory |
+|-|-|-|
+| A first import of 322,000 packages in nine architectures | 95 s | under 300 MB |
+| The next index after that | 6 s | under 300 MB |
+| Carrying one of nine architectures, with 36,000 packages each | 23 s | 35 MB |
+| Gaining a second of those | 22 s | 63 MB |
+| One package of 3 GB, with a digest | 6 s | 4 MB |
+| Taking over 100,000 packages from a failed attempt, and reading them for their digests | 10 s | |
+| Five waiting indexes that each lack 600,000 packages | | 1.5 GB |
+| Publishing 22,000 tiny extras | 7 s | 110 MB |
+| Publishing one extra of 6 GB | 7 s | 4 MB |
+
+With digests, an import of 200,000 packages took 30% more time and 40% more memory.
+
+While an index waits, each look goes over the packages that its section doesn't have yet. That takes about a second for each 100,000.
+
+Another section's updates took one second throughout the first import, and one or two while the extras were being published.
 
 ## How it works
 Each section has its own task, which inotify wakes. It keeps checked copies of an index's lists, and waits for the packages that they name to match their sizes and digests. Then it records those in a ledger that all sections share, copies in the new ones, checks and syncs the copies, and exchanges the section's whole folder in one step. Old lists stay under by-hash/, where APT looks for them. To gain an architecture, the public index is published again in the same way. Start reading at src/section.stet. Each extra has a task too, in src/extras.stet.
