@@ -2,22 +2,11 @@
 import file_details
 import io
 import sim
-import server/scenarios {
-  becomes_true, consistently, main_host, read_file, start_command, wait, write_file,
-}
-import ./main
+import server/scenarios { becomes_true, consistently, main_host, read_file, wait, write_file }
+import ./harness { is_soon_public, restart_after_power_loss, start_watcher, with_watcher }
 import ./upstream { download, index_of, public_version, send }
 
 with scenarios
-
-fn start_watcher() { _ = start_command("m --grace 1h") }
-
-fn with_watcher(scene: fn()) {
-  scenarios.run(main.main, autostart: false, files: [("m/incoming/README", "")], () => {
-    start_watcher()
-    scene()
-  })
-}
 
 fn status_says(phrase: Str) -> Bool { read_file("m/public/status.html")?.contains(phrase) == true }
 fn status_soon_says(phrase: Str) -> Bool { becomes_true(10s, () => status_says(phrase)) }
@@ -34,10 +23,6 @@ fn send_section(section: Str, version: Int, packages: [(Str, Str)], others: [(St
   list = packages.map(((path, contents)) => "Filename: {path}\nSize: {contents.size}\n").join("\n")
   send("dists/{section}/Packages", list)
   send("dists/{section}/Release", index_of(version, [("Packages", list[..])] + others))
-}
-
-fn is_soon_public(section: Str, version: Int) -> Bool {
-  becomes_true(5s, () => public_version(section) == version)
 }
 
 // Makes t's index complete, though its lists x and x/y can't both be published.
@@ -105,8 +90,7 @@ test "however an attempt failed, it keeps no name from another section, even aft
   with_watcher(() => {
     fail_to_publish(each(Failure.all), ("pool/a/b", "t"))
     if each(false, true) {
-      main_host().power_loss()
-      start_watcher()
+      restart_after_power_loss()
       wait(5s)
     }
 
@@ -130,11 +114,10 @@ test "an attempt that's stopped for lack of memory keeps no size, even after a r
     folder = "m/public/dists/t/{"{"x".repeat(200)}/".repeat(15)}"
     for number in 0..500 { write_file("{folder}{number}", "") }
     send_section("t", 2, [("pool/a", "t")])
-    _ = start_command("m --grace 1h --memory 1")
+    start_watcher("--grace 1h --memory 1")
     expect status_soon_says("memory") and download("pool/a") == "t"
     if each(false, true) {
-      main_host().power_loss()
-      _ = start_command("m --grace 1h --memory 1")
+      restart_after_power_loss("--grace 1h --memory 1")
       wait(5s)
     }
 
@@ -195,10 +178,7 @@ test "an index that may have been seen keeps its grace period, and failed retrie
     if each(false, true) { kill_during_attempt() } else { withdraw_after_publishing() }
     wait(30m, jumps: 5)
     expect status_says("be published")
-    if each(false, true) {
-      main_host().power_loss()
-      start_watcher()
-    }
+    if each(false, true) { restart_after_power_loss() }
 
     send_section("u", 2, [("pool/a", "uu")])
     wait(29m, jumps: 5)

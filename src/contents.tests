@@ -1,8 +1,8 @@
 // Tries packages whose contents are or aren't what their lists say, on the real main.
 import file_details
 import io
-import server/scenarios { becomes_true, main_host, read_file, start_command, wait }
-import ./main
+import server/scenarios { becomes_true, main_host, read_file, wait }
+import ./harness { is_soon_public, with_watcher }
 import ./upstream { digest, download, index_of, public_version, send }
 
 with scenarios
@@ -10,13 +10,6 @@ with scenarios
 const good = "ola\n"
 const zeros = "\0\0\0\0"
 const good_digest = "ae5e34f70239c2d2634ec7780f38d526a797a2b0095b1128cb4a066b0be110c1"
-
-fn with_watcher(scene: fn()) {
-  scenarios.run(main.main, autostart: false, files: [("m/incoming/README", "")], () => {
-    _ = start_command("m --grace 1h")
-    scene()
-  })
-}
 
 fn packages_entry(hash: Str?) -> Text {
   "Filename: pool/ola.deb\nSize: 4\n{hash.map(given => "SHA256: {given}\n") else ""}"
@@ -39,7 +32,7 @@ fn is_named_as_wrong() -> Bool {
 }
 
 fn expect_soon_public(version: Int, contents: Str) {
-  expect becomes_true(5s, () => public_version("s") == version)
+  expect is_soon_public("s", version)
   expect download("pool/ola.deb") == contents
 }
 

@@ -1,22 +1,12 @@
 // Sends editions of every kind to the real main, and checks the rules in NOTES.md.
 import io
-import server/scenarios { becomes_true, checkpoint, main_host, remove_file, start_command, wait }
-import ./editions { Architecture, Build, Edition, Forms, Package, Suffix, Suite }
-import ./main
-import ./observer { Observer, grace }
+import server/scenarios { becomes_true, checkpoint, main_host, remove_file, wait }
+import ./editions { Architecture, Build, Edition, Forms, Package, Suffix, Suite, unpack }
+import ./harness { is_soon_public, quick_options, restart, start_watcher, with_watcher }
+import ./observer { Observer }
 import ./upstream { download, index_of, packages_list, public_version, send, send_packages }
 
 with scenarios
-
-fn start_watcher(option: Str = "") { _ = start_command("m --grace {grace} --settle 1s {option}") }
-
-fn with_watcher(scene: fn()) {
-  files: [(Str, [u8])] = [("m/incoming/README", "")]
-  scenarios.run(main.main, autostart: false, files: files, other_programs: editions.unpack, () => {
-    start_watcher()
-    scene()
-  })
-}
 
 fn is_public(edition: Edition) -> Bool { download(edition.suite.index_path()) == edition.index() }
 
@@ -28,7 +18,7 @@ fn expect_whole(edition: Edition) {
 }
 
 test "an edition is published whole, in whatever forms its lists come" {
-  with_watcher(() => {
+  with_watcher(quick_options, unpack, () => {
     edition = Edition {
       suite: each(Suite.all),
       version: 1,
@@ -45,7 +35,7 @@ test "an edition is published whole, in whatever forms its lists come" {
 
 test "wherever a crash cuts into unpacking and publishing, visitors of both editions are served" {
   set_time_limit(120s)
-  with_watcher(() => {
+  with_watcher(quick_options, unpack, () => {
     first = Edition { suite: :testing, version: 1, builds: [:first, none, :first] }
     second = Edition { ..first, version: 2, builds: [:first, :first, none] }
     first.send(_ => true)
@@ -57,7 +47,7 @@ test "wherever a crash cuts into unpacking and publishing, visitors of both edit
     main_host().kill()
     expect_whole(if is_public(second) { second } else { first })
 
-    start_watcher()
+    start_watcher(quick_options)
     expect becomes_true(5s, () => is_public(second))
     wait(1s)
     main_host().power_loss()
@@ -69,24 +59,24 @@ test "wherever a crash cuts into unpacking and publishing, visitors of both edit
 }
 
 test "lists with one digest are published under all their names, once any of them has arrived" {
-  with_watcher(() => {
+  with_watcher(quick_options, unpack, () => {
     lists: [(Str, Str)] = [("contrib/Packages", ""), ("main/Packages", ""), ("main/Sources", "")]
     send("dists/stable/Release", index_of(1, lists))
     send("dists/stable/{lists[each(0..3)].0}", "")
-    expect becomes_true(5s, () => public_version("stable") == 1)
+    expect is_soon_public("stable", 1)
     for (name, _) in lists { expect download("dists/stable/{name}") == "" }
   })
 }
 
 test "a compressed list that's out of step with the plain one has its packages published too" {
-  with_watcher(() => {
+  with_watcher(quick_options, unpack, () => {
     (plain, packed) = (packages_list(["ant"]), "gz:{packages_list(["bee"])}")
     send_packages(["ant", "bee"])
     send("dists/stable/Release", index_of(1, [("Packages", plain), ("Packages.gz", packed)]))
     send("dists/stable/Packages.gz", packed)
     if each(false, true) { wait(10s) }
     send("dists/stable/Packages", plain)
-    expect becomes_true(5s, () => public_version("stable") == 1)
+    expect is_soon_public("stable", 1)
     expect download("pool/ant") == "ant" and download("pool/bee") == "bee"
   })
 }
@@ -96,7 +86,7 @@ data Form { suffix: Suffix?, package: Package }
 
 test "each package in any form of a list is published, whatever their order" (forms: [Form; 4]) {
   set_time_limit(120s)
-  with_watcher(() => {
+  with_watcher(quick_options, unpack, () => {
     var lists = Map<Text, Text>(), named = Set<Package>()
     for form in forms {
       list = packages_list([form.package.name])
@@ -145,7 +135,7 @@ const pause = 40m
 type Trial {
   observer: Observer = Observer.new(),
   latest: Map<Suite, Edition> = Map(),
-  option: Text = "",
+  options: Text = quick_options,
 }
 
 fn Trial.perform(edit self, step: Step) {
@@ -161,14 +151,11 @@ fn Trial.perform(edit self, step: Step) {
     :delete(package) => remove_file("m/incoming/{package.path}")
     :withdraw(suite, leaves_incoming) => @withdraw(suite, leaves_incoming)
     :pause => wait(pause, jumps: 1)
-    :kill => {
-      main_host().kill()
-      start_watcher(@option)
-    }
+    :kill => restart(@options)
     :power_loss => {
       main_host().power_loss()
       @observer.note_power_loss()
-      start_watcher(@option)
+      start_watcher(@options)
     }
   }
 
@@ -189,7 +176,8 @@ fn Trial.choose(edit self, is_chosen: [Bool; 3], has_typo: Bool = true) {
   chosen = Architecture.all.filter(architecture => is_chosen[Int(architecture)])
   var names = chosen.map(architecture => "{architecture.name}")
   if has_typo or chosen.is_empty() { names.push("i386") }
-  @option = if chosen.size == 3 { "" } else { "--architectures {names.join(",")}" }
+  choice = if chosen.size == 3 { "" } else { "--architectures {names.join(",")}" }
+  @options = "{quick_options} {choice}"
   @observer.note_choice(chosen, names.has("i386"))
   @perform(:kill)
 }
@@ -217,7 +205,7 @@ fn Trial.withdraw(edit self, suite: Suite, leaves_incoming: Bool) {
 }
 
 fn play(steps: [Step]) {
-  with_watcher(() => {
+  with_watcher(quick_options, unpack, () => {
     var trial = Trial {}
     for step in steps { trial.perform(step) }
   })
@@ -236,7 +224,7 @@ test "the same holds however the choice of architectures changes" (
   rounds: [Round; 5],
 ) {
   set_time_limit(120s)
-  with_watcher(() => {
+  with_watcher(quick_options, unpack, () => {
     var trial = Trial {}
     for at, round in rounds {
       trial.choose(round.is_chosen, round.has_typo)
@@ -247,7 +235,7 @@ test "the same holds however the choice of architectures changes" (
 }
 
 test "an index may come down to one file" {
-  with_watcher(() => {
+  with_watcher(quick_options, unpack, () => {
     var trial = Trial {}
     trial.choose([false, true, false])
     trial.perform(

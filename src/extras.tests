@@ -5,7 +5,9 @@ import unix
 import server/scenarios {
   becomes_true, consistently, main_host, remove_file, run_command, start_command, wait, write_file,
 }
-import ./main
+import ./harness {
+  is_soon_public, on_machine, restart, restart_after_power_loss, start_watcher, with_watcher,
+}
 import ./upstream { digest, download, index_of, public_version, send, send_index, send_packages }
 
 with scenarios
@@ -14,26 +16,10 @@ const key = "archive-key.asc"
 const trace_file = "project/trace/master"
 const usual = "README,archive-key.asc,project/trace/master"
 
-// With no list, the option isn't given.
-fn start_watcher(list: Str?) {
-  option = list.map(paths => "--extras {paths}") else ""
-  _ = start_command("m --settle 1s {option}")
-}
-
-fn on_machine(scene: fn()) {
-  scenarios.run(main.main, autostart: false, files: [("m/incoming/unlisted", "")], scene)
-}
-
-fn with_watcher(list: Str?, scene: fn()) {
-  on_machine(() => {
-    start_watcher(list)
-    scene()
-  })
-}
-
-fn restart(list: Str?) {
-  main_host().kill()
-  start_watcher(list)
+// Returns the options for a list of extras, with the default grace period of two days. With no
+// list, that option isn't given.
+fn listing(list: Str?) -> Text {
+  "--settle 1s {list.map(paths => "--extras {paths}") else ""}"
 }
 
 fn soon_reads(name: Str, contents: Str?) -> Bool {
@@ -69,7 +55,7 @@ fn metadata_of(name: Str) -> unix.Metadata {
 
 test "just the listed extras are published, even before any section has arrived" {
   list: Str? = each(usual, "README,README", none)
-  with_watcher(list, () => {
+  with_watcher(listing(list), () => {
     for name in ["README", trace_file, "project/trace/other"] { send(name, "Olá\r\n\0{name}") }
     wait(5s)
     listed = ["README", trace_file].filter(name => list?.contains(name) == true)
@@ -80,7 +66,7 @@ test "just the listed extras are published, even before any section has arrived"
 }
 
 test "an extra that's overwritten in place is replaced once it's closed, while a section waits" {
-  with_watcher(usual, () => {
+  with_watcher(listing(usual), () => {
     send_index("s", 1, ["a.deb"])
     deliver("README", "one")
     main_host().run_function(() => {
@@ -101,7 +87,7 @@ test "an extra that's overwritten in place is replaced once it's closed, while a
 }
 
 test "an extra leaves without a grace period, and a restart catches up" {
-  with_watcher(usual, () => {
+  with_watcher(listing(usual), () => {
     for name in usual.split(',') { deliver(name, "one") }
     remove_file("m/incoming/README")
     expect soon_reads("README", none)
@@ -109,13 +95,13 @@ test "an extra leaves without a grace period, and a restart catches up" {
     main_host().kill()
     remove_file("m/incoming/{key}")
     send(trace_file, "two")
-    start_watcher(usual)
+    start_watcher(listing(usual))
     expect soon_reads(key, none) and soon_reads(trace_file, "two")
   })
 }
 
 test "extras that can't be published hold up no section and no other extra" {
-  with_watcher(usual, () => {
+  with_watcher(listing(usual), () => {
     write_file("secret", "secret")
     send("project/trace/other", "one")
     main_host().run_function(() => {
@@ -139,9 +125,9 @@ test "extras that can't be published hold up no section and no other extra" {
 }
 
 test "an extra that's dropped from the list stays as it is" {
-  with_watcher(usual, () => {
+  with_watcher(listing(usual), () => {
     deliver("README", "one")
-    restart(each(key, none))
+    restart(listing(each(key, none)))
     send("README", "two")
     expect consistently(5s, () => download("README") == "one")
     remove_file("m/incoming/README")
@@ -160,7 +146,7 @@ test "a list with an empty or odd path ends the program before it changes anythi
 }
 
 test "an extra can be read by everyone, and is only copied again if either copy changes" {
-  with_watcher(usual, () => {
+  with_watcher(listing(usual), () => {
     main_host().run_function(() => io.save_private("m/incoming/README", "one"))
     expect soon_reads("README", "one")
     first = metadata_of("README")
@@ -174,7 +160,7 @@ test "an extra can be read by everyone, and is only copied again if either copy 
 }
 
 test "an extra's copy stays while the file can't be read" {
-  with_watcher(usual, () => {
+  with_watcher(listing(usual), () => {
     deliver("README", "one")
     main_host().edit_disk(disk => disk.denied = ["m/incoming/README"])
     expect consistently(35s, () => download("README") == "one")
@@ -184,14 +170,14 @@ test "an extra's copy stays while the file can't be read" {
 
 test "the page names every absent extra, whatever it's called" {
   listed = List.filled_by(30, n => "<{n}>") + ["x".repeat(300), "{"x/".repeat(2100)}x"]
-  with_watcher(listed.join(","), () => {
+  with_watcher(listing(listed.join(",")), () => {
     expect soon_says("&lt;29&gt;", "is not here yet") and page().count("<li>") == listed.size
   })
 }
 
 test "an extra that a dropped one is in the way of waits, and the page gives no path of the server" {
   (dropped, added) = each(("project", trace_file), (trace_file, "project"))
-  with_watcher(dropped, () => {
+  with_watcher(listing(dropped), () => {
     deliver(dropped, "one")
     main_host().kill()
     main_host().run_function(() => io.remove_tree("m/incoming/project"))
@@ -208,14 +194,14 @@ test "an extra that a dropped one is in the way of waits, and the page gives no 
 
 test "a file and a folder can take each other's place" {
   list = each("project,{trace_file}", "{trace_file},project")
-  with_watcher(list, () => {
+  with_watcher(listing(list), () => {
     is_stopped = each(false, true)
     for name in ["project", trace_file, "project"] {
       if is_stopped { main_host().kill() }
       main_host().run_function(() => io.remove_tree("m/incoming/project"))
       send(name, name)
       wait(2s)
-      if is_stopped { start_watcher(list) }
+      if is_stopped { start_watcher(listing(list)) }
       wait(3s)
       expect public_files() == Map.of_pairs<Text, Text>([(name, name)])
     }
@@ -229,12 +215,8 @@ fn send_index_of_readme(section: Str, contents: Str) {
   send("dists/{section}/Release", index_of(1, [("Packages", list)]))
 }
 
-fn is_soon_public(section: Str, version: Int) -> Bool {
-  becomes_true(5s, () => public_version(section) == version)
-}
-
 test "an extra that's also a package only changes or goes after its grace period" {
-  with_watcher(usual, () => {
+  with_watcher(listing(usual), () => {
     deliver("README", "one")
     first = metadata_of("README")
     send_index_of_readme("s", "one")
@@ -242,7 +224,7 @@ test "an extra that's also a package only changes or goes after its grace period
 
     next: Str? = each("two", "three", none)
     if next is some(contents) { send("README", contents) } else { remove_file("m/incoming/README") }
-    if each(false, true) { restart(usual) }
+    if each(false, true) { restart(listing(usual)) }
     expect soon_says("README", "is left as it is") and download("README") == "one"
 
     send_index("s", 2, [])
@@ -255,7 +237,7 @@ test "an extra that's also a package only changes or goes after its grace period
 }
 
 test "a sweep leaves an extra to its own task" {
-  with_watcher(usual, () => {
+  with_watcher(listing(usual), () => {
     deliver("README", "one")
     first = metadata_of("README")
     send_index_of_readme("s", "one")
@@ -269,7 +251,7 @@ test "a sweep leaves an extra to its own task" {
 }
 
 test "an extra's old copy is never taken for a package, by sections that name it at once" {
-  with_watcher(usual, () => {
+  with_watcher(listing(usual), () => {
     deliver("README", "one")
     main_host().kill()
     contents = each("two", "three")
@@ -278,7 +260,7 @@ test "an extra's old copy is never taken for a package, by sections that name it
     if not is_late { send("README", contents) }
     wait(2s)
 
-    start_watcher(each(usual, none))
+    start_watcher(listing(each(usual, none)))
     if is_late {
       expect not is_soon_public("s", 1) and download("README") == "one"
       send("README", contents)
@@ -289,7 +271,7 @@ test "an extra's old copy is never taken for a package, by sections that name it
 }
 
 test "an extra that's too large for the disk takes none of its room" {
-  with_watcher(usual, () => {
+  with_watcher(listing(usual), () => {
     deliver("README", "one")
     send("README", "x".repeat(200_000))
     main_host().edit_disk(disk => disk.free_bytes = 100_000)
@@ -305,7 +287,7 @@ test "an extra that's too large for the disk takes none of its room" {
 }
 
 test "an extra whose copy fails leaves no draft, and is tried again later or when it changes" {
-  with_watcher(usual, () => {
+  with_watcher(listing(usual), () => {
     deliver(trace_file, "one")
     main_host().run_function(() => file_details.chmod("m/public/project/trace", 0o555))
     send(trace_file, "two")
@@ -323,7 +305,7 @@ test "an extra whose copy fails leaves no draft, and is tried again later or whe
 test "whatever fails, visitors only find whole versions, and a restart catches up" {
   set_time_limit(120s)
   (first, second) = ("1".repeat(5000), "2".repeat(5000))
-  with_watcher(usual, () => {
+  with_watcher(listing(usual), () => {
     send(key, first)
     deliver("README", first)
     wait(1s)
@@ -336,7 +318,7 @@ test "whatever fails, visitors only find whole versions, and a restart catches u
     expect download("README") == first or download("README") == second
     expect (download(key) else first) == first and (download(trace_file) else second) == second
 
-    start_watcher(usual)
+    start_watcher(listing(usual))
     wait(3s)
     main_host().power_loss()
     expect public_files() == Map.of_pairs<Text, Text>([("README", second), (trace_file, second)])
@@ -345,7 +327,7 @@ test "whatever fails, visitors only find whole versions, and a restart catches u
 
 test "whatever fails as an index takes an extra's path, the package has its digest" {
   set_time_limit(120s)
-  with_watcher("README", () => {
+  with_watcher(listing("README"), () => {
     deliver("README", "one")
     send("README", "two")
     send_index_of_readme("s", "two")
@@ -353,17 +335,19 @@ test "whatever fails as an index takes an extra's path, the package has its dige
     main_host().power_loss()
     expect public_version("s") is none or download("README") == "two"
 
-    start_watcher(none)
+    start_watcher(listing(none))
     expect is_soon_public("s", 1) and download("README") == "two"
   })
 }
 
 test "any path is refused or followed, and stops no other extra" (path: Text) {
   listed = parse_list("README,{path}") else return
-  with_watcher(shlex.join([listed.keys().join(",")]), () => deliver("README", "one"))
+  with_watcher(listing(shlex.join([listed.keys().join(",")])), () => deliver("README", "one"))
 }
 
-test "an extra's name may be an equals sign" { with_watcher("README,=", () => deliver("=", "one")) }
+test "an extra's name may be an equals sign" {
+  with_watcher(listing("README,="), () => deliver("=", "one"))
+}
 
 table Name | path: Str {
   readme   | "README"
@@ -391,7 +375,7 @@ fn collide(a: Name, b: Name) -> Bool { a != b and a is not :readme and b is not 
 
 test "public/ and the page follow a plain model of extras" (steps: [Step; 12]) {
   set_time_limit(120s)
-  with_watcher("README,project,{trace_file}", () => {
+  with_watcher(listing("README,project,{trace_file}"), () => {
     var listed = Set.of(Name.all), incoming = Map<Name, Contents>(), public = Map<Name, Contents>()
     for step in steps {
       if step is :write(name, _) | :delete(name) | :make_folder(name) {
@@ -410,10 +394,9 @@ test "public/ and the page follow a plain model of extras" (steps: [Step; 12]) {
         }
         :restart(is_listed, is_power_lost) => {
           listed = Set.of(Name.all.filter(name => is_listed[Int(name)]))
-          if is_power_lost { main_host().power_loss() } else { main_host().kill() }
-          start_watcher(
-            if listed.is_empty() { none } else { listed.map(name => name.path).join(",") }
-          )
+          paths = listed.map(name => name.path).join(",")
+          options = listing(if listed.is_empty() { none } else { paths })
+          if is_power_lost { restart_after_power_loss(options) } else { restart(options) }
         }
       }
 

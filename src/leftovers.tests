@@ -1,25 +1,11 @@
 // Tries indexes that disagree on a package's contents with an attempt that fails, on the real main.
-import server/scenarios { becomes_true, main_host, start_command, wait }
-import ./main
+import server/scenarios { becomes_true, main_host, wait }
+import ./harness { is_soon_public, restart, restart_after_power_loss, start_watcher, with_watcher }
 import ./upstream { digest, download, index_of, public_version, send }
 
 with scenarios
 
 const package = "pool/a.deb"
-
-fn start_watcher() { _ = start_command("m --grace 1h") }
-
-fn with_watcher(scene: fn()) {
-  scenarios.run(main.main, autostart: false, files: [("m/incoming/README", "")], () => {
-    start_watcher()
-    scene()
-  })
-}
-
-fn restart() {
-  main_host().kill()
-  start_watcher()
-}
 
 fn status_says(phrase: Str) -> Bool { download("status.html")?.contains(phrase) == true }
 
@@ -38,10 +24,6 @@ fn fail_with_one(section: Str) {
   send(package, "one")
   send_index(section, 1, "one", is_doomed: true)
   expect becomes_true(10s, () => status_says("be published")) and download(package) == "one"
-}
-
-fn is_soon_public(section: Str, version: Int) -> Bool {
-  becomes_true(5s, () => public_version(section) == version)
 }
 
 test "a package that only a failed attempt placed gives way to the one that an index means" {
@@ -104,9 +86,10 @@ test "the first index to show a package has it as it says, and it then stays" (
           send(package, contents.name)
           incoming = contents
         }
-        :restart(is_power_lost) => {
-          if is_power_lost { main_host().power_loss() } else { main_host().kill() }
-          start_watcher()
+        :restart(is_power_lost) => if is_power_lost {
+          restart_after_power_loss()
+        } else {
+          restart()
         }
       }
 

@@ -6,25 +6,15 @@ import server/scenarios {
   becomes_true, consistently, main_host, read_file, remove_file, run_command, start_command, wait,
   write_file,
 }
+import ./harness {
+  is_soon_public, on_machine, restart, restart_after_power_loss, start_watcher, with_watcher,
+}
 import ./upstream {
   digest, download, index_of, long_digest, packages_list, public_version, send, send_index,
   send_packages,
 }
 
 with scenarios
-
-fn start_watcher() { _ = start_command("m --grace 1h") }
-
-fn with_watcher(scene: fn()) {
-  scenarios.run(main, autostart: false, files: [("m/incoming/README", "")], () => {
-    start_watcher()
-    scene()
-  })
-}
-
-fn is_soon_public(section: Str, version: Int) -> Bool {
-  becomes_true(5s, () => public_version(section) == version)
-}
 
 test "an index is published soon after its last file, whatever order they come in" {
   with_watcher(() => {
@@ -71,8 +61,7 @@ test "a section that's stalled in any way doesn't delay another" {
 
 test "a list that unpacks to more than there's memory for only stops its own section" {
   sim.allow_panics(10)
-  scenarios.run(main, autostart: false, files: [("m/incoming/README", "")], () => {
-    _ = start_command("m --memory 4")
+  with_watcher("--memory 4", () => {
     rows = List.filled_by(100, number => " 0 1 {number}\n").join("")
     unpacked = each(
       "Description: {"a".repeat(16 << 20)}",
@@ -115,10 +104,7 @@ test "a package and a list that are no longer listed stay for the grace period, 
     old_list = "public/dists/stable/by-hash/SHA256/{digest(packages_list(["a/ant", "bee"]))}"
 
     wait(30m, jumps: 5)
-    if each(false, true) {
-      main_host().power_loss()
-      start_watcher()
-    }
+    if each(false, true) { restart_after_power_loss() }
 
     wait(29m + 55s, jumps: 5)
     expect exists("public/pool/a/ant") and exists(old_list)
@@ -221,10 +207,7 @@ test "a section doesn't go back to an older index by being withdrawn" {
     send_index("stable", 1, ["ant"])
     wait(5s)
     withdraw("stable")
-    if each(false, true) {
-      main_host().kill()
-      start_watcher()
-    }
+    if each(false, true) { restart() }
 
     wait(2h)
     expect public_version("stable") is none and status_says("older than one that was withdrawn")
@@ -367,8 +350,7 @@ test "a list can't take the index's place, which would keep the watcher from sta
     send("dists/odd/Packages", "")
     send("dists/odd/Release", index_of(1, [("Packages", ""), ("InRelease/a", "")]))
     wait(1m)
-    main_host().kill()
-    start_watcher()
+    restart()
     deliver("stable", 1, ["ant"])
     expect public_version("odd") is none
   })
@@ -515,7 +497,7 @@ test "a second copy refuses to start" {
 }
 
 test "it refuses to start unless it knows what every public index needs" {
-  scenarios.run(main, autostart: false, files: [("m/incoming/README", "")], () => {
+  on_machine(() => {
     (path, contents, message) = each(
       ("public/dists/a/Release", index_of(1, [("Packages", "")]), "wasn't published by this"),
       ("work/a/holds/{digest("")}", "nonsense", "is damaged"),
@@ -535,7 +517,7 @@ test "a wrong command line is explained" {
 }
 
 test "an option that's given twice ends the program before it changes anything" {
-  scenarios.run(main, autostart: false, files: [("m/incoming/README", "")], () => {
+  on_machine(() => {
     (option, first, other) = each(
       ("--architectures", "amd64", "source"),
       ("--extras", "a", "b"),
@@ -553,8 +535,9 @@ test "an option that's given twice ends the program before it changes anything" 
 }
 
 test "a name that's repeated within one list counts once" {
-  scenarios.run(main, autostart: false, files: [("m/incoming/a", "extra")], () => {
-    _ = start_command("m --architectures amd64,amd64 --extras a,a")
+  on_machine(() => {
+    send("a", "extra")
+    start_watcher("--architectures amd64,amd64 --extras a,a")
     send("dists/s/binary-amd64/Packages", "")
     send("dists/s/Release", index_of(1, [
       ("binary-amd64/Packages", ""),

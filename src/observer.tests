@@ -4,9 +4,8 @@ import io
 import time
 import server/scenarios { Checkpoint, main_host, read_file }
 import ./editions { Architecture, Edition, File, Suite }
+import ./harness { grace }
 import ./upstream { date_of, download }
-
-pub const grace = 1h
 
 // An edition, with the architectures that it carries or is to carry.
 type Selection { edition: Edition, carried: Set<Architecture> }

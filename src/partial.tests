@@ -1,30 +1,18 @@
 // Tries mirrors that carry only some architectures, on the real main.
 import exec { Script }
 import io
-import server/scenarios { becomes_true, main_host, remove_file, run_command, start_command, wait }
-import ./main
+import server/scenarios { becomes_true, main_host, remove_file, run_command, wait }
+import ./harness {
+  grace, is_soon_public, on_machine, quick_options, restart, restart_after_power_loss,
+  start_watcher, with_watcher,
+}
 import ./upstream { digest, download, index_of, long_digest, public_version, send }
 
 with scenarios
 
-const grace = 1h
-
-// With no choice, the option isn't given.
-fn start_watcher(choice: Str?) {
-  option = choice.map(names => "--architectures {names}") else ""
-  _ = start_command("m --grace {grace} --settle 1s {option}")
-}
-
-fn with_watcher(choice: Str?, scene: fn()) {
-  scenarios.run(main.main, autostart: false, files: [("m/incoming/README", "")], () => {
-    start_watcher(choice)
-    scene()
-  })
-}
-
-fn restart(choice: Str?) {
-  main_host().kill()
-  start_watcher(choice)
+// Returns the options for a choice of architectures. With none, that option isn't given.
+fn choosing(choice: Str?) -> Text {
+  "{quick_options} {choice.map(names => "--architectures {names}") else ""}"
 }
 
 const translation = "main/i18n/Translation-pt_BR"
@@ -67,10 +55,6 @@ fn send_section(section: Str, version: Int, lists: Lists, withheld: [Str] = []) 
 
 fn send_usual_packages() {
   upstream.send_packages(["a_amd64.deb", "a_arm64.deb", "doc_all.deb", "a.dsc"])
-}
-
-fn is_soon_public(section: Str, version: Int) -> Bool {
-  becomes_true(5s, () => public_version(section) == version)
 }
 
 fn deliver(version: Int, lists: Lists) {
@@ -123,7 +107,7 @@ fn named_as_lacking() -> List<Text> {
 
 test "an index only waits for the architectures that were chosen" {
   choice: Str? = each("amd64", none)
-  with_watcher(choice, () => {
+  with_watcher(choosing(choice), () => {
     send_section("s", 1, usual_lists(), withheld: [arm64_list, source_list])
     upstream.send_packages(["a_amd64.deb"])
     wait(5s)
@@ -147,7 +131,7 @@ test "an index only waits for the architectures that were chosen" {
 
 test "what's left out isn't read or published, even if it arrives" {
   choice: Str? = each("amd64", none)
-  with_watcher(choice, () => {
+  with_watcher(choosing(choice), () => {
     var lists = usual_lists()
     lists[arm64_list] += "\nFilename: ../x\nSize: 1\n"
     send_section("s", 1, lists)
@@ -182,7 +166,7 @@ test "the page names just the lists that are carried as lacking" {
     "main/source/Release",
   ]
 
-  with_watcher("i386", () => {
+  with_watcher(choosing("i386"), () => {
     send("dists/s/Release", index_for(1, Map.of(carried + left_out, name => (name, name))))
     expect soon_says("It lacks 6 of its 6 files.")
     expect named_as_lacking() == carried.map(name => "dists/s/{name}").sorted()
@@ -190,7 +174,7 @@ test "the page names just the lists that are carried as lacking" {
 }
 
 test "the rows of an architecture that's left out are judged like any others" {
-  with_watcher("amd64", () => {
+  with_watcher(choosing("amd64"), () => {
     (row, reason) = each(
       (" {digest("")} 0 ../binary-arm64/Packages\n", "allowed as a name"),
       (" {digest("")} 0 {arm64_list}\n", "in two ways"),
@@ -209,7 +193,7 @@ fn patch_list(name: Str, contents: Str) -> Text {
 }
 
 test "whatever a carried list names is carried, and has to agree with any row of the index" {
-  with_watcher("amd64", () => {
+  with_watcher(choosing("amd64"), () => {
     patch = "{amd64_list}.diff/Contents-arm64.gz"
     var lists = usual_lists()
     lists[amd64_list] = naming(["source/binary-arm64.deb"])
@@ -229,7 +213,7 @@ test "whatever a carried list names is carried, and has to agree with any row of
 }
 
 test "a choice with an empty or odd name ends the program before it changes anything" {
-  scenarios.run(main.main, autostart: false, files: [("m/incoming/README", "")], () => {
+  on_machine(() => {
     result = run_command("m --architectures {each("amd64,", "AMD64", "../x", "''")}")
     expect result.exit_code == 2 and result.stderr.contains("lower-case letters")
     expect main_host().run_function(() => io.list_names("m")) == ["incoming"]
@@ -237,10 +221,10 @@ test "a choice with an empty or odd name ends the program before it changes anyt
 }
 
 test "a dropped architecture goes with the next index, and its files after the grace period" {
-  with_watcher(none, () => {
+  with_watcher(choosing(none), () => {
     deliver(1, usual_lists())
     expect soon_says("carries amd64, arm64 and source.</p>")
-    restart("amd64")
+    restart(choosing("amd64"))
     wait(grace * 2)
     expect page().contains("carries amd64, arm64 and source.") and page().contains("Up to date")
     expect page().contains("it carries, arm64 and source will go with the next index.")
@@ -267,7 +251,7 @@ test "a dropped architecture goes with the next index, and its files after the g
 }
 
 test "an old patch keeps its usual name just if its list's architecture is still carried" {
-  with_watcher(none, () => {
+  with_watcher(choosing(none), () => {
     var lists = usual_lists()
     for (list, patch) in [(amd64_list, "Contents-arm64.gz"), (arm64_list, "Contents-amd64.gz")] {
       lists["{list}.diff/Index"] = patch_list(patch, "patch")
@@ -275,7 +259,7 @@ test "an old patch keeps its usual name just if its list's architecture is still
     }
 
     deliver(1, lists)
-    restart("amd64")
+    restart(choosing("amd64"))
     deliver(2, usual_lists())
     expect public_files().has("dists/s/{amd64_list}.diff/Contents-arm64.gz")
     expect public_files().has("dists/s/{amd64_list}.diff/Index")
@@ -284,21 +268,21 @@ test "an old patch keeps its usual name just if its list's architecture is still
 }
 
 test "an index that's already waiting goes by the new choice" {
-  with_watcher("amd64,source", () => {
+  with_watcher(choosing("amd64,source"), () => {
     send_section("s", 1, usual_lists())
     upstream.send_packages(["a_amd64.deb", "doc_all.deb"])
     expect soon_says("<code>pool/a.dsc")
-    restart("amd64,arm64")
+    restart(choosing("amd64,arm64"))
     expect soon_says("<code>pool/a_arm64.deb") and named_as_lacking().size == 1
-    restart("amd64")
+    restart(choosing("amd64"))
     expect is_soon_public("s", 1) and public_files() == usual_files(["amd64"])
   })
 }
 
 test "a mistaken choice doesn't empty the mirror" {
-  with_watcher("amd64", () => {
+  with_watcher(choosing("amd64"), () => {
     deliver(1, usual_lists())
-    restart("amd46")
+    restart(choosing("amd46"))
     var lists = usual_lists()
     lists["main/binary-all/Packages"] = ""
     send_section("s", 2, lists)
@@ -309,20 +293,20 @@ test "a mistaken choice doesn't empty the mirror" {
 
     send_section("t", 1, Map.of_pairs([("main/binary-all/Packages", "")]))
     expect is_soon_public("t", 1) and download("dists/t/main/binary-all/Packages") == ""
-    restart("amd64")
+    restart(choosing("amd64"))
     expect is_soon_public("s", 2)
   })
 }
 
 test "a mistaken choice holds up an index that was waiting, which keeps the lists that it had" {
-  with_watcher("amd64", () => {
+  with_watcher(choosing("amd64"), () => {
     send_section("s", 1, usual_lists())
     expect soon_says("<code>pool/a_amd64.deb")
-    restart("amd46")
+    restart(choosing("amd46"))
     send("dists/s/{amd64_list}", "the next index's")
     send_usual_packages()
     expect soon_says("none of its architectures was chosen") and not is_soon_public("s", 1)
-    restart("amd64")
+    restart(choosing("amd64"))
     expect is_soon_public("s", 1)
   })
 }
@@ -335,10 +319,10 @@ fn lists_for_all_amd64_and_source() -> Lists {
 }
 
 test "a typo is a mistaken choice even beside all or source" {
-  with_watcher(none, () => {
+  with_watcher(choosing(none), () => {
     deliver(1, lists_for_all_amd64_and_source())
     before = public_files()
-    restart("amd46,source")
+    restart(choosing("amd46,source"))
     send_section("s", 2, lists_for_all_amd64_and_source())
     reason = "apart from all and source, none of its architectures was chosen."
     expect soon_says("{reason} It has all, amd64 and source.")
@@ -347,15 +331,15 @@ test "a typo is a mistaken choice even beside all or source" {
 
     send_section("t", 1, Map.of_pairs([(source_list, usual_lists()[source_list])]))
     expect is_soon_public("t", 1)
-    restart("amd46,all")
+    restart(choosing("amd46,all"))
     expect not is_soon_public("s", 2) and page().contains(reason)
-    restart("amd46,amd64,source")
+    restart(choosing("amd46,amd64,source"))
     expect is_soon_public("s", 2) and soon_says("carries all, amd64 and source.</p>")
   })
 }
 
 test "a choice of just source is no mistake" {
-  with_watcher("source", () => {
+  with_watcher(choosing("source"), () => {
     deliver(1, lists_for_all_amd64_and_source())
     expect soon_says("carries all and source, and leaves out amd64.</p>")
     expect public_files().has_all(Set.of(["pool/doc_all.deb", "pool/a.dsc"]))
@@ -364,12 +348,12 @@ test "a choice of just source is no mistake" {
 }
 
 test "a typo holds up the gain of an index that carries no machine's architecture" {
-  with_watcher("all", () => {
+  with_watcher(choosing("all"), () => {
     deliver(1, lists_for_all_amd64_and_source())
     before = public_files()
-    restart("amd46,source")
+    restart(choosing("amd46,source"))
     expect soon_says("That can't be done with this choice") and public_files() == before
-    restart("amd64,source")
+    restart(choosing("amd64,source"))
     expect soon_says("carries all, amd64 and source.</p>")
   })
 }
@@ -385,12 +369,12 @@ fn send_rival() {
 }
 
 test "a withdrawn index that's published again goes by the new choice, and lets the rest go" {
-  with_watcher(none, () => {
+  with_watcher(choosing(none), () => {
     deliver(1, usual_lists())
-    restart("amd64")
+    restart(choosing("amd64"))
     withdraw()
     expect is_soon_public("s", 1) and download("dists/s/{arm64_list}") is none
-    if each(false, true) { restart("amd64") }
+    if each(false, true) { restart(choosing("amd64")) }
     send_rival()
     wait(grace - 1m, jumps: 5)
     expect download("pool/a_arm64.deb") == "a_arm64.deb" and download("pool/a.dsc") == "a.dsc"
@@ -401,7 +385,7 @@ test "a withdrawn index that's published again goes by the new choice, and lets 
 }
 
 test "a list that's left out may have a name that no file can have" {
-  with_watcher("amd64", () => {
+  with_watcher(choosing("amd64"), () => {
     var lists = usual_lists()
     name = each(
       "{translation}/binary-i386",
@@ -412,15 +396,15 @@ test "a list that's left out may have a name that no file can have" {
     send_section("s", 1, lists, withheld: [name])
     send_usual_packages()
     expect is_soon_public("s", 1)
-    restart("amd64")
+    restart(choosing("amd64"))
     deliver(2, usual_lists())
   })
 }
 
 test "an index whose only architecture is source is published without it" {
-  with_watcher("amd64", () => {
+  with_watcher(choosing("amd64"), () => {
     deliver(1, Map.of_pairs([(source_list, "")]))
-    restart("amd64")
+    restart(choosing("amd64"))
     wait(grace * 2)
     expect page().contains("carries no architecture, and leaves out source.")
     expect public_files().keys() == ["dists/s/Release"] and page().contains("Up to date")
@@ -428,7 +412,7 @@ test "an index whose only architecture is source is published without it" {
 }
 
 test "a public index gains an architecture once that's whole, and keeps one that was dropped" {
-  with_watcher("amd64,source", () => {
+  with_watcher(choosing("amd64,source"), () => {
     send_section("s", 1, usual_lists(), withheld: [arm64_list])
     upstream.send_packages(["a_amd64.deb", "doc_all.deb", "a.dsc"])
     expect is_soon_public("s", 1)
@@ -437,7 +421,7 @@ test "a public index gains an architecture once that's whole, and keeps one that
       main_host().run_function(() => io.remove_tree("m/incoming/dists/s"))
     }
 
-    restart("amd64,arm64")
+    restart(choosing("amd64,arm64"))
     expect soon_says("waiting to gain arm64<") and named_as_lacking() == ["dists/s/{arm64_list}"]
 
     send("dists/s/{arm64_list}", usual_lists()[arm64_list])
@@ -455,17 +439,17 @@ test "a public index gains an architecture once that's whole, and keeps one that
       wait(grace * 2)
       expect public_files() == everything
         and download("dists/s/Release") == index_for(1, usual_lists())
-      restart("amd64,arm64")
+      restart(choosing("amd64,arm64"))
     }
   })
 }
 
 test "added architectures appear together" {
-  with_watcher("amd64", () => {
+  with_watcher(choosing("amd64"), () => {
     deliver(1, usual_lists())
     late = each("a_arm64.deb", "a.dsc")
     remove_file("m/incoming/pool/{late}")
-    restart(each("amd64,arm64,source", none))
+    restart(choosing(each("amd64,arm64,source", none)))
     expect soon_says("waiting to gain arm64 and source<")
       and public_files() == usual_files(["amd64"])
     upstream.send_packages([late])
@@ -474,13 +458,13 @@ test "added architectures appear together" {
 }
 
 test "what's left out keeps no size from another section, and a gain then waits for that" {
-  with_watcher("amd64", () => {
+  with_watcher(choosing("amd64"), () => {
     var lists = usual_lists()
     lists[arm64_list] = "Filename: pool/a_arm64.deb\nSize: 9\n"
     deliver(1, lists)
     send_rival()
     expect is_soon_public("t", 1)
-    restart("amd64,arm64")
+    restart(choosing("amd64,arm64"))
     expect soon_says("another size by a public or recently retired index of t")
     expect named_as_lacking() == ["pool/a_arm64.deb"] and page().contains("Needs attention")
     expect public_version("s") == 1 and download("dists/s/{arm64_list}") is none
@@ -489,10 +473,10 @@ test "what's left out keeps no size from another section, and a gain then waits 
 }
 
 test "a newer index overtakes a gain" {
-  with_watcher("amd64", () => {
+  with_watcher(choosing("amd64"), () => {
     deliver(1, usual_lists())
     remove_file("m/incoming/pool/a_arm64.deb")
-    restart("amd64,arm64")
+    restart(choosing("amd64,arm64"))
     expect soon_says("<code>pool/a_arm64.deb")
 
     var lists = usual_lists()
@@ -510,10 +494,10 @@ test "a newer index overtakes a gain" {
 }
 
 test "a gain outlasts a newer index that's stalled, and doesn't hold that up" {
-  with_watcher("amd64", () => {
+  with_watcher(choosing("amd64"), () => {
     deliver(1, usual_lists())
     remove_file("m/incoming/pool/a_arm64.deb")
-    restart("amd64,arm64")
+    restart(choosing("amd64,arm64"))
     expect soon_says("<code>pool/a_arm64.deb")
     var lists = usual_lists()
     lists[arm64_list] = naming(["b_arm64.deb"])
@@ -529,11 +513,11 @@ test "a gain outlasts a newer index that's stalled, and doesn't hold that up" {
 }
 
 test "a gain whose list can't be used leaves the section as it is" {
-  with_watcher("amd64", () => {
+  with_watcher(choosing("amd64"), () => {
     var lists = usual_lists()
     lists[arm64_list] = each("Filename: ../x\nSize: 1\n", "Filename: pool/doc_all.deb\nSize: 1\n")
     deliver(1, lists)
-    restart("amd64,arm64")
+    restart(choosing("amd64,arm64"))
     expect soon_says("A newer index has to mend that") and page().contains("waiting to gain arm64")
     expect page().contains("Needs attention") and public_files() == usual_files(["amd64"])
   })
@@ -562,10 +546,10 @@ fn has_arm64() -> Bool {
 
 test "whatever fails during a gain, the architecture is whole or absent, and nothing is lost" {
   set_time_limit(120s)
-  with_watcher("amd64,source", () => {
+  with_watcher(choosing("amd64,source"), () => {
     prepare_for_gain()
     simulate(() => {
-      start_watcher("amd64,arm64")
+      start_watcher(choosing("amd64,arm64"))
       wait(3s)
     })
 
@@ -573,25 +557,24 @@ test "whatever fails during a gain, the architecture is whole or absent, and not
     was_gained = has_arm64()
 
     // Going back on the choice keeps what was gained, and otherwise leaves nothing of it.
-    start_watcher("amd64")
+    start_watcher(choosing("amd64"))
     wait(5s)
-    main_host().power_loss()
-    start_watcher("amd64")
+    restart_after_power_loss(choosing("amd64"))
     wait(grace + 5m, jumps: 4)
     wait(35s)
     expect has_arm64() == was_gained
     if not was_gained { expect public_files() == usual_files(["amd64", "source"]) }
 
-    restart("arm64")
+    restart(choosing("arm64"))
     expect becomes_true(5s, has_arm64)
   })
 }
 
 test "wherever a crash cuts into dropping an architecture, it's whole or absent" {
   set_time_limit(120s)
-  with_watcher(none, () => {
+  with_watcher(choosing(none), () => {
     deliver(1, usual_lists())
-    restart("amd64")
+    restart(choosing("amd64"))
     wait(2s)
     send_section("s", 2, usual_lists())
     simulate(only: [:crash, :power_loss], () => wait(3s))
@@ -600,7 +583,7 @@ test "wherever a crash cuts into dropping an architecture, it's whole or absent"
     everything = usual_files(["amd64", "arm64", "source"])
     gone: List<Text> = if public_version("s") == 1 { [] } else { [arm64_list, source_list] }
     expect public_files() == everything.difference(Set.of(gone.map(name => "dists/s/{name}")))
-    start_watcher("amd64")
+    start_watcher(choosing("amd64"))
     expect is_soon_public("s", 2)
     wait(grace + 5m, jumps: 4)
     expect public_files() == usual_files(["amd64"])
@@ -608,15 +591,14 @@ test "wherever a crash cuts into dropping an architecture, it's whole or absent"
 }
 
 test "a gain that fails keeps no size from another section, even after a restart" {
-  with_watcher("amd64,source", () => {
+  with_watcher(choosing("amd64,source"), () => {
     prepare_for_gain()
     main_host().edit_disk(disk => disk.supports_swaps = false)
-    start_watcher("amd64,arm64")
+    start_watcher(choosing("amd64,arm64"))
     expect soon_says("be published with more architectures")
     expect download("pool/a_arm64.deb") == "a_arm64.deb" and not has_arm64()
     if each(false, true) {
-      main_host().power_loss()
-      start_watcher(each("amd64", "amd64,arm64"))
+      restart_after_power_loss(choosing(each("amd64", "amd64,arm64")))
       wait(5s)
     }
 
@@ -628,12 +610,12 @@ test "a gain that fails keeps no size from another section, even after a restart
 }
 
 test "a section that's withdrawn during a gain only comes back with what's chosen" {
-  with_watcher("amd64,source", () => {
+  with_watcher(choosing("amd64,source"), () => {
     var lists = usual_lists()
     lists["{arm64_list}.xz"] = "packed"
     deliver(1, lists)
     Exec.register("xz", Script { steps: [:sleep(20s)] })
-    restart("amd64,arm64")
+    restart(choosing("amd64,arm64"))
     expect soon_says("Checking the index")
     withdraw()
     expect becomes_true(90s, () => public_version("s") == 1)
@@ -643,50 +625,50 @@ test "a section that's withdrawn during a gain only comes back with what's chose
 }
 
 test "a section that has gained an architecture can be withdrawn and put back" {
-  with_watcher("amd64,source", () => {
+  with_watcher(choosing("amd64,source"), () => {
     prepare_for_gain()
-    start_watcher("arm64")
+    start_watcher(choosing("arm64"))
     expect becomes_true(5s, has_arm64)
     main_host().run_function(() => io.remove_tree("m/incoming/dists/s"))
     withdraw()
     wait(1m)
     if each(false, true) { main_host().kill() }
     main_host().run_function(() => io.rename("withdrawn", "m/public/dists/s"))
-    restart("amd64")
+    restart(choosing("amd64"))
     wait(grace * 2)
     expect has_arm64()
   })
 }
 
 test "someone who removes a gained list from public/ by hand doesn't lose the other architectures" {
-  with_watcher("amd64,source", () => {
+  with_watcher(choosing("amd64,source"), () => {
     prepare_for_gain()
-    start_watcher("arm64")
+    start_watcher(choosing("arm64"))
     expect soon_says("carries amd64, arm64 and source")
     main_host().kill()
     remove_file("m/public/dists/s/{arm64_list}")
-    start_watcher("amd64")
+    start_watcher(choosing("amd64"))
     wait(grace * 2)
     expect public_files().has_all(usual_files(["amd64", "source"]))
   })
 }
 
 test "a gain spares the usual name of a list that's no longer named" {
-  with_watcher("amd64,i386", () => {
+  with_watcher(choosing("amd64,i386"), () => {
     var lists = usual_lists()
     lists["main/Contents-i386"] = "contents"
     deliver(1, lists)
     deliver(2, usual_lists())
-    restart("amd64,arm64")
+    restart(choosing("amd64,arm64"))
     expect soon_says("carries amd64 and arm64") and public_files().has("dists/s/main/Contents-i386")
   })
 }
 
 test "an unsigned index that's already public still gains, once its section is signed" {
-  with_watcher("amd64,source", () => {
+  with_watcher(choosing("amd64,source"), () => {
     prepare_for_gain()
     send("dists/s/Release.gpg", "signature")
-    start_watcher("amd64,arm64")
+    start_watcher(choosing("amd64,arm64"))
     expect becomes_true(5s, has_arm64)
   })
 }

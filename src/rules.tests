@@ -1,31 +1,13 @@
 // Tries the rules in NOTES.md on the real main, with crashes, bad disks and deliveries in any
 // order. The visitor here reads the public files for itself, and uses none of the program's code.
 import io
-import server/scenarios { becomes_true, main_host, remove_file, start_command, wait }
-import ./main
-import ./upstream {
-  digest, download, packages_list, public_version, send, send_index, send_packages,
+import server/scenarios { becomes_true, main_host, remove_file, wait }
+import ./harness {
+  grace, quick_options, restart, restart_after_power_loss, start_watcher, with_watcher,
 }
+import ./upstream { digest, download, public_version, send, send_index, send_packages }
 
 with scenarios
-
-// After a fault, `simulate` lets minutes pass before it returns, so this has to be longer than
-// that.
-const grace = 1h
-
-fn start_watcher() { _ = start_command("m --grace {grace} --settle 1s") }
-
-fn with_watcher(scene: fn()) {
-  scenarios.run(main.main, autostart: false, files: [("m/incoming/README", "")], () => {
-    start_watcher()
-    scene()
-  })
-}
-
-fn restart() {
-  main_host().kill()
-  start_watcher()
-}
 
 // Returns the files that a section's public index leads to, with the contents that they should
 // have.
@@ -77,7 +59,7 @@ fn expect_soon_public(stable: Int, testing: Int) {
 
 test "whatever fails while two sections publish the same package, both stay whole" {
   set_time_limit(120s)
-  with_watcher(() => {
+  with_watcher(quick_options, () => {
     send_all("stable", 1, ["a/ant", "b/bee"])
     expect becomes_true(10s, () => public_version("stable") == 1)
     first_visit = visit("stable")
@@ -88,20 +70,20 @@ test "whatever fails while two sections publish the same package, both stay whol
     expect public_version("stable") is some(1 | 2)
     expect_whole()
 
-    restart()
+    restart(quick_options)
     expect_soon_public(stable: 2, testing: 1)
     main_host().power_loss()
     expect_whole()
     expect_all_there(first_visit)
 
-    start_watcher()
+    start_watcher(quick_options)
     expect_no_leftovers()
   })
 }
 
 test "whatever fails while one section removes a package that another lists, both stay whole" {
   set_time_limit(120s)
-  with_watcher(() => {
+  with_watcher(quick_options, () => {
     send_all("stable", 1, ["a/ant", "a/ape", "b/bee"])
     expect becomes_true(10s, () => public_version("stable") == 1)
     send_all("stable", 2, ["b/bee"])
@@ -113,17 +95,17 @@ test "whatever fails while one section removes a package that another lists, bot
     send_all("testing", 1, ["a/ape", "a/asp"])
     wait(grace, jumps: 1)
     simulate(() => {
-      start_watcher()
+      start_watcher(quick_options)
       wait(3s)
     })
 
     expect_whole()
-    restart()
+    restart(quick_options)
     expect_soon_public(stable: 2, testing: 1)
     main_host().power_loss()
     expect_whole()
 
-    start_watcher()
+    start_watcher(quick_options)
     expect_no_leftovers()
   })
 }
@@ -177,17 +159,14 @@ fn perform(step: Step) {
     :part_of(package) => send("pool/{package.file}", "?")
     :delete(package) => remove_file("m/incoming/pool/{package.file}")
     :pause => wait(25m, jumps: 1)
-    :kill => restart()
-    :power_loss => {
-      main_host().power_loss()
-      start_watcher()
-    }
+    :kill => restart(quick_options)
+    :power_loss => restart_after_power_loss(quick_options)
   }
 }
 
 test "a visitor never misses a file or sees a section go back, whatever arrives" (steps: Steps) {
   set_time_limit(120s)
-  with_watcher(() => {
+  with_watcher(quick_options, () => {
     var visitor = Visitor {}
     for step in steps {
       perform(step)
@@ -208,7 +187,7 @@ type Fate = kept | updated | withdrawn | back_while_running | back_while_stopped
 
 test "after a restart, every index in public/ is whole, however it came to be there" {
   set_time_limit(120s)
-  with_watcher(() => {
+  with_watcher(quick_options, () => {
     // The shared package is listed first, so that a sweep comes to it at once.
     send_all("stable", 1, ["b/bee", "a/ant"])
     send_all("testing", 1, ["b/bee", "a/ape"])
@@ -236,7 +215,7 @@ test "after a restart, every index in public/ is whole, however it came to be th
     }
 
     wait(each(1m, grace * 2), jumps: 1)
-    start_watcher()
+    start_watcher(quick_options)
     expect_no_leftovers()
     expect_whole()
   })

@@ -2,25 +2,11 @@
 import exec { Script }
 import file_details
 import io
-import server/scenarios { becomes_true, main_host, start_command, wait }
-import ./main
+import server/scenarios { becomes_true, main_host, wait }
+import ./harness { restart, with_watcher }
 import ./upstream { digest, download, index_of, public_version, send, send_packages }
 
 with scenarios
-
-fn start_watcher(options: Str) { _ = start_command("m {options}") }
-
-fn with_watcher(options: Str, scene: fn()) {
-  scenarios.run(main.main, autostart: false, files: [("m/incoming/README", "")], () => {
-    start_watcher(options)
-    scene()
-  })
-}
-
-fn restart(options: Str) {
-  main_host().kill()
-  start_watcher(options)
-}
 
 fn status_says(phrase: Str) -> Bool { download("status.html")?.contains(phrase) == true }
 

@@ -1,23 +1,9 @@
 // Tries sections whose index and signature arrive in any order, on the real main.
-import server/scenarios { main_host, read_file, remove_file, start_command, wait, write_file }
-import ./main
+import server/scenarios { main_host, read_file, remove_file, wait, write_file }
+import ./harness { restart, with_watcher }
 import ./upstream { download, index_of, packages_list, send, send_packages }
 
 with scenarios
-
-fn start_watcher() { _ = start_command("m --grace 1h") }
-
-fn with_watcher(scene: fn()) {
-  scenarios.run(main.main, autostart: false, files: [("m/incoming/README", "")], () => {
-    start_watcher()
-    scene()
-  })
-}
-
-fn restart() {
-  main_host().kill()
-  start_watcher()
-}
 
 fn status_says(phrase: Str) -> Bool { download("status.html")?.contains(phrase) == true }
 

@@ -1,7 +1,7 @@
 // Tries failures on the real main, to see which paths the status page gives away.
 import file_details
 import server/scenarios { becomes_true, main_host, read_file, remove_file, start_command }
-import ./main
+import ./harness { is_soon_public, on_machine }
 import ./upstream { digest, index_of, public_version, send, send_index, send_packages }
 
 with scenarios
@@ -13,25 +13,20 @@ fn refuse_file(program: Str) -> u8 {
   1
 }
 
-fn on_machine(scene: fn()) {
-  files: [(Str, [u8])] = [("m/incoming/README", "")]
-  scenarios.run(main.main, autostart: false, files: files, other_programs: refuse_file, scene)
-}
-
 fn page() -> Text { read_file("m/public/status.html") else "" }
 fn soon_says(phrase: Str) -> Bool { becomes_true(40s, () => page().contains(phrase)) }
 
 fn need_a_folder_for_a_file(name: Str) {
   send_index("s", 1, [name])
   send_packages([name])
-  expect becomes_true(5s, () => public_version("s") == 1)
+  expect is_soon_public("s", 1)
   remove_file("m/incoming/pool/{name}")
   send_index("t", 1, ["{name}/y"])
   send_packages(["{name}/y"])
 }
 
 test "a failure's path is given from the mirror's folder down" {
-  on_machine(() => {
+  on_machine(refuse_file, () => {
     _ = start_command("/here/m")
     need_a_folder_for_a_file("x")
     expect soon_says("public/pool/x/y") and not page().contains("/here")
@@ -57,7 +52,7 @@ fn cause(failure: Failure) -> Text {
     :sweeping => {
       send_index("s", 1, ["x"])
       send_packages(["x"])
-      expect becomes_true(5s, () => public_version("s") == 1)
+      expect is_soon_public("s", 1)
       main_host().edit_disk(disk => disk.denied = ["m/public/pool/x"])
       send_index("s", 2, [])
       "&quot;public/pool/x"
@@ -81,7 +76,7 @@ fn cause(failure: Failure) -> Text {
 
 test "no failure gives away the mirror's folder, however that's spelled" {
   set_time_limit(120s)
-  on_machine(() => {
+  on_machine(refuse_file, () => {
     main_host().run_function(() => file_details.make_symlink("m", "secret \"é\\"))
     _ = start_command("{each("m", "./m/", "/here/./m//", "'/here/secret \"é\\'")} --grace 1s")
     expect soon_says(cause(each(Failure.all)))
