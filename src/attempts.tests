@@ -2,14 +2,13 @@
 import file_details
 import io
 import sim
-import server/scenarios { becomes_true, consistently, main_host, read_file, wait, write_file }
-import ./harness { is_soon_public, restart_after_power_loss, start_watcher, with_watcher }
+import server/scenarios { consistently, main_host, wait, write_file }
+import ./harness {
+  is_soon_public, page_says, page_soon_says, restart_after_power_loss, start_watcher, with_watcher,
+}
 import ./upstream { download, index_of, public_version, send }
 
 with scenarios
-
-fn status_says(phrase: Str) -> Bool { read_file("m/public/status.html")?.contains(phrase) == true }
-fn status_soon_says(phrase: Str) -> Bool { becomes_true(10s, () => status_says(phrase)) }
 
 fn clear_incoming(name: Str) {
   top: Path = "m/incoming"
@@ -37,13 +36,13 @@ fn send_clashing_lists(packages: [(Str, Str)]) {
 test "a section that was never public doesn't keep a size from another" {
   with_watcher(() => {
     send_clashing_lists([("pool/a.deb", "123456789")])
-    expect status_soon_says("be published")
+    expect page_soon_says("be published")
 
     send_section("u", 1, [("pool/a.deb", "1234567890")])
     expect is_soon_public("u", 1) and download("pool/a.deb") == "1234567890"
     wait(1m)
     expect public_version("t") is none
-    expect not status_says("retired index of t") and not status_says("of a retired index")
+    expect not page_says("retired index of t") and not page_says("of a retired index")
   })
 }
 
@@ -82,7 +81,7 @@ fn fail_to_publish(failure: Failure, package: (Str, Str)) {
     }
   }
 
-  expect status_soon_says("be published") and download(package.0) == package.1
+  expect page_soon_says("be published") and download(package.0) == package.1
 }
 
 test "however an attempt failed, it keeps no name from another section, even after a restart" {
@@ -98,7 +97,7 @@ test "however an attempt failed, it keeps no name from another section, even aft
     send_section("u", 1, [(wanted, "uu")])
     expect is_soon_public("u", 1)
     expect consistently(35s, () => download(wanted) == "uu" and public_version("t") != 2)
-    expect not status_says("of a retired index")
+    expect not page_says("of a retired index")
   })
 }
 
@@ -115,7 +114,7 @@ test "an attempt that's stopped for lack of memory keeps no size, even after a r
     for number in 0..500 { write_file("{folder}{number}", "") }
     send_section("t", 2, [("pool/a", "t")])
     start_watcher("--grace 1h --memory 1")
-    expect status_soon_says("memory") and download("pool/a") == "t"
+    expect page_soon_says("memory") and download("pool/a") == "t"
     if each(false, true) {
       restart_after_power_loss("--grace 1h --memory 1")
       wait(5s)
@@ -153,7 +152,7 @@ test "a failed attempt doesn't free a name that a public index needs" {
 // Leaves t's index in doubt, by a kill while it's being published. Its retries fail.
 fn kill_during_attempt() {
   send_clashing_lists([("pool/a", "t")])
-  expect status_soon_says("be published")
+  expect page_soon_says("be published")
   main_host().edit_disk(disk => _ = disk.stall("m/work/t/scratch"))
   wait(35s)
   main_host().kill()
@@ -177,12 +176,12 @@ test "an index that may have been seen keeps its grace period, and failed retrie
     expect is_soon_public("u", 1)
     if each(false, true) { kill_during_attempt() } else { withdraw_after_publishing() }
     wait(30m, jumps: 5)
-    expect status_says("be published")
+    expect page_says("be published")
     if each(false, true) { restart_after_power_loss() }
 
     send_section("u", 2, [("pool/a", "uu")])
     wait(29m, jumps: 5)
-    expect download("pool/a") == "t" and status_says("retired index of t")
+    expect download("pool/a") == "t" and page_says("retired index of t")
     wait(2m, jumps: 5)
     expect download("pool/a") == "uu" and public_version("t") is none
   })

@@ -1,8 +1,8 @@
 // Tries packages whose contents are or aren't what their lists say, on the real main.
 import file_details
 import io
-import server/scenarios { becomes_true, main_host, read_file, wait }
-import ./harness { is_soon_public, with_watcher }
+import server/scenarios { becomes_true, main_host, wait }
+import ./harness { is_soon_public, page_says, page_soon_says, with_watcher }
 import ./upstream { digest, download, index_of, public_version, send }
 
 with scenarios
@@ -25,10 +25,8 @@ fn send_lists(version: Int, lists: [(Str, Str)]) {
   send("dists/s/Release", index_of(version, lists))
 }
 
-fn status_says(phrase: Str) -> Bool { read_file("m/public/status.html")?.contains(phrase) == true }
-
 fn is_named_as_wrong() -> Bool {
-  status_says("the wrong contents</h4><ul><li><code>pool/ola.deb<")
+  page_says("the wrong contents</h4><ul><li><code>pool/ola.deb<")
 }
 
 fn expect_soon_public(version: Int, contents: Str) {
@@ -81,7 +79,7 @@ test "an index that gives a package two digests is refused" {
     send("pool/ola.deb", good)
     wait(1m)
     expect public_version("s") is none
-    expect status_says("Needs attention") and status_says("pool/ola.deb")
+    expect page_says("Needs attention") and page_says("pool/ola.deb")
   })
 }
 
@@ -145,7 +143,7 @@ test "what's published is the first file to match every digest that the index gi
       expect download("pool/ola.deb") == public
       expect (public_version("s") is none) == (public is none)
       expect is_named_as_wrong() == (public is none and not is_refused)
-      expect (status_says("Needs attention") and status_says("pool/ola.deb")) == is_refused
+      expect (page_says("Needs attention") and page_says("pool/ola.deb")) == is_refused
     }
   })
 }
@@ -157,7 +155,7 @@ test "a package that can't be read is named as that, and is checked once it can 
     main_host().run_function(() => file_details.chmod(path, 0))
     send_lists(1, [("Packages", packages_entry(good_digest))])
     wait(1m)
-    expect status_says("unreadable") and status_says("pool/ola.deb")
+    expect page_says("unreadable") and page_says("pool/ola.deb")
 
     main_host().run_function(() => file_details.chmod(path, 0o644))
     expect_soon_public(1, good)
@@ -171,7 +169,7 @@ test "a package that goes bad without a sign after its check isn't published, an
     wait(10s)
     main_host().edit_disk(disk => disk.files["m/incoming/pool/ola.deb"] = copy zeros.bytes)
     send("pool/late", "")
-    expect becomes_true(10s, () => status_says("the copy of pool/ola.deb had the wrong contents"))
+    expect page_soon_says("the copy of pool/ola.deb had the wrong contents", deadline: 10s)
     expect becomes_true(40s, is_named_as_wrong) and download("pool/ola.deb") is none
   })
 }

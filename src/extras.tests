@@ -6,7 +6,8 @@ import server/scenarios {
   becomes_true, consistently, main_host, remove_file, run_command, start_command, wait, write_file,
 }
 import ./harness {
-  is_soon_public, on_machine, restart, restart_after_power_loss, start_watcher, with_watcher,
+  is_soon_public, on_machine, page, page_says, page_soon_says, restart, restart_after_power_loss,
+  start_watcher, with_watcher,
 }
 import ./upstream { digest, download, index_of, public_version, send, send_index, send_packages }
 
@@ -43,9 +44,8 @@ fn public_files() -> Map<Text, Text> {
   }))
 }
 
-fn page() -> Text { download("status.html") else "" }
-fn page_says(name: Str, phrase: Str) -> Bool { page().contains("<code>{name}</code> {phrase}") }
-fn soon_says(name: Str, phrase: Str) -> Bool { becomes_true(5s, () => page_says(name, phrase)) }
+// Returns how the page begins to explain an extra's delay.
+fn about(name: Str, phrase: Str) -> Text { "<code>{name}</code> {phrase}" }
 
 fn metadata_of(name: Str) -> unix.Metadata {
   path = Layout.new("m").in_public(name)
@@ -60,8 +60,8 @@ test "just the listed extras are published, even before any section has arrived"
     wait(5s)
     listed = ["README", trace_file].filter(name => list?.contains(name) == true)
     expect public_files() == Map.of(listed, name => (copy name, "Olá\r\n\0{name}"))
-    expect page_says(key, "is not here yet") == (list == usual)
-    expect page().contains("Extra") == (list == usual) and not page().contains("README")
+    expect page_says(about(key, "is not here yet")) == (list == usual)
+    expect page_says("Extra") == (list == usual) and not page_says("README")
   })
 }
 
@@ -81,8 +81,8 @@ test "an extra that's overwritten in place is replaced once it's closed, while a
       expect io.read_text("m/public/README") == "two" and visitor.read_all() == "one".bytes
     })
 
-    expect public_version("s") is none and page().contains(">Waiting<")
-    expect not page().contains("README")
+    expect public_version("s") is none and page_says(">Waiting<")
+    expect not page_says("README")
   })
 }
 
@@ -115,9 +115,9 @@ test "extras that can't be published hold up no section and no other extra" {
     wait(5s)
     expect public_version("s") == 1 and public_files().keys() == ["pool/a.deb", trace_file]
     expect download(trace_file) == "one" and metadata_of(trace_file).kind is :file
-    expect page().contains("Up to date") and page_says("README", "is here as a folder")
-    expect page_says(key, "is unreadable (")
-    expect ["/here", "secret", "m/"].all(path => not page().contains(path))
+    expect page_says("Up to date") and page_says(about("README", "is here as a folder"))
+    expect page_says(about(key, "is unreadable ("))
+    expect ["/here", "secret", "m/"].all(path => not page_says(path))
 
     send("project/trace/other", "two")
     expect soon_reads(trace_file, "two")
@@ -164,14 +164,15 @@ test "an extra's copy stays while the file can't be read" {
     deliver("README", "one")
     main_host().edit_disk(disk => disk.denied = ["m/incoming/README"])
     expect consistently(35s, () => download("README") == "one")
-    expect page_says("README", "is unreadable (")
+    expect page_says(about("README", "is unreadable ("))
   })
 }
 
 test "the page names every absent extra, whatever it's called" {
   listed = List.filled_by(30, n => "<{n}>") + ["x".repeat(300), "{"x/".repeat(2100)}x"]
   with_watcher(listing(listed.join(",")), () => {
-    expect soon_says("&lt;29&gt;", "is not here yet") and page().count("<li>") == listed.size
+    expect page_soon_says(about("&lt;29&gt;", "is not here yet"))
+      and page().count("<li>") == listed.size
   })
 }
 
@@ -183,8 +184,8 @@ test "an extra that a dropped one is in the way of waits, and the page gives no 
     main_host().run_function(() => io.remove_tree("m/incoming/project"))
     send(added, "two")
     _ = start_command("/here/m --extras {added}")
-    expect soon_says(added, "couldn&#39;t be updated: &quot;public/project")
-    expect not page().contains("/here") and download(dropped) == "one"
+    expect page_soon_says(about(added, "couldn&#39;t be updated: &quot;public/project"))
+    expect not page_says("/here") and download(dropped) == "one"
 
     remove_file("m/public/{dropped}")
     wait(30s)
@@ -225,7 +226,7 @@ test "an extra that's also a package only changes or goes after its grace period
     next: Str? = each("two", "three", none)
     if next is some(contents) { send("README", contents) } else { remove_file("m/incoming/README") }
     if each(false, true) { restart(listing(usual)) }
-    expect soon_says("README", "is left as it is") and download("README") == "one"
+    expect page_soon_says(about("README", "is left as it is")) and download("README") == "one"
 
     send_index("s", 2, [])
     expect is_soon_public("s", 2)
@@ -246,7 +247,7 @@ test "a sweep leaves an extra to its own task" {
     expect is_soon_public("s", 2)
     wait(49h, jumps: 2)
     wait(35s)
-    expect metadata_of("README").changed == first.changed and not page().contains("retired")
+    expect metadata_of("README").changed == first.changed and not page_says("retired")
   })
 }
 
@@ -278,7 +279,7 @@ test "an extra that's too large for the disk takes none of its room" {
     send(key, "key")
     send_index("s", 1, [])
     expect is_soon_public("s", 1) and soon_reads(key, "key")
-    expect soon_says("README", "couldn&#39;t be updated: &quot;public/README")
+    expect page_soon_says(about("README", "couldn&#39;t be updated: &quot;public/README"))
     expect download("README") == "one"
 
     main_host().edit_disk(disk => disk.free_bytes = 300_000)
@@ -291,7 +292,7 @@ test "an extra whose copy fails leaves no draft, and is tried again later or whe
     deliver(trace_file, "one")
     main_host().run_function(() => file_details.chmod("m/public/project/trace", 0o555))
     send(trace_file, "two")
-    expect soon_says(trace_file, "couldn&#39;t be updated")
+    expect page_soon_says(about(trace_file, "couldn&#39;t be updated"))
     expect main_host().run_function(() => io.list_names("m/work/.extras/scratch")).is_empty()
 
     main_host().run_function(() => file_details.chmod("m/public/project/trace", 0o755))
@@ -411,7 +412,7 @@ test "public/ and the page follow a plain model of extras" (steps: [Step; 12]) {
       expect public_files()
         == Map.of_pairs(public.map((name, contents) => (copy name.path, copy contents.name)))
       for name in Name.all {
-        expect page_says(name.path, "") == (listed.has(name) and not public.has(name))
+        expect page_says(about(name.path, "")) == (listed.has(name) and not public.has(name))
       }
     }
   })

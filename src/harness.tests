@@ -1,5 +1,5 @@
 // Runs the real main on a simulated machine, where the mirror's folder is m.
-import server/scenarios { becomes_true, main_host, no_other_programs, start_command }
+import server/scenarios { becomes_true, main_host, no_other_programs, read_file, start_command }
 import ./main
 import ./upstream { public_version }
 
@@ -40,7 +40,19 @@ pub fn restart_after_power_loss(options: Str = usual_options) {
   start_watcher(options)
 }
 
-// Whether that version's Release is public within five seconds.
+// Enough for a file to settle, and for the watcher to act on it. A test that needs longer, as for a
+// retry, gives its own deadline.
+pub const soon = 5s
+
 pub fn is_soon_public(section: Str, version: Int) -> Bool {
-  becomes_true(5s, () => public_version(section) == version)
+  becomes_true(soon, () => public_version(section) == version)
+}
+
+// Returns the status page, or nothing if there's none yet.
+pub fn page() -> Text { read_file("m/public/status.html") else "" }
+
+pub fn page_says(phrase: Str) -> Bool { page().contains(phrase) }
+
+pub fn page_soon_says(phrase: Str, deadline: Duration = soon) -> Bool {
+  becomes_true(deadline, () => page_says(phrase))
 }

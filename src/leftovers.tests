@@ -1,13 +1,14 @@
 // Tries indexes that disagree on a package's contents with an attempt that fails, on the real main.
 import server/scenarios { becomes_true, main_host, wait }
-import ./harness { is_soon_public, restart, restart_after_power_loss, start_watcher, with_watcher }
+import ./harness {
+  is_soon_public, page_says, page_soon_says, restart, restart_after_power_loss, start_watcher,
+  with_watcher,
+}
 import ./upstream { digest, download, index_of, public_version, send }
 
 with scenarios
 
 const package = "pool/a.deb"
-
-fn status_says(phrase: Str) -> Bool { download("status.html")?.contains(phrase) == true }
 
 // Sends an index that gives the package three bytes, and the digest of any contents. One that's
 // doomed fails after it has placed the package, since it has lists named both x and x/y.
@@ -23,7 +24,7 @@ fn send_index(section: Str, version: Int, contents: Str?, is_doomed: Bool = fals
 fn fail_with_one(section: Str) {
   send(package, "one")
   send_index(section, 1, "one", is_doomed: true)
-  expect becomes_true(10s, () => status_says("be published")) and download(package) == "one"
+  expect page_soon_says("be published", deadline: 10s) and download(package) == "one"
 }
 
 test "a package that only a failed attempt placed gives way to the one that an index means" {
@@ -34,7 +35,7 @@ test "a package that only a failed attempt placed gives way to the one that an i
     send_index(section, 2, "two")
     wait(1m)
     expect public_version(section) is none and download(package) == "one"
-    expect status_says("the wrong contents</h4><ul><li><code>{package}<")
+    expect page_says("the wrong contents</h4><ul><li><code>{package}<")
 
     // A section that has a failing index only looks again when that's retried.
     send(package, "two")

@@ -7,7 +7,8 @@ import server/scenarios {
   write_file,
 }
 import ./harness {
-  is_soon_public, on_machine, restart, restart_after_power_loss, start_watcher, with_watcher,
+  is_soon_public, on_machine, page, page_says, page_soon_says, restart, restart_after_power_loss,
+  start_watcher, with_watcher,
 }
 import ./upstream {
   digest, download, index_of, long_digest, packages_list, public_version, send, send_index,
@@ -72,7 +73,7 @@ test "a list that unpacks to more than there's memory for only stops its own sec
     Exec.register("xz", Script { steps: [:stdout(unpacked)] })
     send("dists/huge/Sources.xz", "packed")
     send("dists/huge/Release", index_of(1, [("Sources.xz", "packed")]))
-    expect status_soon_says("memory")
+    expect page_soon_says("memory")
     deliver("healthy", 1, ["ant"])
 
     send_index("huge", 2, ["ant"])
@@ -191,7 +192,7 @@ test "a withdrawn section isn't brought back by an index that was waiting, or be
     Exec.register("xz", Script { steps: [:sleep(time_to_unpack), :stdout(packages_list(["bee"]))] })
     send("dists/stable/Packages.xz", "packed")
     send("dists/stable/Release", index_of(2, [("Packages.xz", "packed")]))
-    expect status_soon_says(notice)
+    expect page_soon_says(notice, deadline: 10s)
 
     main_host().run_function(() => io.remove_tree("m/incoming/dists/stable"))
     withdraw("stable")
@@ -210,7 +211,7 @@ test "a section doesn't go back to an older index by being withdrawn" {
     if each(false, true) { restart() }
 
     wait(2h)
-    expect public_version("stable") is none and status_says("older than one that was withdrawn")
+    expect public_version("stable") is none and page_says("older than one that was withdrawn")
     deliver("stable", 2, ["ant"])
   })
 }
@@ -267,7 +268,7 @@ test "a file and a folder only trade a name after the old one's grace period" {
     main_host().run_function(() => io.remove_tree("m/incoming/pool"))
     send_index("testing", 1, [later])
     send_packages([later])
-    expect status_soon_says("a folder") and status_says("pool/{later}")
+    expect page_soon_says("a folder") and page_says("pool/{later}")
 
     deliver("stable", 2, [])
     wait(59m)
@@ -309,7 +310,7 @@ test "a package that arrives as a link isn't taken while its target is open for 
     file = io.open_to_write("m/incoming/pool/target")
     file_details.make_symlink("target", "m/incoming/pool/ant")
     send_index("stable", 1, ["ant"])
-    expect status_soon_says("still being written") and public_version("stable") is none
+    expect page_soon_says("still being written") and public_version("stable") is none
 
     file.write_at(0, "ant")
     file.close()
@@ -325,7 +326,7 @@ test "an index that's cut off partway through its SHA256 field doesn't replace a
     md5_field = "MD5Sum:\n{lists.map(((name, list)) => " 00 {list.size} {name}\n").join("")}"
     send("dists/stable/Release", index_of(2, lists[..1]).replace("SHA256:", "{md5_field}SHA256:"))
     wait(1m)
-    expect public_version("stable") == 1 and status_says("SHA256 field")
+    expect public_version("stable") == 1 and page_says("SHA256 field")
 
     send("dists/stable/Release", index_of(2, lists).replace("SHA256:", "{md5_field}SHA256:"))
     expect is_soon_public("stable", 2)
@@ -340,7 +341,7 @@ test "an index that names itself is published as it came, unless it names nothin
     send("dists/stable/Release", index)
     send("dists/bare/Release", index_of(1, [("Release", "8 bytes\n")]))
     expect is_soon_public("stable", 1) and download("dists/stable/Release") == index
-    expect status_soon_says("it names no files") and public_version("bare") is none
+    expect page_soon_says("it names no files") and public_version("bare") is none
   })
 }
 
@@ -366,14 +367,14 @@ test "an index that had a path too long for Linux doesn't stop old files from be
       ("{"x/".repeat(2100)}Packages", ""),
       ("Packages", ""),
     ]))
-    expect status_soon_says("Needs attention")
+    expect page_soon_says("Needs attention")
     send_index("stable", 3, ["bee"])
     send_packages(["bee"])
     wait(1m)
     deliver("stable", 4, [])
     wait(2h)
     expect not exists("public/pool/ant") and not exists("public/pool/bee")
-    expect status_says("Up to date")
+    expect page_says("Up to date")
   })
 }
 
@@ -385,24 +386,21 @@ test "a package can't have the name of a draft of the status page, which a save 
     send("dists/odd/Release", index_of(1, [("Packages", list)]))
     send(draft, "odd")
     wait(2m)
-    expect public_version("odd") is none and status_says("allowed as a package")
+    expect public_version("odd") is none and page_says("allowed as a package")
   })
 }
 
-fn status_says(phrase: Str) -> Bool { read_file("m/public/status.html")?.contains(phrase) == true }
-fn status_soon_says(phrase: Str) -> Bool { becomes_true(40s, () => status_says(phrase)) }
-
 test "the status page follows a section from its arrival to its publication" {
   with_watcher(() => {
-    expect status_soon_says("No section has arrived")
+    expect page_soon_says("No section has arrived")
     send_index("stable", 1, ["ant"])
-    expect status_soon_says("pool/ant") and status_soon_says(">Waiting</td><td>none<")
+    expect page_soon_says("pool/ant") and page_soon_says(">Waiting</td><td>none<")
     send_packages(["ant"])
-    expect status_soon_says(">Up to date</td><td>2027-01-15 09:00:00 UTC<")
-    expect read_file("m/public/status.html")?.contains("pool/ant") == false
+    expect page_soon_says(">Up to date</td><td>2027-01-15 09:00:00 UTC<")
+    expect not page_says("pool/ant")
 
     wait(10m)
-    expect status_soon_says("As of 2027-03-01 09:10")
+    expect page_soon_says("As of 2027-03-01 09:10")
   })
 }
 
@@ -410,11 +408,11 @@ test "the status page counts a package that arrives and then goes, while another
   with_watcher(() => {
     send_index("stable", 1, ["ant", "bee"])
     send_packages(["ant"])
-    expect status_soon_says("It lacks 1 of its 3 files")
+    expect page_soon_says("It lacks 1 of its 3 files")
 
     if each(true, false) { remove_file("m/incoming/pool/ant") } else { send("pool/ant", "a") }
     wait(4s)
-    expect status_says("It lacks 2 of its 3 files") and status_says("pool/ant")
+    expect page_says("It lacks 2 of its 3 files") and page_says("pool/ant")
   })
 }
 
@@ -424,16 +422,15 @@ test "the status page counts a package that was public until its grace period en
     deliver("stable", 2, [])
     remove_file("m/incoming/pool/ant")
     send_index(each("stable", "testing"), 3, ["ant", "bee"])
-    expect status_soon_says("It lacks 1 of its 3 files")
+    expect page_soon_says("It lacks 1 of its 3 files")
     wait(1h)
-    expect status_soon_says("It lacks 2 of its 3 files") and status_says("pool/ant")
+    expect page_soon_says("It lacks 2 of its 3 files") and page_says("pool/ant")
   })
 }
 
 // Returns the part of the status page that's about one section.
 fn status_of(section: Str) -> Text {
-  page = read_file("m/public/status.html") else ""
-  (page.cut_text("<h2>{section}</h2>").1 else "").cut_text("<h2>").0
+  (page().cut_text("<h2>{section}</h2>").1 else "").cut_text("<h2>").0
 }
 
 test "the status page says that a Release.gpg alone, or a deeper index, isn't published" {
@@ -457,25 +454,26 @@ test "the status page explains slow work, and work that failed" {
     Exec.register("xz", Script { code: 1, steps: [:sleep(10s), :stderr("out of memory")] })
     send("dists/stable/Packages.xz", "packed")
     send("dists/stable/Release", index_of(1, [("Packages.xz", "packed")]))
-    expect status_soon_says("Checking the index of 2027-01-15 09:00:00 UTC")
-    expect status_soon_says("xz failed: out of memory") and status_soon_says("Needs attention")
+    expect page_soon_says("Checking the index of 2027-01-15 09:00:00 UTC", deadline: 10s)
+    expect page_soon_says("xz failed: out of memory", deadline: 15s)
+      and page_soon_says("Needs attention")
 
     Exec.register("xz", Script {})
-    expect status_soon_says("Up to date")
+    expect page_soon_says("Up to date", deadline: 40s)
   })
 }
 
 test "the status page says that the disk is full, and the work goes on once it isn't" {
   with_watcher(() => {
     deliver("stable", 1, ["ant"])
-    expect status_soon_says("Up to date")
+    expect page_soon_says("Up to date")
     send_index("stable", 2, ["bee"])
     send_packages(["bee"])
     main_host().edit_disk(disk => disk.free_bytes = 0)
-    expect status_soon_says("the disk is full") and public_version("stable") == 1
+    expect page_soon_says("the disk is full") and public_version("stable") == 1
 
     main_host().edit_disk(disk => disk.free_bytes = 1_000_000)
-    expect status_soon_says("Up to date") and public_version("stable") == 2
+    expect page_soon_says("Up to date", deadline: 40s) and public_version("stable") == 2
   })
 }
 
@@ -483,9 +481,9 @@ test "if Linux has no watches left, it says so and still finds what arrives" {
   with_watcher(() => {
     main_host().edit_disk(disk => disk.max_watches = 1)
     send_index("stable", 1, ["ant"])
-    expect status_soon_says("the watch failed") and status_soon_says("pool/ant")
+    expect page_soon_says("the watch failed") and page_soon_says("pool/ant")
     send_packages(["ant"])
-    expect status_soon_says("Up to date")
+    expect page_soon_says("Up to date", deadline: 40s)
   })
 }
 
@@ -544,6 +542,6 @@ test "a name that's repeated within one list counts once" {
       ("binary-i386/Packages", "\n"),
     ]))
 
-    expect status_soon_says("carries amd64, and leaves out i386.") and download("a") == "extra"
+    expect page_soon_says("carries amd64, and leaves out i386.") and download("a") == "extra"
   })
 }

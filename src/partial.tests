@@ -3,8 +3,8 @@ import exec { Script }
 import io
 import server/scenarios { becomes_true, main_host, remove_file, run_command, wait }
 import ./harness {
-  grace, is_soon_public, on_machine, quick_options, restart, restart_after_power_loss,
-  start_watcher, with_watcher,
+  grace, is_soon_public, on_machine, page, page_says, page_soon_says, quick_options, restart,
+  restart_after_power_loss, start_watcher, with_watcher,
 }
 import ./upstream { digest, download, index_of, long_digest, public_version, send }
 
@@ -98,9 +98,6 @@ fn usual_files(carried: [Str]) -> Set<Text> {
   files
 }
 
-fn page() -> Text { download("status.html") else "" }
-fn soon_says(phrase: Str) -> Bool { becomes_true(10s, () => page().contains(phrase)) }
-
 fn named_as_lacking() -> List<Text> {
   page().split_text("<code>").list()[1..].map(item => copy item.cut('<').0).sorted()
 }
@@ -112,19 +109,18 @@ test "an index only waits for the architectures that were chosen" {
     upstream.send_packages(["a_amd64.deb"])
     wait(5s)
     if choice is not none {
-      expect page().contains("It lacks 1 of its 4 files.")
-        and named_as_lacking() == ["pool/doc_all.deb"]
+      expect page_says("It lacks 1 of its 4 files.") and named_as_lacking() == ["pool/doc_all.deb"]
     }
 
     expect public_version("s") is none
     upstream.send_packages(["doc_all.deb"])
     wait(5s)
     if choice is none {
-      expect public_version("s") is none and page().contains("It lacks 2 of its 6 files.")
+      expect public_version("s") is none and page_says("It lacks 2 of its 6 files.")
     } else {
       expect download("dists/s/Release") == index_for(1, usual_lists())
-      expect public_files() == usual_files(["amd64"]) and page().contains("Up to date")
-      expect page().contains("carries amd64, and leaves out arm64 and source.</p>")
+      expect public_files() == usual_files(["amd64"]) and page_says("Up to date")
+      expect page_says("carries amd64, and leaves out arm64 and source.</p>")
     }
   })
 }
@@ -138,7 +134,7 @@ test "what's left out isn't read or published, even if it arrives" {
     send_usual_packages()
     wait(5s)
     if choice is none {
-      expect public_files().is_empty() and page().contains("allowed as a package")
+      expect public_files().is_empty() and page_says("allowed as a package")
     } else {
       expect public_files() == usual_files(["amd64"])
     }
@@ -168,7 +164,7 @@ test "the page names just the lists that are carried as lacking" {
 
   with_watcher(choosing("i386"), () => {
     send("dists/s/Release", index_for(1, Map.of(carried + left_out, name => (name, name))))
-    expect soon_says("It lacks 6 of its 6 files.")
+    expect page_soon_says("It lacks 6 of its 6 files.")
     expect named_as_lacking() == carried.map(name => "dists/s/{name}").sorted()
   })
 }
@@ -184,7 +180,7 @@ test "the rows of an architecture that's left out are judged like any others" {
     send_section("s", 1, usual_lists())
     send("dists/s/Release", index_for(1, usual_lists()).replace("SHA512:", "{row}SHA512:"))
     send_usual_packages()
-    expect soon_says(reason) and public_version("s") is none
+    expect page_soon_says(reason) and public_version("s") is none
   })
 }
 
@@ -202,7 +198,7 @@ test "whatever a carried list names is carried, and has to agree with any row of
     if row is some(contents) { lists[patch] = contents }
     send_section("s", 1, lists, withheld: [patch])
     upstream.send_packages(["source/binary-arm64.deb"])
-    expect soon_says(if row == "other" { "in two ways" } else { "<code>dists/s/{patch}" })
+    expect page_soon_says(if row == "other" { "in two ways" } else { "<code>dists/s/{patch}" })
 
     send("dists/s/{patch}", "patch")
     expect is_soon_public("s", 1) == (row != "other")
@@ -223,11 +219,11 @@ test "a choice with an empty or odd name ends the program before it changes anyt
 test "a dropped architecture goes with the next index, and its files after the grace period" {
   with_watcher(choosing(none), () => {
     deliver(1, usual_lists())
-    expect soon_says("carries amd64, arm64 and source.</p>")
+    expect page_soon_says("carries amd64, arm64 and source.</p>")
     restart(choosing("amd64"))
     wait(grace * 2)
-    expect page().contains("carries amd64, arm64 and source.") and page().contains("Up to date")
-    expect page().contains("it carries, arm64 and source will go with the next index.")
+    expect page_says("carries amd64, arm64 and source.") and page_says("Up to date")
+    expect page_says("it carries, arm64 and source will go with the next index.")
     everything = usual_files(["amd64", "arm64", "source"])
     expect public_files() == everything
 
@@ -242,7 +238,7 @@ test "a dropped architecture goes with the next index, and its files after the g
     expect is_soon_public("s", 2)
     kept = everything.difference(Set.of(["dists/s/{arm64_list}", "dists/s/{source_list}"]))
     expect public_files() == kept
-    expect soon_says("carries amd64, and leaves out") and not page().contains("will go")
+    expect page_soon_says("carries amd64, and leaves out") and not page_says("will go")
     wait(grace - 5s, jumps: 5)
     expect public_files() == kept
     wait(10s)
@@ -271,9 +267,9 @@ test "an index that's already waiting goes by the new choice" {
   with_watcher(choosing("amd64,source"), () => {
     send_section("s", 1, usual_lists())
     upstream.send_packages(["a_amd64.deb", "doc_all.deb"])
-    expect soon_says("<code>pool/a.dsc")
+    expect page_soon_says("<code>pool/a.dsc")
     restart(choosing("amd64,arm64"))
-    expect soon_says("<code>pool/a_arm64.deb") and named_as_lacking().size == 1
+    expect page_soon_says("<code>pool/a_arm64.deb") and named_as_lacking().size == 1
     restart(choosing("amd64"))
     expect is_soon_public("s", 1) and public_files() == usual_files(["amd64"])
   })
@@ -286,10 +282,12 @@ test "a mistaken choice doesn't empty the mirror" {
     var lists = usual_lists()
     lists["main/binary-all/Packages"] = ""
     send_section("s", 2, lists)
-    expect soon_says("none of its architectures was chosen. It has all, amd64, arm64 and source.")
+    expect page_soon_says(
+      "none of its architectures was chosen. It has all, amd64, arm64 and source."
+    )
     wait(grace * 2)
     expect public_version("s") == 1 and public_files() == usual_files(["amd64"])
-    expect page().contains("Needs attention")
+    expect page_says("Needs attention")
 
     send_section("t", 1, Map.of_pairs([("main/binary-all/Packages", "")]))
     expect is_soon_public("t", 1) and download("dists/t/main/binary-all/Packages") == ""
@@ -301,11 +299,11 @@ test "a mistaken choice doesn't empty the mirror" {
 test "a mistaken choice holds up an index that was waiting, which keeps the lists that it had" {
   with_watcher(choosing("amd64"), () => {
     send_section("s", 1, usual_lists())
-    expect soon_says("<code>pool/a_amd64.deb")
+    expect page_soon_says("<code>pool/a_amd64.deb")
     restart(choosing("amd46"))
     send("dists/s/{amd64_list}", "the next index's")
     send_usual_packages()
-    expect soon_says("none of its architectures was chosen") and not is_soon_public("s", 1)
+    expect page_soon_says("none of its architectures was chosen") and not is_soon_public("s", 1)
     restart(choosing("amd64"))
     expect is_soon_public("s", 1)
   })
@@ -325,23 +323,23 @@ test "a typo is a mistaken choice even beside all or source" {
     restart(choosing("amd46,source"))
     send_section("s", 2, lists_for_all_amd64_and_source())
     reason = "apart from all and source, none of its architectures was chosen."
-    expect soon_says("{reason} It has all, amd64 and source.")
+    expect page_soon_says("{reason} It has all, amd64 and source.")
     wait(grace * 2)
     expect public_version("s") == 1 and public_files() == before
 
     send_section("t", 1, Map.of_pairs([(source_list, usual_lists()[source_list])]))
     expect is_soon_public("t", 1)
     restart(choosing("amd46,all"))
-    expect not is_soon_public("s", 2) and page().contains(reason)
+    expect not is_soon_public("s", 2) and page_says(reason)
     restart(choosing("amd46,amd64,source"))
-    expect is_soon_public("s", 2) and soon_says("carries all, amd64 and source.</p>")
+    expect is_soon_public("s", 2) and page_soon_says("carries all, amd64 and source.</p>")
   })
 }
 
 test "a choice of just source is no mistake" {
   with_watcher(choosing("source"), () => {
     deliver(1, lists_for_all_amd64_and_source())
-    expect soon_says("carries all and source, and leaves out amd64.</p>")
+    expect page_soon_says("carries all and source, and leaves out amd64.</p>")
     expect public_files().has_all(Set.of(["pool/doc_all.deb", "pool/a.dsc"]))
     expect public_files().all(path => not path.contains("amd64"))
   })
@@ -352,9 +350,9 @@ test "a typo holds up the gain of an index that carries no machine's architectur
     deliver(1, lists_for_all_amd64_and_source())
     before = public_files()
     restart(choosing("amd46,source"))
-    expect soon_says("That can't be done with this choice") and public_files() == before
+    expect page_soon_says("That can't be done with this choice") and public_files() == before
     restart(choosing("amd64,source"))
-    expect soon_says("carries all, amd64 and source.</p>")
+    expect page_soon_says("carries all, amd64 and source.</p>")
   })
 }
 
@@ -406,8 +404,8 @@ test "an index whose only architecture is source is published without it" {
     deliver(1, Map.of_pairs([(source_list, "")]))
     restart(choosing("amd64"))
     wait(grace * 2)
-    expect page().contains("carries no architecture, and leaves out source.")
-    expect public_files().keys() == ["dists/s/Release"] and page().contains("Up to date")
+    expect page_says("carries no architecture, and leaves out source.")
+    expect public_files().keys() == ["dists/s/Release"] and page_says("Up to date")
   })
 }
 
@@ -422,19 +420,20 @@ test "a public index gains an architecture once that's whole, and keeps one that
     }
 
     restart(choosing("amd64,arm64"))
-    expect soon_says("waiting to gain arm64<") and named_as_lacking() == ["dists/s/{arm64_list}"]
+    expect page_soon_says("waiting to gain arm64<")
+      and named_as_lacking() == ["dists/s/{arm64_list}"]
 
     send("dists/s/{arm64_list}", usual_lists()[arm64_list])
     send("pool/a_arm64.deb", "\0".repeat(11))
-    expect soon_says("wrong contents") and named_as_lacking() == ["pool/a_arm64.deb"]
-    expect page().contains("waiting to gain arm64<") and page().contains(">Waiting<")
+    expect page_soon_says("wrong contents") and named_as_lacking() == ["pool/a_arm64.deb"]
+    expect page_says("waiting to gain arm64<") and page_says(">Waiting<")
     expect public_files() == usual_files(["amd64", "source"])
 
     upstream.send_packages(["a_arm64.deb"])
     everything = usual_files(["amd64", "arm64", "source"])
     expect becomes_true(5s, () => public_files() == everything)
-    expect soon_says("carries amd64, arm64 and source. Of those it carries, source will go")
-    expect not page().contains("waiting to gain") and not page().contains("retired")
+    expect page_soon_says("carries amd64, arm64 and source. Of those it carries, source will go")
+    expect not page_says("waiting to gain") and not page_says("retired")
     for _ in 0..2 {
       wait(grace * 2)
       expect public_files() == everything
@@ -450,10 +449,11 @@ test "added architectures appear together" {
     late = each("a_arm64.deb", "a.dsc")
     remove_file("m/incoming/pool/{late}")
     restart(choosing(each("amd64,arm64,source", none)))
-    expect soon_says("waiting to gain arm64 and source<")
+    expect page_soon_says("waiting to gain arm64 and source<")
       and public_files() == usual_files(["amd64"])
     upstream.send_packages([late])
-    expect soon_says("Up to date") and public_files() == usual_files(["amd64", "arm64", "source"])
+    expect page_soon_says("Up to date")
+      and public_files() == usual_files(["amd64", "arm64", "source"])
   })
 }
 
@@ -465,8 +465,8 @@ test "what's left out keeps no size from another section, and a gain then waits 
     send_rival()
     expect is_soon_public("t", 1)
     restart(choosing("amd64,arm64"))
-    expect soon_says("another size by a public or recently retired index of t")
-    expect named_as_lacking() == ["pool/a_arm64.deb"] and page().contains("Needs attention")
+    expect page_soon_says("another size by a public or recently retired index of t")
+    expect named_as_lacking() == ["pool/a_arm64.deb"] and page_says("Needs attention")
     expect public_version("s") == 1 and download("dists/s/{arm64_list}") is none
     expect download("pool/a_arm64.deb") == "1234567890"
   })
@@ -477,15 +477,15 @@ test "a newer index overtakes a gain" {
     deliver(1, usual_lists())
     remove_file("m/incoming/pool/a_arm64.deb")
     restart(choosing("amd64,arm64"))
-    expect soon_says("<code>pool/a_arm64.deb")
+    expect page_soon_says("<code>pool/a_arm64.deb")
 
     var lists = usual_lists()
     lists[arm64_list] = naming(["b_arm64.deb", "doc_all.deb"])
     send_section("s", 2, lists)
-    expect soon_says("<code>pool/b_arm64.deb") and public_version("s") == 1
+    expect page_soon_says("<code>pool/b_arm64.deb") and public_version("s") == 1
     upstream.send_packages(["b_arm64.deb"])
     expect is_soon_public("s", 2) and download("dists/s/{arm64_list}") == lists[arm64_list]
-    expect soon_says("Up to date") and page().contains("carries amd64 and arm64,")
+    expect page_soon_says("Up to date") and page_says("carries amd64 and arm64,")
 
     upstream.send_packages(["a_arm64.deb"])
     wait(1m)
@@ -498,7 +498,7 @@ test "a gain outlasts a newer index that's stalled, and doesn't hold that up" {
     deliver(1, usual_lists())
     remove_file("m/incoming/pool/a_arm64.deb")
     restart(choosing("amd64,arm64"))
-    expect soon_says("<code>pool/a_arm64.deb")
+    expect page_soon_says("<code>pool/a_arm64.deb")
     var lists = usual_lists()
     lists[arm64_list] = naming(["b_arm64.deb"])
     send_section("s", each(1, 2), lists)
@@ -518,8 +518,8 @@ test "a gain whose list can't be used leaves the section as it is" {
     lists[arm64_list] = each("Filename: ../x\nSize: 1\n", "Filename: pool/doc_all.deb\nSize: 1\n")
     deliver(1, lists)
     restart(choosing("amd64,arm64"))
-    expect soon_says("A newer index has to mend that") and page().contains("waiting to gain arm64")
-    expect page().contains("Needs attention") and public_files() == usual_files(["amd64"])
+    expect page_soon_says("A newer index has to mend that") and page_says("waiting to gain arm64")
+    expect page_says("Needs attention") and public_files() == usual_files(["amd64"])
   })
 }
 
@@ -595,7 +595,7 @@ test "a gain that fails keeps no size from another section, even after a restart
     prepare_for_gain()
     main_host().edit_disk(disk => disk.supports_swaps = false)
     start_watcher(choosing("amd64,arm64"))
-    expect soon_says("be published with more architectures")
+    expect page_soon_says("be published with more architectures")
     expect download("pool/a_arm64.deb") == "a_arm64.deb" and not has_arm64()
     if each(false, true) {
       restart_after_power_loss(choosing(each("amd64", "amd64,arm64")))
@@ -616,7 +616,7 @@ test "a section that's withdrawn during a gain only comes back with what's chose
     deliver(1, lists)
     Exec.register("xz", Script { steps: [:sleep(20s)] })
     restart(choosing("amd64,arm64"))
-    expect soon_says("Checking the index")
+    expect page_soon_says("Checking the index")
     withdraw()
     expect becomes_true(90s, () => public_version("s") == 1)
     expect download("dists/s/{source_list}") is none
@@ -644,7 +644,7 @@ test "someone who removes a gained list from public/ by hand doesn't lose the ot
   with_watcher(choosing("amd64,source"), () => {
     prepare_for_gain()
     start_watcher(choosing("arm64"))
-    expect soon_says("carries amd64, arm64 and source")
+    expect page_soon_says("carries amd64, arm64 and source")
     main_host().kill()
     remove_file("m/public/dists/s/{arm64_list}")
     start_watcher(choosing("amd64"))
@@ -660,7 +660,8 @@ test "a gain spares the usual name of a list that's no longer named" {
     deliver(1, lists)
     deliver(2, usual_lists())
     restart(choosing("amd64,arm64"))
-    expect soon_says("carries amd64 and arm64") and public_files().has("dists/s/main/Contents-i386")
+    expect page_soon_says("carries amd64 and arm64")
+      and public_files().has("dists/s/main/Contents-i386")
   })
 }
 

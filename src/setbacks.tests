@@ -3,12 +3,10 @@ import exec { Script }
 import file_details
 import io
 import server/scenarios { becomes_true, main_host, wait }
-import ./harness { restart, with_watcher }
+import ./harness { page_says, page_soon_says, restart, with_watcher }
 import ./upstream { digest, download, index_of, public_version, send, send_packages }
 
 with scenarios
-
-fn status_says(phrase: Str) -> Bool { download("status.html")?.contains(phrase) == true }
 
 fn clear_incoming(name: Str) {
   top: Path = "m/incoming"
@@ -51,7 +49,7 @@ test "an older index is published while a newer one fails, and clears the way fo
     publish_first(["x/a.deb"])
     send_index(2, ["b.deb"])
     send_file_for_folder(3)
-    expect status_says("be published")
+    expect page_says("be published")
     if each(false, true) { restart(options) }
 
     send_packages(["b.deb"])
@@ -66,9 +64,9 @@ test "a public index gains an architecture while a newer one fails" {
     publish_first(["x/a.deb"])
     send_file_for_folder(2)
     restart("--architectures amd64,i386")
-    expect becomes_true(1m, () => status_says("carries amd64 and i386"))
+    expect page_soon_says("carries amd64 and i386", deadline: 1m)
     expect public_version("s") == 1 and download("pool/i386.deb") == "i386.deb"
-    expect status_says("be published: &quot;public/pool/x") and not status_says("not here yet")
+    expect page_says("be published: &quot;public/pool/x") and not page_says("not here yet")
   })
 }
 
@@ -129,7 +127,7 @@ fn send_failing(version: Int, failure: Failure) {
     }
   }
 
-  expect becomes_true(65s, () => status_says(failure_of(version)))
+  expect page_soon_says(failure_of(version), deadline: 65s)
 }
 
 fn failure_of(version: Int) -> Text {
@@ -147,11 +145,11 @@ test "whatever makes newer indexes fail, a gain and an older index get their tur
     if second is some(failure) { send_failing(3, failure) }
 
     restart("--architectures amd64,i386")
-    expect becomes_true(1m, () => status_says("carries amd64 and i386"))
+    expect page_soon_says("carries amd64 and i386", deadline: 1m)
     send_packages(["b.deb"])
     expect becomes_true(1m, () => public_version("s") == 2)
     wait(35s)
-    expect status_says(failure_of(4)) and status_says(failure_of(3)) == (second is not none)
+    expect page_says(failure_of(4)) and page_says(failure_of(3)) == (second is not none)
   })
 }
 
@@ -172,7 +170,7 @@ test "after a failure, the page doesn't call a whole index's files absent" {
     }
 
     for _ in 0..2 {
-      expect status_says(phrase) and status_says("unchecked") and not status_says("here yet")
+      expect page_says(phrase) and page_says("unchecked") and not page_says("here yet")
       wait(1m)
     }
   })
@@ -184,11 +182,11 @@ test "during slow work, the page doesn't go on calling the files that it has fou
     index = index_of(1, [("Packages", ""), ("Packages.xz", "packed")])
     if each(false, true) { send("dists/s/InRelease", index) } else { send("dists/s/other", "") }
     wait(5s)
-    expect status_says("not here yet")
+    expect page_says("not here yet")
 
     send("dists/s/Packages.xz", "packed")
     send("dists/s/InRelease", index)
     wait(10s)
-    expect status_says("Checking the index") and not status_says("here yet")
+    expect page_says("Checking the index") and not page_says("here yet")
   })
 }

@@ -1,11 +1,9 @@
 // Tries sections whose index and signature arrive in any order, on the real main.
 import server/scenarios { main_host, read_file, remove_file, wait, write_file }
-import ./harness { restart, with_watcher }
+import ./harness { page_says, restart, with_watcher }
 import ./upstream { download, index_of, packages_list, send, send_packages }
 
 with scenarios
-
-fn status_says(phrase: Str) -> Bool { download("status.html")?.contains(phrase) == true }
 
 // Sends an index under this name, with its list but not its package.
 fn send_as(name: Str, version: Int, package: Str) {
@@ -35,14 +33,14 @@ test "a Release that was waiting when Release.gpg arrived isn't published, and i
     wait(5s)
     deliver("a.deb")
     for _ in 0..2 {
-      expect public_indexes().is_empty() and status_says("Release.gpg alone isn&#39;t published")
+      expect public_indexes().is_empty() and page_says("Release.gpg alone isn&#39;t published")
       restart()
       wait(1m)
     }
 
     send_as("InRelease", 1, "a.deb")
     expect public_indexes() == [("InRelease", 1)] and download("dists/s/Release.gpg") is none
-    expect status_says("Up to date")
+    expect page_says("Up to date")
   })
 }
 
@@ -65,7 +63,7 @@ test "a Release that was waiting doesn't replace an older InRelease, and the pag
     expect public_indexes() == [("InRelease", 1)]
     if each(false, true) { remove_file("m/incoming/dists/s/InRelease") }
     deliver("c.deb")
-    expect public_indexes() == [("InRelease", 1)] and status_says("It's unsigned")
+    expect public_indexes() == [("InRelease", 1)] and page_says("It's unsigned")
   })
 }
 
@@ -79,7 +77,7 @@ test "a signature that arrives while a Release is being published stops it" {
     send("dists/s/Release.gpg", "signature")
     main_host().edit_disk(disk => _ = disk.stall(none))
     wait(5s)
-    expect public_indexes().is_empty() and status_says("It's unsigned")
+    expect public_indexes().is_empty() and page_says("It's unsigned")
 
     send_as("InRelease", 1, "a.deb")
     expect public_indexes() == [("InRelease", 1)]

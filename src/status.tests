@@ -1,7 +1,7 @@
 // Tries failures on the real main, to see which paths the status page gives away.
 import file_details
-import server/scenarios { becomes_true, main_host, read_file, remove_file, start_command }
-import ./harness { is_soon_public, on_machine }
+import server/scenarios { main_host, remove_file, start_command }
+import ./harness { is_soon_public, on_machine, page_says, page_soon_says }
 import ./upstream { digest, index_of, public_version, send, send_index, send_packages }
 
 with scenarios
@@ -12,9 +12,6 @@ fn refuse_file(program: Str) -> u8 {
   io.print_error("{program}: {arguments[arguments.size - 1]}: File format not recognized")
   1
 }
-
-fn page() -> Text { read_file("m/public/status.html") else "" }
-fn soon_says(phrase: Str) -> Bool { becomes_true(40s, () => page().contains(phrase)) }
 
 fn need_a_folder_for_a_file(name: Str) {
   send_index("s", 1, [name])
@@ -29,7 +26,7 @@ test "a failure's path is given from the mirror's folder down" {
   on_machine(refuse_file, () => {
     _ = start_command("/here/m")
     need_a_folder_for_a_file("x")
-    expect soon_says("public/pool/x/y") and not page().contains("/here")
+    expect page_soon_says("public/pool/x/y") and not page_says("/here")
     expect public_version("t") is none
   })
 }
@@ -79,7 +76,7 @@ test "no failure gives away the mirror's folder, however that's spelled" {
   on_machine(refuse_file, () => {
     main_host().run_function(() => file_details.make_symlink("m", "secret \"é\\"))
     _ = start_command("{each("m", "./m/", "/here/./m//", "'/here/secret \"é\\'")} --grace 1s")
-    expect soon_says(cause(each(Failure.all)))
-    expect not page().contains("/here") and not page().contains("secret")
+    expect page_soon_says(cause(each(Failure.all)))
+    expect not page_says("/here") and not page_says("secret")
   })
 }
