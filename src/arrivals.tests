@@ -1,13 +1,10 @@
-import server/scenarios { main_host, move_clock, read_file, wait, write_file }
+import server/scenarios { move_clock, read_file, wait, write_file }
+import ./bench { with_disk }
 
 with scenarios
 
-fn on_machine(steps: fn()) {
-  scenarios.run(() => 0, autostart: false, () => main_host().run_function(steps))
-}
-
 test "a file has arrived once it has its stated size and has been left alone" {
-  on_machine(() => {
+  with_disk(() => {
     expect find_settled(".", "a", 4, 2s) fails Lack.absent
     write_file("a", "12")
     wait(3s)
@@ -21,7 +18,7 @@ test "a file has arrived once it has its stated size and has been left alone" {
 }
 
 test "a file of the right size hasn't arrived while it's open for writing" {
-  on_machine(() => {
+  with_disk(() => {
     file = io.open_to_write("a")
     file.resize(4)
     wait(3s)
@@ -32,7 +29,7 @@ test "a file of the right size hasn't arrived while it's open for writing" {
 }
 
 test "a clock that's set back doesn't keep a file waiting" {
-  on_machine(() => {
+  with_disk(() => {
     write_file("a", "1234")
     move_clock(-1h)
     expect find_settled(".", "a", 4, 2s) succeeds
@@ -40,7 +37,7 @@ test "a clock that's set back doesn't keep a file waiting" {
 }
 
 test "a folder, a pipe or a link that leads out of incoming/ is never taken" {
-  on_machine(() => {
+  with_disk(() => {
     write_file("secret", "1234")
     io.make_folders("incoming/folder")
     file_details.make_pipe("incoming/pipe", 0o644)
@@ -51,7 +48,7 @@ test "a folder, a pipe or a link that leads out of incoming/ is never taken" {
 }
 
 test "a copy can be read by anyone, and is refused if the original changed after its check" {
-  on_machine(() => {
+  with_disk(() => {
     io.save_private("a", "1234")
     wait(3s)
     settled = find_settled(".", "a", 4, 2s)

@@ -1,15 +1,10 @@
 import exec { Script }
-import server/scenarios { main_host, remove_file, write_file }
+import server/scenarios { remove_file, write_file }
+import ./bench { with_mirror }
 import ./ledger { Ledger }
 import ./upstream { digest, index_of, packages_list, send, send_packages }
 
 with scenarios, Holds = Ledger.new(1h, Map())
-
-fn with_mirror(steps: fn(Mirror)) {
-  scenarios.run(() => 0, autostart: false, () => {
-    main_host().run_function(() => steps(Mirror.new("m", grace: 1h, settle_time: 0s)))
-  })
-}
 
 fn candidate_for(lists: [(Str, Str)]) -> Candidate {
   contents = index_of(1, lists).into_bytes()

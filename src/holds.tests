@@ -1,15 +1,15 @@
-import server/scenarios { main_host, move_clock, wait, write_file }
+import server/scenarios { move_clock, wait, write_file }
+import ./bench { with_mirror }
 import ./ledger { Ledger }
 import ./upstream { digest }
 
 with scenarios, Holds = Ledger.new(1h, Map()), PublicLock = semaphore.Semaphore.new(1)
 
-fn with_mirror(steps: fn(Mirror)) {
-  scenarios.run(() => 0, autostart: false, () => {
-    main_host().run_function(() => {
-      io.make_folders("m/public/dists")
-      steps(Mirror.new("m", grace: 1h, settle_time: 0s))
-    })
+// Retiring an index syncs public/dists, so that has to be there.
+fn with_dists(steps: fn(Mirror)) {
+  with_mirror(mirror => {
+    io.make_folders("m/public/dists")
+    steps(mirror)
   })
 }
 
@@ -17,7 +17,7 @@ fn index(version: Str) -> IndexId { IndexId { section: "stable", digest: digest(
 fn files(names: [Str]) -> Listing { Map.of(names, name => (name, 1)) }
 
 test "the next run knows what's in use, and when the rest was retired" {
-  with_mirror(mirror => {
+  with_dists(mirror => {
     expect acquire(mirror, index("1"), files(["old", "kept"]))
     expect acquire(mirror, index("2"), files(["kept", "new"]))
     retire_all_but(mirror, "stable", index("2"))
@@ -30,7 +30,7 @@ test "the next run knows what's in use, and when the rest was retired" {
 }
 
 test "setting the clock forward doesn't end a grace period, now or after a restart" {
-  with_mirror(mirror => {
+  with_dists(mirror => {
     expect acquire(mirror, index("1"), files(["a"]))
     move_clock(100h)
     retire_all_but(mirror, "stable", none)
@@ -43,7 +43,7 @@ test "setting the clock forward doesn't end a grace period, now or after a resta
 }
 
 test "an index that's public again is no longer retired" {
-  with_mirror(mirror => {
+  with_dists(mirror => {
     expect acquire(mirror, index("1"), files(["a"]))
     retire_all_but(mirror, "stable", none)
     retire_all_but(mirror, "stable", index("1"))
@@ -53,7 +53,7 @@ test "an index that's public again is no longer retired" {
 }
 
 test "a public index's other hold is only retired if it's known which is for its folder" {
-  with_mirror(mirror => {
+  with_dists(mirror => {
     (partial, is_exact) = (id_of("stable", digest("1"), ["arm64"]), each(false, true))
     expect acquire(mirror, partial, files(["amd64"]))
     expect acquire(mirror, index("1"), files(["amd64", "arm64"]))
@@ -67,14 +67,14 @@ test "a public index's other hold is only retired if it's known which is for its
 }
 
 test "a damaged hold isn't taken for an empty one" {
-  with_mirror(mirror => {
+  with_dists(mirror => {
     write_file("m/work/stable/holds/{digest("1")}", each("", "damaged"))
     expect load_all(mirror.layout) fails Damaged { .. }
   })
 }
 
 test "a failed retry leaves a grace period as it was, even if the clock is set before a restart" {
-  with_mirror(mirror => {
+  with_dists(mirror => {
     expect acquire(mirror, index("1"), files(["a"]))
     retire_all_but(mirror, "stable", none)
     wait(20m)

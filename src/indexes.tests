@@ -1,13 +1,8 @@
-import server/scenarios { main_host, write_file }
+import server/scenarios { write_file }
+import ./bench { with_mirror }
 import ./upstream { index_of, send }
 
 with scenarios
-
-fn with_mirror(steps: fn(Mirror)) {
-  scenarios.run(() => 0, autostart: false, () => {
-    main_host().run_function(() => steps(Mirror.new("m", grace: 1h, settle_time: 0s)))
-  })
-}
 
 fn version(number: Int) -> Text { index_of(number, [("Packages", "")]) }
 

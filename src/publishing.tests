@@ -1,16 +1,11 @@
-import server/scenarios { main_host, read_file, remove_file, write_file }
+import server/scenarios { read_file, remove_file, write_file }
+import ./bench { with_mirror }
 import ./candidate { Arrival }
 import ./ledger { Ledger }
 import ./mirror { Holds }
 import ./upstream { digest, index_of, packages_list, send, send_packages }
 
 with scenarios, Holds = Ledger.new(1h, Map()), PublicLock = semaphore.Semaphore.new(1)
-
-fn with_mirror(steps: fn(Mirror)) {
-  scenarios.run(() => 0, autostart: false, () => {
-    main_host().run_function(() => steps(Mirror.new("m", grace: 1h, settle_time: 0s)))
-  })
-}
 
 fn complete_candidate(mirror: Mirror, version: Int, packages: [Str]) -> Candidate {
   send_packages(packages)

@@ -2,19 +2,15 @@ import exec { Script }
 import io
 import semaphore
 import server/scenarios { main_host }
+import ./bench { with_mirror }
 import ./ledger { Ledger }
 import ./mirror { Holds, Mirror, PublicLock }
 import ./upstream { index_of, packages_list, send, send_index, send_packages }
 
 with scenarios, Holds = Ledger.new(1h, Map()), PublicLock = semaphore.Semaphore.new(1)
 
-fn on_machine(steps: fn()) {
-  scenarios.run(() => 0, autostart: false, () => main_host().run_function(steps))
-}
-
 // Makes a pass over the section, and expects its report to say all of these.
-fn expect_report(standing: Standing, phrases: [Str]) {
-  mirror = Mirror.new("m", grace: 1h, settle_time: 0s)
+fn expect_report(mirror: Mirror, standing: Standing, phrases: [Str]) {
   var stable = Section.open(mirror, "stable")
   stable.pass(mirror)
   report = of_section(mirror, stable, Holds.summaries("stable"))
@@ -23,12 +19,12 @@ fn expect_report(standing: Standing, phrases: [Str]) {
 }
 
 test "each lacking file is counted under its reason, and the first few are named" {
-  on_machine(() => {
+  with_mirror(mirror => {
     many = List.filled_by(30, number => "absent-{number}")
     send_index("stable", 1, many.map(name => name[..]) + ["<short>", "here"])
     send("pool/<short>", "12")
     send_packages(["here"])
-    expect_report(:waiting, [
+    expect_report(mirror, :waiting, [
       "It lacks 31 of its 33 files.",
       "30 files are not here yet",
       "pool/absent-24",
@@ -41,27 +37,27 @@ test "each lacking file is counted under its reason, and the first few are named
 }
 
 test "a report says why an index was refused, and what's being kept" {
-  on_machine(() => {
-    expect_report(:waiting, ["InRelease file is not here yet"])
+  with_mirror(mirror => {
+    expect_report(mirror, :waiting, ["InRelease file is not here yet"])
     send("dists/stable/Release", "nonsense\n")
-    expect_report(:stuck, ["it has no valid Date field"])
+    expect_report(mirror, :stuck, ["it has no valid Date field"])
     send_index("stable", 2, [])
-    expect_report(:current, [])
+    expect_report(mirror, :current, [])
     send_index("stable", 1, [])
-    expect_report(:waiting, ["is older than the public one"])
+    expect_report(mirror, :waiting, ["is older than the public one"])
     send_index("stable", 1_000_000, [])
-    expect_report(:waiting, ["is dated 2141-"])
+    expect_report(mirror, :waiting, ["is dated 2141-"])
     send_index("stable", 3, ["ant"])
     send_packages(["ant"])
-    expect_report(:current, ["Keeping 1 file of a retired index until 2027-03-01 10:00:"])
+    expect_report(mirror, :current, ["Keeping 1 file of a retired index until 2027-03-01 10:00:"])
   })
 }
 
 test "a report says what more copying won't mend" {
-  on_machine(() => {
+  with_mirror(mirror => {
     send_index("stable", 1, ["ant"])
     send_packages(["ant"])
-    expect_report(:current, [])
+    expect_report(mirror, :current, [])
     (list, phrase) = each(
       ("Filename: pool/ant\nSize: 4\n", "needed at another size by a public or recently retired"),
       ("Filename: pool\nSize: 4\n", "here as a folder"),
@@ -70,12 +66,12 @@ test "a report says what more copying won't mend" {
 
     send("dists/stable/Packages", list)
     send("dists/stable/Release", index_of(2, [("Packages", list)]))
-    expect_report(:stuck, [phrase])
+    expect_report(mirror, :stuck, [phrase])
   })
 }
 
 test "a report adds why a layout isn't published, exactly when that's so" {
-  on_machine(() => {
+  with_mirror(mirror => {
     index = index_of(1, [("Packages", "")])
     top: [Text] = each([], ["Release.gpg"], ["Release", "Release.gpg"], ["Release"], ["InRelease"])
     for name in top { send("dists/stable/{name}", index) }
@@ -90,7 +86,6 @@ test "a report adds why a layout isn't published, exactly when that's so" {
     )
 
     send("dists/stable/{below}", contents)
-    mirror = Mirror.new("m", grace: 1h, settle_time: 0s)
     var stable = Section.open(mirror, "stable")
     stable.pass(mirror)
     text = Html.join(of_section(mirror, stable, []).details).text()
@@ -108,7 +103,7 @@ fn says_absent(mirror: Mirror, section: Section) -> Bool {
 
 test "whichever call of the disk fails, no file that has arrived is called absent" {
   set_time_limit(120s)
-  on_machine(() => {
+  with_mirror(mirror => {
     list = packages_list(["ant", "bee"])
     Exec.register("xz", Script { steps: [:stdout(list)] })
     files: List<(Text, Text)> = [
@@ -119,7 +114,6 @@ test "whichever call of the disk fails, no file that has arrived is called absen
     ]
 
     // An earlier pass finds some of them, and rightly calls the next one absent.
-    mirror = Mirror.new("m", grace: 1h, settle_time: 0s)
     var stable = Section.open(mirror, "stable")
     early = each(0..3)
     for (path, contents) in files[..early] { send(path, contents) }
@@ -138,11 +132,10 @@ test "whichever call of the disk fails, no file that has arrived is called absen
 }
 
 test "a compressed form is only called absent if it is" {
-  on_machine(() => {
+  with_mirror(mirror => {
     send("dists/stable/Release", index_of(1, [("Packages", "\n"), ("Packages.xz", "packed")]))
     found: Text? = each(none, "pack", "PACKED")
     if found is some(contents) { send("dists/stable/Packages.xz", contents) }
-    mirror = Mirror.new("m", grace: 1h, settle_time: 0s)
     var stable = Section.open(mirror, "stable")
     stable.pass(mirror)
     expect says_absent(mirror, stable) == (found is none)

@@ -2,6 +2,7 @@ import io
 import semaphore
 import tasks
 import server/scenarios { main_host, move_clock, read_file, write_file }
+import ./bench { with_mirror }
 import ./ledger { Ledger }
 import ./mirror { PublicLock }
 import ./upstream {
@@ -13,11 +14,10 @@ with scenarios, Holds = Ledger.new(1h, Map()), PublicLock = semaphore.Semaphore.
 type Trial { mirror: Mirror, section: Section }
 
 fn with_section(steps: fn(edit Trial)) {
-  scenarios.run(() => 0, autostart: false, () => main_host().run_function(() => {
-    mirror = Mirror.new("m", grace: 1h, settle_time: 0s)
+  with_mirror(mirror => {
     var trial = Trial { mirror, section: Section.open(mirror, "stable") }
     steps(edit trial)
-  }))
+  })
 }
 
 // These return the version that's public afterward.

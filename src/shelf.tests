@@ -1,15 +1,12 @@
 import codec
 import exec { Script }
-import server/scenarios { main_host, read_file, write_file }
+import server/scenarios { write_file }
+import ./bench { with_disk }
 import ./packing { CannotUnpack }
 
 with scenarios
 
-fn with_shelf(steps: fn(Shelf)) {
-  scenarios.run(() => 0, autostart: false, () => {
-    main_host().run_function(() => steps(Shelf.new(Layout.new("."), "stable")))
-  })
-}
+fn with_shelf(steps: fn(Shelf)) { with_disk(() => steps(Shelf.new(Layout.new("."), "stable"))) }
 
 fn list_of(name: Str, contents: Str) -> ListFile {
   ListFile { name, size: contents.size, digest: codec.hex(sha256.sha256(contents)) }

@@ -1,12 +1,12 @@
 import server/scenarios { main_host, read_file, write_file }
+import ./bench { with_mirror }
 import ./ledger { IndexId, Ledger }
 import ./upstream { digest }
 
 with scenarios, Holds = Ledger.new(0s, Map()), PublicLock = semaphore.Semaphore.new(1)
 
 test "a sweep finishes, and removes nothing, where a later index has made a file or a folder" {
-  scenarios.run(() => 0, autostart: false, () => main_host().run_function(() => {
-    mirror = Mirror.new("m", grace: 0s, settle_time: 0s)
+  with_mirror(grace: 0s, mirror => {
     id = IndexId { section: "stable", digest: digest("1") }
     io.make_folders("m/public/dists")
     expect holds.acquire(mirror, id, Map.of_pairs([("pool/a/b/c", 1)]))
@@ -16,12 +16,11 @@ test "a sweep finishes, and removes nothing, where a later index has made a file
     write_file(later, "later")
     sweep(mirror, "stable")
     expect Holds.summaries("stable").is_empty() and read_file(later) == "later"
-  }))
+  })
 }
 
 test "a file that can't be removed keeps no other, and is tried again" {
-  scenarios.run(() => 0, autostart: false, () => main_host().run_function(() => {
-    mirror = Mirror.new("m", grace: 0s, settle_time: 0s)
+  with_mirror(grace: 0s, mirror => {
     io.make_folders("m/public/dists")
     paths: [Text] = ["pool/a", "pool/b", "pool/c", "pool/d"]
     for files in paths.chunks(2) {
@@ -39,5 +38,5 @@ test "a file that can't be removed keeps no other, and is tried again" {
     main_host().edit_disk(disk => disk.denied = [])
     sweep(mirror, "stable")
     expect Holds.summaries("stable").is_empty() and read_file("m/public/{stuck}") is none
-  }))
+  })
 }
