@@ -5,28 +5,28 @@ import sim
 import server/scenarios { consistently, main_host, wait, write_file }
 import ./harness {
   is_soon_public, page_says, page_soon_says, restart_after_power_loss, start_watcher, with_watcher,
+  withdraw,
 }
-import ./upstream { download, index_of, public_version, send }
+import ./upstream { clear_incoming, download, public_version, send, send_lists }
 
 with scenarios
 
-fn clear_incoming(name: Str) {
-  top: Path = "m/incoming"
-  main_host().run_function(() => io.remove_tree(top.inside(name) else panic("it's a plain path")))
-}
-
-// Sends an index and its packages, in place of all those in incoming/. Its other lists aren't sent.
-fn send_section(section: Str, version: Int, packages: [(Str, Str)], others: [(Str, Str)] = []) {
+// Sends an index and its packages, in place of all those in incoming/.
+fn send_with_packages(
+  section: Str,
+  version: Int,
+  packages: [(Str, Str)],
+  unsent: [(Str, Str)] = [],
+) {
   clear_incoming("pool")
   for (path, contents) in packages { send(path, contents) }
   list = packages.map(((path, contents)) => "Filename: {path}\nSize: {contents.size}\n").join("\n")
-  send("dists/{section}/Packages", list)
-  send("dists/{section}/Release", index_of(version, [("Packages", list[..])] + others))
+  send_lists(section, version, [("Packages", list)], unsent)
 }
 
 // Makes t's index complete, though its lists x and x/y can't both be published.
 fn send_clashing_lists(packages: [(Str, Str)]) {
-  send_section("t", 2, packages, [("x", "file"), ("x/y", "below")])
+  send_with_packages("t", 2, packages, [("x", "file"), ("x/y", "below")])
   send("dists/t/x", "file")
   wait(5s)
   clear_incoming("dists/t/x")
@@ -38,7 +38,7 @@ test "a section that was never public doesn't keep a size from another" {
     send_clashing_lists([("pool/a.deb", "123456789")])
     expect page_soon_says("be published")
 
-    send_section("u", 1, [("pool/a.deb", "1234567890")])
+    send_with_packages("u", 1, [("pool/a.deb", "1234567890")])
     expect is_soon_public("u", 1) and download("pool/a.deb") == "1234567890"
     wait(1m)
     expect public_version("t") is none
@@ -61,23 +61,23 @@ fn fail_to_publish(failure: Failure, package: (Str, Str)) {
   match failure {
     :clashing_lists => send_clashing_lists([package])
     :overlong_list => {
-      send_section("t", 2, [package], [("a", "same"), ("{"x".repeat(300)}", "same")])
+      send_with_packages("t", 2, [package], [("a", "same"), ("{"x".repeat(300)}", "same")])
       send("dists/t/a", "same")
     }
     :folder_in_the_way => {
-      send_section("s", 1, [("pool/taken/inside", "s")])
+      send_with_packages("s", 1, [("pool/taken/inside", "s")])
       expect is_soon_public("s", 1)
-      send_section("t", 2, [package, ("pool/taken", "t")])
+      send_with_packages("t", 2, [package, ("pool/taken", "t")])
     }
     :no_exchange => {
-      send_section("t", 1, [])
+      send_with_packages("t", 1, [])
       expect is_soon_public("t", 1)
       main_host().edit_disk(disk => disk.supports_swaps = false)
-      send_section("t", 2, [package])
+      send_with_packages("t", 2, [package])
     }
     :no_permission => {
       make_read_only("m/public/closed")
-      send_section("t", 2, [package, ("closed/b", "t")])
+      send_with_packages("t", 2, [package, ("closed/b", "t")])
     }
   }
 
@@ -94,7 +94,7 @@ test "however an attempt failed, it keeps no name from another section, even aft
     }
 
     wanted = each("pool/a/b", "pool/a", "pool/a/b/c")
-    send_section("u", 1, [(wanted, "uu")])
+    send_with_packages("u", 1, [(wanted, "uu")])
     expect is_soon_public("u", 1)
     expect consistently(35s, () => download(wanted) == "uu" and public_version("t") != 2)
     expect not page_says("of a retired index")
@@ -105,14 +105,14 @@ test "an attempt that's stopped for lack of memory keeps no size, even after a r
   set_time_limit(120s)
   sim.allow_panics(10)
   with_watcher(() => {
-    send_section("t", 1, [])
+    send_with_packages("t", 1, [])
     expect is_soon_public("t", 1)
     main_host().kill()
 
     // It runs out as it goes through the old folder, once the package is in place.
     folder = "m/public/dists/t/{"{"x".repeat(200)}/".repeat(15)}"
     for number in 0..500 { write_file("{folder}{number}", "") }
-    send_section("t", 2, [("pool/a", "t")])
+    send_with_packages("t", 2, [("pool/a", "t")])
     start_watcher("--grace 1h --memory 1")
     expect page_soon_says("memory") and download("pool/a") == "t"
     if each(false, true) {
@@ -120,7 +120,7 @@ test "an attempt that's stopped for lack of memory keeps no size, even after a r
       wait(5s)
     }
 
-    send_section("u", 1, [("pool/a", "uu")])
+    send_with_packages("u", 1, [("pool/a", "uu")])
     expect is_soon_public("u", 1) and public_version("t") == 1
   })
 }
@@ -132,7 +132,7 @@ test "what a failed attempt placed serves its retries, and goes once it's given 
     wait(2h)
     expect download("pool/a") == "t"
 
-    send_section("t", 3, [])
+    send_with_packages("t", 3, [])
     wait(65m)
     expect public_version("t") == 3 and download("pool/a") is none
   })
@@ -140,10 +140,10 @@ test "what a failed attempt placed serves its retries, and goes once it's given 
 
 test "a failed attempt doesn't free a name that a public index needs" {
   with_watcher(() => {
-    send_section("s", 1, [("pool/a/b", "t")])
+    send_with_packages("s", 1, [("pool/a/b", "t")])
     expect is_soon_public("s", 1)
     fail_to_publish(:clashing_lists, ("pool/a/b", "t"))
-    send_section("u", 1, [(each("pool/a/b", "pool/a", "pool/a/b/c"), "uu")])
+    send_with_packages("u", 1, [(each("pool/a/b", "pool/a", "pool/a/b/c"), "uu")])
     wait(2h)
     expect public_version("u") is none and download("pool/a/b") == "t"
   })
@@ -162,9 +162,9 @@ fn kill_during_attempt() {
 
 // Has t's index be public, and then withdrawn. Its retries fail.
 fn withdraw_after_publishing() {
-  send_section("t", 2, [("pool/a", "t")])
+  send_with_packages("t", 2, [("pool/a", "t")])
   expect is_soon_public("t", 2)
-  main_host().run_function(() => io.rename("m/public/dists/t", "withdrawn"))
+  withdraw("t")
   make_read_only("m/public/dists")
   wait(35s)
 }
@@ -172,14 +172,14 @@ fn withdraw_after_publishing() {
 test "an index that may have been seen keeps its grace period, and failed retries add nothing" {
   set_time_limit(120s)
   with_watcher(() => {
-    send_section("u", 1, [])
+    send_with_packages("u", 1, [])
     expect is_soon_public("u", 1)
     if each(false, true) { kill_during_attempt() } else { withdraw_after_publishing() }
     wait(30m, jumps: 5)
     expect page_says("be published")
     if each(false, true) { restart_after_power_loss() }
 
-    send_section("u", 2, [("pool/a", "uu")])
+    send_with_packages("u", 2, [("pool/a", "uu")])
     wait(29m, jumps: 5)
     expect download("pool/a") == "t" and page_says("retired index of t")
     wait(2m, jumps: 5)

@@ -3,7 +3,7 @@ import file_details
 import io
 import server/scenarios { becomes_true, main_host, wait }
 import ./harness { is_soon_public, page_says, page_soon_says, with_watcher }
-import ./upstream { digest, download, index_of, public_version, send }
+import ./upstream { digest, download, public_version, send, send_lists }
 
 with scenarios
 
@@ -18,11 +18,6 @@ fn packages_entry(hash: Str?) -> Text {
 fn sources_entry(hash: Str?) -> Text {
   field = hash.map(given => "Checksums-Sha256:\n {given} 4 ola.deb\n") else ""
   "Directory: pool\nFiles:\n 00 4 ola.deb\n{field}"
-}
-
-fn send_lists(version: Int, lists: [(Str, Str)]) {
-  for (name, contents) in lists { send("dists/s/{name}", contents) }
-  send("dists/s/Release", index_of(version, lists))
 }
 
 fn is_named_as_wrong() -> Bool {
@@ -48,7 +43,7 @@ fn write_in_place(contents: Str) {
 test "a package with the wrong contents is waited for, until the good one is written over it" {
   with_watcher(() => {
     (given, capitals) = (packages_entry(good_digest), sources_entry(good_digest.upper_ascii()))
-    send_lists(1, match each(0..3) {
+    send_lists("s", 1, match each(0..3) {
       0 => [("Packages", given)]
       1 => [("Sources", capitals)]
       else => [("a/Packages", given), ("b/Packages", packages_entry(none))]
@@ -66,7 +61,7 @@ test "a package with the wrong contents is waited for, until the good one is wri
 
 test "a package that's given no digest only needs its size" {
   with_watcher(() => {
-    send_lists(1, [("Packages", packages_entry(none))])
+    send_lists("s", 1, [("Packages", packages_entry(none))])
     send("pool/ola.deb", zeros)
     expect_soon_public(1, zeros)
   })
@@ -75,7 +70,7 @@ test "a package that's given no digest only needs its size" {
 test "an index that gives a package two digests is refused" {
   with_watcher(() => {
     other = packages_entry("0".repeat(64))
-    send_lists(1, [("a/Packages", packages_entry(good_digest)), ("b/Packages", other)])
+    send_lists("s", 1, [("a/Packages", packages_entry(good_digest)), ("b/Packages", other)])
     send("pool/ola.deb", good)
     wait(1m)
     expect public_version("s") is none
@@ -86,7 +81,7 @@ test "an index that gives a package two digests is refused" {
 test "a package that's public at its stated size isn't replaced, whatever its new digest" {
   with_watcher(() => {
     for version, contents in [good, "oi!\n"] {
-      send_lists(version, [("Packages", packages_entry(digest(contents)))])
+      send_lists("s", version, [("Packages", packages_entry(digest(contents)))])
       send("pool/ola.deb", contents)
       expect_soon_public(version, good)
     }
@@ -131,7 +126,7 @@ test "what's published is the first file to match every digest that the index gi
     }
 
     is_refused = wanted.size > 1 or mentions.any(mention => mention.given is :malformed)
-    send_lists(1, lists.map(((name, list)) => (name[..], list[..])))
+    send_lists("s", 1, lists.map(((name, list)) => (name[..], list[..])))
     var public: Text? = none
     for contents in arrivals {
       send("pool/ola.deb", bytes_of(contents))
@@ -153,7 +148,7 @@ test "a package that can't be read is named as that, and is checked once it can 
     path: Path = "m/incoming/pool/ola.deb"
     send("pool/ola.deb", good)
     main_host().run_function(() => file_details.chmod(path, 0))
-    send_lists(1, [("Packages", packages_entry(good_digest))])
+    send_lists("s", 1, [("Packages", packages_entry(good_digest))])
     wait(1m)
     expect page_says("unreadable") and page_says("pool/ola.deb")
 
@@ -164,7 +159,9 @@ test "a package that can't be read is named as that, and is checked once it can 
 
 test "a package that goes bad without a sign after its check isn't published, and is named" {
   with_watcher(() => {
-    send_lists(1, [("Packages", "{packages_entry(good_digest)}\nFilename: pool/late\nSize: 0\n")])
+    send_lists("s", 1, [
+      ("Packages", "{packages_entry(good_digest)}\nFilename: pool/late\nSize: 0\n"),
+    ])
     send("pool/ola.deb", good)
     wait(10s)
     main_host().edit_disk(disk => disk.files["m/incoming/pool/ola.deb"] = copy zeros.bytes)

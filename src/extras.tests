@@ -9,7 +9,7 @@ import ./harness {
   is_soon_public, on_machine, page, page_says, page_soon_says, restart, restart_after_power_loss,
   start_watcher, with_watcher,
 }
-import ./upstream { digest, download, index_of, public_version, send, send_index, send_packages }
+import ./upstream { digest, download, public_version, send, send_index, send_lists, send_packages }
 
 with scenarios
 
@@ -212,8 +212,7 @@ test "a file and a folder can take each other's place" {
 // Sends an index whose only package is README, with these contents.
 fn send_index_of_readme(section: Str, contents: Str) {
   list = "Filename: README\nSize: {contents.size}\nSHA256: {digest(contents)}\n"
-  send("dists/{section}/Packages", list)
-  send("dists/{section}/Release", index_of(1, [("Packages", list)]))
+  send_lists(section, 1, [("Packages", list)])
 }
 
 test "an extra that's also a package only changes or goes after its grace period" {
@@ -364,8 +363,8 @@ type Step =
   | make_folder(Name)
   | restart(is_listed: [Bool; 3], is_power_lost: Bool)
 
-// Makes way for a file, as a copying tool does.
-fn clear_incoming(name: Name) {
+// Clears incoming/ of what's in a file's way, as a copying tool does.
+fn make_way_for(name: Name) {
   top = Layout.new("m").in_incoming(name.path.cut('/').0)
   main_host().run_function(() => {
     if name is not :readme or io.stat(top)?.kind == :folder { io.remove_tree(top) }
@@ -380,7 +379,7 @@ test "public/ and the page follow a plain model of extras" (steps: [Step; 12]) {
     var listed = Set.of(Name.all), incoming = Map<Name, Contents>(), public = Map<Name, Contents>()
     for step in steps {
       if step is :write(name, _) | :delete(name) | :make_folder(name) {
-        clear_incoming(name)
+        make_way_for(name)
         incoming.retain((other, _) => other != name and not collide(other, name))
       }
 

@@ -1,4 +1,5 @@
 // Runs the real main on a simulated machine, where the mirror's folder is m.
+import io
 import server/scenarios { becomes_true, main_host, no_other_programs, read_file, start_command }
 import ./main
 import ./upstream { public_version }
@@ -38,6 +39,11 @@ pub fn restart(options: Str = usual_options) {
 pub fn restart_after_power_loss(options: Str = usual_options) {
   main_host().power_loss()
   start_watcher(options)
+}
+
+// Moves a section's folder out of public/, to the name "withdrawn".
+pub fn withdraw(section: Str) {
+  main_host().run_function(() => io.rename("m/public/dists/{section}", "withdrawn"))
 }
 
 // Enough for a file to settle, and for the watcher to act on it. A test that needs longer, as for a

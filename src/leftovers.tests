@@ -4,7 +4,7 @@ import ./harness {
   is_soon_public, page_says, page_soon_says, restart, restart_after_power_loss, start_watcher,
   with_watcher,
 }
-import ./upstream { digest, download, index_of, public_version, send }
+import ./upstream { digest, download, public_version, send, send_lists }
 
 with scenarios
 
@@ -12,18 +12,16 @@ const package = "pool/a.deb"
 
 // Sends an index that gives the package three bytes, and the digest of any contents. One that's
 // doomed fails after it has placed the package, since it has lists named both x and x/y.
-fn send_index(section: Str, version: Int, contents: Str?, is_doomed: Bool = false) {
+fn send_with_digest_of(section: Str, version: Int, contents: Str?, is_doomed: Bool = false) {
   field = contents.map(given => "SHA256: {digest(given)}\n") else ""
   list = "Filename: {package}\nSize: 3\n{field}"
-  var lists: List<(Str, Str)> = [("Packages", list), ("x", "same")]
-  for (name, text) in lists { send("dists/{section}/{name}", text) }
-  if is_doomed { lists.push(("x/y", "same")) }
-  send("dists/{section}/Release", index_of(version, lists))
+  unsent: List<(Str, Str)> = if is_doomed { [("x/y", "same")] } else { [] }
+  send_lists(section, version, [("Packages", list), ("x", "same")], unsent)
 }
 
 fn fail_with_one(section: Str) {
   send(package, "one")
-  send_index(section, 1, "one", is_doomed: true)
+  send_with_digest_of(section, 1, "one", is_doomed: true)
   expect page_soon_says("be published", deadline: 10s) and download(package) == "one"
 }
 
@@ -32,7 +30,7 @@ test "a package that only a failed attempt placed gives way to the one that an i
     fail_with_one("t")
     if each(false, true) { restart() }
     section = each("u", "t")
-    send_index(section, 2, "two")
+    send_with_digest_of(section, 2, "two")
     wait(1m)
     expect public_version(section) is none and download(package) == "one"
     expect page_says("the wrong contents</h4><ul><li><code>{package}<")
@@ -49,10 +47,10 @@ test "a package that only a failed attempt placed gives way to the one that an i
 test "a package that a public index needs stays, though a failed attempt has it too" {
   with_watcher(() => {
     send(package, "one")
-    send_index("s", 1, "one")
+    send_with_digest_of("s", 1, "one")
     expect is_soon_public("s", 1)
     fail_with_one("t")
-    send_index("u", 1, "two")
+    send_with_digest_of("u", 1, "two")
     send(package, "two")
     expect is_soon_public("u", 1) and download(package) == "one"
   })
@@ -79,7 +77,7 @@ test "the first index to show a package has it as it says, and it then stays" (
     for version, step in steps {
       match step {
         :index(suite, given, is_doomed) => {
-          send_index(suite.name, version, given?.name, is_doomed)
+          send_with_digest_of(suite.name, version, given?.name, is_doomed)
           sent[version] = given
           if not is_doomed { sound[suite] = version }
         }
@@ -119,7 +117,7 @@ test "sections that start at once don't trade a package, whichever of them is sl
     fail_with_one("t")
     main_host().kill()
     send(package, "two")
-    for section in ["s", "u"] { send_index(section, 1, "two") }
+    for section in ["s", "u"] { send_with_digest_of(section, 1, "two") }
     wait(5s)
     simulate(only: [:slow], () => {
       start_watcher()
@@ -135,7 +133,7 @@ test "wherever a crash cuts into replacing a package, the index gets the good on
   with_watcher(() => {
     fail_with_one("t")
     send(package, "two")
-    send_index("u", 1, "two")
+    send_with_digest_of("u", 1, "two")
     simulate(only: [:crash, :power_loss], () => wait(4s))
     restart()
     expect is_soon_public("u", 1) and download(package) == "two"

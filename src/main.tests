@@ -8,11 +8,11 @@ import server/scenarios {
 }
 import ./harness {
   is_soon_public, on_machine, page, page_says, page_soon_says, restart, restart_after_power_loss,
-  start_watcher, with_watcher,
+  start_watcher, with_watcher, withdraw,
 }
 import ./upstream {
   digest, download, index_of, long_digest, packages_list, public_version, send, send_index,
-  send_packages,
+  send_lists, send_packages,
 }
 
 with scenarios
@@ -42,13 +42,11 @@ test "a section that's stalled in any way doesn't delay another" {
     send_index("lacking", 1, ["never"])
     send("dists/garbled/Release", "nonsense")
     Exec.register("xz", Script { steps: [:sleep(24h)] })
-    send("dists/hung/Packages.xz", "packed")
-    send("dists/hung/Release", index_of(1, [("Packages.xz", "packed")]))
+    send_lists("hung", 1, [("Packages.xz", "packed")])
 
     // This one wants a package of the healthy section at another size.
     greedy = "Filename: pool/ant\nSize: 4\n\nFilename: pool/never\nSize: 5\n"
-    send("dists/greedy/Packages", greedy)
-    send("dists/greedy/Release", index_of(1, [("Packages", greedy)]))
+    send_lists("greedy", 1, [("Packages", greedy)])
     send("pool/ant", "ant!")
     wait(10s)
 
@@ -71,8 +69,7 @@ test "a list that unpacks to more than there's memory for only stops its own sec
     )
 
     Exec.register("xz", Script { steps: [:stdout(unpacked)] })
-    send("dists/huge/Sources.xz", "packed")
-    send("dists/huge/Release", index_of(1, [("Sources.xz", "packed")]))
+    send_lists("huge", 1, [("Sources.xz", "packed")])
     expect page_soon_says("memory")
     deliver("healthy", 1, ["ant"])
 
@@ -90,10 +87,6 @@ fn deliver(section: Str, version: Int, packages: [Str]) {
 fn exists(path: Str) -> Bool {
   top: Path = "m"
   main_host().run_function(() => io.exists(top.inside(path) else panic("it's a plain path")))
-}
-
-fn withdraw(section: Str) {
-  main_host().run_function(() => io.rename("m/public/dists/{section}", "withdrawn"))
 }
 
 test "a package and a list that are no longer listed stay for the grace period, and then go" {
@@ -190,8 +183,7 @@ test "a withdrawn section isn't brought back by an index that was waiting, or be
     deliver("stable", 1, ["ant"])
     (time_to_unpack, notice) = each((0s, "pool/bee"), (20s, "Checking the index"))
     Exec.register("xz", Script { steps: [:sleep(time_to_unpack), :stdout(packages_list(["bee"]))] })
-    send("dists/stable/Packages.xz", "packed")
-    send("dists/stable/Release", index_of(2, [("Packages.xz", "packed")]))
+    send_lists("stable", 2, [("Packages.xz", "packed")])
     expect page_soon_says(notice, deadline: 10s)
 
     main_host().run_function(() => io.remove_tree("m/incoming/dists/stable"))
@@ -247,8 +239,7 @@ test "a package only changes its size after the old one's grace period" {
   with_watcher(() => {
     deliver("stable", 1, ["ant"])
     rebuilt = "Filename: pool/ant\nSize: 7\n"
-    send("dists/stable/Packages", rebuilt)
-    send("dists/stable/Release", index_of(2, [("Packages", rebuilt)]))
+    send_lists("stable", 2, [("Packages", rebuilt)])
     send("pool/ant", "rebuilt")
     wait(2h)
     expect public_version("stable") == 1
@@ -284,8 +275,7 @@ test "a folder at the top gives up its name too, once its files have gone" {
     deliver("stable", 2, [])
     main_host().run_function(() => io.remove_tree("m/incoming/pool"))
     list = "Filename: pool\nSize: 3\n"
-    send("dists/stable/Packages", list)
-    send("dists/stable/Release", index_of(3, [("Packages", list)]))
+    send_lists("stable", 3, [("Packages", list)])
     send("pool", "new")
     wait(65m)
     expect public_version("stable") == 3 and read_file("m/public/pool") == "new"
@@ -382,8 +372,7 @@ test "a package can't have the name of a draft of the status page, which a save 
   with_watcher(() => {
     draft = ".status.html.499724ea92854afe.saving~"
     list = "Filename: {draft}\nSize: 3\n"
-    send("dists/odd/Packages", list)
-    send("dists/odd/Release", index_of(1, [("Packages", list)]))
+    send_lists("odd", 1, [("Packages", list)])
     send(draft, "odd")
     wait(2m)
     expect public_version("odd") is none and page_says("allowed as a package")
@@ -452,8 +441,7 @@ test "the status page says that a Release.gpg alone, or a deeper index, isn't pu
 test "the status page explains slow work, and work that failed" {
   with_watcher(() => {
     Exec.register("xz", Script { code: 1, steps: [:sleep(10s), :stderr("out of memory")] })
-    send("dists/stable/Packages.xz", "packed")
-    send("dists/stable/Release", index_of(1, [("Packages.xz", "packed")]))
+    send_lists("stable", 1, [("Packages.xz", "packed")])
     expect page_soon_says("Checking the index of 2027-01-15 09:00:00 UTC", deadline: 10s)
     expect page_soon_says("xz failed: out of memory", deadline: 15s)
       and page_soon_says("Needs attention")

@@ -4,9 +4,11 @@ import io
 import server/scenarios { becomes_true, main_host, remove_file, run_command, wait }
 import ./harness {
   grace, is_soon_public, on_machine, page, page_says, page_soon_says, quick_options, restart,
-  restart_after_power_loss, start_watcher, with_watcher,
+  restart_after_power_loss, start_watcher, with_watcher, withdraw,
 }
-import ./upstream { digest, download, index_of, long_digest, public_version, send }
+import ./upstream {
+  digest, download, index_of, list_with_digests, long_digest, public_version, send,
+}
 
 with scenarios
 
@@ -23,18 +25,11 @@ const source_list = "main/source/Sources"
 // The contents of a section's lists, by their names.
 type Lists = Map<Text, Text>
 
-// A package's contents are its name.
-fn naming(packages: [Str]) -> Text {
-  packages
-    .map(name => "Filename: pool/{name}\nSize: {name.size}\nSHA256: {digest(name)}\n")
-    .join("\n")
-}
-
 fn usual_lists() -> Lists {
   Map.of_pairs([
     (translation, "Olá"),
-    (amd64_list, naming(["a_amd64.deb", "doc_all.deb"])),
-    (arm64_list, naming(["a_arm64.deb", "doc_all.deb"])),
+    (amd64_list, list_with_digests(["a_amd64.deb", "doc_all.deb"])),
+    (arm64_list, list_with_digests(["a_arm64.deb", "doc_all.deb"])),
     (source_list, "Directory: pool\nFiles:\n 00 5 a.dsc\n"),
   ])
 }
@@ -192,7 +187,7 @@ test "whatever a carried list names is carried, and has to agree with any row of
   with_watcher(choosing("amd64"), () => {
     patch = "{amd64_list}.diff/Contents-arm64.gz"
     var lists = usual_lists()
-    lists[amd64_list] = naming(["source/binary-arm64.deb"])
+    lists[amd64_list] = list_with_digests(["source/binary-arm64.deb"])
     lists["{amd64_list}.diff/Index"] = patch_list("Contents-arm64.gz", "patch")
     row: Text? = each(none, "patch", "other")
     if row is some(contents) { lists[patch] = contents }
@@ -229,7 +224,7 @@ test "a dropped architecture goes with the next index, and its files after the g
 
     var lists = usual_lists()
     if each(true, false) {
-      lists[arm64_list] = naming(["b_arm64.deb"])
+      lists[arm64_list] = list_with_digests(["b_arm64.deb"])
     } else {
       lists.swap_remove(arm64_list)
     }
@@ -312,7 +307,7 @@ test "a mistaken choice holds up an index that was waiting, which keeps the list
 fn lists_for_all_amd64_and_source() -> Lists {
   var lists = usual_lists()
   lists.swap_remove(arm64_list)
-  lists["main/binary-all/Packages"] = naming(["doc_all.deb"])
+  lists["main/binary-all/Packages"] = list_with_digests(["doc_all.deb"])
   lists
 }
 
@@ -356,10 +351,6 @@ test "a typo holds up the gain of an index that carries no machine's architectur
   })
 }
 
-fn withdraw() {
-  main_host().run_function(() => io.rename("m/public/dists/s", "withdrawn"))
-}
-
 // Sends a section whose only list is for amd64, and gives a package of arm64's another size.
 fn send_rival() {
   send_section("t", 1, Map.of_pairs([(amd64_list, "Filename: pool/a_arm64.deb\nSize: 10\n")]))
@@ -370,7 +361,7 @@ test "a withdrawn index that's published again goes by the new choice, and lets 
   with_watcher(choosing(none), () => {
     deliver(1, usual_lists())
     restart(choosing("amd64"))
-    withdraw()
+    withdraw("s")
     expect is_soon_public("s", 1) and download("dists/s/{arm64_list}") is none
     if each(false, true) { restart(choosing("amd64")) }
     send_rival()
@@ -480,7 +471,7 @@ test "a newer index overtakes a gain" {
     expect page_soon_says("<code>pool/a_arm64.deb")
 
     var lists = usual_lists()
-    lists[arm64_list] = naming(["b_arm64.deb", "doc_all.deb"])
+    lists[arm64_list] = list_with_digests(["b_arm64.deb", "doc_all.deb"])
     send_section("s", 2, lists)
     expect page_soon_says("<code>pool/b_arm64.deb") and public_version("s") == 1
     upstream.send_packages(["b_arm64.deb"])
@@ -500,7 +491,7 @@ test "a gain outlasts a newer index that's stalled, and doesn't hold that up" {
     restart(choosing("amd64,arm64"))
     expect page_soon_says("<code>pool/a_arm64.deb")
     var lists = usual_lists()
-    lists[arm64_list] = naming(["b_arm64.deb"])
+    lists[arm64_list] = list_with_digests(["b_arm64.deb"])
     send_section("s", each(1, 2), lists)
     wait(5s)
     wait(25h, jumps: 1)
@@ -617,7 +608,7 @@ test "a section that's withdrawn during a gain only comes back with what's chose
     Exec.register("xz", Script { steps: [:sleep(20s)] })
     restart(choosing("amd64,arm64"))
     expect page_soon_says("Checking the index")
-    withdraw()
+    withdraw("s")
     expect becomes_true(90s, () => public_version("s") == 1)
     expect download("dists/s/{source_list}") is none
       and download("dists/s/{arm64_list}") is not none
@@ -630,7 +621,7 @@ test "a section that has gained an architecture can be withdrawn and put back" {
     start_watcher(choosing("arm64"))
     expect becomes_true(5s, has_arm64)
     main_host().run_function(() => io.remove_tree("m/incoming/dists/s"))
-    withdraw()
+    withdraw("s")
     wait(1m)
     if each(false, true) { main_host().kill() }
     main_host().run_function(() => io.rename("withdrawn", "m/public/dists/s"))

@@ -5,7 +5,7 @@ import server/scenarios { main_host }
 import ./bench { with_mirror }
 import ./ledger { Ledger }
 import ./mirror { Holds, Mirror, PublicLock }
-import ./upstream { index_of, packages_list, send, send_index, send_packages }
+import ./upstream { index_of, packages_list, send, send_index, send_lists, send_packages }
 
 with scenarios, Holds = Ledger.new(1h, Map()), PublicLock = semaphore.Semaphore.new(1)
 
@@ -64,8 +64,7 @@ test "a report says what more copying won't mend" {
       ("Filename: ../../etc/passwd\nSize: 4\n", "allowed as a package"),
     )
 
-    send("dists/stable/Packages", list)
-    send("dists/stable/Release", index_of(2, [("Packages", list)]))
+    send_lists("stable", 2, [("Packages", list)])
     expect_report(mirror, :stuck, [phrase])
   })
 }

@@ -6,7 +6,7 @@ import ./bench { with_mirror }
 import ./ledger { Ledger }
 import ./mirror { PublicLock }
 import ./upstream {
-  date_of, digest, index_of, packages_list, public_version, send, send_index, send_packages,
+  date_of, digest, index_of, packages_list, public_version, send_index, send_lists, send_packages,
 }
 
 with scenarios, Holds = Ledger.new(1h, Map()), PublicLock = semaphore.Semaphore.new(1)
@@ -196,8 +196,7 @@ test "whichever call of the disk fails, an older index never follows a newer one
 // Sends a whole index whose one package, pool/ant, has a digest.
 fn send_with_digest() {
   list = "{packages_list(["ant"])}SHA256: {digest("ant")}\n"
-  send("dists/stable/Packages", list)
-  send("dists/stable/Release", index_of(1, [("Packages", list)]))
+  send_lists("stable", 1, [("Packages", list)])
   send_packages(["ant"])
 }
 

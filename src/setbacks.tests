@@ -4,35 +4,25 @@ import file_details
 import io
 import server/scenarios { becomes_true, main_host, wait }
 import ./harness { page_says, page_soon_says, restart, with_watcher }
-import ./upstream { digest, download, index_of, public_version, send, send_packages }
+import ./upstream {
+  clear_incoming, download, index_of, list_with_digests, public_version, send, send_lists,
+  send_packages,
+}
 
 with scenarios
 
-fn clear_incoming(name: Str) {
-  top: Path = "m/incoming"
-  main_host().run_function(() => io.remove_tree(top.inside(name) else panic("it's a plain path")))
-}
-
-// A package's contents are its name.
-fn naming(packages: [Str]) -> Text {
-  packages
-    .map(name => "Filename: pool/{name}\nSize: {name.size}\nSHA256: {digest(name)}\n")
-    .join("\n")
-}
-
-// Sends an index of section s with these packages for amd64, and its lists apart from `others`.
-// Every index has the same list for i386.
-fn send_index(version: Int, packages: [Str], others: [(Str, Str)] = []) {
-  (amd64, i386) = (naming(packages), naming(["i386.deb"]))
-  lists: List<(Str, Str)> = [("binary-amd64/Packages", amd64), ("binary-i386/Packages", i386)]
-  for (name, contents) in lists { send("dists/s/{name}", contents) }
-  send("dists/s/Release", index_of(version, lists + others))
+// Sends an index of section s with these packages for amd64, and lets the watcher take it in. Every
+// index has the same list for i386.
+fn send_for_amd64(version: Int, packages: [Str], unsent: [(Str, Str)] = []) {
+  (amd64, i386) = (list_with_digests(packages), list_with_digests(["i386.deb"]))
+  lists: [(Str, Str)] = [("binary-amd64/Packages", amd64), ("binary-i386/Packages", i386)]
+  send_lists("s", version, lists, unsent)
   wait(5s)
 }
 
 fn publish_first(packages: [Str]) {
   send_packages(packages + ["i386.deb"])
-  send_index(1, packages)
+  send_for_amd64(1, packages)
   expect public_version("s") == 1
 }
 
@@ -40,14 +30,14 @@ fn publish_first(packages: [Str]) {
 fn send_file_for_folder(version: Int) {
   clear_incoming("pool/x")
   send_packages(["x"])
-  send_index(version, ["x"])
+  send_for_amd64(version, ["x"])
 }
 
 test "an older index is published while a newer one fails, and clears the way for it" {
   options = "--grace 2s --architectures amd64"
   with_watcher(options, () => {
     publish_first(["x/a.deb"])
-    send_index(2, ["b.deb"])
+    send_for_amd64(2, ["b.deb"])
     send_file_for_folder(3)
     expect page_says("be published")
     if each(false, true) { restart(options) }
@@ -89,18 +79,18 @@ fn send_failing(version: Int, failure: Failure) {
     :no_unpacker | :failing_unpacker => {
       Exec.register("xz", Script { code: 1, runnable: failure is :failing_unpacker })
       send("dists/s/Sources.xz", "packed")
-      send_index(version, [], [("Sources.xz", "packed")])
+      send_for_amd64(version, [], [("Sources.xz", "packed")])
     }
     :list_fills_disk => {
       Exec.register("gzip", Script { steps: [:stdout(large)] })
       send("dists/s/Contents.gz", "packed")
       main_host().edit_disk(disk => disk.free_bytes = 200_000)
-      send_index(version, [], [("Contents", large), ("Contents.gz", "packed")])
+      send_for_amd64(version, [], [("Contents", large), ("Contents.gz", "packed")])
     }
     :file_in_the_way => {
       clear_incoming("pool/y")
       send_packages(["y/c.deb", "d.deb"])
-      send_index(version, ["y/c.deb", "d.deb"])
+      send_for_amd64(version, ["y/c.deb", "d.deb"])
     }
     :folder_in_the_way => send_file_for_folder(version)
     :no_permission => {
@@ -110,20 +100,20 @@ fn send_failing(version: Int, failure: Failure) {
       })
 
       send_packages(["closed/c.deb"])
-      send_index(version, ["closed/c.deb"])
+      send_for_amd64(version, ["closed/c.deb"])
     }
     :package_fills_disk => {
       list = "Filename: pool/large\nSize: {large.size}\n"
       send("pool/large", large)
       send("dists/s/Packages", list)
       main_host().edit_disk(disk => disk.free_bytes = 200_000)
-      send_index(version, [], [("Packages", list)])
+      send_for_amd64(version, [], [("Packages", list)])
     }
     // Lists with one digest stand in for each other, so only the first of each pair has to arrive.
     :clashing_lists | :overlong_list => {
       send("dists/s/a", "same")
       other = if failure is :clashing_lists { "a/b" } else { "x".repeat(300) }
-      send_index(version, [], [("a", "same"), (other, "same")])
+      send_for_amd64(version, [], [("a", "same"), (other, "same")])
     }
   }
 
@@ -140,7 +130,7 @@ test "whatever makes newer indexes fail, a gain and an older index get their tur
   set_time_limit(120s)
   with_watcher("--architectures amd64", () => {
     publish_first(["x/a.deb", "y"])
-    send_index(2, ["b.deb"])
+    send_for_amd64(2, ["b.deb"])
     send_failing(4, each(Failure.all))
     if second is some(failure) { send_failing(3, failure) }
 
@@ -159,13 +149,13 @@ test "after a failure, the page doesn't call a whole index's files absent" {
     clear_incoming("pool/x")
     phrase = if each(true, false) {
       send_packages(["x/a.deb", "b.deb", "c.deb"])
-      send_index(2, ["x/a.deb", "b.deb", "c.deb"])
+      send_for_amd64(2, ["x/a.deb", "b.deb", "c.deb"])
       "public/pool/x/a.deb"
     } else {
       Exec.register("xz", Script { runnable: false })
       lists: [(Str, Str)] = [("Packages.xz", "packed"), ("Translation-en", "text")]
       for (name, contents) in lists { send("dists/s/{name}", contents) }
-      send_index(2, [], lists)
+      send_for_amd64(2, [], lists)
       "xz couldn&#39;t be run"
     }
 

@@ -2,7 +2,7 @@
 import file_details
 import server/scenarios { main_host, remove_file, start_command }
 import ./harness { is_soon_public, on_machine, page_says, page_soon_says }
-import ./upstream { digest, index_of, public_version, send, send_index, send_packages }
+import ./upstream { digest, public_version, send, send_index, send_lists, send_packages }
 
 with scenarios
 
@@ -42,8 +42,7 @@ fn cause(failure: Failure) -> Text {
       "&quot;public/pool/m/work/x/y"
     }
     :unpacking => {
-      send("dists/s/Packages.xz", "packed")
-      send("dists/s/Release", index_of(1, [("Packages.xz", "packed")]))
+      send_lists("s", 1, [("Packages.xz", "packed")])
       "xz: work/s/lists/{digest("packed")}"
     }
     :sweeping => {

@@ -15,6 +15,11 @@ pub fn packages_list(names: [Str]) -> Text {
   names.map(name => "Package: {name}\nFilename: pool/{name}\nSize: {name.size}\n").join("\n")
 }
 
+// The same, but it gives each package its SHA-256.
+pub fn list_with_digests(names: [Str]) -> Text {
+  names.map(name => "Filename: pool/{name}\nSize: {name.size}\nSHA256: {digest(name)}\n").join("\n")
+}
+
 // Later versions have later dates, and all those below 1,000 are before a scene begins.
 pub fn date_of(version: Int) -> Moment { Moment.from_seconds(1_800_000_000 + version * 3600) }
 
@@ -31,11 +36,21 @@ pub fn send_packages(names: [Str]) {
   for name in names { send("pool/{name}", name) }
 }
 
+// Removes a file or a folder from incoming/, if it's there.
+pub fn clear_incoming(name: Str) {
+  top: Path = "m/incoming"
+  main_host().run_function(() => io.remove_tree(top.inside(name) else panic("it's a plain path")))
+}
+
+// Sends these lists, and then an index that names them and any that are `unsent`.
+pub fn send_lists(section: Str, version: Int, lists: [(Str, Str)], unsent: [(Str, Str)] = []) {
+  for (name, contents) in lists { send("dists/{section}/{name}", contents) }
+  send("dists/{section}/Release", index_of(version, lists + unsent))
+}
+
 // Sends an index and its one list, without the packages.
 pub fn send_index(section: Str, version: Int, packages: [Str]) {
-  list = packages_list(packages)
-  send("dists/{section}/Packages", list)
-  send("dists/{section}/Release", index_of(version, [("Packages", list)]))
+  send_lists(section, version, [("Packages", packages_list(packages))])
 }
 
 pub fn public_version(section: Str) -> Int? {
