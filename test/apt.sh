@@ -1,10 +1,10 @@
 #!/bin/sh
 # Has real APT use the mirror, including a visitor who read an index just before it was replaced.
 set -e
+. "$(dirname "$0")/helpers.sh"
+deadline=60
 
-for tool in apt-get dpkg-deb dpkg-scanpackages; do
-  command -v $tool > /dev/null || { echo "$tool isn't installed" > "$SKIP_FILE"; exit 0; }
-done
+skip_without_apt
 
 # APT asks for a list by the strongest digest in its index, so this runs with and without SHA-512.
 if test $# = 0; then
@@ -15,15 +15,6 @@ if test $# = 0; then
   exit
 fi
 digest_sizes=$*
-
-wait_for() {
-  for _ in $(seq 600); do
-    if "$@"; then return; fi
-    sleep 0.1
-  done
-  echo "still not true: $*"
-  exit 1
-}
 
 # build VERSION: makes an archive in vVERSION/ that has that version of one package.
 build() (

@@ -1,15 +1,8 @@
 #!/bin/sh
 # Tries --extras with real files: a writer that's slow, a visitor during updates, and a long list.
 set -e
-
-wait_for() {
-  for _ in $(seq 1200); do
-    if "$@"; then return; fi
-    sleep 0.1
-  done
-  echo "still not true: $*"
-  exit 1
-}
+. "$(dirname "$0")/helpers.sh"
+deadline=120
 
 is_current() { cmp -s "m/incoming/$1" "m/public/$1"; }
 has_every_trace() { diff -r m/incoming/trace m/public/trace > /dev/null 2>&1; }

@@ -2,24 +2,8 @@
 # Checks a damaged package of 4 GB, which mustn't hold up another section, take memory of its size
 # or be read again while it's unchanged. The file is sparse, and is never copied.
 set -e
-
-wait_for() {
-  for _ in $(seq 3000); do
-    if "$@"; then return; fi
-    sleep 0.1
-  done
-  echo "still not true: $*"
-  exit 1
-}
-
-# send_index SECTION DAY: sends an index for the Packages list on standard input.
-send_index() (
-  mkdir -p "m/incoming/dists/$1"
-  cd "m/incoming/dists/$1"
-  cat > Packages
-  printf 'Date: Mon, %s Jan 2024 00:00:00 UTC\nSHA256:\n %s %s Packages\n' \
-    "$2" "$(sha256sum < Packages | cut -c -64)" "$(wc -c < Packages)" > Release
-)
+. "$(dirname "$0")/helpers.sh"
+deadline=300
 
 size=4000000000
 mkdir -p m/incoming/pool

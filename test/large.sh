@@ -1,24 +1,8 @@
 #!/bin/sh
 # Imports a section of 40,000 packages, with a kill partway, while a small section is updated.
 set -e
-
-wait_for() {
-  for _ in $(seq 3000); do
-    if "$@"; then return; fi
-    sleep 0.1
-  done
-  echo "still not true: $*"
-  exit 1
-}
-
-# send_index SECTION: sends an index for the Packages list on standard input.
-send_index() (
-  mkdir -p "m/incoming/dists/$1"
-  cd "m/incoming/dists/$1"
-  cat > Packages
-  printf 'Date: Mon, 01 Jan 2024 00:00:00 UTC\nSHA256:\n %s %s Packages\n' \
-    "$(sha256sum < Packages | cut -c -64)" "$(wc -c < Packages)" > Release
-)
+. "$(dirname "$0")/helpers.sh"
+deadline=300
 
 seq -f m/incoming/pool/%g 0 399 | xargs mkdir -p
 seq 0 39999 | awk '{
@@ -26,14 +10,14 @@ seq 0 39999 | awk '{
   print $1 > ("m/incoming/" path); close("m/incoming/" path)
   printf "Filename: %s\nSize: %d\n\n", path, length($1) + 1
 }' > list
-send_index large < list
+send_index large 01 < list
 
 "$PROGRAM" m --settle 100ms &
 watcher=$!
 trap 'kill $watcher' EXIT
 
 wait_for test -e m/public/pool/0
-send_index small < /dev/null
+send_index small 01 < /dev/null
 wait_for test -e m/public/dists/small/Release
 
 kill -KILL $watcher

@@ -1,19 +1,10 @@
 #!/bin/sh
 # Has real APT use a mirror that carries amd64, then gains arm64, and then drops amd64.
 set -e
+. "$(dirname "$0")/helpers.sh"
+deadline=60
 
-for tool in apt-get dpkg-deb dpkg-scanpackages; do
-  command -v $tool > /dev/null || { echo "$tool isn't installed" > "$SKIP_FILE"; exit 0; }
-done
-
-wait_for() {
-  for _ in $(seq 600); do
-    if "$@"; then return; fi
-    sleep 0.1
-  done
-  echo "still not true: $*"
-  exit 1
-}
+skip_without_apt
 
 # package NAME ARCHITECTURE: adds one to the archive.
 package() {
@@ -24,8 +15,8 @@ package() {
   dpkg-deb --build source archive/pool > /dev/null
 }
 
-# send_index HOUR: sends an index that names every list in the archive.
-send_index() (
+# send_release HOUR: sends an index that names every list in the archive.
+send_release() (
   cd archive/dists/s
   {
     printf 'Suite: s\nDate: Mon, 01 Jan 2024 %s:00:00 UTC\nAcquire-By-Hash: yes\n' "$1"
@@ -78,7 +69,7 @@ mkdir -p m/incoming
 trap 'kill $watcher' EXIT
 start amd64
 send amd64
-send_index 01
+send_release 01
 wait_for cmp -s archive/dists/s/Release m/public/dists/s/Release
 visit amd64
 is_unserved arm64
@@ -93,7 +84,7 @@ wait_for grep -q 'carries amd64 and arm64' m/public/status.html
 visit amd64
 visit arm64
 
-send_index 02
+send_release 02
 wait_for cmp -s archive/dists/s/Release m/public/dists/s/Release
 test ! -e m/public/dists/s/main/binary-amd64/Packages
 wait_for test ! -e m/public/pool/ola_1_amd64.deb

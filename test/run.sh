@@ -1,16 +1,8 @@
 #!/bin/sh
 # Tests the built program, $PROGRAM, with real files and processes. It runs in an empty folder.
 set -e
-
-# wait_for TEST...: waits up to 20 seconds for the test to pass.
-wait_for() {
-  for _ in $(seq 200); do
-    if "$@"; then return; fi
-    sleep 0.1
-  done
-  echo "still not true: $*"
-  exit 1
-}
+. "$(dirname "$0")/helpers.sh"
+deadline=20
 
 row() { echo " $(sha256sum < "$1" | cut -c -64) $(wc -c < "$1") $1"; }
 
