@@ -3,7 +3,7 @@ import file_details
 import io
 import server/scenarios { becomes_true, main_host, wait }
 import ./harness { is_soon_public, page_says, page_soon_says, with_watcher }
-import ./upstream { digest, download, public_version, send, send_lists }
+import ./upstream { digest, download, long_digest, public_version, send, send_lists }
 
 with scenarios
 
@@ -64,6 +64,15 @@ test "a package that's given no digest only needs its size" {
     send_lists("s", 1, [("Packages", packages_entry(none))])
     send("pool/ola.deb", zeros)
     expect_soon_public(1, zeros)
+  })
+}
+
+test "a package that's only given a SHA-512 digest only needs its size too" {
+  with_watcher(() => {
+    list = "Filename: pool/a.deb\nSize: 3\nSHA512: {long_digest("one")}\n"
+    send_lists("s", 1, [("Packages", list)])
+    send("pool/a.deb", "two")
+    expect is_soon_public("s", 1) and download("pool/a.deb") == "two"
   })
 }
 

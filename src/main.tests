@@ -3,16 +3,16 @@ import exec { Script }
 import file_details
 import sim
 import server/scenarios {
-  becomes_true, consistently, main_host, read_file, remove_file, run_command, start_command, wait,
-  write_file,
+  becomes_true, checkpoint, consistently, main_host, read_file, remove_file, run_command,
+  start_command, wait, write_file,
 }
 import ./harness {
   is_soon_public, on_machine, page, page_says, page_soon_says, restart, restart_after_power_loss,
   start_watcher, with_watcher, withdraw,
 }
 import ./upstream {
-  digest, download, index_of, long_digest, packages_list, public_version, send, send_index,
-  send_lists, send_packages,
+  digest, download, index_of, list_with_digests, long_digest, packages_list, public_version, send,
+  send_index, send_lists, send_packages,
 }
 
 with scenarios
@@ -224,6 +224,54 @@ test "a section that's put back while the watcher is stopped keeps the packages 
     start_watcher()
     wait(1m)
     expect public_version(restored) == 1 and exists("public/pool/ant")
+  })
+}
+
+test "a restart applies its grace period to an index that's already retired" {
+  with_watcher(() => {
+    deliver("s", 1, ["a.deb"])
+    deliver("s", 2, ["b.deb"])
+    wait(10s)
+    expect exists("public/pool/a.deb")
+    restart("--grace 5s")
+    expect becomes_true(3s, () => not exists("public/pool/a.deb")) and exists("public/pool/b.deb")
+  })
+}
+
+test "a damaged record of waiting indexes only loses those that have left incoming/" {
+  with_watcher(() => {
+    for version, package in ["a.deb", "b.deb"] {
+      send_lists("s", version + 1, [("Packages", list_with_digests([package]))])
+      wait(5s)
+    }
+
+    main_host().kill()
+    write_file("m/work/s/waiting", "junk")
+    since = checkpoint()
+    start_watcher()
+    wait(5s)
+    expect since.was_logged("is damaged, so the unfinished indexes in it are skipped")
+
+    send_packages(["a.deb"])
+    expect not is_soon_public("s", 1)
+    send_packages(["b.deb"])
+    expect is_soon_public("s", 2) and not exists("public/pool/a.deb")
+  })
+}
+
+test "a package that's removed from public/ only returns with the next index" {
+  with_watcher(() => {
+    lists: [(Str, Str)] = [("Packages", list_with_digests(["a.deb"]))]
+    send_lists("s", 1, lists)
+    send_packages(["a.deb"])
+    expect is_soon_public("s", 1)
+    remove_file("m/public/pool/a.deb")
+    restart()
+    wait(35s)
+    expect not exists("public/pool/a.deb") and page_says("Up to date")
+
+    send_lists("s", 2, lists)
+    expect is_soon_public("s", 2) and download("pool/a.deb") == "a.deb"
   })
 }
 
@@ -499,6 +547,14 @@ test "a wrong command line is explained" {
   scenarios.run(main, autostart: false, () => {
     expect run_command("typo").stderr.contains("isn't a folder")
     expect run_command(each("", "m --grace=-1h", "m --settle soon")).exit_code == 2
+  })
+}
+
+test "a limit of no memory ends the program before it changes anything" {
+  on_machine(() => {
+    result = run_command("m --memory 0")
+    expect result.exit_code == 2 and result.stderr.contains("has to be at least 1")
+    expect not exists("public") and not exists("work")
   })
 }
 

@@ -1,4 +1,5 @@
 import io
+import markup
 import semaphore
 import tasks
 import server/scenarios { main_host, move_clock, read_file, write_file }
@@ -224,6 +225,20 @@ test "a package that differs is neither replaced nor trusted while it's being pu
 
     expect trial.pass() == 1
     expect read_file("m/public/pool/ant") == if is_abandoned { "ant" } else { contents }
+  })
+}
+
+test "an index that waits for another's attempt says why, and follows once that's public" {
+  with_section(trial => {
+    other = place_for_attempt(trial.mirror, "ANT")
+    send_with_digest()
+    expect trial.pass() is none
+    text = Html.join(report.of_section(trial.mirror, trial.section, []).details).text()
+    reason = "1 file is needed with other contents by an index that&#39;s being published"
+    expect text.contains("{reason}</h4><ul><li><code>pool/ant<")
+
+    holds.keep_in_use(trial.mirror, other)
+    expect trial.pass() == 1 and read_file("m/public/pool/ant") == "ANT"
   })
 }
 

@@ -3,7 +3,7 @@ import exec { Script }
 import file_details
 import io
 import server/scenarios { becomes_true, main_host, wait }
-import ./harness { page_says, page_soon_says, restart, with_watcher }
+import ./harness { page_says, page_soon_says, restart, start_watcher, with_watcher }
 import ./upstream {
   clear_incoming, download, index_of, list_with_digests, public_version, send, send_lists,
   send_packages,
@@ -163,6 +163,25 @@ test "after a failure, the page doesn't call a whole index's files absent" {
       expect page_says(phrase) and page_says("unchecked") and not page_says("here yet")
       wait(1m)
     }
+  })
+}
+
+test "lists that are lacking are only called unchecked once a failure keeps them from being read" {
+  with_watcher(() => {
+    packed = "more than ten bytes"
+    send("dists/s/Release", index_of(1, [("Packages", "\n"), ("Packages.xz", packed)]))
+    send("dists/s/Packages.xz", packed[..10])
+    expect page_soon_says("It lacks 2 of its 2 files. The missing lists may name more.")
+    expect page_soon_says("not at the stated size</h4><ul><li><code>dists/s/Packages.xz<")
+    reason = "to be unpacked from a compressed form that can&#39;t be used yet"
+    expect page_says("{reason}</h4><ul><li><code>dists/s/Packages<")
+
+    main_host().kill()
+    send("dists/s/Packages.xz", packed)
+    Exec.register("xz", Script { runnable: false })
+    start_watcher()
+    expect page_soon_says("xz couldn&#39;t be run") and page_says("2 files are unchecked")
+    expect page_says("It may lack 2 of its 2 files. The unread lists may name more.")
   })
 }
 

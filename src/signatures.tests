@@ -1,6 +1,6 @@
 // Tries sections whose index and signature arrive in any order, on the real main.
 import server/scenarios { main_host, read_file, remove_file, wait, write_file }
-import ./harness { page_says, restart, with_watcher }
+import ./harness { is_soon_public, page_says, page_soon_says, restart, with_watcher }
 import ./upstream { download, index_of, packages_list, send, send_packages }
 
 with scenarios
@@ -41,6 +41,19 @@ test "a Release that was waiting when Release.gpg arrived isn't published, and i
     send_as("InRelease", 1, "a.deb")
     expect public_indexes() == [("InRelease", 1)] and download("dists/s/Release.gpg") is none
     expect page_says("Up to date")
+  })
+}
+
+test "a Release that was held up by Release.gpg is published once that's removed" {
+  with_watcher(() => {
+    send_as("Release", 1, "a.deb")
+    send("dists/s/Release.gpg", "signature")
+    wait(5s)
+    deliver("a.deb")
+    expect public_indexes().is_empty() and page_says("It's unsigned")
+
+    remove_file("m/incoming/dists/s/Release.gpg")
+    expect is_soon_public("s", 1) and page_soon_says("Up to date")
   })
 }
 
