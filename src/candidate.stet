@@ -1,9 +1,8 @@
 // An index that's waiting to be published, and what it still lacks.
-import io
-import tasks
 import ./architectures { Choice }
 import ./arrivals { Lack, Version }
 import ./digests { DigestCache }
+import ./disk
 import ./extras
 import ./holds
 import ./indexes
@@ -381,7 +380,7 @@ fn Candidate.check_packages(edit self, mirror: Mirror, paths: [Text], edit cache
   claim every path, _ in old @lacking_packages { is_lacking_or_found(self, path) }
 
   for path in paths {
-    if not tasks.yield_now() { fail io.error(mirror.layout.incoming, :canceled) }
+    disk.yield_or_fail(mirror.layout.incoming)
     check_package(mirror, path, @packages[path], edit cache) catch Lack(lack) {
       @lacking_packages[path] = lack
       continue

@@ -7,6 +7,7 @@ import sha256
 import ./arrivals { Lack, Settled, Version }
 import ./board { Board }
 import ./digests
+import ./disk
 import ./layout { Layout }
 import ./lists { Package, Packages }
 import ./mirror { Holds, Mirror, PublicLock }
@@ -196,25 +197,12 @@ fn place(mirror: Mirror, name: Text, arrived: Settled) -> io.Stat {
   semaphore.with_permit(PublicLock, () => {
     // An index may have taken the name during the copy.
     check_not_held(mirror, name)
-    if name.cut_last('/') is (folder, some(_)) {
-      io.make_folders(layout.in_public(folder), durable: false)
-    }
-
+    disk.make_folder_for(layout.public, name)
     io.rename(draft, layout.in_public(name), durable: false)
   })
 
-  sync_name(layout, name)
+  disk.sync_name(layout.public, name)
   copied
-}
-
-fn sync_name(layout: Layout, name: Str) {
-  var rest = name
-  while rest.cut_last('/') is (folder, some(_)) {
-    io.sync(layout.in_public(folder))
-    rest = folder
-  }
-
-  io.sync(layout.public)
 }
 
 fn draft_of(layout: Layout, name: Str) -> Path {
@@ -281,7 +269,7 @@ fn fitting_copy(mirror: Mirror, path: Text, package: Package) -> io.Stat? {
   if not is_harmless { return none }
 
   // A power cut mustn't bring back an earlier version.
-  sync_name(mirror.layout, path)
+  disk.sync_name(mirror.layout.public, path)
   found
 }
 

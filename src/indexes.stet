@@ -1,14 +1,13 @@
 // Finds a section's index in incoming/ and in public/, and keeps those that are waiting in between.
 import bytes { Bytes }
 import io
-import tasks
 import ./architectures
 import ./arrivals { Lack }
 import ./candidate { Arrival }
+import ./disk
 import ./layout { Layout, names_in }
 import ./mirror { Mirror }
 import ./release { Malformed, Release }
-import ./shelf
 
 // APT refuses a larger one.
 const max_index_bytes = 10_000_000
@@ -49,10 +48,10 @@ pub fn read_public(layout: Layout, section: Str) -> Public? {
 pub fn find_left_out(layout: Layout, section: Str, public: Release) -> List<Text> {
   architectures.left_out(public, list => {
     path = layout.in_public("dists/{section}/{list.name}")
-    if not tasks.yield_now() { fail io.error(path, :canceled) }
+    disk.yield_or_fail(path)
 
     // A list that was left out may have a name that no file can have.
-    shelf.has_size(path, list.size) catch io.Error { reason: :not_folder | :invalid, .. } { false }
+    disk.has_size(path, list.size) catch io.Error { reason: :not_folder | :invalid, .. } { false }
   })
 }
 

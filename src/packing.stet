@@ -1,8 +1,7 @@
 // Unpacks compressed lists, with the same programs that made them.
 import exec
 import io
-import system
-import tasks
+import ./disk
 
 pub table Packing | suffix: Str {
   gzip            | ".gz"
@@ -33,7 +32,7 @@ fn command(packing: Packing, file: Path) -> Command {
 // Passes a file's contents on in pieces, and lets other sections work in between.
 pub fn read_pieces<E>(file: Path, packing: Packing?, add: fn([u8]) fails E) {
   packed = packing else return io.open(file).read_with(piece => {
-    if not tasks.yield_now() { fail io.error(file, :canceled) }
+    disk.yield_or_fail(file)
     add(piece)
   })
 

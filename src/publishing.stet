@@ -3,11 +3,11 @@
 import file_details
 import io
 import semaphore
-import tasks
 import ./arrivals
 import ./board
 import ./candidate { Candidate }
 import ./digests { DigestCache }
+import ./disk
 import ./extras
 import ./holds { Attempt }
 import ./layout { Layout }
@@ -152,7 +152,7 @@ fn is_known_unmoved(folder: Path, built: io.Stat) -> Bool {
 // just been seen to have no file of that size.
 pub spec fn is_vacant(mirror: Mirror, path: Path) -> Bool {
   last holds.acquire(_, _, held) returned true
-    and last shelf.has_size(path, size) returned false
+    and last disk.has_size(path, size) returned false
     and any name, held_size in held { path == mirror.layout.in_public(name) and held_size == size }
 }
 
@@ -212,7 +212,7 @@ pub fn discard_scratch(layout: Layout, section: Str) {
 fn remove_misfits(mirror: Mirror, ready: Candidate, edit cache: DigestCache) {
   for path in Holds.not_kept_by(ready.section, ready.packages) {
     package = ready.packages[path]
-    if not tasks.yield_now() { fail io.error(mirror.layout.public, :canceled) }
+    disk.yield_or_fail(mirror.layout.public)
     if package.digest is none or not is_present(mirror, path, package.size) { continue }
     if may_stand_for(mirror, path, package, edit cache) { continue }
 
@@ -277,14 +277,14 @@ fn place_packages(mirror: Mirror, ready: Candidate, edit cache: DigestCache) {
 
   // This includes packages that another section or an earlier run placed, and hasn't synced.
   board.announce(ready.section, "Publishing: waiting for the disk, and checking every file again")
-  folders = folders_above(ready.packages).map(folder => mirror.layout.in_public(folder))
+  folders = folders_of(ready.packages).map(folder => mirror.layout.in_public(folder))
   io.sync_all(folders + [mirror.layout.public])
 }
 
 // Whether public/ has a package at its size. It fails if a file other than a leftover has the name
 // of one of its folders.
 pub fn is_present(mirror: Mirror, path: Str, size: Size) -> Bool {
-  shelf.has_size(mirror.layout.in_public(path), size) catch e {
+  disk.has_size(mirror.layout.in_public(path), size) catch e {
     if e.reason is :not_folder and not sweeping.leftovers_above(mirror, path).is_empty() {
       return false
     }
@@ -302,8 +302,8 @@ fn place_package(mirror: Mirror, section: Str, path: Str, package: Package) -> B
     to == mirror.layout.in_public(path)
       and mirror.layout.is_in_work(from)
       and io.sync(from) returned _
-      and last shelf.has_size(to, package.size) returned false
-      and after io.sync(_) returned _ { shelf.has_size(to, package.size) returned false }
+      and last disk.has_size(to, package.size) returned false
+      and after io.sync(_) returned _ { disk.has_size(to, package.size) returned false }
   }
 
   // It's the copy itself that has been found to have the package's digest, if it's given one.
@@ -316,7 +316,7 @@ fn place_package(mirror: Mirror, section: Str, path: Str, package: Package) -> B
   claim arrivals.Settled.copy_to.calls.size <= 1
 
   (target, size) = (mirror.layout.in_public(path), package.size)
-  if not tasks.yield_now() { fail io.error(target, :canceled) }
+  disk.yield_or_fail(target)
   if is_present(mirror, path, size) { return false }
   sweeping.clear_way(mirror, path)
 
@@ -328,22 +328,20 @@ fn place_package(mirror: Mirror, section: Str, path: Str, package: Package) -> B
   io.sync(draft)
   semaphore.with_permit(PublicLock, () => {
     // Another section may have published it during the copy.
-    if shelf.has_size(target, size) { return false }
-    if path.cut_last('/') is (folder, some(_)) {
-      io.make_folders(mirror.layout.in_public(folder), durable: false)
-    }
-
+    if disk.has_size(target, size) { return false }
+    disk.make_folder_for(mirror.layout.public, path)
     io.rename(draft, target, durable: false)
     true
   })
 }
 
 // Returns every folder on the way to any of the files.
-pub fn folders_above(files: Packages) -> List<Text> {
+fn folders_of(files: Packages) -> List<Text> {
   var folders = Set<Text>()
   for path, _ in files {
-    var rest: Str = path
-    while rest.cut_last('/') is (folder, some(_)) and folders.add(folder) { rest = folder }
+    for folder in disk.folders_above(path) {
+      if not folders.add(folder) { break }  // Those above it are there too.
+    }
   }
 
   folders.keys()
@@ -458,10 +456,7 @@ fn link_into_next(layout: Layout, section: Str, file: Path, name: Str) {
 
   target = in_next(layout, section, name)
   if io.exists(target) { return }
-  if name.cut_last('/') is (folder, some(_)) {
-    io.make_folders(in_next(layout, section, folder), durable: false)
-  }
-
+  disk.make_folder_for(layout.in_work(section, "scratch/next"), name)
   file_details.make_hard_link(file, target)
 }
 
@@ -482,24 +477,24 @@ fn is_whole(layout: Layout, ready: Candidate) -> Bool {
     was_found(in_next(layout, ready.section, ready.arrival.name), ready.arrival.contents.size)
   }
 
-  claim if succeeds and not result { shelf.has_size returned false }
+  claim if succeeds and not result { disk.has_size returned false }
 
   for path, package in ready.packages {
-    if not tasks.yield_now() { fail io.error(layout.public, :canceled) }
-    if not shelf.has_size(layout.in_public(path), package.size) { return false }
+    disk.yield_or_fail(layout.public)
+    if not disk.has_size(layout.in_public(path), package.size) { return false }
   }
 
   section = ready.section
   for name, list in ready.lists {
-    if not shelf.has_size(in_next(layout, section, name), list.size) { return false }
+    if not disk.has_size(in_next(layout, section, name), list.size) { return false }
     by_hash = in_next(layout, section, shelf.by_hash_name(list))
-    if not shelf.has_size(by_hash, list.size) { return false }
+    if not disk.has_size(by_hash, list.size) { return false }
   }
 
-  shelf.has_size(in_next(layout, section, ready.arrival.name), ready.arrival.contents.size)
+  disk.has_size(in_next(layout, section, ready.arrival.name), ready.arrival.contents.size)
 }
 
-spec fn was_found(path: Path, size: Size) -> Bool { shelf.has_size(path, size) returned true }
+spec fn was_found(path: Path, size: Size) -> Bool { disk.has_size(path, size) returned true }
 
 fn expose(layout: Layout, section: Str, next: Path, is_gain: Bool) {
   // It changes that section's folder in one step, and nothing else.

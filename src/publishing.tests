@@ -1,3 +1,4 @@
+import tasks
 import server/scenarios { read_file, remove_file, write_file }
 import ./bench { with_mirror }
 import ./candidate { Arrival }
@@ -116,5 +117,5 @@ test "a package that another section places first isn't replaced under its visit
   })
 }
 
-expect folders_above(Map.of(["a/b/c", "a/d/e", "f"], path => (path, Package { size: 1 })))
+expect folders_of(Map.of(["a/b/c", "a/d/e", "f"], path => (path, Package { size: 1 })))
   == ["a/b", "a", "a/d"]

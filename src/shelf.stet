@@ -5,6 +5,7 @@ import io
 import sha256
 import ./arrivals { Lack, Settled }
 import ./digests
+import ./disk
 import ./layout { Layout }
 import ./lists
 import ./names
@@ -63,22 +64,12 @@ pub fn Shelf.path_of(self, list: ListFile) -> Path {
   @layout.in_work(@section, "lists/{list.digest}")
 }
 
-pub fn has_size(path: Path, size: Size) -> Bool {
-  claim if succeeds {
-    last io.stat_no_follow(asked) returned found
-      and asked == path
-      and result == (found?.kind == :file and found?.size == size)
-  }
-
-  io.stat_no_follow(path) is some(stat) and stat.kind is :file and stat.size == size
-}
-
-pub fn Shelf.has(self, list: ListFile) -> Bool { has_size(@path_of(list), list.size) }
+pub fn Shelf.has(self, list: ListFile) -> Bool { disk.has_size(@path_of(list), list.size) }
 
 // Shelves a list that an earlier index made public, if there is one.
 pub fn Shelf.reuse_public(self, list: ListFile) -> Bool {
   public = @layout.in_public(by_hash_path(@section, list))
-  if not has_size(public, list.size) { return false }
+  if not disk.has_size(public, list.size) { return false }
   draft = @new_draft()
   file_details.make_hard_link(public, draft)
   io.rename(draft, @path_of(list))

@@ -1,8 +1,8 @@
 // Removes the files of indexes whose grace period is over, and leftovers that are in the way.
 import io
 import semaphore
-import tasks
 import ./board
+import ./disk
 import ./holds
 import ./layout { Layout }
 import ./mirror { Holds, Mirror, PublicLock }
@@ -32,7 +32,7 @@ pub fn sweep(mirror: Mirror, section: Str) {
     var is_done = true
     hold = Holds.hold_of(held.id) else panic("only its own section forgets an index")
     for path in hold.files.keys() + hold.leftovers.keys() {
-      if not tasks.yield_now() { fail io.error(mirror.layout.public, :canceled) }
+      disk.yield_or_fail(mirror.layout.public)
       if mirror.extras.has(path) { continue }  // Its own task takes it over.
       remove_in_turn(mirror, path) catch io.Error(e) { (failure, is_done) = (e, false) }
     }
@@ -48,10 +48,9 @@ pub fn sweep(mirror: Mirror, section: Str) {
 
 // Returns any leftover that has the name of one of the folders on the way to `path`.
 pub fn leftovers_above(mirror: Mirror, path: Str) -> List<Text> {
-  var found = List<Text>(), rest = path
-  while rest.cut_last('/') is (folder, some(_)) {
+  var found = List<Text>()
+  for folder in disk.folders_above(path) {
     if Holds.is_leftover(folder, mirror.steady_now()) { found.push(folder) }
-    rest = folder
   }
 
   found
@@ -76,7 +75,7 @@ fn clear_folder(mirror: Mirror, name: Str) -> Bool {
 
   folder = mirror.layout.in_public(name)
   for entry in io.list(folder) {
-    if not tasks.yield_now() { fail io.error(folder, :canceled) }
+    disk.yield_or_fail(folder)
     inner = "{name}/{entry.name}"
     if entry.stat.kind is :folder {
       if not clear_folder(mirror, inner) { return false }
@@ -118,9 +117,9 @@ fn remove_public(layout: Layout, path: Text) {
   // A missing file is removed again, since a run may have been killed before that was durable.
   if found?.kind != :folder { io.remove(file) }
 
-  var rest: Str = path
-  while rest.cut_last('/') is (folder, some(_)) and folder.has('/') {
-    _ = io.remove_folder_if_empty(layout.in_public(folder), durable: false)
-    rest = folder
+  for folder in disk.folders_above(path) {
+    if folder.has('/') {
+      _ = io.remove_folder_if_empty(layout.in_public(folder), durable: false)
+    }
   }
 }
