@@ -12,7 +12,6 @@ import ./layout { Layout }
 import ./lists { Package, Packages }
 import ./mirror { Holds, Mirror, PublicLock }
 import ./names
-import ./publishing
 import ./sweeping
 
 // It's hidden, so no section has this name.
@@ -214,7 +213,7 @@ pub fn discard_drafts(layout: Layout) {
   claim never uses files except [io.remove_tree]
   claim before io.remove_tree(path, _) { layout.is_in_work(path) }
 
-  publishing.discard_scratch(layout, work_folder) catch e {
+  sweeping.discard_scratch(layout, work_folder) catch e {
     Log.line("can't remove unfinished copies of extras: {e}")
   }
 }

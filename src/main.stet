@@ -23,7 +23,7 @@ claim never uses Holds.retire except [section.Section.observe_public]
 claim never uses Holds.hold except [holds.acquire]
 claim never uses Holds.abandon except [publishing.publish]
 claim never uses holds.forget except [sweeping.sweep]
-claim never uses io.remove_tree except [publishing.discard_scratch, watcher.forget_if_gone]
+claim never uses io.remove_tree except [sweeping.discard_scratch, watcher.forget_if_gone]
 claim never uses holds.save except [holds.acquire, holds.save_if_retired, holds.retire_all_but]
 claim never uses publishing.publish except [section.Section.publish_newest_complete]
 claim never uses publishing.expose except [publishing.publish]

@@ -1,6 +1,5 @@
 // Makes a complete index public. Its packages go in first, where nobody looks for them yet. Then
 // the section's whole folder is exchanged for a new one in a single step.
-import file_details
 import io
 import semaphore
 import ./arrivals
@@ -13,9 +12,9 @@ import ./holds { Attempt }
 import ./layout { Layout }
 import ./lists { Listing, Package, Packages }
 import ./mirror { Holds, Mirror, PublicLock }
-import ./names
-import ./shelf { Shelf }
+import ./shelf
 import ./sweeping
+import ./staging
 
 // Something changed after the index was found to be complete.
 pub data NoLongerComplete {}
@@ -73,7 +72,7 @@ pub fn publish(mirror: Mirror, ready: Candidate, edit cache: DigestCache) {
     section == ready.section
       and is_gain == ready.is_gain
       and is_held(ready)
-      and last build_section(_, built) returned folder
+      and last staging.build_section(_, built) returned folder
       and identical(built, ready)
       and folder == next
       and last is_whole(_, checked) returned true
@@ -126,11 +125,11 @@ pub fn publish(mirror: Mirror, ready: Candidate, edit cache: DigestCache) {
     fail NoLongerComplete {}
   }
 
-  discard_scratch(mirror.layout, ready.section)
+  sweeping.discard_scratch(mirror.layout, ready.section)
   io.make_folders(mirror.layout.in_work(ready.section, "scratch"))
   place_packages(mirror, ready, edit cache) catch arrivals.Lack(_) { fail NoLongerComplete {} }
 
-  next = build_section(mirror.layout, ready)
+  next = staging.build_section(mirror.layout, ready)
   if not is_whole(mirror.layout, ready) { fail NoLongerComplete {} }
   if ready.needs_signature(mirror.layout) { fail Unsigned {} }
 
@@ -199,12 +198,6 @@ fn public_files(ready: Candidate) -> Listing {
   }
 
   files
-}
-
-// This also removes the section's previous folder. That's left after an exchange, since a visitor
-// may be halfway through looking up a name in it.
-pub fn discard_scratch(layout: Layout, section: Str) {
-  io.remove_tree(layout.in_work(section, "scratch"), durable: false)
 }
 
 // Removes the files that failed attempts have left where the index means others. It comes before
@@ -347,119 +340,6 @@ fn folders_of(files: Packages) -> List<Text> {
   folders.keys()
 }
 
-fn in_next(layout: Layout, section: Str, name: Str) -> Path {
-  layout.in_work(section, "scratch/next/{name}")
-}
-
-// Puts the section's next folder together, out of hard links.
-fn build_section(layout: Layout, ready: Candidate) -> Path {
-  // It has this index, and is synced once it's finished.
-  claim if succeeds {
-    result == layout.in_work(ready.section, "scratch/next")
-      and io.save(
-        in_next(layout, ready.section, ready.arrival.name),
-        ready.arrival.contents,
-      ) returned _
-      and io.sync_tree(result) returned _
-  }
-
-  claim before link_into_next(_, _, _, _) { io.sync_tree never called }
-  claim if succeeds { carry_over_lists(layout, ready) returned _ }
-
-  // A list that's left out is never given its usual name, even with an earlier index's contents.
-  claim before link_into_next(_, _, _, name) {
-    ready.lists.has(name) or not ready.release.lists.has(name)
-  }
-
-  section = ready.section
-  next = layout.in_work(section, "scratch/next")
-  io.make_folders(next, durable: false)
-  io.save(in_next(layout, section, ready.arrival.name), ready.arrival.contents, durable: false)
-
-  store = Shelf.new(layout, section)
-  for _, list in ready.lists {
-    link_into_next(layout, section, store.path_of(list), list.name)
-    link_into_next(layout, section, store.path_of(list), shelf.by_hash_name(list))
-  }
-
-  carry_over_lists(layout, ready)
-
-  // These aren't checked, so they come last, and a wrong one can't take an earlier list's name.
-  for name, digest in ready.release.sha512_digests {
-    file = store.path_of(ready.lists.get(name) else continue)
-    link_into_next(layout, section, file, shelf.by_sha512_name(name, digest))
-  }
-
-  io.sync_tree(next)
-  next
-}
-
-// Earlier indexes' lists stay until their grace period is over.
-fn carry_over_lists(layout: Layout, ready: Candidate) {
-  // If the section has a public folder, every by-hash list that's found there is carried over.
-  claim if succeeds {
-    io.exists(layout.public_folder_of(ready.section)) returned false
-      or any io.walk(folder, _, _) returned found {
-        folder == layout.public_folder_of(ready.section)
-          and are_carried_over(layout, ready.section, found)
-      }
-  }
-
-  section = ready.section
-  current = layout.public_folder_of(section)
-  if not io.exists(current) { return }
-  entries = io.walk(current, _ => true)
-  for at, entry in entries {
-    invariant are_carried_over(layout, section, entries[..at])
-
-    if entry.stat.kind is :file and names.is_by_hash(entry.name) {
-      link_into_next(layout, section, entry.path, entry.name)
-    }
-  }
-
-  carry_over_usual_names(layout, ready, entries)
-}
-
-// A list that the new index spares keeps its usual name if it's still under by-hash/. The two names
-// are links to one file, which is how they're matched.
-fn carry_over_usual_names(layout: Layout, ready: Candidate, entries: [io.WalkEntry]) {
-  section = ready.section
-  files = entries.filter(entry => entry.stat.kind is :file)
-  var by_hash_names = Map<(Text, Int), Text>()
-  for file in files {
-    folder = lists.folder_prefix(file.name).strip_suffix("by-hash/SHA256/") else continue
-    if names.is_by_hash(file.name) { by_hash_names[(folder, file.stat.inode)] = file.name }
-  }
-
-  for file in files {
-    by_hash = by_hash_names.get((lists.folder_prefix(file.name), file.stat.inode)) else continue
-    if not ready.spares(file.name) { continue }
-
-    // The new folder may have its own copy, and the two names have to stay one file.
-    link_into_next(layout, section, in_next(layout, section, by_hash), file.name)
-  }
-}
-
-spec fn are_carried_over(layout: Layout, section: Str, entries: [io.WalkEntry]) -> Bool {
-  every entry in entries {
-    entry.stat.kind is not :file
-      or not names.goes_through_by_hash(entry.name)
-      or link_into_next(layout, section, entry.path, entry.name) returned _
-  }
-}
-
-fn link_into_next(layout: Layout, section: Str, file: Path, name: Str) {
-  claim if succeeds {
-    io.exists(in_next(layout, section, name)) returned true
-      or file_details.make_hard_link(file, in_next(layout, section, name)) returned _
-  }
-
-  target = in_next(layout, section, name)
-  if io.exists(target) { return }
-  disk.make_folder_for(layout.in_work(section, "scratch/next"), name)
-  file_details.make_hard_link(file, target)
-}
-
 fn is_whole(layout: Layout, ready: Candidate) -> Bool {
   // It only passes if it found every package, every list by both its names, and the index itself.
   claim if succeeds and result {
@@ -468,13 +348,16 @@ fn is_whole(layout: Layout, ready: Candidate) -> Bool {
 
   claim if succeeds and result {
     every name, list in ready.lists {
-      was_found(in_next(layout, ready.section, name), list.size)
-        and was_found(in_next(layout, ready.section, shelf.by_hash_name(list)), list.size)
+      was_found(staging.in_next(layout, ready.section, name), list.size)
+        and was_found(staging.in_next(layout, ready.section, shelf.by_hash_name(list)), list.size)
     }
   }
 
   claim if succeeds and result {
-    was_found(in_next(layout, ready.section, ready.arrival.name), ready.arrival.contents.size)
+    was_found(
+      staging.in_next(layout, ready.section, ready.arrival.name),
+      ready.arrival.contents.size,
+    )
   }
 
   claim if succeeds and not result { disk.has_size returned false }
@@ -486,12 +369,12 @@ fn is_whole(layout: Layout, ready: Candidate) -> Bool {
 
   section = ready.section
   for name, list in ready.lists {
-    if not disk.has_size(in_next(layout, section, name), list.size) { return false }
-    by_hash = in_next(layout, section, shelf.by_hash_name(list))
+    if not disk.has_size(staging.in_next(layout, section, name), list.size) { return false }
+    by_hash = staging.in_next(layout, section, shelf.by_hash_name(list))
     if not disk.has_size(by_hash, list.size) { return false }
   }
 
-  disk.has_size(in_next(layout, section, ready.arrival.name), ready.arrival.contents.size)
+  disk.has_size(staging.in_next(layout, section, ready.arrival.name), ready.arrival.contents.size)
 }
 
 spec fn was_found(path: Path, size: Size) -> Bool { disk.has_size(path, size) returned true }

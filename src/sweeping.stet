@@ -6,7 +6,6 @@ import ./disk
 import ./holds
 import ./layout { Layout }
 import ./mirror { Holds, Mirror, PublicLock }
-import ./publishing
 
 // If a file can't be removed, it goes on with the rest, and then fails.
 pub fn sweep(mirror: Mirror, section: Str) {
@@ -37,7 +36,7 @@ pub fn sweep(mirror: Mirror, section: Str) {
       remove_in_turn(mirror, path) catch io.Error(e) { (failure, is_done) = (e, false) }
     }
 
-    publishing.discard_scratch(mirror.layout, section)
+    discard_scratch(mirror.layout, section)
 
     // This comes last, so that a sweep that's interrupted is done again.
     if is_done { holds.forget(mirror, held.id) }
@@ -122,4 +121,10 @@ fn remove_public(layout: Layout, path: Text) {
       _ = io.remove_folder_if_empty(layout.in_public(folder), durable: false)
     }
   }
+}
+
+// Removes a section's unfinished work, and its previous folder. That's left after an exchange,
+// since a visitor may be halfway through looking up a name in it.
+pub fn discard_scratch(layout: Layout, section: Str) {
+  io.remove_tree(layout.in_work(section, "scratch"), durable: false)
 }
