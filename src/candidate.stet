@@ -3,7 +3,6 @@ import ./architectures { Choice }
 import ./arrivals { Lack, Version }
 import ./digests { DigestCache }
 import ./disk
-import ./extras
 import ./holds
 import ./indexes
 import ./layout { Layout }
@@ -11,9 +10,9 @@ import ./ledger { IndexId }
 import ./lists { Kind, Package, Packages }
 import ./mirror { Holds, Mirror }
 import ./packing { Packing }
-import ./publishing
 import ./release { ListFile, Malformed, Release }
 import ./shelf { Shelf }
+import ./stand_ins
 
 // An index as it arrived. `name` is InRelease or Release.
 pub data Arrival { name: Text, contents: List<u8>, at: Moment }
@@ -394,11 +393,7 @@ fn Candidate.check_packages(edit self, mirror: Mirror, paths: [Text], edit cache
 fn check_package(mirror: Mirror, path: Text, package: Package, edit cache: DigestCache) {
   size = package.size
   if Holds.rival(path, size, mirror.steady_now()) is some(rival) { fail Lack.disputed(rival) }
-  if publishing.is_present(mirror, path, size)
-      and not extras.may_occupy(mirror, path)
-      and publishing.may_stand_for(mirror, path, package, edit cache) {
-    return
-  }
+  if stand_ins.is_in_place(mirror, path, package, edit cache) { return }
 
   arrived = arrivals.find_settled(mirror.layout.incoming, path, size, mirror.settle_time)
   if package.digest is some(stated) and cache.digest_of(:incoming, path, arrived) != stated {

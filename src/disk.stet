@@ -14,6 +14,15 @@ pub fn has_size(path: Path, size: Size) -> Bool {
   io.stat_no_follow(path) is some(stat) and stat.kind is :file and stat.size == size
 }
 
+// Returns none unless there's an ordinary file, even if the path is one that no file could have.
+pub fn find_file(path: Path) -> io.Stat? {
+  found = io.stat_no_follow(path) catch io.Error { reason: :not_folder | :invalid, .. } {
+    return none
+  }
+
+  if found?.kind == :file { found } else { none }
+}
+
 // Lets other tasks run during long work on `path`, and fails if this one has been canceled.
 pub fn yield_or_fail(path: Path) {
   if not tasks.yield_now() { fail io.error(path, :canceled) }

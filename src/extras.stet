@@ -6,10 +6,8 @@ import semaphore
 import sha256
 import ./arrivals { Lack, Settled, Version }
 import ./board { Board }
-import ./digests
 import ./disk
 import ./layout { Layout }
-import ./lists { Package, Packages }
 import ./mirror { Holds, Mirror, PublicLock }
 import ./names
 import ./sweeping
@@ -116,7 +114,8 @@ fn Extra.update(edit self, mirror: Mirror) {
   }
 
   original = arrived.version()
-  if @latest?.original == original and @latest?.public == public_file(layout, @name) { return }
+  target = layout.in_public(@name)
+  if @latest?.original == original and @latest?.public == disk.find_file(target) { return }
 
   check_not_held(mirror, @name)
   sweeping.clear_way(mirror, @name)
@@ -145,24 +144,13 @@ fn check_room(layout: Layout, name: Str, size: Int) {
   if is_known and size > space.available { fail io.error(layout.in_public(name), :full) }
 }
 
-fn public_file(layout: Layout, name: Str) -> io.Stat? {
-  found = io.stat_no_follow(layout.in_public(name)) catch io.Error {
-    reason: :not_folder | :invalid,
-    ..,
-  } {
-    return none
-  }
-
-  if found?.kind == :file { found } else { none }
-}
-
 // An index may have a package at an extra's path, and its visitors rely on that file.
 fn check_not_held(mirror: Mirror, name: Text) {
   if not Holds.may_remove(name, mirror.steady_now()) { fail Delay.held_as_package }
 }
 
 fn remove_copy(mirror: Mirror, name: Text) {
-  if public_file(mirror.layout, name) is none { return }
+  if disk.find_file(mirror.layout.in_public(name)) is none { return }
   check_not_held(mirror, name)
   sweeping.remove_in_turn(mirror, name)
 }
@@ -233,50 +221,4 @@ pub fn record_paths(layout: Layout, listed: Set<Text>) -> Set<Text> {
   }
 
   known
-}
-
-// Whether a file at this path in public/ may be an extra's copy, which no digest has vouched for.
-pub fn may_occupy(mirror: Mirror, path: Text) -> Bool {
-  mirror.known_extras.has(path) and Holds.may_remove(path, mirror.steady_now())
-}
-
-// For each package that has an extra's path, the public file that may stay, if there is one.
-type Fitting = Map<Text, io.Stat?>
-
-// This reads whole files, so it's done before the lock is taken for `give_way`.
-pub fn find_fitting(mirror: Mirror, packages: Packages) -> Fitting {
-  var fitting: Fitting = Map()
-  for path in mirror.known_extras {
-    fitting[path] = fitting_copy(mirror, path, packages.get(path) else continue)
-  }
-
-  fitting
-}
-
-fn fitting_copy(mirror: Mirror, path: Text, package: Package) -> io.Stat? {
-  // A copy of the package's size only stays if it has been read, and has the package's digest.
-  claim if succeeds and result?.size == package.size {
-    last digests.of_file(mirror.layout.in_public(path)) returned digest and digest == package.digest
-  }
-
-  if not may_occupy(mirror, path) { return none }
-  found = try public_file(mirror.layout, path)
-
-  // One of another size won't be taken for the package, so it can stay until that replaces it.
-  is_harmless =
-    found.size != package.size or digests.of_file(mirror.layout.in_public(path)) == package.digest
-  if not is_harmless { return none }
-
-  // A power cut mustn't bring back an earlier version.
-  disk.sync_name(mirror.layout.public, path)
-  found
-}
-
-// Removes any extra's copy that could be mistaken for a package once that's held.
-pub fn give_way(mirror: Mirror, fitting: Fitting) {
-  for path, checked in fitting {
-    if public_file(mirror.layout, path) is some(found) and found != checked {
-      sweeping.remove_if_unneeded(mirror, path)
-    }
-  }
 }

@@ -10,7 +10,6 @@ import semaphore
 import sha256
 import ./layout { Layout }
 import ./ledger { Hold, IndexId, Summary }
-import ./lists { Listing }
 import ./mirror { Holds, Mirror, PublicLock }
 import ./release { Digest }
 
@@ -96,37 +95,6 @@ pub fn load_all(layout: Layout) -> Map<IndexId, Hold> {
   loaded
 }
 
-// Returns false if another index needs one of the files to have another size. Nothing else changes
-// public/ between `make_way` and the hold.
-pub fn acquire(
-  mirror: Mirror,
-  id: IndexId,
-  files: Listing,
-  make_way: fn() fails io.Error = do_nothing,
-) -> Bool {
-  // The ledger has accepted these very files, and their hold has then been saved as in use.
-  claim before save(_, _, _) {
-    last Holds.hold(held, held_files, _) returned true
-      and held == id
-      and identical(held_files, files)
-  }
-
-  claim if succeeds and result {
-    last save(_, id, retired_at) returned _ and retired_at is none
-  }
-
-  // With the lock, no removal that was allowed before this can take effect after it.
-  is_held = semaphore.with_permit(PublicLock, () => {
-    make_way()
-    Holds.hold(id, files, mirror.steady_now())
-  })
-
-  if is_held { save(mirror.layout, id, retired_at: none) }
-  is_held
-}
-
-pub fn do_nothing() {}
-
 // A publication that hasn't come to its exchange. It's abandoned when this is dropped, even by a
 // panic or a limit. `earlier` is the index's hold from before it began.
 pub unique type Attempt { mirror: Mirror, id: IndexId, earlier: Hold? }
@@ -171,10 +139,23 @@ pub fn keep_in_use(mirror: Mirror, public: IndexId) {
   claim before io.save(path, _, _) { mirror.layout.is_in_work(path) }
 
   if Holds.summaries(public.section).any(held => held.id == public and held.expires is not none) {
-    _ = acquire(mirror, public, Map())
+    revive(mirror, public)
   }
 
   Holds.note_public(public)
+}
+
+// Puts a retired index back in use, with the files that are still kept for it.
+fn revive(mirror: Mirror, id: IndexId) {
+  // It's saved as in use exactly if the ledger has accepted it.
+  claim before save(_, _, _) { last Holds.hold(held, _, _) returned true and held == id }
+  claim if succeeds {
+    Holds.hold returned false or (last save(_, id, retired_at) returned _ and retired_at is none)
+  }
+
+  // With the lock, no removal that was allowed before this can take effect after it.
+  is_held = semaphore.with_permit(PublicLock, () => Holds.hold(id, Map(), mirror.steady_now()))
+  if is_held { save(mirror.layout, id, retired_at: none) }
 }
 
 // Makes `public` the section's only index in use. That covers one that has been replaced or
@@ -218,7 +199,7 @@ pub fn forget(mirror: Mirror, id: IndexId) {
   Holds.forget(id, mirror.steady_now())
 }
 
-fn save(layout: Layout, id: IndexId, retired_at: Moment?) {
+pub fn save(layout: Layout, id: IndexId, retired_at: Moment?) {
   // What's saved is durable, and reads back as the files that the ledger has for this index.
   claim before io.save(path, contents, durable) {
     path == path_of(layout, id)

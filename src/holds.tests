@@ -1,6 +1,7 @@
 import server/scenarios { move_clock, wait, write_file }
-import ./bench { with_mirror }
+import ./bench { acquire, with_mirror }
 import ./ledger { Ledger }
+import ./lists { Listing }
 import ./upstream { digest }
 
 with scenarios, Holds = Ledger.new(1h, Map()), PublicLock = semaphore.Semaphore.new(1)

@@ -14,26 +14,34 @@ import ./ledger { Ledger }
 import ./mirror { Holds, Mirror, PublicLock }
 import ./publishing
 import ./section
+import ./stand_ins
 import ./status
 import ./sweeping
 import ./watcher
 
 // No other code gets around the checks in these functions.
 claim never uses Holds.retire except [section.Section.observe_public]
-claim never uses Holds.hold except [holds.acquire]
+claim never uses Holds.hold except [stand_ins.take_hold, holds.revive]
 claim never uses Holds.abandon except [publishing.publish]
 claim never uses holds.forget except [sweeping.sweep]
 claim never uses io.remove_tree except [sweeping.discard_scratch, watcher.forget_if_gone]
-claim never uses holds.save except [holds.acquire, holds.save_if_retired, holds.retire_all_but]
+
+claim never uses holds.save except [
+  stand_ins.take_hold,
+  holds.revive,
+  holds.save_if_retired,
+  holds.retire_all_but,
+]
+
 claim never uses publishing.publish except [section.Section.publish_newest_complete]
 claim never uses publishing.expose except [publishing.publish]
 
 claim never uses sweeping.remove_if_unneeded except [
   sweeping.sweep,
   sweeping.clear_way,
-  publishing.remove_misfits,
+  stand_ins.remove_if_misfit,
+  stand_ins.remove_unchecked,
   extras.remove_copy,
-  extras.give_way,
 ]
 
 claim never uses sweeping.remove_public except [sweeping.remove_if_unneeded]

@@ -7,12 +7,12 @@ import ./board
 import ./candidate { Candidate }
 import ./digests { DigestCache }
 import ./disk
-import ./extras
 import ./holds { Attempt }
 import ./layout { Layout }
 import ./lists { Listing, Package, Packages }
 import ./mirror { Holds, Mirror, PublicLock }
 import ./shelf
+import ./stand_ins { Contested }
 import ./sweeping
 import ./staging
 
@@ -28,15 +28,6 @@ pub data BadCopy { path: Text }
 
 pub BadCopy is Shown {
   fn text(self) -> Text { "the copy of {@path} had the wrong contents" }
-}
-
-// Another attempt has put a file in public/ that doesn't match the package's digest.
-pub data Contested { path: Text }
-
-pub Contested is Shown {
-  fn text(self) -> Text {
-    "another index was being published with other contents for {@path}"
-  }
 }
 
 // The section was signed while its unsigned index was being worked on.
@@ -60,7 +51,7 @@ pub fn publish(mirror: Mirror, ready: Candidate, edit cache: DigestCache) {
   }
 
   // That hold is the one for the architectures that it carries.
-  claim before holds.acquire(_, id, _) {
+  claim before stand_ins.take_hold(_, id, _, _) {
     holds.is_id_of(id, ready.section, ready.release.digest, ready.left_out())
   }
 
@@ -93,7 +84,7 @@ pub fn publish(mirror: Mirror, ready: Candidate, edit cache: DigestCache) {
   claim if succeeds { expose returned _ }
 
   // An attempt is abandoned exactly if it's known to have failed short of the exchange.
-  claim holds.acquire never called or expose called or holds.abandon called
+  claim stand_ins.take_hold never called or expose called or holds.abandon called
   claim not expose failed _ or is_known_unmoved returned false or holds.abandon called
   claim before expose(_, _, _, _) { holds.abandon never called }
   claim if succeeds { holds.abandon never called }
@@ -102,7 +93,7 @@ pub fn publish(mirror: Mirror, ready: Candidate, edit cache: DigestCache) {
   }
 
   // It goes back to the hold that the index had before the attempt.
-  claim before holds.acquire(_, _, _) {
+  claim before stand_ins.take_hold(_, _, _, _) {
     last Holds.hold_of(ready.id()) returned found
       and any Attempt.new(_, id, earlier) returned _ {
         id == ready.id() and identical(earlier, found)
@@ -116,14 +107,11 @@ pub fn publish(mirror: Mirror, ready: Candidate, edit cache: DigestCache) {
   }
 
   io.make_folders(mirror.layout.in_public("dists"))
-  remove_misfits(mirror, ready, edit cache)
+  checked = stand_ins.make_way(mirror, ready.section, ready.packages, edit cache)
   (id, needed) = (ready.id(), public_files(ready))
-  fitting = extras.find_fitting(mirror, ready.packages)
   earlier = Holds.hold_of(id)
   attempt = Attempt.new(mirror, id, earlier)
-  if not holds.acquire(mirror, id, needed, () => extras.give_way(mirror, fitting)) {
-    fail NoLongerComplete {}
-  }
+  if not stand_ins.take_hold(mirror, id, needed, checked) { fail NoLongerComplete {} }
 
   sweeping.discard_scratch(mirror.layout, ready.section)
   io.make_folders(mirror.layout.in_work(ready.section, "scratch"))
@@ -150,7 +138,7 @@ fn is_known_unmoved(folder: Path, built: io.Stat) -> Bool {
 // The ledger has accepted this name at some size, so no index needs it to have another, and it has
 // just been seen to have no file of that size.
 pub spec fn is_vacant(mirror: Mirror, path: Path) -> Bool {
-  last holds.acquire(_, _, held) returned true
+  last stand_ins.take_hold(_, _, held, _) returned true
     and last disk.has_size(path, size) returned false
     and any name, held_size in held { path == mirror.layout.in_public(name) and held_size == size }
 }
@@ -162,7 +150,7 @@ spec fn is_found_unsigned(layout: Layout, section: Str) -> Bool {
 }
 
 spec fn is_held(ready: Candidate) -> Bool {
-  last holds.acquire(_, id, files) returned true
+  last stand_ins.take_hold(_, id, files, _) returned true
     and id.section == ready.section
     and id.digest == ready.release.digest
     and has_every_file(files, ready)
@@ -200,54 +188,12 @@ fn public_files(ready: Candidate) -> Listing {
   files
 }
 
-// Removes the files that failed attempts have left where the index means others. It comes before
-// the hold, which would keep them. Fails if another index is being published with one.
-fn remove_misfits(mirror: Mirror, ready: Candidate, edit cache: DigestCache) {
-  for path in Holds.not_kept_by(ready.section, ready.packages) {
-    package = ready.packages[path]
-    disk.yield_or_fail(mirror.layout.public)
-    if package.digest is none or not is_present(mirror, path, package.size) { continue }
-    if may_stand_for(mirror, path, package, edit cache) { continue }
-
-    sweeping.remove_in_turn(mirror, path)
-    if is_present(mirror, path, package.size) { fail Contested { path } }
-  }
-}
-
-// Whether the file of the package's size in public/ may be taken for it. That's only taken on trust
-// if visitors may be using it, since it couldn't be replaced.
-pub fn may_stand_for(
-  mirror: Mirror,
-  path: Text,
-  package: Package,
-  edit cache: DigestCache,
-) -> Bool {
-  claim if succeeds and result and package.digest is some(stated) {
-    Holds.is_shown(path, _) returned true
-      or (last DigestCache.digest_of(_, side, name, _) returned found
-        and side == :public
-        and name == path
-        and found == stated)
-  }
-
-  stated = package.digest else return true
-  if Holds.is_shown(path, mirror.steady_now()) { return true }
-  found = {
-    file = arrivals.find_settled(mirror.layout.public, path, package.size, settle_time: 0s)
-    cache.digest_of(:public, path, file)
-  } catch arrivals.Lack(_) {
-    return false
-  }
-
-  found == stated
-}
-
 fn place_packages(mirror: Mirror, ready: Candidate, edit cache: DigestCache) {
   // Each package is either copied in, or is a file that has been found fit to stand for it.
   claim if succeeds {
     every path, package in ready.packages {
       place_package(path: path, package: package) returned true
-        or may_stand_for(path: path, package: package) returned true
+        or stand_ins.may_stand_for(path: path, package: package) returned true
     }
   }
 
@@ -261,7 +207,7 @@ fn place_packages(mirror: Mirror, ready: Candidate, edit cache: DigestCache) {
 
     // Another attempt may have placed it since it was checked.
     is_copied = place_package(mirror, ready.section, path, package)
-    if not is_copied and not may_stand_for(mirror, path, package, edit cache) {
+    if not is_copied and not stand_ins.may_stand_for(mirror, path, package, edit cache) {
       fail Contested { path }
     }
 
@@ -272,18 +218,6 @@ fn place_packages(mirror: Mirror, ready: Candidate, edit cache: DigestCache) {
   board.announce(ready.section, "Publishing: waiting for the disk, and checking every file again")
   folders = folders_of(ready.packages).map(folder => mirror.layout.in_public(folder))
   io.sync_all(folders + [mirror.layout.public])
-}
-
-// Whether public/ has a package at its size. It fails if a file other than a leftover has the name
-// of one of its folders.
-pub fn is_present(mirror: Mirror, path: Str, size: Size) -> Bool {
-  disk.has_size(mirror.layout.in_public(path), size) catch e {
-    if e.reason is :not_folder and not sweeping.leftovers_above(mirror, path).is_empty() {
-      return false
-    }
-
-    fail e
-  }
 }
 
 // Returns false if public/ turns out to have a file of its size already.
@@ -310,7 +244,7 @@ fn place_package(mirror: Mirror, section: Str, path: Str, package: Package) -> B
 
   (target, size) = (mirror.layout.in_public(path), package.size)
   disk.yield_or_fail(target)
-  if is_present(mirror, path, size) { return false }
+  if stand_ins.is_present(mirror, path, size) { return false }
   sweeping.clear_way(mirror, path)
 
   draft = mirror.layout.in_work(section, "scratch/package")

@@ -11,6 +11,7 @@ import ./publishing
 import ./release { Digest, Malformed }
 import ./report { show_time }
 import ./shelf { Shelf }
+import ./stand_ins
 import ./sweeping
 
 // An index isn't dropped as soon as a newer one arrives, or a mirror whose packages always lag
@@ -403,7 +404,7 @@ fn take_turn(
     // soon as that changes, as when another section took a size first and its attempt fails.
     if waiting.is_complete() {
       if e is publishing.Unsigned(_) { waiting.note_unsigned() }
-      if e is publishing.Contested(package) { waiting.note_contested(package.path) }
+      if e is stand_ins.Contested(package) { waiting.note_contested(package.path) }
       waiting.note_disputes(mirror)
       if not waiting.is_complete() { return :failed }
     }

@@ -1,5 +1,5 @@
 import server/scenarios { main_host, read_file, write_file }
-import ./bench { with_mirror }
+import ./bench { acquire, with_mirror }
 import ./ledger { IndexId, Ledger }
 import ./upstream { digest }
 
@@ -9,7 +9,7 @@ test "a sweep finishes, and removes nothing, where a later index has made a file
   with_mirror(grace: 0s, mirror => {
     id = IndexId { section: "stable", digest: digest("1") }
     io.make_folders("m/public/dists")
-    expect holds.acquire(mirror, id, Map.of_pairs([("pool/a/b/c", 1)]))
+    expect acquire(mirror, id, Map.of_pairs([("pool/a/b/c", 1)]))
     holds.retire_all_but(mirror, "stable", none)
 
     later = each("m/public/pool/a", "m/public/pool/a/b", "m/public/pool/a/b/c/d")
@@ -25,7 +25,7 @@ test "a file that can't be removed keeps no other, and is tried again" {
     paths: [Text] = ["pool/a", "pool/b", "pool/c", "pool/d"]
     for files in paths.chunks(2) {
       id = IndexId { section: "stable", digest: digest(files[0]) }
-      expect holds.acquire(mirror, id, Map.of(files, path => (path, 1)))
+      expect acquire(mirror, id, Map.of(files, path => (path, 1)))
       for path in files { write_file("m/public/{path}", "?") }
     }
 
