@@ -1,33 +1,25 @@
-// Makes a complete index public. Its packages go in first, where nobody looks for them yet. Then
-// the section's whole folder is exchanged for a new one in a single step.
+// Runs one attempt to make a complete index public. Its files are held and its packages are placed.
+// Then the section's whole folder is exchanged for a new one in a single step.
 import io
-import semaphore
 import ./arrivals
-import ./board
 import ./candidate { Candidate }
 import ./digests { DigestCache }
 import ./disk
 import ./holds { Attempt }
 import ./layout { Layout }
-import ./lists { Listing, Package, Packages }
-import ./mirror { Holds, Mirror, PublicLock }
+import ./lists { Listing }
+import ./mirror { Holds, Mirror }
+import ./placing
 import ./shelf
-import ./stand_ins { Contested }
-import ./sweeping
 import ./staging
+import ./stand_ins
+import ./sweeping
 
 // Something changed after the index was found to be complete.
 pub data NoLongerComplete {}
 
 pub NoLongerComplete is Shown {
   fn text(self) -> Text { "one of its files changed at the last moment" }
-}
-
-// The package matched its digest when it was checked, and its copy doesn't.
-pub data BadCopy { path: Text }
-
-pub BadCopy is Shown {
-  fn text(self) -> Text { "the copy of {@path} had the wrong contents" }
 }
 
 // The section was signed while its unsigned index was being worked on.
@@ -46,7 +38,7 @@ pub Withdrawn is Shown {
 
 pub fn publish(mirror: Mirror, ready: Candidate, edit cache: DigestCache) {
   // From before its first package is placed, all of this index's files are held for it.
-  claim before place_package(_, _, path, package) {
+  claim before placing.place_package(_, _, path, package) {
     is_held(ready) and ready.packages.get(path) == package
   }
 
@@ -78,7 +70,7 @@ pub fn publish(mirror: Mirror, ready: Candidate, edit cache: DigestCache) {
   }
 
   claim before expose(_, _, _, _) {
-    last place_packages(_, placed, _) returned _ and identical(placed, ready)
+    last placing.place_packages(_, placed, _) returned _ and identical(placed, ready)
   }
 
   claim if succeeds { expose returned _ }
@@ -115,7 +107,9 @@ pub fn publish(mirror: Mirror, ready: Candidate, edit cache: DigestCache) {
 
   sweeping.discard_scratch(mirror.layout, ready.section)
   io.make_folders(mirror.layout.in_work(ready.section, "scratch"))
-  place_packages(mirror, ready, edit cache) catch arrivals.Lack(_) { fail NoLongerComplete {} }
+  placing.place_packages(mirror, ready, edit cache) catch arrivals.Lack(_) {
+    fail NoLongerComplete {}
+  }
 
   next = staging.build_section(mirror.layout, ready)
   if not is_whole(mirror.layout, ready) { fail NoLongerComplete {} }
@@ -186,92 +180,6 @@ fn public_files(ready: Candidate) -> Listing {
   }
 
   files
-}
-
-fn place_packages(mirror: Mirror, ready: Candidate, edit cache: DigestCache) {
-  // Each package is either copied in, or is a file that has been found fit to stand for it.
-  claim if succeeds {
-    every path, package in ready.packages {
-      place_package(path: path, package: package) returned true
-        or stand_ins.may_stand_for(path: path, package: package) returned true
-    }
-  }
-
-  total = ready.packages.size.with_commas()
-  var placed = 0
-  for path, package in ready.packages {
-    board.announce(
-      ready.section,
-      "Publishing: {placed.with_commas()} of {total} packages are in place",
-    )
-
-    // Another attempt may have placed it since it was checked.
-    is_copied = place_package(mirror, ready.section, path, package)
-    if not is_copied and not stand_ins.may_stand_for(mirror, path, package, edit cache) {
-      fail Contested { path }
-    }
-
-    placed += 1
-  }
-
-  // This includes packages that another section or an earlier run placed, and hasn't synced.
-  board.announce(ready.section, "Publishing: waiting for the disk, and checking every file again")
-  folders = folders_of(ready.packages).map(folder => mirror.layout.in_public(folder))
-  io.sync_all(folders + [mirror.layout.public])
-}
-
-// Returns false if public/ turns out to have a file of its size already.
-fn place_package(mirror: Mirror, section: Str, path: Str, package: Package) -> Bool {
-  claim if succeeds and result { io.rename returned _ }
-
-  // The copy is synced first, and only takes a name that's since been seen to lack such a file.
-  claim before io.rename(from, to, _) {
-    to == mirror.layout.in_public(path)
-      and mirror.layout.is_in_work(from)
-      and io.sync(from) returned _
-      and last disk.has_size(to, package.size) returned false
-      and after io.sync(_) returned _ { disk.has_size(to, package.size) returned false }
-  }
-
-  // It's the copy itself that has been found to have the package's digest, if it's given one.
-  claim before io.rename(from, _, _) {
-    package.digest is none
-      or (last digests.of_file(from) returned found and found == package.digest)
-  }
-
-  claim before digests.of_file(copied) { arrivals.Settled.copy_to(_, copied) returned _ }
-  claim arrivals.Settled.copy_to.calls.size <= 1
-
-  (target, size) = (mirror.layout.in_public(path), package.size)
-  disk.yield_or_fail(target)
-  if stand_ins.is_present(mirror, path, size) { return false }
-  sweeping.clear_way(mirror, path)
-
-  draft = mirror.layout.in_work(section, "scratch/package")
-  arrivals.find_settled(mirror.layout.incoming, path, size, mirror.settle_time).copy_to(draft)
-  if package.digest is some(stated) and digests.of_file(draft) != stated { fail BadCopy { path } }
-
-  // A public file of the right size is trusted, so its contents have to be durable before its name.
-  io.sync(draft)
-  semaphore.with_permit(PublicLock, () => {
-    // Another section may have published it during the copy.
-    if disk.has_size(target, size) { return false }
-    disk.make_folder_for(mirror.layout.public, path)
-    io.rename(draft, target, durable: false)
-    true
-  })
-}
-
-// Returns every folder on the way to any of the files.
-fn folders_of(files: Packages) -> List<Text> {
-  var folders = Set<Text>()
-  for path, _ in files {
-    for folder in disk.folders_above(path) {
-      if not folders.add(folder) { break }  // Those above it are there too.
-    }
-  }
-
-  folders.keys()
 }
 
 fn is_whole(layout: Layout, ready: Candidate) -> Bool {

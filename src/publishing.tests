@@ -1,9 +1,11 @@
+import semaphore
 import tasks
 import server/scenarios { read_file, remove_file, write_file }
 import ./bench { with_mirror }
 import ./candidate { Arrival }
 import ./ledger { Ledger }
-import ./mirror { Holds }
+import ./mirror { Holds, PublicLock }
+import ./placing
 import ./upstream { digest, index_of, packages_list, send, send_packages }
 
 with scenarios, Holds = Ledger.new(1h, Map()), PublicLock = semaphore.Semaphore.new(1)
@@ -62,7 +64,7 @@ test "a package that's damaged after its check isn't placed" {
     send_packages(["ant"])
     ready = candidate_with(mirror, 1, "{packages_list(["ant"])}SHA256: {digest("ant")}\n")
     send("pool/ant", "???")
-    expect publish_afresh(mirror, ready) fails BadCopy { path: "pool/ant" }
+    expect publish_afresh(mirror, ready) fails placing.BadCopy { path: "pool/ant" }
     expect public_version() is none and read_file("m/public/pool/ant") is none
   })
 }
@@ -116,6 +118,3 @@ test "a package that another section places first isn't replaced under its visit
     expect read_file("m/public/pool/ant") == "ANT" and read_file("m/public/pool/bee") == "bee"
   })
 }
-
-expect folders_of(Map.of(["a/b/c", "a/d/e", "f"], path => (path, Package { size: 1 })))
-  == ["a/b", "a", "a/d"]

@@ -7,6 +7,7 @@ import ./holds
 import ./indexes { Public, Refusal, Waiting }
 import ./ledger { IndexId }
 import ./mirror { Holds, Mirror }
+import ./placing
 import ./publishing
 import ./release { Digest, Malformed }
 import ./report { show_time }
@@ -432,7 +433,7 @@ fn publish_if_complete(mirror: Mirror, edit waiting: Candidate, edit cache: Dige
     holds.save_if_retired(mirror, waiting.id())
 
     // A write through a mapping, or a failing disk, changes a file without a sign.
-    if e is publishing.BadCopy(copied) { cache.forget(:incoming, copied.path) }
+    if e is placing.BadCopy(copied) { cache.forget(:incoming, copied.path) }
     fail e
   }
 
