@@ -3,6 +3,7 @@ import ./architectures { Choice }
 import ./arrivals { Lack, Version }
 import ./digests { DigestCache }
 import ./disk
+import ./hitches { Hitch }
 import ./holds
 import ./indexes
 import ./layout { Layout }
@@ -149,8 +150,6 @@ pub fn Candidate.needs_signature(self, layout: Layout) -> Bool {
   not @is_gain and @arrival.name != "InRelease" and indexes.is_signed(layout, @section)
 }
 
-pub fn Candidate.note_unsigned(edit self) { @lacks_signature = true }
-
 pub fn Candidate.has_lack(self, matches: fn(Lack) -> Bool) -> Bool {
   @lacking_lists.any((_, lack) => matches(lack))
     or @lacking_packages.any((_, lack) => matches(lack))
@@ -191,18 +190,33 @@ pub fn Candidate.refresh(edit self, mirror: Mirror, edit cache: DigestCache) {
   }
 }
 
-// Counts as lacking each package that another index has come to need at another size.
-pub fn Candidate.note_disputes(edit self, mirror: Mirror) {
+// Takes in what a failed turn has shown. Returns true if it seemed complete and now lacks
+// something, since it then only has to wait, and can go on as soon as that changes.
+pub fn Candidate.note_failure(
+  edit self,
+  mirror: Mirror,
+  hitch: Hitch?,
+  edit cache: DigestCache,
+) -> Bool {
+  if not @is_complete() { return false }
+  match hitch {
+    some(:unsigned) => @lacks_signature = true
+    some(:contested(path)) => if @packages.has(path) { @lacking_packages[path] = :contested }
+    // A write through a mapping, or a failing disk, changes a file without a sign.
+    some(:bad_copy(path)) => cache.forget(:incoming, path)
+    some(:changed | :withdrawn) | none => {}
+  }
+
+  // The ledger doesn't say which sizes it has refused. And whatever the failure was, the attempt
+  // keeps none now, so another index may have taken some since they were checked.
   now = mirror.steady_now()
   for path, package in @packages {
     if Holds.rival(path, package.size, now) is some(rival) {
       @lacking_packages[path] = :disputed(rival)
     }
   }
-}
 
-pub fn Candidate.note_contested(edit self, path: Text) {
-  if @packages.has(path) { @lacking_packages[path] = :contested }
+  not @is_complete()
 }
 
 spec fn has_gathered(candidate: Candidate, name: Text) -> Bool {

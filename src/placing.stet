@@ -6,17 +6,11 @@ import ./board
 import ./candidate { Candidate }
 import ./digests { DigestCache }
 import ./disk
+import ./hitches { Hitch }
 import ./lists { Package, Packages }
 import ./mirror { Mirror, PublicLock }
-import ./stand_ins { Contested }
+import ./stand_ins
 import ./sweeping
-
-// The package matched its digest when it was checked, and its copy doesn't.
-pub data BadCopy { path: Text }
-
-pub BadCopy is Shown {
-  fn text(self) -> Text { "the copy of {@path} had the wrong contents" }
-}
 
 pub fn place_packages(mirror: Mirror, ready: Candidate, edit cache: DigestCache) {
   // Each package is either copied in, or is a file that has been found fit to stand for it.
@@ -38,7 +32,7 @@ pub fn place_packages(mirror: Mirror, ready: Candidate, edit cache: DigestCache)
     // Another attempt may have placed it since it was checked.
     is_copied = place_package(mirror, ready.section, path, package)
     if not is_copied and not stand_ins.may_stand_for(mirror, path, package, edit cache) {
-      fail Contested { path }
+      fail Hitch.contested(path)
     }
 
     placed += 1
@@ -79,7 +73,9 @@ fn place_package(mirror: Mirror, section: Str, path: Str, package: Package) -> B
 
   draft = mirror.layout.in_work(section, "scratch/package")
   arrivals.find_settled(mirror.layout.incoming, path, size, mirror.settle_time).copy_to(draft)
-  if package.digest is some(stated) and digests.of_file(draft) != stated { fail BadCopy { path } }
+  if package.digest is some(stated) and digests.of_file(draft) != stated {
+    fail Hitch.bad_copy(path)
+  }
 
   // A file of the right size may be taken unread, so its contents have to be durable before its
   // name.

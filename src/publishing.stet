@@ -5,6 +5,7 @@ import ./arrivals
 import ./candidate { Candidate }
 import ./digests { DigestCache }
 import ./disk
+import ./hitches { Hitch }
 import ./holds { Attempt }
 import ./layout { Layout }
 import ./lists { Listing }
@@ -14,27 +15,6 @@ import ./shelf
 import ./staging
 import ./stand_ins
 import ./sweeping
-
-// Something changed after the index was found to be complete.
-pub data NoLongerComplete {}
-
-pub NoLongerComplete is Shown {
-  fn text(self) -> Text { "one of its files changed at the last moment" }
-}
-
-// The section was signed while its unsigned index was being worked on.
-pub data Unsigned {}
-
-pub Unsigned is Shown {
-  fn text(self) -> Text { "it's unsigned, and the section is signed" }
-}
-
-// The section left public/ while its index was being worked on, and isn't to be brought back.
-pub data Withdrawn {}
-
-pub Withdrawn is Shown {
-  fn text(self) -> Text { "the section has been withdrawn" }
-}
 
 pub fn publish(mirror: Mirror, ready: Candidate, edit cache: DigestCache) {
   // From before its first package is placed, all of this index's files are held for it.
@@ -103,19 +83,17 @@ pub fn publish(mirror: Mirror, ready: Candidate, edit cache: DigestCache) {
   (id, needed) = (ready.id(), public_files(ready))
   earlier = Holds.hold_of(id)
   attempt = Attempt.new(mirror, id, earlier)
-  if not stand_ins.take_hold(mirror, id, needed, checked) { fail NoLongerComplete {} }
+  if not stand_ins.take_hold(mirror, id, needed, checked) { fail Hitch.changed }
 
   sweeping.discard_scratch(mirror.layout, ready.section)
   io.make_folders(mirror.layout.in_work(ready.section, "scratch"))
-  placing.place_packages(mirror, ready, edit cache) catch arrivals.Lack(_) {
-    fail NoLongerComplete {}
-  }
+  placing.place_packages(mirror, ready, edit cache) catch arrivals.Lack(_) { fail Hitch.changed }
 
   next = staging.build_section(mirror.layout, ready)
-  if not is_whole(mirror.layout, ready) { fail NoLongerComplete {} }
-  if ready.needs_signature(mirror.layout) { fail Unsigned {} }
+  if not is_whole(mirror.layout, ready) { fail Hitch.changed }
+  if ready.needs_signature(mirror.layout) { fail Hitch.unsigned }
 
-  built = io.stat_no_follow(next) else fail NoLongerComplete {}
+  built = io.stat_no_follow(next) else fail Hitch.changed
   attempt.commit()
   expose(mirror.layout, ready.section, next, ready.is_gain) catch e {
     // An exchange can fail after it has taken effect.
@@ -240,7 +218,7 @@ fn expose(layout: Layout, section: Str, next: Path, is_gain: Bool) {
 
   current = layout.public_folder_of(section)
   if not io.exists(current) {
-    if is_gain or not layout.has_incoming_section(section) { fail Withdrawn {} }
+    if is_gain or not layout.has_incoming_section(section) { fail Hitch.withdrawn }
     return io.rename_new(next, current)
   }
 

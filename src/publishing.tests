@@ -5,7 +5,6 @@ import ./bench { with_mirror }
 import ./candidate { Arrival }
 import ./ledger { Ledger }
 import ./mirror { Holds, PublicLock }
-import ./placing
 import ./upstream { digest, index_of, packages_list, send, send_packages }
 
 with scenarios, Holds = Ledger.new(1h, Map()), PublicLock = semaphore.Semaphore.new(1)
@@ -54,7 +53,7 @@ test "an index isn't published if a package goes or changes at the last moment" 
     publish_afresh(mirror, complete_candidate(mirror, 1, ["ant"]))
     second = complete_candidate(mirror, 2, ["bee"])
     if each(true, false) { remove_file("m/incoming/pool/bee") } else { send("pool/bee", "b") }
-    expect publish_afresh(mirror, second) fails NoLongerComplete {}
+    expect publish_afresh(mirror, second) fails Hitch.changed
     expect public_version() == "Version: 1"
   })
 }
@@ -64,7 +63,7 @@ test "a package that's damaged after its check isn't placed" {
     send_packages(["ant"])
     ready = candidate_with(mirror, 1, "{packages_list(["ant"])}SHA256: {digest("ant")}\n")
     send("pool/ant", "???")
-    expect publish_afresh(mirror, ready) fails placing.BadCopy { path: "pool/ant" }
+    expect publish_afresh(mirror, ready) fails Hitch.bad_copy("pool/ant")
     expect public_version() is none and read_file("m/public/pool/ant") is none
   })
 }

@@ -3,16 +3,15 @@ import ./architectures
 import ./board
 import ./candidate { Candidate }
 import ./digests { DigestCache }
+import ./hitches { Hitch }
 import ./holds
 import ./indexes { Public, Refusal, Waiting }
 import ./ledger { IndexId }
 import ./mirror { Holds, Mirror }
-import ./placing
 import ./publishing
 import ./release { Digest, Malformed }
 import ./report { show_time }
 import ./shelf { Shelf }
-import ./stand_ins
 import ./sweeping
 
 // An index isn't dropped as soon as a newer one arrives, or a mirror whose packages always lag
@@ -377,7 +376,7 @@ fn Section.publish_newest_complete(edit self, mirror: Mirror) {
     match take_turn(mirror, edit @waiting[position], edit @cache, edit @troubles) {
       :published => return
       :unfinished => {}
-      :failed => @observe_public(mirror)
+      :held_up | :failed => @observe_public(mirror)
     }
   }
 
@@ -391,7 +390,11 @@ spec fn is_read_since_failures() -> Bool {
   after publishing.publish(_, _, _) failed _ { indexes.read_public returned _ }
 }
 
-type Outcome = published | unfinished | failed
+type Outcome =
+  | published
+  | unfinished  // it lacks something, so there was no attempt
+  | held_up     // it turned out to lack something at the last moment, and is just waiting again
+  | failed      // it's among the section's troubles, and is tried again after a pause
 
 fn take_turn(
   mirror: Mirror,
@@ -401,14 +404,8 @@ fn take_turn(
 ) -> Outcome {
   date = waiting.release.date
   is_published = publish_if_complete(mirror, edit waiting, edit cache) catch e {
-    // What it has come to lack at the last moment is no trouble, so it isn't kept from going on as
-    // soon as that changes, as when another section took a size first and its attempt fails.
-    if waiting.is_complete() {
-      if e is publishing.Unsigned(_) { waiting.note_unsigned() }
-      if e is stand_ins.Contested(package) { waiting.note_contested(package.path) }
-      waiting.note_disputes(mirror)
-      if not waiting.is_complete() { return :failed }
-    }
+    hitch: Hitch? = if e is Hitch(found) { found } else { none }
+    if waiting.note_failure(mirror, hitch, edit cache) { return :held_up }
 
     how = if waiting.is_gain { " with more architectures" } else { "" }
     troubles.push("The index of {show_time(date)} couldn't be published{how}: {e}")
@@ -431,9 +428,6 @@ fn publish_if_complete(mirror: Mirror, edit waiting: Candidate, edit cache: Dige
   if not waiting.is_complete() { return false }
   publishing.publish(mirror, waiting, edit cache) catch e {
     holds.save_if_retired(mirror, waiting.id())
-
-    // A write through a mapping, or a failing disk, changes a file without a sign.
-    if e is placing.BadCopy(copied) { cache.forget(:incoming, copied.path) }
     fail e
   }
 

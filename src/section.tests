@@ -175,6 +175,24 @@ test "an index that loses a size to another's attempt at the last moment just wa
   })
 }
 
+test "an index that has lost a size just waits for it, whatever else has failed" {
+  with_section(trial => {
+    send_index("stable", 1, ["ant", "bee"])
+    send_packages(["ant", "bee"])
+    main_host().edit_disk(disk => disk.denied = ["m/work/stable/holds"])
+    trial.section.pass(trial.mirror)
+    expect trial.section.troubles.size == 1 and trial.section.waiting[0].is_complete()
+
+    // The next look fails before it comes to the package that has been taken.
+    rival = IndexId { section: "testing", digest: "1" }
+    expect Holds.hold(rival, Map.of_pairs([("pool/bee", 99)]), trial.mirror.steady_now())
+    write_file("m/public/pool/ant", "?")
+    main_host().edit_disk(disk => disk.denied = ["m/public/pool"])
+    expect trial.pass() is none
+    expect trial.section.waiting[0].lacking_packages.get("pool/bee") == :disputed(rival)
+  })
+}
+
 test "whichever call of the disk fails, an older index never follows a newer one" {
   set_time_limit(120s)
   with_section(trial => {

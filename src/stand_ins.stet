@@ -15,20 +15,12 @@ import semaphore
 import ./arrivals { Lack }
 import ./digests { DigestCache }
 import ./disk
+import ./hitches { Hitch }
 import ./holds
 import ./ledger { IndexId }
 import ./lists { Listing, Package, Packages }
 import ./mirror { Holds, Mirror, PublicLock }
 import ./sweeping
-
-// Another attempt has put a file in public/ that doesn't match the package's digest.
-pub data Contested { path: Text }
-
-pub Contested is Shown {
-  fn text(self) -> Text {
-    "another index was being published with other contents for {@path}"
-  }
-}
 
 // Whether an index needn't wait for this package to arrive.
 pub fn is_in_place(mirror: Mirror, path: Text, package: Package, edit cache: DigestCache) -> Bool {
@@ -111,7 +103,7 @@ fn remove_if_misfit(mirror: Mirror, path: Text, package: Package, edit cache: Di
   if may_stand_for(mirror, path, package, edit cache) { return }
 
   sweeping.remove_in_turn(mirror, path)
-  if is_present(mirror, path, package.size) { fail Contested { path } }
+  if is_present(mirror, path, package.size) { fail Hitch.contested(path) }
 }
 
 // Returns an extra's copy if it may stay. It's read afresh, since it may have been replaced at any
