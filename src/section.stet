@@ -70,9 +70,10 @@ pub fn Section.pass(edit self, mirror: Mirror) {
 }
 
 fn Section.advance(edit self, mirror: Mirror) {
+  // Someone may have withdrawn the section or put it back, which decides what may be swept.
   @observe_public(mirror)
 
-  // This comes first, since the rest may need the space.
+  // This comes before any copying, which may need the space.
   sweeping.sweep(mirror, @name) catch e { @troubles.push("Old files couldn't be removed: {e}") }
 
   @admit(mirror) catch e {
@@ -80,13 +81,23 @@ fn Section.advance(edit self, mirror: Mirror) {
   }
 
   @drop_all_if_withdrawn(mirror)
-  @drop_overtaken(mirror)
-  @plan_gain(mirror)
+  @update_candidates(mirror)
   @publish_newest_complete(mirror)
+
+  // A publication retires the index before it, and overtakes the older ones that were waiting.
   @observe_public(mirror)
+  @update_candidates(mirror)
+  @discard_unneeded(mirror)
+}
+
+// Brings what's waiting into line with the index that was last found in public/.
+fn Section.update_candidates(edit self, mirror: Mirror) {
   @drop_overtaken(mirror)
   @plan_gain(mirror)
+}
 
+// Drops the shelved lists and the packages' digests that no waiting index has a use for.
+fn Section.discard_unneeded(edit self, mirror: Mirror) {
   var needed = Set<Text>()
   for waiting in @candidates() {
     for _, list in waiting.lists { needed.add(list.digest) }
@@ -362,6 +373,8 @@ fn Section.publish_newest_complete(edit self, mirror: Mirror) {
   }
 
   if @waiting.is_empty() and @gain is none { return }
+
+  // The sweep can take minutes, and public/ may have changed since the pass began.
   @observe_public(mirror)
   for position in reverse 0..@waiting.size {
     invariant not publishing.publish returned _ and is_read_since_failures()
@@ -376,10 +389,12 @@ fn Section.publish_newest_complete(edit self, mirror: Mirror) {
     match take_turn(mirror, edit @waiting[position], edit @cache, edit @troubles) {
       :published => return
       :unfinished => {}
+      // Its exchange may have happened, and then the older ones mustn't follow it.
       :held_up | :failed => @observe_public(mirror)
     }
   }
 
+  // The gain has to be for the index that has just been found in public/.
   @plan_gain(mirror)
   if edit @gain is some(gain) {
     _ = take_turn(mirror, edit gain, edit @cache, edit @troubles)
