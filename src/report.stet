@@ -10,9 +10,7 @@ import ./layout { Layout }
 import ./ledger { Summary }
 import ./mirror { Mirror }
 import ./section { Section }
-
-// A first import lacks hundreds of thousands of files. They're all counted, by reason.
-const names_for_each_reason = 25
+import ./shortfalls { Shortfall, explain_lack }
 
 pub table Standing | label: Str {
   current          | "Up to date"
@@ -21,12 +19,28 @@ pub table Standing | label: Str {
   stuck            | "Needs attention"
 }
 
-pub data Report {
-  standing: Standing,
-  public_date: Moment? = none,
-  details: List<Html> = [],
-  // For while the next pass is under way. That may have found any file, so these call none absent.
-  stale_details: List<Html> = [],
+pub data Report { standing: Standing, public_date: Moment? = none, details: List<Detail> = [] }
+
+pub type Detail =
+  | remark(Html)
+  | absence(Html)  // it says that the incoming index isn't here
+  | unfinished(heading: Html, Shortfall)
+
+// Returns the details for while the next pass is under way. That may have found any file, so these
+// call none absent.
+pub fn Report.details_while_working(self) -> List<Detail> {
+  @details.filter_map(detail => match detail {
+    :remark(_) => copy detail
+    :absence(_) => none
+    :unfinished(heading, shortfall) => Detail.unfinished(heading, shortfall.without_absences())
+  })
+}
+
+pub fn show_details(details: [Detail]) -> Html {
+  Html.join(details.map(detail => match detail {
+    :remark(paragraph) | :absence(paragraph) => copy paragraph
+    :unfinished(heading, shortfall) => "{heading}\n{shortfall.show()}"
+  }))
 }
 
 pub fn show_time(moment: Moment) -> Text {
@@ -34,53 +48,63 @@ pub fn show_time(moment: Moment) -> Text {
 }
 
 pub fn of_failure(layout: Layout, trouble: Str) -> Report {
-  details: List<Html> = [show_trouble(layout, trouble)]
-  Report { standing: :stuck, details, stale_details: details }
+  Report { standing: :stuck, details: [:remark(show_trouble(layout, trouble))] }
 }
 
 pub fn of_section(mirror: Mirror, section: Section, holds: [Summary]) -> Report {
   Report {
     standing: standing_of(section),
     public_date: section.public?.release.date,
-    details: show_details(mirror, section, holds, is_stale: false),
-    stale_details: show_details(mirror, section, holds, is_stale: true),
+    details: details_of(mirror, section, holds),
   }
 }
 
-fn show_details(mirror: Mirror, section: Section, holds: [Summary], is_stale: Bool) -> List<Html> {
-  var details = section.troubles.map(trouble => show_trouble(mirror.layout, trouble))
-  if show_architectures(section, mirror.choice) is some(paragraph) { details.push(paragraph) }
-  if section.refusal is some(refusal) and not (is_stale and calls_index_absent(refusal)) {
-    details.push("<p>{explain_refusal(refusal)}</p>")
+fn details_of(mirror: Mirror, section: Section, holds: [Summary]) -> List<Detail> {
+  var details = section.troubles.map(trouble => Detail.remark(show_trouble(mirror.layout, trouble)))
+  if show_architectures(section, mirror.choice) is some(text) { details.push(:remark(text)) }
+  if section.refusal is some(refusal) {
+    text: Html = "<p>{explain_refusal(refusal)}</p>"
+    details.push(if calls_index_absent(refusal) { :absence(text) } else { :remark(text) })
   }
 
   for _, waiting in reverse section.waiting {
     state: Html = "<span class='quiet'>arrived {show_time(waiting.arrival.at)}</span>"
-    details.push(show_candidate(waiting, state, is_stale))
+    details.push(describe_candidate(waiting, state))
   }
 
   if section.gain is some(gain) {
     added = section.left_out.filter(name => gain.choice.has(name))
-    details.push(show_candidate(gain, "is public, and waiting to gain {in_words(added)}", is_stale))
+    details.push(describe_candidate(gain, "is public, and waiting to gain {in_words(added)}"))
   }
 
   for held in holds {
     if held.expires is some(expires) and held.file_count > 0 {
-      details.push("""
+      details.push(:remark("""
         <p class="quiet">Keeping {held.file_count.with_noun("file", "files")} of a retired index until {show_time(expires)}.</p>
-        """)
+        """))
     }
   }
 
   details
 }
 
-fn calls_index_absent(refusal: Refusal) -> Bool {
-  refusal is :lacking(_, :absent) | :signed_apart | :only_deeper(_)
+fn describe_candidate(waiting: Candidate, state: Html) -> Detail {
+  heading: Html = "<h3>Index of {show_time(waiting.release.date)} {state}</h3>"
+  if waiting.flaw is some(flaw) {
+    return :remark("{heading}<p class='stuck'>{explain_flaw(waiting, flaw)}</p>")
+  }
+
+  unsigned: Html = if waiting.lacks_signature {
+    "<p>It's unsigned, and a section that's signed is only published by an InRelease.</p>"
+  } else {
+    ""
+  }
+
+  :unfinished("{heading}{unsigned}", Shortfall.of(waiting))
 }
 
-fn as_of_now(lack: Lack, is_stale: Bool) -> Lack {
-  if is_stale and lack is :absent | :still_packed | :packed_differently { :unchecked } else { lack }
+fn calls_index_absent(refusal: Refusal) -> Bool {
+  refusal is :lacking(_, :absent) | :signed_apart | :only_deeper(_)
 }
 
 // A section is stuck if more copying is unlikely to help.
@@ -154,84 +178,6 @@ fn explain_mistaken_choice(waiting: Candidate) -> Html {
 fn in_words(names: [Text]) -> Text {
   if names.size < 2 { return names.first() else "no architecture" }
   "{names[..names.size - 1].join(", ")} and {names[names.size - 1]}"
-}
-
-fn explain_lack(lack: Lack) -> Text {
-  match lack {
-    :unchecked => "unchecked"
-    :absent => "not here yet"
-    :not_a_file => "here as a folder or a special file"
-    :wrong_size(_) => "not at the stated size"
-    :being_written => "still being written"
-    :settling => "just in, and settling"
-    :wrong_contents => "here in another version than the index names"
-    :damaged => "here with the wrong contents"
-    :still_packed => "to be unpacked from a compressed form that isn't here yet"
-    :packed_but_unusable => "to be unpacked from a compressed form that can't be used yet"
-    :packed_differently => "not here, and not what the compressed forms unpack to"
-    :disputed(rival) =>
-      "needed at another size by a public or recently retired index of {rival.section}"
-    :contested => "needed with other contents by an index that's being published"
-    :unreadable(reason) => "unreadable ({reason})"
-  }
-}
-
-// The files that are lacking for one reason.
-type Group { count: Int = 0, examples: List<Html> = [] }
-
-fn Group.add(edit self, path: Str, size: Size, lack: Lack) {
-  @count += 1
-  if @examples.size == names_for_each_reason { return }
-  found = if lack is :wrong_size(bytes) { "{bytes.with_commas()} of " } else { "" }
-  @examples.push(
-    "<li><code>{path}</code> <span class='quiet'>{found}{size.with_commas()} bytes</span></li>"
-  )
-}
-
-fn show_candidate(waiting: Candidate, state: Html, is_stale: Bool) -> Html {
-  heading: Html = "<h3>Index of {show_time(waiting.release.date)} {state}</h3>"
-  if waiting.flaw is some(flaw) {
-    return "{heading}<p class='stuck'>{explain_flaw(waiting, flaw)}</p>"
-  }
-
-  var groups = Map<Text, Group>()
-  for name, lack in waiting.lacking_lists {
-    edit group = groups.get_or_insert(explain_lack(as_of_now(lack, is_stale)), Group {})
-    group.add("dists/{waiting.section}/{name}", waiting.lists[name].size, lack)
-  }
-
-  for path, lack in waiting.lacking_packages {
-    edit group = groups.get_or_insert(explain_lack(as_of_now(lack, is_stale)), Group {})
-    group.add(path, waiting.packages[path].size, lack)
-  }
-
-  lacking = waiting.lacking_lists.size + waiting.lacking_packages.size
-  total = waiting.lists.size + waiting.packages.size
-  is_unsure = groups.has(explain_lack(:unchecked))
-  (lacks, missing) = if is_unsure { ("may lack", "unread") } else { ("lacks", "missing") }
-  caveat = if waiting.lacking_lists.is_empty() { "" } else { " The {missing} lists may name more." }
-  unsigned: Html = if waiting.lacks_signature {
-    "<p>It's unsigned, and a section that's signed is only published by an InRelease.</p>"
-  } else {
-    ""
-  }
-
-  """
-    {heading}{unsigned}
-    <p><progress value="{total - lacking}" max="{total}"></progress> It {lacks} {lacking.with_commas()} of its {total.with_noun("file", "files")}.{caveat}</p>
-    {groups.map((reason, group) => show_group(reason, group))}
-    """
-}
-
-fn show_group(reason: Str, group: Group) -> Html {
-  unnamed = group.count - group.examples.size
-  more: Html = if unnamed > 0 {
-    "<li class='quiet'>and {unnamed.with_commas()} more</li>"
-  } else {
-    ""
-  }
-
-  "<h4>{group.count.with_noun("file is", "files are")} {reason}</h4><ul>{group.examples}{more}</ul>\n"
 }
 
 pub fn show_extras(layout: Layout, delays: Map<Text, Delay>) -> Html {

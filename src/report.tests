@@ -15,7 +15,7 @@ fn expect_report(mirror: Mirror, standing: Standing, phrases: [Str]) {
   stable.pass(mirror)
   report = of_section(mirror, stable, Holds.summaries("stable"))
   expect report.standing == standing
-  for phrase in phrases { expect Html.join(report.details).text().contains(phrase) }
+  for phrase in phrases { expect show_details(report.details).text().contains(phrase) }
 }
 
 test "each lacking file is counted under its reason, and the first few are named" {
@@ -33,6 +33,27 @@ test "each lacking file is counted under its reason, and the first few are named
       "pool/&lt;short&gt;",
       "2 of 7 bytes",
     ])
+  })
+}
+
+test "while a section is working, its absent files join the unchecked ones, in their order" {
+  with_mirror(mirror => {
+    // The lists alternate between two reasons for being absent, and one has another reason.
+    names = List.filled_by(20, number => "list-{number.zero_pad(2)}")
+    rows = names.flat_map(name => [copy name, "{name}.xz"]) + ["short"]
+    send("dists/stable/Release", index_of(1, rows.map(name => (name[..], name[..]))))
+    send("dists/stable/short", "?")
+    var stable = Section.open(mirror, "stable")
+    stable.pass(mirror)
+    report = of_section(mirror, stable, [])
+    expect show_details(report.details).text().contains("20 files are not here yet")
+
+    text = show_details(report.details_while_working()).text()
+    expect text.contains("It may lack 41 of its 41 files. The unread lists may name more.")
+    expect text.contains("40 files are unchecked") and text.contains("and 15 more")
+    expect text.contains("1 file is not at the stated size") and not text.contains("here yet")
+    named = text.split_text("<code>dists/stable/").list()[1..].map(item => copy item.cut('<').0)
+    expect named == rows[..25] + ["short"]
   })
 }
 
@@ -87,7 +108,7 @@ test "a report adds why a layout isn't published, exactly when that's so" {
     send("dists/stable/{below}", contents)
     var stable = Section.open(mirror, "stable")
     stable.pass(mirror)
-    text = Html.join(of_section(mirror, stable, []).details).text()
+    text = show_details(of_section(mirror, stable, []).details).text()
 
     has_own_index = top.has("Release") or top.has("InRelease")
     expect text.contains("signed by Release.gpg alone") == (top.size == 2)
@@ -97,7 +118,7 @@ test "a report adds why a layout isn't published, exactly when that's so" {
 }
 
 fn says_absent(mirror: Mirror, section: Section) -> Bool {
-  Html.join(of_section(mirror, section, []).details).text().contains("here yet")
+  show_details(of_section(mirror, section, []).details).text().contains("here yet")
 }
 
 test "whichever call of the disk fails, no file that has arrived is called absent" {

@@ -1,5 +1,4 @@
 import io
-import markup
 import semaphore
 import tasks
 import server/scenarios { main_host, move_clock, read_file, write_file }
@@ -251,7 +250,7 @@ test "an index that waits for another's attempt says why, and follows once that'
     other = place_for_attempt(trial.mirror, "ANT")
     send_with_digest()
     expect trial.pass() is none
-    text = Html.join(report.of_section(trial.mirror, trial.section, []).details).text()
+    text = report.show_details(report.of_section(trial.mirror, trial.section, []).details).text()
     reason = "1 file is needed with other contents by an index that&#39;s being published"
     expect text.contains("{reason}</h4><ul><li><code>pool/ant<")
 

@@ -4,7 +4,7 @@ import markup
 import tasks
 import ./board { Board, Post, Posts }
 import ./layout { Layout }
-import ./report { Standing, show_time }
+import ./report { Detail, Standing, show_time }
 
 const style: Html = embed "status_style.html"
 
@@ -85,7 +85,9 @@ fn show_board(layout: Layout, posts: Posts, now: Moment) -> Html {
       <tr><td>{name}</td><td class="{standing.name}">{standing.label}</td><td>{public}</td></tr>
 
       """)
-    if not details.is_empty() { explanations.push("<h2>{name}</h2>\n{details}\n") }
+    if not details.is_empty() {
+      explanations.push("<h2>{name}</h2>\n{report.show_details(details)}\n")
+    }
   }
 
   """
@@ -97,10 +99,10 @@ fn show_board(layout: Layout, posts: Posts, now: Moment) -> Html {
     """
 }
 
-fn describe(post: Post, now: Moment) -> (Standing, List<Html>) {
+fn describe(post: Post, now: Moment) -> (Standing, List<Detail>) {
   if post.activity is some(activity) and now - activity.since >= noticeable {
     note: Html = "<p class='working'>{activity.text}. Busy since {show_time(activity.since)}.</p>"
-    return (:working, [note] + post.report.stale_details)
+    return (:working, [Detail.remark(note)] + post.report.details_while_working())
   }
 
   (post.report.standing, post.report.details)
