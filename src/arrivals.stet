@@ -14,8 +14,8 @@ pub type Lack =
   | wrong_size(found: Int)
   | being_written
   | settling
-  | wrong_contents  // a list that's another index's, as far as anyone can tell
-  | damaged         // a package that doesn't match its digest
+  | another_version  // a list that's another index's, as far as anyone can tell
+  | wrong_contents   // a package that doesn't match its digest
   | still_packed
   | packed_but_unusable
   | packed_differently

@@ -147,7 +147,7 @@ pub fn Candidate.is_complete(self) -> Bool {
 
 // A signature can arrive at any time, so this has to be asked again at the last moment.
 pub fn Candidate.needs_signature(self, layout: Layout) -> Bool {
-  not @is_gain and @arrival.name != "InRelease" and indexes.is_signed(layout, @section)
+  not @is_gain and @arrival.name != "InRelease" and indexes.is_section_signed(layout, @section)
 }
 
 pub fn Candidate.has_lack(self, matches: fn(Lack) -> Bool) -> Bool {
@@ -263,7 +263,7 @@ fn Candidate.shelve(edit self, mirror: Mirror, list: ListFile) {
       store.add_unpacked(list, packed, how) catch e {
         // It may have filled the disk, and the section's other indexes need the room.
         store.discard_draft()
-        if e is not Lack(:wrong_contents) { fail e }
+        if e is not Lack(:another_version) { fail e }
         @out_of_step.add(packed.name)
         continue
       }
@@ -282,10 +282,10 @@ fn Candidate.shelve(edit self, mirror: Mirror, list: ListFile) {
 fn Candidate.copy_in(edit self, mirror: Mirror, store: Shelf, list: ListFile) {
   path = "dists/{@section}/{list.name}"
   arrived = arrivals.find_settled(mirror.layout.incoming, path, list.size, mirror.settle_time)
-  if @rejected.get(list.name) == arrived.version() { fail Lack.wrong_contents }
-  store.add(list, arrived) catch Lack.wrong_contents {
+  if @rejected.get(list.name) == arrived.version() { fail Lack.another_version }
+  store.add(list, arrived) catch Lack.another_version {
     @rejected[list.name] = arrived.version()
-    fail Lack.wrong_contents
+    fail Lack.another_version
   }
 }
 
@@ -411,6 +411,6 @@ fn check_package(mirror: Mirror, path: Text, package: Package, edit cache: Diges
 
   arrived = arrivals.find_settled(mirror.layout.incoming, path, size, mirror.settle_time)
   if package.digest is some(stated) and cache.digest_of(:incoming, path, arrived) != stated {
-    fail Lack.damaged
+    fail Lack.wrong_contents
   }
 }

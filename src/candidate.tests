@@ -29,7 +29,7 @@ test "an index lacks its lists, and then the packages that they name" {
     write_file("m/public/pool/cat", "cat")
     expect candidate.lacks(mirror) == "Packages absent"
     send("dists/stable/Packages", packages_list(["ant", "bee", "cow"]))
-    expect candidate.lacks(mirror) == "Packages wrong_contents"
+    expect candidate.lacks(mirror) == "Packages another_version"
     send("dists/stable/Packages", list)
     send("pool/bee", "b")
     expect candidate.lacks(mirror) == "pool/ant absent, pool/bee wrong_size(1)"

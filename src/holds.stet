@@ -36,21 +36,22 @@ pub fn id_of(section: Str, digest: Str, left_out: [Text]) -> IndexId {
   IndexId { section, digest, omitted: codec.hex(sha256.sha256(left_out.join(","))) }
 }
 
-// Chooses which of one index's holds is for the folder that was `seen` in public/. They only differ
-// if someone has removed lists from it, and that mustn't revive a hold that has no files left.
-pub fn closest(own: [Summary], seen: IndexId) -> IndexId? {
+// Chooses which of one index's holds is for its public folder, whose lists imply the id `expected`.
+// The two only differ if someone has removed lists, and that mustn't revive a hold that has no
+// files left.
+pub fn closest(own: [Summary], expected: IndexId) -> IndexId? {
   claim (result is none) == own.is_empty()
   claim if result is some(id) {
     any held in own { held.id == id }
   }
 
-  claim if own.any(held => held.id == seen and (held.expires is none or held.file_count > 0)) {
-    result == seen
+  claim if own.any(held => held.id == expected and (held.expires is none or held.file_count > 0)) {
+    result == expected
   }
 
   copy (try own.max_by(held => {
     is_in_use = held.expires is none
-    (is_in_use or held.file_count > 0, held.id == seen, is_in_use)
+    (is_in_use or held.file_count > 0, held.id == expected, is_in_use)
   })).id
 }
 
@@ -142,7 +143,7 @@ pub fn keep_in_use(mirror: Mirror, public: IndexId) {
     revive(mirror, public)
   }
 
-  Holds.note_public(public)
+  Holds.note_shown(public)
 }
 
 // Puts a retired index back in use, with the files that are still kept for it.

@@ -78,7 +78,7 @@ pub fn read_incoming(mirror: Mirror, section: Str, public: Public?) -> (Arrival,
 
 // Release and Release.gpg arrive separately, and only a key could tell whether they belong
 // together. So a section that shows any sign of being signed is published by its InRelease alone.
-pub fn is_signed(layout: Layout, section: Str) -> Bool {
+pub fn is_section_signed(layout: Layout, section: Str) -> Bool {
   io.exists(layout.in_public("dists/{section}/InRelease"))
     or io.exists(layout.in_incoming("dists/{section}/InRelease"))
     or io.exists(layout.in_incoming("dists/{section}/Release.gpg"))
@@ -86,7 +86,11 @@ pub fn is_signed(layout: Layout, section: Str) -> Bool {
 
 fn index_name(layout: Layout, section: Str) -> Text {
   names = names_in(layout.in_incoming("dists/{section}"))
-  if names.has("Release") and not is_signed(layout, section) { "Release" } else { "InRelease" }
+  if names.has("Release") and not is_section_signed(layout, section) {
+    "Release"
+  } else {
+    "InRelease"
+  }
 }
 
 fn explain_absence(layout: Layout, section: Str) -> Refusal {

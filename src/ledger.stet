@@ -11,7 +11,8 @@ pub data IndexId { section: Text, digest: Text, omitted: Text? = none }
 
 // The files that are kept for one index. It's in use from just before it's published until it's
 // retired. `leftovers` may have been placed by an attempt that no visitor saw. They have no
-// protection, and are only recorded so that they're swept with the rest.
+// protection, so they give way to any file that needs their names. Otherwise a retry holds them
+// again, or they're swept with the rest.
 pub data Hold { files: Listing, retired_at: Moment? = none, leftovers: Listing = Map() }
 
 pub Hold is Bytes { is_saved = true }
@@ -19,9 +20,9 @@ pub Hold is Bytes { is_saved = true }
 pub type Ledger {
   pub readonly grace: Duration,
   pub readonly holds: Map<IndexId, Hold>,
-  // Those that are being published, and haven't been found in public/ yet. This isn't saved, since
-  // visitors may have seen any of them by the time of a crash.
-  pub readonly unseen: Set<IndexId> = Set(),
+  // An index counts as shown if visitors may have seen it. These are being published, and haven't
+  // been found in public/ yet. They aren't saved, since any may be shown by the time of a crash.
+  pub readonly unshown: Set<IndexId> = Set(),
 }
 
 // Whether some index that's in use, or was less than a grace period before `time`, has the file.
@@ -29,10 +30,10 @@ spec fn protects(ledger: Ledger, path: Text, time: Moment) -> Bool {
   any _, hold in ledger.holds { hold.files.has(path) and lasts(hold, ledger.grace, time) }
 }
 
-// Whether such an index may have led visitors to the file.
+// Whether such an index has been shown, and so may have led visitors to the file.
 spec fn shows(ledger: Ledger, path: Text, time: Moment) -> Bool {
   any id, hold in ledger.holds {
-    hold.files.has(path) and lasts(hold, ledger.grace, time) and not ledger.unseen.has(id)
+    hold.files.has(path) and lasts(hold, ledger.grace, time) and not ledger.unshown.has(id)
   }
 }
 
@@ -70,16 +71,16 @@ fn Ledger.is_needed(self, path: Text, now: Moment) -> Bool {
   @holds.any((_, hold) => not hold.has_expired(@grace, now) and hold.files.has(path))
 }
 
-// Whether the file is needed by an index that visitors may have seen.
+// Whether the file is needed by an index that has been shown.
 pub fn Ledger.is_shown(self, path: Text, now: Moment) -> Bool {
   claim result == shows(self, path, now)
 
   @holds.any((id, hold) => {
-    not hold.has_expired(@grace, now) and hold.files.has(path) and not @unseen.has(id)
+    not hold.has_expired(@grace, now) and hold.files.has(path) and not @unshown.has(id)
   })
 }
 
-pub fn Ledger.note_public(edit self, id: IndexId) { @unseen.swap_remove(id) }
+pub fn Ledger.note_shown(edit self, id: IndexId) { @unshown.swap_remove(id) }
 
 // Whether the file is only there because of an attempt that failed.
 pub fn Ledger.is_leftover(self, path: Text, now: Moment) -> Bool {
@@ -147,14 +148,14 @@ pub fn Ledger.hold(edit self, id: IndexId, files: Listing, now: Moment) -> Bool 
   }
 
   if not @agrees_with(files, now) { return false }
-  var all = copy files, may_be_seen = false
+  var all = copy files, was_shown = false
   if @holds.get(id) is some(earlier) {
     add_missing(edit all, earlier.files)
     add_missing(edit all, earlier.leftovers)
-    may_be_seen = not earlier.files.is_empty() and not earlier.has_expired(@grace, now)
+    was_shown = not earlier.files.is_empty() and not earlier.has_expired(@grace, now)
   }
 
-  if not may_be_seen { @unseen.add(id) }
+  if not was_shown { @unshown.add(id) }
   @holds[id] = Hold { files: all }
   true
 }
@@ -192,7 +193,7 @@ pub fn Ledger.retire(edit self, id: IndexId, successor: IndexId?, now: Moment) {
     if kept.retired_at is none { files.retain((path, size) => kept.files.get(path) != size) }
   }
 
-  @unseen.swap_remove(id)
+  @unshown.swap_remove(id)
   @holds[id] = Hold { files, retired_at: now }
 }
 
@@ -223,7 +224,7 @@ pub fn Ledger.abandon(edit self, id: IndexId, earlier: Hold?, now: Moment) {
     }
   }
 
-  @unseen.swap_remove(id)
+  @unshown.swap_remove(id)
   @holds[id] = if earlier is some(hold) and not hold.files.is_empty() {
     Hold { ..hold, leftovers }
   } else {

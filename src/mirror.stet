@@ -7,7 +7,7 @@ import ./ledger { Ledger }
 pub shared port Holds = Ledger {
   may_remove,
   is_shown,
-  note_public,
+  note_shown,
   is_leftover,
   rival,
   not_kept_by,

@@ -245,9 +245,9 @@ pub fn read_managed_public(mirror: Mirror, section: Str) -> Managed? {
     []
   }
 
-  seen = holds.id_of(section, index.release.digest, left_out)
-  id = holds.closest(own, seen) else fail Unmanaged { section }
-  Managed { index, left_out, is_exact: is_partial and id == seen, id }
+  expected = holds.id_of(section, index.release.digest, left_out)
+  id = holds.closest(own, expected) else fail Unmanaged { section }
+  Managed { index, left_out, is_exact: is_partial and id == expected, id }
 }
 
 fn Section.admit(edit self, mirror: Mirror) {

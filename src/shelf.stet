@@ -83,7 +83,7 @@ pub fn Shelf.add(self, list: ListFile, arrived: Settled) {
 
   draft = @new_draft()
   arrived.copy_to(draft)
-  if digests.of_file(draft) != list.digest { fail Lack.wrong_contents }
+  if digests.of_file(draft) != list.digest { fail Lack.another_version }
   io.rename(draft, @path_of(list))
 }
 
@@ -96,13 +96,16 @@ pub fn Shelf.add_unpacked(self, list: ListFile, packed: ListFile, how: Packing) 
   file = io.create_new(draft, replacing: none)
   var hash = sha256.Sha256.new()
   packing.read_pieces(@path_of(packed), how, piece => {
-    if piece.size > list.size - hash.size() { fail Lack.wrong_contents }
+    if piece.size > list.size - hash.size() { fail Lack.another_version }
     hash.add(piece)
     file.add(piece)
   })
 
   file.close()
-  if hash.size() != list.size or release.digest_of(hash) != list.digest { fail Lack.wrong_contents }
+  if hash.size() != list.size or release.digest_of(hash) != list.digest {
+    fail Lack.another_version
+  }
+
   file_details.chmod(draft, 0o644)
   io.rename(draft, @path_of(list))
 }

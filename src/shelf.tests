@@ -20,7 +20,7 @@ fn arrived(contents: Str) -> Settled {
 test "an older list of the same size isn't mistaken for the new one" {
   with_shelf(shelf => {
     list = list_of("Packages", "version 2")
-    expect shelf.add(list, arrived("version 1")) fails Lack.wrong_contents
+    expect shelf.add(list, arrived("version 1")) fails Lack.another_version
     expect not shelf.has(list)
     shelf.add(list, arrived("version 2"))
     expect io.read_text(shelf.path_of(list)) == "version 2"
@@ -44,7 +44,7 @@ test "a list is made from its compressed form only if that gives what the index 
     shelf.add(packed, arrived("packed"))
 
     Exec.register("xz", Script { steps: [:stdout(each("unpack", "UNPACKED", "unpacked too"))] })
-    expect shelf.add_unpacked(plain, packed, :xz) fails Lack.wrong_contents
+    expect shelf.add_unpacked(plain, packed, :xz) fails Lack.another_version
     Exec.register("xz", Script { code: 1, steps: [:stderr("corrupt\n")] })
     expect shelf.add_unpacked(plain, packed, :xz) fails CannotUnpack {
       reason: "xz failed: corrupt",

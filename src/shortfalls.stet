@@ -99,8 +99,8 @@ pub fn explain_lack(lack: Lack) -> Text {
     :wrong_size(_) => "not at the stated size"
     :being_written => "still being written"
     :settling => "just in, and settling"
-    :wrong_contents => "here in another version than the index names"
-    :damaged => "here with the wrong contents"
+    :another_version => "here in another version than the index names"
+    :wrong_contents => "here with the wrong contents"
     :still_packed => "to be unpacked from a compressed form that isn't here yet"
     :packed_but_unusable => "to be unpacked from a compressed form that can't be used yet"
     :packed_differently => "not here, and not what the compressed forms unpack to"
