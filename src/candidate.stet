@@ -11,12 +11,12 @@ import ./ledger { IndexId }
 import ./lists { Kind, Package, Packages }
 import ./mirror { Holds, Mirror }
 import ./packing { Packing }
-import ./release { ListFile, Malformed, Release }
+import ./release { IndexKind, ListFile, Malformed, Release }
 import ./shelf { Shelf }
 import ./stand_ins
 
-// An index as it arrived. `name` is InRelease or Release.
-pub data Arrival { name: Text, contents: List<u8>, at: Moment }
+// An index as it arrived.
+pub data Arrival { kind: IndexKind, contents: List<u8>, at: Moment }
 
 // Why an index can't be published, whatever else arrives.
 pub type Flaw = malformed(reason: Text) | none_chosen
@@ -147,7 +147,7 @@ pub fn Candidate.is_complete(self) -> Bool {
 
 // A signature can arrive at any time, so this has to be asked again at the last moment.
 pub fn Candidate.needs_signature(self, layout: Layout) -> Bool {
-  not @is_gain and @arrival.name != "InRelease" and indexes.is_section_signed(layout, @section)
+  not @is_gain and @arrival.kind is :unsigned and indexes.is_section_signed(layout, @section)
 }
 
 pub fn Candidate.has_lack(self, matches: fn(Lack) -> Bool) -> Bool {

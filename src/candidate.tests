@@ -8,7 +8,7 @@ with scenarios, Holds = Ledger.new(1h, Map())
 
 fn candidate_for(lists: [(Str, Str)]) -> Candidate {
   contents = index_of(1, lists).into_bytes()
-  Candidate.new("stable", Arrival { name: "Release", contents, at: Clock.now() }, :everything)
+  Candidate.new("stable", Arrival { kind: :unsigned, contents, at: Clock.now() }, :everything)
 }
 
 fn Candidate.look(edit self, mirror: Mirror) {

@@ -7,37 +7,33 @@ import ./candidate { Arrival }
 import ./disk
 import ./layout { Layout, names_in }
 import ./mirror { Mirror }
-import ./release { Malformed, Release }
+import ./release { IndexKind, Malformed, Release }
 
 // APT refuses a larger one.
 const max_index_bytes = 10_000_000
 
 // Why the index in incoming/ isn't being waited for.
 pub type Refusal =
-  | lacking(name: Text, lack: Lack)
+  | lacking(kind: IndexKind, lack: Lack)
   // InRelease is absent, and what's there instead isn't published.
   | signed_apart
   | only_deeper(path: Text)
-  | malformed(name: Text, reason: Text)
+  | malformed(kind: IndexKind, reason: Text)
   | older_than_public(date: Moment)
   | older_than_withdrawn(date: Moment)
   | dated_ahead(date: Moment)
 
-pub data Public { is_signed: Bool, contents: List<u8>, release: Release }
+pub data Public { kind: IndexKind, contents: List<u8>, release: Release }
 
 pub fn Public.as_arrival(self) -> Arrival {
-  Arrival {
-    name: if @is_signed { "InRelease" } else { "Release" },
-    contents: @contents,
-    at: Clock.now(),
-  }
+  Arrival { kind: @kind, contents: @contents, at: Clock.now() }
 }
 
 pub fn read_public(layout: Layout, section: Str) -> Public? {
-  for name in ["InRelease", "Release"] {
-    path = layout.in_public("dists/{section}/{name}")
+  for kind in IndexKind.all {
+    path = layout.in_public("dists/{section}/{kind.file_name}")
     contents = io.read(path) catch io.Error { reason: :missing, .. } { continue }
-    return Public { is_signed: name == "InRelease", release: release.parse(contents), contents }
+    return Public { kind, release: release.parse(contents), contents }
   }
 
   none
@@ -57,13 +53,13 @@ pub fn find_left_out(layout: Layout, section: Str, public: Release) -> List<Text
 
 // Fails with a Refusal unless incoming/ has an index that could follow the public one.
 pub fn read_incoming(mirror: Mirror, section: Str, public: Public?) -> (Arrival, Release) {
-  name = index_name(mirror.layout, section)
-  (contents, parsed) = read_settled(mirror, "dists/{section}/{name}") catch e {
+  kind = kind_to_read(mirror.layout, section)
+  (contents, parsed) = read_settled(mirror, "dists/{section}/{kind.file_name}") catch e {
     match e {
-      Lack(:absent) if name == "InRelease" => fail explain_absence(mirror.layout, section)
-      Lack(lack) => fail Refusal.lacking(name, lack)
-      io.Error(error) => fail Refusal.lacking(name, :unreadable("{error.reason}"))
-      Malformed(flaw) => fail Refusal.malformed(name, flaw.reason)
+      Lack(:absent) if kind is :signed => fail explain_absence(mirror.layout, section)
+      Lack(lack) => fail Refusal.lacking(kind, lack)
+      io.Error(error) => fail Refusal.lacking(kind, :unreadable("{error.reason}"))
+      Malformed(flaw) => fail Refusal.malformed(kind, flaw.reason)
     }
   }
 
@@ -73,7 +69,7 @@ pub fn read_incoming(mirror: Mirror, section: Str, public: Public?) -> (Arrival,
     fail Refusal.older_than_public(parsed.date)
   }
 
-  (Arrival { name, contents, at: Clock.now() }, parsed)
+  (Arrival { kind, contents, at: Clock.now() }, parsed)
 }
 
 // Release and Release.gpg arrive separately, and only a key could tell whether they belong
@@ -84,13 +80,9 @@ pub fn is_section_signed(layout: Layout, section: Str) -> Bool {
     or io.exists(layout.in_incoming("dists/{section}/Release.gpg"))
 }
 
-fn index_name(layout: Layout, section: Str) -> Text {
+fn kind_to_read(layout: Layout, section: Str) -> IndexKind {
   names = names_in(layout.in_incoming("dists/{section}"))
-  if names.has("Release") and not is_section_signed(layout, section) {
-    "Release"
-  } else {
-    "InRelease"
-  }
+  if names.has("Release") and not is_section_signed(layout, section) { :unsigned } else { :signed }
 }
 
 fn explain_absence(layout: Layout, section: Str) -> Refusal {
@@ -101,7 +93,7 @@ fn explain_absence(layout: Layout, section: Str) -> Refusal {
     return :only_deeper(path)
   }
 
-  :lacking("InRelease", :absent)
+  :lacking(:signed, :absent)
 }
 
 // Returns an index that's in a folder below the section's, or behind a link there.
@@ -117,8 +109,8 @@ fn find_deeper(layout: Layout, section: Str) -> Text? {
 
   for entry in entries {
     if entry.stat.kind is not :folder | :link or not may_have_index(entry.name) { continue }
-    for name in ["InRelease", "Release"] {
-      path = "dists/{section}/{entry.name}/{name}"
+    for kind in IndexKind.all {
+      path = "dists/{section}/{entry.name}/{kind.file_name}"
 
       // One that can't be read yet may be anything.
       contents = read_index(layout, path, settle_time: 0s) catch _ { continue }
@@ -151,8 +143,20 @@ fn read_settled(mirror: Mirror, path: Str) -> (List<u8>, Release) {
   (contents, parsed)
 }
 
+// An Arrival as work/ has it, where its kind is given by its file's name.
+pub data SavedArrival { name: Text, contents: List<u8>, at: Moment }
+
+pub fn SavedArrival.of(arrival: Arrival) -> SavedArrival {
+  SavedArrival { name: arrival.kind.file_name, contents: arrival.contents, at: arrival.at }
+}
+
+pub fn SavedArrival.as_arrival(self) -> Arrival {
+  kind: IndexKind = if @name == IndexKind.signed.file_name { :signed } else { :unsigned }
+  Arrival { kind, contents: @contents, at: @at }
+}
+
 // `newest_public` is the latest date of any index that the section has had in public/.
-pub data Waiting { arrivals: List<Arrival> = [], newest_public: Moment? = none }
+pub data Waiting { arrivals: List<SavedArrival> = [], newest_public: Moment? = none }
 
 Waiting is Bytes { is_saved = true }
 

@@ -7,7 +7,7 @@ with scenarios
 fn version(number: Int) -> Text { index_of(number, [("Packages", "")]) }
 
 fn incoming_name(mirror: Mirror) -> Text {
-  read_incoming(mirror, "stable", read_public(mirror.layout, "stable")).0.name
+  read_incoming(mirror, "stable", read_public(mirror.layout, "stable")).0.kind.file_name
 }
 
 test "a signed section waits for its InRelease" {
@@ -17,7 +17,7 @@ test "a signed section waits for its InRelease" {
 
     (sign, refusal) = each(
       ("incoming/dists/stable/Release.gpg", Refusal.signed_apart),
-      ("public/dists/stable/InRelease", Refusal.lacking("InRelease", :absent)),
+      ("public/dists/stable/InRelease", Refusal.lacking(:signed, :absent)),
     )
 
     write_file("m/{sign}", version(1))
@@ -35,14 +35,14 @@ test "an index is refused if it's older than the public one, from the future or 
     send("dists/stable/Release", version(1_000_000))
     expect incoming_name(mirror) fails Refusal.dated_ahead(_)
     send("dists/stable/Release", "")
-    expect incoming_name(mirror) fails Refusal.malformed("Release", "it's cut off")
+    expect incoming_name(mirror) fails Refusal.malformed(:unsigned, "it's cut off")
     send("dists/stable/Release", version(2).cut_text("SHA256:").0)
     expect incoming_name(mirror) fails Refusal.malformed(
-      "Release",
+      :unsigned,
       "it names no files in a SHA256 field",
     )
     io.open_to_write("m/incoming/dists/stable/Release").resize(max_index_bytes + 1)
-    expect incoming_name(mirror) fails Refusal.malformed("Release", "it's over 10 MB")
+    expect incoming_name(mirror) fails Refusal.malformed(:unsigned, "it's over 10 MB")
   })
 }
 
@@ -73,7 +73,7 @@ test "a row for the index or its signature makes no difference, however and wher
 
     if others.is_empty() {
       expect incoming_name(mirror) fails Refusal.malformed(
-        "Release",
+        :unsigned,
         "it names no files in a SHA256 field",
       )
     } else {
@@ -93,8 +93,12 @@ test "an index that an earlier build published stays readable, if it only names 
 test "waiting indexes are kept for the next run" {
   with_mirror(mirror => {
     expect load_waiting(mirror.layout, "stable") == Waiting {}
-    arrival = Arrival { name: "Release", contents: version(1).into_bytes(), at: Clock.now() }
-    waiting = Waiting { arrivals: [arrival], newest_public: Clock.now() }
+    (kind, name) = each((IndexKind.unsigned, "Release"), (IndexKind.signed, "InRelease"))
+    arrival = Arrival { kind, contents: version(1).into_bytes(), at: Clock.now() }
+    saved = SavedArrival.of(arrival)
+    expect saved.name == name and saved.as_arrival() == arrival
+
+    waiting = Waiting { arrivals: [saved], newest_public: Clock.now() }
     save_waiting(mirror.layout, "stable", waiting)
     expect load_waiting(mirror.layout, "stable") == waiting
   })

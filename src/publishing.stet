@@ -45,7 +45,7 @@ pub fn publish(mirror: Mirror, ready: Candidate, edit cache: DigestCache) {
   // A new unsigned index is only exposed if the section has since been found not to be signed.
   claim before expose(_, _, _, _) {
     ready.is_gain
-      or ready.arrival.name == "InRelease"
+      or ready.arrival.kind.file_name == "InRelease"
       or after is_whole(_, _) returned _ { is_found_unsigned(mirror.layout, ready.section) }
   }
 
@@ -175,7 +175,7 @@ fn is_whole(layout: Layout, ready: Candidate) -> Bool {
 
   claim if succeeds and result {
     was_found(
-      staging.in_next(layout, ready.section, ready.arrival.name),
+      staging.in_next(layout, ready.section, ready.arrival.kind.file_name),
       ready.arrival.contents.size,
     )
   }
@@ -194,7 +194,10 @@ fn is_whole(layout: Layout, ready: Candidate) -> Bool {
     if not disk.has_size(by_hash, list.size) { return false }
   }
 
-  disk.has_size(staging.in_next(layout, section, ready.arrival.name), ready.arrival.contents.size)
+  disk.has_size(
+    staging.in_next(layout, section, ready.arrival.kind.file_name),
+    ready.arrival.contents.size,
+  )
 }
 
 spec fn was_found(path: Path, size: Size) -> Bool { disk.has_size(path, size) returned true }

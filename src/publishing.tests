@@ -18,7 +18,7 @@ fn candidate_with(mirror: Mirror, version: Int, list: Str) -> Candidate {
   send("dists/stable/main/Packages", list)
   contents = index_of(version, [("main/Packages", list)]).into_bytes()
   var found =
-    Candidate.new("stable", Arrival { name: "Release", contents, at: Clock.now() }, :everything)
+    Candidate.new("stable", Arrival { kind: :unsigned, contents, at: Clock.now() }, :everything)
   var cache = DigestCache.new()
   found.refresh(mirror, edit cache)
   expect found.is_complete()

@@ -13,6 +13,12 @@ pub type LongDigest = Text where it.size == 128 and it.bytes.all(c => c is '0'..
 
 pub fn digest_of(hash: sha256.Sha256) -> Digest { codec.hex(hash.digest()) }
 
+// Where a folder has both, the signed one comes first.
+pub table IndexKind | file_name: Str {
+  signed            | "InRelease"
+  unsigned          | "Release"
+}
+
 // A file in a section's own folder, such as main/binary-amd64/Packages.xz.
 pub data ListFile { name: Text, size: Size, digest: Digest }
 

@@ -143,12 +143,12 @@ fn show_architectures(section: Section, choice: Choice) -> Html? {
 
 fn explain_refusal(refusal: Refusal) -> Text {
   match refusal {
-    :lacking(name, lack) => "The incoming {name} file is {explain_lack(lack)}."
-    :signed_apart => "{explain_refusal(:lacking("InRelease", :absent))} "
+    :lacking(kind, lack) => "The incoming {kind.file_name} file is {explain_lack(lack)}."
+    :signed_apart => "{explain_refusal(:lacking(:signed, :absent))} "
       + "A section that's signed by Release.gpg alone isn't published."
-    :only_deeper(path) => "{explain_refusal(:lacking("InRelease", :absent))} "
+    :only_deeper(path) => "{explain_refusal(:lacking(:signed, :absent))} "
       + "An index in a deeper folder isn't published, and {path} is one."
-    :malformed(name, reason) => "The incoming {name} file can't be used: {reason}."
+    :malformed(kind, reason) => "The incoming {kind.file_name} file can't be used: {reason}."
     :older_than_public(date) =>
       "The incoming index, of {show_time(date)}, is older than the public one, so it's skipped."
     :older_than_withdrawn(date) => "The incoming index, of {show_time(date)}, is older than one that was withdrawn, so it's skipped."

@@ -5,7 +5,7 @@ import ./candidate { Candidate }
 import ./digests { DigestCache }
 import ./hitches { Hitch }
 import ./holds
-import ./indexes { Public, Refusal, Waiting }
+import ./indexes { Public, Refusal, SavedArrival, Waiting }
 import ./ledger { IndexId }
 import ./mirror { Holds, Mirror }
 import ./publishing
@@ -54,7 +54,7 @@ pub Unmanaged is Shown {
 
 pub fn Section.open(mirror: Mirror, name: Str) -> Section {
   saved = indexes.load_waiting(mirror.layout, name)
-  waiting = saved.arrivals.map(arrival => Candidate.new(name, arrival, mirror.choice))
+  waiting = saved.arrivals.map(index => Candidate.new(name, index.as_arrival(), mirror.choice))
   Section { name, newest_public: saved.newest_public, waiting }
 }
 
@@ -264,7 +264,7 @@ fn Section.admit(edit self, mirror: Mirror) {
 
   @incoming = parsed.digest
   is_known = @waiting.any(waiting => {
-    waiting.release.digest == parsed.digest and waiting.arrival.name == arrival.name
+    waiting.release.digest == parsed.digest and waiting.arrival.kind == arrival.kind
   })
 
   has_rival = @waiting.any(waiting => waiting.release.date == parsed.date)
@@ -280,7 +280,7 @@ fn Section.admit(edit self, mirror: Mirror) {
 }
 
 fn Section.save(self, mirror: Mirror, candidates: [Candidate]) {
-  arrivals = candidates.map(waiting => waiting.arrival)
+  arrivals = candidates.map(waiting => SavedArrival.of(waiting.arrival))
   indexes.save_waiting(mirror.layout, @name, Waiting { arrivals, newest_public: @newest_public })
 }
 

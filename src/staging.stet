@@ -20,7 +20,7 @@ pub fn build_section(layout: Layout, ready: Candidate) -> Path {
   claim if succeeds {
     result == layout.in_work(ready.section, "scratch/next")
       and io.save(
-        in_next(layout, ready.section, ready.arrival.name),
+        in_next(layout, ready.section, ready.arrival.kind.file_name),
         ready.arrival.contents,
       ) returned _
       and io.sync_tree(result) returned _
@@ -37,7 +37,11 @@ pub fn build_section(layout: Layout, ready: Candidate) -> Path {
   section = ready.section
   next = next_folder(layout, section)
   io.make_folders(next, durable: false)
-  io.save(in_next(layout, section, ready.arrival.name), ready.arrival.contents, durable: false)
+  io.save(
+    in_next(layout, section, ready.arrival.kind.file_name),
+    ready.arrival.contents,
+    durable: false,
+  )
 
   store = Shelf.new(layout, section)
   for _, list in ready.lists {
