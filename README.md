@@ -103,74 +103,56 @@ While an index waits, each look goes over the packages that its section doesn't 
 Another section's updates took one second throughout the first import, and one or two while the extras were being published.
 
 ## How it works
-Each section has its own task, which inotify wakes. It keeps checked copies of an index's lists, and waits for the packages that they name to match their sizes and digests. Then it records those in a ledger that all sections share, copies in the new ones, checks and syncs the copies, and exchanges the section's whole folder in one step. Old lists stay under by-hash/, where APT looks for them. To gain an architecture, the public index is published again in the same way. Start reading at src/section.stet. Each extra has a task too, in src/extras.stet.
+Each section has its own task, which wakes when incoming/ changes. It keeps checked copies of an index's lists, and waits for the packages that they name to match their sizes and digests. Then it makes an *attempt* to publish the index. It enters the index's files in a *ledger* that all sections share, which says who needs each file and until when. It copies the new packages into public/, builds the section's next folder, and swaps that for the public one in a single step. To gain an architecture, the public index is published again in the same way. Each extra has a task too.
 
-## What's proved
-The numbers are those of the rules in NOTES.md, and each says which part of its rule is proved. The proofs take it that Linux does what it's asked, and that nothing else writes to public/ or work/.
+Start reading at src/section.stet. An attempt is in src/publishing.stet, the ledger in src/ledger.stet, and the extras in src/extras.stet.
 
-The *ledger* is the watcher's record of which files each index needs, and until when. An index is *in use* from just before it's published until it's *retired*, which starts its grace period. The *exchange* is the step that swaps a section's public folder for the new one.
+## What's proved and what's only tested
+Stet's prover checks the program's claims for every input, with `stet prove --thorough`. The proofs take it that Linux does what it's asked, and that nothing else writes to public/ or work/. The numbers below are those of the rules in NOTES.md, and most of those are only proved in part.
 
-**All the rules rely on some jobs that are only tested:**
+**Every rule relies on some jobs that are only tested:**
 - Reading an index and its lists, to find their date, files, digests and architectures.
-- Telling which architectures were chosen, and which a public index carries.
+- Telling which architectures were chosen, and which ones a public index carries.
 - Telling that a file has finished arriving, or has changed since.
-- Syncing enough for a power cut, and picking up the saved records after a restart.
-- Getting the work done at all: that a complete index is published, that old files go, and that an extra is published, replaced or removed.
+- Writing enough to the disk to survive a power cut, and picking up again after a restart.
+- Getting the work done at all, so that a complete index is published, old files go, and extras are kept up to date.
 
-**1. Every named file is present.**
-- An index keeps track of every file that was found in it or its lists, apart from the architectures that it leaves out. It isn't published until each list that it carries has been gone through.
-- Before its first package is copied in, all its packages and by-hash lists are in the ledger, and that has been saved.
-- Just before each exchange, the watcher checks that the index and all those packages and lists are in place at their sizes. It's proved that this check skips none of them.
-- Only tested: checking lists' digests, putting lists at the right paths, including their SHA-512 names, and refusing an index that names a file only by another digest.
+**1. Every file that a public index names is there.** It's proved that no file that was found in an index or its lists is forgotten, unless its architecture is left out. Just before an index is published, the watcher checks that all those packages and lists are in place at their sizes, and it's proved that this check skips none. Checking a list's digest, giving it its SHA-512 name, and refusing an index that names a file without a SHA-256 row are only tested.
 
-**2. Files stay for the grace period.**
-- Apart from an exchange, a file is only removed from public/ if the ledger has just let it go, under a lock that an index also takes to enter the ledger.
-- The ledger lets a file go exactly when no index that needs it, in any section, is in use or within its grace period. Retiring an index frees no file sooner than a grace period later, and its saved record stays that long too.
-- A public index's files never begin their grace period, for the architectures that it has just been found to carry.
-- A failed publication only gives up its files early if the exchange wasn't begun, or was found not to have happened.
-- An exchange keeps every by-hash list that was found in the old folder.
-- Only tested: keeping time when the clock is set, that the watcher's other work doesn't disturb the saved ledger, keeping the usual name of a list that's no longer named, and putting a withdrawn section back.
+**2. Old files stay for the grace period.** It's proved that a package is only removed once the ledger says that no index of any section needs it, and that the ledger says so no sooner than a grace period after the last of them was retired. It's also proved that a public index is never taken for a retired one, that a failed attempt only gives up its files early if it's known not to have been published, and that an update keeps the old lists that it finds under by-hash/. Keeping time when the clock is set, keeping the saved ledger intact, keeping the usual name of a list that's no longer named, and putting a withdrawn section back are only tested.
 
-**3. No section delays another.** The ledger only refuses an index if one that's in use or within its grace period needs one of its files at another size. The rest is only tested, including the limit on a section's memory. NOTES.md has the cases in which the rule is bent.
+**3. One section doesn't delay another.** It's proved that the ledger only refuses an index if one of its files is still needed at another size. The rest is only tested, including the limit on memory.
 
-**4. A section never goes back.** An index is never published if it's older than the public one, or than any that the section's task has seen in public/ before. A section that isn't public only appears if it has just been seen in incoming/. Only tested: remembering a withdrawn index's date across a restart, and choosing between two with one date.
+**4. A section never goes back.** It's proved that an index is never published if it's older than the public one, or than any that the section's task has found in public/ before. It's also proved that a section that isn't public only appears if it has just been found in incoming/. Remembering a withdrawn index's date across a restart, and choosing between two indexes with one date, are only tested.
 
-**5. Nothing that arrives changes a file that's in use, or outside the mirror.**
-- No path that's taken from an index or from `--extras` has an empty, `.` or `..` step. A package or an extra is never in dists/ or at the status page, and a list never has the name of the index or of a by-hash list.
-- Apart from removals and exchanges, only three things change a file outside work/: writing the status page, replacing an extra, and moving a package in. A package only takes a name that the ledger has accepted, and that has just been seen to have no file of that size.
-- Checked at run time: Stet refuses a link that leads out of its folder, and any path outside the limits in package.stet. The four unpacking programs are trusted.
+**5. Nothing that arrives harms a file that's in use, or one outside the mirror.** It's proved that no path from an index or from `--extras` climbs out of its folder. A package or an extra can't take the place of a section or the status page, and a list can't take the place of its index or of an old list. It's also proved that a package is only moved in under a name that the ledger has accepted, and that has just been found to have no file of that size. Links that lead out of their folder are refused as the program runs, and so is any path outside the limits in package.stet. The four unpacking programs are trusted.
 
-**6. The status page explains every delay.** When the watcher finishes checking a waiting index, each known package counts as lacking unless it was just found, or the section's public index has it. The rest is only tested, including that each waiting index gets checked, that what's called lacking really is, and the reasons given.
+**6. The status page explains every delay.** It's proved that once a waiting index has been checked, each of its known packages counts as lacking unless it was just found, or the section's public index has it. That every index gets checked, that what's called lacking really is, and the words on the page are only tested.
 
-**7. A package only enters public/ with its SHA-256.** An index never drops or changes a digest that was found in its lists. A package that has one is only moved into public/ after its copy has been read and found to match, so this rule is checked on every copy. A file that's already there is only taken for it if that has been found to match too, or the ledger says that an index that visitors may have seen needs it. An attempt by an index that has no files kept yet doesn't make the ledger say so. Only tested: working out a file's digest, telling the ledger when an index has been seen, that an index waits for the good file and that this replaces a failed attempt's, that an extra's copy gives way to a package unless it matches, and that an unchanged file isn't read again.
+**7. A package only enters public/ with its SHA-256.** This is checked on every copy, and it's proved that no copy skips the check, and that a digest that was found in a list is never lost. It's also proved that a file that's already in public/ is only used for such a package if it was found to match, or the ledger says that visitors may be using it. Working out a digest, telling the ledger what visitors have seen, replacing a failed attempt's file or an extra's copy with the right one, and not reading an unchanged file again are only tested.
 
-**8. A failed attempt keeps no other section waiting.** If a publication fails before its exchange, or the exchange is found not to have happened, the ledger goes back to the sizes that it kept for that index before, for just as long. Only tested: telling that the exchange didn't happen, an attempt that's stopped by a panic or the limit on memory, saving the outcome for a restart, and clearing the attempt's packages out of another index's way.
+**8. A failed attempt keeps no other section waiting.** It's proved that after an attempt that's known to have failed, the ledger keeps just the sizes that it kept for that index before, for just as long. Knowing that the final swap didn't happen, an attempt that's stopped by a bug or by `--memory`, remembering the failure across a restart, and clearing its packages out of another index's way are only tested.
 
-**9. An architecture is whole or absent.**
-- Its files are covered by rule 1, and its lists all appear in one exchange. A list that the index names and leaves out never appears under its usual name.
-- An index isn't published under a mistaken choice. If the index and the choice each have architectures other than all and source, the choice is mistaken exactly when they share none of those.
-- Only tested: that a dropped architecture's other lists, such as patches, lose their usual names.
+**9. An architecture is whole or absent.** Rule 1 covers the files of those that are carried. It's proved that their lists all appear in one step, that a list that the index names and leaves out never has its usual name, and that no index is published under a mistaken choice. That a dropped architecture's other lists, such as patches, lose their usual names is only tested.
 
-**10. An index never loses an architecture.** When a public index gains architectures, it asks for exactly those that it was found to carry and those that are chosen. That never brings back a section that's found to have left public/. Only tested: that nothing else publishes a public index again.
+**10. A public index never loses an architecture.** It's proved that a gain asks for just the architectures that the index was found to carry and those that are chosen, and never brings back a section that's found to have been withdrawn. That nothing else publishes a public index again is only tested.
 
-**11. Visitors only see a whole version of an extra.** An extra is only published by moving a finished, synced copy to its name, once the ledger has said that no index needs that name. The original is checked for changes after every copy. This doesn't show that the original was whole: one that a transfer left cut short in incoming/ is published as it is. So is one whose writer pauses for the settle time, unless the watcher is root or owns the file. Only tested: that no index takes the name between the ledger's answer and the move.
+**11. Visitors only see a whole version of an extra.** It's proved that an extra is only published by moving a finished copy to its name, once that copy is on the disk and the ledger has said that no index needs the name. The original is checked for changes after every copy, though that can't show that it was whole (see "Limits"). That no index takes the name between the ledger's answer and the move is only tested.
 
 **12. An extra delays nothing else.** This is only tested.
 
-**13. A signed section gets no new unsigned index.** Just before each exchange for a new Release, the watcher checks that incoming/ has no InRelease or Release.gpg for the section, and that public/ has no InRelease. It's proved that no such exchange skips this check. A signature that arrives in the instant between the two is too late.
+**13. A signed section gets no new unsigned index.** Just before a new Release is published, the watcher checks that its section isn't signed, and it's proved that this check is never skipped. A signature that arrives in the instant after the check is too late.
 
-**14. A failing index keeps no other waiting.** This is only tested, and NOTES.md says where it stops. It's proved that public/ is read again after a failed publication, so that the next one keeps rule 4.
+**14. A failing index keeps no other waiting.** This is only tested. It's proved that public/ is read again after a failed attempt, so that the next one keeps rule 4.
 
 **15. No file that had arrived is called absent.** This is only tested.
 
-## What's tested
-- src/deliveries.tests draws deliveries with several lists, each kind of compression, Sources, patches, signed indexes, SHA-512 digests, rebuilt and damaged packages, withdrawals, changing choices of architectures, kills and power cuts. After each step, an observer that shares no code with the watcher checks that public/ has exactly the right files, that no complete index is still waiting, and that the status page gives each lacking file and its reason.
-- It and src/rules.tests cut into publications and sweeps with kills and power cuts, and the second with failing disks too.
-- src/partial.tests has the cases of a partial mirror, and cuts into a gain with kills, power cuts and failing disks, and into a drop with kills and power cuts.
-- src/contents.tests draws what lists say of a package's digest, and src/attempts.tests makes publications fail in several ways while another section wants their names.
-- src/signatures.tests draws the order of a section's indexes and signatures. src/setbacks.tests makes newer indexes fail in nine ways beside an older one and a gain. src/leftovers.tests draws indexes that disagree with failed attempts on a package's contents, and tries them at once and with crashes.
-- src/section.tests and src/report.tests fail each call of the disk in turn, and check that no older index follows a newer one, and that no file that has arrived is called absent.
-- src/extras.tests has the cases of extras, compares drawn changes and restarts with a plain model, has indexes name an extra's path, and cuts into updates with kills, power cuts and failing disks.
-- The scripts in test/ use real files, the real unpacking programs, real APT on full and partial mirrors, a section of 40,000 packages, 1,000 extras and a damaged package of 4 GB.
+### The tests
+Run them with `stet test --thorough --scripts`. Most run the whole program on a simulated machine, through the helpers in src/harness.tests.
 
-Signatures aren't checked, since visitors do that, and neither are files that something else damages in public/.
+- src/deliveries.tests makes up deliveries with every kind of list, damaged and rebuilt packages, withdrawals, changes of architecture, kills and power cuts. After each step, an observer that shares no code with the watcher checks public/ and the status page.
+- src/rules.tests, src/partial.tests and src/extras.tests interrupt publications, removals, gains and extras with kills, power cuts and failing disks. The last also compares extras with a plain model.
+- src/attempts.tests, src/leftovers.tests and src/setbacks.tests make attempts fail in many ways, beside other sections and older indexes.
+- src/contents.tests varies what lists say of a package's digest, and src/signatures.tests varies the order in which indexes and signatures arrive.
+- src/section.tests and src/report.tests make each call of the disk fail in turn. They check that no older index follows a newer one, and that no file that has arrived is called absent.
+- The scripts in test/ use real files, the real unpacking programs and real APT. They include a section of 40,000 packages, 1,000 extras and a damaged package of 4 GB.

@@ -8,8 +8,9 @@
 // - An attempt placed its file as that package, so it's enough for an index that gives no digest.
 //   An extra's copy may be any version, so the index waits for the file in incoming/, and the copy
 //   only stays if a digest vouches for it.
-// - An attempt never replaces a file of the right size, but an extra's task does, until a hold
-//   stops it. So the copy that was read has to be found again under the lock that takes the hold.
+// - An extra's task may replace its copy until a hold stops it, and afterward nothing could tell
+//   the new copy from a placed package. So the copy that was read has to be found again under the
+//   lock that takes the hold.
 import io
 import semaphore
 import ./arrivals { Lack }
