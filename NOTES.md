@@ -62,7 +62,7 @@
 
 ### Failures
 - Work that fails is tried again after 30 seconds, and its section isn't looked at meanwhile. That includes a section that's stopped by `--memory`, which is a loose limit and leaves out the ledger, and an index that needs a folder or a file where another section's attempt still has the other. Without inotify, 30 seconds is also how often incoming/ is looked at.
-- An attempt, or a gain, that's known to have failed before visitors could see it keeps no size, whatever made it fail. The packages that it placed stay for its retries, for up to a grace period after the last. They give way to any index or extra that needs their names at another size or as folders, or their folders' names for files. An index that gives one a SHA-256 reads it first. If it doesn't match, the index waits for the good file in incoming/, which then takes its place.
+- An attempt, or a gain, that's known to have failed before visitors could see it keeps no size, whatever made it fail. The packages that it placed stay for its retries, for up to a grace period after the last. They give way to any index or extra that needs their names at another size or as folders, or their folders' names for files. One counts as present for an index that gives it no SHA-256, or one that it's read and found to match. Otherwise that index waits for the good file in incoming/, which then takes its place.
 - If a crash leaves it in doubt whether an index was seen, it counts as retired, and keeps its files and sizes for a grace period. Failed retries don't lengthen that, or the grace period of an index that was withdrawn.
 
 ### Extras

@@ -119,7 +119,7 @@ Stet's prover checks the program's claims for every input, with `stet prove --th
 
 **1. Every file that a public index names is there.** It's proved that no file that was found in an index or its lists is forgotten, unless its architecture is left out. Just before an index is published, the watcher checks that all those packages and lists are in place at their sizes, and it's proved that this check skips none. Checking a list's digest, giving it its SHA-512 name, and refusing an index that names a file without a SHA-256 row are only tested.
 
-**2. Old files stay for the grace period.** It's proved that a package is only removed once the ledger says that no index of any section needs it, and that the ledger says so no sooner than a grace period after the last of them was retired. It's also proved that a public index is never taken for a retired one, that a failed attempt only gives up its files early if it's known not to have been published, and that an update keeps the old lists that it finds under by-hash/. Keeping time when the clock is set, keeping the saved ledger intact, keeping the usual name of a list that's no longer named, and putting a withdrawn section back are only tested.
+**2. Old files stay for the grace period.** It's proved that a package is only removed once the ledger says that no index of any section needs it, and that the ledger says so no sooner than a grace period after the last of them was retired. It's also proved that the grace period never begins for the files of an index that has just been found in public/, that a failed attempt only gives up its files early if it's known not to have been published, and that an update keeps the old lists that it finds under by-hash/. Keeping time when the clock is set, keeping the saved ledger intact, keeping the usual name of a list that's no longer named, and putting a withdrawn section back are only tested.
 
 **3. One section doesn't delay another.** It's proved that the ledger only refuses an index if one of its files is still needed at another size. The rest is only tested, including the limit on memory.
 
