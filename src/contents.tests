@@ -24,7 +24,7 @@ fn is_named_as_wrong() -> Bool {
   page_says("the wrong contents</h4><ul><li><code>pool/ola.deb<")
 }
 
-fn expect_soon_public(version: Int, contents: Str) {
+fn expect_published_with(version: Int, contents: Str) {
   expect is_soon_public("s", version)
   expect download("pool/ola.deb") == contents
 }
@@ -55,7 +55,7 @@ test "a package with the wrong contents is waited for, until the good one is wri
     expect is_named_as_wrong()
 
     write_in_place(good)
-    expect_soon_public(1, good)
+    expect_published_with(1, good)
   })
 }
 
@@ -63,7 +63,7 @@ test "a package that's given no digest only needs its size" {
   with_watcher(() => {
     send_lists("s", 1, [("Packages", packages_entry(none))])
     send("pool/ola.deb", zeros)
-    expect_soon_public(1, zeros)
+    expect_published_with(1, zeros)
   })
 }
 
@@ -92,7 +92,7 @@ test "a package that's public at its stated size isn't replaced, whatever its ne
     for version, contents in [good, "oi!\n"] {
       send_lists("s", version, [("Packages", packages_entry(digest(contents)))])
       send("pool/ola.deb", contents)
-      expect_soon_public(version, good)
+      expect_published_with(version, good)
     }
   })
 }
@@ -162,7 +162,7 @@ test "a package that can't be read is named as that, and is checked once it can 
     expect page_says("unreadable") and page_says("pool/ola.deb")
 
     main_host().run_function(() => file_details.chmod(path, 0o644))
-    expect_soon_public(1, good)
+    expect_published_with(1, good)
   })
 }
 

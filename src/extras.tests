@@ -24,16 +24,16 @@ fn listing(list: Str?) -> Text {
 }
 
 fn soon_reads(name: Str, contents: Str?) -> Bool {
-  becomes_true(5s, () => public_files().get(name) == contents)
+  becomes_true(5s, () => public_contents().get(name) == contents)
 }
 
-fn deliver(name: Str, contents: Str) {
+fn deliver_extra(name: Str, contents: Str) {
   send(name, contents)
   expect soon_reads(name, contents)
 }
 
 // Leaves out the sections' folders, the status page, and any draft of that.
-fn public_files() -> Map<Text, Text> {
+fn public_contents() -> Map<Text, Text> {
   entries = main_host().run_function(() => {
     if io.exists("m/public") { io.walk("m/public", folder => folder != "dists") } else { [] }
   })
@@ -59,7 +59,7 @@ test "just the listed extras are published, even before any section has arrived"
     for name in ["README", trace_file, "project/trace/other"] { send(name, "Olá\r\n\0{name}") }
     wait(5s)
     listed = ["README", trace_file].filter(name => list?.contains(name) == true)
-    expect public_files() == Map.of(listed, name => (copy name, "Olá\r\n\0{name}"))
+    expect public_contents() == Map.of(listed, name => (copy name, "Olá\r\n\0{name}"))
     expect page_says(about(key, "is not here yet")) == (list == usual)
     expect page_says("Extra") == (list == usual) and not page_says("README")
   })
@@ -68,7 +68,7 @@ test "just the listed extras are published, even before any section has arrived"
 test "an extra that's overwritten in place is replaced once it's closed, while a section waits" {
   with_watcher(listing(usual), () => {
     send_index("s", 1, ["a.deb"])
-    deliver("README", "one")
+    deliver_extra("README", "one")
     main_host().run_function(() => {
       (visitor, writer) = (io.open("m/public/README"), io.open_to_write("m/incoming/README"))
       writer.write_at(0, "two")
@@ -88,7 +88,7 @@ test "an extra that's overwritten in place is replaced once it's closed, while a
 
 test "an extra leaves without a grace period, and a restart catches up" {
   with_watcher(listing(usual), () => {
-    for name in usual.split(',') { deliver(name, "one") }
+    for name in usual.split(',') { deliver_extra(name, "one") }
     remove_file("m/incoming/README")
     expect soon_reads("README", none)
 
@@ -113,7 +113,7 @@ test "extras that can't be published hold up no section and no other extra" {
     send_index("s", 1, ["a.deb"])
     send_packages(["a.deb"])
     wait(5s)
-    expect public_version("s") == 1 and public_files().keys() == ["pool/a.deb", trace_file]
+    expect public_version("s") == 1 and public_contents().keys() == ["pool/a.deb", trace_file]
     expect download(trace_file) == "one" and metadata_of(trace_file).kind is :file
     expect page_says("Up to date") and page_says(about("README", "is here as a folder"))
     expect page_says(about(key, "is unreadable ("))
@@ -126,7 +126,7 @@ test "extras that can't be published hold up no section and no other extra" {
 
 test "an extra that's dropped from the list stays as it is" {
   with_watcher(listing(usual), () => {
-    deliver("README", "one")
+    deliver_extra("README", "one")
     restart(listing(each(key, none)))
     send("README", "two")
     expect consistently(5s, () => download("README") == "one")
@@ -150,7 +150,7 @@ test "an extra can be read by everyone, and is only copied again if either copy 
     main_host().run_function(() => io.save_private("m/incoming/README", "one"))
     expect soon_reads("README", "one")
     first = metadata_of("README")
-    deliver(key, "key")
+    deliver_extra(key, "key")
     wait(1m)
     expect first.mode == 0o644 and metadata_of("README").changed == first.changed
 
@@ -161,7 +161,7 @@ test "an extra can be read by everyone, and is only copied again if either copy 
 
 test "an extra's copy stays while the file can't be read" {
   with_watcher(listing(usual), () => {
-    deliver("README", "one")
+    deliver_extra("README", "one")
     main_host().edit_disk(disk => disk.denied = ["m/incoming/README"])
     expect consistently(35s, () => download("README") == "one")
     expect page_says(about("README", "is unreadable ("))
@@ -179,7 +179,7 @@ test "the page names every absent extra, whatever it's called" {
 test "an extra that a dropped one is in the way of waits, and the page gives no path of the server" {
   (dropped, added) = each(("project", trace_file), (trace_file, "project"))
   with_watcher(listing(dropped), () => {
-    deliver(dropped, "one")
+    deliver_extra(dropped, "one")
     main_host().kill()
     main_host().run_function(() => io.remove_tree("m/incoming/project"))
     send(added, "two")
@@ -204,7 +204,7 @@ test "a file and a folder can take each other's place" {
       wait(2s)
       if is_stopped { start_watcher(listing(list)) }
       wait(3s)
-      expect public_files() == Map.of_pairs<Text, Text>([(name, name)])
+      expect public_contents() == Map.of_pairs<Text, Text>([(name, name)])
     }
   })
 }
@@ -217,7 +217,7 @@ fn send_index_of_readme(section: Str, contents: Str) {
 
 test "an extra that's also a package only changes or goes after its grace period" {
   with_watcher(listing(usual), () => {
-    deliver("README", "one")
+    deliver_extra("README", "one")
     first = metadata_of("README")
     send_index_of_readme("s", "one")
     expect is_soon_public("s", 1) and metadata_of("README").changed == first.changed
@@ -238,7 +238,7 @@ test "an extra that's also a package only changes or goes after its grace period
 
 test "a sweep leaves an extra to its own task" {
   with_watcher(listing(usual), () => {
-    deliver("README", "one")
+    deliver_extra("README", "one")
     first = metadata_of("README")
     send_index_of_readme("s", "one")
     expect is_soon_public("s", 1)
@@ -252,7 +252,7 @@ test "a sweep leaves an extra to its own task" {
 
 test "an extra's old copy is never taken for a package, by sections that name it at once" {
   with_watcher(listing(usual), () => {
-    deliver("README", "one")
+    deliver_extra("README", "one")
     main_host().kill()
     contents = each("two", "three")
     for section in ["s", "t"] { send_index_of_readme(section, contents) }
@@ -272,7 +272,7 @@ test "an extra's old copy is never taken for a package, by sections that name it
 
 test "an extra that's too large for the disk takes none of its room" {
   with_watcher(listing(usual), () => {
-    deliver("README", "one")
+    deliver_extra("README", "one")
     send("README", "x".repeat(200_000))
     main_host().edit_disk(disk => disk.free_bytes = 100_000)
     send(key, "key")
@@ -288,14 +288,14 @@ test "an extra that's too large for the disk takes none of its room" {
 
 test "an extra whose copy fails leaves no draft, and is tried again later or when it changes" {
   with_watcher(listing(usual), () => {
-    deliver(trace_file, "one")
+    deliver_extra(trace_file, "one")
     main_host().run_function(() => file_details.chmod("m/public/project/trace", 0o555))
     send(trace_file, "two")
     expect page_soon_says(about(trace_file, "couldn&#39;t be updated"))
     expect main_host().run_function(() => io.list_names("m/work/.extras/scratch")).is_empty()
 
     main_host().run_function(() => file_details.chmod("m/public/project/trace", 0o755))
-    deliver(key, "key")
+    deliver_extra(key, "key")
     expect download(trace_file) == "one"
     if each(false, true) { wait(60s) } else { send(trace_file, "two") }
     expect soon_reads(trace_file, "two")
@@ -307,7 +307,7 @@ test "whatever fails, visitors only find whole versions, and a restart catches u
   (first, second) = ("1".repeat(5000), "2".repeat(5000))
   with_watcher(listing(usual), () => {
     send(key, first)
-    deliver("README", first)
+    deliver_extra("README", first)
     wait(1s)
 
     for name in ["README", trace_file] { send(name, second) }
@@ -321,14 +321,14 @@ test "whatever fails, visitors only find whole versions, and a restart catches u
     start_watcher(listing(usual))
     wait(3s)
     main_host().power_loss()
-    expect public_files() == Map.of_pairs<Text, Text>([("README", second), (trace_file, second)])
+    expect public_contents() == Map.of_pairs<Text, Text>([("README", second), (trace_file, second)])
   })
 }
 
 test "whatever fails as an index takes an extra's path, the package has its digest" {
   set_time_limit(120s)
   with_watcher(listing("README"), () => {
-    deliver("README", "one")
+    deliver_extra("README", "one")
     send("README", "two")
     send_index_of_readme("s", "two")
     simulate(() => wait(3s))
@@ -342,11 +342,11 @@ test "whatever fails as an index takes an extra's path, the package has its dige
 
 test "any path is refused or followed, and stops no other extra" (path: Text) {
   listed = parse_list("README,{path}") else return
-  with_watcher(listing(shlex.join([listed.keys().join(",")])), () => deliver("README", "one"))
+  with_watcher(listing(shlex.join([listed.keys().join(",")])), () => deliver_extra("README", "one"))
 }
 
 test "an extra's name may be an equals sign" {
-  with_watcher(listing("README,="), () => deliver("=", "one"))
+  with_watcher(listing("README,="), () => deliver_extra("=", "one"))
 }
 
 table Name | path: Str {
@@ -408,7 +408,7 @@ test "public/ and the page follow a plain model of extras" (steps: [Step; 12]) {
       }
 
       wait(5s)
-      expect public_files()
+      expect public_contents()
         == Map.of_pairs(public.map((name, contents) => (copy name.path, copy contents.name)))
       for name in Name.all {
         expect page_says(about(name.path, "")) == (listed.has(name) and not public.has(name))

@@ -52,14 +52,14 @@ fn send_usual_packages() {
   upstream.send_packages(["a_amd64.deb", "a_arm64.deb", "doc_all.deb", "a.dsc"])
 }
 
-fn deliver(version: Int, lists: Lists) {
+fn deliver_lists(version: Int, lists: Lists) {
   send_section("s", version, lists)
   send_usual_packages()
   expect is_soon_public("s", version)
 }
 
 // Leaves out the status page, and any draft of it that a crash has left.
-fn public_files() -> Set<Text> {
+fn public_paths() -> Set<Text> {
   entries = main_host().run_function(() => io.walk("m/public", _ => true))
   files = entries.filter(
     entry => entry.stat.kind is not :folder and not entry.name.contains("status.html")
@@ -114,7 +114,7 @@ test "an index only waits for the architectures that were chosen" {
       expect public_version("s") is none and page_says("It lacks 2 of its 6 files.")
     } else {
       expect download("dists/s/Release") == index_for(1, usual_lists())
-      expect public_files() == usual_files(["amd64"]) and page_says("Up to date")
+      expect public_paths() == usual_files(["amd64"]) and page_says("Up to date")
       expect page_says("carries amd64, and leaves out arm64 and source.</p>")
     }
   })
@@ -129,9 +129,9 @@ test "what's left out isn't read or published, even if it arrives" {
     send_usual_packages()
     wait(5s)
     if choice is none {
-      expect public_files().is_empty() and page_says("allowed as a package")
+      expect public_paths().is_empty() and page_says("allowed as a package")
     } else {
-      expect public_files() == usual_files(["amd64"])
+      expect public_paths() == usual_files(["amd64"])
     }
   })
 }
@@ -198,7 +198,7 @@ test "whatever a carried list names is carried, and has to agree with any row of
     send("dists/s/{patch}", "patch")
     expect is_soon_public("s", 1) == (row != "other")
     for path in ["dists/s/{patch}", "pool/source/binary-arm64.deb"] {
-      expect public_files().has(path) == (row != "other")
+      expect public_paths().has(path) == (row != "other")
     }
   })
 }
@@ -213,14 +213,14 @@ test "a choice with an empty or odd name ends the program before it changes anyt
 
 test "a dropped architecture goes with the next index, and its files after the grace period" {
   with_watcher(choosing(none), () => {
-    deliver(1, usual_lists())
+    deliver_lists(1, usual_lists())
     expect page_soon_says("carries amd64, arm64 and source.</p>")
     restart(choosing("amd64"))
     wait(grace * 2)
     expect page_says("carries amd64, arm64 and source.") and page_says("Up to date")
     expect page_says("it carries, arm64 and source will go with the next index.")
     everything = usual_files(["amd64", "arm64", "source"])
-    expect public_files() == everything
+    expect public_paths() == everything
 
     var lists = usual_lists()
     if each(true, false) {
@@ -232,12 +232,12 @@ test "a dropped architecture goes with the next index, and its files after the g
     send_section("s", 2, lists, withheld: [arm64_list])
     expect is_soon_public("s", 2)
     kept = everything.difference(Set.of(["dists/s/{arm64_list}", "dists/s/{source_list}"]))
-    expect public_files() == kept
+    expect public_paths() == kept
     expect page_soon_says("carries amd64, and leaves out") and not page_says("will go")
     wait(grace - 5s, jumps: 5)
-    expect public_files() == kept
+    expect public_paths() == kept
     wait(10s)
-    expect public_files() == usual_files(["amd64"])
+    expect public_paths() == usual_files(["amd64"])
   })
 }
 
@@ -249,12 +249,12 @@ test "an old patch keeps its usual name just if its list's architecture is still
       send("dists/s/{list}.diff/{patch}", "patch")
     }
 
-    deliver(1, lists)
+    deliver_lists(1, lists)
     restart(choosing("amd64"))
-    deliver(2, usual_lists())
-    expect public_files().has("dists/s/{amd64_list}.diff/Contents-arm64.gz")
-    expect public_files().has("dists/s/{amd64_list}.diff/Index")
-    expect public_files().all(path => not path.contains("binary-arm64") or path.contains("by-hash"))
+    deliver_lists(2, usual_lists())
+    expect public_paths().has("dists/s/{amd64_list}.diff/Contents-arm64.gz")
+    expect public_paths().has("dists/s/{amd64_list}.diff/Index")
+    expect public_paths().all(path => not path.contains("binary-arm64") or path.contains("by-hash"))
   })
 }
 
@@ -266,13 +266,13 @@ test "an index that's already waiting goes by the new choice" {
     restart(choosing("amd64,arm64"))
     expect page_soon_says("<code>pool/a_arm64.deb") and named_as_lacking().size == 1
     restart(choosing("amd64"))
-    expect is_soon_public("s", 1) and public_files() == usual_files(["amd64"])
+    expect is_soon_public("s", 1) and public_paths() == usual_files(["amd64"])
   })
 }
 
 test "a mistaken choice doesn't empty the mirror" {
   with_watcher(choosing("amd64"), () => {
-    deliver(1, usual_lists())
+    deliver_lists(1, usual_lists())
     restart(choosing("amd46"))
     var lists = usual_lists()
     lists["main/binary-all/Packages"] = ""
@@ -281,7 +281,7 @@ test "a mistaken choice doesn't empty the mirror" {
       "none of its architectures was chosen. It has all, amd64, arm64 and source."
     )
     wait(grace * 2)
-    expect public_version("s") == 1 and public_files() == usual_files(["amd64"])
+    expect public_version("s") == 1 and public_paths() == usual_files(["amd64"])
     expect page_says("Needs attention")
 
     send_section("t", 1, Map.of_pairs([("main/binary-all/Packages", "")]))
@@ -313,14 +313,14 @@ fn lists_for_all_amd64_and_source() -> Lists {
 
 test "a typo is a mistaken choice even beside all or source" {
   with_watcher(choosing(none), () => {
-    deliver(1, lists_for_all_amd64_and_source())
-    before = public_files()
+    deliver_lists(1, lists_for_all_amd64_and_source())
+    before = public_paths()
     restart(choosing("amd46,source"))
     send_section("s", 2, lists_for_all_amd64_and_source())
     reason = "apart from all and source, none of its architectures was chosen."
     expect page_soon_says("{reason} It has all, amd64 and source.")
     wait(grace * 2)
-    expect public_version("s") == 1 and public_files() == before
+    expect public_version("s") == 1 and public_paths() == before
 
     send_section("t", 1, Map.of_pairs([(source_list, usual_lists()[source_list])]))
     expect is_soon_public("t", 1)
@@ -333,19 +333,19 @@ test "a typo is a mistaken choice even beside all or source" {
 
 test "a choice of just source is no mistake" {
   with_watcher(choosing("source"), () => {
-    deliver(1, lists_for_all_amd64_and_source())
+    deliver_lists(1, lists_for_all_amd64_and_source())
     expect page_soon_says("carries all and source, and leaves out amd64.</p>")
-    expect public_files().has_all(Set.of(["pool/doc_all.deb", "pool/a.dsc"]))
-    expect public_files().all(path => not path.contains("amd64"))
+    expect public_paths().has_all(Set.of(["pool/doc_all.deb", "pool/a.dsc"]))
+    expect public_paths().all(path => not path.contains("amd64"))
   })
 }
 
 test "a typo holds up the gain of an index that carries no machine's architecture" {
   with_watcher(choosing("all"), () => {
-    deliver(1, lists_for_all_amd64_and_source())
-    before = public_files()
+    deliver_lists(1, lists_for_all_amd64_and_source())
+    before = public_paths()
     restart(choosing("amd46,source"))
-    expect page_soon_says("That can't be done with this choice") and public_files() == before
+    expect page_soon_says("That can't be done with this choice") and public_paths() == before
     restart(choosing("amd64,source"))
     expect page_soon_says("carries all, amd64 and source.</p>")
   })
@@ -359,7 +359,7 @@ fn send_rival() {
 
 test "a withdrawn index that's published again goes by the new choice, and lets the rest go" {
   with_watcher(choosing(none), () => {
-    deliver(1, usual_lists())
+    deliver_lists(1, usual_lists())
     restart(choosing("amd64"))
     withdraw("s")
     expect is_soon_public("s", 1) and download("dists/s/{arm64_list}") is none
@@ -369,7 +369,7 @@ test "a withdrawn index that's published again goes by the new choice, and lets 
     expect download("pool/a_arm64.deb") == "a_arm64.deb" and download("pool/a.dsc") == "a.dsc"
     wait(2m)
     expect public_version("t") == 1 and download("pool/a.dsc") is none
-    expect public_files().has_all(usual_files(["amd64"]))
+    expect public_paths().has_all(usual_files(["amd64"]))
   })
 }
 
@@ -386,17 +386,17 @@ test "a list that's left out may have a name that no file can have" {
     send_usual_packages()
     expect is_soon_public("s", 1)
     restart(choosing("amd64"))
-    deliver(2, usual_lists())
+    deliver_lists(2, usual_lists())
   })
 }
 
 test "an index whose only architecture is source is published without it" {
   with_watcher(choosing("amd64"), () => {
-    deliver(1, Map.of_pairs([(source_list, "")]))
+    deliver_lists(1, Map.of_pairs([(source_list, "")]))
     restart(choosing("amd64"))
     wait(grace * 2)
     expect page_says("carries no architecture, and leaves out source.")
-    expect public_files().keys() == ["dists/s/Release"] and page_says("Up to date")
+    expect public_paths().keys() == ["dists/s/Release"] and page_says("Up to date")
   })
 }
 
@@ -418,16 +418,16 @@ test "a public index gains an architecture once that's whole, and keeps one that
     send("pool/a_arm64.deb", "\0".repeat(11))
     expect page_soon_says("wrong contents") and named_as_lacking() == ["pool/a_arm64.deb"]
     expect page_says("waiting to gain arm64<") and page_says(">Waiting<")
-    expect public_files() == usual_files(["amd64", "source"])
+    expect public_paths() == usual_files(["amd64", "source"])
 
     upstream.send_packages(["a_arm64.deb"])
     everything = usual_files(["amd64", "arm64", "source"])
-    expect becomes_true(5s, () => public_files() == everything)
+    expect becomes_true(5s, () => public_paths() == everything)
     expect page_soon_says("carries amd64, arm64 and source. Of those it carries, source will go")
     expect not page_says("waiting to gain") and not page_says("retired")
     for _ in 0..2 {
       wait(grace * 2)
-      expect public_files() == everything
+      expect public_paths() == everything
         and download("dists/s/Release") == index_for(1, usual_lists())
       restart(choosing("amd64,arm64"))
     }
@@ -436,15 +436,15 @@ test "a public index gains an architecture once that's whole, and keeps one that
 
 test "added architectures appear together" {
   with_watcher(choosing("amd64"), () => {
-    deliver(1, usual_lists())
+    deliver_lists(1, usual_lists())
     late = each("a_arm64.deb", "a.dsc")
     remove_file("m/incoming/pool/{late}")
     restart(choosing(each("amd64,arm64,source", none)))
     expect page_soon_says("waiting to gain arm64 and source<")
-      and public_files() == usual_files(["amd64"])
+      and public_paths() == usual_files(["amd64"])
     upstream.send_packages([late])
     expect page_soon_says("Up to date")
-      and public_files() == usual_files(["amd64", "arm64", "source"])
+      and public_paths() == usual_files(["amd64", "arm64", "source"])
   })
 }
 
@@ -452,7 +452,7 @@ test "what's left out keeps no size from another section, and a gain then waits 
   with_watcher(choosing("amd64"), () => {
     var lists = usual_lists()
     lists[arm64_list] = "Filename: pool/a_arm64.deb\nSize: 9\n"
-    deliver(1, lists)
+    deliver_lists(1, lists)
     send_rival()
     expect is_soon_public("t", 1)
     restart(choosing("amd64,arm64"))
@@ -465,7 +465,7 @@ test "what's left out keeps no size from another section, and a gain then waits 
 
 test "a newer index overtakes a gain" {
   with_watcher(choosing("amd64"), () => {
-    deliver(1, usual_lists())
+    deliver_lists(1, usual_lists())
     remove_file("m/incoming/pool/a_arm64.deb")
     restart(choosing("amd64,arm64"))
     expect page_soon_says("<code>pool/a_arm64.deb")
@@ -486,7 +486,7 @@ test "a newer index overtakes a gain" {
 
 test "a gain outlasts a newer index that's stalled, and doesn't hold that up" {
   with_watcher(choosing("amd64"), () => {
-    deliver(1, usual_lists())
+    deliver_lists(1, usual_lists())
     remove_file("m/incoming/pool/a_arm64.deb")
     restart(choosing("amd64,arm64"))
     expect page_soon_says("<code>pool/a_arm64.deb")
@@ -497,7 +497,7 @@ test "a gain outlasts a newer index that's stalled, and doesn't hold that up" {
     wait(25h, jumps: 1)
 
     upstream.send_packages(["a_arm64.deb"])
-    expect becomes_true(5s, () => public_files() == usual_files(["amd64", "arm64"]))
+    expect becomes_true(5s, () => public_paths() == usual_files(["amd64", "arm64"]))
     upstream.send_packages(["b_arm64.deb"])
     expect becomes_true(5s, () => download("dists/s/{arm64_list}") == lists[arm64_list])
   })
@@ -507,16 +507,16 @@ test "a gain whose list can't be used leaves the section as it is" {
   with_watcher(choosing("amd64"), () => {
     var lists = usual_lists()
     lists[arm64_list] = each("Filename: ../x\nSize: 1\n", "Filename: pool/doc_all.deb\nSize: 1\n")
-    deliver(1, lists)
+    deliver_lists(1, lists)
     restart(choosing("amd64,arm64"))
     expect page_soon_says("A newer index has to mend that") and page_says("waiting to gain arm64")
-    expect page_says("Needs attention") and public_files() == usual_files(["amd64"])
+    expect page_says("Needs attention") and public_paths() == usual_files(["amd64"])
   })
 }
 
 // Leaves s public with amd64 and source, the watcher stopped, and only arm64's files in incoming/.
 fn prepare_for_gain() {
-  deliver(1, usual_lists())
+  deliver_lists(1, usual_lists())
   wait(2s)
   main_host().kill()
   for path in ["dists/s/{source_list}", "pool/a.dsc", "pool/a_amd64.deb"] {
@@ -526,7 +526,7 @@ fn prepare_for_gain() {
 
 // Returns whether arm64 is whole. Otherwise it has to be absent.
 fn has_arm64() -> Bool {
-  files = public_files()
+  files = public_paths()
   expect files.has_all(usual_files(["amd64", "source"]))
   if not files.has("dists/s/{arm64_list}") { return false }
   expect files == usual_files(["amd64", "arm64", "source"])
@@ -554,7 +554,7 @@ test "whatever fails during a gain, the architecture is whole or absent, and not
     wait(grace + 5m, jumps: 4)
     wait(35s)
     expect has_arm64() == was_gained
-    if not was_gained { expect public_files() == usual_files(["amd64", "source"]) }
+    if not was_gained { expect public_paths() == usual_files(["amd64", "source"]) }
 
     restart(choosing("arm64"))
     expect becomes_true(5s, has_arm64)
@@ -564,7 +564,7 @@ test "whatever fails during a gain, the architecture is whole or absent, and not
 test "wherever a crash cuts into dropping an architecture, it's whole or absent" {
   set_time_limit(120s)
   with_watcher(choosing(none), () => {
-    deliver(1, usual_lists())
+    deliver_lists(1, usual_lists())
     restart(choosing("amd64"))
     wait(2s)
     send_section("s", 2, usual_lists())
@@ -573,11 +573,11 @@ test "wherever a crash cuts into dropping an architecture, it's whole or absent"
 
     everything = usual_files(["amd64", "arm64", "source"])
     gone: List<Text> = if public_version("s") == 1 { [] } else { [arm64_list, source_list] }
-    expect public_files() == everything.difference(Set.of(gone.map(name => "dists/s/{name}")))
+    expect public_paths() == everything.difference(Set.of(gone.map(name => "dists/s/{name}")))
     start_watcher(choosing("amd64"))
     expect is_soon_public("s", 2)
     wait(grace + 5m, jumps: 4)
-    expect public_files() == usual_files(["amd64"])
+    expect public_paths() == usual_files(["amd64"])
   })
 }
 
@@ -604,7 +604,7 @@ test "a section that's withdrawn during a gain only comes back with what's chose
   with_watcher(choosing("amd64,source"), () => {
     var lists = usual_lists()
     lists["{arm64_list}.xz"] = "packed"
-    deliver(1, lists)
+    deliver_lists(1, lists)
     Exec.register("xz", Script { steps: [:sleep(20s)] })
     restart(choosing("amd64,arm64"))
     expect page_soon_says("Checking the index")
@@ -640,7 +640,7 @@ test "someone who removes a gained list from public/ by hand doesn't lose the ot
     remove_file("m/public/dists/s/{arm64_list}")
     start_watcher(choosing("amd64"))
     wait(grace * 2)
-    expect public_files().has_all(usual_files(["amd64", "source"]))
+    expect public_paths().has_all(usual_files(["amd64", "source"]))
   })
 }
 
@@ -648,11 +648,11 @@ test "a gain spares the usual name of a list that's no longer named" {
   with_watcher(choosing("amd64,i386"), () => {
     var lists = usual_lists()
     lists["main/Contents-i386"] = "contents"
-    deliver(1, lists)
-    deliver(2, usual_lists())
+    deliver_lists(1, lists)
+    deliver_lists(2, usual_lists())
     restart(choosing("amd64,arm64"))
     expect page_soon_says("carries amd64 and arm64")
-      and public_files().has("dists/s/main/Contents-i386")
+      and public_paths().has("dists/s/main/Contents-i386")
   })
 }
 

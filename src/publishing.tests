@@ -5,7 +5,7 @@ import ./bench { with_mirror }
 import ./candidate { Arrival }
 import ./ledger { Ledger }
 import ./mirror { Holds, PublicLock }
-import ./upstream { digest, index_of, packages_list, send, send_packages }
+import ./upstream { digest, index_of, packages_list, public_version, send, send_packages }
 
 with scenarios, Holds = Ledger.new(1h, Map()), PublicLock = semaphore.Semaphore.new(1)
 
@@ -30,15 +30,13 @@ fn publish_afresh(mirror: Mirror, ready: Candidate) {
   publish(mirror, ready, edit cache)
 }
 
-fn public_version() -> Text? { (try read_file("m/public/dists/stable/Release")).cut('\n').0 }
-
 test "a new index replaces the old one, whose list and packages stay for its visitors" {
   with_mirror(mirror => {
     publish_afresh(mirror, complete_candidate(mirror, 1, ["a/ant", "b/bee"]))
     publish_afresh(mirror, complete_candidate(mirror, 2, ["b/bee", "c/cat"]))
 
     (old_list, new_list) = (packages_list(["a/ant", "b/bee"]), packages_list(["b/bee", "c/cat"]))
-    expect public_version() == "Version: 2"
+    expect public_version("stable") == 2
     expect io.read_text("m/public/dists/stable/main/Packages") == new_list
     for list in [old_list, new_list] {
       expect io.read_text("m/public/dists/stable/main/by-hash/SHA256/{digest(list)}") == list
@@ -54,7 +52,7 @@ test "an index isn't published if a package goes or changes at the last moment" 
     second = complete_candidate(mirror, 2, ["bee"])
     if each(true, false) { remove_file("m/incoming/pool/bee") } else { send("pool/bee", "b") }
     expect publish_afresh(mirror, second) fails Hitch.changed
-    expect public_version() == "Version: 1"
+    expect public_version("stable") == 1
   })
 }
 
@@ -64,7 +62,7 @@ test "a package that's damaged after its check isn't placed" {
     ready = candidate_with(mirror, 1, "{packages_list(["ant"])}SHA256: {digest("ant")}\n")
     send("pool/ant", "???")
     expect publish_afresh(mirror, ready) fails Hitch.bad_copy("pool/ant")
-    expect public_version() is none and read_file("m/public/pool/ant") is none
+    expect public_version("stable") is none and read_file("m/public/pool/ant") is none
   })
 }
 
@@ -113,7 +111,7 @@ test "a package that another section places first isn't replaced under its visit
       () => publish_afresh(mirror, ready),
     )
 
-    expect public_version() == "Version: 1"
+    expect public_version("stable") == 1
     expect read_file("m/public/pool/ant") == "ANT" and read_file("m/public/pool/bee") == "bee"
   })
 }

@@ -13,7 +13,7 @@ fn send_as(name: Str, version: Int, package: Str) {
   wait(5s)
 }
 
-fn deliver(package: Str) {
+fn send_package_and_wait(package: Str) {
   send_packages([package])
   wait(5s)
 }
@@ -31,7 +31,7 @@ test "a Release that was waiting when Release.gpg arrived isn't published, and i
     send_as("Release", 1, "a.deb")
     send("dists/s/Release.gpg", "signature")
     wait(5s)
-    deliver("a.deb")
+    send_package_and_wait("a.deb")
     for _ in 0..2 {
       expect public_indexes().is_empty() and page_says("Release.gpg alone isn&#39;t published")
       restart()
@@ -49,7 +49,7 @@ test "a Release that was held up by Release.gpg is published once that's removed
     send_as("Release", 1, "a.deb")
     send("dists/s/Release.gpg", "signature")
     wait(5s)
-    deliver("a.deb")
+    send_package_and_wait("a.deb")
     expect public_indexes().is_empty() and page_says("It's unsigned")
 
     remove_file("m/incoming/dists/s/Release.gpg")
@@ -61,9 +61,9 @@ test "a Release that was waiting when a newer InRelease arrived isn't published"
   with_watcher(() => {
     send_as("Release", 1, "a.deb")
     send_as("InRelease", 2, "b.deb")
-    deliver("a.deb")
+    send_package_and_wait("a.deb")
     expect public_indexes().is_empty()
-    deliver("b.deb")
+    send_package_and_wait("b.deb")
     expect public_indexes() == [("InRelease", 2)]
   })
 }
@@ -75,7 +75,7 @@ test "a Release that was waiting doesn't replace an older InRelease, and the pag
     send_as("InRelease", 1, "a.deb")
     expect public_indexes() == [("InRelease", 1)]
     if each(false, true) { remove_file("m/incoming/dists/s/InRelease") }
-    deliver("c.deb")
+    send_package_and_wait("c.deb")
     expect public_indexes() == [("InRelease", 1)] and page_says("It's unsigned")
   })
 }
@@ -85,7 +85,7 @@ test "a signature that arrives while a Release is being published stops it" {
     send_as("Release", 1, "a.deb")
     write_file("m/work/s/scratch/package", "")
     main_host().edit_disk(disk => _ = disk.stall("m/work/s/scratch"))
-    deliver("a.deb")
+    send_package_and_wait("a.deb")
     expect public_indexes().is_empty()
     send("dists/s/Release.gpg", "signature")
     main_host().edit_disk(disk => _ = disk.stall(none))
